@@ -1,0 +1,14 @@
+# Notes
+
+## Open questions
+- **When are keys inseparable?** If only equal hashes counted, two large entries whose hashes share 30 bits would need a directory of two billion slots, and SPEC.md asks for a small one. So keys are inseparable when their hashes agree in all the bits that the directory can afford. By default it may double up to 16 slots for each page in use.
+- **May an entry be larger than a page?** Every entry sits in a page, and no page exceeds its capacity, so such an entry is refused.
+
+## Rules that must always hold
+1. I get back the last value that I put under a key, and nothing once I've removed it.
+2. Every entry sits in the page that its hash selects, or in that page's overflow chain.
+3. No page exceeds its capacity, and every page that I'm given has exactly the size that I chose.
+4. The directory doubles only when a splitting page already uses all its bits.
+5. If I hand in an outdated page, it's detected and refused.
+6. A put or a removal that fails changes nothing, so I can try it again.
+7. A lookup needs at most one page, unless inseparable keys have spilled from that page.
