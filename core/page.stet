@@ -5,6 +5,8 @@
 // A slot is three little-endian u32s: the key's hash, where the key starts, and where its value
 // starts. The value ends where the key of the slot before it starts.
 
+part sealing
+
 pub const header_size = 20
 pub const slot_size = 12
 
@@ -16,8 +18,13 @@ pub data Entry { hash: u32, key: [u8], value: [u8] }
 // How much of a page's capacity the entry takes.
 pub fn Entry.footprint(self) -> Int { slot_size + @key.size + @value.size }
 
-pub type Page { bytes: List<u8>, pub readonly count: Size, data_start: Size }
-  where slot_offset(count) <= data_start <= bytes.size <= 0xffff_ffff
+pub type Page {
+  bytes: List<u8>,
+  pub readonly count: Size,
+  data_start: Size,
+  // The id under which the caller has this very page. It's none once the page needs writing.
+  pub readonly stored_as: PageId? = none,
+} where slot_offset(count) <= data_start <= bytes.size <= 0xffff_ffff
 
 fn slot_offset(index: Size) -> Int { header_size + index * slot_size }
 
@@ -69,6 +76,7 @@ pub fn Page.add(edit self, entry: Entry) {
   store_slot(edit @bytes, @count, entry.hash, key_start, value_start)
   @data_start = key_start
   @count += 1
+  @stored_as = none
 }
 
 // Closes the gap that the entry leaves, so that a page's room is always in one piece.
@@ -88,6 +96,7 @@ pub fn Page.remove_at(edit self, index: Size) {
   store_slot(edit @bytes, @count - 1, 0, 0, 0)
   @count -= 1
   @data_start += gap
+  @stored_as = none
 }
 
 fn store_slot(edit bytes: [u8], index: Size, hash: u32, key_start: Int, value_start: Int) {

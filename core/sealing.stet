@@ -1,0 +1,80 @@
+// How a page leaves for the caller's store, and how it's checked when it comes back.
+//
+// The header has a CRC-32C of all that follows it, the page's id, its version and its number of
+// entries. All are little-endian.
+
+part of page
+
+import crc
+
+const id_offset = 4
+const version_offset = 8
+const count_offset = 16
+
+pub type PageId = u32
+
+// What the map remembers of the page that it last wrote under an id. The version tells that page
+// from each earlier one for certain. The checksum tells it from a page of another map, or of a copy
+// of this one, which may have the same version.
+pub data Stamp { version: u64, checksum: u32 }
+
+pub table Reason | explanation: Str {
+  wrong_size     | "it doesn't have the map's page size"
+  damaged        | "its bytes are damaged"
+  other_page     | "it was written under another id"
+  outdated       | "it's outdated"
+  foreign        | "it isn't the page that this map wrote"
+}
+
+// A page that was handed in isn't the one that the map last wrote under that id.
+pub data Refused { id: PageId, reason: Reason }
+
+Refused is Shown {
+  fn text(self) -> Text { "page {@id} was refused, since {@reason.explanation}" }
+}
+
+// Returns the bytes for the caller to keep, and the stamp that `open` will know them by.
+pub fn Page.seal(take self, id: PageId, version: u64) -> (List<u8>, Stamp) {
+  Page { bytes: unsealed, count, .. } = take self
+  var bytes = unsealed
+  bytes.store_le32(id_offset, id)
+  bytes.store_le64(version_offset, version)
+  bytes.store_le32(count_offset, u32(count))
+  checksum = checksum_of(bytes)
+  bytes.store_le32(0, checksum)
+  (bytes, Stamp { version, checksum })
+}
+
+pub fn Page.open(take bytes: List<u8>, size: PageSize, id: PageId, expected: Stamp) -> Page
+    fails Refused {
+  if refusal(bytes, size, id, expected) is some(reason) { fail Refused { id, reason } }
+  count: Size = bytes.load_le32(count_offset)
+  data_start = checked_data_start(bytes, count) else fail Refused { id, reason: :damaged }
+  Page { bytes, count, data_start, stored_as: id }
+}
+
+fn refusal(bytes: [u8], size: PageSize, id: PageId, expected: Stamp) -> Reason? {
+  if bytes.size != size { return :wrong_size }
+  found = Stamp { version: bytes.load_le64(version_offset), checksum: bytes.load_le32(0) }
+  if found.checksum != checksum_of(bytes) { return :damaged }
+  if bytes.load_le32(id_offset) != id { return :other_page }
+  if found.version < expected.version { return :outdated }
+  if found != expected { return :foreign }
+  none
+}
+
+fn checksum_of(bytes: [u8]) -> u32 { crc.crc32c(0, bytes[id_offset..]) }
+
+// Returns where the last entry starts, or none if any entries or slots overlap.
+fn checked_data_start(bytes: [u8], count: Size) -> Size? {
+  if slot_offset(count) > bytes.size { return none }
+  var end = bytes.size
+  for index in 0..count {
+    key_start: Int = bytes.load_le32(slot_offset(index) + 4)
+    value_start: Int = bytes.load_le32(slot_offset(index) + 8)
+    if not (slot_offset(count) <= key_start <= value_start <= end) { return none }
+    end = key_start
+  }
+
+  end
+}
