@@ -1,0 +1,95 @@
+// Maps the leading bits of a hash to the first page of a chain.
+//
+// The hashes are divided among buckets, each of which is named by its prefix. There's a slot for
+// every value of the first `depth` bits, so a bucket with a shorter prefix has a run of equal
+// slots.
+
+import ./page { PageId }
+import ./prefix { Depth, Prefix, leading_bits }
+
+// A bucket with no entries has no page. The depth is that of its prefix.
+data Slot { first_page: PageId?, depth: u8 } where depth <= prefix.hash_bits
+
+pub type Directory {
+  pub readonly depth: Depth,
+  slots: List<Slot>,
+  // How many buckets use all the directory's bits. While there are none, it can be halved.
+  deepest_count: Size,
+} where slots.size == 1 << depth
+
+pub fn Directory.new() -> Directory {
+  Directory { depth: 0, slots: [Slot { first_page: none, depth: 0 }], deepest_count: 1 }
+}
+
+pub fn Directory.bucket_of(self, hash: u32) -> Prefix {
+  Prefix.of_hash(hash, @slots[leading_bits(hash, @depth)].depth)
+}
+
+pub fn Directory.first_page(self, bucket: Prefix) -> PageId? { @slot_of(bucket).first_page }
+
+// Returns the bucket that this one could merge with, unless that has been split further.
+pub fn Directory.sibling_of(self, bucket: Prefix) -> Prefix? {
+  if bucket.depth == 0 { return none }
+  sibling = bucket.sibling()
+  if @slot_of(sibling).depth == sibling.depth { sibling } else { none }
+}
+
+fn Directory.slot_of(self, bucket: Prefix) -> Slot {
+  @slots[bucket.bits << (@depth - bucket.depth)]
+}
+
+pub fn Directory.set_first_page(edit self, bucket: Prefix, first_page: PageId?) {
+  require bucket.depth <= @depth
+
+  spare_bits = @depth - bucket.depth
+  slot = Slot { first_page, depth: u8(bucket.depth) }
+  @slots[bucket.bits << spare_bits..(bucket.bits + 1) << spare_bits].fill(slot)
+}
+
+// Replaces a bucket with its two halves, which have no pages yet.
+pub fn Directory.split(edit self, bucket: Prefix) {
+  require bucket.depth <= @depth, bucket.depth < prefix.hash_bits
+
+  if bucket.depth == @depth { @double() }
+  (low, high) = bucket.halves()
+  @set_first_page(low, none)
+  @set_first_page(high, none)
+  if low.depth == @depth { @deepest_count += 2 }
+}
+
+// Replaces a bucket and its sibling with their parent.
+pub fn Directory.merge(edit self, bucket: Prefix, first_page: PageId?) {
+  require 0 < bucket.depth <= @depth
+
+  @set_first_page(bucket.parent(), first_page)
+  if bucket.depth == @depth { @deepest_count -= 2 }
+}
+
+// Merges a bucket with its sibling for as long as one of them is empty. That changes no page.
+pub fn Directory.merge_empty(edit self, start: Prefix) {
+  var bucket = start
+  while @sibling_of(bucket) is some(sibling) {
+    decreases bucket.depth
+
+    (own, other) = (@first_page(bucket), @first_page(sibling))
+    if own is not none and other is not none { return }
+    @merge(bucket, own else other)
+    bucket = bucket.parent()
+  }
+}
+
+// Gives up the bits that no bucket uses, but stops at `depth`.
+pub fn Directory.shrink_toward(edit self, depth: Size) {
+  while @depth > depth and @deepest_count == 0 { @halve() }
+}
+
+fn Directory.double(edit self) {
+  slots = List.filled_by(@slots.size * 2, index => @slots[index / 2])
+  self = Directory { depth: @depth + 1, slots, deepest_count: 0 }
+}
+
+fn Directory.halve(edit self) {
+  depth = @depth - 1
+  slots = List.filled_by(@slots.size / 2, index => @slots[index * 2])
+  self = Directory { depth, deepest_count: slots.count(slot => slot.depth == depth), slots }
+}

@@ -1,0 +1,65 @@
+// A step's number is the first byte of a hash, which picks a bucket.
+type Step = split(u8) | merge(u8) | shrink
+
+data ModelBucket { start: Int, size: Int, page: PageId? }
+
+fn hash_of(byte: Int) -> u32 { u32(byte << 24) }
+
+// The model is a list of the ranges of first bytes, in order.
+test "a directory behaves like a list of ranges" (steps: List<Step>) {
+  var directory = Directory.new()
+  var model: List<ModelBucket> = [ModelBucket { start: 0, size: 256, page: none }]
+  for number, step in steps {
+    page = PageId(number)
+    var slot_count = directory.slots.size
+    match step {
+      :split(byte) => {
+        at = try model.find_last_where(range => range.start <= byte)
+        (start, half) = (model[at].start, model[at].size / 2)
+        if half == 0 { continue }
+        directory.split(directory.bucket_of(hash_of(byte)))
+        directory.set_first_page(directory.bucket_of(hash_of(start)), page)
+        model[at] = ModelBucket { start, size: half, page }
+        model.insert(at + 1, ModelBucket { start: start + half, size: half, page: none })
+        slot_count = max(slot_count, 256 / half)
+      }
+      :merge(byte) => {
+        size = (try model.last_where(range => range.start <= byte)).size * 2
+        start = Int(byte) / size * size
+        can_merge = model.count(range => start <= range.start < start + size) == 2
+        bucket = directory.bucket_of(hash_of(byte))
+        expect (directory.sibling_of(bucket) is not none) == can_merge
+        if not can_merge { continue }
+        directory.merge(bucket, page)
+        at = try model.find_where(range => range.start == start)
+        model.replace_range(at, at + 2, [ModelBucket { start, size, page }])
+      }
+      :shrink => {
+        directory.shrink_toward(0)
+        slot_count = 256 / (try model.min_by(range => range.size)).size
+      }
+    }
+
+    expect directory.slots.size == slot_count
+    for range in model {
+      for hash in [hash_of(range.start), u32(((range.start + range.size) << 24) - 1)] {
+        bucket = directory.bucket_of(hash)
+        expect 256 >> bucket.depth == range.size and directory.first_page(bucket) == range.page
+      }
+    }
+  }
+}
+
+test "empty buckets merge until both siblings have pages" {
+  var directory = Directory.new()
+  for _ in 0..4 { directory.split(directory.bucket_of(0)) }
+  directory.set_first_page(directory.bucket_of(0x1000_0000), 1)
+  directory.set_first_page(directory.bucket_of(0x8000_0000), 2)
+  directory.merge_empty(directory.bucket_of(0))
+  expect directory.bucket_of(0).depth == 1 and directory.first_page(directory.bucket_of(0)) == 1
+
+  directory.shrink_toward(3)
+  expect directory.depth == 3
+  directory.shrink_toward(0)
+  expect directory.depth == 1
+}

@@ -1,0 +1,41 @@
+// The leading bits of a hash. Each page holds the keys whose hashes begin with one prefix.
+
+pub const hash_bits = 32
+
+// A number of leading bits.
+pub type Depth = Int where 0 <= it <= hash_bits
+
+pub data Prefix { bits: Int, depth: Depth } where 0 <= bits < 1 << depth
+
+pub fn leading_bits(hash: u32, depth: Depth) -> Int { Int(hash) >> (hash_bits - depth) }
+
+pub fn Prefix.of_hash(hash: u32, depth: Depth) -> Prefix {
+  Prefix { bits: leading_bits(hash, depth), depth }
+}
+
+pub fn Prefix.covers(self, hash: u32) -> Bool { leading_bits(hash, @depth) == @bits }
+
+// The two prefixes that are one bit longer.
+pub fn Prefix.halves(self) -> (Prefix, Prefix) {
+  require @depth < hash_bits
+
+  (Prefix { bits: @bits * 2, depth: @depth + 1 }, Prefix { bits: @bits * 2 + 1, depth: @depth + 1 })
+}
+
+pub fn Prefix.parent(self) -> Prefix {
+  require @depth > 0
+
+  Prefix { bits: @bits / 2, depth: @depth - 1 }
+}
+
+// The other half of the parent.
+pub fn Prefix.sibling(self) -> Prefix {
+  require @depth > 0
+
+  (low, high) = @parent().halves()
+  if self == low { high } else { low }
+}
+
+expect Prefix.of_hash(0xa000_0000, 3) == Prefix { bits: 0b101, depth: 3 }
+expect Prefix.of_hash(0xffff_ffff, 0) == Prefix { bits: 0, depth: 0 }
+expect Prefix.of_hash(0xffff_ffff, 32).sibling() == Prefix { bits: 0xffff_fffe, depth: 32 }
