@@ -7,6 +7,8 @@
 
 part sealing
 
+import ./prefix { Prefix }
+
 pub const header_size = 20
 pub const slot_size = 12
 
@@ -103,4 +105,24 @@ fn store_slot(edit bytes: [u8], index: Size, hash: u32, key_start: Int, value_st
   bytes.store_le32(slot_offset(index), hash)
   bytes.store_le32(slot_offset(index) + 4, u32(key_start))
   bytes.store_le32(slot_offset(index) + 8, u32(value_start))
+}
+
+pub fn Page.add_all(edit self, other: Page) {
+  require other.used() <= @room()
+
+  for index in 0..other.count { @add(other.entry_at(index)) }
+}
+
+// Returns a page of the entries that the prefix covers, and a page of the rest. If they all go one
+// way, that page is this one, and so it needn't be written again.
+pub fn Page.split(take self, prefix: Prefix) -> (Page, Page) {
+  var inside = Page.new(@bytes.size), outside = Page.new(@bytes.size)
+  for index in 0..@count {
+    entry = @entry_at(index)
+    if prefix.covers(entry.hash) { inside.add(entry) } else { outside.add(entry) }
+  }
+
+  if outside.count == 0 { return (self, outside) }
+  if inside.count == 0 { return (inside, self) }
+  (inside, outside)
 }
