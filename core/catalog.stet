@@ -1,0 +1,77 @@
+// What the map remembers of each page that the caller keeps, and which ids are free.
+
+import ./page { Page, PageId, PageSize, Refused, Stamp }
+
+// A page for the caller to keep, in place of any that has the same id.
+pub data Write { id: PageId, bytes: List<u8> }
+
+// The links of a chain are here and not in its pages, so that one page can come or go without its
+// neighbor being written. `used` lets the map decide on a merge before it asks for the page.
+data Record { stamp: Stamp, used: u32, next: PageId? }
+
+pub type Catalog {
+  // Indexed by id. It's none for an id that isn't in use.
+  records: List<Record?>,
+  free: List<PageId>,
+  pub readonly page_count: Size,
+  // All ids share this counter, so an id that's used again never repeats a version.
+  last_version: u64,
+}
+
+pub fn Catalog.new() -> Catalog {
+  Catalog { records: [], free: [], page_count: 0, last_version: 0 }
+}
+
+pub fn Catalog.has(self, id: PageId) -> Bool { id < @records.size and @records[id] is not none }
+
+fn Catalog.record(self, id: PageId) -> edit Record {
+  @records[id] else panic("a chain only has pages that are in use")
+}
+
+pub fn Catalog.next(self, id: PageId) -> PageId? { @record(id).next }
+
+pub fn Catalog.set_next(edit self, id: PageId, next: PageId?) { @record(id).next = next }
+
+// The total footprint of the page's entries.
+pub fn Catalog.used(self, id: PageId) -> Int { @record(id).used }
+
+pub fn Catalog.chain_from(self, first: PageId?) -> List<PageId> {
+  var ids = List<PageId>(), next = first
+  while next is some(id) {
+    ids.push(id)
+    next = @next(id)
+  }
+
+  ids
+}
+
+// Checks that these bytes are the page that was last written under the id.
+pub fn Catalog.open(self, id: PageId, take bytes: List<u8>, size: PageSize) -> Page fails Refused {
+  if not @has(id) { fail Refused { id, reason: :outdated } }
+  Page.open(bytes, size, id, @record(id).stamp)
+}
+
+// Gives a page a new version, and the id that was freed last.
+pub fn Catalog.add(edit self, take page: Page) -> Write {
+  id = @free.pop() else @new_id()
+  used = u32(page.used())
+  @last_version += 1
+  (bytes, stamp) = page.seal(id, @last_version)
+  @records[id] = Record { stamp, used, next: none }
+  @page_count += 1
+  Write { id, bytes }
+}
+
+fn Catalog.new_id(edit self) -> PageId {
+  id = PageId.of(@records.size) else panic("the map has used all 2^32 page ids")
+  @records.push(none)
+  id
+}
+
+pub fn Catalog.release(edit self, id: PageId) {
+  require @has(id)
+
+  @free.push(id)
+  @records[id] = none
+  @page_count -= 1
+}
