@@ -30,8 +30,6 @@ fn Catalog.record(self, id: PageId) -> edit Record {
 
 pub fn Catalog.next(self, id: PageId) -> PageId? { @record(id).next }
 
-pub fn Catalog.set_next(edit self, id: PageId, next: PageId?) { @record(id).next = next }
-
 // The total footprint of the page's entries.
 pub fn Catalog.used(self, id: PageId) -> Int { @record(id).used }
 
@@ -51,8 +49,24 @@ pub fn Catalog.open(self, id: PageId, take bytes: List<u8>, size: PageSize) -> P
   Page.open(bytes, size, id, @record(id).stamp)
 }
 
+// Links the pages in order, and returns the first one's id. Each that has changed gets a write.
+pub fn Catalog.add_chain(edit self, take pages: List<Page>, edit writes: List<Write>) -> PageId? {
+  var first: PageId? = none
+  while pages.pop() is some(page) {
+    id = page.stored_as else {
+      writes.push(@add(page))
+      writes[writes.size - 1].id
+    }
+
+    @record(id).next = first
+    first = id
+  }
+
+  first
+}
+
 // Gives a page a new version, and the id that was freed last.
-pub fn Catalog.add(edit self, take page: Page) -> Write {
+fn Catalog.add(edit self, take page: Page) -> Write {
   id = @free.pop() else @new_id()
   used = u32(page.used())
   @last_version += 1

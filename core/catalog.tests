@@ -14,10 +14,11 @@ test "a page is outdated once it's released, and stays so when its id is used ag
   expect catalog.open(second.id, second.bytes, 32) succeeds
 }
 
-test "a chain follows its links" {
-  var catalog = Catalog.new()
-  for _ in 0..3 { _ = catalog.add_blank() }
-  catalog.set_next(2, 0)
-  expect catalog.chain_from(2) == [2, 0] and catalog.chain_from(1) == [1]
-  expect catalog.chain_from(none) == []
+test "a chain is linked in order, and only its changed pages are written" {
+  var catalog = Catalog.new(), writes = List<Write>()
+  stored = catalog.add_blank()
+  unchanged = catalog.open(stored.id, stored.bytes, 32)
+  first = catalog.add_chain([Page.new(32), unchanged, Page.new(32)], edit writes)
+  expect catalog.chain_from(first) == [2, 0, 1] and writes.map(write => write.id) == [1, 2]
+  expect catalog.add_chain([], edit writes) is none
 }

@@ -1,0 +1,37 @@
+import loosepages { Changes, Options, PagedMap, TooLarge }
+
+import ./shelf { Shelf }
+
+test "an entry is put, replaced and removed" {
+  var shelf = Shelf { map: PagedMap.new(Random.bytes(16)) }
+  expect shelf.get("gull") is none and shelf.fetched == []
+
+  expect shelf.put("gull", "gray").previous is none
+  expect shelf.get("gull") == "gray".bytes and shelf.fetched == shelf.map.pages_for("gull")
+
+  replaced = shelf.put("gull", "white")
+  expect replaced.previous == "gray".bytes and replaced.discards == []
+  expect replaced.writes.map(write => write.id) == [0]
+  expect shelf.get("gull") == "white".bytes and shelf.map.size == 1
+
+  expect shelf.remove("tern") == Changes {}
+  expect shelf.remove("gull") == Changes { previous: "white".bytes, discards: [0] }
+  expect shelf.get("gull") is none and shelf.map.size == 0
+}
+
+test "an empty key with an empty value fits the smallest page" {
+  var shelf = Shelf.new(Options { page_size: 32 })
+  shelf.put("", "")
+  expect shelf.get("") == "".bytes
+}
+
+test "an entry may fill a page, but not exceed it" {
+  page_size = each(64, 4096, 70_000)
+  var shelf = Shelf.new(Options { page_size })
+  limit = page_size - 32
+  value = "x".repeat(limit - 1)
+  shelf.put("k", value)
+  expect shelf.put("k", value + "x") fails TooLarge(error)
+    and error == TooLarge { size: limit + 1, limit }
+  expect shelf.get("k") == value.bytes and shelf.map.max_entry_size() == limit
+}
