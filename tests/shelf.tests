@@ -1,8 +1,28 @@
 // A caller for the other tests, which keeps its pages in memory.
 
 import loosepages { Changes, Options, PageId, PagedMap }
+import siphash
 
 pub const secret = [u8(7); 16]
+
+pub fn hash_of(key: [u8]) -> u32 { u32(siphash.siphash13(secret, 0, key) >> 32) }
+
+// Returns keys of six bytes whose hashes begin with these binary digits.
+pub fn keys_under(bits: Str, count: Size) -> List<Text> {
+  var keys = List<Text>(), number = 0
+  while keys.size < count {
+    key = number.zero_pad(6)
+    if hash_of(key).to_radix(2, 32).starts_with(bits) { keys.push(key) }
+    number += 1
+  }
+
+  keys
+}
+
+pub fn key_under(bits: Str) -> Text { keys_under(bits, 1)[0] }
+
+// The size of a page that's filled by this many such keys, with values of two bytes.
+pub fn page_for(entries: Size) -> Size { 20 + entries * 20 }
 
 pub data Shelf {
   map: PagedMap,
