@@ -121,6 +121,9 @@ pub fn PagedMap.put<E>(
   hash = @hash_of(key)
   var draft = @load(@directory.bucket_of(hash), fetch)
   previous = draft.chain.put(Entry { hash, key, value }, @options.page_size)
+  if previous is some(replaced) and value.size < replaced.size {
+    @merge_while_sparse(edit draft, fetch)
+  }
 
   changes = @commit(draft)
   if previous is none { @size += 1 }
@@ -133,6 +136,7 @@ pub fn PagedMap.remove<E>(edit self, key: [u8], fetch: fn(PageId) -> List<u8> fa
   hash = @hash_of(key)
   var draft = @load(@directory.bucket_of(hash), fetch)
   previous = draft.chain.remove(hash, key) else return Changes {}
+  @merge_while_sparse(edit draft, fetch)
 
   changes = @commit(draft)
   @size -= 1

@@ -38,12 +38,16 @@ fn Directory.slot_of(self, bucket: Prefix) -> Slot {
   @slots[bucket.bits << (@depth - bucket.depth)]
 }
 
-pub fn Directory.set_first_page(edit self, bucket: Prefix, first_page: PageId?) {
+// Makes this prefix a bucket, in place of any buckets inside it, and gives it a first page.
+pub fn Directory.assign(edit self, bucket: Prefix, first_page: PageId?) {
   require bucket.depth <= @depth
 
   spare_bits = @depth - bucket.depth
-  slot = Slot { first_page, depth: u8(bucket.depth) }
-  @slots[bucket.bits << spare_bits..(bucket.bits + 1) << spare_bits].fill(slot)
+  for index in bucket.bits << spare_bits..(bucket.bits + 1) << spare_bits {
+    if @slots[index].depth == @depth { @deepest_count -= 1 }
+    if bucket.depth == @depth { @deepest_count += 1 }
+    @slots[index] = Slot { first_page, depth: u8(bucket.depth) }
+  }
 }
 
 // Replaces a bucket with its two halves, which have no pages yet.
@@ -52,17 +56,8 @@ pub fn Directory.split(edit self, bucket: Prefix) {
 
   if bucket.depth == @depth { @double() }
   (low, high) = bucket.halves()
-  @set_first_page(low, none)
-  @set_first_page(high, none)
-  if low.depth == @depth { @deepest_count += 2 }
-}
-
-// Replaces a bucket and its sibling with their parent.
-pub fn Directory.merge(edit self, bucket: Prefix, first_page: PageId?) {
-  require 0 < bucket.depth <= @depth
-
-  @set_first_page(bucket.parent(), first_page)
-  if bucket.depth == @depth { @deepest_count -= 2 }
+  @assign(low, none)
+  @assign(high, none)
 }
 
 // Merges a bucket with its sibling for as long as one of them is empty. That changes no page.
@@ -73,8 +68,8 @@ pub fn Directory.merge_empty(edit self, start: Prefix) {
 
     (own, other) = (@first_page(bucket), @first_page(sibling))
     if own is not none and other is not none { return }
-    @merge(bucket, own else other)
     bucket = bucket.parent()
+    @assign(bucket, own else other)
   }
 }
 

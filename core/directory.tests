@@ -18,7 +18,7 @@ test "a directory behaves like a list of ranges" (steps: List<Step>) {
         (start, half) = (model[at].start, model[at].size / 2)
         if half == 0 { continue }
         directory.split(directory.bucket_of(hash_of(byte)))
-        directory.set_first_page(directory.bucket_of(hash_of(start)), page)
+        directory.assign(directory.bucket_of(hash_of(start)), page)
         model[at] = ModelBucket { start, size: half, page }
         model.insert(at + 1, ModelBucket { start: start + half, size: half, page: none })
         slot_count = max(slot_count, 256 / half)
@@ -30,7 +30,7 @@ test "a directory behaves like a list of ranges" (steps: List<Step>) {
         bucket = directory.bucket_of(hash_of(byte))
         expect (directory.sibling_of(bucket) is not none) == can_merge
         if not can_merge { continue }
-        directory.merge(bucket, page)
+        directory.assign(bucket.parent(), page)
         at = try model.find_where(range => range.start == start)
         model.replace_range(at, at + 2, [ModelBucket { start, size, page }])
       }
@@ -53,8 +53,8 @@ test "a directory behaves like a list of ranges" (steps: List<Step>) {
 test "empty buckets merge until both siblings have pages" {
   var directory = Directory.new()
   for _ in 0..4 { directory.split(directory.bucket_of(0)) }
-  directory.set_first_page(directory.bucket_of(0x1000_0000), 1)
-  directory.set_first_page(directory.bucket_of(0x8000_0000), 2)
+  directory.assign(directory.bucket_of(0x1000_0000), 1)
+  directory.assign(directory.bucket_of(0x8000_0000), 2)
   directory.merge_empty(directory.bucket_of(0))
   expect directory.bucket_of(0).depth == 1 and directory.first_page(directory.bucket_of(0)) == 1
 

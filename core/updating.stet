@@ -13,16 +13,52 @@ type Placement { bucket: Prefix, chain: Chain }
 
 fn PagedMap.load<E>(self, bucket: Prefix, fetch: fn(PageId) -> List<u8> fails E) -> Draft
     fails E | Refused {
-  fetched = @pages_of(bucket)
-  var chain = Chain.new()
-  for id in fetched { chain.push(@open(id, fetch(id))) }
-  Draft { bucket, chain, fetched }
+  var draft = Draft { bucket, chain: Chain.new(), fetched: [] }
+  @fetch_into(edit draft, @pages_of(bucket), fetch)
+  draft
 }
+
+fn PagedMap.fetch_into<E>(
+  self,
+  edit draft: Draft,
+  take ids: List<PageId>,
+  fetch: fn(PageId) -> List<u8> fails E,
+) fails E | Refused {
+  for id in ids { draft.chain.push(@open(id, fetch(id))) }
+  draft.fetched.append(ids)
+}
+
+// Takes the sibling's entries into a draft that has shrunk, for as long as the two are sparse.
+// A merge with an empty bucket needs no page, so it's left to `commit` unless another follows it.
+fn PagedMap.merge_while_sparse<E>(self, edit draft: Draft, fetch: fn(PageId) -> List<u8> fails E)
+    fails E | Refused {
+  var bucket = draft.bucket, used = draft.chain.used(), unfetched = List<PageId>()
+  while @directory.sibling_of(bucket) is some(sibling) {
+    decreases bucket.depth
+
+    sibling_pages = @pages_of(sibling)
+    sibling_used = sibling_pages.sum(id => @catalog.used(id))
+    both_have_entries = used > 0 and sibling_used > 0
+    used += sibling_used
+    if both_have_entries and not is_sparse(used, @capacity()) { return }
+
+    bucket = bucket.parent()
+    unfetched.append(sibling_pages)
+    if both_have_entries {
+      @fetch_into(edit draft, unfetched.take(), fetch)
+      draft.bucket = bucket
+    }
+  }
+}
+
+// A merged page keeps a quarter of its room, so that it doesn't split again at the next put.
+fn is_sparse(used: Int, capacity: Int) -> Bool { used <= capacity * 3 / 4 }
 
 fn PagedMap.commit(edit self, take draft: Draft) -> Changes {
   Draft { bucket, chain, fetched } = take draft
   depth_limit = max(@depth(), @affordable_depth())
   placements = split_to_fit(edit @directory, bucket, chain, depth_limit)
+  was_split = placements.size > 1
 
   // Ids are released first, so that a changed page gets its old one back.
   unchanged = unchanged_ids(placements)
@@ -33,9 +69,11 @@ fn PagedMap.commit(edit self, take draft: Draft) -> Changes {
   var writes = List<Write>()
   for placement in take placements {
     first_page = @catalog.add_chain((take placement.chain).into_pages(), edit writes)
-    @directory.set_first_page(placement.bucket, first_page)
+    @directory.assign(placement.bucket, first_page)
   }
 
+  if not was_split { @directory.merge_empty(bucket) }
+  @directory.shrink_toward(@tolerated_depth())
   Changes { writes, discards: fetched.filter(id => not @catalog.has(id)) }
 }
 
@@ -43,6 +81,12 @@ fn PagedMap.commit(edit self, take draft: Draft) -> Changes {
 fn PagedMap.affordable_depth(self) -> Depth {
   slots = u64(max(@page_count(), 1)) * @options.max_slots_per_page
   min(slots.bit_width() - 1, @options.max_depth)
+}
+
+// The directory may keep one bit more than it could now afford. Otherwise putting and removing one
+// key could double and halve all of it each time.
+fn PagedMap.tolerated_depth(self) -> Size {
+  if @page_count() == 0 { 0 } else { @affordable_depth() + 1 }
 }
 
 // Splits a bucket until each part fits in a page, or has only keys that can't be separated.

@@ -1,0 +1,82 @@
+import loosepages { Options, Refused }
+
+import ./shelf { Shelf, key_under, keys_under, page_for }
+
+// Two sibling pages, which hold four entries and two, and have room for four each.
+fn siblings() -> Shelf {
+  var shelf = Shelf.new(Options { page_size: page_for(4) })
+  for key in keys_under("0", 4) + keys_under("1", 2) { shelf.put(key, "ok") }
+  shelf
+}
+
+test "siblings merge once they'd fill three quarters of a page, and aren't fetched before" {
+  var shelf = siblings()
+  keys = keys_under("0", 3)
+  for key in keys[..2] {
+    expect shelf.remove(key).discards == [] and shelf.fetched.size == 1
+  }
+
+  changes = shelf.remove(keys[2])
+  expect shelf.fetched.size == 2 and changes.writes.size == 1 and changes.discards.size == 1
+  expect shelf.map.pages_for(key_under("0")) == shelf.map.pages_for(key_under("1"))
+}
+
+test "a value that shrinks can merge its page" {
+  var shelf = Shelf.new(Options { page_size: page_for(4) })
+  shelf.put(key_under("0"), "ok")
+  shelf.put(key_under("1"), "x".repeat(50))
+  expect shelf.map.page_count() == 2
+  shelf.put(key_under("1"), "ok")
+  expect shelf.map.page_count() == 1
+}
+
+test "an emptied page is discarded without its sibling being fetched or written" {
+  var shelf = siblings()
+  keys = keys_under("1", 2)
+  shelf.remove(keys[0])
+  changes = shelf.remove(keys[1])
+  expect changes.writes == [] and changes.discards == shelf.fetched and shelf.fetched.size == 1
+  expect shelf.map.pages_for(keys[0]) == shelf.map.pages_for(key_under("0"))
+}
+
+test "a page that gets a new sibling by merging can merge again" {
+  var shelf = Shelf.new(Options { page_size: page_for(4) })
+  for bits in ["1", "01"] { shelf.put(key_under(bits), "ok") }
+  shelf.put(key_under("00"), "x".repeat(50))
+  expect shelf.map.page_count() == 3
+  shelf.remove(key_under("00"))
+  expect shelf.map.page_count() == 1
+}
+
+test "a merge refuses an outdated sibling, and the removal doesn't happen" {
+  var shelf = siblings()
+  sibling = shelf.map.pages_for(key_under("1"))[0]
+  outdated = copy shelf.pages[sibling]
+  shelf.put(key_under("1"), "no")
+  shelf.pages[sibling] = outdated
+
+  keys = keys_under("0", 3)
+  for key in keys[..2] { shelf.remove(key) }
+  expect shelf.remove(keys[2]) fails Refused { reason: :outdated, .. }
+  expect shelf.get(keys[2]) == "ok".bytes and shelf.map.size == 4
+}
+
+test "putting and removing one key doesn't resize the directory each time" {
+  var shelf = Shelf.new(Options { page_size: page_for(1) })
+  for bits in ["0110", "0111"] { shelf.put(key_under(bits), "ok") }
+  shelf.remove(key_under("0111"))
+  expect shelf.map.depth() == 4
+}
+
+test "a map gives back its pages and its directory as it empties" {
+  var shelf = Shelf.new(Options { page_size: page_for(10) })
+  keys = keys_under("", 3000)
+  for key in keys { shelf.put(key, "ok") }
+  expect shelf.map.page_count() > 300 and shelf.map.depth() >= 10
+
+  for key in keys[30..] { shelf.remove(key) }
+  expect shelf.map.page_count() <= 10 and shelf.map.depth() <= 8
+
+  for key in keys[..30] { expect shelf.remove(key).previous == "ok".bytes }
+  expect shelf.pages.is_empty() and shelf.map.depth() == 0
+}
