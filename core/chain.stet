@@ -26,10 +26,6 @@ pub fn Chain.push(edit self, take page: Page) {
   }
 }
 
-pub fn Chain.append(edit self, take other: Chain) {
-  for page in take other.pages { @push(page) }
-}
-
 // Adds or replaces an entry, and returns the value that its key had.
 pub fn Chain.put(edit self, entry: Entry, page_size: PageSize) -> List<u8>? {
   previous = take_out(edit @pages, entry.hash, entry.key)

@@ -42,6 +42,6 @@ test "a chain behaves like a Map, and can be split and joined again" (steps: Lis
   expect low.contents().all((key, _) => key < 4) and high.contents().all((key, _) => key >= 4)
 
   var joined = low
-  joined.append(high)
+  for page in high.pages { joined.push(page) }
   expect joined.contents() == model
 }
