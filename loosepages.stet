@@ -143,6 +143,20 @@ pub fn PagedMap.remove<E>(edit self, key: [u8], fetch: fn(PageId) -> List<u8> fa
   Changes { ..changes, previous }
 }
 
+// Names all the pages in use, in ascending order.
+pub fn PagedMap.page_ids(self) -> List<PageId> { @catalog.ids() }
+
+// Checks a page, and returns its keys and values. To visit every entry once, call this for each of
+// `page_ids`, and don't change the map meanwhile.
+pub fn PagedMap.entries_in(self, id: PageId, take bytes: List<u8>) -> List<(List<u8>, List<u8>)>
+    fails Refused {
+  opened = @open(id, bytes)
+  List.filled_by(opened.count, index => {
+    entry = opened.entry_at(index)
+    (copy entry.key, copy entry.value)
+  })
+}
+
 fn PagedMap.capacity(self) -> Int { @options.page_size - page.header_size }
 
 fn PagedMap.hash_of(self, key: [u8]) -> u32 { u32(siphash.siphash13(@secret, 0, key) >> 32) }

@@ -24,6 +24,15 @@ pub fn Catalog.new() -> Catalog {
 
 pub fn Catalog.has(self, id: PageId) -> Bool { id < @records.size and @records[id] is not none }
 
+pub fn Catalog.ids(self) -> List<PageId> {
+  var ids = List<PageId>()
+  for id, record in @records {
+    if record is not none { ids.push(PageId(id)) }
+  }
+
+  ids
+}
+
 fn Catalog.record(self, id: PageId) -> edit Record {
   @records[id] else panic("a chain only has pages that are in use")
 }

@@ -35,3 +35,14 @@ test "an entry may fill a page, but not exceed it" {
     and error == TooLarge { size: limit + 1, limit }
   expect shelf.get("k") == value.bytes and shelf.map.max_entry_size() == limit
 }
+
+test "a walk through the pages visits each entry once" {
+  var shelf = Shelf.new(Options { page_size: 100 })
+  entries =
+    List.filled_by(100, number => (copy "key {number}".bytes, copy "{number * number}".bytes))
+  for (key, value) in entries { shelf.put(key, value) }
+
+  ids = shelf.map.page_ids()
+  expect ids == shelf.pages.keys().sorted()
+  expect ids.flat_map(id => shelf.map.entries_in(id, shelf.pages[id])).sorted() == entries.sorted()
+}

@@ -12,6 +12,7 @@ test "each operation refuses an outdated page, and then works with the current o
   expect shelf.map.get("gull", _ => outdated) fails Refused { id: 0, reason: :outdated }
   expect shelf.map.put("tern", "", _ => outdated) fails Refused { id: 0, reason: :outdated }
   expect shelf.map.remove("gull", _ => outdated) fails Refused { id: 0, reason: :outdated }
+  expect shelf.map.entries_in(0, outdated) fails Refused { id: 0, reason: :outdated }
   expect shelf.map.size == 1 and shelf.get("gull") is not none and shelf.get("tern") is none
 }
 
