@@ -63,7 +63,11 @@ fn refusal(bytes: [u8], size: PageSize, id: PageId, expected: Stamp) -> Reason? 
   none
 }
 
-fn checksum_of(bytes: [u8]) -> u32 { crc.crc32c(0, bytes[id_offset..]) }
+fn checksum_of(bytes: [u8]) -> u32 {
+  require bytes.size >= header_size
+
+  crc.crc32c(0, bytes[id_offset..])
+}
 
 // Returns where the last entry starts, or none if any entries or slots overlap.
 fn checked_data_start(bytes: [u8], count: Size) -> Size? {

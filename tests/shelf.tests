@@ -9,6 +9,8 @@ pub fn hash_of(key: [u8]) -> u32 { u32(siphash.siphash13(secret, 0, key) >> 32) 
 
 // Returns keys of six bytes whose hashes begin with these binary digits.
 pub fn keys_under(bits: Str, count: Size) -> List<Text> {
+  require bits.size <= 8 and bits.bytes.all(digit => digit is '0' | '1')
+
   var keys = List<Text>(), number = 0
   while keys.size < count {
     key = number.zero_pad(6)

@@ -1,0 +1,164 @@
+// Runs the map beside a plain Map, and checks each rule in NOTES.md after every step.
+
+import random
+
+import ./tests/shelf { Shelf, hash_of }
+
+// Reads a page's keys and values without the package's own reader.
+fn read_page(bytes: [u8]) -> List<([u8], [u8])> {
+  count = Int(bytes.load_le32(16))
+  var entries = List<([u8], [u8])>(), end = bytes.size
+  for index in 0..count {
+    key_start = Int(bytes.load_le32(24 + 12 * index))
+    value_start = Int(bytes.load_le32(28 + 12 * index))
+    entries.push((bytes[key_start..value_start], bytes[value_start..end]))
+    end = key_start
+  }
+
+  expect 20 + 12 * count <= end
+  entries
+}
+
+fn footprint(key: [u8], value: [u8]) -> Int { 12 + key.size + value.size }
+
+fn bits_of(key: [u8], depth: Int) -> Int { Int(hash_of(key)) / (1 << (32 - depth)) }
+
+type Trial {
+  shelf: Shelf,
+  model: Map<List<u8>, List<u8>> = Map(),
+  // The latest page under each id that has been replaced or discarded.
+  outdated: Map<PageId, List<u8>> = Map(),
+}
+
+data Unavailable {}
+
+// Puts the value, or removes the key if there's none.
+fn PagedMap.set<E>(
+  edit self,
+  key: [u8],
+  value: List<u8>?,
+  fetch: fn(PageId) -> List<u8> fails E,
+) -> Changes {
+  if value is some(bytes) { @put(key, bytes, fetch) } else { @remove(key, fetch) }
+}
+
+fn Trial.step(edit self, key: [u8], value: List<u8>?) {
+  before = copy @shelf
+  changes = if value is some(bytes) { @shelf.put(key, bytes) } else { @shelf.remove(key) }
+  previous = if value is some(bytes) { @model.put(key, bytes) } else { @model.swap_remove(key) }
+  expect changes.previous == previous
+
+  // The same step would have changed nothing if any page that it needed had been bad.
+  for bad in @shelf.fetched {
+    var map = copy before.map
+    expect map.set(key, value, id => if id == bad {
+      fail Unavailable {}
+    } else {
+      before.pages[id]
+    }) fails Unavailable {}
+
+    if @outdated.get(bad) is some(bytes) {
+      expect map.set(key, value, id => if id == bad {
+        bytes
+      } else {
+        before.pages[id]
+      }) fails Refused { reason: :outdated, .. }
+    }
+
+    expect map == before.map
+  }
+
+  for id in changes.writes.map(write => write.id) + changes.discards {
+    if before.pages.get(id) is some(bytes) { @outdated[id] = bytes }
+  }
+
+  if @shelf.map.depth() > before.map.depth() { @check_doubling(before.pages.size) }
+  @check_pages()
+  @check_buckets()
+  expect @shelf.get(key) == value and @shelf.map.pages_for(key).starts_with(@shelf.fetched)
+}
+
+// The directory needed its last bit, and could afford it.
+fn Trial.check_doubling(self, page_count: Size) {
+  (depth, options) = (@shelf.map.depth(), @shelf.map.options)
+  expect depth <= options.max_depth and 1 << depth <= page_count * options.max_slots_per_page
+  expect @model.keys().group_by(key => bits_of(key, depth - 1)).any((_, keys) => {
+    keys.sum(key => footprint(key, @model[key])) > options.page_size - 20
+      and keys.any(key => bits_of(key, depth) != bits_of(keys[0], depth))
+  })
+}
+
+// The pages hold just the model's entries, each once and in the chain that its hash selects.
+fn Trial.check_pages(self) {
+  map = @shelf.map
+  var found = Map<List<u8>, List<u8>>()
+  for id, bytes in @shelf.pages {
+    entries = read_page(bytes)
+    expect not entries.is_empty()
+    for (key, value) in entries {
+      slot = Prefix { bits: bits_of(key, map.depth()), depth: map.depth() }
+      expect map.pages_of(slot).has(id) and found.put(key, value) is none
+    }
+  }
+
+  expect found == @model and map.size == @model.size
+  expect map.page_ids() == @shelf.pages.keys().sorted() and map.page_count() == @shelf.pages.size
+}
+
+// No bucket spills unless it's too full for a page, and no siblings are left that should merge.
+fn Trial.check_buckets(self) {
+  map = @shelf.map
+  capacity = map.options.page_size - 20
+  var loads = Map<Prefix, Int>()
+  for key, value in @model {
+    loads.get_or_insert(map.directory.bucket_of(hash_of(key)), 0) += footprint(key, value)
+  }
+
+  for bucket, load in loads {
+    expect (map.pages_of(bucket).size > 1) == (load > capacity)
+    sibling = map.directory.sibling_of(bucket) else continue
+    expect loads.get(sibling) is some(other) and 4 * (load + other) > 3 * capacity
+  }
+}
+
+type Step = put(u8, u8) | remove(u8)
+
+test "generated steps keep every rule" (
+  extra_bytes: u8,
+  max_depth: Depth,
+  slot_bits: u8,
+  steps: List<Step>,
+) {
+  options = Options {
+    page_size: 33 + Int(extra_bytes),
+    max_depth,
+    max_slots_per_page: u32(1) << (slot_bits % 8),
+  }
+
+  var trial = Trial { shelf: Shelf.new(options) }
+  for step in steps {
+    match step {
+      :put(key, byte) =>
+        trial.step([key % 24], List.filled(Int(byte) % (Int(extra_bytes) + 1), byte))
+      :remove(key) => trial.step([key % 24], none)
+    }
+  }
+}
+
+test "a map keeps every rule as it grows, shrinks and empties" (seed: u64) {
+  set_time_limit(120s)
+  var rng = random.new(seed)
+  max_depth = try rng.choice([0, 2, 4, 32, 32, 32])
+  largest = try rng.choice([4, 30, 95])
+  var trial = Trial { shelf: Shelf.new(Options { page_size: 128, max_depth }) }
+  for percent_puts in [90, 30, 70] {
+    for _ in 0..60 {
+      value = List.filled(rng.below(largest + 1), u8(rng.below(256)))
+      key = u8(rng.below(48))
+      trial.step([key], if rng.below(100) < percent_puts { value } else { none })
+    }
+  }
+
+  for key in 0..48 { trial.step([u8(key)], none) }
+  expect trial.shelf.map.depth() == 0
+}
