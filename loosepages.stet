@@ -5,7 +5,7 @@
 
 pub module
 
-part core/updating
+part core/saving, core/updating
 
 import arrays
 import siphash

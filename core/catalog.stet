@@ -1,5 +1,7 @@
 // What the map remembers of each page that the caller keeps, and which ids are free.
 
+import bytes { Bytes }
+
 import ./page { Page, PageId, PageSize, Refused, Stamp }
 
 // A page for the caller to keep, in place of any that has the same id.
@@ -16,7 +18,13 @@ pub type Catalog {
   pub readonly page_count: Size,
   // All ids share this counter, so an id that's used again never repeats a version.
   last_version: u64,
+  // Pages up to this version may belong to a saved map.
+  saved_version: u64 = 0,
+  // The ids of such pages that are no longer in use. They mustn't be written until the next save.
+  held: List<PageId> = [],
 }
+
+pub Catalog is Bytes
 
 pub fn Catalog.new() -> Catalog {
   Catalog { records: [], free: [], page_count: 0, last_version: 0 }
@@ -91,10 +99,20 @@ fn Catalog.new_id(edit self) -> PageId {
   id
 }
 
-pub fn Catalog.release(edit self, id: PageId) {
-  require @has(id)
-
-  @free.push(id)
+// Takes a page out of use. Returns whether its id is now free, and not held for a saved map.
+pub fn Catalog.release(edit self, id: PageId) -> Bool {
+  is_free = @record(id).stamp.version > @saved_version
+  if is_free { @free.push(id) } else { @held.push(id) }
   @records[id] = none
   @page_count -= 1
+  is_free
+}
+
+// Protects the pages that are now in use, along with those of any earlier save.
+pub fn Catalog.begin_save(edit self) { @saved_version = @last_version }
+
+// Frees the pages that only earlier saves needed, and returns their ids.
+pub fn Catalog.finish_save(edit self) -> List<PageId> {
+  @free.extend(@held)
+  @held.take()
 }

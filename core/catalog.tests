@@ -5,7 +5,7 @@ test "a page is outdated once it's released, and stays so when its id is used ag
   first = catalog.add_blank()
   expect catalog.open(first.id, first.bytes, 32) succeeds
 
-  catalog.release(first.id)
+  expect catalog.release(first.id)
   expect catalog.open(first.id, first.bytes, 32) fails Refused { id: 0, reason: :outdated }
 
   second = catalog.add_blank()

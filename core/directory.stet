@@ -4,6 +4,8 @@
 // every value of the first `depth` bits, so a bucket with a shorter prefix has a run of equal
 // slots.
 
+import bytes { Bytes }
+
 import ./page { PageId }
 import ./prefix { Depth, Prefix, leading_bits }
 
@@ -16,6 +18,8 @@ pub type Directory {
   // How many buckets use all the directory's bits. While there are none, it can be halved.
   deepest_count: Size,
 } where slots.size == 1 << depth
+
+pub Directory is Bytes
 
 pub fn Directory.new() -> Directory {
   Directory { depth: 0, slots: [Slot { first_page: none, depth: 0 }], deepest_count: 1 }

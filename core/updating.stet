@@ -62,8 +62,10 @@ fn PagedMap.commit(edit self, take draft: Draft) -> Changes {
 
   // Ids are released first, so that a changed page gets its old one back.
   unchanged = unchanged_ids(placements)
+  var freed = List<PageId>()
   for id in fetched {
-    if not unchanged.has(id) { @catalog.release(id) }
+    if unchanged.has(id) { continue }
+    if @catalog.release(id) { freed.push(id) }
   }
 
   var writes = List<Write>()
@@ -74,7 +76,7 @@ fn PagedMap.commit(edit self, take draft: Draft) -> Changes {
 
   if not was_split { @directory.merge_empty(bucket) }
   @directory.shrink_toward(@tolerated_depth())
-  Changes { writes, discards: fetched.filter(id => not @catalog.has(id)) }
+  Changes { writes, discards: freed.filter(id => not @catalog.has(id)) }
 }
 
 // How far the directory may double, given the pages that are in use.

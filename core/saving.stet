@@ -1,0 +1,44 @@
+// Saving the directory, so that the pages can be used by a later run.
+//
+// A saved map refuses any page that's newer than it, so a crash would lose each page that had been
+// overwritten since. That's why a saved page moves to another id when it first changes.
+
+part of loosepages
+
+import bytes { Bytes }
+import crc
+
+PagedMap is Bytes
+
+const checksum_size = 4
+
+// The bytes didn't come from `save`, or have been damaged since.
+pub data Unreadable {}
+
+Unreadable is Shown {
+  fn text(self) -> Text { "these bytes are damaged, or aren't a saved map" }
+}
+
+// Calls `store` with all of the map except its pages, including the secret. That should make the
+// pages durable, and then atomically replace the last saved bytes with these.
+//
+// Until the next save succeeds, no operation overwrites or discards a page that these bytes refer
+// to. The result is the pages that were being kept for the last save, which you can now discard. If
+// `store` fails, both saves stay usable, since either may be the one that you have.
+pub fn PagedMap.save<E>(edit self, store: fn([u8]) fails E) -> List<PageId> fails E {
+  @catalog.begin_save()
+  var saved = bytes.encode(self)
+  saved.put_le32(crc.crc32c(0, saved))
+  store(saved)
+  @catalog.finish_save()
+}
+
+// Returns the map as it was when it was saved. Any page that isn't in its `page_ids` is left over
+// from other work, and you can discard it or leave it to be overwritten.
+pub fn PagedMap.restore(saved: [u8]) -> PagedMap fails Unreadable {
+  body = saved.slice(0, saved.size - checksum_size) else fail Unreadable {}
+  if saved.le32(body.size) != crc.crc32c(0, body) { fail Unreadable {} }
+  var map = bytes.try_decode<PagedMap>(body) else fail Unreadable {}
+  _ = map.catalog.finish_save()
+  map
+}

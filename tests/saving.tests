@@ -1,0 +1,94 @@
+import loosepages { Options, PagedMap, Refused, Unreadable }
+
+import ./shelf { Shelf }
+
+fn save(edit shelf: Shelf) -> List<u8> {
+  var saved = List<u8>()
+  for id in shelf.map.save(bytes => saved = bytes) {
+    expect shelf.pages.swap_remove(id) is not none
+  }
+
+  saved
+}
+
+test "a saved page moves when it first changes, and is discarded by the next save" {
+  var shelf = Shelf.new(Options {})
+  shelf.put("gull", "gray")
+  _ = save(edit shelf)
+  for color in ["white", "black"] {
+    changes = shelf.put("gull", color)
+    expect changes.writes.map(write => write.id) == [1] and changes.discards == []
+  }
+
+  shelf.map = PagedMap.restore(save(edit shelf))
+  expect shelf.pages.keys() == [1] and shelf.get("gull") == "black".bytes
+}
+
+test "a page from before a crash is refused, though its version has been used again" {
+  var shelf = Shelf.new(Options {})
+  saved = save(edit shelf)
+  lost = shelf.put("gull", "gray").writes[0].bytes
+  shelf.map = PagedMap.restore(saved)
+  shelf.put("gull", "blue")
+  expect shelf.map.get("gull", _ => lost) fails Refused { id: 0, reason: :foreign }
+}
+
+test "run after run uses the same ids" {
+  var shelf = Shelf.new(Options {})
+  for run in 0..10 {
+    expect shelf.put("run", "{run}").writes[0].id < 2
+    shelf.map = PagedMap.restore(save(edit shelf))
+  }
+}
+
+test "a saved map that's cut short or damaged isn't restored" {
+  var shelf = Shelf.new(Options { page_size: 40 })
+  for key in ["gull", "tern"] { shelf.put(key, "") }
+  saved = save(edit shelf)
+  for at in 0..saved.size {
+    var damaged = copy saved
+    damaged[at] ^= 1
+    expect PagedMap.restore(damaged) fails Unreadable {}
+    expect PagedMap.restore(saved[..at]) fails Unreadable {}
+  }
+}
+
+type Step = put(u8, u8) | remove(u8) | save | fail_to_save(was_stored: Bool) | crash
+
+data StoreFailed {}
+
+test "a crash goes back to the last save that was stored" (steps: List<Step>) {
+  var shelf = Shelf.new(Options { page_size: 64, max_depth: 2 }), model = Map<u8, List<u8>>()
+  var stored = (save(edit shelf), model)
+  for step in steps {
+    match step {
+      :put(key, byte) => {
+        model[key % 12] = List.filled(byte % 32, byte)
+        shelf.put([key % 12], model[key % 12])
+      }
+      :remove(key) => expect shelf.remove([key % 12]).previous == model.swap_remove(key % 12)
+      :save => {
+        stored = (save(edit shelf), model)
+        expect shelf.pages.keys().sorted() == shelf.map.page_ids()
+      }
+      :fail_to_save(was_stored) => {
+        _ = shelf.map.save(bytes => {
+          if was_stored { stored = (copy bytes, model) }
+          fail StoreFailed {}
+        }) catch _ {}
+      }
+      :crash => {
+        (shelf.map, model) = (PagedMap.restore(stored.0), stored.1)
+        in_use = shelf.map.page_ids()
+        shelf.pages.retain((id, _) => in_use.has(id))
+      }
+    }
+
+    restored = PagedMap.restore(stored.0)
+    expect restored.size == stored.1.size
+    for key in u8(0)..12 {
+      expect shelf.get([key]) == model.get(key)
+      expect restored.get([key], id => shelf.pages[id]) == stored.1.get(key)
+    }
+  }
+}
