@@ -1,0 +1,22 @@
+import sim
+import system { FakeDisk }
+
+with Fs, Disk, FileInfo, FileControl = FakeDisk.new()
+
+fn words(text: Str) -> List<List<u8>> { text.words().map(word => copy word.bytes) }
+
+test "counts last from one run to the next" {
+  expect count_words(words("gull tern gull")) == [1, 1, 2]
+  expect count_words(words("gull auk")) == [3, 1]
+}
+
+test "a run that fails or crashes counts all its words or none" {
+  _ = count_words(words("gull tern"))
+  simulate(() => sim.with_crashes(() => {
+    _ = count_words(words("gull tern")) catch _ {}
+  }))
+
+  Disk.restart(Sim.below(9))
+  counts = count_words(words("gull tern"))
+  expect counts[0] == counts[1] and counts[0] >= 2
+}
