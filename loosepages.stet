@@ -7,7 +7,6 @@ pub module
 
 part core/saving, core/updating
 
-import arrays
 import siphash
 
 import ./core/catalog { Catalog }
@@ -61,7 +60,7 @@ pub type PagedMap {
   pub readonly options: Options,
   // The number of entries.
   pub readonly size: Size,
-  secret: [u8; 16],
+  hash_key: [u8; 16],
   directory: Directory,
   catalog: Catalog,
 }
@@ -71,13 +70,9 @@ pub type PagedMap {
 pub fn PagedMap.new(secret: [u8], options: Options = Options {}) -> PagedMap {
   require secret.size == 16
 
-  PagedMap {
-    options,
-    size: 0,
-    secret: arrays.filled_by(at => secret[at]),
-    directory: Directory.new(),
-    catalog: Catalog.new(),
-  }
+  var hash_key = [u8(0); 16]
+  hash_key.copy_from(secret)
+  PagedMap { options, size: 0, hash_key, directory: Directory.new(), catalog: Catalog.new() }
 }
 
 // The most bytes that a key and its value can have between them.
@@ -159,7 +154,7 @@ pub fn PagedMap.entries_in(self, id: PageId, take bytes: List<u8>) -> List<(List
 
 fn PagedMap.capacity(self) -> Int { @options.page_size - page.header_size }
 
-fn PagedMap.hash_of(self, key: [u8]) -> u32 { u32(siphash.siphash13(@secret, 0, key) >> 32) }
+fn PagedMap.hash_of(self, key: [u8]) -> u32 { u32(siphash.siphash13(@hash_key, 0, key) >> 32) }
 
 fn PagedMap.pages_of(self, bucket: Prefix) -> List<PageId> {
   @catalog.chain_from(@directory.first_page(bucket))
