@@ -93,8 +93,15 @@ pub fn PagedMap.pages_for(self, key: [u8]) -> List<PageId> {
 // Returns the key's value, if it has one.
 pub fn PagedMap.get<E>(self, key: [u8], fetch: fn(PageId) -> List<u8> fails E) -> List<u8>?
     fails E | Refused {
+  // It only searches a page that it has just checked, and that isn't outdated.
+  claim before Page.find(searched, _, _) {
+    last PagedMap.open(_, id, given) returned opened
+      and opened == searched
+      and not @is_outdated(id, given)
+  }
+
   hash = @hash_of(key)
-  var next = @directory.first_page(@directory.bucket_of(hash))
+  var next = @directory.page_for(hash)
   while next is some(id) {
     fetched = @open(id, fetch(id))
     if fetched.find(hash, key) is some(index) { return fetched.entry_at(index).value }
@@ -111,6 +118,10 @@ pub fn PagedMap.put<E>(
   value: [u8],
   fetch: fn(PageId) -> List<u8> fails E,
 ) -> Changes fails E | Refused | TooLarge {
+  claim if fails { identical(self, old self) }
+  claim if succeeds { @follows(old self) and @has_applied(result, old self) }
+  claim if succeeds { PagedMap.open never failed }
+
   size = key.size + value.size
   if size > @max_entry_size() { fail TooLarge { size, limit: @max_entry_size() } }
   hash = @hash_of(key)
@@ -128,6 +139,10 @@ pub fn PagedMap.put<E>(
 // Removes the key's entry, if it has one. If it fails, the map is unchanged.
 pub fn PagedMap.remove<E>(edit self, key: [u8], fetch: fn(PageId) -> List<u8> fails E) -> Changes
     fails E | Refused {
+  claim if fails { identical(self, old self) }
+  claim if succeeds { @follows(old self) and @has_applied(result, old self) }
+  claim if succeeds { PagedMap.open never failed }
+
   hash = @hash_of(key)
   var draft = @load(@directory.bucket_of(hash), fetch)
   previous = draft.chain.remove(hash, key) else return Changes {}
@@ -161,5 +176,23 @@ fn PagedMap.pages_of(self, bucket: Prefix) -> List<PageId> {
 }
 
 fn PagedMap.open(self, id: PageId, take bytes: List<u8>) -> Page fails Refused {
+  claim if @is_outdated(id, old bytes) { fails }
+
   @catalog.open(id, bytes, @options.page_size)
+}
+
+// The claims above are written in terms of these definitions.
+
+// Whether these bytes are older than any page that the map will accept under the id.
+pub spec fn PagedMap.is_outdated(self, id: PageId, bytes: [u8]) -> Bool {
+  page.version_of(bytes) is some(version) and version < @catalog.oldest_accepted(id)
+}
+
+// Every page that was outdated for the earlier map is still outdated.
+spec fn PagedMap.follows(self, earlier: PagedMap) -> Bool { @catalog.follows(earlier.catalog) }
+
+// The earlier map's pages are outdated wherever these changes write or discard one.
+spec fn PagedMap.has_applied(self, changes: Changes, earlier: PagedMap) -> Bool {
+  (every write in changes.writes { @catalog.has_replaced(write.id, earlier.catalog) })
+    and every id in changes.discards { @catalog.has_replaced(id, earlier.catalog) }
 }

@@ -23,6 +23,9 @@ pub type Catalog {
   // The ids of such pages that are no longer in use. They mustn't be written until the next save.
   held: List<PageId> = [],
 }
+  claim every record in @records {
+    if record is some(found) { found.stamp.version <= @last_version }
+  }
 
 pub Catalog is Bytes
 
@@ -62,14 +65,24 @@ pub fn Catalog.chain_from(self, first: PageId?) -> List<PageId> {
 
 // Checks that these bytes are the page that was last written under the id.
 pub fn Catalog.open(self, id: PageId, take bytes: List<u8>, size: PageSize) -> Page fails Refused {
+  claim if succeeds {
+    page.version_of(old bytes) == @oldest_accepted(id) and @oldest_accepted(id) < @next_version()
+  }
+
   if not @has(id) { fail Refused { id, reason: :outdated } }
   Page.open(bytes, size, id, @record(id).stamp)
 }
 
 // Links the pages in order, and returns the first one's id. Each that has changed gets a write.
 pub fn Catalog.add_chain(edit self, take pages: List<Page>, edit writes: List<Write>) -> PageId? {
+  claim @follows(old self) and (old writes).is_prefix_of(writes)
+  claim every at in old writes.size..writes.size { @has_replaced(writes[at].id, old self) }
+
   var first: PageId? = none
   while pages.pop() is some(page) {
+    invariant @follows(old self) and (old writes).is_prefix_of(writes)
+    invariant every at in old writes.size..writes.size { @has_replaced(writes[at].id, old self) }
+
     id = page.stored_as else {
       writes.push(@add(page))
       writes[writes.size - 1].id
@@ -84,6 +97,8 @@ pub fn Catalog.add_chain(edit self, take pages: List<Page>, edit writes: List<Wr
 
 // Gives a page a new version, and the id that was freed last.
 fn Catalog.add(edit self, take page: Page) -> Write {
+  claim @follows(old self) and @has_replaced(result.id, old self)
+
   id = @free.pop() else @new_id()
   used = u32(page.used())
   @last_version += 1
@@ -101,6 +116,8 @@ fn Catalog.new_id(edit self) -> PageId {
 
 // Takes a page out of use. Returns whether its id is now free, and not held for a saved map.
 pub fn Catalog.release(edit self, id: PageId) -> Bool {
+  claim @follows(old self)
+
   is_free = @record(id).stamp.version > @saved_version
   if is_free { @free.push(id) } else { @held.push(id) }
   @records[id] = none
@@ -115,4 +132,28 @@ pub fn Catalog.begin_save(edit self) { @saved_version = @last_version }
 pub fn Catalog.finish_save(edit self) -> List<PageId> {
   @free.extend(@held)
   @held.take()
+}
+
+// The claims above are written in terms of these definitions.
+
+// The oldest version that can be accepted under an id, now or later.
+pub spec fn Catalog.oldest_accepted(self, id: PageId) -> Int {
+  if id < @records.size and @records[id] is some(record) {
+    record.stamp.version
+  } else {
+    @next_version()
+  }
+}
+
+pub spec fn Catalog.next_version(self) -> Int { @last_version + 1 }
+
+// No page that was outdated for the earlier catalog has become acceptable again.
+pub spec fn Catalog.follows(self, earlier: Catalog) -> Bool {
+  @next_version() >= earlier.next_version()
+    and every id: PageId { @oldest_accepted(id) >= earlier.oldest_accepted(id) }
+}
+
+// Every page that the earlier catalog had written under this id is outdated.
+pub spec fn Catalog.has_replaced(self, id: PageId, earlier: Catalog) -> Bool {
+  @oldest_accepted(id) >= earlier.next_version()
 }

@@ -18,6 +18,8 @@ pub type Directory {
   // How many buckets use all the directory's bits. While there are none, it can be halved.
   deepest_count: Size,
 } where slots.size == 1 << depth
+  // Nothing but a split makes it larger.
+  claim every pub method except [split] { @depth <= old @depth }
 
 pub Directory is Bytes
 
@@ -27,6 +29,11 @@ pub fn Directory.new() -> Directory {
 
 pub fn Directory.bucket_of(self, hash: u32) -> Prefix {
   Prefix.of_hash(hash, @slots[leading_bits(hash, @depth)].depth)
+}
+
+// The first page of the bucket that the hash is in.
+pub fn Directory.page_for(self, hash: u32) -> PageId? {
+  @slots[leading_bits(hash, @depth)].first_page
 }
 
 pub fn Directory.first_page(self, bucket: Prefix) -> PageId? { @slot_of(bucket).first_page }
@@ -45,18 +52,43 @@ fn Directory.slot_of(self, bucket: Prefix) -> Slot {
 // Makes this prefix a bucket, in place of any buckets inside it, and gives it a first page.
 pub fn Directory.assign(edit self, bucket: Prefix, first_page: PageId?) {
   require bucket.depth <= @depth
+  claim @depth == old @depth
+  claim every hash: u32 {
+    @page_for(hash) == if bucket.covers(hash) { first_page } else { (old self).page_for(hash) }
+  }
 
   spare_bits = @depth - bucket.depth
   for index in bucket.bits << spare_bits..(bucket.bits + 1) << spare_bits {
+    invariant @depth == old @depth
+    invariant every at, slot in @slots {
+      slot.first_page
+        == if bucket.bits << spare_bits <= at < index {
+          first_page
+        } else {
+          (old @slots)[at].first_page
+        }
+    }
+
     if @slots[index].depth == @depth { @deepest_count -= 1 }
     if bucket.depth == @depth { @deepest_count += 1 }
     @slots[index] = Slot { first_page, depth: u8(bucket.depth) }
+  }
+
+  prove every hash: u32 {
+    bucket.covers(hash)
+      == (bucket.bits << spare_bits <= leading_bits(hash, @depth) < (bucket.bits + 1) << spare_bits)
+  } by {
+    prefix.covers_a_run(bucket, hash, @depth)
   }
 }
 
 // Replaces a bucket with its two halves, which have no pages yet.
 pub fn Directory.split(edit self, bucket: Prefix) {
   require bucket.depth <= @depth, bucket.depth < prefix.hash_bits
+  claim @depth == if bucket.depth == old @depth { old @depth + 1 } else { old @depth }
+  claim every hash: u32 {
+    bucket.covers(hash) or @page_for(hash) == (old self).page_for(hash)
+  }
 
   if bucket.depth == @depth { @double() }
   (low, high) = bucket.halves()
@@ -83,6 +115,9 @@ pub fn Directory.shrink_toward(edit self, depth: Size) {
 }
 
 fn Directory.double(edit self) {
+  claim @depth == old @depth + 1
+  claim every hash: u32 { @page_for(hash) == (old self).page_for(hash) }
+
   slots = List.filled_by(@slots.size * 2, index => @slots[index / 2])
   self = Directory { depth: @depth + 1, slots, deepest_count: 0 }
 }

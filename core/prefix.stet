@@ -39,3 +39,12 @@ pub fn Prefix.sibling(self) -> Prefix {
 expect Prefix.of_hash(0xa000_0000, 3) == Prefix { bits: 0b101, depth: 3 }
 expect Prefix.of_hash(0xffff_ffff, 0) == Prefix { bits: 0, depth: 0 }
 expect Prefix.of_hash(0xffff_ffff, 32).sibling() == Prefix { bits: 0xffff_fffe, depth: 32 }
+
+// Among longer prefixes, those that begin with this one are consecutive.
+pub proof fn covers_a_run(prefix: Prefix, hash: u32, depth: Depth) {
+  require prefix.depth <= depth
+
+  spec spare_bits = depth - prefix.depth
+  claim prefix.covers(hash)
+    == (prefix.bits << spare_bits <= leading_bits(hash, depth) < (prefix.bits + 1) << spare_bits)
+}

@@ -33,8 +33,14 @@ Refused is Shown {
   fn text(self) -> Text { "page {@id} was refused, since {@reason.explanation}" }
 }
 
+pub spec fn version_of(bytes: [u8]) -> Int? {
+  if bytes.size >= header_size { Int(bytes[..header_size].load_le64(version_offset)) } else { none }
+}
+
 // Returns the bytes for the caller to keep, and the stamp that `open` will know them by.
 pub fn Page.seal(take self, id: PageId, version: u64) -> (List<u8>, Stamp) {
+  claim result.1.version == version and version_of(result.0) == Int(version)
+
   Page { bytes: unsealed, count, .. } = take self
   var bytes = unsealed
   bytes.store_le32(id_offset, id)
@@ -47,6 +53,8 @@ pub fn Page.seal(take self, id: PageId, version: u64) -> (List<u8>, Stamp) {
 
 pub fn Page.open(take bytes: List<u8>, size: PageSize, id: PageId, expected: Stamp) -> Page
     fails Refused {
+  claim if succeeds { version_of(old bytes) == Int(expected.version) }
+
   if refusal(bytes, size, id, expected) is some(reason) { fail Refused { id, reason } }
   count: Size = bytes.load_le32(count_offset)
   data_start = checked_data_start(bytes, count) else fail Refused { id, reason: :damaged }

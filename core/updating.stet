@@ -24,6 +24,8 @@ fn PagedMap.fetch_into<E>(
   take ids: List<PageId>,
   fetch: fn(PageId) -> List<u8> fails E,
 ) fails E | Refused {
+  claim if succeeds { PagedMap.open never failed }
+
   for id in ids { draft.chain.push(@open(id, fetch(id))) }
   draft.fetched.append(ids)
 }
@@ -32,6 +34,8 @@ fn PagedMap.fetch_into<E>(
 // A merge with an empty bucket needs no page, so it's left to `commit` unless another follows it.
 fn PagedMap.merge_while_sparse<E>(self, edit draft: Draft, fetch: fn(PageId) -> List<u8> fails E)
     fails E | Refused {
+  claim if succeeds { PagedMap.open never failed }
+
   var bucket = draft.bucket, used = draft.chain.used(), unfetched = List<PageId>()
   while @directory.sibling_of(bucket) is some(sibling) {
     decreases bucket.depth
@@ -55,6 +59,8 @@ fn PagedMap.merge_while_sparse<E>(self, edit draft: Draft, fetch: fn(PageId) -> 
 fn is_sparse(used: Int, capacity: Int) -> Bool { used <= capacity * 3 / 4 }
 
 fn PagedMap.commit(edit self, take draft: Draft) -> Changes {
+  claim @follows(old self) and @has_applied(result, old self)
+
   Draft { bucket, chain, fetched } = take draft
   depth_limit = max(@depth(), @affordable_depth())
   placements = split_to_fit(edit @directory, bucket, chain, depth_limit)
@@ -64,12 +70,17 @@ fn PagedMap.commit(edit self, take draft: Draft) -> Changes {
   unchanged = unchanged_ids(placements)
   var freed = List<PageId>()
   for id in fetched {
+    invariant @follows(old self)
+
     if unchanged.has(id) { continue }
     if @catalog.release(id) { freed.push(id) }
   }
 
   var writes = List<Write>()
   for placement in take placements {
+    invariant @follows(old self)
+    invariant every write in writes { @catalog.has_replaced(write.id, old @catalog) }
+
     first_page = @catalog.add_chain((take placement.chain).into_pages(), edit writes)
     @directory.assign(placement.bucket, first_page)
   }
@@ -99,6 +110,7 @@ fn split_to_fit(
   depth_limit: Depth,
 ) -> List<Placement> {
   decreases prefix.hash_bits - bucket.depth
+  claim directory.depth <= max(old directory.depth, depth_limit)
 
   if chain.pages.size <= 1 or bucket.depth >= depth_limit or not chain.is_separable(depth_limit) {
     return [Placement { bucket, chain }]
