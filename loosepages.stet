@@ -9,7 +9,7 @@ part core/saving, core/updating
 
 import siphash
 
-import ./core/catalog { Catalog }
+import ./core/catalog { Catalog, all_have_size }
 import ./core/directory { Directory }
 import ./core/page { Entry, Page }
 import ./core/prefix { Prefix }
@@ -121,12 +121,13 @@ pub fn PagedMap.put<E>(
   claim if fails { identical(self, old self) }
   claim if succeeds { @follows(old self) and @has_applied(result, old self) }
   claim if succeeds { PagedMap.open never failed }
+  claim if succeeds { all_have_size(result.writes, @options.page_size) }
 
   size = key.size + value.size
   if size > @max_entry_size() { fail TooLarge { size, limit: @max_entry_size() } }
   hash = @hash_of(key)
   var draft = @load(@directory.bucket_of(hash), fetch)
-  previous = draft.chain.put(Entry { hash, key, value }, @options.page_size)
+  previous = draft.chain.put(Entry { hash, key, value })
   if previous is some(replaced) and value.size < replaced.size {
     @merge_while_sparse(edit draft, fetch)
   }
@@ -142,6 +143,7 @@ pub fn PagedMap.remove<E>(edit self, key: [u8], fetch: fn(PageId) -> List<u8> fa
   claim if fails { identical(self, old self) }
   claim if succeeds { @follows(old self) and @has_applied(result, old self) }
   claim if succeeds { PagedMap.open never failed }
+  claim if succeeds { all_have_size(result.writes, @options.page_size) }
 
   hash = @hash_of(key)
   var draft = @load(@directory.bucket_of(hash), fetch)

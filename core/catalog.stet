@@ -2,6 +2,7 @@
 
 import bytes { Bytes }
 
+import ./chain { Chain }
 import ./page { Page, PageId, PageSize, Refused, Stamp }
 
 // A page for the caller to keep, in place of any that has the same id.
@@ -74,13 +75,16 @@ pub fn Catalog.open(self, id: PageId, take bytes: List<u8>, size: PageSize) -> P
 }
 
 // Links the pages in order, and returns the first one's id. Each that has changed gets a write.
-pub fn Catalog.add_chain(edit self, take pages: List<Page>, edit writes: List<Write>) -> PageId? {
+pub fn Catalog.add_chain(edit self, take chain: Chain, edit writes: List<Write>) -> PageId? {
   claim @follows(old self) and (old writes).is_prefix_of(writes)
   claim every at in old writes.size..writes.size { @has_replaced(writes[at].id, old self) }
+  claim all_have_size(writes[old writes.size..], old chain.page_size)
 
-  var first: PageId? = none
+  var pages = chain.into_pages(), first: PageId? = none
   while pages.pop() is some(page) {
     invariant @follows(old self) and (old writes).is_prefix_of(writes)
+    invariant every unwritten in pages { unwritten.size() == old chain.page_size }
+    invariant all_have_size(writes[old writes.size..], old chain.page_size)
     invariant every at in old writes.size..writes.size { @has_replaced(writes[at].id, old self) }
 
     id = page.stored_as else {
@@ -98,6 +102,7 @@ pub fn Catalog.add_chain(edit self, take pages: List<Page>, edit writes: List<Wr
 // Gives a page a new version, and the id that was freed last.
 fn Catalog.add(edit self, take page: Page) -> Write {
   claim @follows(old self) and @has_replaced(result.id, old self)
+  claim result.bytes.size == old page.size()
 
   id = @free.pop() else @new_id()
   used = u32(page.used())
@@ -156,4 +161,8 @@ pub spec fn Catalog.follows(self, earlier: Catalog) -> Bool {
 // Every page that the earlier catalog had written under this id is outdated.
 pub spec fn Catalog.has_replaced(self, id: PageId, earlier: Catalog) -> Bool {
   @oldest_accepted(id) >= earlier.next_version()
+}
+
+pub spec fn all_have_size(writes: [Write], size: Int) -> Bool {
+  every write in writes { write.bytes.size == size }
 }

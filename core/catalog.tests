@@ -1,14 +1,18 @@
-fn Catalog.add_blank(edit self) -> Write { @add(Page.new(32)) }
+fn full_page() -> Page {
+  var full = Page.new(32)
+  full.add(page.Entry { hash: 0, key: "", value: "" })
+  full
+}
 
 test "a page is outdated once it's released, and stays so when its id is used again" {
   var catalog = Catalog.new()
-  first = catalog.add_blank()
+  first = catalog.add(full_page())
   expect catalog.open(first.id, first.bytes, 32) succeeds
 
   expect catalog.release(first.id)
   expect catalog.open(first.id, first.bytes, 32) fails Refused { id: 0, reason: :outdated }
 
-  second = catalog.add_blank()
+  second = catalog.add(full_page())
   expect second.id == first.id and catalog.page_count == 1
   expect catalog.open(first.id, first.bytes, 32) fails Refused { id: 0, reason: :outdated }
   expect catalog.open(second.id, second.bytes, 32) succeeds
@@ -16,9 +20,11 @@ test "a page is outdated once it's released, and stays so when its id is used ag
 
 test "a chain is linked in order, and only its changed pages are written" {
   var catalog = Catalog.new(), writes = List<Write>()
-  stored = catalog.add_blank()
+  stored = catalog.add(full_page())
   unchanged = catalog.open(stored.id, stored.bytes, 32)
-  first = catalog.add_chain([Page.new(32), unchanged, Page.new(32)], edit writes)
+  var pages = Chain.new(32)
+  for each in [full_page(), unchanged, full_page()] { pages.push(each) }
+  first = catalog.add_chain(pages, edit writes)
   expect catalog.chain_from(first) == [2, 0, 1] and writes.map(write => write.id) == [1, 2]
-  expect catalog.add_chain([], edit writes) is none
+  expect catalog.add_chain(Chain.new(32), edit writes) is none
 }

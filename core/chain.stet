@@ -7,9 +7,10 @@
 import ./page { Entry, Page, PageSize }
 import ./prefix { Depth, Prefix }
 
-pub type Chain { pub readonly pages: List<Page> }
+pub type Chain { pub readonly page_size: PageSize, pub readonly pages: List<Page> }
+  claim every page in @pages { page.size() == @page_size }
 
-pub fn Chain.new() -> Chain { Chain { pages: [] } }
+pub fn Chain.new(page_size: PageSize) -> Chain { Chain { page_size, pages: [] } }
 
 pub fn Chain.into_pages(take self) -> List<Page> { @pages }
 
@@ -18,6 +19,8 @@ pub fn Chain.used(self) -> Int { @pages.sum(page => page.used()) }
 
 // Adds a page at the end, or just its entries if the last page has room for them all.
 pub fn Chain.push(edit self, take page: Page) {
+  require page.size() == @page_size
+
   if page.count == 0 { return }
   if edit @pages.last() is some(last) and page.used() <= last.room() {
     last.add_all(page)
@@ -27,12 +30,12 @@ pub fn Chain.push(edit self, take page: Page) {
 }
 
 // Adds or replaces an entry, and returns the value that its key had.
-pub fn Chain.put(edit self, entry: Entry, page_size: PageSize) -> List<u8>? {
+pub fn Chain.put(edit self, entry: Entry) -> List<u8>? {
   previous = take_out(edit @pages, entry.hash, entry.key)
   if page_with_room(@pages, entry.footprint()) is some(at) {
     @pages[at].add(entry)
   } else {
-    var page = Page.new(page_size)
+    var page = Page.new(@page_size)
     page.add(entry)
     @pages.push(page)
   }
@@ -80,7 +83,7 @@ pub fn Chain.is_separable(self, depth: Depth) -> Bool {
 
 // Returns a chain of the entries that the prefix covers, and a chain of the rest.
 pub fn Chain.split(take self, prefix: Prefix) -> (Chain, Chain) {
-  var inside = Chain.new(), outside = Chain.new()
+  var inside = Chain.new(@page_size), outside = Chain.new(@page_size)
   for page in take @pages {
     (covered, rest) = page.split(prefix)
     inside.push(covered)

@@ -22,13 +22,13 @@ fn Chain.contents(self) -> Map<u8, List<u8>> {
 }
 
 test "a chain behaves like a Map, and can be split and joined again" (steps: List<Step>) {
-  var chain = Chain.new(), model = Map<u8, List<u8>>()
+  var chain = Chain.new(page_size), model = Map<u8, List<u8>>()
   for step in steps {
     match step {
       :put(key, byte) => {
         value = List.filled(byte % 48, byte)
         entry = Entry { hash: hash_of(key), key: [key], value }
-        expect chain.put(entry, page_size) == model.put(key, value)
+        expect chain.put(entry) == model.put(key, value)
       }
       :remove(key) => expect chain.remove(hash_of(key), [key]) == model.swap_remove(key)
     }

@@ -34,6 +34,8 @@ pub fn Page.new(size: PageSize) -> Page {
   Page { bytes: List.filled(size, u8(0)), count: 0, data_start: size }
 }
 
+pub fn Page.size(self) -> Size { @bytes.size }
+
 // The total footprint of the entries.
 pub fn Page.used(self) -> Int { @bytes.size - header_size - @room() }
 
@@ -70,6 +72,7 @@ pub fn Page.find(self, hash: u32, key: [u8]) -> Size? {
 
 pub fn Page.add(edit self, entry: Entry) {
   require entry.footprint() <= @room()
+  claim @size() == old @size() and @room() == old @room() - entry.footprint()
 
   value_start = @data_start - entry.value.size
   key_start = value_start - entry.key.size
@@ -84,6 +87,7 @@ pub fn Page.add(edit self, entry: Entry) {
 // Closes the gap that the entry leaves, so that a page's room is always in one piece.
 pub fn Page.remove_at(edit self, index: Size) {
   require index < @count
+  claim @size() == old @size()
 
   start = @key_start(index)
   gap = @value_end(index) - start
@@ -109,6 +113,7 @@ fn store_slot(edit bytes: [u8], index: Size, hash: u32, key_start: Int, value_st
 
 pub fn Page.add_all(edit self, other: Page) {
   require other.used() <= @room()
+  claim @size() == old @size()
 
   for index in 0..other.count { @add(other.entry_at(index)) }
 }
@@ -116,7 +121,9 @@ pub fn Page.add_all(edit self, other: Page) {
 // Returns a page of the entries that the prefix covers, and a page of the rest. If they all go one
 // way, that page is this one, and so it needn't be written again.
 pub fn Page.split(take self, prefix: Prefix) -> (Page, Page) {
-  var inside = Page.new(@bytes.size), outside = Page.new(@bytes.size)
+  claim result.0.size() == old @size() and result.1.size() == old @size()
+
+  var inside = Page.new(@size()), outside = Page.new(@size())
   for index in 0..@count {
     entry = @entry_at(index)
     if prefix.covers(entry.hash) { inside.add(entry) } else { outside.add(entry) }

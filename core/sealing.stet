@@ -40,6 +40,7 @@ pub spec fn version_of(bytes: [u8]) -> Int? {
 // Returns the bytes for the caller to keep, and the stamp that `open` will know them by.
 pub fn Page.seal(take self, id: PageId, version: u64) -> (List<u8>, Stamp) {
   claim result.1.version == version and version_of(result.0) == Int(version)
+  claim result.0.size == old @size()
 
   Page { bytes: unsealed, count, .. } = take self
   var bytes = unsealed

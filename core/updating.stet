@@ -13,7 +13,7 @@ type Placement { bucket: Prefix, chain: Chain }
 
 fn PagedMap.load<E>(self, bucket: Prefix, fetch: fn(PageId) -> List<u8> fails E) -> Draft
     fails E | Refused {
-  var draft = Draft { bucket, chain: Chain.new(), fetched: [] }
+  var draft = Draft { bucket, chain: Chain.new(@options.page_size), fetched: [] }
   @fetch_into(edit draft, @pages_of(bucket), fetch)
   draft
 }
@@ -60,6 +60,9 @@ fn is_sparse(used: Int, capacity: Int) -> Bool { used <= capacity * 3 / 4 }
 
 fn PagedMap.commit(edit self, take draft: Draft) -> Changes {
   claim @follows(old self) and @has_applied(result, old self)
+  claim if old draft.chain.page_size == @options.page_size {
+    all_have_size(result.writes, @options.page_size)
+  }
 
   Draft { bucket, chain, fetched } = take draft
   depth_limit = max(@depth(), @affordable_depth())
@@ -81,7 +84,7 @@ fn PagedMap.commit(edit self, take draft: Draft) -> Changes {
     invariant @follows(old self)
     invariant every write in writes { @catalog.has_replaced(write.id, old @catalog) }
 
-    first_page = @catalog.add_chain((take placement.chain).into_pages(), edit writes)
+    first_page = @catalog.add_chain(take placement.chain, edit writes)
     @directory.assign(placement.bucket, first_page)
   }
 
@@ -111,6 +114,7 @@ fn split_to_fit(
 ) -> List<Placement> {
   decreases prefix.hash_bits - bucket.depth
   claim directory.depth <= max(old directory.depth, depth_limit)
+  claim every placement in result { placement.chain.page_size == old chain.page_size }
 
   if chain.pages.size <= 1 or bucket.depth >= depth_limit or not chain.is_separable(depth_limit) {
     return [Placement { bucket, chain }]
