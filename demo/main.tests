@@ -1,5 +1,6 @@
 import sim
 import system { FakeDisk }
+import tasks
 
 with Fs, Disk, FileInfo, FileControl = FakeDisk.new()
 
@@ -19,4 +20,11 @@ test "a run that fails or crashes counts all its words or none" {
   Disk.restart(Sim.below(9))
   counts = count_words(words("gull tern"))
   expect counts[0] == counts[1] and counts[0] >= 2
+}
+
+test "runs that start together take turns" {
+  simulate(only: [], () => {
+    counts = tasks.map(["gull", "gull", "gull"], text => count_words(words(text))[0])
+    expect counts.sorted() == [1, 2, 3]
+  })
 }
