@@ -1,3 +1,4 @@
+import codec
 import loosepages { Options, PagedMap, Refused, Unreadable }
 
 import ./shelf { Shelf }
@@ -51,6 +52,16 @@ test "a saved map that's cut short or damaged isn't restored" {
     expect PagedMap.restore(damaged) fails Unreadable {}
     expect PagedMap.restore(saved[..at]) fails Unreadable {}
   }
+
+  // This is the right checksum for no bytes at all.
+  expect PagedMap.restore([0, 0, 0, 0]) fails Unreadable {}
+}
+
+// If this fails, the hash or the layout has changed, and users' pages can no longer be read.
+test "a page has the bytes that it had in the first release" {
+  var shelf = Shelf.new(Options { page_size: 40 })
+  expect codec.hex(shelf.put("gull", "gray").writes[0].bytes)
+    == "87071e3a000000000100000000000000010000001d237df5200000002400000067756c6c67726179"
 }
 
 type Step = put(u8, u8) | remove(u8) | save | fail_to_save(was_stored: Bool) | crash
