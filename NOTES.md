@@ -12,3 +12,13 @@
 5. If I hand in an outdated page, it's detected and refused.
 6. A put or a removal that fails changes nothing, so I can try it again.
 7. A lookup needs at most one page, unless inseparable keys have spilled from that page.
+
+## Other rules
+- Sibling pages merge when their entries would fill at most three quarters of one page. A removal or a shorter value can cause that, and the merged page may then merge with its own sibling.
+- One put may split its page several times, until the entries that didn't fit are apart.
+- No page is ever empty. A range of hashes that has no entries has no page, so a lookup there fetches nothing.
+- Keys that spilled are separated at the next change to their chain, if the directory can afford it by then.
+- The directory halves only when no page uses its last bit, and it has more than twice the slots that it could now double to.
+- Page ids count up from 0 and are used again, but pages aren't moved just to make a file shorter.
+- A removal or a put that's due to merge fails if the sibling's page is refused.
+- `save` takes time in proportion to the directory and the page ids, so save after a batch of changes.

@@ -1,2 +1,77 @@
 # loosepages
-An extendible hash map whose fixed-size pages are kept by the caller.
+An extendible hash map for a table that's too big to hold at once. The package keeps a small directory, and you keep the fixed-size pages: in a file, a database or anywhere else. It does no input or output itself. A lookup normally needs one page.
+
+Add it to a project with `stet add PATH_TO_THIS_FOLDER local/loosepages`.
+
+```stet
+import local/loosepages { Changes, PageId, PagedMap }
+
+fn apply(edit pages: Map<PageId, List<u8>>, changes: Changes) {
+  for write in changes.writes { pages[write.id] = write.bytes }
+  for id in changes.discards { _ = pages.swap_remove(id) }
+}
+
+fn main() {
+  var map = PagedMap.new(Random.bytes(16)), pages = Map<PageId, List<u8>>()
+  changes = map.put("gull", "gray", id => pages[id])
+  apply(edit pages, changes)
+  if map.get("gull", id => pages[id]) is some(color) { Console.print(color.utf8_lossy()) }
+}
+```
+
+## Calls
+Keys and values are bytes. An operation names each page that it needs by calling your `fetch` with the page's id.
+
+| Call | What it does |
+|-|-|
+| `PagedMap.new(secret, options)` | Makes an empty map, which has no pages. The secret is 16 random bytes that key the hash. |
+| `get(key, fetch)` | Returns the value, or none. |
+| `put(key, value, fetch)`, `remove(key, fetch)` | Return `Changes`: the key's `previous` value, and the `writes` and `discards` to apply before the next operation. |
+| `pages_for(key)` | Names the key's page and its overflow pages, so that you can fetch ahead or in batches. |
+| `page_ids()`, `entries_in(id, bytes)` | List the pages in use, and the entries in one of them. |
+| `save(store)`, `PagedMap.restore(saved)` | Save and restore everything but the pages. |
+| `size`, `page_count()`, `depth()`, `max_entry_size()` | The number of entries, of pages and of the directory's bits, and the most bytes in an entry. |
+
+A call fails with `Refused { id, reason }` if it's handed a page that's outdated, damaged, or from another id or another map. A put fails with `TooLarge` if the entry can't fit in a page. A failure of `fetch` passes through, and you can repeat the call once you have the page. Damage is found by a CRC-32C, which catches accidents but not forgery.
+
+| Field of `Options` | Default | Meaning |
+|-|-|-|
+| `page_size` | 4096 | From 32 bytes to just under 4 GiB. A page has a 20-byte header, and each entry takes 12 bytes more than its key and value. |
+| `max_slots_per_page` | 16 | The directory doesn't double past this many slots for each page in use. |
+| `max_depth` | 32 | Nor past this many bits. |
+
+Keys that no split can separate within those two limits spill into overflow pages. A put or a removal fetches its whole chain, and any sibling page that it merges with.
+
+## Saving
+Until your next `save` succeeds, no operation overwrites or discards a page that the last one refers to. So if `store` syncs the pages and then atomically replaces the saved bytes, a crash takes you back to your last save. Discard the pages that `save` returns. If you can't apply some `Changes`, try them again or restore the last save. The saved bytes include the secret.
+
+demo/main.stet does this with a plain file. Run it twice to see the counts go up:
+
+    stet build demo/main.stet -o tmp/demo
+    (cd tmp && ./demo gull tern gull)
+
+## Speed
+These are from bench/main.stet, with 4 KiB pages in memory and 8-byte keys.
+
+| Entries | Values | Pages | Directory slots | Fetches for each get | Get | Put |
+|-:|-|-:|-:|-:|-:|-:|
+| 10,000,000 | 0 to 64 bytes | 184,000 | 262,144 | 1.000 | 1.2 µs | 1.4 µs |
+| 300,000 | up to a whole page | 236,000 | 2,097,152 | 1.044 | 1.3 µs | 2.8 µs |
+
+    stet build bench/main.stet -o tmp/bench
+    tmp/bench 300000 4096 4056
+
+## What's proved, checked and tested
+**Proved,** for calls that don't panic, and a `fetch` that may fail or have any bytes for any page (proved.stet):
+- Once a put or a removal has overwritten or discarded a page, that page is refused, whatever puts, removals and saves follow. A lookup only searches pages that passed that check, and a put or a removal fails if any page doesn't. Refusals after a `restore` are only tested, and can rest on the checksum.
+- A put or a removal that fails leaves the map as it was.
+- Every page that you're given to write has exactly the page size.
+- Only a split grows the directory. It doubles it just when the prefix being split uses all its bits, and all other hashes keep their pages. Choosing what to split is only tested.
+
+**Checked as it runs:** an entry is only added to a page that has room for it.
+
+**Only tested,** mostly against a plain Map after each of many generated steps:
+- You get back what you put, and every entry sits in the page that its hash selects or in that page's chain.
+- Pages split, spill and merge when they should, and a lookup fetches no more than it has to.
+- Current pages are accepted, and damaged or foreign ones are refused.
+- A crash goes back to the last save.
