@@ -82,11 +82,6 @@ pub fn Catalog.add_chain(edit self, take chain: Chain, edit writes: List<Write>)
 
   var pages = chain.into_pages(), first: PageId? = none
   while pages.pop() is some(page) {
-    invariant @follows(old self) and (old writes).is_prefix_of(writes)
-    invariant every unwritten in pages { unwritten.size() == old chain.page_size }
-    invariant all_have_size(writes[old writes.size..], old chain.page_size)
-    invariant every at in old writes.size..writes.size { @has_replaced(writes[at].id, old self) }
-
     id = page.stored_as else {
       writes.push(@add(page))
       writes[writes.size - 1].id

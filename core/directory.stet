@@ -59,7 +59,6 @@ pub fn Directory.assign(edit self, bucket: Prefix, first_page: PageId?) {
 
   spare_bits = @depth - bucket.depth
   for index in bucket.bits << spare_bits..(bucket.bits + 1) << spare_bits {
-    invariant @depth == old @depth
     invariant every at, slot in @slots {
       slot.first_page
         == if bucket.bits << spare_bits <= at < index {

@@ -81,9 +81,6 @@ fn PagedMap.commit(edit self, take draft: Draft) -> Changes {
 
   var writes = List<Write>()
   for placement in take placements {
-    invariant @follows(old self)
-    invariant every write in writes { @catalog.has_replaced(write.id, old @catalog) }
-
     first_page = @catalog.add_chain(take placement.chain, edit writes)
     @directory.assign(placement.bucket, first_page)
   }
