@@ -1,4 +1,5 @@
 import loosepages { Changes, Options, PagedMap, TooLarge }
+import siphash
 
 import ./shelf { Shelf }
 
@@ -45,4 +46,18 @@ test "a walk through the pages visits each entry once" {
   ids = shelf.map.page_ids()
   expect ids == shelf.pages.keys().sorted()
   expect ids.flat_map(id => shelf.map.entries_in(id, shelf.pages[id])).sorted() == entries.sorted()
+}
+
+test "every byte of the secret keys the hash, before and after a restore" {
+  var secret = List.filled_by(16, at => u8(at))
+  secret[each(0..16)] ^= 0x80
+  var key = [u8(0); 16], saved = List<u8>()
+  key.copy_from(secret)
+  var shelf = Shelf { map: PagedMap.new(secret) }
+  _ = shelf.map.save(bytes => saved = bytes)
+  if each(false, true) { shelf.map = PagedMap.restore(saved) }
+
+  // The first slot follows the header, and begins with the hash.
+  expect shelf.put("gull", "gray").writes[0].bytes.load_le32(20)
+    == u32(siphash.siphash13(key, 0, "gull") >> 32)
 }

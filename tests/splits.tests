@@ -78,3 +78,13 @@ test "the directory stays small even if each entry fills a page" {
 
   expect fetches < 2200
 }
+
+test "a value that's replaced in an overflow page stays there, though an earlier page has room" {
+  var shelf = Shelf.new(Options { page_size: page_for(3), max_depth: 0 })
+  keys = keys_under("", 6)
+  for key in keys { shelf.put(key, "ok") }
+  shelf.remove(keys[0])
+  chain = shelf.map.pages_for(keys[5])
+  expect chain.size == 2
+  expect shelf.put(keys[5], "no").writes.map(write => write.id) == [chain[1]]
+}
