@@ -75,6 +75,7 @@ fn Trial.step(edit self, key: [u8], value: List<u8>?) {
   if @shelf.map.depth() > before.map.depth() { @check_doubling(before.pages.size) }
   @check_pages()
   @check_buckets()
+  @check_restoring()
   expect @shelf.get(key) == value and @shelf.map.pages_for(key).starts_with(@shelf.fetched)
 }
 
@@ -121,6 +122,13 @@ fn Trial.check_buckets(self) {
   }
 }
 
+// None of the tests that `restore` makes refuses a real map.
+fn Trial.check_restoring(self) {
+  var map = copy @shelf.map, saved = List<u8>()
+  _ = map.save(bytes => saved = bytes)
+  expect PagedMap.restore(saved) == map
+}
+
 type Step = put(u8, u8) | remove(u8)
 
 test "generated steps keep every rule" (
@@ -161,4 +169,21 @@ test "a map keeps every rule as it grows, shrinks and empties" (seed: u64) {
 
   for key in 0..48 { trial.step([u8(key)], none) }
   expect trial.shelf.map.depth() == 0
+}
+
+test "a save whose size or depth contradicts its pages or its options isn't restored" {
+  var shelf = Shelf.new(Options { page_size: 64 })
+  for key in 0..4 { shelf.put([u8(key)], "x".repeat(20)) }
+  _ = shelf.map.save(_ => {})
+  saved = shelf.map.saved()
+  expect PagedMap.of_saved(saved) == shelf.map and shelf.map.depth() > 0
+
+  for wrong in [
+    SavedMap { ..saved, size: 3 },
+    SavedMap { ..saved, size: 9 },
+    SavedMap { ..saved, options: Options { page_size: 52 } },
+    SavedMap { ..saved, options: Options { page_size: 64, max_depth: 0 } },
+  ] {
+    expect PagedMap.of_saved(wrong) is none
+  }
 }

@@ -28,11 +28,68 @@ pub type Catalog {
     if record is some(found) { found.stamp.version <= @last_version }
   }
 
-pub Catalog is Bytes
+// A catalog's fields as they're saved. Nothing is known about those that are read back.
+pub type SavedCatalog {
+  records: List<Record?>,
+  free: List<PageId>,
+  page_count: Size,
+  last_version: u64,
+  saved_version: u64 = 0,
+  held: List<PageId> = [],
+}
+
+pub SavedCatalog is Bytes
+
+const id_count = 1 << 32
+
+// Writing a page every nanosecond, a map would take 292 years to get here. A save that claimed to
+// be much further on could make the counter overflow.
+const max_saved_version = u64(1) << 63
 
 pub fn Catalog.new() -> Catalog {
   Catalog { records: [], free: [], page_count: 0, last_version: 0 }
 }
+
+pub fn Catalog.saved(self) -> SavedCatalog {
+  SavedCatalog {
+    records: @records,
+    free: @free,
+    page_count: @page_count,
+    last_version: @last_version,
+    saved_version: @saved_version,
+    held: @held,
+  }
+}
+
+// Returns none if no catalog could have had these fields just after `begin_save`.
+pub fn Catalog.restore(take saved: SavedCatalog) -> Catalog? {
+  SavedCatalog { records, free, page_count, last_version, saved_version, held } = take saved
+  if saved_version != last_version or last_version > max_saved_version { return none }
+  if records.any(record => record is some(found) and found.stamp.version > last_version) {
+    return none
+  }
+
+  if records.size > id_count or page_count != records.count(record => record is not none) {
+    return none
+  }
+
+  if not are_the_unused_ids(free + held, records) { return none }
+  Catalog { records, free, page_count, last_version, saved_version, held }
+}
+
+// Whether these are all the ids that have no record, once each.
+fn are_the_unused_ids(ids: [PageId], records: [Record?]) -> Bool {
+  var is_missing = records.map(record => record is none)
+  for id in ids {
+    if id >= is_missing.size or not is_missing[id] { return false }
+    is_missing[id] = false
+  }
+
+  not is_missing.has(true)
+}
+
+// Every id that has ever been used is less than this.
+pub fn Catalog.id_limit(self) -> Size { @records.size }
 
 pub fn Catalog.has(self, id: PageId) -> Bool { id < @records.size and @records[id] is not none }
 

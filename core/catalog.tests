@@ -28,3 +28,26 @@ test "a chain is linked in order, and only its changed pages are written" {
   expect catalog.chain_from(first) == [2, 0, 1] and writes.map(write => write.id) == [1, 2]
   expect catalog.add_chain(Chain.new(32), edit writes) is none
 }
+
+test "a saved catalog whose fields contradict each other isn't restored" {
+  var catalog = Catalog.new()
+  for _ in 0..3 { _ = catalog.add(full_page()) }
+  _ = catalog.release(1)
+  catalog.begin_save()
+  saved = catalog.saved()
+  expect Catalog.restore(saved) == catalog
+
+  for wrong in [
+    SavedCatalog { ..saved, free: [] },
+    SavedCatalog { ..saved, free: [1, 1] },
+    SavedCatalog { ..saved, free: [1, 0] },
+    SavedCatalog { ..saved, free: [1, 3] },
+    SavedCatalog { ..saved, held: [1] },
+    SavedCatalog { ..saved, page_count: 3 },
+    SavedCatalog { ..saved, saved_version: 2 },
+    SavedCatalog { ..saved, saved_version: 2, last_version: 2 },
+    SavedCatalog { ..saved, saved_version: u64.max_value(), last_version: u64.max_value() },
+  ] {
+    expect Catalog.restore(wrong) is none
+  }
+}

@@ -21,10 +21,43 @@ pub type Directory {
   // Nothing but a split makes it larger.
   claim every pub method except [split] { @depth <= old @depth }
 
-pub Directory is Bytes
+// A directory's fields as they're saved. Nothing is known about those that are read back.
+pub type SavedDirectory { depth: Depth, slots: List<Slot>, deepest_count: Size }
+
+pub SavedDirectory is Bytes
 
 pub fn Directory.new() -> Directory {
   Directory { depth: 0, slots: [Slot { first_page: none, depth: 0 }], deepest_count: 1 }
+}
+
+pub fn Directory.saved(self) -> SavedDirectory {
+  SavedDirectory { depth: @depth, slots: @slots, deepest_count: @deepest_count }
+}
+
+// Returns none if no directory could have had these fields.
+pub fn Directory.restore(take saved: SavedDirectory) -> Directory? {
+  SavedDirectory { depth, slots, deepest_count } = take saved
+  if slots.size != 1 << depth or not has_whole_buckets(slots, depth) { return none }
+  if deepest_count != slots.count(slot => slot.depth == depth) { return none }
+  Directory { depth, slots, deepest_count }
+}
+
+// Whether each slot is repeated across all of its prefix.
+fn has_whole_buckets(slots: [Slot], depth: Depth) -> Bool {
+  require slots.size == 1 << depth
+
+  var start = 0
+  while start < prefix.hash_count {
+    slot = slots[leading_bits(u32(start), depth)]
+    bucket = Prefix.of_hash(u32(start), slot.depth)
+    if slot.depth > depth or bucket.start() != start { return false }
+    spare_bits = depth - bucket.depth
+    run = slots[bucket.bits << spare_bits..(bucket.bits + 1) << spare_bits]
+    if run.any(other => other != slot) { return false }
+    start = bucket.end()
+  }
+
+  true
 }
 
 pub fn Directory.bucket_of(self, hash: u32) -> Prefix {

@@ -63,3 +63,21 @@ test "empty buckets merge until both siblings have pages" {
   directory.shrink_toward(0)
   expect directory.depth == 1
 }
+
+// Each digit is the depth of a slot that has no page.
+fn is_restored(depths: Str, deepest_count: Size) -> Bool {
+  slots = depths.bytes.map(digit => Slot { first_page: none, depth: digit - '0' })
+  Directory.restore(SavedDirectory { depth: 2, slots, deepest_count }) is not none
+}
+
+test is_restored {
+  "0000", 0 => true
+  "1122", 2 => true
+  "1122", 0 => false
+  "112", 1  => false
+  "1123", 1 => false
+  "2112", 2 => false
+  "1222", 3 => false
+  "0011", 0 => false
+  "1100", 0 => false
+}

@@ -1,6 +1,7 @@
 // The leading bits of a hash. Each page holds the keys whose hashes begin with one prefix.
 
 pub const hash_bits = 32
+pub const hash_count = 1 << hash_bits
 
 // A number of leading bits.
 pub type Depth = Int where 0 <= it <= hash_bits
@@ -14,6 +15,11 @@ pub fn Prefix.of_hash(hash: u32, depth: Depth) -> Prefix {
 }
 
 pub fn Prefix.covers(self, hash: u32) -> Bool { leading_bits(hash, @depth) == @bits }
+
+// It covers the hashes in `start()..end()`.
+pub fn Prefix.start(self) -> Int { @bits << (hash_bits - @depth) }
+
+pub fn Prefix.end(self) -> Int { (@bits + 1) << (hash_bits - @depth) }
 
 // The two prefixes that are one bit longer.
 pub fn Prefix.halves(self) -> (Prefix, Prefix) {

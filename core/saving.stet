@@ -8,7 +8,19 @@ part of loosepages
 import bytes { Bytes }
 import crc
 
-PagedMap is Bytes
+import ./catalog { SavedCatalog }
+import ./directory { SavedDirectory }
+import ./linking
+
+type SavedMap {
+  options: Options,
+  size: Size,
+  hash_key: [u8; 16],
+  directory: SavedDirectory,
+  catalog: SavedCatalog,
+}
+
+SavedMap is Bytes
 
 const checksum_size = 4
 
@@ -27,7 +39,7 @@ Unreadable is Shown {
 // `store` fails, both saves stay usable, since either may be the one that you have.
 pub fn PagedMap.save<E>(edit self, store: fn([u8]) fails E) -> List<PageId> fails E {
   @catalog.begin_save()
-  var saved = bytes.encode(self)
+  var saved = bytes.encode(@saved())
   saved.put_le32(crc.crc32c(0, saved))
   store(saved)
   @catalog.finish_save()
@@ -38,7 +50,43 @@ pub fn PagedMap.save<E>(edit self, store: fn([u8]) fails E) -> List<PageId> fail
 pub fn PagedMap.restore(saved: [u8]) -> PagedMap fails Unreadable {
   body = saved.slice(0, saved.size - checksum_size) else fail Unreadable {}
   if saved.le32(body.size) != crc.crc32c(0, body) { fail Unreadable {} }
-  var map = bytes.try_decode<PagedMap>(body) else fail Unreadable {}
+  fields = bytes.try_decode<SavedMap>(body) else fail Unreadable {}
+  var map = PagedMap.of_saved(fields) else fail Unreadable {}
   _ = map.catalog.finish_save()
   map
+}
+
+fn PagedMap.saved(self) -> SavedMap {
+  SavedMap {
+    options: @options,
+    size: @size,
+    hash_key: @hash_key,
+    directory: @directory.saved(),
+    catalog: @catalog.saved(),
+  }
+}
+
+// A checksum can be put right, so this refuses any fields that contradict each other.
+fn PagedMap.of_saved(take saved: SavedMap) -> PagedMap? {
+  SavedMap { options, size, hash_key, .. } = saved
+  directory = try Directory.restore(take saved.directory)
+  catalog = try Catalog.restore(take saved.catalog)
+  if directory.depth > options.max_depth or not linking.are_linked(directory, catalog) {
+    return none
+  }
+
+  map = PagedMap { options, size, hash_key, directory, catalog }
+  if map.has_possible_sizes() { map } else { none }
+}
+
+// Each page has at least one entry and is within its capacity, and each entry takes a slot.
+fn PagedMap.has_possible_sizes(self) -> Bool {
+  var most_entries = 0
+  for id in @page_ids() {
+    used = @catalog.used(id)
+    if not (page.slot_size <= used <= @capacity()) { return false }
+    most_entries += used / page.slot_size
+  }
+
+  @page_count() <= @size <= most_entries
 }

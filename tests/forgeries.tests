@@ -1,0 +1,55 @@
+// Saves that have been changed, and then given the right checksum.
+
+import codec
+import crc
+import loosepages { Options, PagedMap, Refused, Unreadable }
+
+import ./shelf { Shelf, key_under, page_for }
+
+const prefixes: List<Text> = ["000", "001", "100", "1100", "1101", "111"]
+
+// A map with an empty bucket, an overflow page, a free id and a held one, and its save.
+fn sample() -> (Shelf, List<u8>) {
+  var shelf = Shelf.new(Options { page_size: page_for(1), max_depth: 3 }), saved = List<u8>()
+  for bits in prefixes { shelf.put(key_under(bits), "ok") }
+  _ = shelf.map.save(_ => {})
+  for bits in ["000", "101"] { shelf.put(key_under(bits), "no") }
+  shelf.remove(key_under("101"))
+  _ = shelf.map.save(bytes => saved = bytes)
+  (shelf, saved)
+}
+
+// If this fails, the layout has changed, and users' saves can no longer be read.
+test "a save has the bytes that it had in the first release" {
+  (shelf, saved) = sample()
+  expect codec.hex(saved)
+    == "8519248d832f96eef8fcfa839f602ea5d8f40304a8029f601a6c0306030102e002e00202020203030305839730"
+      + "c04265e903101828500707070707070707070707070707070786a302674a6877b6925e990fa00808410768e083"
+      + "c804c60d5ed1148287abe6e81bc83a6dff02e083c804c60d5ed1148287abe6e81bd87efe3303e083c804c60d5e"
+      + "d1148287abe6e81bc8c126a6040483c804c60d5ed1148287abe6e81b8965928805e083c804c60d5ed1148287ab"
+      + "e6e81baf68d01106e083c804c60d5ed1148287abe6e81b8617eda307e0e0064100063126f9b1"
+  expect PagedMap.restore(saved) == shelf.map
+}
+
+fn forged(saved: [u8], at: Size, byte: u8) -> List<u8> {
+  var body = copy saved[..saved.size - 4]
+  body[at] = byte
+  body.put_le32(crc.crc32c(0, body))
+  body
+}
+
+test "a save with any one byte changed is refused, or names the same pages for each key" {
+  (shelf, saved) = sample()
+  keys = prefixes.map(bits => key_under(bits))
+  secret_at = try saved.find_bytes([u8(7); 16])
+  for at in 0..saved.size - 4 {
+    for byte in 0..256 {
+      map = PagedMap.restore(forged(saved, at, u8(byte))) catch Unreadable {} { continue }
+      expect map.page_ids() == shelf.map.page_ids() and map.page_count() == 6 and map.size == 6
+      for key in keys {
+        chain = map.pages_for(key)
+        expect secret_at <= at < secret_at + 16 or chain == shelf.map.pages_for(key)
+      }
+    }
+  }
+}
