@@ -148,6 +148,9 @@ pub fn PagedMap.remove<E>(edit self, key: [u8], fetch: fn(PageId) -> List<u8> fa
   hash = @hash_of(key)
   var draft = @load(@directory.bucket_of(hash), fetch)
   previous = draft.chain.remove(hash, key) else return Changes {}
+
+  // `restore` can't count the entries, so a forged save may leave some out of the size.
+  if @size == 0 { fail Refused { id: draft.fetched[0], reason: :foreign } }
   @merge_while_sparse(edit draft, fetch)
 
   changes = @commit(draft)
@@ -180,7 +183,14 @@ fn PagedMap.pages_of(self, bucket: Prefix) -> List<PageId> {
 fn PagedMap.open(self, id: PageId, take bytes: List<u8>) -> Page fails Refused {
   claim if @is_outdated(id, old bytes) { fails }
 
-  @catalog.open(id, bytes, @options.page_size)
+  opened = @catalog.open(id, bytes, @options.page_size)
+
+  // `restore` can't tell whether a save has the secret that its pages were hashed with.
+  if opened.count == 0 or opened.hash_at(0) != @hash_of(opened.entry_at(0).key) {
+    fail Refused { id, reason: :foreign }
+  }
+
+  opened
 }
 
 // The claims above are written in terms of these definitions.

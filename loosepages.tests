@@ -187,3 +187,12 @@ test "a save whose size or depth contradicts its pages or its options isn't rest
     expect PagedMap.of_saved(wrong) is none
   }
 }
+
+test "a save whose size is too small makes a removal fail, and not panic" {
+  var shelf = Shelf.new(Options {})
+  for key in ["gull", "tern"] { shelf.put(key, "") }
+  _ = shelf.map.save(_ => {})
+  shelf.map = try PagedMap.of_saved(SavedMap { ..shelf.map.saved(), size: 1 })
+  shelf.remove("gull")
+  expect shelf.remove("tern") fails Refused { reason: :foreign, .. }
+}

@@ -38,7 +38,8 @@ fn forged(saved: [u8], at: Size, byte: u8) -> List<u8> {
   body
 }
 
-test "a save with any one byte changed is refused, or names the same pages for each key" {
+test "a save with any one byte changed is refused, or gives no wrong answer from a page" {
+  set_time_limit(120s)
   (shelf, saved) = sample()
   keys = prefixes.map(bits => key_under(bits))
   secret_at = try saved.find_bytes([u8(7); 16])
@@ -49,7 +50,22 @@ test "a save with any one byte changed is refused, or names the same pages for e
       for key in keys {
         chain = map.pages_for(key)
         expect secret_at <= at < secret_at + 16 or chain == shelf.map.pages_for(key)
+
+        // Under another secret, the key may fall in the bucket that has no page to check.
+        value = shelf.map.get(key, id => shelf.pages[id])
+        found = map.get(key, id => shelf.pages[id]) catch Refused { .. } { continue }
+        expect found == if chain.is_empty() { none } else { value }
       }
     }
   }
+}
+
+test "a save with another secret refuses the pages, and doesn't add a key to them twice" {
+  var shelf = Shelf.new(Options {}), saved = List<u8>()
+  shelf.put("gull", "gray")
+  _ = shelf.map.save(bytes => saved = bytes)
+  shelf.map = PagedMap.restore(forged(saved, try saved.find_bytes([u8(7); 16]), 8))
+  expect shelf.get("gull") fails Refused { id: 0, reason: :foreign }
+  expect shelf.put("gull", "white") fails Refused { id: 0, reason: :foreign }
+  expect shelf.remove("gull") fails Refused { id: 0, reason: :foreign }
 }
