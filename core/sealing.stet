@@ -37,24 +37,41 @@ pub spec fn version_of(bytes: [u8]) -> Int? {
   if bytes.size >= header_size { Int(bytes[..header_size].load_le64(version_offset)) } else { none }
 }
 
+// Whether these bytes are a whole page, with this id and this stamp.
+pub spec fn is_sealed(bytes: [u8], id: PageId, stamp: Stamp) -> Bool {
+  opaque
+  version_of(bytes) == Int(stamp.version)
+    and word_at(bytes, 0) == stamp.checksum
+    and stamp.checksum == crc.crc32c_of(0, bytes[id_offset..])
+    and word_at(bytes, id_offset) == id
+    and is_laid_out(bytes, word_at(bytes, count_offset))
+}
+
 // Returns the bytes for the caller to keep, and the stamp that `open` will know them by.
 pub fn Page.seal(take self, id: PageId, version: u64) -> (List<u8>, Stamp) {
   claim result.1.version == version and version_of(result.0) == Int(version)
   claim result.0.size == old @size()
+  claim is_sealed(result.0, id, result.1) and items_in(result.0) == old @items()
 
   Page { bytes: unsealed, count, .. } = take self
+  spec before = unsealed
   var bytes = unsealed
   bytes.store_le32(id_offset, id)
   bytes.store_le64(version_offset, version)
   bytes.store_le32(count_offset, u32(count))
   checksum = checksum_of(bytes)
   bytes.store_le32(0, checksum)
+  proof header_is_ignored(before, bytes, count)
   (bytes, Stamp { version, checksum })
 }
 
 pub fn Page.open(take bytes: List<u8>, size: PageSize, id: PageId, expected: Stamp) -> Page
     fails Refused {
   claim if succeeds { version_of(old bytes) == Int(expected.version) }
+  claim succeeds == (old bytes.size == size and is_sealed(old bytes, id, expected))
+  claim if succeeds {
+    result.items() == items_in(old bytes) and result.size() == size and result.stored_as == id
+  }
 
   if refusal(bytes, size, id, expected) is some(reason) { fail Refused { id, reason } }
   count: Size = bytes.load_le32(count_offset)
@@ -80,6 +97,8 @@ fn checksum_of(bytes: [u8]) -> u32 {
 
 // Returns where the last entry starts, or none if any entries or slots overlap.
 fn checked_data_start(bytes: [u8], count: Size) -> Size? {
+  claim result == if is_laid_out(bytes, count) { end_of(bytes, count) } else { none }
+
   if slot_offset(count) > bytes.size { return none }
   var end = bytes.size
   for index in 0..count {
