@@ -1,25 +1,28 @@
 // The pages of one bucket, while an operation has them in hand: its first page, and then any
 // overflow pages.
-//
-// No page is empty, and no two neighbors would fit in one. So a chain has overflow pages only if
-// its entries don't fit in a page.
 
-import ./page { Entry, Page, PageSize }
-import ./prefix { Depth, Prefix }
+must only panic explicitly
+
+import ./page { Entry, Item, Page, PageId, PageSize, Store, total_footprint }
+import ./prefix { Depth, Prefix, leading_bits }
 
 pub type Chain { pub readonly page_size: PageSize, pub readonly pages: List<Page> }
-  claim every page in @pages { page.size() == @page_size }
+  claim every page in @pages { page.size() == @page_size and page.count > 0 }
+  // No two neighbors would fit in one page.
+  claim every at in 1..@pages.size { @pages[at].used() > @pages[at - 1].room() }
 
 pub fn Chain.new(page_size: PageSize) -> Chain { Chain { page_size, pages: [] } }
 
 pub fn Chain.into_pages(take self) -> List<Page> { @pages }
 
 // The total footprint of the entries.
-pub fn Chain.used(self) -> Int { @pages.sum(page => page.used()) }
+pub fn Chain.used(self) -> i128 { @pages.sum(page => i128(page.used())) }
 
 // Adds a page at the end, or just its entries if the last page has room for them all.
 pub fn Chain.push(edit self, take page: Page) {
   require page.size() == @page_size
+  claim @items() == old @items() + old page.items()
+  claim keeps_only(@pages, old @pages + [old page])
 
   if page.count == 0 { return }
   if edit @pages.last() is some(last) and page.used() <= last.room() {
@@ -31,64 +34,208 @@ pub fn Chain.push(edit self, take page: Page) {
 
 // Adds or replaces an entry, and returns the value that its key had.
 pub fn Chain.put(edit self, entry: Entry) -> List<u8>? {
-  previous = take_out(edit @pages, entry.hash, entry.key)
-  if page_with_room(@pages, entry.footprint()) is some(at) {
-    @pages[at].add(entry)
-  } else {
-    var page = Page.new(@page_size)
-    page.add(entry)
-    @pages.push(page)
+  require entry.footprint() <= @page_size - page.header_size
+  claim is_value_in(old @items(), entry.hash, entry.key, result)
+  claim every item: Item {
+    @items().count_of(item) + one_if(item.has_key(entry.hash, entry.key) and result == item.value)
+      == (old @items()).count_of(item) + one_if(item == entry.item())
   }
 
-  @compact()
+  claim keeps_only(@pages, old @pages)
+
+  var pages = @pages.take()
+  previous = take_out(edit pages, entry.hash, entry.key)
+  add_to(edit pages, entry, @page_size)
+  @push_all(pages)
   previous
 }
 
 // Removes an entry, and returns its value.
 pub fn Chain.remove(edit self, hash: u32, key: [u8]) -> List<u8>? {
-  previous = take_out(edit @pages, hash, key)
-  @compact()
+  claim is_value_in(old @items(), hash, key, result)
+  claim every item: Item {
+    @items().count_of(item) + one_if(item.has_key(hash, key) and result == item.value)
+      == (old @items()).count_of(item)
+  }
+
+  claim keeps_only(@pages, old @pages)
+
+  var pages = @pages.take()
+  previous = take_out(edit pages, hash, key)
+  @push_all(pages)
   previous
 }
 
 fn take_out(edit pages: [Page], hash: u32, key: [u8]) -> List<u8>? {
-  for edit page in pages {
-    index = page.find(hash, key) else continue
-    value = copy page.entry_at(index).value
-    page.remove_at(index)
+  claim is_value_in(items_of(old pages), hash, key, result)
+  claim every item: Item {
+    items_of(pages).count_of(item) + one_if(item.has_key(hash, key) and result == item.value)
+      == items_of(old pages).count_of(item)
+  }
+
+  claim keeps_only(pages, old pages)
+  claim every at, page in pages { page.size() == (old pages)[at].size() }
+
+  for at in 0..pages.size {
+    invariant pages == old pages and is_value_in(items_of(pages[..at]), hash, key, none)
+
+    index = pages[at].find(hash, key) else continue
+    value = copy pages[at].entry_at(index).value
+    pages[at].remove_at(index)
+    proof one_page_changed(old pages, pages, at)
     return value
   }
 
   none
 }
 
+fn add_to(edit pages: List<Page>, entry: Entry, page_size: PageSize) {
+  require entry.footprint() <= page_size - page.header_size
+  proved require every page in pages { page.size() == page_size }
+  claim every page in pages { page.size() == page_size }
+  claim every item: Item {
+    items_of(pages).count_of(item)
+      == items_of(old pages).count_of(item) + one_if(item == entry.item())
+  }
+
+  claim keeps_only(pages, old pages)
+
+  if page_with_room(pages, entry.footprint()) is some(at) {
+    pages[at].add(entry)
+    proof one_page_changed(old pages, pages, at)
+  } else {
+    var page = Page.new(page_size)
+    page.add(entry)
+    pages.push(page)
+  }
+}
+
 // Prefers a page that has to be written anyway.
 fn page_with_room(pages: [Page], needed: Int) -> Int? {
+  claim if result is some(at) { 0 <= at < pages.size and pages[at].room() >= needed }
+
   pages.find_where(page => page.room() >= needed and page.stored_as is none)
     else pages.find_where(page => page.room() >= needed)
 }
 
-fn Chain.compact(edit self) {
-  for page in @pages.take() { @push(page) }
+// Drops the pages that are empty, and joins neighbors that fit in one.
+fn Chain.push_all(edit self, take pages: List<Page>) {
+  proved require @pages == [] and every page in pages { page.size() == @page_size }
+  claim @items() == items_of(old pages) and keeps_only(@pages, old pages)
+
+  for at, page in take pages {
+    invariant @items() == items_of((old pages)[..at]) and keeps_only(@pages, (old pages)[..at])
+
+    @push(page)
+  }
 }
 
 // Whether any two of the hashes differ in their first `depth` bits.
 pub fn Chain.is_separable(self, depth: Depth) -> Bool {
+  claim result == not are_inseparable(@items(), depth)
+
   first = @pages.first() else return false
   shared = Prefix.of_hash(first.hash_at(0), depth)
-  @pages.any(page => {
-    any index in 0..page.count { not shared.covers(page.hash_at(index)) }
-  })
+  prove @items()[0] == first.items()[0] by { prove @pages == [first] + @pages[1..] }
+  for at, page in @pages {
+    invariant every item in items_of(@pages[..at]) { shared.covers(item.hash) }
+
+    prove @items() == items_of(@pages[..at]) + page.items() + items_of(@pages[at + 1..]) by {
+      prove @pages == @pages[..at] + [page] + @pages[at + 1..]
+    }
+
+    if not page.is_within(shared) { return true }
+  }
+
+  false
 }
 
 // Returns a chain of the entries that the prefix covers, and a chain of the rest.
 pub fn Chain.split(take self, prefix: Prefix) -> (Chain, Chain) {
+  claim result.0.page_size == old @page_size and result.1.page_size == old @page_size
+  claim result.0.items() == (old @items()).filter(item => prefix.covers(item.hash))
+  claim result.1.items() == (old @items()).filter(item => not prefix.covers(item.hash))
+  claim keeps_only(result.0.pages + result.1.pages, old @pages)
+
   var inside = Chain.new(@page_size), outside = Chain.new(@page_size)
-  for page in take @pages {
+  for at, page in take @pages {
+    spec done = (old @pages)[..at]
+
+    invariant inside.page_size == old @page_size and outside.page_size == old @page_size
+    invariant inside.items() == items_of(done).filter(item => prefix.covers(item.hash))
+    invariant outside.items() == items_of(done).filter(item => not prefix.covers(item.hash))
+    invariant keeps_only(inside.pages + outside.pages, done)
+
     (covered, rest) = page.split(prefix)
     inside.push(covered)
     outside.push(rest)
   }
 
   (inside, outside)
+}
+
+// The claims above are written in terms of these definitions.
+
+pub spec fn Chain.items(self) -> [Item] { items_of(@pages) }
+
+pub spec fn items_of(pages: [Page]) -> [Item] { pages.flat_map(page => page.items()) }
+
+pub spec fn one_if(condition: Bool) -> Int {
+  if condition { 1 } else { 0 }
+}
+
+// Whether an entry has this key and this value, or if that's none, whether no entry has the key.
+pub spec fn is_value_in(items: [Item], hash: u32, key: [u8], value: List<u8>?) -> Bool {
+  if value is some(found) {
+    items.has(Item { hash, key, value: found })
+  } else {
+    every item in items { not item.has_key(hash, key) }
+  }
+}
+
+pub spec fn are_inseparable(items: [Item], depth: Depth) -> Bool {
+  every item in items {
+    leading_bits(item.hash, depth) == leading_bits(items[0].hash, depth)
+  }
+}
+
+// How many of the pages are to stay under this id, without being written.
+pub spec fn kept_count(pages: [Page], id: PageId) -> Int {
+  pages.count(page => page.stored_as == id)
+}
+
+pub spec fn are_from(pages: [Page], store: Store) -> Bool {
+  every page in pages { page.is_from(store) }
+}
+
+// Each page that doesn't need writing is one of the earlier pages, and none has been duplicated.
+pub spec fn keeps_only(pages: [Page], earlier: [Page]) -> Bool {
+  (every id: PageId { kept_count(pages, id) <= kept_count(earlier, id) }) and every store: Store {
+    if are_from(earlier, store) { are_from(pages, store) }
+  }
+}
+
+proof fn one_page_changed(before: [Page], after: [Page], at: Int) {
+  require 0 <= at < before.size, after.size == before.size
+  require after == before.with_item_at(at, after[at]), after[at].stored_as is none
+
+  spec (first, last) = (items_of(before[..at]), items_of(before[at + 1..]))
+  claim items_of(before) == first + before[at].items() + last
+  claim items_of(after) == first + after[at].items() + last
+  claim keeps_only(after, before)
+
+  prove before == before[..at] + [before[at]] + before[at + 1..]
+  prove after == before[..at] + [after[at]] + before[at + 1..]
+}
+
+// A chain has overflow pages only if its entries don't fit in one page.
+pub proof fn spills_only_if_full(chain: Chain) {
+  claim chain.pages.size <= 1 or total_footprint(chain.items()) > chain.page_size - page.header_size
+
+  if chain.pages.size > 1 {
+    spec (first, second) = (chain.pages[0], chain.pages[1])
+    prove chain.pages == [first] + [second] + chain.pages[2..]
+    prove chain.items() == first.items() + second.items() + items_of(chain.pages[2..])
+    prove total_footprint(chain.items()) >= first.used() + second.used()
+  }
 }

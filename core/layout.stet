@@ -25,6 +25,16 @@ pub spec fn items_in(bytes: [u8]) -> [Item] {
   first_items(bytes, word_at(bytes, count_offset))
 }
 
+// The pages that the caller keeps.
+pub type Store = Map<PageId, List<u8>>
+
+pub spec fn bytes_at(store: Store, id: PageId) -> [u8] { store.get(id) else [] }
+
+// If the page doesn't need writing, then the store has its entries.
+pub spec fn Page.is_from(self, store: Store) -> Bool {
+  if @stored_as is some(id) { items_in(bytes_at(store, id)) == @items() } else { true }
+}
+
 spec fn first_items(bytes: [u8], count: Int) -> [Item] {
   opaque
 

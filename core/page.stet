@@ -95,6 +95,16 @@ pub fn Page.find(self, hash: u32, key: [u8]) -> Size? {
   none
 }
 
+pub fn Page.is_within(self, prefix: Prefix) -> Bool {
+  claim result == every item in @items() { prefix.covers(item.hash) }
+
+  for index in 0..@count {
+    if not prefix.covers(@hash_at(index)) { return false }
+  }
+
+  true
+}
+
 pub fn Page.add(edit self, entry: Entry) {
   require entry.footprint() <= @room()
   claim @size() == old @size() and @room() == old @room() - entry.footprint()

@@ -41,7 +41,7 @@ fn PagedMap.merge_while_sparse<E>(self, edit draft: Draft, fetch: fn(PageId) -> 
     decreases bucket.depth
 
     sibling_pages = @pages_of(sibling)
-    sibling_used = sibling_pages.sum(id => @catalog.used(id))
+    sibling_used = sibling_pages.sum(id => i128(@catalog.used(id)))
     both_have_entries = used > 0 and sibling_used > 0
     used += sibling_used
     if both_have_entries and not is_sparse(used, @capacity()) { return }
@@ -56,7 +56,7 @@ fn PagedMap.merge_while_sparse<E>(self, edit draft: Draft, fetch: fn(PageId) -> 
 }
 
 // A merged page keeps a quarter of its room, so that it doesn't split again at the next put.
-fn is_sparse(used: Int, capacity: Int) -> Bool { used <= capacity * 3 / 4 }
+fn is_sparse(used: i128, capacity: Int) -> Bool { used <= capacity * 3 / 4 }
 
 fn PagedMap.commit(edit self, take draft: Draft) -> Changes {
   claim @follows(old self) and @has_applied(result, old self)
