@@ -126,7 +126,7 @@ pub fn PagedMap.put<E>(
   size = key.size + value.size
   if size > @max_entry_size() { fail TooLarge { size, limit: @max_entry_size() } }
   hash = @hash_of(key)
-  var draft = @load(@directory.bucket_of(hash), fetch)
+  var draft = @load(hash, fetch)
   previous = draft.chain.put(Entry { hash, key, value })
   if previous is some(replaced) and value.size < replaced.size {
     @merge_while_sparse(edit draft, fetch)
@@ -146,7 +146,7 @@ pub fn PagedMap.remove<E>(edit self, key: [u8], fetch: fn(PageId) -> List<u8> fa
   claim if succeeds { all_have_size(result.writes, @options.page_size) }
 
   hash = @hash_of(key)
-  var draft = @load(@directory.bucket_of(hash), fetch)
+  var draft = @load(hash, fetch)
   previous = draft.chain.remove(hash, key) else return Changes {}
 
   // `restore` can't count the entries, so a forged save may leave some out of the size.

@@ -4,6 +4,10 @@
 // every value of the first `depth` bits, so a bucket with a shorter prefix has a run of equal
 // slots.
 
+must only panic explicitly
+
+part proofs/directory
+
 import bytes { Bytes }
 
 import ./page { PageId }
@@ -18,6 +22,8 @@ pub type Directory {
   // How many buckets use all the directory's bits. While there are none, it can be halved.
   deepest_count: Size,
 } where slots.size == 1 << depth
+  claim are_whole_buckets(@slots, @depth)
+  claim @deepest_count == deepest_in(@slots, @depth)
   // Nothing but a split makes it larger.
   claim every pub method except [split] { @depth <= old @depth }
 
@@ -27,6 +33,8 @@ pub type SavedDirectory { depth: Depth, slots: List<Slot>, deepest_count: Size }
 pub SavedDirectory is Bytes
 
 pub fn Directory.new() -> Directory {
+  claim result.depth == 0 and every hash: u32 { result.page_for(hash) is none }
+
   Directory { depth: 0, slots: [Slot { first_page: none, depth: 0 }], deepest_count: 1 }
 }
 
@@ -36,6 +44,8 @@ pub fn Directory.saved(self) -> SavedDirectory {
 
 // Returns none if no directory could have had these fields.
 pub fn Directory.restore(take saved: SavedDirectory) -> Directory? {
+  claim every directory: Directory { (result == directory) == (directory.saved() == old saved) }
+
   SavedDirectory { depth, slots, deepest_count } = take saved
   if slots.size != 1 << depth or not has_whole_buckets(slots, depth) { return none }
   if deepest_count != slots.count(slot => slot.depth == depth) { return none }
@@ -45,15 +55,26 @@ pub fn Directory.restore(take saved: SavedDirectory) -> Directory? {
 // Whether each slot is repeated across all of its prefix.
 fn has_whole_buckets(slots: [Slot], depth: Depth) -> Bool {
   require slots.size == 1 << depth
+  claim result == are_whole_buckets(slots, depth)
 
   var start = 0
   while start < prefix.hash_count {
+    invariant 0 <= start <= prefix.hash_count
+    invariant every hash: u32 {
+      if hash < start {
+        is_whole(slots, depth, hash) and bucket_in(slots, depth, hash).end() <= start
+      }
+    }
+
+    decreases prefix.hash_count - start
+
     slot = slots[leading_bits(u32(start), depth)]
     bucket = Prefix.of_hash(u32(start), slot.depth)
+    proof starts_a_bucket(slots, depth, u32(start))
     if slot.depth > depth or bucket.start() != start { return false }
-    spare_bits = depth - bucket.depth
-    run = slots[bucket.bits << spare_bits..(bucket.bits + 1) << spare_bits]
-    if run.any(other => other != slot) { return false }
+    (first, end) = bucket.run_at(depth)
+    proof run_is_whole(slots, depth, u32(start))
+    if slots[first..end].any(other => other != slot) { return false }
     start = bucket.end()
   }
 
@@ -61,6 +82,8 @@ fn has_whole_buckets(slots: [Slot], depth: Depth) -> Bool {
 }
 
 pub fn Directory.bucket_of(self, hash: u32) -> Prefix {
+  claim result.covers(hash) and result.depth <= @depth
+
   Prefix.of_hash(hash, @slots[leading_bits(hash, @depth)].depth)
 }
 
@@ -69,69 +92,95 @@ pub fn Directory.page_for(self, hash: u32) -> PageId? {
   @slots[leading_bits(hash, @depth)].first_page
 }
 
-pub fn Directory.first_page(self, bucket: Prefix) -> PageId? { @slot_of(bucket).first_page }
+pub fn Directory.first_page(self, bucket: Prefix) -> PageId? {
+  claim bucket.covers(u32(bucket.start())) and result == @page_for(u32(bucket.start()))
+
+  @page_for(u32(bucket.start()))
+}
 
 // Returns the bucket that this one could merge with, unless that has been split further.
 pub fn Directory.sibling_of(self, bucket: Prefix) -> Prefix? {
+  proved require @is_aligned(bucket)
+  claim if result is some(sibling) {
+    bucket.depth > 0
+      and sibling == bucket.sibling()
+      and @is_bucket(sibling)
+      and @is_aligned(bucket.parent())
+  }
+
   if bucket.depth == 0 { return none }
   sibling = bucket.sibling()
-  if @slot_of(sibling).depth == sibling.depth { sibling } else { none }
-}
-
-fn Directory.slot_of(self, bucket: Prefix) -> Slot {
-  @slots[bucket.bits << (@depth - bucket.depth)]
+  proof bucket_is_whole(self, u32(sibling.start()))
+  if @bucket_of(u32(sibling.start())) == sibling { sibling } else { none }
 }
 
 // Makes this prefix a bucket, in place of any buckets inside it, and gives it a first page.
 pub fn Directory.assign(edit self, bucket: Prefix, first_page: PageId?) {
   require bucket.depth <= @depth
-  claim @depth == old @depth
+  proved require @is_aligned(bucket)
+  claim @depth == old @depth and @is_same_outside(bucket, old self)
   claim every hash: u32 {
-    @page_for(hash) == if bucket.covers(hash) { first_page } else { (old self).page_for(hash) }
+    if bucket.covers(hash) { @bucket_of(hash) == bucket and @page_for(hash) == first_page }
   }
 
-  spare_bits = @depth - bucket.depth
-  for index in bucket.bits << spare_bits..(bucket.bits + 1) << spare_bits {
-    invariant every at, slot in @slots {
-      slot.first_page
-        == if bucket.bits << spare_bits <= at < index {
-          first_page
-        } else {
-          (old @slots)[at].first_page
-        }
+  fill(edit @slots, edit @deepest_count, @depth, bucket, first_page)
+  proof stay_whole(old @slots, @slots, @depth, bucket)
+}
+
+fn fill(
+  edit slots: [Slot],
+  edit deepest_count: Size,
+  depth: Depth,
+  bucket: Prefix,
+  first_page: PageId?,
+) {
+  require slots.size == 1 << depth, bucket.depth <= depth
+  proved require deepest_count == deepest_in(slots, depth)
+  claim deepest_count == deepest_in(slots, depth)
+
+  spec filler = Slot { first_page, depth: u8(bucket.depth) }
+  claim every hash: u32 {
+    slot_in(slots, depth, hash)
+      == if bucket.covers(hash) { filler } else { slot_in(old slots, depth, hash) }
+  }
+
+  (first, end) = bucket.run_at(depth)
+  for index in first..end {
+    invariant deepest_count == deepest_in(slots, depth)
+    invariant every at, slot in slots {
+      slot == if first <= at < index { filler } else { (old slots)[at] }
     }
 
-    if @slots[index].depth == @depth { @deepest_count -= 1 }
-    if bucket.depth == @depth { @deepest_count += 1 }
-    @slots[index] = Slot { first_page, depth: u8(bucket.depth) }
-  }
-
-  prove every hash: u32 {
-    bucket.covers(hash)
-      == (bucket.bits << spare_bits <= leading_bits(hash, @depth) < (bucket.bits + 1) << spare_bits)
-  } by {
-    prefix.covers_a_run(bucket, hash, @depth)
+    if slots[index].depth == depth { deepest_count -= 1 }
+    if bucket.depth == depth { deepest_count += 1 }
+    slots[index] = Slot { first_page, depth: u8(bucket.depth) }
   }
 }
 
 // Replaces a bucket with its two halves, which have no pages yet.
 pub fn Directory.split(edit self, bucket: Prefix) {
   require bucket.depth <= @depth, bucket.depth < prefix.hash_bits
+  proved require @is_aligned(bucket)
   claim @depth == if bucket.depth == old @depth { old @depth + 1 } else { old @depth }
-  claim every hash: u32 {
-    bucket.covers(hash) or @page_for(hash) == (old self).page_for(hash)
-  }
+  claim @is_same_outside(bucket, old self)
+  claim @is_empty_bucket(bucket.halves().0) and @is_empty_bucket(bucket.halves().1)
 
   if bucket.depth == @depth { @double() }
+  spec before = @slots
   (low, high) = bucket.halves()
-  @assign(low, none)
-  @assign(high, none)
+  fill(edit @slots, edit @deepest_count, @depth, low, none)
+  fill(edit @slots, edit @deepest_count, @depth, high, none)
+  proof stay_whole(before, @slots, @depth, bucket)
 }
 
 // Merges a bucket with its sibling for as long as one of them is empty. That changes no page.
 pub fn Directory.merge_empty(edit self, start: Prefix) {
+  proved require @is_bucket(start)
+  claim @has_merged_empty(old self)
+
   var bucket = start
   while @sibling_of(bucket) is some(sibling) {
+    invariant @is_bucket(bucket) and @has_merged_empty(old self) and @depth == old @depth
     decreases bucket.depth
 
     (own, other) = (@first_page(bucket), @first_page(sibling))
@@ -143,19 +192,103 @@ pub fn Directory.merge_empty(edit self, start: Prefix) {
 
 // Gives up the bits that no bucket uses, but stops at `depth`.
 pub fn Directory.shrink_toward(edit self, depth: Size) {
-  while @depth > depth and @deepest_count == 0 { @halve() }
+  claim @is_like(old self)
+
+  while @depth > depth and @deepest_count == 0 {
+    invariant @is_like(old self) and @depth <= old @depth
+    decreases @depth
+
+    @halve()
+  }
 }
 
 fn Directory.double(edit self) {
-  claim @depth == old @depth + 1
-  claim every hash: u32 { @page_for(hash) == (old self).page_for(hash) }
+  require @depth < prefix.hash_bits
+  claim @depth == old @depth + 1 and @is_like(old self)
 
   slots = List.filled_by(@slots.size * 2, index => @slots[index / 2])
+  proof doubling_keeps_slots(@slots, slots, @depth)
   self = Directory { depth: @depth + 1, slots, deepest_count: 0 }
 }
 
 fn Directory.halve(edit self) {
+  require @depth > 0, @deepest_count == 0
+  claim @depth == old @depth - 1 and @is_like(old self)
+
   depth = @depth - 1
   slots = List.filled_by(@slots.size / 2, index => @slots[index * 2])
+  proof halving_keeps_slots(@slots, slots, @depth)
   self = Directory { depth, deepest_count: slots.count(slot => slot.depth == depth), slots }
 }
+
+// The claims above are written in terms of these definitions.
+
+pub spec fn Directory.is_bucket(self, bucket: Prefix) -> Bool {
+  bucket.depth <= @depth and every hash: u32 {
+    if bucket.covers(hash) {
+      @bucket_of(hash) == bucket and @page_for(hash) == @page_for(u32(bucket.start()))
+    }
+  }
+}
+
+pub spec fn Directory.is_empty_bucket(self, bucket: Prefix) -> Bool {
+  bucket.depth <= @depth and every hash: u32 {
+    if bucket.covers(hash) { @bucket_of(hash) == bucket and @page_for(hash) is none }
+  }
+}
+
+// Whether this prefix is made of whole buckets, and isn't just a part of one.
+pub spec fn Directory.is_aligned(self, bucket: Prefix) -> Bool {
+  bucket.depth <= @depth and every hash: u32 {
+    if bucket.covers(hash) { @bucket_of(hash).depth >= bucket.depth }
+  }
+}
+
+pub spec fn Directory.is_same_at(self, hash: u32, earlier: Directory) -> Bool {
+  @bucket_of(hash) == earlier.bucket_of(hash) and @page_for(hash) == earlier.page_for(hash)
+}
+
+pub spec fn Directory.is_same_outside(self, bucket: Prefix, earlier: Directory) -> Bool {
+  every hash: u32 { bucket.covers(hash) or @is_same_at(hash, earlier) }
+}
+
+pub spec fn Directory.is_like(self, earlier: Directory) -> Bool {
+  every hash: u32 { @is_same_at(hash, earlier) }
+}
+
+// Buckets have only grown, and only over hashes that had no page.
+pub spec fn Directory.has_merged_empty(self, earlier: Directory) -> Bool {
+  every hash: u32 {
+    @bucket_of(hash).depth <= earlier.bucket_of(hash).depth
+      and if earlier.page_for(hash) is none and @page_for(hash) is not none {
+        any other: u32 {
+          @bucket_of(hash).covers(other) and earlier.page_for(other) is not none
+        }
+      } else {
+        @page_for(hash) == earlier.page_for(hash)
+      }
+  }
+}
+
+spec fn slot_in(slots: [Slot], depth: Depth, hash: u32) -> Slot {
+  slots.get(leading_bits(hash, depth)) else Slot { first_page: none, depth: 0 }
+}
+
+spec fn bucket_in(slots: [Slot], depth: Depth, hash: u32) -> Prefix {
+  Prefix.of_hash(hash, slot_in(slots, depth, hash).depth)
+}
+
+// Every hash in this one's bucket has the same slot.
+spec fn is_whole(slots: [Slot], depth: Depth, hash: u32) -> Bool {
+  slot_in(slots, depth, hash).depth <= depth and every other: u32 {
+    if bucket_in(slots, depth, hash).covers(other) {
+      slot_in(slots, depth, other) == slot_in(slots, depth, hash)
+    }
+  }
+}
+
+spec fn are_whole_buckets(slots: [Slot], depth: Depth) -> Bool {
+  every hash: u32 { is_whole(slots, depth, hash) }
+}
+
+spec fn deepest_in(slots: [Slot], depth: Depth) -> Int { slots.count(slot => slot.depth == depth) }

@@ -1,5 +1,7 @@
 // The leading bits of a hash. Each page holds the keys whose hashes begin with one prefix.
 
+must only panic explicitly
+
 pub const hash_bits = 32
 pub const hash_count = 1 << hash_bits
 
@@ -19,11 +21,34 @@ pub fn Prefix.covers(self, hash: u32) -> Bool { leading_bits(hash, @depth) == @b
 // It covers the hashes in `start()..end()`.
 pub fn Prefix.start(self) -> Int { @bits << (hash_bits - @depth) }
 
-pub fn Prefix.end(self) -> Int { (@bits + 1) << (hash_bits - @depth) }
+pub fn Prefix.end(self) -> Int {
+  claim 0 <= @start() < result <= hash_count
+  claim every hash: u32 { @covers(hash) == (@start() <= hash < result) }
+
+  (@bits + 1) << (hash_bits - @depth)
+}
+
+// The longer prefixes that begin with this one are consecutive. Returns the range of their bits.
+pub fn Prefix.run_at(self, depth: Depth) -> (Int, Int) {
+  require @depth <= depth
+  claim 0 <= result.0 < result.1 <= 1 << depth
+  claim every hash: u32 {
+    @covers(hash) == (result.0 <= leading_bits(hash, depth) < result.1)
+  } by {
+    covers_a_run(self, hash, depth)
+  }
+
+  (@bits << (depth - @depth), (@bits + 1) << (depth - @depth))
+}
 
 // The two prefixes that are one bit longer.
 pub fn Prefix.halves(self) -> (Prefix, Prefix) {
   require @depth < hash_bits
+  claim result.0.depth == @depth + 1 and result.1.depth == @depth + 1
+  claim every hash: u32 {
+    @covers(hash) == (result.0.covers(hash) or result.1.covers(hash))
+      and not (result.0.covers(hash) and result.1.covers(hash))
+  }
 
   (Prefix { bits: @bits * 2, depth: @depth + 1 }, Prefix { bits: @bits * 2 + 1, depth: @depth + 1 })
 }
@@ -37,6 +62,11 @@ pub fn Prefix.parent(self) -> Prefix {
 // The other half of the parent.
 pub fn Prefix.sibling(self) -> Prefix {
   require @depth > 0
+  claim result.depth == @depth and result != self
+  claim every hash: u32 {
+    @parent().covers(hash) == (@covers(hash) or result.covers(hash))
+      and not (@covers(hash) and result.covers(hash))
+  }
 
   (low, high) = @parent().halves()
   if self == low { high } else { low }
@@ -46,11 +76,32 @@ expect Prefix.of_hash(0xa000_0000, 3) == Prefix { bits: 0b101, depth: 3 }
 expect Prefix.of_hash(0xffff_ffff, 0) == Prefix { bits: 0, depth: 0 }
 expect Prefix.of_hash(0xffff_ffff, 32).sibling() == Prefix { bits: 0xffff_fffe, depth: 32 }
 
-// Among longer prefixes, those that begin with this one are consecutive.
-pub proof fn covers_a_run(prefix: Prefix, hash: u32, depth: Depth) {
+proof fn covers_a_run(prefix: Prefix, hash: u32, depth: Depth) {
   require prefix.depth <= depth
 
   spec spare_bits = depth - prefix.depth
   claim prefix.covers(hash)
     == (prefix.bits << spare_bits <= leading_bits(hash, depth) < (prefix.bits + 1) << spare_bits)
+}
+
+// Hashes that agree in some leading bits agree in fewer.
+pub proof fn agree_in_fewer(a: u32, b: u32, more: Depth, fewer: Depth) {
+  claim if fewer <= more and leading_bits(a, more) == leading_bits(b, more) {
+    leading_bits(a, fewer) == leading_bits(b, fewer)
+  }
+}
+
+// If two prefixes overlap, the longer is inside the shorter.
+pub proof fn nest(outer: Prefix, inner: Prefix, shared: u32) {
+  claim if outer.depth <= inner.depth and outer.covers(shared) and inner.covers(shared) {
+    every hash: u32 {
+      if inner.covers(hash) { outer.covers(hash) }
+    }
+  } by {
+    prove every hash: u32 {
+      if inner.covers(hash) { outer.covers(hash) }
+    } by {
+      agree_in_fewer(hash, shared, inner.depth, outer.depth)
+    }
+  }
 }

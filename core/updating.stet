@@ -3,7 +3,7 @@
 
 part of loosepages
 
-import ./chain { Chain }
+import ./chain { Chain, one_if }
 
 // What a bucket is going to hold, and the ids of the pages that it was made from.
 type Draft { bucket: Prefix, chain: Chain, fetched: List<PageId> }
@@ -11,8 +11,12 @@ type Draft { bucket: Prefix, chain: Chain, fetched: List<PageId> }
 // One of the buckets that a draft ends up in.
 type Placement { bucket: Prefix, chain: Chain }
 
-fn PagedMap.load<E>(self, bucket: Prefix, fetch: fn(PageId) -> List<u8> fails E) -> Draft
+fn PagedMap.load<E>(self, hash: u32, fetch: fn(PageId) -> List<u8> fails E) -> Draft
     fails E | Refused {
+  claim if succeeds { @directory.is_aligned(result.bucket) }
+
+  bucket = @directory.bucket_of(hash)
+  proof directory.bucket_is_whole(@directory, hash)
   var draft = Draft { bucket, chain: Chain.new(@options.page_size), fetched: [] }
   @fetch_into(edit draft, @pages_of(bucket), fetch)
   draft
@@ -34,10 +38,13 @@ fn PagedMap.fetch_into<E>(
 // A merge with an empty bucket needs no page, so it's left to `commit` unless another follows it.
 fn PagedMap.merge_while_sparse<E>(self, edit draft: Draft, fetch: fn(PageId) -> List<u8> fails E)
     fails E | Refused {
+  proved require @directory.is_aligned(draft.bucket)
   claim if succeeds { PagedMap.open never failed }
+  claim @directory.is_aligned(draft.bucket)
 
   var bucket = draft.bucket, used = draft.chain.used(), unfetched = List<PageId>()
   while @directory.sibling_of(bucket) is some(sibling) {
+    invariant @directory.is_aligned(bucket) and @directory.is_aligned(draft.bucket)
     decreases bucket.depth
 
     sibling_pages = @pages_of(sibling)
@@ -59,6 +66,7 @@ fn PagedMap.merge_while_sparse<E>(self, edit draft: Draft, fetch: fn(PageId) -> 
 fn is_sparse(used: i128, capacity: Int) -> Bool { used <= capacity * 3 / 4 }
 
 fn PagedMap.commit(edit self, take draft: Draft) -> Changes {
+  proved require @directory.is_aligned(draft.bucket)
   claim @follows(old self) and @has_applied(result, old self)
   claim if old draft.chain.page_size == @options.page_size {
     all_have_size(result.writes, @options.page_size)
@@ -66,6 +74,7 @@ fn PagedMap.commit(edit self, take draft: Draft) -> Changes {
 
   Draft { bucket, chain, fetched } = take draft
   depth_limit = max(@depth(), @affordable_depth())
+  @directory.assign(bucket, none)
   placements = split_to_fit(edit @directory, bucket, chain, depth_limit)
   was_split = placements.size > 1
 
@@ -80,11 +89,16 @@ fn PagedMap.commit(edit self, take draft: Draft) -> Changes {
   }
 
   var writes = List<Write>()
+  spec divided = @directory
   for placement in take placements {
+    invariant @directory.depth == divided.depth
+    invariant every hash: u32 { @directory.bucket_of(hash) == divided.bucket_of(hash) }
+
     first_page = @catalog.add_chain(take placement.chain, edit writes)
     @directory.assign(placement.bucket, first_page)
   }
 
+  proof directory.bucket_is_whole(@directory, u32(bucket.start()))
   if not was_split { @directory.merge_empty(bucket) }
   @directory.shrink_toward(@tolerated_depth())
   Changes { writes, discards: freed.filter(id => not @catalog.has(id)) }
@@ -109,7 +123,12 @@ fn split_to_fit(
   take chain: Chain,
   depth_limit: Depth,
 ) -> List<Placement> {
+  proved require directory.is_empty_bucket(bucket)
   decreases prefix.hash_bits - bucket.depth
+  claim directory.is_same_outside(bucket, old directory) and directory.depth >= old directory.depth
+  claim every placement in result { directory.is_empty_bucket(placement.bucket) }
+  claim every hash: u32 { covering(result, hash) == one_if(bucket.covers(hash)) }
+  claim result.size > 1 or (result.size == 1 and result[0].bucket == bucket)
   claim directory.depth <= max(old directory.depth, depth_limit)
   claim every placement in result { placement.chain.page_size == old chain.page_size }
 
@@ -132,4 +151,8 @@ fn unchanged_ids(placements: [Placement]) -> Set<PageId> {
   }
 
   ids
+}
+
+spec fn covering(placements: [Placement], hash: u32) -> Int {
+  placements.count(placement => placement.bucket.covers(hash))
 }
