@@ -1,9 +1,13 @@
 // What the map remembers of each page that the caller keeps, and which ids are free.
 
+must only panic explicitly
+
+part catalog_terms, proofs/catalog
+
 import bytes { Bytes }
 
-import ./chain { Chain }
-import ./page { Page, PageId, PageSize, Refused, Stamp }
+import ./chain { Chain, are_from, items_of, kept_count, one_if }
+import ./page { Item, Page, PageId, PageSize, Refused, Stamp, Store, bytes_at, items_in }
 
 // A page for the caller to keep, in place of any that has the same id.
 pub data Write { id: PageId, bytes: List<u8> }
@@ -27,6 +31,12 @@ pub type Catalog {
   claim every record in @records {
     if record is some(found) { found.stamp.version <= @last_version }
   }
+  claim @saved_version <= @last_version
+  claim @records.size <= id_count and @page_count == @records.count(record => record is not none)
+  // An id that isn't in use is either free or held, so none is lost or given out twice.
+  claim every id: PageId {
+    @free.count_of(id) + @held.count_of(id) == one_if(is_unused(@records, id))
+  }
 
 // A catalog's fields as they're saved. Nothing is known about those that are read back.
 pub type SavedCatalog {
@@ -47,6 +57,8 @@ const id_count = 1 << 32
 const max_saved_version = u64(1) << 63
 
 pub fn Catalog.new() -> Catalog {
+  claim every id: PageId { not result.has(id) }
+
   Catalog { records: [], free: [], page_count: 0, last_version: 0 }
 }
 
@@ -63,6 +75,10 @@ pub fn Catalog.saved(self) -> SavedCatalog {
 
 // Returns none if no catalog could have had these fields just after `begin_save`.
 pub fn Catalog.restore(take saved: SavedCatalog) -> Catalog? {
+  claim every catalog: Catalog {
+    (result == catalog) == (catalog.saved() == old saved and catalog.can_be_restored())
+  }
+
   SavedCatalog { records, free, page_count, last_version, saved_version, held } = take saved
   if saved_version != last_version or last_version > max_saved_version { return none }
   if records.any(record => record is some(found) and found.stamp.version > last_version) {
@@ -79,8 +95,17 @@ pub fn Catalog.restore(take saved: SavedCatalog) -> Catalog? {
 
 // Whether these are all the ids that have no record, once each.
 fn are_the_unused_ids(ids: [PageId], records: [Record?]) -> Bool {
+  proved require records.size <= id_count
+  claim result == every id: PageId { ids.count_of(id) == one_if(is_unused(records, id)) }
+
   var is_missing = records.map(record => record is none)
-  for id in ids {
+  for at, id in ids {
+    invariant is_missing.size == records.size
+    invariant every other: PageId {
+      ids[..at].count_of(other) + one_if(is_missing.get(other) == true)
+        == one_if(is_unused(records, other))
+    }
+
     if id >= is_missing.size or not is_missing[id] { return false }
     is_missing[id] = false
   }
@@ -94,26 +119,46 @@ pub fn Catalog.id_limit(self) -> Size { @records.size }
 pub fn Catalog.has(self, id: PageId) -> Bool { id < @records.size and @records[id] is not none }
 
 pub fn Catalog.ids(self) -> List<PageId> {
+  claim every id: PageId { result.count_of(id) == one_if(@has(id)) }
+
   var ids = List<PageId>()
   for id, record in @records {
+    invariant every other: PageId { ids.count_of(other) == one_if(other < id and @has(other)) }
+
     if record is not none { ids.push(PageId(id)) }
   }
 
   ids
 }
 
-fn Catalog.record(self, id: PageId) -> edit Record {
-  @records[id] else panic("a chain only has pages that are in use")
+fn Catalog.record(self, id: PageId) -> Record {
+  require @has(id)
+
+  @records[id] else never
 }
 
-pub fn Catalog.next(self, id: PageId) -> PageId? { @record(id).next }
+pub fn Catalog.next(self, id: PageId) -> PageId? {
+  require @has(id)
+
+  @record(id).next
+}
 
 // The total footprint of the page's entries.
-pub fn Catalog.used(self, id: PageId) -> Int { @record(id).used }
+pub fn Catalog.used(self, id: PageId) -> u32 {
+  require @has(id)
+
+  @record(id).used
+}
 
 pub fn Catalog.chain_from(self, first: PageId?) -> List<PageId> {
+  proved require @starts_chain(first)
+  claim result == @chain_at(first)
+
   var ids = List<PageId>(), next = first
   while next is some(id) {
+    invariant ids.is_prefix_of(@chain_at(first)) and next == @chain_at(first).get(ids.size)
+    decreases @chain_at(first).size - ids.size
+
     ids.push(id)
     next = @next(id)
   }
@@ -123,8 +168,13 @@ pub fn Catalog.chain_from(self, first: PageId?) -> List<PageId> {
 
 // Checks that these bytes are the page that was last written under the id.
 pub fn Catalog.open(self, id: PageId, take bytes: List<u8>, size: PageSize) -> Page fails Refused {
+  claim succeeds == @accepts(id, old bytes, size)
   claim if succeeds {
     page.version_of(old bytes) == @oldest_accepted(id) and @oldest_accepted(id) < @next_version()
+  }
+
+  claim if succeeds {
+    result.items() == items_in(old bytes) and result.size() == size and result.stored_as == id
   }
 
   if not @has(id) { fail Refused { id, reason: :outdated } }
@@ -133,30 +183,77 @@ pub fn Catalog.open(self, id: PageId, take bytes: List<u8>, size: PageSize) -> P
 
 // Links the pages in order, and returns the first one's id. Each that has changed gets a write.
 pub fn Catalog.add_chain(edit self, take chain: Chain, edit writes: List<Write>) -> PageId? {
-  claim @follows(old self) and (old writes).is_prefix_of(writes)
-  claim every at in old writes.size..writes.size { @has_replaced(writes[at].id, old self) }
-  claim all_have_size(writes[old writes.size..], old chain.page_size)
+  proved require every id: PageId { kept_count(chain.pages, id) <= one_if(@has(id)) }
+  claim @has_added(old self, writes, old writes, old chain.page_size)
+  claim @starts_chain(result) and @chain_at(result).size == old chain.pages.size
+  claim @has_linked(@chain_at(result), old chain.pages, old self)
+  claim every store: Store {
+    if has_writes(store, writes) and are_from(old chain.pages, store) {
+      items_at(store, @chain_at(result)) == old chain.items()
+    }
+  }
 
+  spec (all, page_size) = (chain.pages, chain.page_size)
+  spec var ids = List<PageId>()
   var pages = chain.into_pages(), first: PageId? = none
   while pages.pop() is some(page) {
-    id = page.stored_as else {
-      writes.push(@add(page))
-      writes[writes.size - 1].id
+    invariant pages.is_prefix_of(all) and ids.size == all.size - pages.size
+    invariant @has_added(old self, writes, old writes, page_size)
+    invariant @is_chain(first, ids) and @has_linked(ids, all[pages.size..], old self)
+    invariant every store: Store {
+      if has_writes(store, writes) and are_from(all, store) {
+        items_at(store, ids) == items_of(all[pages.size..])
+      }
     }
 
-    @record(id).next = first
+    prove all[pages.size..] == [page] + all[pages.size + 1..]
+    prove all == pages + [page] + all[pages.size + 1..]
+    id = @put_before(first, page, edit writes)
+    prove not ids.has(id)
+    spec ids = [id] + ids
     first = id
   }
 
+  proof chain_is_found(self, first, ids)
   first
+}
+
+// Links a page to the next one, and returns its id.
+fn Catalog.put_before(
+  edit self,
+  next: PageId?,
+  take page: Page,
+  edit writes: List<Write>,
+) -> PageId {
+  proved require page.count > 0 and if page.stored_as is some(id) { @has(id) }
+  claim @has_added(old self, writes, old writes, old page.size())
+  claim if old page.stored_as is some(id) { result == id } else { not (old self).has(result) }
+  claim @has(result) and @next(result) == next
+  claim every id: PageId { id == result or @is_same_at(id, old self) }
+  claim every store: Store {
+    if has_writes(store, writes) and old page.is_from(store) {
+      items_in(bytes_at(store, result)) == old page.items()
+    }
+  }
+
+  id = page.stored_as else {
+    writes.push(@add(page))
+    writes[writes.size - 1].id
+  }
+
+  @records[id] = Record { ..@record(id), next }
+  id
 }
 
 // Gives a page a new version, and the id that was freed last.
 fn Catalog.add(edit self, take page: Page) -> Write {
-  claim @follows(old self) and @has_replaced(result.id, old self)
-  claim result.bytes.size == old page.size()
+  claim @follows(old self) and @has_replaced(result.id, old self) and @saves_as(old self)
+  claim not (old self).has(result.id)
+    and every id: PageId { id == result.id or @is_same_at(id, old self) }
+  claim @accepts(result.id, result.bytes, old page.size())
+  claim items_in(result.bytes) == old page.items()
 
-  id = @free.pop() else @new_id()
+  id = @free.pop() else new_id(edit @records)
   used = u32(page.used())
   @last_version += 1
   (bytes, stamp) = page.seal(id, @last_version)
@@ -165,15 +262,17 @@ fn Catalog.add(edit self, take page: Page) -> Write {
   Write { id, bytes }
 }
 
-fn Catalog.new_id(edit self) -> PageId {
-  id = PageId.of(@records.size) else panic("the map has used all 2^32 page ids")
-  @records.push(none)
+fn new_id(edit records: List<Record?>) -> PageId {
+  id = PageId.of(records.size) else panic("the map has used all 2^32 page ids")
+  records.push(none)
   id
 }
 
 // Takes a page out of use. Returns whether its id is now free, and not held for a saved map.
 pub fn Catalog.release(edit self, id: PageId) -> Bool {
-  claim @follows(old self)
+  require @has(id)
+  claim @follows(old self) and @saves_as(old self) and result == not @is_saved(id)
+  claim not @has(id) and every other: PageId { other == id or @is_same_at(other, old self) }
 
   is_free = @record(id).stamp.version > @saved_version
   if is_free { @free.push(id) } else { @held.push(id) }
@@ -183,38 +282,21 @@ pub fn Catalog.release(edit self, id: PageId) -> Bool {
 }
 
 // Protects the pages that are now in use, along with those of any earlier save.
-pub fn Catalog.begin_save(edit self) { @saved_version = @last_version }
+pub fn Catalog.begin_save(edit self) {
+  claim @is_like(old self)
+  claim every id: PageId { @is_saved(id) == (@has(id) or (old self).is_saved(id)) }
+
+  @saved_version = @last_version
+}
 
 // Frees the pages that only earlier saves needed, and returns their ids.
 pub fn Catalog.finish_save(edit self) -> List<PageId> {
+  claim @is_like(old self)
+  claim every id: PageId { @is_saved(id) == (@has(id) and (old self).is_saved(id)) }
+  claim every id: PageId {
+    result.count_of(id) == one_if((old self).is_saved(id) and not @has(id))
+  }
+
   @free.extend(@held)
   @held.take()
-}
-
-// The claims above are written in terms of these definitions.
-
-// The oldest version that can be accepted under an id, now or later.
-pub spec fn Catalog.oldest_accepted(self, id: PageId) -> Int {
-  if id < @records.size and @records[id] is some(record) {
-    record.stamp.version
-  } else {
-    @next_version()
-  }
-}
-
-pub spec fn Catalog.next_version(self) -> Int { @last_version + 1 }
-
-// No page that was outdated for the earlier catalog has become acceptable again.
-pub spec fn Catalog.follows(self, earlier: Catalog) -> Bool {
-  @next_version() >= earlier.next_version()
-    and every id: PageId { @oldest_accepted(id) >= earlier.oldest_accepted(id) }
-}
-
-// Every page that the earlier catalog had written under this id is outdated.
-pub spec fn Catalog.has_replaced(self, id: PageId, earlier: Catalog) -> Bool {
-  @oldest_accepted(id) >= earlier.next_version()
-}
-
-pub spec fn all_have_size(writes: [Write], size: Int) -> Bool {
-  every write in writes { write.bytes.size == size }
 }
