@@ -5,6 +5,8 @@
 
 pub module
 
+must only panic explicitly
+
 part core/saving, core/updating
 
 import siphash
@@ -64,6 +66,8 @@ pub type PagedMap {
   directory: Directory,
   catalog: Catalog,
 }
+  // Every chain ends, and each page in use is in the chain of just one bucket.
+  claim linking.is_sound(@directory, @catalog)
 
 // Makes an empty map, which has no pages. The secret keys the hash, so that nobody can choose keys
 // that all land in one chain. Get it from `Random.bytes(16)`.
@@ -101,11 +105,18 @@ pub fn PagedMap.get<E>(self, key: [u8], fetch: fn(PageId) -> List<u8> fails E) -
   }
 
   hash = @hash_of(key)
+  spec ids = chain_for(@directory, @catalog, hash)
+  proof catalog.chain_is_linked(@catalog, @directory.page_for(hash))
+  spec var at = 0
   var next = @directory.page_for(hash)
   while next is some(id) {
+    invariant 0 <= at <= ids.size and next == ids.get(at)
+    decreases ids.size - at
+
     fetched = @open(id, fetch(id))
     if fetched.find(hash, key) is some(index) { return fetched.entry_at(index).value }
     next = @catalog.next(id)
+    spec at += 1
   }
 
   none
@@ -129,7 +140,7 @@ pub fn PagedMap.put<E>(
   var draft = @load(hash, fetch)
   previous = draft.chain.put(Entry { hash, key, value })
   if previous is some(replaced) and value.size < replaced.size {
-    @merge_while_sparse(edit draft, fetch)
+    @merge_if_sparse(edit draft, fetch)
   }
 
   changes = @commit(draft)
@@ -150,8 +161,8 @@ pub fn PagedMap.remove<E>(edit self, key: [u8], fetch: fn(PageId) -> List<u8> fa
   previous = draft.chain.remove(hash, key) else return Changes {}
 
   // `restore` can't count the entries, so a forged save may leave some out of the size.
-  if @size == 0 { fail Refused { id: draft.fetched[0], reason: :foreign } }
-  @merge_while_sparse(edit draft, fetch)
+  if @size == 0 { fail Refused { id: draft.first_id(), reason: :foreign } }
+  @merge_if_sparse(edit draft, fetch)
 
   changes = @commit(draft)
   @size -= 1
@@ -172,7 +183,7 @@ pub fn PagedMap.entries_in(self, id: PageId, take bytes: List<u8>) -> List<(List
   })
 }
 
-fn PagedMap.capacity(self) -> Int { @options.page_size - page.header_size }
+fn PagedMap.capacity(self) -> Size { @options.page_size - page.header_size }
 
 fn PagedMap.hash_of(self, key: [u8]) -> u32 { u32(siphash.siphash13(@hash_key, 0, key) >> 32) }
 
@@ -182,6 +193,10 @@ fn PagedMap.pages_of(self, bucket: Prefix) -> List<PageId> {
 
 fn PagedMap.open(self, id: PageId, take bytes: List<u8>) -> Page fails Refused {
   claim if @is_outdated(id, old bytes) { fails }
+  claim if succeeds { @catalog.has(id) }
+  claim if succeeds {
+    result.size() == @options.page_size and result.stored_as == id
+  }
 
   opened = @catalog.open(id, bytes, @options.page_size)
 

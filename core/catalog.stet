@@ -150,6 +150,20 @@ pub fn Catalog.used(self, id: PageId) -> u32 {
   @record(id).used
 }
 
+pub fn Catalog.used_by(self, ids: [PageId]) -> i128 {
+  proved require every id in ids { @has(id) }
+  claim 0 <= result <= 1 << 90
+
+  var total: i128 = 0
+  for at, id in ids {
+    invariant 0 <= total <= at * 0xffff_ffff
+
+    total += @used(id)
+  }
+
+  total
+}
+
 pub fn Catalog.chain_from(self, first: PageId?) -> List<PageId> {
   proved require @starts_chain(first)
   claim result == @chain_at(first)
@@ -199,7 +213,7 @@ pub fn Catalog.add_chain(edit self, take chain: Chain, edit writes: List<Write>)
   while pages.pop() is some(page) {
     invariant pages.is_prefix_of(all) and ids.size == all.size - pages.size
     invariant @has_added(old self, writes, old writes, page_size)
-    invariant @is_chain(first, ids) and @has_linked(ids, all[pages.size..], old self)
+    invariant @leads(first, ids, none) and @has_linked(ids, all[pages.size..], old self)
     invariant every store: Store {
       if has_writes(store, writes) and are_from(all, store) {
         items_at(store, ids) == items_of(all[pages.size..])

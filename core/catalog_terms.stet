@@ -62,30 +62,44 @@ pub spec fn Catalog.saves_as(self, earlier: Catalog) -> Bool {
 // The pages that are reached by following the links, up to any that's repeated or not in use.
 pub spec fn Catalog.chain_at(self, first: PageId?) -> [PageId] {
   opaque
+
+  claim every id: PageId { result.count_of(id) <= one_if(@has(id)) }
+  claim if first is none { result == [] }
+
   follow(@records, first)
 }
 
 spec fn follow(records: [Record?], first: PageId?) -> [PageId] {
   decreases records.count(record => record is not none)
+  claim every id: PageId {
+    result.count_of(id) <= one_if(record_in(records, id) is not none)
+  }
 
   id = first else return []
   record = record_in(records, id) else return []
   [id] + follow(records.with_item_at(id, none), record.next)
 }
 
-// Whether the links go through just these pages, once each, and then end.
-pub spec fn Catalog.is_chain(self, first: PageId?, ids: [PageId]) -> Bool {
-  are_links(@records, first, ids)
+// Whether the links go through these pages, once each, and then on to `next`.
+pub spec fn Catalog.leads(self, first: PageId?, ids: [PageId], next: PageId?) -> Bool {
+  are_links(@records, first, ids, next)
 }
 
-spec fn are_links(records: [Record?], first: PageId?, ids: [PageId]) -> Bool {
-  first == ids.get(0) and (every id: PageId { ids.count_of(id) <= 1 }) and every at, id in ids {
-    record_in(records, id) is some(record) and record.next == ids.get(at + 1)
-  }
+spec fn are_links(records: [Record?], first: PageId?, ids: [PageId], next: PageId?) -> Bool {
+  first == (ids.get(0) else next)
+    and (every id: PageId { ids.count_of(id) <= 1 })
+    and every at, id in ids {
+      record_in(records, id) is some(record) and record.next == (ids.get(at + 1) else next)
+    }
 }
 
 pub spec fn Catalog.starts_chain(self, first: PageId?) -> Bool {
-  @is_chain(first, @chain_at(first))
+  opaque
+
+  claim if first is none { result }
+  claim if result { first == @chain_at(first).get(0) }
+
+  @leads(first, @chain_at(first), none)
 }
 
 pub spec fn Catalog.accepts(self, id: PageId, bytes: [u8], size: Int) -> Bool {

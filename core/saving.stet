@@ -10,7 +10,6 @@ import crc
 
 import ./catalog { SavedCatalog }
 import ./directory { SavedDirectory }
-import ./linking
 
 type SavedMap {
   options: Options,
@@ -81,12 +80,7 @@ fn PagedMap.of_saved(take saved: SavedMap) -> PagedMap? {
 
 // Each page has at least one entry and is within its capacity, and each entry takes a slot.
 fn PagedMap.has_possible_sizes(self) -> Bool {
-  var most_entries = 0
-  for id in @page_ids() {
-    used = @catalog.used(id)
-    if not (page.slot_size <= used <= @capacity()) { return false }
-    most_entries += used / page.slot_size
-  }
-
-  @page_count() <= @size <= most_entries
+  loads = @page_ids().map(id => @catalog.used(id))
+  loads.all(used => page.slot_size <= used <= @capacity())
+    and @page_count() <= @size <= loads.sum(used => i128(used) / page.slot_size)
 }

@@ -3,17 +3,27 @@
 
 part of loosepages
 
-import ./chain { Chain, one_if }
+import ./chain { Chain, kept_count, one_if }
+import ./linking { chain_for, is_loose, is_under }
+import ./placing
 
 // What a bucket is going to hold, and the ids of the pages that it was made from.
 type Draft { bucket: Prefix, chain: Chain, fetched: List<PageId> }
 
-// One of the buckets that a draft ends up in.
-type Placement { bucket: Prefix, chain: Chain }
+fn Draft.first_id(self) -> PageId {
+  proved require @fetched.size > 0
+
+  @fetched[0]
+}
 
 fn PagedMap.load<E>(self, hash: u32, fetch: fn(PageId) -> List<u8> fails E) -> Draft
     fails E | Refused {
-  claim if succeeds { @directory.is_aligned(result.bucket) }
+  claim if succeeds {
+    @can_commit(result) and result.bucket == @directory.bucket_of(hash)
+  }
+
+  claim if succeeds { result.chain.items() == [] or result.fetched.size > 0 }
+  claim if succeeds { PagedMap.open never failed }
 
   bucket = @directory.bucket_of(hash)
   proof directory.bucket_is_whole(@directory, hash)
@@ -25,81 +35,103 @@ fn PagedMap.load<E>(self, hash: u32, fetch: fn(PageId) -> List<u8> fails E) -> D
 fn PagedMap.fetch_into<E>(
   self,
   edit draft: Draft,
-  take ids: List<PageId>,
+  ids: [PageId],
   fetch: fn(PageId) -> List<u8> fails E,
 ) fails E | Refused {
+  proved require @fits(draft)
   claim if succeeds { PagedMap.open never failed }
+  claim if succeeds {
+    @fits(draft) and draft.bucket == old draft.bucket and draft.fetched == old draft.fetched + ids
+  }
 
-  for id in ids { draft.chain.push(@open(id, fetch(id))) }
-  draft.fetched.append(ids)
+  claim ids.size > 0 or draft.chain == old draft.chain
+
+  for at, id in ids {
+    invariant @fits(draft) and draft.bucket == old draft.bucket
+    invariant draft.fetched == old draft.fetched + ids[..at]
+
+    @add_page(edit draft, id, fetch(id))
+  }
 }
 
-// Takes the sibling's entries into a draft that has shrunk, for as long as the two are sparse.
-// A merge with an empty bucket needs no page, so it's left to `commit` unless another follows it.
-fn PagedMap.merge_while_sparse<E>(self, edit draft: Draft, fetch: fn(PageId) -> List<u8> fails E)
-    fails E | Refused {
-  proved require @directory.is_aligned(draft.bucket)
-  claim if succeeds { PagedMap.open never failed }
-  claim @directory.is_aligned(draft.bucket)
+fn PagedMap.add_page(self, edit draft: Draft, id: PageId, take bytes: List<u8>) fails Refused {
+  proved require @fits(draft)
+  claim @fits(draft) and draft.bucket == old draft.bucket
+  claim if succeeds { draft.fetched == old draft.fetched + [id] }
 
-  var bucket = draft.bucket, used = draft.chain.used(), unfetched = List<PageId>()
+  draft.chain.push(@open(id, bytes))
+  draft.fetched.push(id)
+}
+
+// Takes the entries of sparse siblings into a draft that has shrunk.
+fn PagedMap.merge_if_sparse<E>(self, edit draft: Draft, fetch: fn(PageId) -> List<u8> fails E)
+    fails E | Refused {
+  proved require @can_commit(draft)
+  claim if succeeds { PagedMap.open never failed }
+  claim if succeeds { @can_commit(draft) }
+
+  (bucket, ids) = @plan_merge(draft)
+  @fetch_into(edit draft, ids, fetch)
+  draft.bucket = bucket
+}
+
+// Joins the draft's bucket with its sibling for as long as the two are sparse, and returns the
+// result with the pages that it adds. A merge with an empty bucket needs no page, so it's left to
+// `commit` unless another follows it.
+fn PagedMap.plan_merge(self, draft: Draft) -> (Prefix, List<PageId>) {
+  proved require @can_commit(draft)
+  claim @are_all_under(result.0, draft.fetched + result.1)
+
+  var bucket = draft.bucket, used = draft.chain.used(), ids = List<PageId>()
+  var merged = bucket, needed: Size = 0
   while @directory.sibling_of(bucket) is some(sibling) {
-    invariant @directory.is_aligned(bucket) and @directory.is_aligned(draft.bucket)
+    invariant @are_all_under(bucket, draft.fetched + ids)
+    invariant needed <= ids.size and @are_all_under(merged, draft.fetched + ids[..needed])
+    invariant 0 <= used <= (prefix.hash_bits + 1 - bucket.depth) * (1 << 90)
     decreases bucket.depth
 
     sibling_pages = @pages_of(sibling)
-    sibling_used = sibling_pages.sum(id => i128(@catalog.used(id)))
+    sibling_used = @catalog.used_by(sibling_pages)
     both_have_entries = used > 0 and sibling_used > 0
     used += sibling_used
-    if both_have_entries and not is_sparse(used, @capacity()) { return }
+    if both_have_entries and not is_sparse(used, @capacity()) { break }
 
+    proof siblings_join(self, bucket, draft.fetched + ids)
     bucket = bucket.parent()
-    unfetched.append(sibling_pages)
-    if both_have_entries {
-      @fetch_into(edit draft, unfetched.take(), fetch)
-      draft.bucket = bucket
-    }
+    ids.append(sibling_pages)
+    if both_have_entries { (merged, needed) = (bucket, ids.size) }
   }
+
+  ids.truncate(needed)
+  (merged, ids)
 }
 
 // A merged page keeps a quarter of its room, so that it doesn't split again at the next put.
-fn is_sparse(used: i128, capacity: Int) -> Bool { used <= capacity * 3 / 4 }
+fn is_sparse(used: i128, capacity: Size) -> Bool { used <= capacity * 3 / 4 }
 
 fn PagedMap.commit(edit self, take draft: Draft) -> Changes {
-  proved require @directory.is_aligned(draft.bucket)
+  proved require @can_commit(draft)
   claim @follows(old self) and @has_applied(result, old self)
-  claim if old draft.chain.page_size == @options.page_size {
-    all_have_size(result.writes, @options.page_size)
-  }
+  claim all_have_size(result.writes, @options.page_size)
 
   Draft { bucket, chain, fetched } = take draft
+  prove bucket.depth <= @directory.depth
   depth_limit = max(@depth(), @affordable_depth())
   @directory.assign(bucket, none)
-  placements = split_to_fit(edit @directory, bucket, chain, depth_limit)
+  placements = placing.split_to_fit(edit @directory, bucket, chain, depth_limit)
   was_split = placements.size > 1
 
   // Ids are released first, so that a changed page gets its old one back.
-  unchanged = unchanged_ids(placements)
-  var freed = List<PageId>()
-  for id in fetched {
-    invariant @follows(old self)
+  freed = placing.release_changed(edit @catalog, fetched, placements)
+  proof linking.stay_inside(old @directory, old @catalog, bucket)
+  proof linking.chains_survive(old @directory, old @catalog, @directory, @catalog)
+  proof linking.bucket_is_loose(old @directory, old @catalog, @directory, @catalog, bucket)
+  writes = placing.place_all(edit @directory, edit @catalog, placements, @options.page_size)
 
-    if unchanged.has(id) { continue }
-    if @catalog.release(id) { freed.push(id) }
-  }
-
-  var writes = List<Write>()
-  spec divided = @directory
-  for placement in take placements {
-    invariant @directory.depth == divided.depth
-    invariant every hash: u32 { @directory.bucket_of(hash) == divided.bucket_of(hash) }
-
-    first_page = @catalog.add_chain(take placement.chain, edit writes)
-    @directory.assign(placement.bucket, first_page)
-  }
-
+  spec placed = @directory
   proof directory.bucket_is_whole(@directory, u32(bucket.start()))
   if not was_split { @directory.merge_empty(bucket) }
+  proof linking.merging_is_sound(placed, @directory, @catalog)
   @directory.shrink_toward(@tolerated_depth())
   Changes { writes, discards: freed.filter(id => not @catalog.has(id)) }
 }
@@ -116,43 +148,30 @@ fn PagedMap.tolerated_depth(self) -> Size {
   if @page_count() == 0 { 0 } else { @affordable_depth() + 1 }
 }
 
-// Splits a bucket until each part fits in a page, or has only keys that can't be separated.
-fn split_to_fit(
-  edit directory: Directory,
-  bucket: Prefix,
-  take chain: Chain,
-  depth_limit: Depth,
-) -> List<Placement> {
-  proved require directory.is_empty_bucket(bucket)
-  decreases prefix.hash_bits - bucket.depth
-  claim directory.is_same_outside(bucket, old directory) and directory.depth >= old directory.depth
-  claim every placement in result { directory.is_empty_bucket(placement.bucket) }
-  claim every hash: u32 { covering(result, hash) == one_if(bucket.covers(hash)) }
-  claim result.size > 1 or (result.size == 1 and result[0].bucket == bucket)
-  claim directory.depth <= max(old directory.depth, depth_limit)
-  claim every placement in result { placement.chain.page_size == old chain.page_size }
-
-  if chain.pages.size <= 1 or bucket.depth >= depth_limit or not chain.is_separable(depth_limit) {
-    return [Placement { bucket, chain }]
+// The draft's pages are of the map's size, and those that needn't be written were fetched.
+spec fn PagedMap.fits(self, draft: Draft) -> Bool {
+  draft.chain.page_size == @options.page_size and every id: PageId {
+    kept_count(draft.chain.pages, id) <= draft.fetched.count_of(id)
   }
-
-  directory.split(bucket)
-  (low, high) = bucket.halves()
-  (low_chain, high_chain) = chain.split(low)
-  var placements = split_to_fit(edit directory, low, low_chain, depth_limit)
-  placements.append(split_to_fit(edit directory, high, high_chain, depth_limit))
-  placements
 }
 
-fn unchanged_ids(placements: [Placement]) -> Set<PageId> {
-  var ids = Set<PageId>()
-  for placement in placements {
-    ids.extend(placement.chain.pages.filter_map(page => page.stored_as))
+// The prefix is made of whole buckets, and these are all their pages, once each.
+spec fn PagedMap.are_all_under(self, bucket: Prefix, ids: [PageId]) -> Bool {
+  @directory.is_aligned(bucket) and every id: PageId {
+    ids.count_of(id) == one_if(is_under(@directory, @catalog, bucket, id))
   }
-
-  ids
 }
 
-spec fn covering(placements: [Placement], hash: u32) -> Int {
-  placements.count(placement => placement.bucket.covers(hash))
+spec fn PagedMap.can_commit(self, draft: Draft) -> Bool {
+  @fits(draft) and @are_all_under(draft.bucket, draft.fetched)
+}
+
+proof fn siblings_join(map: PagedMap, bucket: Prefix, ids: [PageId]) {
+  require map.are_all_under(bucket, ids), bucket.depth > 0
+  require map.directory.is_bucket(bucket.sibling()), map.directory.is_aligned(bucket.parent())
+
+  spec added = chain_for(map.directory, map.catalog, u32(bucket.sibling().start()))
+  claim map.are_all_under(bucket.parent(), ids + added)
+
+  linking.stay_inside(map.directory, map.catalog, bucket)
 }

@@ -1,0 +1,191 @@
+// Lemmas about how each kind of change affects the chains.
+
+part of linking
+
+spec fn is_marked(marks: [Bool], id: PageId) -> Bool { id < marks.size and marks[id] }
+
+spec fn has_marked(marks: [Bool], earlier: [Bool], ids: [PageId]) -> Bool {
+  every id: PageId {
+    is_marked(marks, id) == (is_marked(earlier, id) or ids.has(id))
+  }
+}
+
+spec fn is_unmarked_chain(catalog: Catalog, first: PageId?, marks: [Bool]) -> Bool {
+  catalog.starts_chain(first) and every id in catalog.chain_at(first) { not is_marked(marks, id) }
+}
+
+// The buckets below `start` are whole, their chains are apart, and just their pages are marked.
+spec fn is_checked_below(
+  directory: Directory,
+  catalog: Catalog,
+  start: Int,
+  marks: [Bool],
+) -> Bool {
+  (every hash: u32 {
+    if hash < start {
+      catalog.starts_chain(directory.page_for(hash)) and directory.bucket_of(hash).end() <= start
+    }
+  })
+    and (every a: u32, b: u32, id: PageId {
+      if a < start
+          and b < start
+          and chain_for(directory, catalog, a).has(id)
+          and chain_for(directory, catalog, b).has(id) {
+        directory.bucket_of(a) == directory.bucket_of(b)
+      }
+    })
+    and every id: PageId {
+      is_marked(marks, id)
+        == any hash: u32 { hash < start and chain_for(directory, catalog, hash).has(id) }
+    }
+}
+
+proof fn one_more_bucket(
+  directory: Directory,
+  catalog: Catalog,
+  start: u32,
+  before: [Bool],
+  after: [Bool],
+) {
+  require is_checked_below(directory, catalog, start, before)
+
+  spec (bucket, first) = (directory.bucket_of(start), directory.page_for(start))
+  claim if are_apart(directory, catalog) { is_unmarked_chain(catalog, first, before) }
+  claim if is_unmarked_chain(catalog, first, before)
+      and has_marked(after, before, catalog.chain_at(first)) {
+    is_checked_below(directory, catalog, bucket.end(), after)
+  }
+
+  bucket_is_whole(directory, start)
+  prove every hash: u32 {
+    if start <= hash < bucket.end() {
+      directory.bucket_of(hash) == bucket and directory.page_for(hash) == first
+    }
+  }
+
+  prove every hash: u32 {
+    if hash < start { directory.bucket_of(hash) != bucket }
+  }
+}
+
+// Emptying buckets, and changing pages that are in no chain, leaves the other chains as they were.
+pub proof fn chains_survive(
+  was: Directory,
+  earlier: Catalog,
+  directory: Directory,
+  catalog: Catalog,
+) {
+  require are_apart(was, earlier)
+  require every hash: u32 {
+    directory.page_for(hash) is none
+      or directory.is_same_at(hash, was)
+        and every id in chain_for(was, earlier, hash) { catalog.is_same_at(id, earlier) }
+  }
+
+  claim are_apart(directory, catalog)
+  claim every hash: u32 {
+    directory.page_for(hash) is none
+      or chain_for(directory, catalog, hash) == chain_for(was, earlier, hash)
+  }
+
+  prove every hash: u32 {
+    if directory.page_for(hash) is not none {
+      catalog.starts_chain(directory.page_for(hash))
+        and chain_for(directory, catalog, hash) == chain_for(was, earlier, hash)
+    }
+  } by {
+    chain_survives(earlier, catalog, was.page_for(hash))
+  }
+}
+
+// Emptying a prefix leaves just its own pages loose.
+pub proof fn bucket_is_loose(
+  was: Directory,
+  earlier: Catalog,
+  directory: Directory,
+  catalog: Catalog,
+  bucket: Prefix,
+) {
+  require is_sound(was, earlier), was.is_aligned(bucket)
+  require every id: PageId { earlier.has(id) or not catalog.has(id) }
+  require every hash: u32 {
+    chain_for(directory, catalog, hash)
+      == if bucket.covers(hash) { [] } else { chain_for(was, earlier, hash) }
+  }
+
+  claim every id: PageId {
+    is_loose(directory, catalog, id) == (catalog.has(id) and is_under(was, earlier, bucket, id))
+  } by {
+    prove not is_loose(was, earlier, id)
+    stay_inside(was, earlier, bucket)
+    prove every hash: u32 {
+      chain_for(directory, catalog, hash).has(id)
+        == (not bucket.covers(hash) and chain_for(was, earlier, hash).has(id))
+    }
+  }
+}
+
+// The pages under a prefix that's made of whole buckets are in no chain outside it.
+pub proof fn stay_inside(directory: Directory, catalog: Catalog, bucket: Prefix) {
+  require are_apart(directory, catalog), directory.is_aligned(bucket)
+  claim every hash: u32, id: PageId {
+    if chain_for(directory, catalog, hash).has(id) {
+      is_under(directory, catalog, bucket, id) == bucket.covers(hash)
+    }
+  }
+
+  aligned_is_closed(directory, bucket)
+}
+
+pub proof fn aligned_is_closed(directory: Directory, bucket: Prefix) {
+  require directory.is_aligned(bucket)
+  claim every a: u32, b: u32 {
+    if directory.bucket_of(a) == directory.bucket_of(b) and bucket.covers(a) { bucket.covers(b) }
+  } by {
+    prefix.nest(bucket, directory.bucket_of(a), a)
+  }
+}
+
+// After empty buckets have merged, each chain is that of a bucket which is now inside its own.
+pub proof fn chain_is_inherited(was: Directory, directory: Directory, hash: u32) {
+  require directory.has_merged_empty(was)
+  claim directory.page_for(hash) is none or any other: u32 {
+    directory.bucket_of(other) == directory.bucket_of(hash)
+      and was.page_for(other) == directory.page_for(hash)
+  }
+
+  bucket_is_whole(directory, hash)
+}
+
+pub proof fn buckets_only_grow(was: Directory, directory: Directory) {
+  require directory.has_merged_empty(was)
+  claim every a: u32, b: u32 {
+    if was.bucket_of(a) == was.bucket_of(b) { directory.bucket_of(a) == directory.bucket_of(b) }
+  } by {
+    bucket_is_whole(directory, a)
+    prefix.nest(directory.bucket_of(a), was.bucket_of(a), a)
+  }
+}
+
+pub proof fn merging_is_sound(was: Directory, directory: Directory, catalog: Catalog) {
+  require is_sound(was, catalog), directory.has_merged_empty(was)
+  claim is_sound(directory, catalog)
+
+  prove every hash: u32 { catalog.starts_chain(directory.page_for(hash)) } by {
+    chain_is_inherited(was, directory, hash)
+  }
+
+  prove every a: u32, b: u32, id: PageId {
+    if chain_for(directory, catalog, a).has(id) and chain_for(directory, catalog, b).has(id) {
+      directory.bucket_of(a) == directory.bucket_of(b)
+    }
+  } by {
+    chain_is_inherited(was, directory, a)
+    chain_is_inherited(was, directory, b)
+    buckets_only_grow(was, directory)
+  }
+
+  prove every hash: u32, id: PageId {
+    if chain_for(was, catalog, hash).has(id) { chain_for(directory, catalog, hash).has(id) }
+  }
+}
