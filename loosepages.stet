@@ -7,11 +7,11 @@ pub module
 
 must only panic explicitly
 
-part core/saving, core/updating
+part core/saving, core/terms, core/updating
 
 import siphash
 
-import ./core/catalog { Catalog, all_have_size }
+import ./core/catalog { Catalog, all_have_size, write_count }
 import ./core/directory { Directory }
 import ./core/page { Entry, Page }
 import ./core/prefix { Prefix }
@@ -133,6 +133,7 @@ pub fn PagedMap.put<E>(
   claim if succeeds { @follows(old self) and @has_applied(result, old self) }
   claim if succeeds { PagedMap.open never failed }
   claim if succeeds { all_have_size(result.writes, @options.page_size) }
+  claim if succeeds { @spares_saved_pages(result, old self) }
 
   size = key.size + value.size
   if size > @max_entry_size() { fail TooLarge { size, limit: @max_entry_size() } }
@@ -155,6 +156,7 @@ pub fn PagedMap.remove<E>(edit self, key: [u8], fetch: fn(PageId) -> List<u8> fa
   claim if succeeds { @follows(old self) and @has_applied(result, old self) }
   claim if succeeds { PagedMap.open never failed }
   claim if succeeds { all_have_size(result.writes, @options.page_size) }
+  claim if succeeds { @spares_saved_pages(result, old self) }
 
   hash = @hash_of(key)
   var draft = @load(hash, fetch)
@@ -206,20 +208,4 @@ fn PagedMap.open(self, id: PageId, take bytes: List<u8>) -> Page fails Refused {
   }
 
   opened
-}
-
-// The claims above are written in terms of these definitions.
-
-// Whether these bytes are older than any page that the map will accept under the id.
-pub spec fn PagedMap.is_outdated(self, id: PageId, bytes: [u8]) -> Bool {
-  page.version_of(bytes) is some(version) and version < @catalog.oldest_accepted(id)
-}
-
-// Every page that was outdated for the earlier map is still outdated.
-spec fn PagedMap.follows(self, earlier: PagedMap) -> Bool { @catalog.follows(earlier.catalog) }
-
-// The earlier map's pages are outdated wherever these changes write or discard one.
-spec fn PagedMap.has_applied(self, changes: Changes, earlier: PagedMap) -> Bool {
-  (every write in changes.writes { @catalog.has_replaced(write.id, earlier.catalog) })
-    and every id in changes.discards { @catalog.has_replaced(id, earlier.catalog) }
 }

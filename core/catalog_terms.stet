@@ -55,8 +55,11 @@ pub spec fn Catalog.is_saved(self, id: PageId) -> Bool {
     or record_in(@records, id) is some(record) and record.stamp.version <= @saved_version
 }
 
+// The same ids are kept for a saved map, and none of them has been given out again.
 pub spec fn Catalog.saves_as(self, earlier: Catalog) -> Bool {
-  every id: PageId { @is_saved(id) == earlier.is_saved(id) }
+  every id: PageId {
+    @is_saved(id) == earlier.is_saved(id) and (not @is_saved(id) or not @has(id) or earlier.has(id))
+  }
 }
 
 // The pages that are reached by following the links, up to any that's repeated or not in use.

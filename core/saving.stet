@@ -37,22 +37,47 @@ Unreadable is Shown {
 // to. The result is the pages that were being kept for the last save, which you can now discard. If
 // `store` fails, both saves stay usable, since either may be the one that you have.
 pub fn PagedMap.save<E>(edit self, store: fn([u8]) fails E) -> List<PageId> fails E {
+  claim @is_like(old self)
+  claim every id: PageId {
+    @is_saved(id) == (@catalog.has(id) or fails and (old self).is_saved(id))
+  }
+
+  claim if succeeds {
+    every id: PageId {
+      result.count_of(id) == one_if((old self).is_saved(id) and not @is_saved(id))
+    }
+  }
+
   @catalog.begin_save()
-  var saved = bytes.encode(@saved())
-  saved.put_le32(crc.crc32c(0, saved))
-  store(saved)
+  store(@encode())
   @catalog.finish_save()
 }
 
 // Returns the map as it was when it was saved. Any page that isn't in its `page_ids` is left over
 // from other work, and you can discard it or leave it to be overwritten.
 pub fn PagedMap.restore(saved: [u8]) -> PagedMap fails Unreadable {
+  claim every map: PagedMap {
+    if succeeds and map.is_saved_as(saved) { result.is_like(map) }
+  }
+
+  claim if succeeds {
+    every id: PageId { result.is_saved(id) == result.catalog.has(id) }
+  }
+
   body = saved.slice(0, saved.size - checksum_size) else fail Unreadable {}
   if saved.le32(body.size) != crc.crc32c(0, body) { fail Unreadable {} }
   fields = bytes.try_decode<SavedMap>(body) else fail Unreadable {}
   var map = PagedMap.of_saved(fields) else fail Unreadable {}
   _ = map.catalog.finish_save()
   map
+}
+
+fn PagedMap.encode(self) -> List<u8> {
+  claim @is_saved_as(result)
+
+  var saved = bytes.encode(@saved())
+  saved.put_le32(crc.crc32c(0, saved))
+  saved
 }
 
 fn PagedMap.saved(self) -> SavedMap {
@@ -67,6 +92,12 @@ fn PagedMap.saved(self) -> SavedMap {
 
 // A checksum can be put right, so this refuses any fields that contradict each other.
 fn PagedMap.of_saved(take saved: SavedMap) -> PagedMap? {
+  claim every map: PagedMap {
+    if result is some(restored) and map.saved() == old saved { restored == map }
+  }
+
+  claim if result is some(restored) { restored.catalog.can_be_restored() }
+
   SavedMap { options, size, hash_key, .. } = saved
   directory = try Directory.restore(take saved.directory)
   catalog = try Catalog.restore(take saved.catalog)

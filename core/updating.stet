@@ -112,7 +112,7 @@ fn is_sparse(used: i128, capacity: Size) -> Bool { used <= capacity * 3 / 4 }
 fn PagedMap.commit(edit self, take draft: Draft) -> Changes {
   proved require @can_commit(draft)
   claim @follows(old self) and @has_applied(result, old self)
-  claim all_have_size(result.writes, @options.page_size)
+  claim all_have_size(result.writes, @options.page_size) and @spares_saved_pages(result, old self)
 
   Draft { bucket, chain, fetched } = take draft
   prove bucket.depth <= @directory.depth

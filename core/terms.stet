@@ -1,0 +1,43 @@
+// The claims about a map are written in terms of these definitions.
+
+part of loosepages
+
+// Whether these bytes are older than any page that the map will accept under the id.
+pub spec fn PagedMap.is_outdated(self, id: PageId, bytes: [u8]) -> Bool {
+  page.version_of(bytes) is some(version) and version < @catalog.oldest_accepted(id)
+}
+
+// Every page that was outdated for the earlier map is still outdated.
+spec fn PagedMap.follows(self, earlier: PagedMap) -> Bool { @catalog.follows(earlier.catalog) }
+
+// The earlier map's pages are outdated wherever these changes write or discard one.
+spec fn PagedMap.has_applied(self, changes: Changes, earlier: PagedMap) -> Bool {
+  (every write in changes.writes { @catalog.has_replaced(write.id, earlier.catalog) })
+    and every id in changes.discards { @catalog.has_replaced(id, earlier.catalog) }
+}
+
+// Whether a save that may still be restored refers to the page that has this id.
+pub spec fn PagedMap.is_saved(self, id: PageId) -> Bool { @catalog.is_saved(id) }
+
+// How many times these changes write or discard the page.
+pub spec fn Changes.count_of(self, id: PageId) -> Int {
+  write_count(@writes, id) + @discards.count_of(id)
+}
+
+// These changes leave each saved page alone, and it's still saved. They name no other page twice.
+spec fn PagedMap.spares_saved_pages(self, changes: Changes, earlier: PagedMap) -> Bool {
+  every id: PageId {
+    @is_saved(id) == earlier.is_saved(id) and changes.count_of(id) <= one_if(not @is_saved(id))
+  }
+}
+
+// It's the same map, and differs at most in which pages it keeps for a save.
+pub spec fn PagedMap.is_like(self, other: PagedMap) -> Bool {
+  (@options, @size, @hash_key, @directory)
+      == (other.options, other.size, other.hash_key, other.directory)
+    and @catalog.is_like(other.catalog)
+}
+
+pub spec fn PagedMap.is_saved_as(self, saved: [u8]) -> Bool {
+  saved.size >= checksum_size and bytes.spells(saved[..saved.size - checksum_size], @saved())
+}
