@@ -23,6 +23,9 @@ pub type PageSize = page.PageSize
 // its id times the page size.
 pub type PageId = page.PageId
 
+// The pages that you keep, as the claims see them.
+pub type Store = page.Store
+
 // A page to keep: its `id` and its `bytes`.
 pub type Write = catalog.Write
 

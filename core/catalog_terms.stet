@@ -164,3 +164,30 @@ pub spec fn Catalog.has_linked(self, ids: [PageId], pages: [Page], earlier: Cata
       and (ids.has(id) or @is_same_at(id, earlier))
   }
 }
+
+// What holds of the catalog across a put or a removal, which made these writes and discards.
+pub spec fn Catalog.has_changed(
+  self,
+  earlier: Catalog,
+  writes: [Write],
+  discards: [PageId],
+  size: Int,
+) -> Bool {
+  @follows(earlier)
+    and (every write in writes {
+      @has_replaced(write.id, earlier) and write.bytes.size == size
+    })
+    and (every id in discards { @has_replaced(id, earlier) })
+    and every id: PageId {
+      @is_saved(id) == earlier.is_saved(id)
+        and write_count(writes, id) + discards.count_of(id) <= one_if(not @is_saved(id))
+    }
+}
+
+// Making these writes and discards in one store gives the other. What's discarded may be anything.
+pub spec fn lead(writes: [Write], discards: [PageId], before: Store, after: Store) -> Bool {
+  has_writes(after, writes) and every id: PageId {
+    write_count(writes, id) + discards.count_of(id) > 0
+      or bytes_at(after, id) == bytes_at(before, id)
+  }
+}

@@ -5,6 +5,7 @@ must only panic explicitly
 part proofs/linking
 
 import ./catalog { Catalog, chain_is_found, chain_survives }
+import ./chain { one_if }
 import ./directory { Directory, bucket_is_whole }
 import ./page { PageId }
 import ./prefix { Prefix }
@@ -93,5 +94,17 @@ pub spec fn is_sound(directory: Directory, catalog: Catalog) -> Bool {
 pub spec fn is_under(directory: Directory, catalog: Catalog, bucket: Prefix, id: PageId) -> Bool {
   any hash: u32 {
     bucket.covers(hash) and chain_for(directory, catalog, hash).has(id)
+  }
+}
+
+// The prefix is made of whole buckets, and these are all their pages, once each.
+pub spec fn are_all_under(
+  directory: Directory,
+  catalog: Catalog,
+  bucket: Prefix,
+  ids: [PageId],
+) -> Bool {
+  directory.is_aligned(bucket) and every id: PageId {
+    ids.count_of(id) == one_if(is_under(directory, catalog, bucket, id))
   }
 }

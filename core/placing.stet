@@ -2,18 +2,87 @@
 
 must only panic explicitly
 
-import ./catalog { Catalog, Write }
-import ./chain { Chain, kept_count, one_if }
+part placing_terms, proofs/placing
+
+import ./catalog { Catalog, Write, has_writes, lead, write_count }
+import ./chain { Chain, are_from, kept_count, one_if }
+import ./filing { are_within, is_backed_by, is_share, items_for }
 import ./directory { Directory }
-import ./linking { are_apart, chain_for, is_loose, is_sound }
-import ./page { PageId, PageSize }
+import ./linking { are_all_under, are_apart, chain_for, is_loose, is_sound }
+import ./page { Item, PageId, PageSize, Store, bytes_at }
 import ./prefix { Depth, Prefix }
 
+// What a bucket is going to hold, and the ids of the pages that it was made from.
+pub data Draft { bucket: Prefix, chain: Chain, fetched: List<PageId> }
+
+pub fn Draft.first_id(self) -> PageId {
+  proved require @fetched.size > 0
+
+  @fetched[0]
+}
+
 // One of the buckets that a draft ends up in.
-pub data Placement { bucket: Prefix, chain: Chain }
+data Placement { bucket: Prefix, chain: Chain }
+
+// Puts a draft in place of the pages that it was made from. Returns the writes and the discards.
+pub fn replace_bucket(
+  edit directory: Directory,
+  edit catalog: Catalog,
+  take draft: Draft,
+  depth_limit: Depth,
+) -> (List<Write>, List<PageId>) {
+  proved require is_sound(directory, catalog) and draft.keeps_only_fetched()
+  proved require are_all_under(directory, catalog, draft.bucket, draft.fetched)
+  claim is_sound(directory, catalog)
+  claim catalog.has_changed(old catalog, result.0, result.1, old draft.chain.page_size)
+  claim has_refiled(directory, catalog, old directory, old catalog, old draft, result.0, result.1)
+
+  Draft { bucket, chain, fetched } = take draft
+  page_size = chain.page_size
+  directory.assign(bucket, none)
+  placements = split_to_fit(edit directory, bucket, chain, depth_limit)
+
+  // Ids are released first, so that a changed page gets its old one back.
+  freed = release_changed(edit catalog, fetched, placements)
+  proof bucket_is_vacated(
+    old directory,
+    old catalog,
+    directory,
+    catalog,
+    old draft,
+    placements,
+    freed,
+  )
+  spec (released, plan) = (catalog, placements)
+  writes = place_all(edit directory, edit catalog, placements, page_size)
+  discards = freed.filter(id => not catalog.has(id))
+  proof changes_add_up(
+    old catalog,
+    released,
+    catalog,
+    fetched,
+    plan,
+    freed,
+    writes,
+    discards,
+    page_size,
+  )
+  proof replacing_refiles(
+    old directory,
+    old catalog,
+    released,
+    directory,
+    catalog,
+    old draft,
+    plan,
+    writes,
+    discards,
+  )
+  (writes, discards)
+}
 
 // Splits a bucket until each part fits in a page, or has only keys that can't be separated.
-pub fn split_to_fit(
+fn split_to_fit(
   edit directory: Directory,
   bucket: Prefix,
   take chain: Chain,
@@ -23,13 +92,8 @@ pub fn split_to_fit(
   decreases prefix.hash_bits - bucket.depth
   claim old directory.depth <= directory.depth <= max(old directory.depth, depth_limit)
   claim directory.is_same_outside(bucket, old directory)
-  claim every placement in result {
-    directory.is_empty_bucket(placement.bucket) and placement.chain.page_size == old chain.page_size
-  }
-
-  claim every hash: u32 { covering(result, hash) == one_if(bucket.covers(hash)) }
-  claim every id: PageId { kept_in(result, id) <= kept_count(old chain.pages, id) }
-  claim result.size > 1 or (result.size == 1 and result[0].bucket == bucket)
+  claim divide(directory, bucket, result, old chain.page_size)
+  claim are_made_from(result, bucket, old chain)
 
   if chain.pages.size <= 1 or bucket.depth >= depth_limit or not chain.is_separable(depth_limit) {
     return [Placement { bucket, chain }]
@@ -37,14 +101,23 @@ pub fn split_to_fit(
 
   directory.split(bucket)
   (low, high) = bucket.halves()
+  spec items = chain.items()
   (low_chain, high_chain) = chain.split(low)
+  spec (low_items, high_items) = (low_chain.items(), high_chain.items())
+  prove if are_within(items, bucket) {
+    is_share(low_items, items, low) and is_share(high_items, items, high)
+  }
+
   var placements = split_to_fit(edit directory, low, low_chain, depth_limit)
-  placements.append(split_to_fit(edit directory, high, high_chain, depth_limit))
+  high_placements = split_to_fit(edit directory, high, high_chain, depth_limit)
+  proof shares_nest(placements, low, low_items, items)
+  proof shares_nest(high_placements, high, high_items, items)
+  placements.append(high_placements)
   placements
 }
 
 // Releases each fetched page that no placement keeps as it is. Returns the ids that are now free.
-pub fn release_changed(
+fn release_changed(
   edit catalog: Catalog,
   fetched: [PageId],
   placements: [Placement],
@@ -71,7 +144,7 @@ pub fn release_changed(
 }
 
 // Gives each bucket its chain, and returns the pages to write.
-pub fn place_all(
+fn place_all(
   edit directory: Directory,
   edit catalog: Catalog,
   take placements: List<Placement>,
@@ -80,6 +153,7 @@ pub fn place_all(
   proved require can_place(directory, catalog, placements, _page_size)
   claim is_sound(directory, catalog) and catalog.has_added(old catalog, result, [], _page_size)
   claim has_placed(directory, catalog, old directory, old catalog, old placements)
+  claim has_filled(directory, catalog, old placements, result)
 
   var writes = List<Write>()
   for at, placement in take placements {
@@ -88,8 +162,16 @@ pub fn place_all(
     invariant can_place(directory, catalog, left, _page_size)
     invariant catalog.has_added(old catalog, writes, [], _page_size)
     invariant has_placed(directory, catalog, old directory, old catalog, (old placements)[..at])
+    invariant has_filled(directory, catalog, (old placements)[..at], writes)
 
     prove left == [placement] + left[1..]
+    prove old placements == (old placements)[..at] + [placement] + left[1..]
+    prove every done in (old placements)[..at] {
+      every hash: u32 {
+        not (done.bucket.covers(hash) and placement.bucket.covers(hash))
+      }
+    }
+
     place(edit directory, edit catalog, placement, edit writes)
   }
 
@@ -110,6 +192,7 @@ fn place(
   claim are_apart(directory, catalog)
   claim catalog.has_added(old catalog, writes, old writes, old placement.chain.page_size)
   claim has_placed(directory, catalog, old directory, old catalog, [old placement])
+  claim has_filled(directory, catalog, [old placement], writes)
   claim every id: PageId {
     is_loose(directory, catalog, id)
       == (is_loose(old directory, old catalog, id)
@@ -121,68 +204,4 @@ fn place(
   proof linking.chains_survive(directory, old catalog, directory, catalog)
   directory.assign(bucket, first_page)
   prove chain_for(directory, catalog, u32(bucket.start())) == catalog.chain_at(first_page)
-}
-
-// The claims above are written in terms of these definitions.
-
-pub spec fn covering(placements: [Placement], hash: u32) -> Int {
-  placements.count(placement => placement.bucket.covers(hash))
-}
-
-pub spec fn kept_in(placements: [Placement], id: PageId) -> Int {
-  claim result >= 0
-
-  placements.sum(placement => kept_count(placement.chain.pages, id))
-}
-
-pub spec fn has_released(
-  catalog: Catalog,
-  earlier: Catalog,
-  fetched: [PageId],
-  placements: [Placement],
-  freed: [PageId],
-) -> Bool {
-  catalog.follows(earlier) and catalog.saves_as(earlier) and every id: PageId {
-    if fetched.has(id) and kept_in(placements, id) == 0 {
-      not catalog.has(id) and freed.count_of(id) == one_if(not earlier.is_saved(id))
-    } else {
-      catalog.is_same_at(id, earlier) and freed.count_of(id) == 0
-    }
-  }
-}
-
-// The placements have separate, empty buckets, and keep just the pages that are in no chain.
-pub spec fn can_place(
-  directory: Directory,
-  catalog: Catalog,
-  placements: [Placement],
-  page_size: Int,
-) -> Bool {
-  are_apart(directory, catalog)
-    and (every placement in placements {
-      directory.is_empty_bucket(placement.bucket) and placement.chain.page_size == page_size
-    })
-    and (every hash: u32 { covering(placements, hash) <= 1 })
-    and every id: PageId {
-      kept_in(placements, id) == one_if(is_loose(directory, catalog, id))
-    }
-}
-
-// The buckets are the same, and only those of the placements have other chains.
-pub spec fn has_placed(
-  directory: Directory,
-  catalog: Catalog,
-  was: Directory,
-  earlier: Catalog,
-  placements: [Placement],
-) -> Bool {
-  directory.depth == was.depth and every hash: u32 {
-    directory.bucket_of(hash) == was.bucket_of(hash)
-      and if covering(placements, hash) == 0 {
-        directory.page_for(hash) == was.page_for(hash)
-          and chain_for(directory, catalog, hash) == chain_for(was, earlier, hash)
-      } else {
-        true
-      }
-  }
 }

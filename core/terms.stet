@@ -41,3 +41,16 @@ pub spec fn PagedMap.is_like(self, other: PagedMap) -> Bool {
 pub spec fn PagedMap.is_saved_as(self, saved: [u8]) -> Bool {
   saved.size >= checksum_size and bytes.spells(saved[..saved.size - checksum_size], @saved())
 }
+
+// Applying these changes to one store gives the other. A page that's discarded may hold anything.
+pub spec fn Changes.lead(self, before: Store, after: Store) -> Bool {
+  catalog.lead(@writes, @discards, before, after)
+}
+
+spec fn PagedMap.is_backed_by(self, store: Store) -> Bool {
+  filing.is_backed_by(@directory, @catalog, store, @options.page_size)
+}
+
+spec fn PagedMap.count_of(self, store: Store, item: Item) -> Int {
+  filed_count(@directory, @catalog, store, item)
+}

@@ -3,18 +3,12 @@
 
 part of loosepages
 
-import ./chain { Chain, kept_count, one_if }
+import ./catalog { has_writes, items_at }
+import ./chain { Chain, are_from, kept_count, one_if }
+import ./filing { are_within, filed_count, is_filed, items_for }
+import ./page { Item, bytes_at, items_in }
 import ./linking { chain_for, is_loose, is_under }
-import ./placing
-
-// What a bucket is going to hold, and the ids of the pages that it was made from.
-type Draft { bucket: Prefix, chain: Chain, fetched: List<PageId> }
-
-fn Draft.first_id(self) -> PageId {
-  proved require @fetched.size > 0
-
-  @fetched[0]
-}
+import ./placing { Draft }
 
 fn PagedMap.load<E>(self, hash: u32, fetch: fn(PageId) -> List<u8> fails E) -> Draft
     fails E | Refused {
@@ -111,29 +105,34 @@ fn is_sparse(used: i128, capacity: Size) -> Bool { used <= capacity * 3 / 4 }
 
 fn PagedMap.commit(edit self, take draft: Draft) -> Changes {
   proved require @can_commit(draft)
-  claim @follows(old self) and @has_applied(result, old self)
-  claim all_have_size(result.writes, @options.page_size) and @spares_saved_pages(result, old self)
+  claim @options == old @options and @hash_key == old @hash_key and @size == old @size
+  claim @catalog.has_changed(old @catalog, result.writes, result.discards, @options.page_size)
+  claim every before: Store, after: Store {
+    if (old self).is_backed_by(before)
+        and old draft.is_from(before)
+        and result.lead(before, after) {
+      @is_backed_by(after) and every item: Item {
+        @count_of(after, item) == (old self).count_with(old draft, before, item)
+      }
+    }
+  }
 
-  Draft { bucket, chain, fetched } = take draft
-  prove bucket.depth <= @directory.depth
+  bucket = draft.bucket
   depth_limit = max(@depth(), @affordable_depth())
-  @directory.assign(bucket, none)
-  placements = placing.split_to_fit(edit @directory, bucket, chain, depth_limit)
-  was_split = placements.size > 1
-
-  // Ids are released first, so that a changed page gets its old one back.
-  freed = placing.release_changed(edit @catalog, fetched, placements)
-  proof linking.stay_inside(old @directory, old @catalog, bucket)
-  proof linking.chains_survive(old @directory, old @catalog, @directory, @catalog)
-  proof linking.bucket_is_loose(old @directory, old @catalog, @directory, @catalog, bucket)
-  writes = placing.place_all(edit @directory, edit @catalog, placements, @options.page_size)
+  (writes, discards) = placing.replace_bucket(edit @directory, edit @catalog, draft, depth_limit)
 
   spec placed = @directory
-  proof directory.bucket_is_whole(@directory, u32(bucket.start()))
-  if not was_split { @directory.merge_empty(bucket) }
-  proof linking.merging_is_sound(placed, @directory, @catalog)
+  if @directory.bucket_of(u32(bucket.start())) == bucket {
+    proof directory.bucket_is_whole(@directory, u32(bucket.start()))
+    @directory.merge_empty(bucket)
+  }
+
+  spec merged = @directory
+  proof linking.merging_is_sound(placed, merged, @catalog)
   @directory.shrink_toward(@tolerated_depth())
-  Changes { writes, discards: freed.filter(id => not @catalog.has(id)) }
+  prove @directory.has_merged_empty(placed)
+  proof filing.merging_keeps_entries(placed, @directory, @catalog)
+  Changes { writes, discards }
 }
 
 // How far the directory may double, given the pages that are in use.
@@ -148,18 +147,12 @@ fn PagedMap.tolerated_depth(self) -> Size {
   if @page_count() == 0 { 0 } else { @affordable_depth() + 1 }
 }
 
-// The draft's pages are of the map's size, and those that needn't be written were fetched.
 spec fn PagedMap.fits(self, draft: Draft) -> Bool {
-  draft.chain.page_size == @options.page_size and every id: PageId {
-    kept_count(draft.chain.pages, id) <= draft.fetched.count_of(id)
-  }
+  draft.chain.page_size == @options.page_size and draft.keeps_only_fetched()
 }
 
-// The prefix is made of whole buckets, and these are all their pages, once each.
 spec fn PagedMap.are_all_under(self, bucket: Prefix, ids: [PageId]) -> Bool {
-  @directory.is_aligned(bucket) and every id: PageId {
-    ids.count_of(id) == one_if(is_under(@directory, @catalog, bucket, id))
-  }
+  linking.are_all_under(@directory, @catalog, bucket, ids)
 }
 
 spec fn PagedMap.can_commit(self, draft: Draft) -> Bool {
@@ -174,4 +167,21 @@ proof fn siblings_join(map: PagedMap, bucket: Prefix, ids: [PageId]) {
   claim map.are_all_under(bucket.parent(), ids + added)
 
   linking.stay_inside(map.directory, map.catalog, bucket)
+  prove every id: PageId {
+    added.has(id) == is_under(map.directory, map.catalog, bucket.sibling(), id)
+  }
+
+  prove every id: PageId {
+    is_under(map.directory, map.catalog, bucket.parent(), id)
+      == (is_under(map.directory, map.catalog, bucket, id) or added.has(id))
+  }
+}
+
+// How many times the map will have an entry, once the draft is committed.
+spec fn PagedMap.count_with(self, draft: Draft, store: Store, item: Item) -> Int {
+  if draft.bucket.covers(item.hash) {
+    draft.chain.items().count_of(item)
+  } else {
+    @count_of(store, item)
+  }
 }

@@ -1,0 +1,168 @@
+// The claims about a commit's steps are written in terms of these definitions.
+
+part of placing
+
+// Each page that needn't be written is one of those that were fetched.
+pub spec fn Draft.keeps_only_fetched(self) -> Bool {
+  every id: PageId { kept_count(@chain.pages, id) <= @fetched.count_of(id) }
+}
+
+// The draft's entries are inside its bucket, and the store has the pages that needn't be written.
+pub spec fn Draft.is_from(self, store: Store) -> Bool {
+  are_within(@chain.items(), @bucket) and are_from(@chain.pages, store)
+}
+
+// Each chain under the draft's prefix has its share of the draft, and the others are as they were.
+pub spec fn holds_draft(
+  directory: Directory,
+  catalog: Catalog,
+  after: Store,
+  was: Directory,
+  earlier: Catalog,
+  before: Store,
+  draft: Draft,
+) -> Bool {
+  every hash: u32 {
+    if draft.bucket.covers(hash) {
+      is_share(
+        items_for(directory, catalog, after, hash),
+        draft.chain.items(),
+        directory.bucket_of(hash),
+      )
+    } else {
+      items_for(directory, catalog, after, hash) == items_for(was, earlier, before, hash)
+    }
+  }
+}
+
+// If the draft was made from a store's current pages, then it's in that store after these changes.
+pub spec fn has_refiled(
+  directory: Directory,
+  catalog: Catalog,
+  was: Directory,
+  earlier: Catalog,
+  draft: Draft,
+  writes: [Write],
+  discards: [PageId],
+) -> Bool {
+  every before: Store, after: Store {
+    if is_backed_by(was, earlier, before, draft.chain.page_size)
+        and draft.is_from(before)
+        and lead(writes, discards, before, after) {
+      is_backed_by(directory, catalog, after, draft.chain.page_size)
+        and holds_draft(directory, catalog, after, was, earlier, before, draft)
+    }
+  }
+}
+
+// The placements have empty buckets, which make up this prefix between them.
+spec fn divide(
+  directory: Directory,
+  bucket: Prefix,
+  placements: [Placement],
+  page_size: Int,
+) -> Bool {
+  (every placement in placements {
+    directory.is_empty_bucket(placement.bucket) and placement.chain.page_size == page_size
+  }) and every hash: u32 { covering(placements, hash) == one_if(bucket.covers(hash)) }
+}
+
+// The placements have the chain's entries, and keep no page that it didn't.
+spec fn are_made_from(placements: [Placement], bucket: Prefix, chain: Chain) -> Bool {
+  (not are_within(chain.items(), bucket) or are_shares(placements, chain.items()))
+    and (every id: PageId { kept_in(placements, id) <= kept_count(chain.pages, id) })
+    and every store: Store {
+      if are_from(chain.pages, store) { all_from(placements, store) }
+    }
+}
+
+spec fn covering(placements: [Placement], hash: u32) -> Int {
+  placements.count(placement => placement.bucket.covers(hash))
+}
+
+spec fn kept_in(placements: [Placement], id: PageId) -> Int {
+  claim result >= 0
+
+  placements.sum(placement => kept_count(placement.chain.pages, id))
+}
+
+spec fn has_released(
+  catalog: Catalog,
+  earlier: Catalog,
+  fetched: [PageId],
+  placements: [Placement],
+  freed: [PageId],
+) -> Bool {
+  catalog.follows(earlier) and catalog.saves_as(earlier) and every id: PageId {
+    if fetched.has(id) and kept_in(placements, id) == 0 {
+      not catalog.has(id) and freed.count_of(id) == one_if(not earlier.is_saved(id))
+    } else {
+      catalog.is_same_at(id, earlier) and freed.count_of(id) == 0
+    }
+  }
+}
+
+// The placements have separate, empty buckets, and keep just the pages that are in no chain.
+spec fn can_place(
+  directory: Directory,
+  catalog: Catalog,
+  placements: [Placement],
+  page_size: Int,
+) -> Bool {
+  are_apart(directory, catalog)
+    and (every placement in placements {
+      directory.is_empty_bucket(placement.bucket) and placement.chain.page_size == page_size
+    })
+    and (every hash: u32 { covering(placements, hash) <= 1 })
+    and every id: PageId {
+      kept_in(placements, id) == one_if(is_loose(directory, catalog, id))
+    }
+}
+
+// The buckets are the same, and only those of the placements have other chains.
+spec fn has_placed(
+  directory: Directory,
+  catalog: Catalog,
+  was: Directory,
+  earlier: Catalog,
+  placements: [Placement],
+) -> Bool {
+  directory.depth == was.depth and every hash: u32 {
+    directory.bucket_of(hash) == was.bucket_of(hash)
+      and if covering(placements, hash) == 0 {
+        directory.page_for(hash) == was.page_for(hash)
+          and chain_for(directory, catalog, hash) == chain_for(was, earlier, hash)
+      } else {
+        true
+      }
+  }
+}
+
+spec fn are_shares(placements: [Placement], items: [Item]) -> Bool {
+  every placement in placements { is_share(placement.chain.items(), items, placement.bucket) }
+}
+
+spec fn all_from(placements: [Placement], store: Store) -> Bool {
+  every placement in placements { are_from(placement.chain.pages, store) }
+}
+
+// Once these writes are made, each placement's bucket has its pages and its entries.
+spec fn has_filled(
+  directory: Directory,
+  catalog: Catalog,
+  placements: [Placement],
+  writes: [Write],
+) -> Bool {
+  every placement in placements {
+    every hash: u32 {
+      if placement.bucket.covers(hash) {
+        chain_for(directory, catalog, hash).size == placement.chain.pages.size
+          and every store: Store {
+            if has_writes(store, writes) and are_from(placement.chain.pages, store) {
+              items_for(directory, catalog, store, hash) == placement.chain.items()
+            }
+          }
+      }
+    }
+  }
+}
