@@ -7,7 +7,7 @@ pub module
 
 must only panic explicitly
 
-part core/saving, core/terms, core/updating
+part core/saving, core/terms, core/updating, core/proofs/map
 
 import siphash
 
@@ -76,6 +76,8 @@ pub type PagedMap {
 // that all land in one chain. Get it from `Random.bytes(16)`.
 pub fn PagedMap.new(secret: [u8], options: Options = Options {}) -> PagedMap {
   require secret.size == 16
+  claim every store: Store { result.holds(store, Entries()) }
+  claim result.options == options and result.hash_key[..] == secret
 
   var hash_key = [u8(0); 16]
   hash_key.copy_from(secret)
@@ -94,12 +96,21 @@ pub fn PagedMap.depth(self) -> Depth { @directory.depth }
 // Names the page that the key's hash selects, followed by its overflow pages. A lookup asks for
 // these in order, until it finds the key.
 pub fn PagedMap.pages_for(self, key: [u8]) -> List<PageId> {
+  claim result == @chain_of(key)
+
+  proof directory.bucket_is_whole(@directory, @hash_of(key))
   @pages_of(@directory.bucket_of(@hash_of(key)))
 }
 
 // Returns the key's value, if it has one.
 pub fn PagedMap.get<E>(self, key: [u8], fetch: fn(PageId) -> List<u8> fails E) -> List<u8>?
     fails E | Refused {
+  claim every store: Store, entries: Entries {
+    if @holds(store, entries) and serves(fetch, store) {
+      not (fails Refused) and (fails or result == entries.get(key))
+    }
+  }
+
   // It only searches a page that it has just checked, and that isn't outdated.
   claim before Page.find(searched, _, _) {
     last PagedMap.open(_, id, given) returned opened
@@ -110,14 +121,28 @@ pub fn PagedMap.get<E>(self, key: [u8], fetch: fn(PageId) -> List<u8> fails E) -
   hash = @hash_of(key)
   spec ids = chain_for(@directory, @catalog, hash)
   proof catalog.chain_is_linked(@catalog, @directory.page_for(hash))
+  proof held_values(self, key)
   spec var at = 0
   var next = @directory.page_for(hash)
   while next is some(id) {
     invariant 0 <= at <= ids.size and next == ids.get(at)
+    invariant every store: Store {
+      if serves(fetch, store) { is_value_in(items_at(store, ids[..at]), hash, key, none) }
+    }
+
     decreases ids.size - at
 
+    prove ids == ids[..at] + [id] + ids[at + 1..]
     fetched = @open(id, fetch(id))
-    if fetched.find(hash, key) is some(index) { return fetched.entry_at(index).value }
+    if fetched.find(hash, key) is some(index) {
+      spec found = fetched.items()[index]
+      prove every store: Store {
+        if serves(fetch, store) { is_value_in(items_at(store, ids), hash, key, found.value) }
+      }
+
+      return fetched.entry_at(index).value
+    }
+
     next = @catalog.next(id)
     spec at += 1
   }
@@ -132,6 +157,17 @@ pub fn PagedMap.put<E>(
   value: [u8],
   fetch: fn(PageId) -> List<u8> fails E,
 ) -> Changes fails E | Refused | TooLarge {
+  claim every before: Store, entries: Entries {
+    if (old self).holds(before, entries) and serves(fetch, before) {
+      not (fails Refused)
+        and (fails
+          or result.previous == entries.get(key) and every after: Store {
+            if result.lead(before, after) { @holds(after, entries.with_entry(key, value)) }
+          })
+    }
+  }
+
+  claim (fails TooLarge) == (key.size + value.size > old @max_entry_size())
   claim if fails { identical(self, old self) }
   claim if succeeds { @follows(old self) and @has_applied(result, old self) }
   claim if succeeds { PagedMap.open never failed }
@@ -141,8 +177,11 @@ pub fn PagedMap.put<E>(
   size = key.size + value.size
   if size > @max_entry_size() { fail TooLarge { size, limit: @max_entry_size() } }
   hash = @hash_of(key)
+  proof held_values(self, key)
   var draft = @load(hash, fetch)
+  spec loaded = draft
   previous = draft.chain.put(Entry { hash, key, value })
+  proof edit_is_drafted(self, loaded, draft, key, previous, value)
   if previous is some(replaced) and value.size < replaced.size {
     @merge_if_sparse(edit draft, fetch)
   }
@@ -155,6 +194,16 @@ pub fn PagedMap.put<E>(
 // Removes the key's entry, if it has one. If it fails, the map is unchanged.
 pub fn PagedMap.remove<E>(edit self, key: [u8], fetch: fn(PageId) -> List<u8> fails E) -> Changes
     fails E | Refused {
+  claim every before: Store, entries: Entries {
+    if (old self).holds(before, entries) and serves(fetch, before) {
+      not (fails Refused)
+        and (fails
+          or result.previous == entries.get(key) and every after: Store {
+            if result.lead(before, after) { @holds(after, entries.without(key)) }
+          })
+    }
+  }
+
   claim if fails { identical(self, old self) }
   claim if succeeds { @follows(old self) and @has_applied(result, old self) }
   claim if succeeds { PagedMap.open never failed }
@@ -162,8 +211,15 @@ pub fn PagedMap.remove<E>(edit self, key: [u8], fetch: fn(PageId) -> List<u8> fa
   claim if succeeds { @spares_saved_pages(result, old self) }
 
   hash = @hash_of(key)
+  proof held_values(self, key)
   var draft = @load(hash, fetch)
-  previous = draft.chain.remove(hash, key) else return Changes {}
+  spec loaded = draft
+  previous = draft.chain.remove(hash, key) else {
+    proof pages_are_enough(self)
+    return Changes {}
+  }
+
+  proof edit_is_drafted(self, loaded, draft, key, previous, none)
 
   // `restore` can't count the entries, so a forged save may leave some out of the size.
   if @size == 0 { fail Refused { id: draft.first_id(), reason: :foreign } }
@@ -175,12 +231,23 @@ pub fn PagedMap.remove<E>(edit self, key: [u8], fetch: fn(PageId) -> List<u8> fa
 }
 
 // Names all the pages in use, in ascending order.
-pub fn PagedMap.page_ids(self) -> List<PageId> { @catalog.ids() }
+pub fn PagedMap.page_ids(self) -> List<PageId> {
+  claim every id: PageId { result.count_of(id) == one_if(@catalog.has(id)) }
+
+  @catalog.ids()
+}
 
 // Checks a page, and returns its keys and values. To visit every entry once, call this for each of
 // `page_ids`, and don't change the map meanwhile.
 pub fn PagedMap.entries_in(self, id: PageId, take bytes: List<u8>) -> List<(List<u8>, List<u8>)>
     fails Refused {
+  claim succeeds == @accepts(id, old bytes)
+  claim if succeeds {
+    result.size == items_in(old bytes).size and every at, item in items_in(old bytes) {
+      result[at].0 == item.key and result[at].1 == item.value
+    }
+  }
+
   opened = @open(id, bytes)
   List.filled_by(opened.count, index => {
     entry = opened.entry_at(index)
@@ -190,7 +257,11 @@ pub fn PagedMap.entries_in(self, id: PageId, take bytes: List<u8>) -> List<(List
 
 fn PagedMap.capacity(self) -> Size { @options.page_size - page.header_size }
 
-fn PagedMap.hash_of(self, key: [u8]) -> u32 { u32(siphash.siphash13(@hash_key, 0, key) >> 32) }
+fn PagedMap.hash_of(self, key: [u8]) -> u32 {
+  claim result == keyed_hash(@hash_key, key)
+
+  u32(siphash.siphash13(@hash_key, 0, key) >> 32)
+}
 
 fn PagedMap.pages_of(self, bucket: Prefix) -> List<PageId> {
   @catalog.chain_from(@directory.first_page(bucket))
@@ -198,7 +269,9 @@ fn PagedMap.pages_of(self, bucket: Prefix) -> List<PageId> {
 
 fn PagedMap.open(self, id: PageId, take bytes: List<u8>) -> Page fails Refused {
   claim if @is_outdated(id, old bytes) { fails }
+  claim succeeds == @accepts(id, old bytes)
   claim if succeeds { @catalog.has(id) }
+  claim if succeeds { result.items() == items_in(old bytes) }
   claim if succeeds {
     result.size() == @options.page_size and result.stored_as == id
   }

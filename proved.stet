@@ -1,7 +1,7 @@
 // Laws about several calls, each as a function that makes them. This file is only here for its
 // proofs, and the package's users can't import it.
 
-import ./loosepages { Changes, PageId, PagedMap }
+import ./loosepages { Changes, Entries, Options, PageId, PagedMap, Store, TooLarge }
 
 // The caller's pages. The laws hold whatever bytes these have, and whichever are missing.
 pub type Pages = Map<PageId, List<u8>>
@@ -76,4 +76,129 @@ pub fn touches_saved_page(edit map: PagedMap, id: PageId, later_steps: [Step]) -
   }
 
   false
+}
+
+// The laws below are about a caller who keeps its pages, and applies each change to them.
+
+pub type Edit = put(List<u8>, List<u8>) | remove(List<u8>) | save
+
+fn kept_page(pages: Pages, id: PageId) -> List<u8> { pages.get(id) else [] }
+
+fn apply(edit pages: Pages, changes: Changes) {
+  proved require every id: PageId { changes.count_of(id) <= 1 }
+  claim changes.lead(old pages, pages)
+  claim every id: PageId {
+    changes.count_of(id) > 0 or pages.get(id) == (old pages).get(id)
+  }
+
+  for at, write in changes.writes {
+    invariant Changes { writes: changes.writes[..at] }.lead(old pages, pages)
+
+    prove changes.writes == changes.writes[..at] + [write] + changes.writes[at + 1..]
+    prove every done in changes.writes[..at] { done.id != write.id } by {
+      prove changes.count_of(write.id) <= 1
+    }
+
+    pages[write.id] = write.bytes
+  }
+
+  for at, id in changes.discards {
+    invariant Changes { writes: changes.writes, discards: changes.discards[..at] }.lead(
+      old pages,
+      pages,
+    )
+
+    prove every write in changes.writes { write.id != id } by { prove changes.count_of(id) <= 1 }
+    _ = pages.swap_remove(id)
+  }
+}
+
+// Makes an edit, and applies its changes. No page is refused.
+fn make_edit(edit map: PagedMap, edit pages: Pages, step: Edit) {
+  claim map.options == old map.options
+  claim every id: PageId {
+    if step is not :save and (old map).is_saved(id) {
+      map.is_saved(id) and pages.get(id) == (old pages).get(id)
+    }
+  }
+
+  claim every entries: Entries {
+    if (old map).holds(old pages, entries) {
+      succeeds and map.holds(pages, edited(entries, step, map.options.page_size - 32))
+    }
+  }
+
+  prove loosepages.serves(id => kept_page(pages, id), pages)
+  match step {
+    :put(key, value) => {
+      changes = map.put(key, value, id => kept_page(pages, id)) catch TooLarge { .. } { return }
+      apply(edit pages, changes)
+    }
+    :remove(key) => {
+      changes = map.remove(key, id => kept_page(pages, id))
+      apply(edit pages, changes)
+    }
+    :save => {
+      apply(edit pages, Changes { discards: map.save(_ => {}) })
+      prove map.reads_alike(old pages, pages)
+      proof loosepages.pages_are_enough(map)
+    }
+  }
+}
+
+// What a plain map would have after an edit, if it refused entries of over `limit` bytes.
+spec fn edited(entries: Entries, step: Edit, limit: Int) -> Entries {
+  match step {
+    :put(key, value) if key.size + value.size <= limit => entries.with_entry(key, value)
+    :remove(key) => entries.without(key)
+    else => entries
+  }
+}
+
+spec fn entries_after(steps: [Edit], limit: Int) -> Entries {
+  last = steps.last() else return Entries()
+  edited(entries_after(steps[..steps.size - 1], limit), last, limit)
+}
+
+// After any edits to a new map, none of which is refused a page, a lookup gives the last value that
+// was put under the key, and none if it has been removed since.
+pub fn look_up_after(secret: [u8; 16], options: Options, steps: [Edit], key: [u8]) -> List<u8>? {
+  claim succeeds and result == entries_after(steps, options.page_size - 32).get(key)
+
+  var map = PagedMap.new(secret, options), pages = Pages()
+  for at, step in steps {
+    invariant map.options == options
+    invariant map.holds(pages, entries_after(steps[..at], options.page_size - 32))
+
+    make_edit(edit map, edit pages, step)
+  }
+
+  map.get(key, id => kept_page(pages, id))
+}
+
+// Whatever puts and removals follow a save, restoring it gives a map that has the entries that were
+// saved, in the pages as they then are.
+pub fn crash_after(edit map: PagedMap, edit pages: Pages, steps: [Edit]) -> PagedMap? {
+  claim every entries: Entries {
+    if succeeds and result is some(restored) and (old map).holds(old pages, entries) {
+      restored.holds(pages, entries)
+    }
+  }
+
+  var saved = List<u8>()
+  _ = map.save(bytes => saved = bytes)
+  spec at_save = map
+  for step in steps {
+    invariant every id: PageId {
+      if at_save.is_saved(id) { map.is_saved(id) and pages.get(id) == (old pages).get(id) }
+    }
+
+    if step is :save { return none }
+    make_edit(edit map, edit pages, step) catch _ { continue }
+  }
+
+  restored = PagedMap.restore(saved)
+  proof loosepages.alike_maps_hold_alike(restored, old map)
+  proof loosepages.pages_are_enough(restored)
+  restored
 }

@@ -38,6 +38,10 @@ Unreadable is Shown {
 // `store` fails, both saves stay usable, since either may be the one that you have.
 pub fn PagedMap.save<E>(edit self, store: fn([u8]) fails E) -> List<PageId> fails E {
   claim @is_like(old self)
+  claim every pages: Store, entries: Entries {
+    @holds(pages, entries) == (old self).holds(pages, entries)
+  }
+
   claim every id: PageId {
     @is_saved(id) == (@catalog.has(id) or fails and (old self).is_saved(id))
   }
@@ -49,8 +53,11 @@ pub fn PagedMap.save<E>(edit self, store: fn([u8]) fails E) -> List<PageId> fail
   }
 
   @catalog.begin_save()
+  proof alike_maps_hold_alike(self, old self)
   store(@encode())
-  @catalog.finish_save()
+  discards = @catalog.finish_save()
+  proof alike_maps_hold_alike(self, old self)
+  discards
 }
 
 // Returns the map as it was when it was saved. Any page that isn't in its `page_ids` is left over

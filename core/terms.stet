@@ -54,3 +54,48 @@ spec fn PagedMap.is_backed_by(self, store: Store) -> Bool {
 spec fn PagedMap.count_of(self, store: Store, item: Item) -> Int {
   filed_count(@directory, @catalog, store, item)
 }
+
+// The keys and values that a map ought to have.
+pub type Entries = SpecMap<List<u8>, List<u8>>
+
+// The store has the map's current pages, and those have just these entries. Each is there once, in
+// the page that its hash selects or in that page's overflow chain.
+pub spec fn PagedMap.holds(self, store: Store, entries: Entries) -> Bool {
+  opaque
+  @is_backed_by(store) and @size == entries.size() and every item: Item {
+    @count_of(store, item) == one_if(is_entry(item, @hash_key, entries))
+  }
+}
+
+spec fn is_entry(item: Item, secret: [u8; 16], entries: Entries) -> Bool {
+  item.hash == keyed_hash(secret, item.key) and entries.get(item.key) == item.value
+}
+
+spec fn keyed_hash(secret: [u8; 16], key: [u8]) -> u32 {
+  opaque
+  u32(siphash.siphash_with_prefix_spec(secret[..], 0, key, 1, 3) >> 32)
+}
+
+// Each call of `fetch` either fails or returns the page that's in the store.
+pub spec fn serves<E>(fetch: fn(PageId) -> List<u8> fails E, store: Store) -> Bool {
+  every id: PageId {
+    if fetch(id) returns bytes { bytes == bytes_at(store, id) }
+  }
+}
+
+// The page that a key's hash selects, and then its overflow pages.
+pub spec fn PagedMap.chain_of(self, key: [u8]) -> [PageId] {
+  chain_for(@directory, @catalog, keyed_hash(@hash_key, key))
+}
+
+spec fn PagedMap.accepts(self, id: PageId, bytes: [u8]) -> Bool {
+  @catalog.accepts(id, bytes, @options.page_size)
+    and items_in(bytes).get(0) is some(first)
+    and first.hash == keyed_hash(@hash_key, first.key)
+}
+
+spec fn PagedMap.accepts_all(self, store: Store) -> Bool {
+  every id: PageId {
+    if @catalog.has(id) { @accepts(id, bytes_at(store, id)) }
+  }
+}

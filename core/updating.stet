@@ -4,7 +4,7 @@
 part of loosepages
 
 import ./catalog { has_writes, items_at }
-import ./chain { Chain, are_from, kept_count, one_if }
+import ./chain { Chain, are_from, is_value_in, kept_count, one_if }
 import ./filing { are_within, filed_count, is_filed, items_for }
 import ./page { Item, bytes_at, items_in }
 import ./linking { chain_for, is_loose, is_under }
@@ -14,6 +14,12 @@ fn PagedMap.load<E>(self, hash: u32, fetch: fn(PageId) -> List<u8> fails E) -> D
     fails E | Refused {
   claim if succeeds {
     @can_commit(result) and result.bucket == @directory.bucket_of(hash)
+  }
+
+  claim every store: Store {
+    if @accepts_all(store) and serves(fetch, store) {
+      not (fails Refused) and (fails or @has_loaded(result, store, hash))
+    }
   }
 
   claim if succeeds { result.chain.items() == [] or result.fetched.size > 0 }
@@ -38,11 +44,20 @@ fn PagedMap.fetch_into<E>(
     @fits(draft) and draft.bucket == old draft.bucket and draft.fetched == old draft.fetched + ids
   }
 
+  claim every store: Store {
+    if @accepts_all(store) and serves(fetch, store) and every id in ids { @catalog.has(id) } {
+      not (fails Refused) and (fails or has_taken_in(draft, old draft, store, ids))
+    }
+  }
+
   claim ids.size > 0 or draft.chain == old draft.chain
 
   for at, id in ids {
     invariant @fits(draft) and draft.bucket == old draft.bucket
     invariant draft.fetched == old draft.fetched + ids[..at]
+    invariant every store: Store {
+      if serves(fetch, store) { has_taken_in(draft, old draft, store, ids[..at]) }
+    }
 
     @add_page(edit draft, id, fetch(id))
   }
@@ -52,6 +67,10 @@ fn PagedMap.add_page(self, edit draft: Draft, id: PageId, take bytes: List<u8>) 
   proved require @fits(draft)
   claim @fits(draft) and draft.bucket == old draft.bucket
   claim if succeeds { draft.fetched == old draft.fetched + [id] }
+  claim succeeds == @accepts(id, old bytes)
+  claim every store: Store {
+    if succeeds and bytes_at(store, id) == old bytes { has_taken_in(draft, old draft, store, [id]) }
+  }
 
   draft.chain.push(@open(id, bytes))
   draft.fetched.push(id)
@@ -63,6 +82,16 @@ fn PagedMap.merge_if_sparse<E>(self, edit draft: Draft, fetch: fn(PageId) -> Lis
   proved require @can_commit(draft)
   claim if succeeds { PagedMap.open never failed }
   claim if succeeds { @can_commit(draft) }
+  claim every store: Store {
+    if @is_backed_by(store) and @accepts_all(store) and serves(fetch, store) {
+      not (fails Refused)
+        and (fails
+          or not old draft.is_from(store)
+          or draft.is_from(store) and every item: Item {
+            @count_with(draft, store, item) == @count_with(old draft, store, item)
+          })
+    }
+  }
 
   (bucket, ids) = @plan_merge(draft)
   @fetch_into(edit draft, ids, fetch)
@@ -75,12 +104,14 @@ fn PagedMap.merge_if_sparse<E>(self, edit draft: Draft, fetch: fn(PageId) -> Lis
 fn PagedMap.plan_merge(self, draft: Draft) -> (Prefix, List<PageId>) {
   proved require @can_commit(draft)
   claim @are_all_under(result.0, draft.fetched + result.1)
+  claim @widens(draft.bucket, result.0, result.1)
 
   var bucket = draft.bucket, used = draft.chain.used(), ids = List<PageId>()
   var merged = bucket, needed: Size = 0
   while @directory.sibling_of(bucket) is some(sibling) {
     invariant @are_all_under(bucket, draft.fetched + ids)
     invariant needed <= ids.size and @are_all_under(merged, draft.fetched + ids[..needed])
+    invariant @widens(draft.bucket, bucket, ids) and @widens(draft.bucket, merged, ids[..needed])
     invariant 0 <= used <= (prefix.hash_bits + 1 - bucket.depth) * (1 << 90)
     decreases bucket.depth
 
@@ -91,6 +122,7 @@ fn PagedMap.plan_merge(self, draft: Draft) -> (Prefix, List<PageId>) {
     if both_have_entries and not is_sparse(used, @capacity()) { break }
 
     proof siblings_join(self, bucket, draft.fetched + ids)
+    proof sibling_widens(self, draft.bucket, bucket, ids)
     bucket = bucket.parent()
     ids.append(sibling_pages)
     if both_have_entries { (merged, needed) = (bucket, ids.size) }
@@ -159,24 +191,6 @@ spec fn PagedMap.can_commit(self, draft: Draft) -> Bool {
   @fits(draft) and @are_all_under(draft.bucket, draft.fetched)
 }
 
-proof fn siblings_join(map: PagedMap, bucket: Prefix, ids: [PageId]) {
-  require map.are_all_under(bucket, ids), bucket.depth > 0
-  require map.directory.is_bucket(bucket.sibling()), map.directory.is_aligned(bucket.parent())
-
-  spec added = chain_for(map.directory, map.catalog, u32(bucket.sibling().start()))
-  claim map.are_all_under(bucket.parent(), ids + added)
-
-  linking.stay_inside(map.directory, map.catalog, bucket)
-  prove every id: PageId {
-    added.has(id) == is_under(map.directory, map.catalog, bucket.sibling(), id)
-  }
-
-  prove every id: PageId {
-    is_under(map.directory, map.catalog, bucket.parent(), id)
-      == (is_under(map.directory, map.catalog, bucket, id) or added.has(id))
-  }
-}
-
 // How many times the map will have an entry, once the draft is committed.
 spec fn PagedMap.count_with(self, draft: Draft, store: Store, item: Item) -> Int {
   if draft.bucket.covers(item.hash) {
@@ -184,4 +198,37 @@ spec fn PagedMap.count_with(self, draft: Draft, store: Store, item: Item) -> Int
   } else {
     @count_of(store, item)
   }
+}
+
+spec fn PagedMap.would_hold(self, draft: Draft, store: Store, entries: Entries) -> Bool {
+  draft.is_from(store) and every item: Item {
+    @count_with(draft, store, item) == one_if(is_entry(item, @hash_key, entries))
+  }
+}
+
+spec fn PagedMap.has_loaded(self, draft: Draft, store: Store, hash: u32) -> Bool {
+  are_from(draft.chain.pages, store)
+    and draft.chain.items() == items_for(@directory, @catalog, store, hash)
+}
+
+// The draft has gained the entries that the store has in these pages.
+spec fn has_taken_in(draft: Draft, earlier: Draft, store: Store, ids: [PageId]) -> Bool {
+  draft.chain.items() == earlier.chain.items() + items_at(store, ids)
+    and (are_from(draft.chain.pages, store) or not are_from(earlier.chain.pages, store))
+}
+
+// The outer prefix covers the inner one, and these pages have the rest of its entries.
+spec fn PagedMap.widens(self, inner: Prefix, outer: Prefix, ids: [PageId]) -> Bool {
+  (every id in ids { @catalog.has(id) })
+    and (every hash: u32 { outer.covers(hash) or not inner.covers(hash) })
+    and every store: Store, item: Item {
+      if @is_backed_by(store) {
+        items_at(store, ids).count_of(item)
+          == if outer.covers(item.hash) and not inner.covers(item.hash) {
+            @count_of(store, item)
+          } else {
+            0
+          }
+      }
+    }
 }

@@ -1,0 +1,158 @@
+// Lemmas about the entries that a map holds.
+
+part of loosepages
+
+// An entry in a page that's in use is one of the map's, and the page is in its key's chain.
+proof fn page_has_own_entries(
+  map: PagedMap,
+  store: Store,
+  entries: Entries,
+  id: PageId,
+  item: Item,
+) {
+  require map.holds(store, entries), map.catalog.has(id), items_in(bytes_at(store, id)).has(item)
+  claim is_entry(item, map.hash_key, entries) and map.chain_of(item.key).has(id)
+
+  prove not is_loose(map.directory, map.catalog, id)
+  prove every hash: u32 {
+    if chain_for(map.directory, map.catalog, hash).has(id) {
+      is_entry(item, map.hash_key, entries) and map.chain_of(item.key).has(id)
+    }
+  } by {
+    prove items_for(map.directory, map.catalog, store, hash).count_of(item) > 0
+    directory.bucket_is_whole(map.directory, hash)
+    prove map.count_of(store, item) > 0
+  }
+}
+
+// A map's own pages are accepted, and a key's chain has its value.
+proof fn held_values(map: PagedMap, key: [u8]) {
+  spec hash = keyed_hash(map.hash_key, key)
+  claim every store: Store, entries: Entries {
+    if map.holds(store, entries) {
+      map.accepts_all(store) and every value: List<u8>? {
+        is_value_in(items_at(store, map.chain_of(key)), hash, key, value)
+          == (value == entries.get(key))
+      }
+    }
+  } by {
+    prove every id: PageId {
+      if map.catalog.has(id) { map.accepts(id, bytes_at(store, id)) }
+    } by {
+      page_has_own_entries(map, store, entries, id, items_in(bytes_at(store, id))[0])
+    }
+
+    prove every item: Item {
+      item.hash != hash
+        or items_at(store, map.chain_of(key)).count_of(item) == map.count_of(store, item)
+    }
+
+    prove if entries.get(key) is some(value) { map.count_of(store, Item { hash, key, value }) == 1 }
+  }
+}
+
+// A map only depends on the pages that are in use.
+pub proof fn pages_are_enough(map: PagedMap) {
+  claim every before: Store, after: Store, entries: Entries {
+    if map.holds(before, entries) and map.reads_alike(before, after) { map.holds(after, entries) }
+  } by {
+    prove every hash: u32 {
+      items_for(map.directory, map.catalog, after, hash)
+        == items_for(map.directory, map.catalog, before, hash)
+    } by {
+      filing.same_pages_have_same_items(before, after, chain_for(map.directory, map.catalog, hash))
+    }
+  }
+}
+
+pub spec fn PagedMap.reads_alike(self, before: Store, after: Store) -> Bool {
+  every id: PageId {
+    if @catalog.has(id) { bytes_at(after, id) == bytes_at(before, id) }
+  }
+}
+
+// Replacing a key's entry in the draft of its chain replaces it among all the map's entries.
+proof fn edit_is_drafted(
+  map: PagedMap,
+  loaded: Draft,
+  draft: Draft,
+  key: [u8],
+  previous: List<u8>?,
+  value: List<u8>?,
+) {
+  spec hash = keyed_hash(map.hash_key, key)
+
+  require loaded.bucket == map.directory.bucket_of(hash), draft.bucket == loaded.bucket
+  require is_value_in(loaded.chain.items(), hash, key, previous)
+  require chain.keeps_only(draft.chain.pages, loaded.chain.pages)
+  require every item: Item {
+    draft.chain.items().count_of(item) + one_if(item.has_key(hash, key) and previous == item.value)
+      == loaded.chain.items().count_of(item)
+        + one_if(item.has_key(hash, key) and value == item.value)
+  }
+
+  claim every store: Store, entries: Entries {
+    if map.holds(store, entries) and map.has_loaded(loaded, store, hash) {
+      previous == entries.get(key) and map.would_hold(draft, store, changed(entries, key, value))
+    }
+  } by {
+    held_values(map, key)
+    filing.chain_has_its_bucket(map.directory, map.catalog, store, hash)
+    prove previous == entries.get(key)
+  }
+}
+
+spec fn changed(entries: Entries, key: [u8], value: List<u8>?) -> Entries {
+  if value is some(bytes) { entries.with_entry(key, bytes) } else { entries.without(key) }
+}
+
+proof fn siblings_join(map: PagedMap, bucket: Prefix, ids: [PageId]) {
+  require map.are_all_under(bucket, ids), bucket.depth > 0
+  require map.directory.is_bucket(bucket.sibling()), map.directory.is_aligned(bucket.parent())
+
+  spec added = chain_for(map.directory, map.catalog, u32(bucket.sibling().start()))
+  claim map.are_all_under(bucket.parent(), ids + added)
+
+  linking.stay_inside(map.directory, map.catalog, bucket)
+  prove every id: PageId {
+    added.has(id) == is_under(map.directory, map.catalog, bucket.sibling(), id)
+  }
+
+  prove every id: PageId {
+    is_under(map.directory, map.catalog, bucket.parent(), id)
+      == (is_under(map.directory, map.catalog, bucket, id) or added.has(id))
+  }
+}
+
+proof fn sibling_widens(map: PagedMap, inner: Prefix, bucket: Prefix, ids: [PageId]) {
+  require map.widens(inner, bucket, ids),
+    bucket.depth > 0,
+    map.directory.is_bucket(bucket.sibling())
+
+  spec hash = u32(bucket.sibling().start())
+  spec added = chain_for(map.directory, map.catalog, hash)
+  claim map.widens(inner, bucket.parent(), ids + added)
+
+  prove map.directory.bucket_of(hash) == bucket.sibling()
+  prove every store: Store, item: Item {
+    if map.is_backed_by(store) {
+      items_at(store, added).count_of(item)
+        == if bucket.sibling().covers(item.hash) { map.count_of(store, item) } else { 0 }
+    }
+  } by {
+    filing.chain_has_its_bucket(map.directory, map.catalog, store, hash)
+  }
+}
+
+pub proof fn alike_maps_hold_alike(map: PagedMap, other: PagedMap) {
+  require map.is_like(other)
+  claim every store: Store, entries: Entries {
+    map.holds(store, entries) == other.holds(store, entries)
+  }
+
+  prove every hash: u32 {
+    chain_for(map.directory, map.catalog, hash) == chain_for(other.directory, other.catalog, hash)
+  } by {
+    catalog.chain_survives(other.catalog, map.catalog, map.directory.page_for(hash))
+  }
+}
