@@ -111,6 +111,9 @@ pub fn PagedMap.get<E>(self, key: [u8], fetch: fn(PageId) -> List<u8> fails E) -
     }
   }
 
+  // It opens each page that it fetches, and those are at most the key's chain.
+  claim PagedMap.open.calls.size <= @chain_of(key).size
+
   // It only searches a page that it has just checked, and that isn't outdated.
   claim before Page.find(searched, _, _) {
     last PagedMap.open(_, id, given) returned opened
@@ -126,6 +129,7 @@ pub fn PagedMap.get<E>(self, key: [u8], fetch: fn(PageId) -> List<u8> fails E) -
   var next = @directory.page_for(hash)
   while next is some(id) {
     invariant 0 <= at <= ids.size and next == ids.get(at)
+    invariant PagedMap.open.calls.size == at
     invariant every store: Store {
       if serves(fetch, store) { is_value_in(items_at(store, ids[..at]), hash, key, none) }
     }
@@ -162,17 +166,22 @@ pub fn PagedMap.put<E>(
       not (fails Refused)
         and (fails
           or result.previous == entries.get(key) and every after: Store {
-            if result.lead(before, after) { @holds(after, entries.with_entry(key, value)) }
+            if result.lead(before, after) {
+              @holds(after, entries.with_entry(key, value))
+                and @has_rearranged(after, old self, before)
+            }
           })
     }
   }
 
+  claim @options == old @options
   claim (fails TooLarge) == (key.size + value.size > old @max_entry_size())
   claim if fails { identical(self, old self) }
   claim if succeeds { @follows(old self) and @has_applied(result, old self) }
   claim if succeeds { PagedMap.open never failed }
   claim if succeeds { all_have_size(result.writes, @options.page_size) }
   claim if succeeds { @spares_saved_pages(result, old self) }
+  claim @depth() <= max(old @depth(), old @affordable_depth())
 
   size = key.size + value.size
   if size > @max_entry_size() { fail TooLarge { size, limit: @max_entry_size() } }
@@ -199,7 +208,9 @@ pub fn PagedMap.remove<E>(edit self, key: [u8], fetch: fn(PageId) -> List<u8> fa
       not (fails Refused)
         and (fails
           or result.previous == entries.get(key) and every after: Store {
-            if result.lead(before, after) { @holds(after, entries.without(key)) }
+            if result.lead(before, after) {
+              @holds(after, entries.without(key)) and @has_rearranged(after, old self, before)
+            }
           })
     }
   }
@@ -209,6 +220,7 @@ pub fn PagedMap.remove<E>(edit self, key: [u8], fetch: fn(PageId) -> List<u8> fa
   claim if succeeds { PagedMap.open never failed }
   claim if succeeds { all_have_size(result.writes, @options.page_size) }
   claim if succeeds { @spares_saved_pages(result, old self) }
+  claim @depth() <= max(old @depth(), old @affordable_depth())
 
   hash = @hash_of(key)
   proof held_values(self, key)
@@ -216,6 +228,7 @@ pub fn PagedMap.remove<E>(edit self, key: [u8], fetch: fn(PageId) -> List<u8> fa
   spec loaded = draft
   previous = draft.chain.remove(hash, key) else {
     proof pages_are_enough(self)
+    proof missing_key_changes_nothing(self, key)
     return Changes {}
   }
 

@@ -1,7 +1,7 @@
 // Laws about several calls, each as a function that makes them. This file is only here for its
 // proofs, and the package's users can't import it.
 
-import ./loosepages { Changes, Entries, Options, PageId, PagedMap, Store, TooLarge }
+import ./loosepages { Changes, Depth, Entries, Options, PageId, PagedMap, Store, TooLarge }
 
 // The caller's pages. The laws hold whatever bytes these have, and whichever are missing.
 pub type Pages = Map<PageId, List<u8>>
@@ -32,6 +32,19 @@ fn take_step(edit map: PagedMap, step: Step) -> Changes {
       Changes {}
     }
   }
+}
+
+// Every call ends, whatever bytes it's given as a save or as a page.
+pub fn use_any_save(saved: [u8], steps: [Step], key: [u8], pages: Pages) -> List<u8>? {
+  claim terminates
+
+  var map = PagedMap.restore(saved)
+  for step in steps {
+    _ = take_step(edit map, step) catch _ { continue }
+  }
+
+  for id in map.pages_for(key) + map.page_ids() { _ = map.entries_in(id, fetch(pages, id)) }
+  map.get(key, id => fetch(pages, id))
 }
 
 // Once a put or a removal has overwritten or discarded a page, that page is never accepted again,
@@ -116,6 +129,14 @@ fn apply(edit pages: Pages, changes: Changes) {
 // Makes an edit, and applies its changes. No page is refused.
 fn make_edit(edit map: PagedMap, edit pages: Pages, step: Edit) {
   claim map.options == old map.options
+  claim every entries: Entries, depth: Depth {
+    if (old map).holds(old pages, entries)
+        and (old map).spills_only_at(old pages, depth)
+        and map.options.always_afford(depth) {
+      map.spills_only_at(pages, depth)
+    }
+  }
+
   claim every id: PageId {
     if step is not :save and (old map).is_saved(id) {
       map.is_saved(id) and pages.get(id) == (old pages).get(id)
@@ -133,15 +154,18 @@ fn make_edit(edit map: PagedMap, edit pages: Pages, step: Edit) {
     :put(key, value) => {
       changes = map.put(key, value, id => kept_page(pages, id)) catch TooLarge { .. } { return }
       apply(edit pages, changes)
+      proof loosepages.spills_stay_rare(old map, old pages, map, pages)
     }
     :remove(key) => {
       changes = map.remove(key, id => kept_page(pages, id))
       apply(edit pages, changes)
+      proof loosepages.spills_stay_rare(old map, old pages, map, pages)
     }
     :save => {
       apply(edit pages, Changes { discards: map.save(_ => {}) })
       prove map.reads_alike(old pages, pages)
       proof loosepages.pages_are_enough(map)
+      proof loosepages.alike_maps_hold_alike(map, old map)
     }
   }
 }
@@ -201,4 +225,26 @@ pub fn crash_after(edit map: PagedMap, edit pages: Pages, steps: [Edit]) -> Page
   proof loosepages.alike_maps_hold_alike(restored, old map)
   proof loosepages.pages_are_enough(restored)
   restored
+}
+
+// After any edits to a new map, a key has just one page to fetch, unless the entries in its chain
+// wouldn't fit in one, and their hashes agree in all the bits that any directory can afford.
+pub fn needs_one_page(
+  secret: [u8; 16],
+  options: Options,
+  steps: [Edit],
+  depth: Depth,
+) -> ProofOnly<Bool> {
+  proved require options.always_afford(depth)
+  claim succeeds and result
+
+  var map = PagedMap.new(secret, options), pages = Pages()
+  for at, step in steps {
+    invariant map.options == options and map.spills_only_at(pages, depth)
+    invariant map.holds(pages, entries_after(steps[..at], options.page_size - 32))
+
+    make_edit(edit map, edit pages, step)
+  }
+
+  proof_only(map.spills_only_at(pages, depth))
 }

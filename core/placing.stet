@@ -5,8 +5,8 @@ must only panic explicitly
 part placing_terms, proofs/placing
 
 import ./catalog { Catalog, Write, has_writes, lead, write_count }
-import ./chain { Chain, are_from, kept_count, one_if }
-import ./filing { are_within, is_backed_by, is_share, items_for }
+import ./chain { Chain, are_from, kept_count, one_if, spills_only_if_full }
+import ./filing { are_fitted, are_within, is_backed_by, is_fitted, is_share, items_for, overflow }
 import ./directory { Directory }
 import ./linking { are_all_under, are_apart, chain_for, is_loose, is_sound }
 import ./page { Item, PageId, PageSize, Store, bytes_at }
@@ -35,7 +35,18 @@ pub fn replace_bucket(
   proved require are_all_under(directory, catalog, draft.bucket, draft.fetched)
   claim is_sound(directory, catalog)
   claim catalog.has_changed(old catalog, result.0, result.1, old draft.chain.page_size)
-  claim has_refiled(directory, catalog, old directory, old catalog, old draft, result.0, result.1)
+  claim has_refiled(
+    directory,
+    catalog,
+    old directory,
+    old catalog,
+    old draft,
+    result.0,
+    result.1,
+    depth_limit,
+  )
+  claim directory.is_same_outside(old draft.bucket, old directory)
+  claim has_grown_for_a_bucket(directory, old directory, depth_limit)
 
   Draft { bucket, chain, fetched } = take draft
   page_size = chain.page_size
@@ -53,6 +64,7 @@ pub fn replace_bucket(
     placements,
     freed,
   )
+  prove every placement in placements { placement.bucket.covers(u32(placement.bucket.start())) }
   spec (released, plan) = (catalog, placements)
   writes = place_all(edit directory, edit catalog, placements, page_size)
   discards = freed.filter(id => not catalog.has(id))
@@ -77,6 +89,7 @@ pub fn replace_bucket(
     plan,
     writes,
     discards,
+    depth_limit,
   )
   (writes, discards)
 }
@@ -94,24 +107,36 @@ fn split_to_fit(
   claim directory.is_same_outside(bucket, old directory)
   claim divide(directory, bucket, result, old chain.page_size)
   claim are_made_from(result, bucket, old chain)
+  claim result.size > 0 and result[0].bucket.depth >= bucket.depth
+  claim if are_within(old chain.items(), bucket) {
+    are_cut_to_fit(result, bucket, old chain.items(), depth_limit)
+  }
 
+  claim directory.depth == old directory.depth
+    or any placement in result { placement.bucket.depth == directory.depth }
+
+  proof spills_only_if_full(chain)
   if chain.pages.size <= 1 or bucket.depth >= depth_limit or not chain.is_separable(depth_limit) {
+    proof filing.bucket_is_inseparable(chain.items(), bucket, depth_limit)
     return [Placement { bucket, chain }]
   }
 
   directory.split(bucket)
   (low, high) = bucket.halves()
-  spec items = chain.items()
   (low_chain, high_chain) = chain.split(low)
-  spec (low_items, high_items) = (low_chain.items(), high_chain.items())
-  prove if are_within(items, bucket) {
-    is_share(low_items, items, low) and is_share(high_items, items, high)
-  }
-
+  spec (low_part, high_part) = (low_chain, high_chain)
   var placements = split_to_fit(edit directory, low, low_chain, depth_limit)
   high_placements = split_to_fit(edit directory, high, high_chain, depth_limit)
-  proof shares_nest(placements, low, low_items, items)
-  proof shares_nest(high_placements, high, high_items, items)
+  proof half_nests(placements, low, low_part, bucket, old chain, depth_limit)
+  proof half_nests(high_placements, high, high_part, bucket, old chain, depth_limit)
+  prove every placement in placements { directory.is_empty_bucket(placement.bucket) } by {
+    prove every hash: u32 { low.covers(hash) or not placement.bucket.covers(hash) }
+  }
+
+  prove directory.depth == old directory.depth
+    or placements[0].bucket.depth == directory.depth
+    or (any placement in placements { placement.bucket.depth == directory.depth })
+    or any placement in high_placements { placement.bucket.depth == directory.depth }
   placements.append(high_placements)
   placements
 }

@@ -12,7 +12,8 @@ pub spec fn Draft.is_from(self, store: Store) -> Bool {
   are_within(@chain.items(), @bucket) and are_from(@chain.pages, store)
 }
 
-// Each chain under the draft's prefix has its share of the draft, and the others are as they were.
+// Each chain under the draft's prefix has its share of the draft, and was only split off from one
+// that was too full. The other chains are as they were.
 pub spec fn holds_draft(
   directory: Directory,
   catalog: Catalog,
@@ -21,6 +22,7 @@ pub spec fn holds_draft(
   earlier: Catalog,
   before: Store,
   draft: Draft,
+  depth_limit: Depth,
 ) -> Bool {
   every hash: u32 {
     if draft.bucket.covers(hash) {
@@ -29,8 +31,16 @@ pub spec fn holds_draft(
         draft.chain.items(),
         directory.bucket_of(hash),
       )
+        and is_fitted(directory, catalog, after, hash, draft.chain.page_size, depth_limit)
+        and is_needed(
+          directory.bucket_of(hash),
+          draft.bucket,
+          draft.chain.items(),
+          draft.chain.page_size,
+        )
     } else {
       items_for(directory, catalog, after, hash) == items_for(was, earlier, before, hash)
+        and chain_for(directory, catalog, hash) == chain_for(was, earlier, hash)
     }
   }
 }
@@ -44,14 +54,48 @@ pub spec fn has_refiled(
   draft: Draft,
   writes: [Write],
   discards: [PageId],
+  depth_limit: Depth,
 ) -> Bool {
   every before: Store, after: Store {
     if is_backed_by(was, earlier, before, draft.chain.page_size)
         and draft.is_from(before)
         and lead(writes, discards, before, after) {
       is_backed_by(directory, catalog, after, draft.chain.page_size)
-        and holds_draft(directory, catalog, after, was, earlier, before, draft)
+        and holds_draft(directory, catalog, after, was, earlier, before, draft, depth_limit)
     }
+  }
+}
+
+// If the directory has grown, it's within the limit, and some bucket uses its last bit.
+pub spec fn has_grown_for_a_bucket(
+  directory: Directory,
+  was: Directory,
+  depth_limit: Depth,
+) -> Bool {
+  directory.depth <= was.depth
+    or directory.depth <= depth_limit
+      and any hash: u32 { directory.bucket_of(hash).depth == directory.depth }
+}
+
+// A part is either the whole bucket, or a half of a prefix whose entries don't fit in a page.
+pub spec fn is_needed(part: Prefix, bucket: Prefix, items: [Item], page_size: Int) -> Bool {
+  part == bucket or part.depth > bucket.depth and overflow(items, part.parent(), page_size)
+}
+
+// The bucket has been split as far as it had to be, and no further.
+spec fn are_cut_to_fit(
+  placements: [Placement],
+  bucket: Prefix,
+  items: [Item],
+  depth_limit: Depth,
+) -> Bool {
+  every placement in placements {
+    are_fitted(
+      placement.chain.pages.size,
+      placement.chain.items(),
+      placement.chain.page_size,
+      depth_limit,
+    ) and is_needed(placement.bucket, bucket, items, placement.chain.page_size)
   }
 }
 

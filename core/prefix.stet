@@ -45,6 +45,7 @@ pub fn Prefix.run_at(self, depth: Depth) -> (Int, Int) {
 pub fn Prefix.halves(self) -> (Prefix, Prefix) {
   require @depth < hash_bits
   claim result.0.depth == @depth + 1 and result.1.depth == @depth + 1
+  claim result.0.parent() == self and result.1.parent() == self
   claim every hash: u32 {
     @covers(hash) == (result.0.covers(hash) or result.1.covers(hash))
       and not (result.0.covers(hash) and result.1.covers(hash))

@@ -61,9 +61,21 @@ pub type Entries = SpecMap<List<u8>, List<u8>>
 // The store has the map's current pages, and those have just these entries. Each is there once, in
 // the page that its hash selects or in that page's overflow chain.
 pub spec fn PagedMap.holds(self, store: Store, entries: Entries) -> Bool {
+  @is_backed_by(store)
+    and @size == entries.size()
+    and are_just(@directory, @catalog, @hash_key, store, entries)
+}
+
+spec fn are_just(
+  directory: Directory,
+  catalog: Catalog,
+  secret: [u8; 16],
+  store: Store,
+  entries: Entries,
+) -> Bool {
   opaque
-  @is_backed_by(store) and @size == entries.size() and every item: Item {
-    @count_of(store, item) == one_if(is_entry(item, @hash_key, entries))
+  every item: Item {
+    filed_count(directory, catalog, store, item) == one_if(is_entry(item, secret, entries))
   }
 }
 
@@ -98,4 +110,33 @@ spec fn PagedMap.accepts_all(self, store: Store) -> Bool {
   every id: PageId {
     if @catalog.has(id) { @accepts(id, bytes_at(store, id)) }
   }
+}
+
+// Only pages that were too full have been split. A chain that has changed has overflow pages only
+// if it's too full for one, and no split that the directory could afford would separate its keys.
+pub spec fn PagedMap.has_rearranged(self, after: Store, earlier: PagedMap, before: Store) -> Bool {
+  filing.has_split_only_full(@directory, @catalog, after, earlier.directory, @options.page_size)
+    and filing.has_refitted(
+      @directory,
+      @catalog,
+      after,
+      earlier.directory,
+      earlier.catalog,
+      before,
+      @options.page_size,
+      earlier.affordable_depth(),
+    )
+}
+
+// A chain has overflow pages only if its entries wouldn't fit in one page, and their hashes agree
+// in this many bits.
+pub spec fn PagedMap.spills_only_at(self, store: Store, depth: Depth) -> Bool {
+  every hash: u32 {
+    is_fitted(@directory, @catalog, store, hash, @options.page_size, depth)
+  }
+}
+
+// Whether even a map of one page can afford a directory of this depth.
+pub spec fn Options.always_afford(self, depth: Depth) -> Bool {
+  depth <= @max_depth and 1 << depth <= @max_slots_per_page
 }

@@ -5,7 +5,7 @@ part of loosepages
 
 import ./catalog { has_writes, items_at }
 import ./chain { Chain, are_from, is_value_in, kept_count, one_if }
-import ./filing { are_within, filed_count, is_filed, items_for }
+import ./filing { are_within, filed_count, is_filed, is_fitted, items_for }
 import ./page { Item, bytes_at, items_in }
 import ./linking { chain_for, is_loose, is_under }
 import ./placing { Draft }
@@ -85,11 +85,9 @@ fn PagedMap.merge_if_sparse<E>(self, edit draft: Draft, fetch: fn(PageId) -> Lis
   claim every store: Store {
     if @is_backed_by(store) and @accepts_all(store) and serves(fetch, store) {
       not (fails Refused)
-        and (fails
-          or not old draft.is_from(store)
-          or draft.is_from(store) and every item: Item {
-            @count_with(draft, store, item) == @count_with(old draft, store, item)
-          })
+        and (fails or every entries: Entries {
+          if @would_hold(old draft, store, entries) { @would_hold(draft, store, entries) }
+        })
     }
   }
 
@@ -139,13 +137,12 @@ fn PagedMap.commit(edit self, take draft: Draft) -> Changes {
   proved require @can_commit(draft)
   claim @options == old @options and @hash_key == old @hash_key and @size == old @size
   claim @catalog.has_changed(old @catalog, result.writes, result.discards, @options.page_size)
-  claim every before: Store, after: Store {
-    if (old self).is_backed_by(before)
-        and old draft.is_from(before)
-        and result.lead(before, after) {
-      @is_backed_by(after) and every item: Item {
-        @count_of(after, item) == (old self).count_with(old draft, before, item)
-      }
+  claim @depth() <= max(old @depth(), old @affordable_depth())
+  claim every before: Store, after: Store, entries: Entries {
+    if (old self).would_hold(old draft, before, entries) and result.lead(before, after) {
+      @is_backed_by(after)
+        and are_just(@directory, @catalog, @hash_key, after, entries)
+        and @has_rearranged(after, old self, before)
     }
   }
 
@@ -163,12 +160,16 @@ fn PagedMap.commit(edit self, take draft: Draft) -> Changes {
   proof linking.merging_is_sound(placed, merged, @catalog)
   @directory.shrink_toward(@tolerated_depth())
   prove @directory.has_merged_empty(placed)
-  proof filing.merging_keeps_entries(placed, @directory, @catalog)
+  proof commit_rearranges(old self, placed, self, old draft, writes, discards)
   Changes { writes, discards }
 }
 
 // How far the directory may double, given the pages that are in use.
 fn PagedMap.affordable_depth(self) -> Depth {
+  spec affordable = max(@page_count(), 1) * @options.max_slots_per_page
+  claim result <= @options.max_depth and 1 << result <= affordable
+  claim result == @options.max_depth or 1 << (result + 1) > affordable
+
   slots = u64(max(@page_count(), 1)) * @options.max_slots_per_page
   min(slots.bit_width() - 1, @options.max_depth)
 }
@@ -201,7 +202,8 @@ spec fn PagedMap.count_with(self, draft: Draft, store: Store, item: Item) -> Int
 }
 
 spec fn PagedMap.would_hold(self, draft: Draft, store: Store, entries: Entries) -> Bool {
-  draft.is_from(store) and every item: Item {
+  opaque
+  @is_backed_by(store) and draft.is_from(store) and every item: Item {
     @count_with(draft, store, item) == one_if(is_entry(item, @hash_key, entries))
   }
 }

@@ -56,12 +56,25 @@ pub proof fn pages_are_enough(map: PagedMap) {
   claim every before: Store, after: Store, entries: Entries {
     if map.holds(before, entries) and map.reads_alike(before, after) { map.holds(after, entries) }
   } by {
-    prove every hash: u32 {
-      items_for(map.directory, map.catalog, after, hash)
-        == items_for(map.directory, map.catalog, before, hash)
-    } by {
-      filing.same_pages_have_same_items(before, after, chain_for(map.directory, map.catalog, hash))
+    chains_read_alike(map, before, after)
+  }
+
+  claim every before: Store, after: Store, depth: Depth {
+    if map.spills_only_at(before, depth) and map.reads_alike(before, after) {
+      map.spills_only_at(after, depth)
     }
+  } by {
+    chains_read_alike(map, before, after)
+  }
+}
+
+proof fn chains_read_alike(map: PagedMap, before: Store, after: Store) {
+  require map.reads_alike(before, after)
+  claim every hash: u32 {
+    items_for(map.directory, map.catalog, after, hash)
+      == items_for(map.directory, map.catalog, before, hash)
+  } by {
+    filing.same_pages_have_same_items(before, after, chain_for(map.directory, map.catalog, hash))
   }
 }
 
@@ -146,6 +159,10 @@ proof fn sibling_widens(map: PagedMap, inner: Prefix, bucket: Prefix, ids: [Page
 
 pub proof fn alike_maps_hold_alike(map: PagedMap, other: PagedMap) {
   require map.is_like(other)
+  claim every store: Store, depth: Depth {
+    map.spills_only_at(store, depth) == other.spills_only_at(store, depth)
+  }
+
   claim every store: Store, entries: Entries {
     map.holds(store, entries) == other.holds(store, entries)
   }
@@ -154,5 +171,94 @@ pub proof fn alike_maps_hold_alike(map: PagedMap, other: PagedMap) {
     chain_for(map.directory, map.catalog, hash) == chain_for(other.directory, other.catalog, hash)
   } by {
     catalog.chain_survives(other.catalog, map.catalog, map.directory.page_for(hash))
+  }
+}
+
+proof fn commit_rearranges(
+  earlier: PagedMap,
+  placed: Directory,
+  map: PagedMap,
+  draft: Draft,
+  writes: [Write],
+  discards: [PageId],
+) {
+  spec depth_limit = max(earlier.depth(), earlier.affordable_depth())
+
+  require map.options == earlier.options, draft.chain.page_size == map.options.page_size
+  require earlier.directory.is_aligned(draft.bucket),
+    placed.is_same_outside(draft.bucket, earlier.directory)
+  require placing.has_refiled(
+    placed, map.catalog, earlier.directory, earlier.catalog, draft, writes, discards, depth_limit,
+  )
+  require placing.has_grown_for_a_bucket(placed, earlier.directory, depth_limit)
+  require map.directory.has_merged_empty(placed), map.depth() <= placed.depth
+  require map.directory.is_like(placed) or placed.is_bucket(draft.bucket)
+
+  claim every before: Store, after: Store {
+    if earlier.is_backed_by(before)
+        and draft.is_from(before)
+        and catalog.lead(writes, discards, before, after) {
+      map.has_rearranged(after, earlier, before) and map.is_backed_by(after) and every item: Item {
+        map.count_of(after, item) == earlier.count_with(draft, before, item)
+      }
+    }
+  } by {
+    filing.merging_keeps_entries(placed, map.directory, map.catalog)
+    prove every item: Item {
+      filed_count(placed, map.catalog, after, item) == earlier.count_with(draft, before, item)
+    }
+
+    placing.draft_is_refitted(
+      map.directory,
+      placed,
+      map.catalog,
+      after,
+      earlier.directory,
+      earlier.catalog,
+      before,
+      draft,
+      depth_limit,
+      earlier.affordable_depth(),
+    )
+    placing.draft_split_only_full(
+      map.directory, placed, map.catalog, after, earlier.directory, earlier.catalog, before, draft,
+      depth_limit,
+    )
+  }
+}
+
+proof fn missing_key_changes_nothing(map: PagedMap, key: [u8]) {
+  claim every store: Store, entries: Entries {
+    if map.holds(store, entries) and entries.get(key) is none {
+      map.holds(store, entries.without(key))
+    }
+  }
+
+  claim every before: Store, after: Store {
+    if map.reads_alike(before, after) { map.has_rearranged(after, map, before) }
+  } by {
+    chains_read_alike(map, before, after)
+  }
+}
+
+pub proof fn spills_stay_rare(earlier: PagedMap, before: Store, map: PagedMap, after: Store) {
+  require map.options == earlier.options
+  claim every depth: Depth {
+    if map.has_rearranged(after, earlier, before)
+        and earlier.spills_only_at(before, depth)
+        and map.options.always_afford(depth) {
+      map.spills_only_at(after, depth)
+    }
+  } by {
+    prove depth <= earlier.affordable_depth()
+    prove every hash: u32 {
+      is_fitted(map.directory, map.catalog, after, hash, map.options.page_size, depth)
+    } by {
+      filing.inseparable_in_fewer(
+        items_for(map.directory, map.catalog, after, hash),
+        earlier.affordable_depth(),
+        depth,
+      )
+    }
   }
 }

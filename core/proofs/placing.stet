@@ -154,12 +154,16 @@ proof fn replacing_refiles(
   placements: [Placement],
   writes: [Write],
   discards: [PageId],
+  depth_limit: Depth,
 ) {
   spec size = draft.chain.page_size
 
   require catalog.has_added(released, writes, [], size),
     has_filled(directory, catalog, placements, writes)
   require are_made_from(placements, draft.bucket, draft.chain)
+  require not are_within(draft.chain.items(), draft.bucket)
+    or are_cut_to_fit(placements, draft.bucket, draft.chain.items(), depth_limit)
+  require every placement in placements { placement.chain.page_size == size }
   require every hash: u32 {
     covering(placements, hash) == one_if(draft.bucket.covers(hash))
   }
@@ -185,14 +189,14 @@ proof fn replacing_refiles(
         and chain_for(was, earlier, hash) == released.chain_at(was.page_for(hash))
   }
 
-  claim has_refiled(directory, catalog, was, earlier, draft, writes, discards)
+  claim has_refiled(directory, catalog, was, earlier, draft, writes, discards, depth_limit)
 
   prove every before: Store, after: Store {
     if is_backed_by(was, earlier, before, size)
         and draft.is_from(before)
         and lead(writes, discards, before, after) {
       is_backed_by(directory, catalog, after, size)
-        and holds_draft(directory, catalog, after, was, earlier, before, draft)
+        and holds_draft(directory, catalog, after, was, earlier, before, draft, depth_limit)
     }
   } by {
     prove every id: PageId {
@@ -201,6 +205,15 @@ proof fn replacing_refiles(
 
     prove released.matches(after, size)
     kept_pages_stay(placements, before, after)
+    prove every hash: u32 {
+      if draft.bucket.covers(hash) {
+        is_fitted(directory, catalog, after, hash, size, depth_limit)
+          and is_needed(directory.bucket_of(hash), draft.bucket, draft.chain.items(), size)
+      }
+    } by {
+      prove any placement in placements { placement.bucket.covers(hash) }
+    }
+
     placing_files_entries(
       was,
       earlier,
@@ -213,5 +226,125 @@ proof fn replacing_refiles(
       before,
       after,
     )
+  }
+}
+
+pub proof fn draft_is_refitted(
+  directory: Directory,
+  placed: Directory,
+  catalog: Catalog,
+  after: Store,
+  was: Directory,
+  earlier: Catalog,
+  before: Store,
+  draft: Draft,
+  depth_limit: Depth,
+  depth: Depth,
+) {
+  require holds_draft(placed, catalog, after, was, earlier, before, draft, depth_limit)
+  require directory.has_merged_empty(placed), depth <= depth_limit
+  claim filing.has_refitted(
+    directory, catalog, after, was, earlier, before, draft.chain.page_size, depth,
+  )
+
+  prove every hash: u32 {
+    if draft.bucket.covers(hash) {
+      is_fitted(placed, catalog, after, hash, draft.chain.page_size, depth)
+    }
+  } by {
+    filing.inseparable_in_fewer(items_for(placed, catalog, after, hash), depth_limit, depth)
+  }
+
+  prove every hash: u32 {
+    is_fitted(directory, catalog, after, hash, draft.chain.page_size, depth) or any other: u32 {
+      chain_for(directory, catalog, hash) == chain_for(was, earlier, other)
+        and items_for(directory, catalog, after, hash) == items_for(was, earlier, before, other)
+    }
+  } by {
+    linking.chain_is_inherited(placed, directory, hash)
+  }
+}
+
+pub proof fn draft_split_only_full(
+  directory: Directory,
+  placed: Directory,
+  catalog: Catalog,
+  after: Store,
+  was: Directory,
+  earlier: Catalog,
+  before: Store,
+  draft: Draft,
+  depth_limit: Depth,
+) {
+  spec size = draft.chain.page_size
+
+  require holds_draft(placed, catalog, after, was, earlier, before, draft, depth_limit),
+    draft.is_from(before)
+  require was.is_aligned(draft.bucket), placed.is_same_outside(draft.bucket, was)
+  require has_grown_for_a_bucket(placed, was, depth_limit)
+  require directory.has_merged_empty(placed), directory.depth <= placed.depth
+  require directory.is_like(placed) or placed.is_bucket(draft.bucket)
+
+  claim filing.has_split_only_full(directory, catalog, after, was, size)
+
+  if placed.is_bucket(draft.bucket) {
+    prove every hash: u32 { placed.bucket_of(hash).depth <= was.bucket_of(hash).depth }
+  } else {
+    prove every item: Item {
+      draft.chain.items().count_of(item) <= filing.filed_count(directory, catalog, after, item)
+    }
+
+    prove every hash: u32 {
+      if directory.bucket_of(hash).depth > was.bucket_of(hash).depth {
+        filing.is_too_full(directory, catalog, after, directory.bucket_of(hash).parent(), size)
+      }
+    } by {
+      prove overflow(draft.chain.items(), directory.bucket_of(hash).parent(), size)
+    }
+  }
+}
+
+// What holds of a half's placements also holds of them as parts of the whole bucket.
+proof fn half_nests(
+  placements: [Placement],
+  half: Prefix,
+  part: Chain,
+  bucket: Prefix,
+  chain: Chain,
+  depth_limit: Depth,
+) {
+  require bucket.depth < prefix.hash_bits,
+    chain.pages.size > 1,
+    half.depth > 0,
+    half.parent() == bucket
+  require part.items() == chain.items().filter(item => bucket.halves().0.covers(item.hash))
+      and half == bucket.halves().0
+    or part.items() == chain.items().filter(item => not bucket.halves().0.covers(item.hash))
+      and half == bucket.halves().1
+  require every hash: u32 { covering(placements, hash) == one_if(half.covers(hash)) }
+  require every placement in placements { placement.chain.page_size == chain.page_size }
+  require not are_within(part.items(), half)
+    or are_shares(placements, part.items())
+      and are_cut_to_fit(placements, half, part.items(), depth_limit)
+  claim if are_within(chain.items(), bucket) {
+    are_shares(placements, chain.items())
+      and are_cut_to_fit(placements, bucket, chain.items(), depth_limit)
+  } by {
+    prove is_share(part.items(), chain.items(), half)
+    spills_only_if_full(chain)
+    shares_nest(placements, half, part.items(), chain.items())
+    filing.bucket_overflows(filing.Items { list: chain.items() }, bucket, chain.page_size)
+    prove every placement in placements {
+      is_needed(placement.bucket, bucket, chain.items(), chain.page_size)
+    } by {
+      if placement.bucket != half {
+        filing.overflow_is_inherited(
+          part.items(),
+          chain.items(),
+          placement.bucket.parent(),
+          chain.page_size,
+        )
+      }
+    }
   }
 }
