@@ -137,14 +137,12 @@ pub fn PagedMap.get<E>(self, key: [u8], fetch: fn(PageId) -> List<u8> fails E) -
     decreases ids.size - at
 
     prove ids == ids[..at] + [id] + ids[at + 1..]
-    fetched = @open(id, fetch(id))
-    if fetched.find(hash, key) is some(index) {
-      spec found = fetched.items()[index]
+    if @open(id, fetch(id)).get(hash, key) is some(value) {
       prove every store: Store {
-        if serves(fetch, store) { is_value_in(items_at(store, ids), hash, key, found.value) }
+        if serves(fetch, store) { is_value_in(items_at(store, ids), hash, key, value) }
       }
 
-      return fetched.entry_at(index).value
+      return value
     }
 
     next = @catalog.next(id)

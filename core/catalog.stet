@@ -138,7 +138,7 @@ fn Catalog.record(self, id: PageId) -> Record {
 }
 
 pub fn Catalog.next(self, id: PageId) -> PageId? {
-  require @has(id)
+  proved require @has(id)
 
   @record(id).next
 }

@@ -3,7 +3,7 @@
 
 must only panic explicitly
 
-import ./page { Entry, Item, Page, PageId, PageSize, Store, total_footprint }
+import ./page { Entry, Item, Page, PageId, PageSize, Store, is_value_in, total_footprint }
 import ./prefix { Depth, Prefix, leading_bits }
 
 pub type Chain { pub readonly page_size: PageSize, pub readonly pages: List<Page> }
@@ -34,7 +34,7 @@ pub fn Chain.push(edit self, take page: Page) {
 
 // Adds or replaces an entry, and returns the value that its key had.
 pub fn Chain.put(edit self, entry: Entry) -> List<u8>? {
-  require entry.footprint() <= @page_size - page.header_size
+  proved require entry.footprint() <= @page_size - page.header_size
   claim is_value_in(old @items(), entry.hash, entry.key, result)
   claim every item: Item {
     @items().count_of(item) + one_if(item.has_key(entry.hash, entry.key) and result == item.value)
@@ -182,15 +182,6 @@ pub spec fn items_of(pages: [Page]) -> [Item] { pages.flat_map(page => page.item
 
 pub spec fn one_if(condition: Bool) -> Int {
   if condition { 1 } else { 0 }
-}
-
-// Whether an entry has this key and this value, or if that's none, whether no entry has the key.
-pub spec fn is_value_in(items: [Item], hash: u32, key: [u8], value: List<u8>?) -> Bool {
-  if value is some(found) {
-    items.has(Item { hash, key, value: found })
-  } else {
-    every item in items { not item.has_key(hash, key) }
-  }
 }
 
 pub spec fn are_inseparable(items: [Item], depth: Depth) -> Bool {

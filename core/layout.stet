@@ -9,6 +9,15 @@ pub spec fn Entry.item(self) -> Item { Item { hash: @hash, key: @key, value: @va
 
 pub spec fn Item.has_key(self, hash: u32, key: [u8]) -> Bool { @hash == hash and @key == key }
 
+// Whether an entry has this key and this value, or if that's none, whether no entry has the key.
+pub spec fn is_value_in(items: [Item], hash: u32, key: [u8], value: List<u8>?) -> Bool {
+  if value is some(found) {
+    items.has(Item { hash, key, value: found })
+  } else {
+    every item in items { not item.has_key(hash, key) }
+  }
+}
+
 pub spec fn total_footprint(items: [Item]) -> Int {
   items.sum(item => slot_size + item.key.size + item.value.size)
 }

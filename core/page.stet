@@ -95,6 +95,12 @@ pub fn Page.find(self, hash: u32, key: [u8]) -> Size? {
   none
 }
 
+pub fn Page.get(self, hash: u32, key: [u8]) -> List<u8>? {
+  claim is_value_in(@items(), hash, key, result)
+
+  @entry_at(try @find(hash, key)).value
+}
+
 pub fn Page.is_within(self, prefix: Prefix) -> Bool {
   claim result == every item in @items() { prefix.covers(item.hash) }
 

@@ -4,9 +4,9 @@
 part of loosepages
 
 import ./catalog { has_writes, items_at }
-import ./chain { Chain, are_from, is_value_in, kept_count, one_if }
+import ./chain { Chain, are_from, kept_count, one_if }
 import ./filing { are_within, filed_count, is_filed, is_fitted, items_for }
-import ./page { Item, bytes_at, items_in }
+import ./page { Item, bytes_at, is_value_in, items_in }
 import ./linking { chain_for, is_loose, is_under }
 import ./placing { Draft }
 
