@@ -7,14 +7,14 @@ pub module
 
 must only panic explicitly
 
-part core/saving, core/terms, core/updating, core/proofs/map
+part saving, updating, terms/map, proofs/map
 
 import siphash
 
-import ./core/catalog { Catalog, all_have_size, write_count }
-import ./core/directory { Directory }
-import ./core/page { Entry, Page }
-import ./core/prefix { Prefix }
+import ./catalog { Catalog, all_have_size, write_count }
+import ./directory { Directory }
+import ./page { Entry, Page }
+import ./prefix { Prefix }
 
 pub type Depth = prefix.Depth
 pub type PageSize = page.PageSize

@@ -2,7 +2,7 @@
 
 must only panic explicitly
 
-part catalog_terms, proofs/catalog
+part terms/catalog, proofs/catalog
 
 import bytes { Bytes }
 
@@ -137,7 +137,7 @@ fn Catalog.record(self, id: PageId) -> Record {
   @records[id] else never
 }
 
-pub fn Catalog.next(self, id: PageId) -> PageId? {
+internal fn Catalog.next(self, id: PageId) -> PageId? {
   proved require @has(id)
 
   @record(id).next
@@ -150,7 +150,7 @@ pub fn Catalog.used(self, id: PageId) -> u32 {
   @record(id).used
 }
 
-pub fn Catalog.used_by(self, ids: [PageId]) -> i128 {
+internal fn Catalog.used_by(self, ids: [PageId]) -> i128 {
   proved require every id in ids { @has(id) }
   claim 0 <= result <= 1 << 90
 
@@ -164,7 +164,7 @@ pub fn Catalog.used_by(self, ids: [PageId]) -> i128 {
   total
 }
 
-pub fn Catalog.chain_from(self, first: PageId?) -> List<PageId> {
+internal fn Catalog.chain_from(self, first: PageId?) -> List<PageId> {
   proved require @starts_chain(first)
   claim result == @chain_at(first)
 
@@ -196,7 +196,7 @@ pub fn Catalog.open(self, id: PageId, take bytes: List<u8>, size: PageSize) -> P
 }
 
 // Links the pages in order, and returns the first one's id. Each that has changed gets a write.
-pub fn Catalog.add_chain(edit self, take chain: Chain, edit writes: List<Write>) -> PageId? {
+internal fn Catalog.add_chain(edit self, take chain: Chain, edit writes: List<Write>) -> PageId? {
   proved require every id: PageId { kept_count(chain.pages, id) <= one_if(@has(id)) }
   claim @has_added(old self, writes, old writes, old chain.page_size)
   claim @starts_chain(result) and @chain_at(result).size == old chain.pages.size

@@ -42,17 +42,39 @@ proof fn held_values(map: PagedMap, key: [u8]) {
       page_has_own_entries(map, store, entries, id, items_in(bytes_at(store, id))[0])
     }
 
-    prove every item: Item {
-      item.hash != hash
-        or items_at(store, map.chain_of(key)).count_of(item) == map.count_of(store, item)
+    prove every value: List<u8>? {
+      is_value_in(items_at(store, map.chain_of(key)), hash, key, value)
+        == (value == entries.get(key))
+    } by {
+      chain_has_value(map, store, entries, key, value)
     }
-
-    prove if entries.get(key) is some(value) { map.count_of(store, Item { hash, key, value }) == 1 }
   }
 }
 
+proof fn chain_has_value(
+  map: PagedMap,
+  store: Store,
+  entries: Entries,
+  key: [u8],
+  value: List<u8>?,
+) {
+  require map.holds(store, entries)
+
+  spec hash = keyed_hash(map.hash_key, key)
+  spec items = items_at(store, map.chain_of(key))
+  claim is_value_in(items, hash, key, value) == (value == entries.get(key))
+
+  prove every item: Item {
+    if item.has_key(hash, key) { items.has(item) == (entries.get(key) == item.value) }
+  } by {
+    prove map.count_of(store, item) == items.count_of(item)
+  }
+
+  prove if entries.get(key) is some(held) { items.has(Item { hash, key, value: held }) }
+}
+
 // A map only depends on the pages that are in use.
-pub proof fn pages_are_enough(map: PagedMap) {
+internal proof fn pages_are_enough(map: PagedMap) {
   claim every before: Store, after: Store, entries: Entries {
     if map.holds(before, entries) and map.reads_alike(before, after) { map.holds(after, entries) }
   } by {
@@ -78,7 +100,7 @@ proof fn chains_read_alike(map: PagedMap, before: Store, after: Store) {
   }
 }
 
-pub spec fn PagedMap.reads_alike(self, before: Store, after: Store) -> Bool {
+internal spec fn PagedMap.reads_alike(self, before: Store, after: Store) -> Bool {
   every id: PageId {
     if @catalog.has(id) { bytes_at(after, id) == bytes_at(before, id) }
   }
@@ -95,6 +117,7 @@ proof fn edit_is_drafted(
 ) {
   spec hash = keyed_hash(map.hash_key, key)
 
+  require key.size <= Size.max_items(), (value?.size else 0) <= Size.max_items()
   require loaded.bucket == map.directory.bucket_of(hash), draft.bucket == loaded.bucket
   require is_value_in(loaded.chain.items(), hash, key, previous)
   require chain.keeps_only(draft.chain.pages, loaded.chain.pages)
@@ -157,7 +180,7 @@ proof fn sibling_widens(map: PagedMap, inner: Prefix, bucket: Prefix, ids: [Page
   }
 }
 
-pub proof fn alike_maps_hold_alike(map: PagedMap, other: PagedMap) {
+internal proof fn alike_maps_hold_alike(map: PagedMap, other: PagedMap) {
   require map.is_like(other)
   claim every store: Store, depth: Depth {
     map.spills_only_at(store, depth) == other.spills_only_at(store, depth)
@@ -241,7 +264,7 @@ proof fn missing_key_changes_nothing(map: PagedMap, key: [u8]) {
   }
 }
 
-pub proof fn spills_stay_rare(earlier: PagedMap, before: Store, map: PagedMap, after: Store) {
+internal proof fn spills_stay_rare(earlier: PagedMap, before: Store, map: PagedMap, after: Store) {
   require map.options == earlier.options
   claim every depth: Depth {
     if map.has_rearranged(after, earlier, before)

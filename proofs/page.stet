@@ -59,3 +59,20 @@ proof fn header_is_ignored(before: [u8], after: [u8], count: Size) {
   prove every at in 0..count { has_slot(after, at, before, at, 0) }
   prove every at in 0..count { item_at(after, at) == item_at(before, at) }
 }
+
+// A new slot, with its entry just below the others, leaves those as they were.
+proof fn entry_is_added(before: [u8], after: [u8], count: Size) {
+  spec end = end_of(before, count)
+
+  require is_laid_out(before, count), after.size == before.size, after[end..] == before[end..]
+  require every at in 0..count { has_slot(after, at, before, at, 0) }
+  require header_size + (count + 1) * slot_size
+    <= key_of(after, count)
+    <= value_of(after, count)
+    <= end
+
+  claim is_laid_out(after, count + 1) and end_of(after, count) == end
+  claim first_items(after, count + 1) == first_items(before, count) + [item_at(after, count)]
+
+  prove every at in 0..count { item_at(after, at) == item_at(before, at) }
+}

@@ -348,3 +348,15 @@ proof fn half_nests(
     }
   }
 }
+
+proof fn deepest_is_a_bucket(directory: Directory, placements: [Placement]) {
+  require every placement in placements { directory.is_empty_bucket(placement.bucket) }
+  claim if any placement in placements { placement.bucket.depth == directory.depth } {
+    any hash: u32 { directory.bucket_of(hash).depth == directory.depth }
+  }
+
+  if placements.first_where(placement => placement.bucket.depth == directory.depth) is some(found) {
+    prove found.bucket.start() < found.bucket.end()
+    prove directory.bucket_of(u32(found.bucket.start())) == found.bucket
+  }
+}

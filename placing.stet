@@ -2,7 +2,7 @@
 
 must only panic explicitly
 
-part placing_terms, proofs/placing
+part terms/placing, proofs/placing
 
 import ./catalog { Catalog, Write, has_writes, lead, write_count }
 import ./chain { Chain, are_from, kept_count, one_if, spills_only_if_full }
@@ -15,7 +15,7 @@ import ./prefix { Depth, Prefix }
 // What a bucket is going to hold, and the ids of the pages that it was made from.
 pub data Draft { bucket: Prefix, chain: Chain, fetched: List<PageId> }
 
-pub fn Draft.first_id(self) -> PageId {
+internal fn Draft.first_id(self) -> PageId {
   proved require @fetched.size > 0
 
   @fetched[0]
@@ -25,7 +25,7 @@ pub fn Draft.first_id(self) -> PageId {
 data Placement { bucket: Prefix, chain: Chain }
 
 // Puts a draft in place of the pages that it was made from. Returns the writes and the discards.
-pub fn replace_bucket(
+internal fn replace_bucket(
   edit directory: Directory,
   edit catalog: Catalog,
   take draft: Draft,
@@ -52,6 +52,9 @@ pub fn replace_bucket(
   page_size = chain.page_size
   directory.assign(bucket, none)
   placements = split_to_fit(edit directory, bucket, chain, depth_limit)
+  prove has_grown_for_a_bucket(directory, old directory, depth_limit) by {
+    deepest_is_a_bucket(directory, placements)
+  }
 
   // Ids are released first, so that a changed page gets its old one back.
   freed = release_changed(edit catalog, fetched, placements)
@@ -64,7 +67,6 @@ pub fn replace_bucket(
     placements,
     freed,
   )
-  prove every placement in placements { placement.bucket.covers(u32(placement.bucket.start())) }
   spec (released, plan) = (catalog, placements)
   writes = place_all(edit directory, edit catalog, placements, page_size)
   discards = freed.filter(id => not catalog.has(id))

@@ -7,7 +7,7 @@
 
 must only panic explicitly
 
-part sealing, layout, proofs/page
+part sealing, terms/page, proofs/page
 
 import ./prefix { Prefix }
 
@@ -120,7 +120,12 @@ pub fn Page.add(edit self, entry: Entry) {
   key_start = value_start - entry.key.size
   @bytes[key_start..value_start].copy_from(entry.key)
   @bytes[value_start..@data_start].copy_from(entry.value)
+  spec filled = @bytes
   store_slot(edit @bytes, @count, entry.hash, key_start, value_start)
+  prove every at in 0..@count { has_slot(filled, at, old @bytes, at, 0) }
+  prove @bytes[key_start..] == filled[key_start..]
+  proof entry_is_added(old @bytes, @bytes, @count)
+  prove item_at(@bytes, @count) == entry.item()
   @data_start = key_start
   @count += 1
   @stored_as = none

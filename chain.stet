@@ -33,7 +33,7 @@ pub fn Chain.push(edit self, take page: Page) {
 }
 
 // Adds or replaces an entry, and returns the value that its key had.
-pub fn Chain.put(edit self, entry: Entry) -> List<u8>? {
+internal fn Chain.put(edit self, entry: Entry) -> List<u8>? {
   proved require entry.footprint() <= @page_size - page.header_size
   claim is_value_in(old @items(), entry.hash, entry.key, result)
   claim every item: Item {

@@ -99,7 +99,7 @@ pub fn Directory.first_page(self, bucket: Prefix) -> PageId? {
 }
 
 // Returns the bucket that this one could merge with, unless that has been split further.
-pub fn Directory.sibling_of(self, bucket: Prefix) -> Prefix? {
+internal fn Directory.sibling_of(self, bucket: Prefix) -> Prefix? {
   proved require @is_aligned(bucket)
   claim if result is some(sibling) {
     bucket.depth > 0
@@ -115,7 +115,7 @@ pub fn Directory.sibling_of(self, bucket: Prefix) -> Prefix? {
 }
 
 // Makes this prefix a bucket, in place of any buckets inside it, and gives it a first page.
-pub fn Directory.assign(edit self, bucket: Prefix, first_page: PageId?) {
+internal fn Directory.assign(edit self, bucket: Prefix, first_page: PageId?) {
   require bucket.depth <= @depth
   proved require @is_aligned(bucket)
   claim @depth == old @depth and @is_same_outside(bucket, old self)
@@ -158,7 +158,7 @@ fn fill(
 }
 
 // Replaces a bucket with its two halves, which have no pages yet.
-pub fn Directory.split(edit self, bucket: Prefix) {
+internal fn Directory.split(edit self, bucket: Prefix) {
   require bucket.depth <= @depth, bucket.depth < prefix.hash_bits
   proved require @is_aligned(bucket)
   claim @depth == if bucket.depth == old @depth { old @depth + 1 } else { old @depth }
@@ -174,7 +174,7 @@ pub fn Directory.split(edit self, bucket: Prefix) {
 }
 
 // Merges a bucket with its sibling for as long as one of them is empty. That changes no page.
-pub fn Directory.merge_empty(edit self, start: Prefix) {
+internal fn Directory.merge_empty(edit self, start: Prefix) {
   proved require @is_bucket(start)
   claim @has_merged_empty(old self)
 
