@@ -100,7 +100,6 @@ fn are_the_unused_ids(ids: [PageId], records: [Record?]) -> Bool {
 
   var is_missing = records.map(record => record is none)
   for at, id in ids {
-    invariant is_missing.size == records.size
     invariant every other: PageId {
       ids[..at].count_of(other) + one_if(is_missing.get(other) == true)
         == one_if(is_unused(records, other))
@@ -123,8 +122,6 @@ pub fn Catalog.ids(self) -> List<PageId> {
 
   var ids = List<PageId>()
   for id, record in @records {
-    invariant every other: PageId { ids.count_of(other) == one_if(other < id and @has(other)) }
-
     if record is not none { ids.push(PageId(id)) }
   }
 
@@ -211,7 +208,6 @@ internal fn Catalog.add_chain(edit self, take chain: Chain, edit writes: List<Wr
   spec var ids = List<PageId>()
   var pages = chain.into_pages(), first: PageId? = none
   while pages.pop() is some(page) {
-    invariant pages.is_prefix_of(all) and ids.size == all.size - pages.size
     invariant @has_added(old self, writes, old writes, page_size)
     invariant @leads(first, ids, none) and @has_linked(ids, all[pages.size..], old self)
     invariant every store: Store {
@@ -223,7 +219,6 @@ internal fn Catalog.add_chain(edit self, take chain: Chain, edit writes: List<Wr
     prove all[pages.size..] == [page] + all[pages.size + 1..]
     prove all == pages + [page] + all[pages.size + 1..]
     id = @put_before(first, page, edit writes)
-    prove not ids.has(id)
     spec ids = [id] + ids
     first = id
   }

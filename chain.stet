@@ -226,7 +226,6 @@ pub proof fn spills_only_if_full(chain: Chain) {
   if chain.pages.size > 1 {
     spec (first, second) = (chain.pages[0], chain.pages[1])
     prove chain.pages == [first] + [second] + chain.pages[2..]
-    prove chain.items() == first.items() + second.items() + items_of(chain.pages[2..])
     prove total_footprint(chain.items()) >= first.used() + second.used()
   }
 }

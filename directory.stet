@@ -59,7 +59,6 @@ fn has_whole_buckets(slots: [Slot], depth: Depth) -> Bool {
 
   var start = 0
   while start < prefix.hash_count {
-    invariant 0 <= start <= prefix.hash_count
     invariant every hash: u32 {
       if hash < start {
         is_whole(slots, depth, hash) and bucket_in(slots, depth, hash).end() <= start
@@ -195,7 +194,6 @@ pub fn Directory.shrink_toward(edit self, depth: Size) {
   claim @is_like(old self)
 
   while @depth > depth and @deepest_count == 0 {
-    invariant @is_like(old self) and @depth <= old @depth
     decreases @depth
 
     @halve()

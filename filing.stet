@@ -6,7 +6,7 @@ part proofs/filing
 import ./catalog { Catalog, items_at }
 import ./chain { are_inseparable }
 import ./directory { Directory, bucket_is_whole }
-import ./linking { are_apart, chain_for }
+import ./linking { chain_for }
 import ./page { Item, PageId, Store, bytes_at, header_size, total_footprint }
 import ./prefix { Depth, Prefix }
 

@@ -16,7 +16,6 @@ pub fn are_linked(directory: Directory, catalog: Catalog) -> Bool {
 
   var is_reached = List.filled(catalog.id_limit(), false), start = 0
   while start < prefix.hash_count {
-    invariant 0 <= start <= prefix.hash_count and is_reached.size == catalog.id_limit()
     invariant is_checked_below(directory, catalog, start, is_reached)
     decreases prefix.hash_count - start
 

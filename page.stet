@@ -120,10 +120,7 @@ pub fn Page.add(edit self, entry: Entry) {
   key_start = value_start - entry.key.size
   @bytes[key_start..value_start].copy_from(entry.key)
   @bytes[value_start..@data_start].copy_from(entry.value)
-  spec filled = @bytes
   store_slot(edit @bytes, @count, entry.hash, key_start, value_start)
-  prove every at in 0..@count { has_slot(filled, at, old @bytes, at, 0) }
-  prove @bytes[key_start..] == filled[key_start..]
   proof entry_is_added(old @bytes, @bytes, @count)
   prove item_at(@bytes, @count) == entry.item()
   @data_start = key_start
@@ -143,6 +140,7 @@ pub fn Page.remove_at(edit self, index: Size) {
   @bytes.copy_items(@data_start, @data_start + gap, start - @data_start)
   spec moved = @bytes
   for later in index + 1..@count {
+    // The loop only rewrites slots, and leaves the entries where they've been moved to.
     invariant @bytes.size == before.size and @bytes[@data_start..] == moved[@data_start..]
     invariant every at in 0..@count {
       if index <= at < later - 1 {

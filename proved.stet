@@ -1,7 +1,7 @@
 // Laws about several calls, each as a function that makes them. This file is only here for its
 // proofs, and the package's users can't import it.
 
-import ./loosepages { Changes, Depth, Entries, Options, PageId, PagedMap, Store, TooLarge }
+import ./loosepages { Changes, Depth, Entries, Options, PageId, PagedMap, TooLarge }
 
 // The caller's pages. The laws hold whatever bytes these have, and whichever are missing.
 pub type Pages = Map<PageId, List<u8>>
@@ -149,7 +149,6 @@ fn make_edit(edit map: PagedMap, edit pages: Pages, step: Edit) {
     }
   }
 
-  prove loosepages.serves(id => kept_page(pages, id), pages)
   match step {
     :put(key, value) => {
       changes = map.put(key, value, id => kept_page(pages, id)) catch TooLarge { .. } { return }
@@ -165,7 +164,6 @@ fn make_edit(edit map: PagedMap, edit pages: Pages, step: Edit) {
       apply(edit pages, Changes { discards: map.save(_ => {}) })
       prove map.reads_alike(old pages, pages)
       proof loosepages.pages_are_enough(map)
-      proof loosepages.alike_maps_hold_alike(map, old map)
     }
   }
 }
@@ -191,7 +189,6 @@ pub fn look_up_after(secret: [u8; 16], options: Options, steps: [Edit], key: [u8
 
   var map = PagedMap.new(secret, options), pages = Pages()
   for at, step in steps {
-    invariant map.options == options
     invariant map.holds(pages, entries_after(steps[..at], options.page_size - 32))
 
     make_edit(edit map, edit pages, step)

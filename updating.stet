@@ -3,11 +3,11 @@
 
 part of loosepages
 
-import ./catalog { has_writes, items_at }
-import ./chain { Chain, are_from, kept_count, one_if }
-import ./filing { are_within, filed_count, is_filed, is_fitted, items_for }
+import ./catalog { items_at }
+import ./chain { Chain, are_from, one_if }
+import ./filing { filed_count, is_fitted, items_for }
+import ./linking { chain_for, is_under }
 import ./page { Item, bytes_at, is_value_in, items_in }
-import ./linking { chain_for, is_loose, is_under }
 import ./placing { Draft }
 
 fn PagedMap.load<E>(self, hash: u32, fetch: fn(PageId) -> List<u8> fails E) -> Draft
@@ -52,15 +52,7 @@ fn PagedMap.fetch_into<E>(
 
   claim ids.size > 0 or draft.chain == old draft.chain
 
-  for at, id in ids {
-    invariant @fits(draft) and draft.bucket == old draft.bucket
-    invariant draft.fetched == old draft.fetched + ids[..at]
-    invariant every store: Store {
-      if serves(fetch, store) { has_taken_in(draft, old draft, store, ids[..at]) }
-    }
-
-    @add_page(edit draft, id, fetch(id))
-  }
+  for id in ids { @add_page(edit draft, id, fetch(id)) }
 }
 
 fn PagedMap.add_page(self, edit draft: Draft, id: PageId, take bytes: List<u8>) fails Refused {

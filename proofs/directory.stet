@@ -28,9 +28,6 @@ proof fn starts_a_bucket(slots: [Slot], depth: Depth, start: u32) {
   claim if is_whole(slots, depth, start) { bucket.start() == start }
 
   prove bucket.start() <= start < bucket.end()
-  spec first = u32(bucket.start())
-  prove bucket.covers(first)
-  prove if is_whole(slots, depth, start) { bucket_in(slots, depth, first) == bucket }
 }
 
 proof fn run_is_whole(slots: [Slot], depth: Depth, hash: u32) {
@@ -63,7 +60,6 @@ proof fn stay_whole(before: [Slot], after: [Slot], depth: Depth, changed: Prefix
       changed.covers(hash)
     }
   } by {
-    prove is_whole(before, depth, hash)
     prefix.nest(changed, bucket_in(before, depth, hash), other)
   }
 }
@@ -76,14 +72,6 @@ proof fn doubling_keeps_slots(before: [Slot], after: [Slot], depth: Depth) {
   }
 
   claim are_whole_buckets(after, depth + 1) and deepest_in(after, depth + 1) == 0
-
-  prove every hash: u32 {
-    leading_bits(hash, depth + 1) / 2 == leading_bits(hash, depth)
-  }
-
-  prove every hash: u32 {
-    slot_in(after, depth + 1, hash) == slot_in(before, depth, hash)
-  }
 
   prove every at, slot in before { slot.depth <= depth } by {
     prove is_whole(before, depth, hash_for(at, depth))
@@ -100,9 +88,7 @@ proof fn halving_keeps_slots(before: [Slot], after: [Slot], depth: Depth) {
 
   claim are_whole_buckets(after, depth - 1)
 
-  prove every hash: u32 { slot_in(before, depth, hash).depth < depth } by {
-    prove is_whole(before, depth, hash)
-  }
+  prove every hash: u32 { slot_in(before, depth, hash).depth < depth }
 
   prove every hash: u32 {
     slot_in(after, depth - 1, hash) == slot_in(before, depth, hash)

@@ -59,7 +59,6 @@ proof fn merging_keeps_a_store(
         directory.bucket_of(hash).covers(item.hash) and was.page_for(item.hash) is not none
       }
     } by {
-      prove items_for(was, catalog, store, other).count_of(item) > 0
       bucket_is_whole(was, other)
       prefix.nest(directory.bucket_of(other), was.bucket_of(other), other)
     }
@@ -67,25 +66,13 @@ proof fn merging_keeps_a_store(
 }
 
 pub proof fn inseparable_in_fewer(items: [Item], more: Depth, fewer: Depth) {
-  claim if fewer <= more and are_inseparable(items, more) { are_inseparable(items, fewer) } by {
-    prove every item in items {
-      prefix.leading_bits(item.hash, fewer) == prefix.leading_bits(items[0].hash, fewer)
-    } by {
-      prefix.agree_in_fewer(item.hash, items[0].hash, more, fewer)
-    }
-  }
-}
-
-pub proof fn overflow_is_inherited(part: [Item], items: [Item], bucket: Prefix, page_size: Int) {
-  require every item: Item { part.count_of(item) <= items.count_of(item) }
-  claim if overflow(part, bucket, page_size) { overflow(items, bucket, page_size) }
+  claim if fewer <= more and are_inseparable(items, more) { are_inseparable(items, fewer) }
 }
 
 pub proof fn bucket_is_inseparable(items: [Item], bucket: Prefix, depth: Depth) {
   claim if depth <= bucket.depth and are_within(items, bucket) {
     are_inseparable(items, depth)
   } by {
-    prove every item in items { bucket.covers(item.hash) }
     inseparable_in_fewer(items, bucket.depth, depth)
   }
 }

@@ -153,8 +153,6 @@ pub proof fn chain_is_inherited(was: Directory, directory: Directory, hash: u32)
     directory.bucket_of(other) == directory.bucket_of(hash)
       and was.page_for(other) == directory.page_for(hash)
   }
-
-  bucket_is_whole(directory, hash)
 }
 
 pub proof fn buckets_only_grow(was: Directory, directory: Directory) {
@@ -162,7 +160,6 @@ pub proof fn buckets_only_grow(was: Directory, directory: Directory) {
   claim every a: u32, b: u32 {
     if was.bucket_of(a) == was.bucket_of(b) { directory.bucket_of(a) == directory.bucket_of(b) }
   } by {
-    bucket_is_whole(directory, a)
     prefix.nest(directory.bucket_of(a), was.bucket_of(a), a)
   }
 }
@@ -171,9 +168,7 @@ pub proof fn merging_is_sound(was: Directory, directory: Directory, catalog: Cat
   require is_sound(was, catalog), directory.has_merged_empty(was)
   claim is_sound(directory, catalog)
 
-  prove every hash: u32 { catalog.starts_chain(directory.page_for(hash)) } by {
-    chain_is_inherited(was, directory, hash)
-  }
+  prove every hash: u32 { catalog.starts_chain(directory.page_for(hash)) }
 
   prove every a: u32, b: u32, id: PageId {
     if chain_for(directory, catalog, a).has(id) and chain_for(directory, catalog, b).has(id) {

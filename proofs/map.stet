@@ -13,7 +13,6 @@ proof fn page_has_own_entries(
   require map.holds(store, entries), map.catalog.has(id), items_in(bytes_at(store, id)).has(item)
   claim is_entry(item, map.hash_key, entries) and map.chain_of(item.key).has(id)
 
-  prove not is_loose(map.directory, map.catalog, id)
   prove every hash: u32 {
     if chain_for(map.directory, map.catalog, hash).has(id) {
       is_entry(item, map.hash_key, entries) and map.chain_of(item.key).has(id)

@@ -8,10 +8,7 @@ proof fn footprints_add_up(bytes: [u8], count: Int, done: Int) {
   claim total_footprint(first_items(bytes, done))
     == done * slot_size + bytes.size - end_of(bytes, done)
 
-  if done > 0 {
-    footprints_add_up(bytes, count, done - 1)
-    prove first_items(bytes, done) == first_items(bytes, done - 1) + [item_at(bytes, done - 1)]
-  }
+  if done > 0 { footprints_add_up(bytes, count, done - 1) }
 }
 
 // Whether a slot is one that the earlier bytes had, with its entry moved up by `gap`.
@@ -57,7 +54,6 @@ proof fn header_is_ignored(before: [u8], after: [u8], count: Size) {
   claim is_laid_out(after, count) and first_items(after, count) == first_items(before, count)
 
   prove every at in 0..count { has_slot(after, at, before, at, 0) }
-  prove every at in 0..count { item_at(after, at) == item_at(before, at) }
 }
 
 // A new slot, with its entry just below the others, leaves those as they were.

@@ -7,10 +7,6 @@ proof fn shares_nest(placements: [Placement], bucket: Prefix, part: [Item], item
   claim if is_share(part, items, bucket) and are_shares(placements, part) {
     are_shares(placements, items)
   }
-
-  prove every placement in placements {
-    every hash: u32 { bucket.covers(hash) or not placement.bucket.covers(hash) }
-  }
 }
 
 proof fn kept_pages_stay(placements: [Placement], before: Store, after: Store) {
@@ -20,14 +16,6 @@ proof fn kept_pages_stay(placements: [Placement], before: Store, after: Store) {
   }
 
   claim all_from(placements, after)
-
-  prove every at, placement in placements {
-    every id: PageId {
-      kept_count(placement.chain.pages, id) <= kept_in(placements, id)
-    }
-  } by {
-    prove placements == placements[..at] + [placement] + placements[at + 1..]
-  }
 }
 
 // Dividing entries among a prefix's placements puts each in its own chain, and moves no other.
@@ -137,10 +125,6 @@ proof fn changes_add_up(
   claim catalog.has_changed(earlier, writes, discards, size)
   claim every id: PageId {
     not released.has(id) or write_count(writes, id) + discards.count_of(id) == 0
-  }
-
-  prove every id: PageId {
-    discards.count_of(id) == if catalog.has(id) { 0 } else { freed.count_of(id) }
   }
 }
 
@@ -330,22 +314,9 @@ proof fn half_nests(
     are_shares(placements, chain.items())
       and are_cut_to_fit(placements, bucket, chain.items(), depth_limit)
   } by {
-    prove is_share(part.items(), chain.items(), half)
     spills_only_if_full(chain)
     shares_nest(placements, half, part.items(), chain.items())
     filing.bucket_overflows(filing.Items { list: chain.items() }, bucket, chain.page_size)
-    prove every placement in placements {
-      is_needed(placement.bucket, bucket, chain.items(), chain.page_size)
-    } by {
-      if placement.bucket != half {
-        filing.overflow_is_inherited(
-          part.items(),
-          chain.items(),
-          placement.bucket.parent(),
-          chain.page_size,
-        )
-      }
-    }
   }
 }
 
