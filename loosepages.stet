@@ -105,6 +105,7 @@ pub fn PagedMap.pages_for(self, key: [u8]) -> List<PageId> {
 // Returns the key's value, if it has one.
 pub fn PagedMap.get<E>(self, key: [u8], fetch: fn(PageId) -> List<u8> fails E) -> List<u8>?
     fails E | Refused {
+  // Given the current pages, it refuses none, and answers as a plain map would.
   claim every store: Store, entries: Entries {
     if @holds(store, entries) and serves(fetch, store) {
       not (fails Refused) and (fails or result == entries.get(key))
@@ -159,6 +160,7 @@ pub fn PagedMap.put<E>(
   value: [u8],
   fetch: fn(PageId) -> List<u8> fails E,
 ) -> Changes fails E | Refused | TooLarge {
+  // Given the current pages, it refuses none, and its changes do what a plain map would.
   claim every before: Store, entries: Entries {
     if (old self).holds(before, entries) and serves(fetch, before) {
       not (fails Refused)
@@ -201,6 +203,7 @@ pub fn PagedMap.put<E>(
 // Removes the key's entry, if it has one. If it fails, the map is unchanged.
 pub fn PagedMap.remove<E>(edit self, key: [u8], fetch: fn(PageId) -> List<u8> fails E) -> Changes
     fails E | Refused {
+  // Given the current pages, it refuses none, and its changes do what a plain map would.
   claim every before: Store, entries: Entries {
     if (old self).holds(before, entries) and serves(fetch, before) {
       not (fails Refused)

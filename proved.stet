@@ -2,6 +2,7 @@
 // proofs, and the package's users can't import it.
 
 import ./loosepages { Changes, Depth, Entries, Options, PageId, PagedMap, TooLarge }
+import ./page
 
 // The caller's pages. The laws hold whatever bytes these have, and whichever are missing.
 pub type Pages = Map<PageId, List<u8>>
@@ -222,6 +223,32 @@ pub fn crash_after(edit map: PagedMap, edit pages: Pages, steps: [Edit]) -> Page
   proof loosepages.alike_maps_hold_alike(restored, old map)
   proof loosepages.pages_are_enough(restored)
   restored
+}
+
+// Each entry in a page is one of the map's, and that page is the one that its hash selects or is in
+// that page's overflow chain.
+pub fn sits_in_own_chain(map: PagedMap, pages: Pages, id: PageId, index: Size) -> Bool {
+  claim every entries: Entries {
+    if map.holds(pages, entries) { succeeds and result }
+  }
+
+  if not map.page_ids().has(id) { return true }
+  proof loosepages.held_values(map, [])
+  found = map.entries_in(id, kept_page(pages, id))
+  (key, value) = found.get(index) else return true
+  prove every entries: Entries {
+    if map.holds(pages, entries) { entries.get(key) == value and map.chain_of(key).has(id) }
+  } by {
+    loosepages.page_has_own_entries(
+      map,
+      pages,
+      entries,
+      id,
+      page.items_in(kept_page(pages, id))[index],
+    )
+  }
+
+  map.pages_for(key).has(id) and map.get(key, other => kept_page(pages, other)) == value
 }
 
 // After any edits to a new map, a key has just one page to fetch, unless the entries in its chain

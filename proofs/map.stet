@@ -3,7 +3,7 @@
 part of loosepages
 
 // An entry in a page that's in use is one of the map's, and the page is in its key's chain.
-proof fn page_has_own_entries(
+internal proof fn page_has_own_entries(
   map: PagedMap,
   store: Store,
   entries: Entries,
@@ -25,7 +25,7 @@ proof fn page_has_own_entries(
 }
 
 // A map's own pages are accepted, and a key's chain has its value.
-proof fn held_values(map: PagedMap, key: [u8]) {
+internal proof fn held_values(map: PagedMap, key: [u8]) {
   spec hash = keyed_hash(map.hash_key, key)
   claim every store: Store, entries: Entries {
     if map.holds(store, entries) {
