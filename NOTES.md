@@ -12,6 +12,8 @@
 5. If I hand in an outdated page, it's detected and refused.
 6. A put or a removal that fails changes nothing, so I can try it again.
 7. A lookup needs at most one page, unless inseparable keys have spilled from that page.
+8. No page of my last save is overwritten or discarded until my next save succeeds.
+9. No bytes that I hand in, as a page or as a save, make a call hang or panic.
 
 ## Other rules
 - Sibling pages merge when their entries would fill at most three quarters of one page. A removal or a shorter value can cause that, and the merged page may then merge with its own sibling.
@@ -21,4 +23,6 @@
 - The directory halves only when no page uses its last bit, and it has more than twice the slots that it could now double to.
 - Page ids count up from 0 and are used again, but pages aren't moved just to make a file shorter.
 - A removal or a put that's due to merge fails if the sibling's page is refused.
-- `save` takes time in proportion to the directory and the page ids, so save after a batch of changes.
+- A page whose first key wasn't hashed with the map's secret is refused as foreign.
+- A save whose version counter is past 2^63 is refused, since no map could have got there.
+- `save` and `restore` take time in proportion to the directory and the page ids, so save after a batch of changes.

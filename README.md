@@ -32,7 +32,7 @@ Keys and values are bytes. An operation names each page that it needs by calling
 | `save(store)`, `PagedMap.restore(saved)` | Save and restore everything but the pages. |
 | `size`, `page_count()`, `depth()`, `max_entry_size()` | The number of entries, of pages and of the directory's bits, and the most bytes in an entry. |
 
-A call fails with `Refused { id, reason }` if it's handed a page that's outdated, damaged, or from another id or another map. A put fails with `TooLarge` if the entry can't fit in a page. A failure of `fetch` passes through, and you can repeat the call once you have the page. Damage is found by a CRC-32C, which catches accidents but not forgery.
+A call fails with `Refused { id, reason }` if it's handed a page that's outdated, damaged, or from another id or another map. A put fails with `TooLarge` if the entry can't fit in a page, and `restore` with `Unreadable` if the bytes are damaged or contradict each other. A failure of `fetch` passes through, and you can repeat the call once you have the page. Damage is found by a CRC-32C, which catches accidents but not forgery.
 
 | Field of `Options` | Default | Meaning |
 |-|-|-|
@@ -62,16 +62,34 @@ These are from bench/main.stet, with 4 KiB pages in memory and 8-byte keys.
     tmp/bench 300000 4096 4056
 
 ## What's proved, checked and tested
-**Proved,** for calls that don't panic, and a `fetch` that may fail or have any bytes for any page (proved.stet):
-- Once a put or a removal has overwritten or discarded a page, that page is refused, whatever puts, removals and saves follow. A lookup only searches pages that passed that check, and a put or a removal fails if any page doesn't. Refusals after a `restore` are only tested, and can rest on the checksum.
-- A put or a removal that fails leaves the map as it was.
-- Every page that you're given to write has exactly the page size.
-- Only a split grows the directory. It doubles it just when the prefix being split uses all its bits, and all other hashes keep their pages. Choosing what to split is only tested.
+The claims are on the calls in loosepages.stet and saving.stet, and proved.stet puts them together for any run of calls. They're about calls that don't panic.
 
-**Checked as it runs:** an entry is only added to a page that has room for it.
+**Proved, if you apply each `Changes` and `fetch` either fails or returns the page that you have:**
+- You get back the last value that you put under a key, and none once you've removed it. `previous` and `size` are right, and no current page is refused.
+- Every entry is in the pages just once: in the page that its hash selects, or in that page's overflow chain.
+- A put or a removal only splits a page whose entries don't fit in it. The directory only grows for such a split, and not past the limits in `Options`.
+- A lookup checks at most the pages of the key's chain. A chain has more than one only if its entries don't fit in a page, and no split that the directory could afford would have separated them when the chain last changed.
+- If a save is restored, it has the entries that were saved, whatever puts and removals followed it.
+
+The proofs take `fetch` to be a function of the id, so they don't cover a store that changes during a call.
+
+**Proved, whatever bytes are handed in as a page or as a save:**
+- No page exceeds its capacity, and every page that you're given to write has exactly the page size.
+- A put fails with `TooLarge` just when its entry has more than `max_entry_size()` bytes. A put or a removal that fails leaves the map as it was.
+- Once a put or a removal has overwritten or discarded a page, that page is refused, whatever puts, removals and saves follow, and by a map that's restored from a later save. A lookup only searches pages that passed that check, and a put or a removal fails if any page doesn't.
+- No put or removal writes or discards a page of the last save, until another save succeeds. No `Changes` names a page twice.
+- Only a split grows the directory, and it doubles it just when the prefix being split uses all its bits.
+- Each page in use is in the chain of just one bucket, and every call ends if your `fetch` and `store` do.
+- No index, conversion or `require` inside the package can fail. It can still panic if the secret isn't 16 bytes, if it runs out of its 2^32 page ids, or if a 64-bit counter overflows. `stet add` reports those counters as four guards. It also reports four loops, since it doesn't use the claim that shows that they end.
+
+**Checked as it runs:** `restore` refuses a save whose directory, links, free ids, versions or sizes contradict each other. It can't check the secret or the exact size without the pages. A forged secret gets each page refused, but a lookup in a range that has no page still answers none. A forged size stays wrong, and a removal is refused once it reaches 0.
 
 **Only tested,** mostly against a plain Map after each of many generated steps:
-- You get back what you put, and every entry sits in the page that its hash selects or in that page's chain.
-- Pages split, spill and merge when they should, and a lookup fetches no more than it has to.
-- Current pages are accepted, and damaged or foreign ones are refused.
-- A crash goes back to the last save.
+- `restore` accepts every real save.
+- Sparse siblings merge, and the directory shrinks.
+- A call fetches each page at most once, and fetches and writes no more than it has to.
+- Damaged and foreign pages are refused. So is a page that was written after the save that you restored. These rest on the checksum.
+- Pages and saves have the bytes that they had in the first release.
+- The demo's files survive a crash.
+
+An importer's build doesn't prove the claims again, though its first `stet add` takes about a minute. slow/importer.sh tests that, and the gate doesn't run it.
