@@ -68,7 +68,7 @@ The claims are on the calls in loosepages.stet and saving.stet, and proved.stet 
 - You get back the last value that you put under a key, and none once you've removed it. `previous` and `size` are right, and no current page is refused.
 - Every entry is in the pages just once: in the page that its hash selects, or in that page's overflow chain.
 - A put or a removal only splits a page whose entries don't fit in it. The directory only grows for such a split, and not past the limits in `Options`.
-- A lookup checks at most the pages of the key's chain. A chain has more than one only if its entries don't fit in a page, and no split that the directory could afford would have separated them when the chain last changed.
+- A lookup checks no more pages than the key's chain has. A chain has more than one only if its entries don't fit in a page, and no split that the directory could afford would have separated them when the chain last changed.
 - If a save is restored, it has the entries that were saved, whatever puts and removals followed it.
 
 The proofs take `fetch` to be a function of the id, so they don't cover a store that changes during a call.
@@ -80,7 +80,7 @@ The proofs take `fetch` to be a function of the id, so they don't cover a store 
 - No put or removal writes or discards a page of the last save, until another save succeeds. No `Changes` names a page twice.
 - Only a split grows the directory, and it doubles it just when the prefix being split uses all its bits.
 - Each page in use is in the chain of just one bucket, and every call ends if your `fetch` and `store` do.
-- No index, conversion or `require` inside the package can fail. It can still panic if the secret isn't 16 bytes, if it runs out of its 2^32 page ids, or if a 64-bit counter overflows. `stet add` reports those counters as four guards. It also reports four loops, since it doesn't use the claim that shows that they end.
+- No index, conversion or `require` inside the package can fail. It can still panic if the secret isn't 16 bytes, if it runs out of its 2^32 page ids, or if a count of entries, pages or versions overflows. `stet add` reports those counts as four guards. It also reports four loops, since it doesn't use the claim that shows that they end.
 
 **Checked as it runs:** `restore` refuses a save whose directory, links, free ids, versions or sizes contradict each other. It can't check the secret or the exact size without the pages. A forged secret gets each page refused, but a lookup in a range that has no page still answers none. A forged size stays wrong, and a removal is refused once it reaches 0.
 
