@@ -1,4 +1,5 @@
-import loosepages { Options, Refused }
+import crc
+import loosepages { Options, PagedMap, Refused }
 
 import ./shelf { Shelf }
 
@@ -23,4 +24,24 @@ test "a page that a copy of the map wrote is refused, though its id and version 
   ours.put("gull", "white")
   theirs.put("gull", "black")
   expect ours.map.get("gull", id => theirs.pages[id]) fails Refused { id: 0, reason: :foreign }
+}
+
+// A value that ends in its own CRC-32C, as the records of many formats do.
+fn checksummed(text: Str) -> List<u8> { concat([text, crc.crc32c(0, text).le_bytes()]) }
+
+test "a page from before a crash is refused, even if its value has its own CRC" {
+  var shelf = Shelf.new(Options {}), saved = List<u8>()
+  _ = shelf.map.save(bytes => saved = bytes)
+  lost = shelf.put("gull", checksummed("gray")).writes[0].bytes
+  shelf.map = PagedMap.restore(saved)
+  shelf.put("gull", checksummed("blue"))
+  expect shelf.map.get("gull", _ => lost) fails Refused { id: 0, reason: :foreign }
+}
+
+test "a page that was only partly overwritten is refused, even if its value has its own CRC" {
+  var shelf = Shelf.new(Options {})
+  outdated = shelf.put("gull", checksummed("gray")).writes[0].bytes
+  current = shelf.put("gull", checksummed("blue")).writes[0].bytes
+  torn = current[..512] + outdated[512..]
+  expect shelf.map.get("gull", _ => torn) fails Refused { id: 0, reason: :foreign }
 }
