@@ -9,7 +9,7 @@
 2. Every entry sits in the page that its hash selects, or in that page's overflow chain.
 3. No page exceeds its capacity, and every page that I'm given has exactly the size that I chose.
 4. The directory doubles only when a splitting page already uses all its bits.
-5. If I hand in an outdated page, it's detected and refused.
+5. If I hand in an outdated page, or one that's partly outdated, it's detected and refused, whatever my values are.
 6. A put or a removal that fails changes nothing, so I can try it again.
 7. A lookup needs at most one page, unless inseparable keys have spilled from that page.
 8. No page of my last save is overwritten or discarded until my next save succeeds.

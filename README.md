@@ -32,7 +32,7 @@ Keys and values are bytes. An operation names each page that it needs by calling
 | `save(store)`, `PagedMap.restore(saved)` | Save and restore everything but the pages. |
 | `size`, `page_count()`, `depth()`, `max_entry_size()` | The number of entries, of pages and of the directory's bits, and the most bytes in an entry. |
 
-A call fails with `Refused { id, reason }` if it's handed a page that's outdated, damaged, or from another id or another map. A put fails with `TooLarge` if the entry can't fit in a page, and `restore` with `Unreadable` if the bytes are damaged or contradict each other. A failure of `fetch` passes through, and you can repeat the call once you have the page. Damage is found by a CRC-32C, which catches accidents but not forgery.
+A call fails with `Refused { id, reason }` if it's handed a page that's outdated, damaged, or from another id or another map. A put fails with `TooLarge` if the entry can't fit in a page, and `restore` with `Unreadable` if the bytes are damaged or contradict each other. A failure of `fetch` passes through, and you can repeat the call once you have the page. Each page and save has a CRC-32C, and the map also remembers an XXH64 digest of each page. Those catch accidents but not forgery.
 
 | Field of `Options` | Default | Meaning |
 |-|-|-|
@@ -45,6 +45,8 @@ Keys that no split can separate within those two limits spill into overflow page
 ## Saving
 Until your next `save` succeeds, no operation overwrites or discards a page that the last one refers to. So if `store` syncs the pages and then atomically replaces the saved bytes, a crash takes you back to your last save. Discard the pages that `save` returns. If you can't apply some `Changes`, try them again or restore the last save. The saved bytes include the secret.
 
+The first release's saves have no digests. They're restored as usual, and each page gains its digest when it's next written. That release can't restore a save that this one has made of a map with pages.
+
 demo/main.stet does this with a plain file. Run it twice to see the counts go up:
 
     stet build demo/main.stet -o tmp/demo
@@ -55,8 +57,8 @@ These are from bench/main.stet, with 4 KiB pages in memory and 8-byte keys.
 
 | Entries | Values | Pages | Directory slots | Fetches for each get | Get | Put |
 |-:|-|-:|-:|-:|-:|-:|
-| 10,000,000 | 0 to 64 bytes | 184,000 | 262,144 | 1.000 | 1.2 µs | 1.4 µs |
-| 300,000 | up to a whole page | 236,000 | 2,097,152 | 1.044 | 1.3 µs | 2.8 µs |
+| 10,000,000 | 0 to 64 bytes | 184,000 | 262,144 | 1.000 | 1.2 µs | 1.6 µs |
+| 300,000 | up to a whole page | 236,000 | 2,097,152 | 1.044 | 1.2 µs | 3.3 µs |
 
     stet build bench/main.stet -o tmp/bench
     tmp/bench 300000 4096 4056
@@ -88,8 +90,8 @@ The proofs take `fetch` to be a function of the id, so they don't cover a store 
 - `restore` accepts every real save.
 - Sparse siblings merge, and the directory shrinks.
 - A call fetches each page at most once, and fetches and writes no more than it has to.
-- Damaged and foreign pages are refused. So is a page that was written after the save that you restored. These rest on the checksum.
-- Pages and saves have the bytes that they had in the first release.
+- Damaged, partly written and foreign pages are refused. So is a page that was written after the save that you restored. These rest on the checksum and the digest.
+- Pages have the bytes that they had in the first release, and its saves can be restored.
 - The demo's files survive a crash.
 
 An importer's build doesn't prove the claims again, though its first `stet add` takes about a minute. slow/importer.sh tests that, and the gate doesn't run it.

@@ -6,6 +6,7 @@
 part of page
 
 import crc
+import xxh
 
 const id_offset = 4
 const version_offset = 8
@@ -14,9 +15,15 @@ const count_offset = 16
 pub type PageId = u32
 
 // What the map remembers of the page that it last wrote under an id. The version tells that page
-// from each earlier one for certain. The checksum tells it from a page of another map, or of a copy
-// of this one, which may have the same version.
-pub data Stamp { version: u64, checksum: u32 }
+// from each earlier one for certain, but other bytes can have the same version: a page of another
+// map, one from before a crash, or one that was only partly written.
+pub data Stamp {
+  version: u64,
+  checksum: u32,
+  // The XXH64 of the whole page. A CRC can't tell pages apart if they only differ in values that
+  // end in their own CRC. It's none for a page that was written before saves had digests.
+  digest: u64? = none,
+}
 
 pub table Reason | explanation: Str {
   wrong_size     | "it doesn't have the map's page size"
@@ -43,6 +50,7 @@ pub spec fn is_sealed(bytes: [u8], id: PageId, stamp: Stamp) -> Bool {
   version_of(bytes) == Int(stamp.version)
     and word_at(bytes, 0) == stamp.checksum
     and stamp.checksum == crc.crc32c_of(0, bytes[id_offset..])
+    and (stamp.digest is none or stamp.digest == xxh.xxh64_spec(bytes, 0))
     and word_at(bytes, id_offset) == id
     and is_laid_out(bytes, word_at(bytes, count_offset))
 }
@@ -50,7 +58,7 @@ pub spec fn is_sealed(bytes: [u8], id: PageId, stamp: Stamp) -> Bool {
 // Returns the bytes for the caller to keep, and the stamp that `open` will know them by.
 pub fn Page.seal(take self, id: PageId, version: u64) -> (List<u8>, Stamp) {
   claim result.1.version == version and version_of(result.0) == Int(version)
-  claim result.0.size == old @size()
+  claim result.0.size == old @size() and result.1.digest is not none
   claim is_sealed(result.0, id, result.1) and items_in(result.0) == old @items()
 
   Page { bytes: unsealed, count, .. } = take self
@@ -62,7 +70,8 @@ pub fn Page.seal(take self, id: PageId, version: u64) -> (List<u8>, Stamp) {
   checksum = checksum_of(bytes)
   bytes.store_le32(0, checksum)
   proof header_is_ignored(before, bytes, count)
-  (bytes, Stamp { version, checksum })
+  stamp = Stamp { version, checksum, digest: xxh.xxh64(bytes) }
+  (bytes, stamp)
 }
 
 pub fn Page.open(take bytes: List<u8>, size: PageSize, id: PageId, expected: Stamp) -> Page
@@ -81,11 +90,12 @@ pub fn Page.open(take bytes: List<u8>, size: PageSize, id: PageId, expected: Sta
 
 fn refusal(bytes: [u8], size: PageSize, id: PageId, expected: Stamp) -> Reason? {
   if bytes.size != size { return :wrong_size }
-  found = Stamp { version: bytes.load_le64(version_offset), checksum: bytes.load_le32(0) }
-  if found.checksum != checksum_of(bytes) { return :damaged }
+  (checksum, version) = (bytes.load_le32(0), bytes.load_le64(version_offset))
+  if checksum != checksum_of(bytes) { return :damaged }
   if bytes.load_le32(id_offset) != id { return :other_page }
-  if found.version < expected.version { return :outdated }
-  if found != expected { return :foreign }
+  if version < expected.version { return :outdated }
+  if version != expected.version or checksum != expected.checksum { return :foreign }
+  if expected.digest is some(digest) and digest != xxh.xxh64(bytes) { return :foreign }
   none
 }
 

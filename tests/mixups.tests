@@ -36,7 +36,10 @@ fn check_mixtures(map: PagedMap, id: PageId, current: [u8], earlier: [u8]) {
 
 type Step = put(u8, u8) | remove(u8) | save | crash
 
-test "only the page that was last written under an id is accepted" (steps: List<Step>) {
+// The test takes time in proportion to the square of this.
+type Steps = List<Step> where it.size <= 32
+
+test "only the page that was last written under an id is accepted" (steps: Steps) {
   trailer = each(Trailer.all)
   var shelf = Shelf.new(Options { page_size: 64 }), saved = List<u8>()
   var written = Map<PageId, List<List<u8>>>()
