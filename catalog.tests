@@ -51,3 +51,9 @@ test "a saved catalog whose fields contradict each other isn't restored" {
     expect Catalog.restore(wrong) is none
   }
 }
+
+test "a catalog is restored after as many writes as any map could make" {
+  last_version = each(u64(1) << 32, u64(1) << 63)
+  saved = SavedCatalog { ..Catalog.new().saved(), last_version, saved_version: last_version }
+  expect Catalog.restore(saved)?.last_version == last_version
+}

@@ -73,6 +73,7 @@ fn Trial.step(edit self, key: [u8], value: List<u8>?) {
   }
 
   if @shelf.map.depth() > before.map.depth() { @check_doubling(before.pages.size) }
+  @check_halving()
   @check_pages()
   @check_buckets()
   @check_restoring()
@@ -87,6 +88,14 @@ fn Trial.check_doubling(self, page_count: Size) {
     keys.sum(key => footprint(key, @model[key])) > options.page_size - 20
       and keys.any(key => bits_of(key, depth) != bits_of(keys[0], depth))
   })
+}
+
+// The directory needs its last bit, or has at most twice the slots that it could double to.
+fn Trial.check_halving(self) {
+  map = @shelf.map
+  expect 1 << map.depth() <= 2 * @shelf.pages.size * map.options.max_slots_per_page
+    or map.depth() == 0
+    or @model.any((key, _) => map.directory.bucket_of(hash_of(key)).depth == map.depth())
 }
 
 // The pages hold just the model's entries, each once and in the chain that its hash selects.

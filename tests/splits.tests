@@ -88,3 +88,14 @@ test "a value that's replaced in an overflow page stays there, though an earlier
   expect chain.size == 2
   expect shelf.put(keys[5], "no").writes.map(write => write.id) == [chain[1]]
 }
+
+test "keys don't spill if the directory already has the bit that separates them" {
+  var shelf = Shelf.new(Options { page_size: page_for(1) })
+  for bits in ["10", "11", "00000", "00001"] { shelf.put(key_under(bits), "ok") }
+  for bits in ["10", "11", "00001"] { shelf.remove(key_under(bits)) }
+
+  // With one page, it couldn't afford to double to this depth.
+  expect shelf.map.depth() == 5 and shelf.map.page_count() == 1
+  shelf.put(key_under("00001"), "ok")
+  expect shelf.map.pages_for(key_under("00001")).size == 1
+}
