@@ -78,8 +78,8 @@ The proofs take `fetch` to be a function of the id, so they don't cover a store 
 **Proved, whatever bytes are handed in as a page or as a save:**
 - No page exceeds its capacity, and every page that you're given to write has exactly the page size.
 - A put fails with `TooLarge` just when its entry has more than `max_entry_size()` bytes. A put or a removal that fails leaves the map as it was.
-- Once a put or a removal has overwritten or discarded a page, that page is refused, whatever puts, removals and saves follow, and by a map that's restored from a later save. A lookup only searches pages that passed that check, and a put or a removal fails if any page doesn't.
-- No put or removal writes or discards a page of the last save, until another save succeeds. No `Changes` names a page twice.
+- Once a put or a removal has overwritten a page, discarded it or moved it to another id, that page is refused, whatever puts, removals and saves follow, and by a map that's restored from a later save. A lookup only searches pages that passed that check, and a put or a removal fails if any page doesn't.
+- No put or removal writes or discards a page of the last save, until another save succeeds. Every other page that goes out of use is discarded, and no `Changes` names a page twice.
 - Only a split grows the directory, and it doubles it just when the prefix being split uses all its bits.
 - Each page in use is in the chain of just one bucket, and every call ends if your `fetch` and `store` do.
 - No index, conversion or `require` inside the package can fail. It can still panic if the secret isn't 16 bytes, if it runs out of its 2^32 page ids, or if a count of entries, pages or versions overflows. `stet add` reports those counts as four guards. It also reports four loops, since it doesn't use the claim that shows that they end.

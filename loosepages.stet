@@ -181,6 +181,7 @@ pub fn PagedMap.put<E>(
   claim if succeeds { PagedMap.open never failed }
   claim if succeeds { all_have_size(result.writes, @options.page_size) }
   claim if succeeds { @spares_saved_pages(result, old self) }
+  claim if succeeds { @discards_unused_pages(result, old self) }
   claim @depth() <= max(old @depth(), old @affordable_depth())
 
   size = key.size + value.size
@@ -221,6 +222,7 @@ pub fn PagedMap.remove<E>(edit self, key: [u8], fetch: fn(PageId) -> List<u8> fa
   claim if succeeds { PagedMap.open never failed }
   claim if succeeds { all_have_size(result.writes, @options.page_size) }
   claim if succeeds { @spares_saved_pages(result, old self) }
+  claim if succeeds { @discards_unused_pages(result, old self) }
   claim @depth() <= max(old @depth(), old @affordable_depth())
 
   hash = @hash_of(key)

@@ -19,6 +19,8 @@ fn take_step(edit map: PagedMap, step: Step) -> Changes {
     if (old map).is_outdated(id, bytes) { map.is_outdated(id, bytes) }
   }
 
+  claim map.follows(old map)
+
   match step {
     :put(key, value, pages) => map.put(key, value, id => fetch(pages, id))
     :remove(key, pages) => map.remove(key, id => fetch(pages, id))
@@ -48,8 +50,8 @@ pub fn use_any_save(saved: [u8], steps: [Step], key: [u8], pages: Pages) -> List
   map.get(key, id => fetch(pages, id))
 }
 
-// Once a put or a removal has overwritten or discarded a page, that page is never accepted again,
-// whatever is done afterward.
+// Once a put or a removal has overwritten a page, discarded it or stopped using it, that page is
+// never accepted again, whatever is done afterward.
 pub fn accepts_replaced_page(
   edit map: PagedMap,
   id: PageId,
@@ -61,9 +63,8 @@ pub fn accepts_replaced_page(
 
   _ = map.entries_in(id, bytes)
   changes = take_step(edit map, step)
-  if not changes.writes.any(write => write.id == id) and not changes.discards.has(id) {
-    return false
-  }
+  is_named = changes.writes.any(write => write.id == id) or changes.discards.has(id)
+  if not is_named and map.page_ids().has(id) { return false }
 
   for later in later_steps {
     invariant map.is_outdated(id, bytes)

@@ -122,6 +122,7 @@ proof fn changes_add_up(
   require has_released(released, earlier, fetched, placements, freed),
     catalog.has_added(released, writes, [], size)
   require discards == freed.filter(id => not catalog.has(id))
+  require every id in fetched { earlier.has(id) }
   claim catalog.has_changed(earlier, writes, discards, size)
   claim every id: PageId {
     not released.has(id) or write_count(writes, id) + discards.count_of(id) == 0

@@ -181,6 +181,7 @@ pub spec fn Catalog.has_changed(
     and every id: PageId {
       @is_saved(id) == earlier.is_saved(id)
         and write_count(writes, id) + discards.count_of(id) <= one_if(not @is_saved(id))
+        and discards.has(id) == (earlier.has(id) and not @has(id) and not @is_saved(id))
     }
 }
 

@@ -8,7 +8,7 @@ pub spec fn PagedMap.is_outdated(self, id: PageId, bytes: [u8]) -> Bool {
 }
 
 // Every page that was outdated for the earlier map is still outdated.
-spec fn PagedMap.follows(self, earlier: PagedMap) -> Bool { @catalog.follows(earlier.catalog) }
+pub spec fn PagedMap.follows(self, earlier: PagedMap) -> Bool { @catalog.follows(earlier.catalog) }
 
 // The earlier map's pages are outdated wherever these changes write or discard one.
 spec fn PagedMap.has_applied(self, changes: Changes, earlier: PagedMap) -> Bool {
@@ -28,6 +28,14 @@ pub spec fn Changes.count_of(self, id: PageId) -> Int {
 spec fn PagedMap.spares_saved_pages(self, changes: Changes, earlier: PagedMap) -> Bool {
   every id: PageId {
     @is_saved(id) == earlier.is_saved(id) and changes.count_of(id) <= one_if(not @is_saved(id))
+  }
+}
+
+// These changes discard just the pages that have gone out of use, and aren't kept for a save.
+spec fn PagedMap.discards_unused_pages(self, changes: Changes, earlier: PagedMap) -> Bool {
+  every id: PageId {
+    changes.discards.has(id)
+      == (earlier.catalog.has(id) and not @catalog.has(id) and not @is_saved(id))
   }
 }
 
