@@ -22,6 +22,17 @@ test "a run that fails or crashes counts all its words or none" {
   expect counts[0] == counts[1] and counts[0] >= 2
 }
 
+test "counts survive a power cut, though an earlier run couldn't sync its pages" {
+  _ = count_words(words("gull"))
+  Disk.syncs_before_failure = 3  // The folders are synced first.
+  expect count_words(words("gull")) fails io.Error { path: "word-counts/pages", .. }
+
+  Disk.syncs_before_failure = none
+  expect count_words(words("gull")) == [2]
+  Disk.restart(0)
+  expect count_words(words("gull")) == [3]
+}
+
 test "runs that start together take turns" {
   simulate(only: [], () => {
     counts = tasks.map(["gull", "gull", "gull"], text => count_words(words(text))[0])
