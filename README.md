@@ -29,6 +29,7 @@ Keys and values are bytes. An operation names each page that it needs by calling
 | `put(key, value, fetch)`, `remove(key, fetch)` | Return `Changes`: the key's `previous` value, and the `writes` and `discards` to apply before the next operation. |
 | `pages_for(key)` | Names the key's page and its overflow pages, so that you can fetch ahead or in batches. |
 | `page_ids()`, `entries_in(id, bytes)` | List the pages in use, and the entries in one of them. |
+| `id_limit()` | Says how many pages a file needs room for, since every id so far is less than this. |
 | `save(store)`, `PagedMap.restore(saved)` | Save and restore everything but the pages. |
 | `size`, `page_count()`, `depth()`, `max_entry_size()` | The number of entries, of pages and of the directory's bits, and the most bytes in an entry. |
 
@@ -47,7 +48,7 @@ Until your next `save` succeeds, no operation overwrites or discards a page that
 
 The first release's saves have no digests. They're restored as usual, and each page gains its digest when it's next written. That release can't restore a save that this one has made of a map with pages.
 
-demo/main.stet does this with a plain file. Run it twice to see the counts go up:
+demo/main.stet does this with a plain file, which it first cuts back to `id_limit()` pages, in case an earlier run couldn't sync the space beyond them. Run it twice to see the counts go up:
 
     stet build demo/main.stet -o tmp/demo
     (cd tmp && ./demo gull tern gull)
@@ -92,6 +93,6 @@ The proofs take `fetch` to be a function of the id, so they don't cover a store 
 - A call fetches each page at most once, and fetches and writes no more than it has to.
 - Damaged, partly written and foreign pages are refused. So is a page that was written after the save that you restored. These rest on the checksum and the digest.
 - Pages have the bytes that they had in the first release, and its saves can be restored.
-- The demo's files survive a crash.
+- The demo's counts survive a crash, a power cut, a full disk or a failed call at any point in a run.
 
 An importer's build doesn't prove the claims again, though its first `stet add` takes about a minute. slow/importer.sh tests that, and the gate doesn't run it.

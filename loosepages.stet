@@ -90,6 +90,15 @@ pub fn PagedMap.max_entry_size(self) -> Int { @capacity() - page.slot_size }
 // The number of pages in use, including overflow pages.
 pub fn PagedMap.page_count(self) -> Size { @catalog.page_count }
 
+// Every id that this map has written is less than this, so a file needs no more pages.
+pub fn PagedMap.id_limit(self) -> Size {
+  claim every id: PageId {
+    if @catalog.has(id) { id < result }
+  }
+
+  @catalog.id_limit()
+}
+
 // How many of a hash's bits the directory uses. It has a slot for each of their values.
 pub fn PagedMap.depth(self) -> Depth { @directory.depth }
 

@@ -40,6 +40,10 @@ fn count_words(words: [List<u8>]) -> List<u64> {
   _lock = io.lock("{folder}/")
   var map = load_map(), counts = List<u64>()
   pages = PageFile { file: io.open_to_write(pages_path), page_size: map.options.page_size }
+
+  // If a run couldn't sync the space that it added to the file, the disk may lose whatever is
+  // written there, even after a later sync, until that space is cut off.
+  pages.file.resize(map.id_limit() * pages.page_size)
   for word in words {
     count = (map.get(word, id => pages.read(id))?.load_le64(0) else 0) + 1
     pages.apply(map.put(word, count.le_bytes(), id => pages.read(id)))

@@ -39,6 +39,7 @@ test "run after run uses the same ids" {
   for run in 0..10 {
     expect shelf.put("run", "{run}").writes[0].id < 2
     shelf.map = PagedMap.restore(save(edit shelf))
+    expect shelf.map.id_limit() == min(run + 1, 2)
   }
 }
 
@@ -97,6 +98,7 @@ test "a crash goes back to the last save that was stored" (steps: List<Step>) {
 
     restored = PagedMap.restore(stored.0)
     expect restored.size == stored.1.size
+    expect shelf.pages.all((id, _) => id < shelf.map.id_limit())
     for key in u8(0)..12 {
       expect shelf.get([key]) == model.get(key)
       expect restored.get([key], id => shelf.pages[id]) == stored.1.get(key)
