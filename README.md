@@ -44,7 +44,11 @@ A call fails with `Refused { id, reason }` if it's handed a page that's outdated
 Keys that no split can separate within those two limits spill into overflow pages. A put or a removal fetches its whole chain, and any sibling page that it merges with.
 
 ## Saving
-Until your next `save` succeeds, no operation overwrites or discards a page that the last one refers to. So if `store` syncs the pages and then atomically replaces the saved bytes, a crash takes you back to your last save. Discard the pages that `save` returns. If you can't apply some `Changes`, try them again or restore the last save. The saved bytes include the secret.
+Until your next `save` succeeds, no operation overwrites or discards a page that the last one refers to. So if `store` syncs the pages and then atomically replaces the saved bytes, a crash takes you back to your last save. The saved bytes include the secret.
+
+- Discard the pages that `save` returns before your next put or removal, or not at all, since that may use their ids again.
+- If you can't apply some `Changes`, try them again or restore the last save. If you can't sync the pages, restore it, since a second sync may succeed without saving them.
+- A restored map only protects its own save's pages. After a failed `save` you may have either of two, so restore the one that your store has, and make sure that it's durable before you change the map.
 
 The first release's saves have no digests. They're restored as usual, and each page gains its digest when it's next written. That release can't restore a save that this one has made of a map with pages.
 
@@ -85,7 +89,11 @@ The proofs take `fetch` to be a function of the id, so they don't cover a store 
 - Each page in use is in the chain of just one bucket, and every call ends if your `fetch` and `store` do.
 - No index, conversion or `require` inside the package can fail. It can still panic if the secret isn't 16 bytes, if it runs out of its 2^32 page ids, or if a count of entries, pages or versions overflows. `stet add` reports those counts as four guards. It also reports four loops, since it doesn't use the claim that shows that they end.
 
-**Checked as it runs:** `restore` refuses a save whose directory, links, free ids, versions or sizes contradict each other. It can't check the secret or the exact size without the pages. A forged secret gets each page refused, but a lookup in a range that has no page still answers none. A forged size stays wrong, and a removal is refused once it reaches 0.
+**Checked as it runs:** `restore` refuses a save whose directory, links, free ids, versions or sizes contradict each other. It can't compare them with the pages, so keep saves where nobody can forge them:
+- With a forged secret each page is refused, but a lookup in a range that has no page answers none.
+- If two buckets' pages are swapped, a lookup answers none for their keys, and nothing is refused.
+- A forged size stays wrong. A removal is refused once it reaches 0, and `restore` may refuse a later save.
+- Forged `options` are believed, and can make a put ask for gigabytes of memory.
 
 **Only tested,** mostly against a plain Map after each of many generated steps:
 - `restore` accepts every real save.

@@ -34,8 +34,9 @@ Unreadable is Shown {
 // pages durable, and then atomically replace the last saved bytes with these.
 //
 // Until the next save succeeds, no operation overwrites or discards a page that these bytes refer
-// to. The result is the pages that were being kept for the last save, which you can now discard. If
-// `store` fails, both saves stay usable, since either may be the one that you have.
+// to. The result is the pages that were being kept for the last save. Discard them before the next
+// put or removal, or not at all, since that may use their ids again. If `store` fails, both saves
+// stay usable, since either may be the one that you have.
 pub fn PagedMap.save<E>(edit self, store: fn([u8]) fails E) -> List<PageId> fails E {
   claim @is_like(old self)
   claim every pages: Store, entries: Entries {
@@ -62,6 +63,9 @@ pub fn PagedMap.save<E>(edit self, store: fn([u8]) fails E) -> List<PageId> fail
 
 // Returns the map as it was when it was saved. Any page that isn't in its `page_ids` is left over
 // from other work, and you can discard it or leave it to be overwritten.
+//
+// The map only protects this save's pages. So before you change it, make sure that these are the
+// bytes that you'd find after a crash.
 pub fn PagedMap.restore(saved: [u8]) -> PagedMap fails Unreadable {
   claim every map: PagedMap {
     if succeeds and map.is_saved_as(saved) { result.is_like(map) }
