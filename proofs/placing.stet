@@ -317,6 +317,8 @@ proof fn half_nests(
   } by {
     spills_only_if_full(chain)
     shares_nest(placements, half, part.items(), chain.items())
+
+    // The split was needed, since the whole chain is too full for a page.
     filing.bucket_overflows(filing.Items { list: chain.items() }, bucket, chain.page_size)
   }
 }
