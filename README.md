@@ -50,12 +50,12 @@ Until your next `save` succeeds, no operation overwrites or discards a page that
 - If you can't apply some `Changes`, try them again or restore the last save. If you can't sync the pages, restore it, since a second sync may succeed without saving them.
 - A restored map only protects its own save's pages. After a failed `save` you may have either of two, so restore the one that your store has, and make sure that it's durable before you change the map.
 
-The first release's saves have no digests. They're restored as usual, and each page gains its digest when it's next written. That release can't restore a save that this one has made of a map with pages.
-
 demo/main.stet does this with a plain file, which it first cuts back to `id_limit()` pages, in case an earlier run couldn't sync the space beyond them. Run it twice to see the counts go up:
 
     stet build demo/main.stet -o tmp/demo
     (cd tmp && ./demo gull tern gull)
+
+The first release's saves have no digests. They're restored as usual, and each page gains its digest when it's next written. That release can't restore a save that this one has made of a map with pages.
 
 ## Speed
 These are from bench/main.stet, with 4 KiB pages in memory and 8-byte keys.
@@ -83,7 +83,7 @@ The proofs take `fetch` to be a function of the id, so they don't cover a store 
 **Proved, whatever bytes are handed in as a page or as a save:**
 - No page exceeds its capacity, and every page that you're given to write has exactly the page size.
 - A put fails with `TooLarge` just when its entry has more than `max_entry_size()` bytes. A put or a removal that fails leaves the map as it was.
-- Once a put or a removal has overwritten a page, discarded it or moved it to another id, that page is refused, whatever puts, removals and saves follow, and by a map that's restored from a later save. A lookup only searches pages that passed that check, and a put or a removal fails if any page doesn't.
+- Once a put or a removal has overwritten a page, discarded it or stopped using it, that page is refused, whatever puts, removals and saves follow, and by a map that's restored from a later save. A lookup only searches pages that passed that check, and a put or a removal fails if any page doesn't.
 - No put or removal writes or discards a page of the last save, until another save succeeds. Every other page that goes out of use is discarded, and no `Changes` names a page twice.
 - Only a split grows the directory, and it doubles it just when the prefix being split uses all its bits.
 - Each page in use is in the chain of just one bucket, and every call ends if your `fetch` and `store` do.
