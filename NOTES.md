@@ -1,11 +1,5 @@
 # Notes
 
-## Open questions
-- **When are keys inseparable?** If only equal hashes counted, two large entries whose hashes share 30 bits would need a directory of two billion slots, and SPEC.md asks for a small one. So keys are inseparable when their hashes agree in all the bits that the directory can afford. By default it may double up to 16 slots for each page in use.
-- **May an entry be larger than a page?** Every entry sits in a page, and no page exceeds its capacity, so such an entry is refused.
-- **Does a forged save have to be detected?** SPEC.md doesn't say, so `restore` trusts any save that's consistent with itself. README.md lists the wrong answers that can follow. No check of the fields could stop a forger, who could just write the save of an empty map. The alternative is to sign each save with a key that the caller keeps elsewhere and passes to `restore`.
-- **Does the directory have to stay small after most entries are removed?** It only halves when no page uses its last bit, so two large entries can hold it at its peak. With 500,000 page-sized entries cut to 3,000, it kept its 4 million slots, a save took 17 MB, and a change took three times as long. The alternative is to join such pages in an overflow chain, which spills keys that could be separated, and costs their lookups a second page.
-
 ## Rules that must always hold
 1. I get back the last value that I put under a key, and nothing once I've removed it.
 2. Every entry sits in the page that its hash selects, or in that page's overflow chain.
@@ -16,8 +10,15 @@
 7. A lookup needs at most one page, unless inseparable keys have spilled from that page.
 8. No page of my last save is overwritten or discarded until my next save succeeds.
 9. No bytes that I hand in, as a page or as a save, make a call hang or panic, unless memory runs out.
+10. A batch either leaves just the entries that its steps would leave one at a time, or fails and leaves the map exactly as it was.
+11. No batch fetches a page twice, or writes one twice.
+12. Every rule above for puts, removals and lookups holds for batches too.
 
 ## Other rules
+- Keys are inseparable when their hashes agree in all the bits that the directory can afford.
+- An entry that's larger than a page is refused.
+- A forged save needn't be detected.
+- The directory may stay large after removals, since one page for a lookup matters more.
 - Sibling pages merge when their entries would fill at most three quarters of one page. A removal or a shorter value can cause that, and the merged page may then merge with its own sibling.
 - One put may split its page several times, until the entries that didn't fit are apart.
 - No page is ever empty. A range of hashes that has no entries has no page, so a lookup there fetches nothing.
@@ -27,4 +28,10 @@
 - A removal or a put that's due to merge fails if the sibling's page is refused.
 - A page whose first key wasn't hashed with the map's secret is refused as foreign.
 - A save whose version counter is past 2^63 is refused, since no map could have got there.
-- `save` and `restore` take time in proportion to the directory and the page ids, so save after a batch of changes.
+- `save` and `restore` take time in proportion to the directory and the page ids, so save after many changes and not after each.
+- A batch fetches only its keys' chains and the siblings that it merges with. It never names a page that it both made and gave up.
+- A batch leaves a chain alone if its entries end as they began, unless a sibling merges with it. That goes even for spilled keys that could now be separated.
+- A batch splits and merges by the entries that it ends with, so its pages may differ from those that single calls would leave.
+- What the directory can afford in a batch goes by the pages that the batch leaves in use, and not by those that it began with.
+- A lookup of many keys fetches each page at most once, and none that looking them up singly wouldn't.
+- A batch's time and memory follow its steps and the pages that it touches, except when the directory doubles or halves.
