@@ -7,7 +7,7 @@ pub module
 
 must only panic explicitly
 
-part saving, updating, terms/map, proofs/map
+part saving, searching, updating, terms/map, proofs/map
 
 import siphash
 

@@ -46,6 +46,11 @@ pub fn Shelf.get(edit self, key: [u8]) -> List<u8>? {
   @map.get(key, id => fetch(@pages, edit @fetched, id))
 }
 
+pub fn Shelf.get_many(edit self, keys: [List<u8>]) -> List<List<u8>?> {
+  @fetched.clear()
+  @map.get_many(keys, id => fetch(@pages, edit @fetched, id))
+}
+
 pub fn Shelf.put(edit self, key: [u8], value: [u8]) -> ignorable Changes {
   @fetched.clear()
   changes = @map.put(key, value, id => fetch(@pages, edit @fetched, id))
