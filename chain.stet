@@ -32,6 +32,19 @@ pub fn Chain.push(edit self, take page: Page) {
   }
 }
 
+// Adds an entry after all the others. The chain mustn't have its key already.
+pub fn Chain.add(edit self, entry: Entry) {
+  require entry.footprint() <= @page_size - page.header_size
+
+  if edit @pages.last() is some(last) and entry.footprint() <= last.room() {
+    last.add(entry)
+  } else {
+    var page = Page.new(@page_size)
+    page.add(entry)
+    @pages.push(page)
+  }
+}
+
 // Adds or replaces an entry, and returns the value that its key had.
 internal fn Chain.put(edit self, entry: Entry) -> List<u8>? {
   proved require entry.footprint() <= @page_size - page.header_size

@@ -7,7 +7,7 @@ pub module
 
 must only panic explicitly
 
-part saving, searching, updating, terms/map, proofs/map
+part batching, saving, searching, updating, terms/map, proofs/map
 
 import siphash
 
@@ -15,6 +15,7 @@ import ./catalog { Catalog, all_have_size, write_count }
 import ./directory { Directory }
 import ./page { Entry, Page }
 import ./prefix { Prefix }
+import ./steps { Found, Outcome, check_sizes, play }
 
 pub type Depth = prefix.Depth
 pub type PageSize = page.PageSize

@@ -205,3 +205,14 @@ test "a save whose size is too small makes a removal fail, and not panic" {
   shelf.remove("gull")
   expect shelf.remove("tern") fails Refused { reason: :foreign, .. }
 }
+
+test "a save whose size is too small makes a batch fail, and not panic" {
+  var shelf = Shelf.new(Options {})
+  for key in ["gull", "tern"] { shelf.put(key, "") }
+  _ = shelf.map.save(_ => {})
+  shelf.map = try PagedMap.of_saved(SavedMap { ..shelf.map.saved(), size: 1 })
+  before = copy shelf.map
+  steps = [BatchStep.remove("gull"), BatchStep.remove("tern")]
+  expect shelf.batch(steps) fails Refused { id: 0, reason: :foreign }
+  expect shelf.map == before
+}

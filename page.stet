@@ -199,6 +199,18 @@ pub fn Page.add_all(edit self, other: Page) {
   }
 }
 
+// Returns a page of the entries that have other keys than these. If they all do, that page is this
+// one, and so it needn't be written again.
+pub fn Page.without(take self, keys: Set<[u8]>) -> Page {
+  var rest = Page.new(@size())
+  for index in 0..@count {
+    entry = @entry_at(index)
+    if not keys.has(entry.key) { rest.add(entry) }
+  }
+
+  if rest.count == @count { self } else { rest }
+}
+
 // Returns a page of the entries that the prefix covers, and a page of the rest. If they all go one
 // way, that page is this one, and so it needn't be written again.
 pub fn Page.split(take self, prefix: Prefix) -> (Page, Page) {

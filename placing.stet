@@ -96,6 +96,36 @@ internal fn replace_bucket(
   (writes, discards)
 }
 
+// Does the same for several drafts, whose buckets are apart.
+internal fn replace_buckets(
+  edit directory: Directory,
+  edit catalog: Catalog,
+  take drafts: List<Draft>,
+  page_size: PageSize,
+  depth_limit: Depth,
+) -> (List<Write>, List<PageId>) {
+  fetched = drafts.flat_map(draft => draft.fetched)
+  placements = split_all(edit directory, drafts, depth_limit)
+  freed = release_changed(edit catalog, fetched, placements)
+  writes = place_all(edit directory, edit catalog, placements, page_size)
+  (writes, freed.filter(id => not catalog.has(id)))
+}
+
+// Empties each draft's bucket, and splits it to fit.
+fn split_all(
+  edit directory: Directory,
+  take drafts: List<Draft>,
+  depth_limit: Depth,
+) -> List<Placement> {
+  var placements = List<Placement>()
+  for draft in take drafts {
+    directory.assign(draft.bucket, none)
+    placements.append(split_to_fit(edit directory, draft.bucket, take draft.chain, depth_limit))
+  }
+
+  placements
+}
+
 // Splits a bucket until each part fits in a page, or has only keys that can't be separated.
 fn split_to_fit(
   edit directory: Directory,

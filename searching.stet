@@ -5,9 +5,6 @@ part of loosepages
 // The pages that a call has fetched and checked so far.
 type Opened = Map<PageId, Page>
 
-// The values of the keys that were looked for, and have one.
-type Found = Map<[u8], List<u8>>
-
 // Names the pages of all these keys' chains, in ascending order and once each.
 pub fn PagedMap.pages_for_many(self, keys: [List<u8>]) -> List<PageId> {
   var ids = List<PageId>()

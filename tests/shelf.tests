@@ -1,6 +1,6 @@
 // A caller for the other tests, which keeps its pages in memory.
 
-import loosepages { Changes, Options, PageId, PagedMap }
+import loosepages { BatchChanges, BatchStep, Changes, Options, PageId, PagedMap }
 import siphash
 
 pub const secret = [u8(7); 16]
@@ -62,6 +62,13 @@ pub fn Shelf.remove(edit self, key: [u8]) -> ignorable Changes {
   @fetched.clear()
   changes = @map.remove(key, id => fetch(@pages, edit @fetched, id))
   @apply(changes)
+  changes
+}
+
+pub fn Shelf.batch(edit self, steps: [BatchStep]) -> ignorable BatchChanges {
+  @fetched.clear()
+  changes = @map.batch(steps, id => fetch(@pages, edit @fetched, id))
+  @apply(Changes { writes: changes.writes, discards: changes.discards })
   changes
 }
 

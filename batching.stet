@@ -1,0 +1,103 @@
+// How a batch changes the map. It looks up its keys, and works out which of them end up with
+// another value. Then it drafts each bucket that has such a key, and commits all the drafts at
+// once. Only that last part touches the map, and it can't fail.
+
+part of loosepages
+
+pub type BatchStep = steps.BatchStep
+pub type StepTooLarge = steps.StepTooLarge
+
+// What a batch did. Apply it to your pages before the next operation. No id is here twice, so the
+// order doesn't matter.
+pub data BatchChanges {
+  // For each step, the value that its key had just before it.
+  previous: List<List<u8>?> = [],
+  writes: List<Write> = [],
+  discards: List<PageId> = [],
+}
+
+// A key that a batch leaves with another value than it had, or with none.
+data Edit { hash: u32, key: [u8], value: [u8]? }
+
+// Leaves the entries as if the steps had been done in order. If it fails, the map is unchanged.
+pub fn PagedMap.batch<E>(
+  edit self,
+  steps: [BatchStep],
+  fetch: fn(PageId) -> List<u8> fails E,
+) -> BatchChanges fails E | Refused | StepTooLarge {
+  check_sizes(steps, @max_entry_size())
+  var found = Found(), opened = Opened()
+  for bucket, keys in @by_bucket(steps.map(step => step.key[..])) {
+    @search_chain(bucket, keys, edit found, edit opened, fetch)
+  }
+
+  Outcome { previous, values, gain } = take play(steps, found)
+  size = @size_after(gain, opened)
+
+  var drafts = List<Draft>()
+  for bucket, edits in @edits_for(values, found).group_by(one => @directory.bucket_of(one.hash)) {
+    ids = @pages_of(bucket)
+    drafts.push(@draft_edits(bucket, ids, edits, edit opened, fetch))
+  }
+
+  (writes, discards) = @commit_all(drafts)
+  @size = size
+  BatchChanges { previous, writes, discards }
+}
+
+// `restore` can't count the entries, so a forged save may leave some out of the size.
+fn PagedMap.size_after(self, gain: Int, opened: Opened) -> Size fails Refused {
+  if @size + gain < 0 { fail Refused { id: opened.key_at(0), reason: :foreign } }
+  @size + gain
+}
+
+// Leaves out the keys that end as they began. The rest are in the order of their hashes, so that
+// most pages of a long draft can go to one side of a split as they are.
+fn PagedMap.edits_for(self, values: Map<[u8], [u8]?>, found: Found) -> List<Edit> {
+  from values
+
+  var edits = List<Edit>()
+  for key, value in values {
+    if value != found.get(key) { edits.push(Edit { hash: @hash_of(key), key, value }) }
+  }
+
+  edits.sort_by_int(one => one.hash)
+  edits
+}
+
+// Drafts a bucket from its pages and its edits. It only fetches those that the search didn't reach.
+fn PagedMap.draft_edits<E>(
+  self,
+  bucket: Prefix,
+  take ids: List<PageId>,
+  edits: [Edit],
+  edit opened: Opened,
+  fetch: fn(PageId) -> List<u8> fails E,
+) -> Draft fails E | Refused {
+  keys = Set.of(edits.map(one => one.key))
+  var chain = Chain.new(@options.page_size)
+  for id in ids {
+    fetched = opened.swap_remove(id) else @open(id, fetch(id))
+    chain.push(fetched.without(keys))
+  }
+
+  for Edit { hash, key, value } in edits {
+    if value is some(bytes) { chain.add(Entry { hash, key, value: bytes }) }
+  }
+
+  Draft { bucket, chain, fetched: ids }
+}
+
+fn PagedMap.commit_all(edit self, take drafts: List<Draft>) -> (List<Write>, List<PageId>) {
+  buckets = drafts.map(draft => draft.bucket)
+  depth_limit = max(@depth(), @affordable_depth())
+  changes =
+    placing.replace_buckets(edit @directory, edit @catalog, drafts, @options.page_size, depth_limit)
+
+  for bucket in buckets {
+    if @directory.bucket_of(u32(bucket.start())) == bucket { @directory.merge_empty(bucket) }
+  }
+
+  @directory.shrink_toward(@tolerated_depth())
+  changes
+}

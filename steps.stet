@@ -1,0 +1,60 @@
+// The steps of a batch, and what they do to their keys' values. Nothing here knows about pages.
+
+must only panic explicitly
+
+// Puts the value under the key, or removes the key if the value is none.
+pub data BatchStep { key: List<u8>, value: List<u8>? }
+
+pub fn BatchStep.put(take key: List<u8>, take value: List<u8>) -> BatchStep {
+  BatchStep { key, value }
+}
+
+pub fn BatchStep.remove(take key: List<u8>) -> BatchStep { BatchStep { key, value: none } }
+
+// The step at this `position` puts an entry of `size` bytes, and a page only has room for `limit`.
+pub data StepTooLarge { position: Int, size: Int, limit: Int }
+
+StepTooLarge is Shown {
+  fn text(self) -> Text {
+    "the entry of step {@position} has {@size} bytes, but page_size only allows {@limit}"
+  }
+}
+
+pub fn check_sizes(steps: [BatchStep], limit: Int) fails StepTooLarge {
+  for position, step in steps {
+    value = step.value else continue
+    size = step.key.size + value.size
+    if size > limit { fail StepTooLarge { position, size, limit } }
+  }
+}
+
+// The values of the keys that were looked for, and have one.
+pub type Found = Map<[u8], List<u8>>
+
+pub data Outcome {
+  // For each step, the value that its key had just before it.
+  previous: List<List<u8>?> = [],
+  // What each of the steps' keys ends up with.
+  values: Map<[u8], [u8]?> = Map(),
+  // How many more entries there are than before.
+  gain: Int = 0,
+}
+
+// Does the steps in order, starting from the values that their keys were found to have.
+pub fn play(steps: [BatchStep], found: Found) -> Outcome {
+  from steps
+
+  var outcome = Outcome {}
+  for step in steps {
+    previous: List<u8>? = if outcome.values.put(step.key, step.value) is some(latest) {
+      latest
+    } else {
+      found.get(step.key)
+    }
+
+    outcome.gain += Int(step.value is not none) - Int(previous is not none)
+    outcome.previous.push(previous)
+  }
+
+  outcome
+}

@@ -1,0 +1,122 @@
+// Changing many keys at once.
+
+import loosepages { BatchChanges, BatchStep, Options, PagedMap, Refused, StepTooLarge }
+
+import ./shelf { Shelf, key_under, keys_under, page_for }
+
+fn put(key: [u8], value: [u8]) -> BatchStep { BatchStep.put(key, value) }
+
+fn remove(key: [u8]) -> BatchStep { BatchStep.remove(key) }
+
+test "a batch does its steps in order, and writes their page once" {
+  var shelf = Shelf.new(Options {})
+  changes = shelf.batch([put("a", "1"), put("b", "2"), put("a", "3"), remove("b"), remove("c")])
+  expect changes.previous == [none, none, "1".bytes, "2".bytes, none]
+  expect shelf.fetched == [] and changes.writes.size == 1 and changes.discards == []
+  expect shelf.map.size == 1
+
+  expect shelf.get_many(["a", "c", "a"]) == ["3".bytes, none, "3".bytes] and shelf.fetched.size == 1
+  expect shelf.map.pages_for_many(["a", "c", "a"]) == [changes.writes[0].id]
+}
+
+test "a batch that removes all that it put, or has no steps, touches no page" {
+  var shelf = Shelf.new(Options {})
+  keys = keys_under("", 1000)
+  puts = keys.map(key => put(key, "x".repeat(100)))
+  changes = shelf.batch(puts + keys.map(key => remove(key)))
+  expect shelf.fetched == [] and changes.writes == [] and changes.discards == []
+  expect shelf.map == Shelf.new(Options {}).map
+  expect shelf.batch([]) == BatchChanges {} and shelf.fetched == []
+
+  shelf.batch(puts)
+  before = copy shelf.map
+  expect shelf.batch([]) == BatchChanges {} and shelf.fetched == [] and shelf.map == before
+}
+
+test "the first entry that's too large fails a batch before any fetch" {
+  var shelf = Shelf.new(Options { page_size: 64 })
+  shelf.put("z", "1")
+  before = copy shelf.map
+  steps = [
+    remove("z"),
+    put("a", "x".repeat(31)),
+    put("b", "x".repeat(32)),
+    put("c", "x".repeat(39)),
+    remove("b"),
+  ]
+
+  expect shelf.batch(steps) fails StepTooLarge { position: 2, size: 33, limit: 32 }
+  expect shelf.fetched == [] and shelf.map == before
+
+  // A removal has no entry, so its key may have any size.
+  expect shelf.batch([remove("x".repeat(99))]).previous == [none]
+}
+
+test "a chain whose entries end as they began is left alone, even if it could now be split" {
+  var shelf = Shelf.new(Options { page_size: page_for(1) })
+  (first, second) = (key_under("000000"), key_under("000001"))
+  for key in [first, second, key_under("10"), key_under("11")] { shelf.put(key, "ok") }
+  before = copy shelf.map
+  changes = shelf.batch([put(first, "no"), remove(second), put(second, "ok"), put(first, "ok")])
+  expect changes.writes == [] and changes.discards == [] and shelf.map == before
+
+  shelf.batch([put(first, "no")])
+  expect shelf.map.pages_for(second).size == 1
+}
+
+test "a batch doesn't write the pages of a chain that it doesn't change" {
+  var shelf = Shelf.new(Options { page_size: page_for(2), max_depth: 0 })
+  keys = keys_under("", 6)
+  for key in keys { shelf.put(key, "ok") }
+  chain = shelf.map.pages_for(keys[0])
+  expect shelf.batch([put(keys[5], "no")]).writes.map(write => write.id) == [chain[2]]
+}
+
+fn number(n: Int) -> List<u8> { copy u64(n).le_bytes()[..] }
+
+// A map whose keys are the numbers below 10,000, each of which is its own value.
+fn numbers() -> Shelf {
+  var shelf = Shelf.new(Options {})
+  for n in 0..10_000 { shelf.put(number(n), number(n)) }
+  shelf
+}
+
+fn has_just(map: PagedMap, shelf: Shelf, wanted: [Int]) -> Bool {
+  keys = wanted.map(n => number(n))
+  map.size == keys.size and map.get_many(keys, id => shelf.pages[id]) == keys.map(key => some(key))
+}
+
+data Unavailable {}
+
+test "a batch fails whole at any bad fetch, and otherwise spares the last save" {
+  set_time_limit(120s)
+  var shelf = numbers(), saved = List<u8>()
+  _ = shelf.map.save(bytes => saved = bytes)
+  var before = copy shelf
+  steps = List.filled_by(5000, n => remove(number(n)))
+    + List.filled_by(5000, n => put(number(10_000 + n), number(10_000 + n)))
+
+  changes = shelf.batch(steps)
+  expect has_just(shelf.map, shelf, List.filled_by(10_000, n => 5000 + n))
+  expect changes.discards == [] and changes.writes.all(write => not before.pages.has(write.id))
+  expect has_just(PagedMap.restore(saved), shelf, List.filled_by(10_000, n => n))
+
+  expect shelf.fetched.sorted() == before.map.page_ids()
+  for bad in shelf.fetched {
+    var damaged = copy before.pages[bad]
+    damaged[2000] ^= 1
+    expect before.map.batch(steps, id => if id == bad {
+      fail Unavailable {}
+    } else {
+      before.pages[id]
+    }) fails Unavailable {}
+
+    expect before.map.batch(steps, id => if id == bad {
+      damaged
+    } else {
+      before.pages[id]
+    }) fails Refused(refused) and refused == Refused { id: bad, reason: :damaged }
+
+    expect before.map == PagedMap.restore(saved)
+  }
+}
