@@ -5,6 +5,8 @@
 part of loosepages
 
 pub type BatchStep = steps.BatchStep
+pub type Condition = steps.Condition
+pub type ConditionUnmet = steps.ConditionUnmet
 pub type StepTooLarge = steps.StepTooLarge
 
 // What a batch did. Apply it to your pages before the next operation. No id is here twice, so the
@@ -24,7 +26,7 @@ pub fn PagedMap.batch<E>(
   edit self,
   steps: [BatchStep],
   fetch: fn(PageId) -> List<u8> fails E,
-) -> BatchChanges fails E | Refused | StepTooLarge {
+) -> BatchChanges fails E | Refused | StepTooLarge | ConditionUnmet {
   check_sizes(steps, @max_entry_size())
   var found = Found(), opened = Opened()
   for bucket, keys in @by_bucket(steps.map(step => step.key[..])) {

@@ -2,14 +2,39 @@
 
 must only panic explicitly
 
-// Puts the value under the key, or removes the key if the value is none.
-pub data BatchStep { key: List<u8>, value: List<u8>? }
+// What a step requires of its key, once the batch's earlier steps are done. A key that has an empty
+// value isn't absent.
+pub type Condition = always | if_absent | if_value(List<u8>)
 
-pub fn BatchStep.put(take key: List<u8>, take value: List<u8>) -> BatchStep {
-  BatchStep { key, value }
+fn Condition.is_met_by(self, value: List<u8>?) -> Bool {
+  match self {
+    :always => true
+    :if_absent => value is none
+    :if_value(wanted) => value == wanted
+  }
 }
 
-pub fn BatchStep.remove(take key: List<u8>) -> BatchStep { BatchStep { key, value: none } }
+// Puts the value under the key, or removes the key if the value is none.
+pub data BatchStep { key: List<u8>, value: List<u8>?, condition: Condition = :always }
+
+pub fn BatchStep.put(
+  take key: List<u8>,
+  take value: List<u8>,
+  take condition: Condition = :always,
+) -> BatchStep {
+  BatchStep { key, value, condition }
+}
+
+pub fn BatchStep.remove(take key: List<u8>, take condition: Condition = :always) -> BatchStep {
+  BatchStep { key, value: none, condition }
+}
+
+// The step at this `position` had a condition that the value which it `found` didn't meet.
+pub data ConditionUnmet { position: Int, found: List<u8>? }
+
+ConditionUnmet is Shown {
+  fn text(self) -> Text { "the condition of step {@position} isn't met" }
+}
 
 // The step at this `position` puts an entry of `size` bytes, and a page only has room for `limit`.
 pub data StepTooLarge { position: Int, size: Int, limit: Int }
@@ -41,17 +66,18 @@ pub data Outcome {
 }
 
 // Does the steps in order, starting from the values that their keys were found to have.
-pub fn play(steps: [BatchStep], found: Found) -> Outcome {
+pub fn play(steps: [BatchStep], found: Found) -> Outcome fails ConditionUnmet {
   from steps
 
   var outcome = Outcome {}
-  for step in steps {
+  for position, step in steps {
     previous: List<u8>? = if outcome.values.put(step.key, step.value) is some(latest) {
       latest
     } else {
       found.get(step.key)
     }
 
+    if not step.condition.is_met_by(previous) { fail ConditionUnmet { position, found: previous } }
     outcome.gain += Int(step.value is not none) - Int(previous is not none)
     outcome.previous.push(previous)
   }

@@ -1,6 +1,8 @@
 // Changing many keys at once.
 
-import loosepages { BatchChanges, BatchStep, Options, PagedMap, Refused, StepTooLarge }
+import loosepages {
+  BatchChanges, BatchStep, ConditionUnmet, Options, PagedMap, Refused, StepTooLarge,
+}
 
 import ./shelf { Shelf, key_under, keys_under, page_for }
 
@@ -33,12 +35,38 @@ test "a batch that removes all that it put, or has no steps, touches no page" {
   expect shelf.batch([]) == BatchChanges {} and shelf.fetched == [] and shelf.map == before
 }
 
+test "a batch fails at the first condition that isn't met, after its earlier steps" {
+  var shelf = Shelf.new(Options {})
+  shelf.batch([put("a", "1"), put("e", "")])
+  before = copy shelf.map
+  steps = [
+    BatchStep.put("b", "2", :if_absent),
+    BatchStep.put("a", "5", :if_value("1")),
+    BatchStep.remove("a", :if_value("1")),
+    BatchStep.put("e", "7", :if_absent),
+  ]
+
+  expect shelf.batch(steps) fails ConditionUnmet(unmet)
+    and unmet == ConditionUnmet { position: 2, found: "5" }
+  expect shelf.batch(steps[..2] + steps[3..]) fails ConditionUnmet(empty)
+    and empty == ConditionUnmet { position: 2, found: "" }
+  expect shelf.batch([BatchStep.remove("b", :if_value(""))]) fails ConditionUnmet {
+    position: 0,
+    found: none,
+  }
+
+  expect shelf.map == before
+
+  expect shelf.batch(steps[..2]).previous == [none, "1".bytes]
+  expect shelf.get_many(["a", "b", "e"]) == ["5".bytes, "2".bytes, "".bytes]
+}
+
 test "the first entry that's too large fails a batch before any fetch" {
   var shelf = Shelf.new(Options { page_size: 64 })
   shelf.put("z", "1")
   before = copy shelf.map
   steps = [
-    remove("z"),
+    BatchStep.remove("z", :if_absent),
     put("a", "x".repeat(31)),
     put("b", "x".repeat(32)),
     put("c", "x".repeat(39)),
