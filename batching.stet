@@ -1,6 +1,6 @@
 // How a batch changes the map. It looks up its keys, and works out which of them end up with
-// another value. Then it drafts each bucket that has such a key, and commits all the drafts at
-// once. Only that last part touches the map, and it can't fail.
+// another value. Then it drafts their buckets, with any siblings that those merge with, and commits
+// all the drafts at once. Only that last part touches the map, and it can't fail.
 
 part of loosepages
 
@@ -18,8 +18,9 @@ pub data BatchChanges {
   discards: List<PageId> = [],
 }
 
-// A key that a batch leaves with another value than it had, or with none.
-data Edit { hash: u32, key: [u8], value: [u8]? }
+// A key that a batch leaves with another value than it had, or with none. Its entry's footprint
+// changes by `growth`.
+data Edit { hash: u32, key: [u8], value: [u8]?, growth: Int }
 
 // Leaves the entries as if the steps had been done in order. If it fails, the map is unchanged.
 pub fn PagedMap.batch<E>(
@@ -36,10 +37,11 @@ pub fn PagedMap.batch<E>(
   Outcome { previous, values, gain } = take play(steps, found)
   size = @size_after(gain, opened)
 
+  edits = @edits_for(values, found)
+  merges = @plan_merges(edits)
   var drafts = List<Draft>()
-  for bucket, edits in @edits_for(values, found).group_by(one => @directory.bucket_of(one.hash)) {
-    ids = @pages_of(bucket)
-    drafts.push(@draft_edits(bucket, ids, edits, edit opened, fetch))
+  for region, group in edits.group_by(one => @region_of(one.hash, merges)) {
+    drafts.push(@draft_region(region, group, edit opened, fetch))
   }
 
   (writes, discards) = @commit_all(drafts)
@@ -60,22 +62,28 @@ fn PagedMap.edits_for(self, values: Map<[u8], [u8]?>, found: Found) -> List<Edit
 
   var edits = List<Edit>()
   for key, value in values {
-    if value != found.get(key) { edits.push(Edit { hash: @hash_of(key), key, value }) }
+    if value == found.get(key) { continue }
+    growth = footprint_of(key, value) - footprint_of(key, found.get(key))
+    edits.push(Edit { hash: @hash_of(key), key, value, growth })
   }
 
   edits.sort_by_int(one => one.hash)
   edits
 }
 
-// Drafts a bucket from its pages and its edits. It only fetches those that the search didn't reach.
-fn PagedMap.draft_edits<E>(
+fn footprint_of(key: [u8], value: [u8]?) -> Int {
+  if value is some(bytes) { page.slot_size + key.size + bytes.size } else { 0 }
+}
+
+// Drafts a region from its pages and its edits. It only fetches those that the search didn't reach.
+fn PagedMap.draft_region<E>(
   self,
-  bucket: Prefix,
-  take ids: List<PageId>,
+  region: Prefix,
   edits: [Edit],
   edit opened: Opened,
   fetch: fn(PageId) -> List<u8> fails E,
 ) -> Draft fails E | Refused {
+  ids = @pages_under(region)
   keys = Set.of(edits.map(one => one.key))
   var chain = Chain.new(@options.page_size)
   for id in ids {
@@ -83,11 +91,11 @@ fn PagedMap.draft_edits<E>(
     chain.push(fetched.without(keys))
   }
 
-  for Edit { hash, key, value } in edits {
+  for Edit { hash, key, value, growth: _ } in edits {
     if value is some(bytes) { chain.add(Entry { hash, key, value: bytes }) }
   }
 
-  Draft { bucket, chain, fetched: ids }
+  Draft { bucket: region, chain, fetched: ids }
 }
 
 fn PagedMap.commit_all(edit self, take drafts: List<Draft>) -> (List<Write>, List<PageId>) {

@@ -7,7 +7,7 @@ pub module
 
 must only panic explicitly
 
-part batching, saving, searching, updating, terms/map, proofs/map
+part batching, merging, saving, searching, updating, terms/map, proofs/map
 
 import siphash
 

@@ -148,3 +148,61 @@ test "a batch fails whole at any bad fetch, and otherwise spares the last save" 
     expect before.map == PagedMap.restore(saved)
   }
 }
+
+test "a batch that removes all but a few entries leaves one page" {
+  var shelf = numbers()
+  shelf.batch(List.filled_by(9990, n => remove(number(10 + n))))
+  expect shelf.map.page_count() == 1 and shelf.pages.size == 1
+  expect has_just(shelf.map, shelf, List.filled_by(10, n => n))
+}
+
+// Two sibling pages, which hold four entries and two, and have room for four each.
+fn siblings() -> Shelf {
+  var shelf = Shelf.new(Options { page_size: page_for(4) })
+  for key in keys_under("0", 4) + keys_under("1", 2) { shelf.put(key, "ok") }
+  shelf
+}
+
+test "a batch only fetches a sibling if it ends up merging with it" {
+  var shelf = siblings()
+  keys = keys_under("0", 3)
+  removals = keys.map(key => remove(key))
+  expect shelf.batch(removals + [put(keys[0], "ok")]).discards == [] and shelf.fetched.size == 1
+
+  changes = shelf.batch(removals)
+  expect shelf.fetched.size == 2 and changes.writes.size == 1 and changes.discards.size == 1
+}
+
+test "siblings merge by what a batch leaves in both" {
+  var shelf = siblings()
+  (low, high) = (keys_under("0", 3), keys_under("1", 3))
+  shelf.batch(low.map(key => remove(key)) + [put(high[2], "ok")])
+  expect shelf.map.page_count() == 2
+
+  // The sibling is fetched for its own key, and isn't fetched again for the merge.
+  shelf.batch([put(low[0], "ok"), remove(high[0])])
+  shelf.batch([remove(low[0]), put(high[1], "ok")])
+  expect shelf.map.page_count() == 1 and shelf.fetched.size == 2
+}
+
+test "a page that a batch empties is discarded without its sibling being fetched or written" {
+  var shelf = siblings()
+  changes = shelf.batch(keys_under("1", 2).map(key => remove(key)))
+  expect changes.writes == [] and changes.discards == shelf.fetched and shelf.fetched.size == 1
+  expect shelf.map.pages_for(key_under("1")) == shelf.map.pages_for(key_under("0"))
+}
+
+test "a batch that's due to merge with an outdated sibling fails" {
+  var shelf = siblings()
+  sibling = shelf.map.pages_for(key_under("1"))[0]
+  outdated = copy shelf.pages[sibling]
+  shelf.put(key_under("1"), "no")
+  shelf.pages[sibling] = outdated
+  before = copy shelf.map
+  expect shelf.batch(keys_under("0", 3).map(key => remove(key))) fails Refused {
+    reason: :outdated,
+    ..,
+  }
+
+  expect shelf.map == before
+}
