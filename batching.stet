@@ -100,7 +100,7 @@ fn PagedMap.draft_region<E>(
 
 fn PagedMap.commit_all(edit self, take drafts: List<Draft>) -> (List<Write>, List<PageId>) {
   buckets = drafts.map(draft => draft.bucket)
-  depth_limit = max(@depth(), @affordable_depth())
+  depth_limit = @depth_limit_for(drafts)
   changes =
     placing.replace_buckets(edit @directory, edit @catalog, drafts, @options.page_size, depth_limit)
 
@@ -110,4 +110,19 @@ fn PagedMap.commit_all(edit self, take drafts: List<Draft>) -> (List<Write>, Lis
 
   @directory.shrink_toward(@tolerated_depth())
   changes
+}
+
+// How far the directory may double, given the pages that will be in use once the drafts are split.
+// Those depend on how far it doubles, so this starts at the most, and comes down until they agree.
+fn PagedMap.depth_limit_for(self, drafts: [Draft]) -> Depth {
+  untouched = @page_count() - drafts.sum(draft => draft.fetched.size)
+  var limit = @options.max_depth
+  while limit > @depth() {
+    page_count = untouched + drafts.sum(draft => draft.pages_once_split(limit))
+    affordable = @options.depth_afforded_by(page_count)
+    if affordable >= limit { return limit }
+    limit = affordable
+  }
+
+  @depth()
 }

@@ -148,7 +148,7 @@ fn split_to_fit(
     or any placement in result { placement.bucket.depth == directory.depth }
 
   proof spills_only_if_full(chain)
-  if chain.pages.size <= 1 or bucket.depth >= depth_limit or not chain.is_separable(depth_limit) {
+  if not should_split(bucket, chain, depth_limit) {
     proof filing.bucket_is_inseparable(chain.items(), bucket, depth_limit)
     return [Placement { bucket, chain }]
   }
@@ -171,6 +171,25 @@ fn split_to_fit(
     or any placement in high_placements { placement.bucket.depth == directory.depth }
   placements.append(high_placements)
   placements
+}
+
+fn should_split(bucket: Prefix, chain: Chain, depth_limit: Depth) -> Bool {
+  chain.pages.size > 1 and bucket.depth < depth_limit and chain.is_separable(depth_limit)
+}
+
+// How many pages `split_to_fit` would leave of this draft.
+pub fn Draft.pages_once_split(self, depth_limit: Depth) -> Size {
+  if @chain.pages.size <= 1 { return @chain.pages.size }  // This spares most drafts a copy.
+  count_split(@bucket, @chain, depth_limit)
+}
+
+fn count_split(bucket: Prefix, take chain: Chain, depth_limit: Depth) -> Size {
+  decreases prefix.hash_bits - bucket.depth
+
+  if not should_split(bucket, chain, depth_limit) { return chain.pages.size }
+  (low, high) = bucket.halves()
+  (low_chain, high_chain) = chain.split(low)
+  count_split(low, low_chain, depth_limit) + count_split(high, high_chain, depth_limit)
 }
 
 // Releases each fetched page that no placement keeps as it is. Returns the ids that are now free.

@@ -162,8 +162,12 @@ fn PagedMap.affordable_depth(self) -> Depth {
   claim result <= @options.max_depth and 1 << result <= affordable
   claim result == @options.max_depth or 1 << (result + 1) > affordable
 
-  slots = u64(max(@page_count(), 1)) * @options.max_slots_per_page
-  min(slots.bit_width() - 1, @options.max_depth)
+  @options.depth_afforded_by(@page_count())
+}
+
+fn Options.depth_afforded_by(self, page_count: Int) -> Depth {
+  slots = u64(max(page_count, 1)) * @max_slots_per_page
+  min(slots.bit_width() - 1, @max_depth)
 }
 
 // The directory may keep one bit more than it could now afford. Otherwise putting and removing one

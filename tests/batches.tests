@@ -4,7 +4,7 @@ import loosepages {
   BatchChanges, BatchStep, ConditionUnmet, Options, PagedMap, Refused, StepTooLarge,
 }
 
-import ./shelf { Shelf, key_under, keys_under, page_for }
+import ./shelf { Shelf, hash_of, key_under, keys_under, page_for }
 
 fn put(key: [u8], value: [u8]) -> BatchStep { BatchStep.put(key, value) }
 
@@ -205,4 +205,43 @@ test "a batch that's due to merge with an outdated sibling fails" {
   }
 
   expect shelf.map == before
+}
+
+test "a large batch in an empty map writes each page once, spills no key, and isn't written again" {
+  var shelf = Shelf.new(Options {})
+  steps = List.filled_by(5000, n => put("user:{n}", "x".repeat(20 + n % 181)))
+  keys = steps.map(step => step.key)
+  changes = shelf.batch(steps)
+  expect shelf.fetched == [] and changes.discards == []
+  expect changes.writes.map(write => write.id).sorted() == shelf.map.page_ids()
+  expect keys.all(key => shelf.map.pages_for(key).size == 1)
+
+  expect shelf.get_many(keys) == steps.map(step => step.value)
+  expect shelf.fetched.sorted() == shelf.map.page_ids()
+
+  expect shelf.batch(steps) == BatchChanges { previous: steps.map(step => step.value) }
+  expect shelf.fetched.sorted() == shelf.map.page_ids()
+}
+
+test "a batch doubles the directory as far as the pages that it leaves can afford" {
+  // With two entries in a page, splitting adds pages, and those can pay for another doubling.
+  max_slots_per_page = each(u32(1), 2, 16)
+  var shelf = Shelf.new(Options { page_size: page_for(each(1, 2)), max_slots_per_page })
+  keys = keys_under("", each(3, 40, 900))
+  shelf.batch(keys.map(key => put(key, "ok")))
+  affordable = u64(shelf.map.page_count() * max_slots_per_page).bit_width() - 1
+  expect shelf.map.depth() <= affordable
+  for chain, group in keys.group_by(key => shelf.map.pages_for(key)) {
+    prefixes = group.map(key => Int(hash_of(key)) >> (32 - affordable))
+    expect chain.size == 1 or Set.of(prefixes).size == 1
+  }
+}
+
+test "pages that a batch gives up don't pay for a larger directory" {
+  var shelf = Shelf.new(Options { page_size: page_for(1) })
+  others = ["00", "01", "10", "11"].map(bits => key_under(bits))
+  shelf.batch(others.map(key => put(key, "ok")))
+  close = [key_under("000000"), key_under("000001")]
+  shelf.batch(others.map(key => remove(key)) + close.map(key => put(key, "ok")))
+  expect shelf.map.depth() == 2 and shelf.map.pages_for(close[0]).size == 2
 }
