@@ -80,6 +80,91 @@ fn Trial.step(edit self, key: [u8], value: List<u8>?) {
   expect @shelf.get(key) == value and @shelf.map.pages_for(key).starts_with(@shelf.fetched)
 }
 
+// Does the steps one at a time on a plain Map, and returns each key's previous value.
+fn play_on(edit model: Map<List<u8>, List<u8>>, steps: [BatchStep]) -> List<List<u8>?> {
+  var previous = List<List<u8>?>()
+  for position, step in steps {
+    found = copy model.get(step.key)
+    if step.condition is :if_absent and found is not none
+        or step.condition is :if_value(wanted) and found != wanted {
+      fail ConditionUnmet { position, found }
+    }
+
+    if step.value is some(value) {
+      model[step.key] = value
+    } else {
+      _ = model.swap_remove(step.key)
+    }
+
+    previous.push(found)
+  }
+
+  previous
+}
+
+fn Trial.batch(edit self, steps: [BatchStep]) {
+  before = copy @shelf
+  var model = copy @model
+  previous = play_on(edit model, steps) catch unmet {
+    expect @shelf.batch(steps) fails ConditionUnmet(failure) and failure == unmet
+    expect @shelf.map == before.map
+    return
+  }
+
+  changes = @shelf.batch(steps)
+  expect changes.previous == previous
+  keys = steps.map(step => step.key)
+  edited = keys.filter(key => model.get(key) != @model.get(key))
+  @model = model
+
+  // The same batch would have changed nothing if any page that it needed had been bad.
+  for bad in @shelf.fetched {
+    var map = copy before.map
+    stale = @outdated.get(bad) else []
+    expect map.batch(steps, id => if id == bad { stale } else { before.pages[id] }) fails Refused(
+      refused
+    ) and refused.id == bad
+    expect map == before.map
+  }
+
+  named = changes.writes.map(write => write.id) + changes.discards
+  for id in named {
+    if before.pages.get(id) is some(bytes) { @outdated[id] = bytes }
+  }
+
+  // Other pages are only fetched or given up if they've merged with those of an edited key.
+  own = before.map.pages_for_many(keys)
+  changed = before.map.pages_for_many(edited)
+  for id, bytes in before.pages {
+    if named.has(id) and not changed.has(id) or @shelf.fetched.has(id) and not own.has(id) {
+      bucket = @shelf.map.directory.bucket_of(hash_of(read_page(bytes)[0].0))
+      expect edited.any(key => bucket.covers(hash_of(key)))
+      expect @model.any(
+        (key, _) => bucket.covers(hash_of(key)) and not before.map.pages_for(key).has(id)
+      )
+    }
+  }
+
+  if @shelf.map.depth() > before.map.depth() { @check_doubling(@shelf.pages.size) }
+  for key in edited { @check_spilling(key) }
+  @check_halving()
+  @check_pages()
+  @check_buckets()
+  @check_restoring()
+  expect @shelf.get_many(keys) == keys.map(key => copy @model.get(key))
+}
+
+// If a batch has changed the key's chain and left it spilled, its keys agree in all the bits that
+// the pages afford. Separating keys can pack them in fewer pages, so the last bit is let off.
+fn Trial.check_spilling(self, key: [u8]) {
+  (chain, options) = (@shelf.map.pages_for(key), @shelf.map.options)
+  spilled = @model.keys().filter(other => @shelf.map.pages_for(other) == chain)
+  if chain.size <= 1 or not @model.has(key) { return }
+  slots = u64(@shelf.pages.size * options.max_slots_per_page)
+  depth = min(max(slots.bit_width() - 2, 0), options.max_depth)
+  expect spilled.all(other => bits_of(other, depth) == bits_of(key, depth))
+}
+
 // The directory needed its last bit, and could afford it.
 fn Trial.check_doubling(self, page_count: Size) {
   (depth, options) = (@shelf.map.depth(), @shelf.map.options)
@@ -178,6 +263,52 @@ test "a map keeps every rule as it grows, shrinks and empties" (seed: u64) {
 
   for key in 0..48 { trial.step([u8(key)], none) }
   expect trial.shelf.map.depth() == 0
+}
+
+// A step's condition is nearly always one that's met, or few batches would succeed.
+fn random_batch(
+  edit rng: random.Rng,
+  model: Map<List<u8>, List<u8>>,
+  largest: Int,
+) -> List<BatchStep> {
+  var steps = List<BatchStep>(), current = copy model
+  percent_puts = rng.choice([0, 10, 50, 90, 100]) else never
+  for _ in 0..(rng.choice([1, 3, 10, 100]) else never) {
+    key: List<u8> = [u8(rng.below(48))]
+    value = List.filled(rng.below(largest + 1), u8(rng.below(2)))
+    condition: Condition = match rng.below(300) {
+      0 => :if_absent
+      1 => :if_value(value)
+      2..=99 => if current.get(key) is some(held) { :if_value(held) } else { :if_absent }
+      else => :always
+    }
+
+    if rng.below(100) < percent_puts {
+      steps.push(BatchStep.put(key, value, condition))
+      current[key] = value
+    } else {
+      steps.push(BatchStep.remove(key, condition))
+      current.swap_remove(key)
+    }
+  }
+
+  steps
+}
+
+test "batches keep every rule, among single calls" (seed: u64) {
+  set_time_limit(120s)
+  var rng = random.new(seed)
+  max_depth = try rng.choice([0, 2, 4, 32, 32, 32])
+  max_slots_per_page = try rng.choice([u32(1), 2, 16])
+  largest = try rng.choice([1, 30, 95])
+  var trial = Trial { shelf: Shelf.new(Options { page_size: 128, max_depth, max_slots_per_page }) }
+  for _ in 0..20 {
+    trial.batch(random_batch(edit rng, trial.model, largest))
+    trial.step([u8(rng.below(48))], if rng.below(2) == 0 { [] } else { none })
+  }
+
+  trial.batch(trial.model.keys().map(key => BatchStep.remove(key)))
+  expect trial.shelf.pages.is_empty() and trial.shelf.map.depth() == 0
 }
 
 test "a save whose size or depth contradicts its pages or its options isn't restored" {

@@ -1,5 +1,5 @@
 import codec
-import loosepages { Options, PagedMap, Refused, Unreadable }
+import loosepages { BatchStep, Options, PagedMap, Refused, Unreadable }
 
 import ./shelf { Shelf }
 
@@ -65,7 +65,13 @@ test "a page has the bytes that it had in the first release" {
     == "87071e3a000000000100000000000000010000001d237df5200000002400000067756c6c67726179"
 }
 
-type Step = put(u8, u8) | remove(u8) | save | fail_to_save(was_stored: Bool) | crash
+type Step =
+  | put(u8, u8)
+  | remove(u8)
+  | batch(List<(u8, u8?)>)
+  | save
+  | fail_to_save(was_stored: Bool)
+  | crash
 
 data StoreFailed {}
 
@@ -79,6 +85,17 @@ test "a crash goes back to the last save that was stored" (steps: List<Step>) {
         shelf.put([key % 12], model[key % 12])
       }
       :remove(key) => expect shelf.remove([key % 12]).previous == model.swap_remove(key % 12)
+      :batch(edits) => {
+        steps_in_batch = edits.map(((key, byte)) => BatchStep {
+          key: [key % 12],
+          value: byte.map(b => List.filled(b % 32, b)),
+        })
+
+        shelf.batch(steps_in_batch)
+        for BatchStep { key, value, .. } in steps_in_batch {
+          if value is some(bytes) { model[key[0]] = bytes } else { _ = model.swap_remove(key[0]) }
+        }
+      }
       :save => {
         stored = (save(edit shelf), model)
         expect shelf.pages.keys().sorted() == shelf.map.page_ids()
