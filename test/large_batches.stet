@@ -1,0 +1,107 @@
+// Loads a million entries in one batch, and checks that a batch's time follows its own size.
+
+import loosepages { BatchStep, Options, PageId, PagedMap, Write }
+
+type Store { map: PagedMap, pages: List<List<u8>> = [], fetched: List<PageId> = [] }
+
+fn fetch(pages: [List<u8>], edit fetched: List<PageId>, id: PageId) -> List<u8> {
+  fetched.push(id)
+  pages[id]
+}
+
+// Returns the ids that were written or discarded.
+fn Store.apply(edit self, take writes: List<Write>, discards: [PageId]) -> ignorable List<PageId> {
+  ids = writes.map(write => write.id) + discards
+  @pages.grow_to(@map.id_limit(), [])
+  for id in discards { @pages[id] = [] }
+  for write in take writes { @pages[write.id] = write.bytes }
+  ids
+}
+
+fn Store.batch(edit self, steps: [BatchStep]) -> ignorable List<PageId> {
+  @fetched.clear()
+  changes = @map.batch(steps, id => fetch(@pages, edit @fetched, id))
+  @apply(changes.writes, changes.discards)
+}
+
+fn Store.put(edit self, key: [u8], value: [u8]) {
+  @fetched.clear()
+  changes = @map.put(key, value, id => fetch(@pages, edit @fetched, id))
+  @apply(changes.writes, changes.discards)
+}
+
+fn Store.get_many(edit self, keys: [List<u8>]) -> List<List<u8>?> {
+  @fetched.clear()
+  @map.get_many(keys, id => fetch(@pages, edit @fetched, id))
+}
+
+fn check(holds: Bool, rule: Str) {
+  if not holds { panic("it's not so that {rule}") }
+}
+
+fn timed<E>(name: Str, work: fn() fails E) -> Duration {
+  start = Clock.monotonic()
+  work()
+  time = Clock.monotonic() - start
+  Console.print("{name}: {time.ms()} ms")
+  time
+}
+
+fn users(first: Int, count: Size) -> List<BatchStep> {
+  List.filled_by(
+    count,
+    n => BatchStep.put("user:{first + n}".bytes, List.filled(20 + n % 181, u8(n % 256))),
+  )
+}
+
+fn load(edit store: Store, steps: [BatchStep]) {
+  keys = steps.map(step => step.key)
+  var named = List<PageId>(), values = List<List<u8>?>()
+  _ = timed("load", () => named = store.batch(steps))
+  in_use = store.map.page_ids()
+  check(store.fetched == [] and named.sorted() == in_use, "a load just writes the pages in use")
+
+  _ = timed("look up", () => values = store.get_many(keys))
+  check(values == steps.map(step => step.value), "each key has its value")
+  check(store.fetched.sorted() == in_use, "a lookup fetches each page once")
+
+  _ = timed("load again", () => named = store.batch(steps))
+  check(store.fetched.sorted() == in_use and named == [], "a second load just fetches each page")
+}
+
+// The best of several rounds is compared, since other work on the machine can slow any one of them.
+fn compare_with_single_puts(edit store: Store) {
+  var singly = 1h, in_pairs = 1h
+  for round in 0..5 {
+    steps = users(1_000_000 + round * 40_000, 40_000)
+    singly = min(singly, timed("20,000 puts", () => {
+      for step in steps[..20_000] { store.put(step.key, step.value else []) }
+    }))
+
+    in_pairs = min(in_pairs, timed("10,000 batches of two", () => {
+      for pair in steps[20_000..].chunks(2) { store.batch(pair) }
+    }))
+  }
+
+  check(in_pairs < singly * 3, "small batches take about as long as single puts")
+}
+
+fn main() {
+  steps = users(0, 1_000_000)
+  var store = Store { map: PagedMap.new(Random.bytes(16)) }
+  load(edit store, steps)
+  check(steps.all(step => store.map.pages_for(step.key).size == 1), "each key's chain has one page")
+  compare_with_single_puts(edit store)
+
+  removals = users(10, 1_200_000).map(step => BatchStep.remove(step.key))
+  _ = timed("remove all but 10", () => store.batch(removals))
+  check(store.map.size == 10 and store.map.page_count() == 1, "the last entries share a page")
+
+  // Searching for each key in turn would take hours with one long chain, or one large page.
+  for options in [Options { max_depth: 0 }, Options { page_size: 1 << 27 }] {
+    store = Store { map: PagedMap.new(Random.bytes(16), options) }
+    load(edit store, steps[..500_000])
+    _ = timed("remove half", () => store.batch(removals[..250_000]))
+    check(store.map.size == 250_000, "half the entries are left")
+  }
+}
