@@ -37,12 +37,9 @@ pub fn PagedMap.batch<E>(
   Outcome { previous, values, gain } = take play(steps, found)
   size = @size_after(gain, opened)
 
-  edits = @edits_for(values, found)
-  merges = @plan_merges(edits)
-  var drafts = List<Draft>()
-  for region, group in edits.group_by(one => @region_of(one.hash, merges)) {
-    drafts.push(@draft_region(region, group, edit opened, fetch))
-  }
+  regions = @plan_regions(@edits_for(values, found))
+  @open_all(regions.flat_map(region => region.ids), edit opened, fetch)
+  drafts = regions.map(region => @draft_region(region, opened))
 
   (writes, discards) = @commit_all(drafts)
   @size = size
@@ -75,27 +72,25 @@ fn footprint_of(key: [u8], value: [u8]?) -> Int {
   if value is some(bytes) { page.slot_size + key.size + bytes.size } else { 0 }
 }
 
-// Drafts a region from its pages and its edits. It only fetches those that the search didn't reach.
-fn PagedMap.draft_region<E>(
+// Fetches those of the pages that the search didn't reach.
+fn PagedMap.open_all<E>(
   self,
-  region: Prefix,
-  edits: [Edit],
+  ids: [PageId],
   edit opened: Opened,
   fetch: fn(PageId) -> List<u8> fails E,
-) -> Draft fails E | Refused {
-  ids = @pages_under(region)
-  keys = Set.of(edits.map(one => one.key))
-  var chain = Chain.new(@options.page_size)
-  for id in ids {
-    fetched = opened.swap_remove(id) else @open(id, fetch(id))
-    chain.push(fetched.without(keys))
-  }
+) fails E | Refused {
+  for id in ids { @open_once(id, edit opened, fetch) }
+}
 
-  for Edit { hash, key, value, growth: _ } in edits {
+fn PagedMap.draft_region(self, region: Region, opened: Opened) -> Draft {
+  keys = Set.of(region.edits.map(one => one.key))
+  var chain = Chain.new(@options.page_size)
+  for id in region.ids { chain.push(opened[id].without(keys)) }
+  for Edit { hash, key, value, growth: _ } in region.edits {
     if value is some(bytes) { chain.add(Entry { hash, key, value: bytes }) }
   }
 
-  Draft { bucket: region, chain, fetched: ids }
+  Draft { bucket: region.prefix, chain, fetched: region.ids }
 }
 
 fn PagedMap.commit_all(edit self, take drafts: List<Draft>) -> (List<Write>, List<PageId>) {

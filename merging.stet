@@ -1,7 +1,20 @@
 // Which siblings a batch merges. That's decided from the catalog and the edits, before any sibling
-// is fetched. A bucket or a merge of several, which then gets one draft, is called a region.
+// is fetched.
 
 part of loosepages
+
+// A bucket, or several that merge, with the pages that they have and the edits to their entries.
+data Region { prefix: Prefix, ids: List<PageId>, edits: List<Edit> }
+
+// Divides the edits among regions that are apart.
+fn PagedMap.plan_regions(self, edits: [Edit]) -> List<Region> {
+  from edits
+
+  merges = @plan_merges(edits)
+  edits
+    .group_by(one => @region_of(one.hash, merges))
+    .map((prefix, group) => Region { prefix, ids: @pages_under(prefix), edits: group })
+}
 
 // The total footprint that the entries under each prefix will have.
 type Loads = Map<Prefix, i128>

@@ -201,7 +201,7 @@ pub fn Page.add_all(edit self, other: Page) {
 
 // Returns a page of the entries that have other keys than these. If they all do, that page is this
 // one, and so it needn't be written again.
-pub fn Page.without(take self, keys: Set<[u8]>) -> Page {
+pub fn Page.without(self, keys: Set<[u8]>) -> Page {
   var rest = Page.new(@size())
   for index in 0..@count {
     entry = @entry_at(index)

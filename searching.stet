@@ -49,9 +49,18 @@ fn PagedMap.search_chain<E>(
   var missing = Set.of(keys)
   for id in @pages_of(bucket) {
     if missing.is_empty() { break }
-    opened[id] = @open(id, fetch(id))
+    @open_once(id, edit opened, fetch)
     search_page(opened[id], edit missing, edit found)
   }
+}
+
+fn PagedMap.open_once<E>(
+  self,
+  id: PageId,
+  edit opened: Opened,
+  fetch: fn(PageId) -> List<u8> fails E,
+) fails E | Refused {
+  if not opened.has(id) { opened[id] = @open(id, fetch(id)) }
 }
 
 fn search_page(searched: Page, edit missing: Set<[u8]>, edit found: Found) {
