@@ -28,37 +28,123 @@ pub fn PagedMap.batch<E>(
   steps: [BatchStep],
   fetch: fn(PageId) -> List<u8> fails E,
 ) -> BatchChanges fails E | Refused | StepTooLarge | ConditionUnmet {
-  check_sizes(steps, @max_entry_size())
-  var found = Found(), opened = Opened()
-  for bucket, keys in @by_bucket(steps.map(step => step.key[..])) {
-    @search_chain(bucket, keys, edit found, edit opened, fetch)
+  // Given the current pages, it refuses none, and its changes do what a plain map would.
+  claim every before: Store, entries: Entries {
+    if (old self).holds(before, entries) and serves(fetch, before) {
+      not (fails Refused)
+        and (if fails ConditionUnmet(error) { is_first_unmet(error, steps, entries) })
+        and (fails
+          or are_previous(result.previous, steps, entries) and every after: Store {
+            if result.pages().lead(before, after) {
+              @holds(after, entries_after(entries, steps))
+                and @has_regrouped(after, old self, before)
+            }
+          })
+    }
   }
 
+  claim @options == old @options
+  claim (fails StepTooLarge) == any step in steps { not step.fits(old @max_entry_size()) }
+  claim if fails StepTooLarge(error) {
+    is_first_too_large(error, steps, old @max_entry_size()) and PagedMap.open never called
+  }
+
+  claim if fails { identical(self, old self) }
+  claim if succeeds {
+    @follows(old self) and @has_applied(result.pages(), old self)
+  }
+
+  claim if succeeds { PagedMap.open never failed }
+  claim if succeeds { all_have_size(result.writes, @options.page_size) }
+  claim if succeeds { @spares_saved_pages(result.pages(), old self) }
+  claim if succeeds { @discards_unused_pages(result.pages(), old self) }
+  claim @depth() <= max(old @depth(), @options.max_depth)
+
+  check_sizes(steps, @max_entry_size())
+  var opened = Opened()
+  found = @search_for(steps, edit opened, fetch)
   Outcome { previous, values, gain } = take play(steps, found)
   size = @size_after(gain, opened)
 
-  regions = @plan_regions(@edits_for(values, found))
-  @open_all(regions.flat_map(region => region.ids), edit opened, fetch)
-  drafts = regions.map(region => @draft_region(region, opened))
+  edits = @edits_for(values, found)
+  proof edits_follow_steps(self, steps, found, values, edits)
+  drafts = @draft_edits(edits, edit opened, fetch)
+  prove every store: Store, entries: Entries {
+    if @holds(store, entries) and serves(fetch, store) {
+      @would_hold_all(drafts, store, entries_after(entries, steps))
+        and size == entries_after(entries, steps).size()
+    }
+  } by {
+    prove are_edits(edits, entries, entries_after(entries, steps))
+  }
 
   (writes, discards) = @commit_all(drafts)
   @size = size
   BatchChanges { previous, writes, discards }
 }
 
+// Looks up the steps' keys, and keeps the pages for their drafts.
+fn PagedMap.search_for<E>(
+  self,
+  steps: [BatchStep],
+  edit opened: Opened,
+  fetch: fn(PageId) -> List<u8> fails E,
+) -> Found fails E | Refused {
+  from steps
+  proved require opened.is_empty()
+  claim @has_checked(opened)
+  claim if succeeds { PagedMap.open never failed }
+  claim if succeeds and opened.is_empty() { result.is_empty() }
+  claim every store: Store, entries: Entries {
+    if @holds(store, entries) and serves(fetch, store) {
+      not (fails Refused) and (fails or are_in(opened, store) and has_found(result, steps, entries))
+    }
+  }
+
+  var found = Found()
+  groups = @by_bucket(steps.map(step => step.key[..]))
+  for at, (bucket, keys) in groups {
+    invariant @has_checked(opened) and (found.is_empty() or not opened.is_empty())
+    invariant every store: Store, entries: Entries {
+      if @holds(store, entries) and serves(fetch, store) {
+        are_in(opened, store) and has_found_groups(found, groups[..at], entries)
+      }
+    }
+
+    @search_chain(bucket, keys, edit found, edit opened, fetch)
+  }
+
+  found
+}
+
 // `restore` can't count the entries, so a forged save may leave some out of the size.
 fn PagedMap.size_after(self, gain: Int, opened: Opened) -> Size fails Refused {
-  if @size + gain < 0 { fail Refused { id: opened.key_at(0), reason: :foreign } }
-  @size + gain
+  proved require gain >= 0 or not opened.is_empty()
+  claim fails == (@size + gain < 0) and (fails or result == @size + gain)
+
+  size = i128(@size) + gain
+  if size < 0 { fail Refused { id: opened.key_at(0), reason: :foreign } }
+  Size.of(size) else panic("the count of entries has overflowed")
 }
 
 // Leaves out the keys that end as they began. The rest are in the order of their hashes, so that
 // most pages of a long draft can go to one side of a split as they are.
 fn PagedMap.edits_for(self, values: Map<[u8], [u8]?>, found: Found) -> List<Edit> {
   from values
+  claim every one in result { @is_edit_in(one, values) }
+  claim every key: List<u8> {
+    edit_count(result, key) == one_if(values.get(key) is some(value) and value != found.get(key))
+  }
 
   var edits = List<Edit>()
   for key, value in values {
+    invariant every one in edits { @is_edit_in(one, values) }
+    invariant every other: List<u8> {
+      edit_count(edits, other) == one_if(
+        not _rest.has(other) and values.get(other) is some(last) and last != found.get(other)
+      )
+    }
+
     if value == found.get(key) { continue }
     growth = footprint_of(key, value) - footprint_of(key, found.get(key))
     edits.push(Edit { hash: @hash_of(key), key, value, growth })
@@ -72,21 +158,84 @@ fn footprint_of(key: [u8], value: [u8]?) -> Int {
   if value is some(bytes) { page.slot_size + key.size + bytes.size } else { 0 }
 }
 
-// Fetches those of the pages that the search didn't reach.
-fn PagedMap.open_all<E>(
+// Makes a draft for each region that has edits. It only fetches what the search didn't reach.
+fn PagedMap.draft_edits<E>(
   self,
-  ids: [PageId],
+  edits: [Edit],
   edit opened: Opened,
   fetch: fn(PageId) -> List<u8> fails E,
-) fails E | Refused {
-  for id in ids { @open_once(id, edit opened, fetch) }
+) -> List<Draft> fails E | Refused {
+  proved require @has_checked(opened)
+  proved require every one in edits {
+    one.hash == keyed_hash(@hash_key, one.key) and @has_room_for(one)
+  }
+
+  claim if succeeds { PagedMap.open never failed }
+  claim if succeeds {
+    placing.can_replace(@directory, @catalog, result, @options.page_size)
+  }
+
+  claim every store: Store, entries: Entries {
+    if @holds(store, entries) and serves(fetch, store) and are_in(old opened, store) {
+      not (fails Refused)
+        and (fails or every later: Entries {
+          if are_edits(edits, entries, later) { @would_hold_all(result, store, later) }
+        })
+    }
+  }
+
+  regions = @plan_regions(edits)
+  ids = regions.flat_map(region => region.ids)
+  proof planned_pages_are_in_use(self, edits, regions)
+  proof held_values(self, [])
+  for at, id in ids {
+    invariant @has_checked(opened) and every done in ids[..at] { opened.has(done) }
+    invariant every store: Store {
+      if @accepts_all(store) and serves(fetch, store) and are_in(old opened, store) {
+        are_in(opened, store)
+      }
+    }
+
+    @open_once(id, edit opened, fetch)
+  }
+
+  drafts = @draft_all(regions, opened)
+  proof edits_are_drafted(self, edits, regions, drafts, opened)
+  drafts
+}
+
+fn PagedMap.draft_all(self, regions: [Region], opened: Opened) -> List<Draft> {
+  proved require every region in regions { @can_draft(region, opened) }
+  claim @are_drafts_of(result, regions, opened)
+
+  var drafts = List<Draft>()
+  for at, region in regions {
+    invariant @are_drafts_of(drafts, regions[..at], opened)
+
+    drafts.push(@draft_region(region, opened))
+  }
+
+  drafts
 }
 
 fn PagedMap.draft_region(self, region: Region, opened: Opened) -> Draft {
+  proved require @can_draft(region, opened)
+  claim @is_draft_of(result, region, opened)
+
   keys = Set.of(region.edits.map(one => one.key))
+  prove every key: List<u8> { keys.has(key) == (edit_count(region.edits, key) > 0) }
   var chain = Chain.new(@options.page_size)
-  for id in region.ids { chain.push(opened[id].without(keys)) }
-  for Edit { hash, key, value, growth: _ } in region.edits {
+  for at, id in region.ids {
+    invariant chain.page_size == @options.page_size
+    invariant has_redone(chain, region.ids[..at], region.edits, [], opened)
+
+    chain.push(opened[id].without(keys))
+  }
+
+  for at, Edit { hash, key, value, growth: _ } in region.edits {
+    invariant chain.page_size == @options.page_size
+    invariant has_redone(chain, region.ids, region.edits, region.edits[..at], opened)
+
     if value is some(bytes) { chain.add(Entry { hash, key, value: bytes }) }
   }
 
@@ -94,26 +243,58 @@ fn PagedMap.draft_region(self, region: Region, opened: Opened) -> Draft {
 }
 
 fn PagedMap.commit_all(edit self, take drafts: List<Draft>) -> (List<Write>, List<PageId>) {
-  buckets = drafts.map(draft => draft.bucket)
-  depth_limit = @depth_limit_for(drafts)
-  changes =
-    placing.replace_buckets(edit @directory, edit @catalog, drafts, @options.page_size, depth_limit)
-
-  for bucket in buckets {
-    if @directory.bucket_of(u32(bucket.start())) == bucket { @directory.merge_empty(bucket) }
+  proved require placing.can_replace(@directory, @catalog, drafts, @options.page_size)
+  claim @options == old @options and @hash_key == old @hash_key and @size == old @size
+  claim @catalog.has_changed(old @catalog, result.0, result.1, @options.page_size)
+  claim @depth() <= max(old @depth(), @options.max_depth)
+  claim every before: Store, after: Store, entries: Entries {
+    if (old self).would_hold_all(old drafts, before, entries)
+        and catalog.lead(result.0, result.1, before, after) {
+      @is_backed_by(after)
+        and are_just(@directory, @catalog, @hash_key, after, entries)
+        and @has_regrouped(after, old self, before)
+    }
   }
 
+  buckets = drafts.map(draft => draft.bucket)
+  depth_limit = @depth_limit_for(drafts)
+  (writes, discards) =
+    placing.replace_buckets(edit @directory, edit @catalog, drafts, @options.page_size, depth_limit)
+
+  spec placed = @directory
+  @directory.merge_all_empty(buckets)
+  spec merged = @directory
+  proof linking.merging_is_sound(placed, merged, @catalog)
   @directory.shrink_toward(@tolerated_depth())
-  changes
+  prove @directory.has_merged_empty(placed)
+  prove every before: Store, after: Store, entries: Entries {
+    if (old self).would_hold_all(old drafts, before, entries)
+        and catalog.lead(writes, discards, before, after) {
+      @is_backed_by(after)
+        and are_just(@directory, @catalog, @hash_key, after, entries)
+        and @has_regrouped(after, old self, before)
+    }
+  } by {
+    commit_regroups(old self, placed, self, old drafts, before, after, entries, depth_limit)
+  }
+
+  (writes, discards)
 }
 
 // How far the directory may double, given the pages that will be in use once the drafts are split.
 // Those depend on how far it doubles, so this starts at the most, and comes down until they agree.
 fn PagedMap.depth_limit_for(self, drafts: [Draft]) -> Depth {
-  untouched = @page_count() - drafts.sum(draft => draft.fetched.size)
+  claim @depth() <= result <= max(@depth(), @options.max_depth)
+  claim every depth: Depth { depth <= result or not @options.always_afford(depth) }
+
+  untouched = @page_count() - drafts.sum(draft => i128(draft.fetched.size))
   var limit = @options.max_depth
   while limit > @depth() {
-    page_count = untouched + drafts.sum(draft => draft.pages_once_split(limit))
+    invariant limit <= @options.max_depth
+    invariant every depth: Depth { depth <= limit or not @options.always_afford(depth) }
+    decreases limit
+
+    page_count = untouched + drafts.sum(draft => i128(draft.pages_once_split(limit)))
     affordable = @options.depth_afforded_by(page_count)
     if affordable >= limit { return limit }
     limit = affordable

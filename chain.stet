@@ -33,8 +33,10 @@ pub fn Chain.push(edit self, take page: Page) {
 }
 
 // Adds an entry after all the others. The chain mustn't have its key already.
-pub fn Chain.add(edit self, entry: Entry) {
-  require entry.footprint() <= @page_size - page.header_size
+internal fn Chain.add(edit self, entry: Entry) {
+  proved require entry.footprint() <= @page_size - page.header_size
+  claim @items() == old @items() + [entry.item()]
+  claim keeps_only(@pages, old @pages)
 
   if edit @pages.last() is some(last) and entry.footprint() <= last.room() {
     last.add(entry)

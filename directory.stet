@@ -189,6 +189,21 @@ internal fn Directory.merge_empty(edit self, start: Prefix) {
   }
 }
 
+// Does the same for each of these prefixes that's still a bucket.
+pub fn Directory.merge_all_empty(edit self, starts: [Prefix]) {
+  claim @has_merged_empty(old self)
+
+  for start in starts {
+    invariant @has_merged_empty(old self) and @depth == old @depth
+
+    if @bucket_of(u32(start.start())) != start { continue }
+    spec earlier = self
+    proof bucket_is_whole(self, u32(start.start()))
+    @merge_empty(start)
+    proof merges_add_up(old self, earlier, self)
+  }
+}
+
 // Gives up the bits that no bucket uses, but stops at `depth`.
 pub fn Directory.shrink_toward(edit self, depth: Size) {
   claim @is_like(old self)

@@ -7,7 +7,15 @@ pub module
 
 must only panic explicitly
 
-part batching, merging, saving, searching, updating, terms/map, proofs/map
+part batching
+part merging
+part saving
+part searching
+part updating
+part terms/batching
+part terms/map
+part proofs/batching
+part proofs/map
 
 import siphash
 
@@ -15,7 +23,10 @@ import ./catalog { Catalog, all_have_size, write_count }
 import ./directory { Directory }
 import ./page { Entry, Page }
 import ./prefix { Prefix }
-import ./steps { Found, Outcome, check_sizes, play }
+import ./steps {
+  Found, Outcome, are_previous, check_sizes, entries_after, has_found, is_first_too_large,
+  is_first_unmet, overlay, play,
+}
 
 pub type Depth = prefix.Depth
 pub type PageSize = page.PageSize

@@ -9,11 +9,22 @@ data Region { prefix: Prefix, ids: List<PageId>, edits: List<Edit> }
 // Divides the edits among regions that are apart.
 fn PagedMap.plan_regions(self, edits: [Edit]) -> List<Region> {
   from edits
+  claim every region in result { @is_planned(region, edits) }
+  claim every hash: u32 { result.count(region => region.prefix.covers(hash)) <= 1 }
+  claim every one in edits {
+    any region in result { region.prefix.covers(one.hash) }
+  }
 
   merges = @plan_merges(edits)
-  edits
-    .group_by(one => @region_of(one.hash, merges))
-    .map((prefix, group) => Region { prefix, ids: @pages_under(prefix), edits: group })
+  groups = edits.group_by(one => @region_of(one.hash, merges)).into_list()
+  proof widest_are_apart(self, merges)
+  prove every group in groups { @is_widest(group.0, merges) }
+  prove every group in groups {
+    identical(group.1, edits.filter(one => group.0.covers(one.hash)))
+  }
+
+  proof groups_are_apart(self, merges, groups)
+  groups.map(((prefix, group)) => Region { prefix, ids: @pages_under(prefix), edits: group })
 }
 
 // The total footprint that the entries under each prefix will have.
@@ -22,23 +33,46 @@ type Loads = Map<Prefix, i128>
 // Returns each prefix whose halves both have entries, and are sparse enough to merge. A merge with
 // an empty bucket needs no page, so it's left to `commit_all` unless another follows it.
 fn PagedMap.plan_merges(self, edits: [Edit]) -> Set<Prefix> {
+  claim every merge in result { @directory.is_aligned(merge) }
+
+  prove every hash: u32 { @directory.is_aligned(@directory.bucket_of(hash)) } by {
+    directory.bucket_is_whole(@directory, hash)
+  }
+
   var loads = Loads(), shrunk = List<Prefix>()
   for bucket, group in edits.group_by(one => @directory.bucket_of(one.hash)) {
+    invariant @are_whole(loads)
+
+    prove @directory.bucket_of(group[0].hash) == bucket
     growth = group.sum(one => i128(one.growth))
+    prove -(group.size << 63) <= growth <= group.size << 63
     loads[bucket] = @load_of(bucket) + growth
     if growth < 0 { shrunk.push(bucket) }
   }
 
   var merges = Set<Prefix>()
-  for bucket in shrunk { @merge_upward(bucket, edit loads, edit merges) }
+  for bucket in shrunk {
+    invariant @are_whole(loads) and every merge in merges { @directory.is_aligned(merge) }
+
+    @merge_upward(bucket, edit loads, edit merges)
+  }
+
   merges
 }
 
 // Joins a bucket with its sibling for as long as the two are sparse, or either is empty. It stops
 // at a sibling that's split further. If that merges later, it will find this load and go on.
 fn PagedMap.merge_upward(self, start: Prefix, edit loads: Loads, edit merges: Set<Prefix>) {
+  proved require @are_whole(loads)
+  claim @are_whole(loads)
+  claim every merge in merges { (old merges).has(merge) or @directory.is_aligned(merge) }
+
   var bucket = start
   while bucket.depth > 0 and loads.get(bucket) is some(own) {
+    invariant @are_whole(loads)
+    invariant every merge in merges { (old merges).has(merge) or @directory.is_aligned(merge) }
+    decreases bucket.depth
+
     sibling = bucket.sibling()
     other = loads.get(sibling) else @load_of(@directory.sibling_of(bucket) else return)
     both_have_entries = own > 0 and other > 0
@@ -52,12 +86,22 @@ fn PagedMap.merge_upward(self, start: Prefix, edit loads: Loads, edit merges: Se
   }
 }
 
-fn PagedMap.load_of(self, bucket: Prefix) -> i128 { @catalog.used_by(@pages_of(bucket)) }
+fn PagedMap.load_of(self, bucket: Prefix) -> i128 {
+  claim 0 <= result <= 1 << 90
+
+  @catalog.used_by(@pages_of(bucket))
+}
 
 // The widest merge that covers the hash, or else its bucket.
 fn PagedMap.region_of(self, hash: u32, merges: Set<Prefix>) -> Prefix {
+  claim result.covers(hash) and @is_widest(result, merges)
+
   bucket = @directory.bucket_of(hash)
+  proof directory.bucket_is_whole(@directory, hash)
+  proof ancestors_are_shared(hash)
   for depth in 0..bucket.depth {
+    invariant every fewer in 0..depth { not merges.has(Prefix.of_hash(hash, fewer)) }
+
     if merges.has(Prefix.of_hash(hash, depth)) { return Prefix.of_hash(hash, depth) }
   }
 
@@ -66,12 +110,67 @@ fn PagedMap.region_of(self, hash: u32, merges: Set<Prefix>) -> Prefix {
 
 // The pages of all the buckets that make up a region.
 fn PagedMap.pages_under(self, region: Prefix) -> List<PageId> {
+  claim if @directory.is_aligned(region) { @has_pages_under(region, result) }
+
   var ids = List<PageId>(), start = region.start()
   while start < region.end() {
+    invariant 0 <= region.start() <= start
+    invariant if @directory.is_aligned(region) { @has_pages_up_to(start, region, ids) }
+    decreases region.end() - start
+
     bucket = @directory.bucket_of(u32(start))
+    proof one_more_chain(self, u32(start), region, ids)
     ids.append(@pages_of(bucket))
     start = bucket.end()
   }
 
   ids
+}
+
+spec fn PagedMap.is_planned(self, region: Region, edits: [Edit]) -> Bool {
+  @has_pages_under(region.prefix, region.ids)
+    and identical(region.edits, edits.filter(one => region.prefix.covers(one.hash)))
+}
+
+// Each prefix is made of whole buckets, and no sum of two loads can overflow.
+spec fn PagedMap.are_whole(self, loads: Loads) -> Bool {
+  every loaded, load in loads {
+    @directory.is_aligned(loaded) and -(1 << 120) <= load <= 1 << 120
+  }
+}
+
+// It's a merge or a bucket, and no merge is wider.
+spec fn PagedMap.is_widest(self, region: Prefix, merges: Set<Prefix>) -> Bool {
+  (merges.has(region) or @directory.is_bucket(region)) and every hash: u32, depth: Depth {
+    if region.covers(hash) and depth < region.depth { not merges.has(Prefix.of_hash(hash, depth)) }
+  }
+}
+
+// These are all the pages under the prefix, and so they have just its entries.
+spec fn PagedMap.has_pages_under(self, region: Prefix, ids: [PageId]) -> Bool {
+  @are_all_under(region, ids) and every store: Store, item: Item {
+    if @is_backed_by(store) {
+      items_at(store, ids).count_of(item)
+        == if region.covers(item.hash) { @count_of(store, item) } else { 0 }
+    }
+  }
+}
+
+// The same, of the whole buckets from the prefix's start up to `end`.
+spec fn PagedMap.has_pages_up_to(self, end: Int, region: Prefix, ids: [PageId]) -> Bool {
+  end <= region.end()
+    and (every hash: u32 {
+      if region.start() <= hash < end { @directory.bucket_of(hash).end() <= end }
+    })
+    and (every id: PageId {
+      ids.count_of(id) == one_if(any hash: u32 {
+        region.start() <= hash < end and chain_for(@directory, @catalog, hash).has(id)
+      })
+    })
+    and every store: Store, item: Item {
+      if @is_backed_by(store) {
+        items_at(store, ids).count_of(item)
+          == if region.start() <= item.hash < end { @count_of(store, item) } else { 0 }
+      }
+    }
 }

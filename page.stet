@@ -202,9 +202,20 @@ pub fn Page.add_all(edit self, other: Page) {
 // Returns a page of the entries that have other keys than these. If they all do, that page is this
 // one, and so it needn't be written again.
 pub fn Page.without(self, keys: Set<[u8]>) -> Page {
+  claim result.size() == @size()
+  claim result.items() == @items().filter(item => not keys.has(item.key))
+  claim result.stored_as is none or result == self
+
   var rest = Page.new(@size())
   for index in 0..@count {
+    invariant rest.items() == @items()[..index].filter(item => not keys.has(item.key))
+    invariant rest.size() == @size() and rest.used() <= total_footprint(@items()[..index])
+
     entry = @entry_at(index)
+    prove total_footprint(@items()[..index]) + entry.footprint() <= @used() by {
+      prove @items() == @items()[..index] + [entry.item()] + @items()[index + 1..]
+    }
+
     if not keys.has(entry.key) { rest.add(entry) }
   }
 

@@ -2,7 +2,7 @@
 
 must only panic explicitly
 
-part terms/placing, proofs/placing
+part terms/placing, terms/drafts, proofs/placing, proofs/drafts
 
 import ./catalog { Catalog, Write, has_writes, lead, write_count }
 import ./chain { Chain, are_from, kept_count, one_if, spills_only_if_full }
@@ -104,11 +104,78 @@ internal fn replace_buckets(
   page_size: PageSize,
   depth_limit: Depth,
 ) -> (List<Write>, List<PageId>) {
+  proved require is_sound(directory, catalog) and can_replace(directory, catalog, drafts, page_size)
+  claim is_sound(directory, catalog)
+  claim catalog.has_changed(old catalog, result.0, result.1, page_size)
+  claim every before: Store, after: Store {
+    if is_backed_by(old directory, old catalog, before, page_size)
+        and (every draft in old drafts { draft.is_from(before) })
+        and lead(result.0, result.1, before, after) {
+      is_backed_by(directory, catalog, after, page_size)
+        and holds_drafts(
+          directory,
+          catalog,
+          after,
+          old directory,
+          old catalog,
+          before,
+          old drafts,
+          depth_limit,
+        )
+    }
+  }
+
+  claim is_same_outside_all(directory, old directory, old drafts)
+  claim has_grown_for_a_bucket(directory, old directory, depth_limit)
+
   fetched = drafts.flat_map(draft => draft.fetched)
+  proof drafts_have_their_pages(directory, catalog, drafts, page_size)
   placements = split_all(edit directory, drafts, depth_limit)
+  prove has_grown_for_a_bucket(directory, old directory, depth_limit) by {
+    deepest_is_a_bucket(directory, placements)
+  }
+
   freed = release_changed(edit catalog, fetched, placements)
+  proof buckets_are_vacated(
+    old directory,
+    old catalog,
+    directory,
+    catalog,
+    old drafts,
+    placements,
+    fetched,
+    freed,
+    page_size,
+    depth_limit,
+  )
+  spec (released, plan) = (catalog, placements)
   writes = place_all(edit directory, edit catalog, placements, page_size)
-  (writes, freed.filter(id => not catalog.has(id)))
+  discards = freed.filter(id => not catalog.has(id))
+  proof changes_add_up(
+    old catalog,
+    released,
+    catalog,
+    fetched,
+    plan,
+    freed,
+    writes,
+    discards,
+    page_size,
+  )
+  proof replacing_all_refiles(
+    old directory,
+    old catalog,
+    released,
+    directory,
+    catalog,
+    old drafts,
+    plan,
+    writes,
+    discards,
+    page_size,
+    depth_limit,
+  )
+  (writes, discards)
 }
 
 // Empties each draft's bucket, and splits it to fit.
@@ -117,10 +184,38 @@ fn split_all(
   take drafts: List<Draft>,
   depth_limit: Depth,
 ) -> List<Placement> {
+  proved require every hash: u32 { drafted(drafts, hash) <= 1 }
+  proved require every draft in drafts { directory.is_aligned(draft.bucket) }
+  claim has_split_for(directory, old directory, old drafts, result, depth_limit)
+  claim are_cut_from(result, old drafts, depth_limit)
+
   var placements = List<Placement>()
-  for draft in take drafts {
+  for at, draft in take drafts {
+    spec done = (old drafts)[..at]
+
+    invariant has_split_for(directory, old directory, done, placements, depth_limit)
+    invariant are_cut_from(placements, done, depth_limit)
+
+    spec (earlier, whole) = (directory, draft)
+    prove (old drafts)[..at + 1] == done + [draft]
+    prove every hash: u32 { not draft.bucket.covers(hash) or drafted(done, hash) == 0 } by {
+      prove old drafts == done + [draft] + (old drafts)[at + 1..]
+    }
+
     directory.assign(draft.bucket, none)
-    placements.append(split_to_fit(edit directory, draft.bucket, take draft.chain, depth_limit))
+    parts = split_to_fit(edit directory, draft.bucket, take draft.chain, depth_limit)
+    proof one_more_cut(placements, done, parts, whole, depth_limit)
+    proof one_more_split(
+      old directory,
+      earlier,
+      directory,
+      placements,
+      done,
+      parts,
+      whole,
+      depth_limit,
+    )
+    placements.append(parts)
   }
 
   placements
@@ -178,18 +273,19 @@ fn should_split(bucket: Prefix, chain: Chain, depth_limit: Depth) -> Bool {
 }
 
 // How many pages `split_to_fit` would leave of this draft.
-pub fn Draft.pages_once_split(self, depth_limit: Depth) -> Size {
+pub fn Draft.pages_once_split(self, depth_limit: Depth) -> Int {
   if @chain.pages.size <= 1 { return @chain.pages.size }  // This spares most drafts a copy.
   count_split(@bucket, @chain, depth_limit)
 }
 
-fn count_split(bucket: Prefix, take chain: Chain, depth_limit: Depth) -> Size {
+fn count_split(bucket: Prefix, take chain: Chain, depth_limit: Depth) -> Int {
   decreases prefix.hash_bits - bucket.depth
 
   if not should_split(bucket, chain, depth_limit) { return chain.pages.size }
   (low, high) = bucket.halves()
   (low_chain, high_chain) = chain.split(low)
-  count_split(low, low_chain, depth_limit) + count_split(high, high_chain, depth_limit)
+  count_split(low, low_chain, depth_limit).checked_add(count_split(high, high_chain, depth_limit))
+    else panic("the count of pages has overflowed")
 }
 
 // Releases each fetched page that no placement keeps as it is. Returns the ids that are now free.

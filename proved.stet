@@ -1,14 +1,23 @@
 // Laws about several calls, each as a function that makes them. This file is only here for its
 // proofs, and the package's users can't import it.
 
-import ./loosepages { Changes, Depth, Entries, Options, PageId, PagedMap, TooLarge }
+import ./loosepages {
+  BatchStep, Changes, ConditionUnmet, Depth, Entries, Options, PageId, PagedMap, StepTooLarge,
+  TooLarge,
+}
 import ./page
+import ./steps as batches
 
 // The caller's pages. The laws hold whatever bytes these have, and whichever are missing.
 pub type Pages = Map<PageId, List<u8>>
 
 // A save either succeeds or fails. A restart saves the map, and goes on with the restored one.
-pub type Step = put(List<u8>, List<u8>, Pages) | remove(List<u8>, Pages) | save(Bool) | restart
+pub type Step =
+  | put(List<u8>, List<u8>, Pages)
+  | remove(List<u8>, Pages)
+  | batch(List<BatchStep>, Pages)
+  | save(Bool)
+  | restart
 
 pub data StoreFailed {}
 
@@ -24,6 +33,10 @@ fn take_step(edit map: PagedMap, step: Step) -> Changes {
   match step {
     :put(key, value, pages) => map.put(key, value, id => fetch(pages, id))
     :remove(key, pages) => map.remove(key, id => fetch(pages, id))
+    :batch(steps, pages) => {
+      changes = map.batch(steps, id => fetch(pages, id))
+      Changes { writes: changes.writes, discards: changes.discards }
+    }
     :save(is_stored) => {
       _ = map.save(_ => if not is_stored { fail StoreFailed {} })
       Changes {}
@@ -38,7 +51,13 @@ fn take_step(edit map: PagedMap, step: Step) -> Changes {
 }
 
 // Every call ends, whatever bytes it's given as a save or as a page.
-pub fn use_any_save(saved: [u8], steps: [Step], key: [u8], pages: Pages) -> List<u8>? {
+pub fn use_any_save(
+  saved: [u8],
+  steps: [Step],
+  key: [u8],
+  keys: [List<u8>],
+  pages: Pages,
+) -> List<u8>? {
   claim terminates
 
   var map = PagedMap.restore(saved)
@@ -47,11 +66,13 @@ pub fn use_any_save(saved: [u8], steps: [Step], key: [u8], pages: Pages) -> List
   }
 
   for id in map.pages_for(key) + map.page_ids() { _ = map.entries_in(id, fetch(pages, id)) }
+  _ = map.pages_for_many(keys)
+  _ = map.get_many(keys, id => fetch(pages, id))
   map.get(key, id => fetch(pages, id))
 }
 
-// Once a put or a removal has overwritten a page, discarded it or stopped using it, that page is
-// never accepted again, whatever is done afterward.
+// Once a put, a removal or a batch has overwritten a page, discarded it or stopped using it, that
+// page is never accepted again, whatever is done afterward.
 pub fn accepts_replaced_page(
   edit map: PagedMap,
   id: PageId,
@@ -76,7 +97,7 @@ pub fn accepts_replaced_page(
   true
 }
 
-// No put or removal writes or discards a page of the last save, until another save succeeds.
+// No put, removal or batch writes or discards a page of the last save, until another save succeeds.
 pub fn touches_saved_page(edit map: PagedMap, id: PageId, later_steps: [Step]) -> Bool {
   claim not result
 
@@ -95,7 +116,7 @@ pub fn touches_saved_page(edit map: PagedMap, id: PageId, later_steps: [Step]) -
 
 // The laws below are about a caller who keeps its pages, and applies each change to them.
 
-pub type Edit = put(List<u8>, List<u8>) | remove(List<u8>) | save
+pub type Edit = put(List<u8>, List<u8>) | remove(List<u8>) | batch(List<BatchStep>) | save
 
 fn kept_page(pages: Pages, id: PageId) -> List<u8> { pages.get(id) else [] }
 
@@ -162,6 +183,14 @@ fn make_edit(edit map: PagedMap, edit pages: Pages, step: Edit) {
       apply(edit pages, changes)
       proof loosepages.spills_stay_rare(old map, old pages, map, pages)
     }
+    :batch(steps) => {
+      changes = map.batch(steps, id => kept_page(pages, id)) catch StepTooLarge { .. }
+          | ConditionUnmet { .. } {
+        return
+      }
+
+      apply(edit pages, Changes { writes: changes.writes, discards: changes.discards })
+    }
     :save => {
       apply(edit pages, Changes { discards: map.save(_ => {}) })
       prove map.reads_alike(old pages, pages)
@@ -175,7 +204,15 @@ spec fn edited(entries: Entries, step: Edit, limit: Int) -> Entries {
   match step {
     :put(key, value) if key.size + value.size <= limit => entries.with_entry(key, value)
     :remove(key) => entries.without(key)
+    :batch(steps) if can_do(entries, steps, limit) => batches.entries_after(entries, steps)
     else => entries
+  }
+}
+
+// Each step's entry fits, and its condition is met once the steps before it are done.
+spec fn can_do(entries: Entries, steps: [BatchStep], limit: Int) -> Bool {
+  every at, step in steps {
+    step.fits(limit) and step.allows(batches.value_before(entries, steps, at))
   }
 }
 
@@ -199,8 +236,8 @@ pub fn look_up_after(secret: [u8; 16], options: Options, steps: [Edit], key: [u8
   map.get(key, id => kept_page(pages, id))
 }
 
-// Whatever puts and removals follow a save, restoring it gives a map that has the entries that were
-// saved, in the pages as they then are.
+// Whatever puts, removals and batches follow a save, restoring it gives a map that has the entries
+// that were saved, in the pages as they then are.
 pub fn crash_after(edit map: PagedMap, edit pages: Pages, steps: [Edit]) -> PagedMap? {
   claim every entries: Entries {
     if succeeds and result is some(restored) and (old map).holds(old pages, entries) {

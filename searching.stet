@@ -5,10 +5,38 @@ part of loosepages
 // The pages that a call has fetched and checked so far.
 type Opened = Map<PageId, Page>
 
+// A bucket, and the keys that are in it.
+type Group = (Prefix, List<[u8]>)
+
 // Names the pages of all these keys' chains, in ascending order and once each.
 pub fn PagedMap.pages_for_many(self, keys: [List<u8>]) -> List<PageId> {
+  claim result.is_sorted()
+  claim every id: PageId {
+    result.count_of(id) == one_if(any key in keys { @chain_of(key).has(id) })
+  }
+
+  groups = @by_bucket(keys.map(key => key[..]))
   var ids = List<PageId>()
-  for bucket, _ in @by_bucket(keys.map(key => key[..])) { ids.append(@pages_of(bucket)) }
+  for at, (bucket, _) in groups {
+    invariant every id: PageId {
+      ids.count_of(id) == one_if(any done in groups[..at] { @chain_in(done.0).has(id) })
+    }
+
+    proof chains_differ(self, groups, at)
+    ids.append(@pages_of(bucket))
+  }
+
+  proof groups_have_chains(self, groups)
+  prove every key in keys {
+    any group in groups { @chain_of(key) == @chain_in(group.0) }
+  }
+
+  prove every group in groups {
+    any key in keys { @chain_of(key) == @chain_in(group.0) }
+  } by {
+    prove any key in keys { key == group.1[0] }
+  }
+
   ids.sorted()
 }
 
@@ -18,8 +46,26 @@ pub fn PagedMap.get_many<E>(
   keys: [List<u8>],
   fetch: fn(PageId) -> List<u8> fails E,
 ) -> List<List<u8>?> fails E | Refused {
+  // Given the current pages, it refuses none, and answers as a plain map would.
+  claim every store: Store, entries: Entries {
+    if @holds(store, entries) and serves(fetch, store) {
+      not (fails Refused)
+        and (fails
+          or result.size == keys.size and every at, key in keys { result[at] == entries.get(key) })
+    }
+  }
+
+  claim if succeeds { PagedMap.open never failed }
+
   var found = Found()
-  for bucket, group in @by_bucket(keys.map(key => key[..])) {
+  groups = @by_bucket(keys.map(key => key[..]))
+  for at, (bucket, group) in groups {
+    invariant every store: Store, entries: Entries {
+      if @holds(store, entries) and serves(fetch, store) {
+        has_found_groups(found, groups[..at], entries)
+      }
+    }
+
     // No page is needed again, so only one chain's are held at a time.
     var opened = Opened()
     @search_chain(bucket, group, edit found, edit opened, fetch)
@@ -28,10 +74,19 @@ pub fn PagedMap.get_many<E>(
   keys.map(key => copy found.get(key))
 }
 
-fn PagedMap.by_bucket(self, keys: [[u8]]) -> Map<Prefix, List<[u8]>> {
+fn PagedMap.by_bucket(self, keys: [[u8]]) -> List<Group> {
   from keys
+  claim every key in keys {
+    any group in result { group.1.has(key) }
+  }
 
-  keys.group_by(key => @directory.bucket_of(@hash_of(key)))
+  claim every group in result {
+    group.1.size > 0 and every key in group.1 { keys.has(key) and @bucket_for(key) == group.0 }
+  }
+
+  claim result.all_distinct(group => group.0)
+
+  keys.group_by(key => @directory.bucket_of(@hash_of(key))).into_list()
 }
 
 // Goes along a bucket's chain until it has found all the keys. It reads each entry once, and
@@ -45,13 +100,49 @@ fn PagedMap.search_chain<E>(
   fetch: fn(PageId) -> List<u8> fails E,
 ) fails E | Refused {
   from keys
-
-  var missing = Set.of(keys)
-  for id in @pages_of(bucket) {
-    if missing.is_empty() { break }
-    @open_once(id, edit opened, fetch)
-    search_page(opened[id], edit missing, edit found)
+  proved require @has_checked(opened) and every key in keys { @bucket_for(key) == bucket }
+  claim @has_checked(opened)
+  claim if succeeds { PagedMap.open never failed }
+  claim if opened.is_empty() { (old opened).is_empty() and found.size == old found.size }
+  claim every key, _ in old found { found.has(key) }
+  claim every store: Store, entries: Entries {
+    if @holds(store, entries)
+        and serves(fetch, store)
+        and are_in(old opened, store)
+        and are_among(old found, entries) {
+      not (fails Refused)
+        and are_in(opened, store)
+        and are_among(found, entries)
+        and (fails or every key in keys { found.has(key) == entries.has(key) })
+    }
   }
+
+  proof held_values(self, [])
+  var missing = Set.of(keys)
+  ids = @pages_of(bucket)
+  for at, id in ids {
+    invariant @has_checked(opened)
+    invariant if opened.is_empty() { (old opened).is_empty() and found.size == old found.size }
+    invariant every key, _ in old found { found.has(key) }
+    invariant every key in keys { missing.has(key) or found.has(key) }
+    invariant every store: Store, entries: Entries {
+      if @holds(store, entries)
+          and serves(fetch, store)
+          and are_in(old opened, store)
+          and are_among(old found, entries) {
+        are_in(opened, store)
+          and are_among(found, entries)
+          and every item in items_at(store, ids[..at]) { not missing.has(item.key) }
+      }
+    }
+
+    if missing.is_empty() { return }
+    @open_once(id, edit opened, fetch)
+    proof page_has_held_values(self, id)
+    search_page(opened, id, edit missing, edit found)
+  }
+
+  proof chain_has_held_keys(self, bucket)
 }
 
 fn PagedMap.open_once<E>(
@@ -60,15 +151,80 @@ fn PagedMap.open_once<E>(
   edit opened: Opened,
   fetch: fn(PageId) -> List<u8> fails E,
 ) fails E | Refused {
+  proved require @has_checked(opened)
+  claim @has_checked(opened)
+  claim if succeeds { opened.has(id) and PagedMap.open never failed }
+  claim every other, _ in old opened { opened.has(other) }
+  claim every store: Store {
+    if @accepts_all(store)
+        and serves(fetch, store)
+        and are_in(old opened, store)
+        and @catalog.has(id) {
+      not (fails Refused) and are_in(opened, store)
+    }
+  }
+
   if not opened.has(id) { opened[id] = @open(id, fetch(id)) }
 }
 
-fn search_page(searched: Page, edit missing: Set<[u8]>, edit found: Found) {
+// Moves each of the page's keys that was missing to those that are found.
+fn search_page(opened: Opened, id: PageId, edit missing: Set<[u8]>, edit found: Found) {
+  proved require opened.has(id)
+  claim has_searched(opened[id].items(), missing, found, old missing, old found)
+
+  searched = opened[id]
   for index in 0..searched.count {
+    invariant has_searched(searched.items()[..index], missing, found, old missing, old found)
+
     entry = searched.entry_at(index)
     at = missing.position(entry.key) else continue
     key = missing.key_at(at)
     found[key] = entry.value
     missing.swap_remove(key)
+  }
+}
+
+spec fn PagedMap.bucket_for(self, key: [u8]) -> Prefix {
+  @directory.bucket_of(keyed_hash(@hash_key, key))
+}
+
+spec fn PagedMap.has_checked(self, opened: Opened) -> Bool {
+  every id, checked in opened {
+    checked.size() == @options.page_size and checked.stored_as == id
+  }
+}
+
+// The store has these pages' entries.
+spec fn are_in(opened: Opened, store: Store) -> Bool {
+  every id, checked in opened { checked.items() == items_in(bytes_at(store, id)) }
+}
+
+spec fn are_among(found: Found, entries: Entries) -> Bool {
+  every key, value in found { entries.get(key) == value }
+}
+
+spec fn has_searched(
+  items: [Item],
+  missing: Set<[u8]>,
+  found: Found,
+  was_missing: Set<[u8]>,
+  was_found: Found,
+) -> Bool {
+  (every item in items { not missing.has(item.key) })
+    and (every key in missing { was_missing.has(key) })
+    and (every key in was_missing { missing.has(key) or found.has(key) })
+    and (every key, _ in was_found { found.has(key) })
+    and every key, value in found {
+      was_found.get(key) == value or any item in items { item.key == key and item.value == value }
+    }
+}
+
+spec fn PagedMap.chain_in(self, bucket: Prefix) -> [PageId] {
+  chain_for(@directory, @catalog, u32(bucket.start()))
+}
+
+spec fn has_found_groups(found: Found, groups: [Group], entries: Entries) -> Bool {
+  are_among(found, entries) and every group in groups {
+    every key in group.1 { found.has(key) or not entries.has(key) }
   }
 }

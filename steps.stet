@@ -2,6 +2,8 @@
 
 must only panic explicitly
 
+part terms/steps
+
 // What a step requires of its key, once the batch's earlier steps are done. A key that has an empty
 // value isn't absent.
 pub type Condition = always | if_absent | if_value(List<u8>)
@@ -46,6 +48,9 @@ StepTooLarge is Shown {
 }
 
 pub fn check_sizes(steps: [BatchStep], limit: Int) fails StepTooLarge {
+  claim fails == any step in steps { not step.fits(limit) }
+  claim if fails StepTooLarge(error) { is_first_too_large(error, steps, limit) }
+
   for position, step in steps {
     value = step.value else continue
     size = step.key.size + value.size
@@ -68,9 +73,28 @@ pub data Outcome {
 // Does the steps in order, starting from the values that their keys were found to have.
 pub fn play(steps: [BatchStep], found: Found) -> Outcome fails ConditionUnmet {
   from steps
+  claim every entries: Entries {
+    if has_found(found, steps, entries) {
+      (if fails ConditionUnmet(error) { is_first_unmet(error, steps, entries) })
+        and (fails or result.comes_of(steps, entries))
+    }
+  }
+
+  claim if succeeds { result.is_drawn_from(steps) }
+  claim if succeeds and found.is_empty() { result.gain >= 0 }
 
   var outcome = Outcome {}
   for position, step in steps {
+    invariant every entries: Entries {
+      if has_found(found, steps, entries) { outcome.comes_of(steps[..position], entries) }
+    }
+
+    invariant outcome.is_drawn_from(steps[..position])
+    invariant -position <= outcome.gain <= position
+    invariant if found.is_empty() {
+      outcome.gain == outcome.values.values().count(value => value is not none)
+    }
+
     previous: List<u8>? = if outcome.values.put(step.key, step.value) is some(latest) {
       latest
     } else {

@@ -4,7 +4,7 @@
 part of loosepages
 
 import ./catalog { items_at }
-import ./chain { Chain, are_from, one_if }
+import ./chain { Chain, are_from, kept_count, one_if }
 import ./filing { filed_count, is_fitted, items_for }
 import ./linking { chain_for, is_under }
 import ./page { Item, bytes_at, is_value_in, items_in }
@@ -165,8 +165,13 @@ fn PagedMap.affordable_depth(self) -> Depth {
   @options.depth_afforded_by(@page_count())
 }
 
-fn Options.depth_afforded_by(self, page_count: Int) -> Depth {
-  slots = u64(max(page_count, 1)) * @max_slots_per_page
+fn Options.depth_afforded_by(self, page_count: i128) -> Depth {
+  spec affordable = max(page_count, 1) * @max_slots_per_page
+  claim result <= @max_depth and 1 << result <= affordable
+  claim result == @max_depth or 1 << (result + 1) > affordable
+
+  // A page for each hash affords any depth.
+  slots = u64(page_count.clamp(1, prefix.hash_count)) * @max_slots_per_page
   min(slots.bit_width() - 1, @max_depth)
 }
 

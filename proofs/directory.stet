@@ -99,3 +99,20 @@ proof fn halving_keeps_slots(before: [Slot], after: [Slot], depth: Depth) {
     prove is_whole(before, depth, hash)
   }
 }
+
+proof fn merges_add_up(first: Directory, second: Directory, third: Directory) {
+  require second.has_merged_empty(first), third.has_merged_empty(second)
+  claim third.has_merged_empty(first)
+
+  prove every hash: u32, other: u32 {
+    if second.bucket_of(hash).covers(other) { third.bucket_of(hash).covers(other) }
+  } by {
+    prefix.nest(third.bucket_of(hash), second.bucket_of(hash), hash)
+  }
+
+  prove every hash: u32, other: u32 {
+    if third.bucket_of(hash).covers(other) { third.bucket_of(other) == third.bucket_of(hash) }
+  } by {
+    bucket_is_whole(third, hash)
+  }
+}

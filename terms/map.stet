@@ -64,7 +64,7 @@ spec fn PagedMap.count_of(self, store: Store, item: Item) -> Int {
 }
 
 // The keys and values that a map ought to have.
-pub type Entries = SpecMap<List<u8>, List<u8>>
+pub type Entries = steps.Entries
 
 // The store has the map's current pages, and those have just these entries. Each is there once, in
 // the page that its hash selects or in that page's overflow chain.
