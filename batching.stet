@@ -43,6 +43,9 @@ pub fn PagedMap.batch<E>(
     }
   }
 
+  // It opens each page that it fetches, and none twice.
+  claim before PagedMap.open(_, id, _) { is_unopened(id) }
+
   claim @options == old @options
   claim (fails StepTooLarge) == any step in steps { not step.fits(old @max_entry_size()) }
   claim if fails StepTooLarge(error) {
@@ -93,7 +96,8 @@ fn PagedMap.search_for<E>(
   from steps
   proved require opened.is_empty()
   claim @has_checked(opened)
-  claim if succeeds { PagedMap.open never failed }
+  claim before PagedMap.open(_, next, _) { not (old opened).has(next) and is_unopened(next) }
+  claim if succeeds { has_kept(opened, old opened) }
   claim if succeeds and opened.is_empty() { result.is_empty() }
   claim every store: Store, entries: Entries {
     if @holds(store, entries) and serves(fetch, store) {
@@ -104,6 +108,7 @@ fn PagedMap.search_for<E>(
   var found = Found()
   groups = @by_bucket(steps.map(step => step.key[..]))
   for at, (bucket, keys) in groups {
+    invariant has_kept(opened, old opened)
     invariant @has_checked(opened) and (found.is_empty() or not opened.is_empty())
     invariant every store: Store, entries: Entries {
       if @holds(store, entries) and serves(fetch, store) {
@@ -170,7 +175,8 @@ fn PagedMap.draft_edits<E>(
     one.hash == keyed_hash(@hash_key, one.key) and @has_room_for(one)
   }
 
-  claim if succeeds { PagedMap.open never failed }
+  claim before PagedMap.open(_, next, _) { not (old opened).has(next) and is_unopened(next) }
+  claim if succeeds { has_kept(opened, old opened) }
   claim if succeeds {
     placing.can_replace(@directory, @catalog, result, @options.page_size)
   }
@@ -189,6 +195,7 @@ fn PagedMap.draft_edits<E>(
   proof planned_pages_are_in_use(self, edits, regions)
   proof held_values(self, [])
   for at, id in ids {
+    invariant has_kept(opened, old opened)
     invariant @has_checked(opened) and every done in ids[..at] { opened.has(done) }
     invariant every store: Store {
       if @accepts_all(store) and serves(fetch, store) and are_in(old opened, store) {

@@ -55,16 +55,30 @@ pub fn PagedMap.get_many<E>(
     }
   }
 
+  // It opens each page that it fetches, and none twice. Each is in the chain of one of the keys.
+  claim before PagedMap.open(_, id, _) {
+    is_unopened(id) and any key in keys { @chain_of(key).has(id) }
+  }
+
   claim if succeeds { PagedMap.open never failed }
 
   var found = Found()
   groups = @by_bucket(keys.map(key => key[..]))
+  proof groups_have_chains(self, groups)
   for at, (bucket, group) in groups {
+    invariant PagedMap.open never failed
+      and every PagedMap.open(_, id, _) returned _ {
+        any done in groups[..at] { @chain_in(done.0).has(id) }
+      }
+
     invariant every store: Store, entries: Entries {
       if @holds(store, entries) and serves(fetch, store) {
         has_found_groups(found, groups[..at], entries)
       }
     }
+
+    proof chains_differ(self, groups, at)
+    prove any key in keys { key == group[0] }
 
     // No page is needed again, so only one chain's are held at a time.
     var opened = Opened()
@@ -102,7 +116,10 @@ fn PagedMap.search_chain<E>(
   from keys
   proved require @has_checked(opened) and every key in keys { @bucket_for(key) == bucket }
   claim @has_checked(opened)
-  claim if succeeds { PagedMap.open never failed }
+  claim before PagedMap.open(_, next, _) { not (old opened).has(next) and is_unopened(next) }
+  claim if succeeds { has_kept(opened, old opened) }
+  claim before PagedMap.open(_, next, _) { @chain_in(bucket).has(next) }
+  claim every PagedMap.open(_, id, _) returned _ { @chain_in(bucket).has(id) }
   claim if opened.is_empty() { (old opened).is_empty() and found.size == old found.size }
   claim every key, _ in old found { found.has(key) }
   claim every store: Store, entries: Entries {
@@ -121,6 +138,8 @@ fn PagedMap.search_chain<E>(
   var missing = Set.of(keys)
   ids = @pages_of(bucket)
   for at, id in ids {
+    invariant has_kept(opened, old opened)
+    invariant every PagedMap.open(_, done, _) returned _ { ids.has(done) }
     invariant @has_checked(opened)
     invariant if opened.is_empty() { (old opened).is_empty() and found.size == old found.size }
     invariant every key, _ in old found { found.has(key) }
@@ -153,8 +172,9 @@ fn PagedMap.open_once<E>(
 ) fails E | Refused {
   proved require @has_checked(opened)
   claim @has_checked(opened)
-  claim if succeeds { opened.has(id) and PagedMap.open never failed }
-  claim every other, _ in old opened { opened.has(other) }
+  claim before PagedMap.open(_, next, _) { not (old opened).has(next) and is_unopened(next) }
+  claim if succeeds { has_kept(opened, old opened) }
+  claim if succeeds { opened.has(id) }
   claim every store: Store {
     if @accepts_all(store)
         and serves(fetch, store)
@@ -192,6 +212,15 @@ spec fn PagedMap.has_checked(self, opened: Opened) -> Bool {
   every id, checked in opened {
     checked.size() == @options.page_size and checked.stored_as == id
   }
+}
+
+spec fn is_unopened(id: PageId) -> Bool { not PagedMap.open(_, id, _) called }
+
+// No page has been refused, and none that was opened has been dropped.
+spec fn has_kept(opened: Opened, earlier: Opened) -> Bool {
+  PagedMap.open never failed
+    and (every PagedMap.open(_, id, _) returned _ { opened.has(id) })
+    and every id, _ in earlier { opened.has(id) }
 }
 
 // The store has these pages' entries.
