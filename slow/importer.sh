@@ -14,7 +14,7 @@ stet new "$work/user" tool empty > /dev/null
 cd "$work/user"
 stet add "$package" local/loosepages
 cat > src/main.stet <<'END'
-import local/loosepages { PageId, PagedMap }
+import local/loosepages { BatchStep, PageId, PagedMap }
 
 fn fetch(pages: Map<PageId, List<u8>>, edit fetched: List<PageId>, id: PageId) -> List<u8> {
   fetched.push(id)
@@ -27,6 +27,9 @@ fn main() {
   changes = map.put("gull", "gray", id => fetch(pages, edit fetched, id))
   for write in changes.writes { pages[write.id] = write.bytes }
   _ = map.remove("tern", id => fetch(pages, edit fetched, id))
+  steps = [BatchStep.put("gull", "gray", :if_value("gray")), BatchStep.remove("tern", :if_absent)]
+  _ = map.batch(steps, id => fetch(pages, edit fetched, id))
+  _ = map.get_many(["gull", "tern"], id => fetch(pages, edit fetched, id))
   _ = map.save(bytes => saved = bytes)
   color = PagedMap.restore(saved).get("gull", id => fetch(pages, edit fetched, id)) else []
   Console.print("{color.utf8_lossy()} {fetched}")
@@ -35,4 +38,4 @@ END
 
 stet prove --time-limit 60 > report
 if grep '^Proved' report; then exit 1; fi
-[ "$(stet run src/main.stet)" = "gray [0, 0]" ]
+[ "$(stet run src/main.stet)" = "gray [0, 0, 0, 0]" ]
