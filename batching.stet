@@ -216,11 +216,7 @@ fn PagedMap.draft_all(self, regions: [Region], opened: Opened) -> List<Draft> {
   claim @are_drafts_of(result, regions, opened)
 
   var drafts = List<Draft>()
-  for at, region in regions {
-    invariant @are_drafts_of(drafts, regions[..at], opened)
-
-    drafts.push(@draft_region(region, opened))
-  }
+  for region in regions { drafts.push(@draft_region(region, opened)) }
 
   drafts
 }
@@ -297,8 +293,6 @@ fn PagedMap.depth_limit_for(self, drafts: [Draft]) -> Depth {
   untouched = @page_count() - drafts.sum(draft => i128(draft.fetched.size))
   var limit = @options.max_depth
   while limit > @depth() {
-    invariant limit <= @options.max_depth
-    invariant every depth: Depth { depth <= limit or not @options.always_afford(depth) }
     decreases limit
 
     page_count = untouched + drafts.sum(draft => i128(draft.pages_once_split(limit)))

@@ -194,6 +194,7 @@ pub fn Directory.merge_all_empty(edit self, starts: [Prefix]) {
   claim @has_merged_empty(old self)
 
   for start in starts {
+    // Two merges with empty buckets are one such merge, as `merges_add_up` shows.
     invariant @has_merged_empty(old self) and @depth == old @depth
 
     if @bucket_of(u32(start.start())) != start { continue }

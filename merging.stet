@@ -35,9 +35,7 @@ type Loads = Map<Prefix, i128>
 fn PagedMap.plan_merges(self, edits: [Edit]) -> Set<Prefix> {
   claim every merge in result { @directory.is_aligned(merge) }
 
-  prove every hash: u32 { @directory.is_aligned(@directory.bucket_of(hash)) } by {
-    directory.bucket_is_whole(@directory, hash)
-  }
+  prove every hash: u32 { @directory.is_aligned(@directory.bucket_of(hash)) }
 
   var loads = Loads(), shrunk = List<Prefix>()
   for bucket, group in edits.group_by(one => @directory.bucket_of(one.hash)) {
@@ -70,7 +68,6 @@ fn PagedMap.merge_upward(self, start: Prefix, edit loads: Loads, edit merges: Se
   var bucket = start
   while bucket.depth > 0 and loads.get(bucket) is some(own) {
     invariant @are_whole(loads)
-    invariant every merge in merges { (old merges).has(merge) or @directory.is_aligned(merge) }
     decreases bucket.depth
 
     sibling = bucket.sibling()
@@ -114,7 +111,6 @@ fn PagedMap.pages_under(self, region: Prefix) -> List<PageId> {
 
   var ids = List<PageId>(), start = region.start()
   while start < region.end() {
-    invariant 0 <= region.start() <= start
     invariant if @directory.is_aligned(region) { @has_pages_up_to(start, region, ids) }
     decreases region.end() - start
 

@@ -194,13 +194,12 @@ fn split_all(
     spec done = (old drafts)[..at]
 
     invariant has_split_for(directory, old directory, done, placements, depth_limit)
+
+    // No later draft overlaps these placements, so its splits leave them alone.
     invariant are_cut_from(placements, done, depth_limit)
 
     spec (earlier, whole) = (directory, draft)
-    prove (old drafts)[..at + 1] == done + [draft]
-    prove every hash: u32 { not draft.bucket.covers(hash) or drafted(done, hash) == 0 } by {
-      prove old drafts == done + [draft] + (old drafts)[at + 1..]
-    }
+    prove every hash: u32 { not draft.bucket.covers(hash) or drafted(done, hash) == 0 }
 
     directory.assign(draft.bucket, none)
     parts = split_to_fit(edit directory, draft.bucket, take draft.chain, depth_limit)

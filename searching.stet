@@ -27,9 +27,6 @@ pub fn PagedMap.pages_for_many(self, keys: [List<u8>]) -> List<PageId> {
   }
 
   proof groups_have_chains(self, groups)
-  prove every key in keys {
-    any group in groups { @chain_of(key) == @chain_in(group.0) }
-  }
 
   prove every group in groups {
     any key in keys { @chain_of(key) == @chain_in(group.0) }

@@ -36,10 +36,6 @@ proof fn groups_have_chains(map: PagedMap, groups: [Group]) {
   claim every group in groups {
     every key in group.1 { map.chain_of(key) == map.chain_in(group.0) }
   }
-
-  prove every key: List<u8> { map.chain_of(key) == map.chain_in(map.bucket_for(key)) } by {
-    directory.bucket_is_whole(map.directory, keyed_hash(map.hash_key, key))
-  }
 }
 
 proof fn chains_differ(map: PagedMap, groups: [Group], at: Int) {
@@ -71,9 +67,6 @@ proof fn widest_are_apart(map: PagedMap, merges: Set<Prefix>) {
     if map.is_widest(a, merges) and map.is_widest(b, merges) and a.covers(hash) and b.covers(hash) {
       a == b
     }
-  } by {
-    prove a == Prefix.of_hash(hash, a.depth) and b == Prefix.of_hash(hash, b.depth)
-    prove map.directory.bucket_of(hash).depth >= max(a.depth, b.depth)
   }
 }
 
@@ -151,14 +144,9 @@ proof fn planned_pages_are_in_use(map: PagedMap, edits: [Edit], regions: [Region
   require every region in regions { map.is_planned(region, edits) }
   claim every id in regions.flat_map(region => region.ids) { map.catalog.has(id) }
 
-  prove every hash: u32, id: PageId {
-    chain_for(map.directory, map.catalog, hash).count_of(id) <= one_if(map.catalog.has(id))
-  }
-
   prove every region in regions {
     every id in region.ids { map.catalog.has(id) }
   } by {
-    prove region.ids.count_of(id) > 0
     prove is_under(map.directory, map.catalog, region.prefix, id)
   }
 }
@@ -225,10 +213,6 @@ proof fn draft_has_share(
     draft.chain.items().count_of(item)
       == one_if(draft.bucket.covers(item.hash) and is_entry(item, map.hash_key, later))
   } by {
-    spec hash = keyed_hash(map.hash_key, item.key)
-    prove map.count_of(store, item) == one_if(is_entry(item, map.hash_key, entries))
-    prove edit_count(region.edits, item.key)
-      == if region.prefix.covers(hash) { edit_count(edits, item.key) } else { 0 }
     prove every one in region.edits {
       one.puts(item) == (one.key == item.key and is_entry(item, map.hash_key, later))
     }
@@ -306,7 +290,6 @@ proof fn commit_regroups(
     }
   }
 
-  prove map.depth() > earlier.depth() or map.is_full_at(after, 0, map.depth(), earlier.depth())
   prove every depth: Depth {
     if map.options.always_afford(depth) and earlier.spills_only_at(before, depth) {
       map.spills_only_at(after, depth)

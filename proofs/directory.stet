@@ -112,7 +112,5 @@ proof fn merges_add_up(first: Directory, second: Directory, third: Directory) {
 
   prove every hash: u32, other: u32 {
     if third.bucket_of(hash).covers(other) { third.bucket_of(other) == third.bucket_of(hash) }
-  } by {
-    bucket_is_whole(third, hash)
   }
 }

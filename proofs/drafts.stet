@@ -70,11 +70,7 @@ proof fn one_more_split(
     or any piece in parts { piece.bucket.depth == directory.depth }
   claim has_split_for(directory, was, drafts + [draft], placements + parts, depth_limit)
 
-  prove every placement in placements { directory.is_empty_bucket(placement.bucket) } by {
-    prove every hash: u32 {
-      not (placement.bucket.covers(hash) and draft.bucket.covers(hash))
-    }
-  }
+  prove every placement in placements { directory.is_empty_bucket(placement.bucket) }
 }
 
 // Once their pages are released, the drafts' buckets have left the directory, and their placements
@@ -175,17 +171,13 @@ proof fn replacing_all_refiles(
       not released.has(id) or bytes_at(after, id) == bytes_at(before, id)
     }
 
-    prove released.matches(after, size)
-    prove all_from(placements, before)
     kept_pages_stay(placements, before, after)
     prove every hash: u32 {
       if drafted(drafts, hash) == 0 {
         items_for(directory, catalog, after, hash) == items_for(was, earlier, before, hash)
       }
     } by {
-      prove every id in chain_for(was, earlier, hash) { released.has(id) } by {
-        prove released.chain_at(was.page_for(hash)).count_of(id) > 0
-      }
+      prove every id in chain_for(was, earlier, hash) { released.has(id) }
 
       filing.same_pages_have_same_items(before, after, chain_for(was, earlier, hash))
     }
@@ -230,7 +222,6 @@ proof fn placing_files_parts(
         }
     }
   } by {
-    prove any placement in placements { placement.bucket.covers(hash) }
     if placements.first_where(placement => placement.bucket.covers(hash)) is some(found) {
       prove items_for(directory, catalog, after, hash) == found.chain.items()
       prove chain_for(directory, catalog, hash).size == found.chain.pages.size
@@ -267,8 +258,6 @@ pub proof fn drafts_split_only_full(
 
   spec split = placed.bucket_of(hash).parent()
   prove any draft in drafts { overflow(draft.chain.items(), split, size) }
-  prove filing.is_too_full(directory, catalog, after, split, size)
   prove split.covers(hash) and split.depth >= depth - 1
   prefix.nest(Prefix.of_hash(hash, depth - 1), split, hash)
-  filing.wider_is_too_full(directory, catalog, after, split, Prefix.of_hash(hash, depth - 1), size)
 }

@@ -81,16 +81,3 @@ pub proof fn bucket_overflows(part: Items, bucket: Prefix, page_size: Int) {
   require are_within(part.list, bucket), total_footprint(part.list) > page_size - header_size
   claim overflow(part.list, bucket, page_size)
 }
-
-pub proof fn wider_is_too_full(
-  directory: Directory,
-  catalog: Catalog,
-  store: Store,
-  inner: Prefix,
-  outer: Prefix,
-  page_size: Int,
-) {
-  require is_too_full(directory, catalog, store, inner, page_size)
-  require every hash: u32 { outer.covers(hash) or not inner.covers(hash) }
-  claim is_too_full(directory, catalog, store, outer, page_size)
-}
