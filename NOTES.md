@@ -32,6 +32,6 @@
 - A batch fetches only its keys' chains and the siblings that it merges with. It never names a page that it both made and gave up.
 - A batch leaves a chain alone if its entries end as they began, unless a sibling merges with it. That goes even for spilled keys that could now be separated.
 - A batch splits and merges by the entries that it ends with, so its pages may differ from those that single calls would leave.
-- What the directory can afford in a batch goes by the pages that the batch leaves in use, and not by those that it began with.
+- What the directory can afford in a batch goes by the pages that the batch leaves in use, and not by those that it began with. If separating some keys would pack them into too few pages to afford that, they stay spilled.
 - A lookup of many keys fetches each page at most once, and none that looking them up singly wouldn't.
 - A batch's time and memory follow its steps and the pages that it touches, except when the directory doubles or halves.

@@ -27,7 +27,10 @@ Keys and values are bytes. An operation names each page that it needs by calling
 | `PagedMap.new(secret, options)` | Makes an empty map, which has no pages. The secret is 16 random bytes that key the hash. |
 | `get(key, fetch)` | Returns the value, or none. |
 | `put(key, value, fetch)`, `remove(key, fetch)` | Return `Changes`: the key's `previous` value, and the `writes` and `discards` to apply before the next operation. |
-| `pages_for(key)` | Names the key's page and its overflow pages, so that you can fetch ahead or in batches. |
+| `pages_for(key)` | Names the key's page and its overflow pages, so that you can fetch ahead. |
+| `batch(steps, fetch)` | Does many puts and removals, or none of them. See Batches. |
+| `get_many(keys, fetch)` | Returns a value or none for each key, in order. It fetches no page twice. |
+| `pages_for_many(keys)` | Names the pages of all those keys' chains, in ascending order without repeats. |
 | `page_ids()`, `entries_in(id, bytes)` | List the pages in use, and the entries in one of them. |
 | `id_limit()` | Says how many pages a file needs room for, since every id so far is less than this. |
 | `save(store)`, `PagedMap.restore(saved)` | Save and restore everything but the pages. |
@@ -43,10 +46,35 @@ A call fails with `Refused { id, reason }` if it's handed a page that's outdated
 
 Keys that no split can separate within those two limits spill into overflow pages. A put or a removal fetches its whole chain, and any sibling page that it merges with.
 
+## Batches
+A batch leaves the entries as if its steps had been done in order, but fetches and writes each page at most once. It returns `BatchChanges`: each step's `previous` value, and one set of `writes` and `discards`.
+
+```stet
+import local/loosepages { BatchStep, ConditionUnmet, PageId, PagedMap }
+
+// Moves a value to a new key. If either key isn't as expected, neither changes.
+fn rename(edit map: PagedMap, edit pages: Map<PageId, List<u8>>, value: [u8]) {
+  steps = [BatchStep.remove("gull", :if_value(value)), BatchStep.put("tern", value, :if_absent)]
+  changes = map.batch(steps, id => pages[id]) catch ConditionUnmet(unmet) {
+    Console.print("step {unmet.position} found another value")
+    return
+  }
+
+  for write in changes.writes { pages[write.id] = write.bytes }
+  for id in changes.discards { _ = pages.swap_remove(id) }
+}
+```
+
+A step's condition is `:always`, which is the default, `:if_absent` or `:if_value(bytes)`. It's judged after the batch's earlier steps, and an empty value isn't absent. A batch that fails changes nothing. Besides `Refused` and a failure of `fetch`, it can fail with these, whose positions count from 0:
+- `StepTooLarge { position, size, limit }`, before any fetch, for the first entry that can't fit in a page.
+- `ConditionUnmet { position, found }`, for the first condition that isn't met.
+
+A batch fetches only from its keys' chains and the siblings that it merges with. It leaves alone a chain whose entries end as they began, unless a sibling merges with it, so importing the same data again writes nothing. The directory may double as far as the pages that the batch leaves can afford. Until it returns, a batch holds all the pages that it fetches and writes, so divide an import that's larger than your memory.
+
 ## Saving
 Until your next `save` succeeds, no operation overwrites or discards a page that the last one refers to. So if `store` syncs the pages and then atomically replaces the saved bytes, a crash takes you back to your last save. The saved bytes include the secret.
 
-- Discard the pages that `save` returns before your next put or removal, or not at all, since that may use their ids again.
+- Discard the pages that `save` returns before your next put, removal or batch, or not at all, since that may use their ids again.
 - If you can't apply some `Changes`, try them again or restore the last save. If you can't sync the pages, restore it, since a second sync may succeed without saving them.
 - A restored map only protects its own save's pages. After a failed `save` you may have either of two, so restore the one that your store has, and make sure that it's durable before you change the map.
 
@@ -68,37 +96,42 @@ These are from bench/main.stet, with 4 KiB pages in memory and 8-byte keys.
     stet build bench/main.stet -o tmp/bench
     tmp/bench 300000 4096 4056
 
+In test/large_batches.stet, one batch loads a million entries of 20 to 200 bytes in 1.5 s, with no fetch and one write for each page. Looking them all up takes 0.7 s, and the same batch again 1.1 s. On that table, a batch of two puts takes about 1.5 times as long as two single puts.
+
 ## What's proved, checked and tested
-The claims are on the calls in loosepages.stet and saving.stet, and proved.stet puts them together for any run of calls. They're about calls that don't panic.
+The claims are on the calls in loosepages.stet, batching.stet, searching.stet and saving.stet, and proved.stet puts them together for any run of calls. They're about calls that don't panic.
 
 **Proved, if you apply each `Changes` and `fetch` either fails or returns the page that you have:**
-- You get back the last value that you put under a key, and none once you've removed it. `previous` and `size` are right, and no current page is refused.
+- You get back the last value that you put under a key, and none once you've removed it. `previous` and `size` are right, and no current page is refused. `get_many` answers as `get` would.
+- A batch that succeeds has met every condition, and leaves the entries, the size and the `previous` values that its steps would one at a time. `ConditionUnmet` names the first step whose condition isn't met, and the value that it found.
 - Every entry is in the pages just once: in the page that its hash selects, or in that page's overflow chain.
-- A put or a removal only splits a page whose entries don't fit in it. The directory only grows for such a split, and not past the limits in `Options`.
-- A lookup checks no more pages than the key's chain has. A chain has more than one only if its entries don't fit in a page, and no split that the directory could afford would have separated them when the chain last changed.
-- If a save is restored, it has the entries that were saved, whatever puts and removals followed it.
+- A put or a removal only splits a page whose entries don't fit in it. The directory only grows for such a split, and not past the limits in `Options`. The same goes for a batch, except that its keeping within `max_slots_per_page` is only tested.
+- A lookup checks no more pages than the key's chain has. A chain has more than one only if its entries don't fit in a page, and no split that the directory could afford would have separated them when the chain last changed. For a batch, that's only proved of the splits that a map of one page could afford.
+- If a save is restored, it has the entries that were saved, whatever puts, removals and batches followed it.
 
 The proofs take `fetch` to be a function of the id, so they don't cover a store that changes during a call.
 
 **Proved, whatever bytes are handed in as a page or as a save:**
 - No page exceeds its capacity, and every page that you're given to write has exactly the page size.
-- A put fails with `TooLarge` just when its entry has more than `max_entry_size()` bytes. A put or a removal that fails leaves the map as it was.
-- Once a put or a removal has overwritten a page, discarded it or stopped using it, that page is refused, whatever puts, removals and saves follow, and by a map that's restored from a later save. A lookup only searches pages that passed that check, and a put or a removal fails if any page doesn't.
-- No put or removal writes or discards a page of the last save, until another save succeeds. Every other page that goes out of use is discarded, and no `Changes` names a page twice.
+- A put fails with `TooLarge` just when its entry has more than `max_entry_size()` bytes. A batch fails with `StepTooLarge` just when one of its entries has, and names the first. A put, a removal or a batch that fails leaves the map as it was.
+- A batch or a `get_many` checks no page twice, and `get_many` only checks those of its keys' chains. `pages_for_many` names just those, in order and once each. That each fetch is followed by such a check is only tested.
+- Once a put, a removal or a batch has overwritten a page, discarded it or stopped using it, that page is refused, whatever changes and saves follow, and by a map that's restored from a later save. `get` only searches pages that passed that check, and a put, a removal, a batch or a `get_many` fails if any page doesn't.
+- No put, removal or batch writes or discards a page of the last save, until another save succeeds. Every other page that goes out of use is discarded, none is discarded that wasn't in use, and no call's changes name a page twice.
 - Only a split grows the directory, and it doubles it just when the prefix being split uses all its bits.
 - Each page in use is in the chain of just one bucket, and every call ends if your `fetch` and `store` do.
-- No index, conversion or `require` inside the package can fail. It can still panic if the secret isn't 16 bytes, if it runs out of its 2^32 page ids, or if a count of entries, pages or versions overflows. `stet add` reports those counts as four guards. It also reports four loops, since it doesn't use the claim that shows that they end.
+- No index, conversion or `require` inside the package can fail. It can still panic if the secret isn't 16 bytes, if it runs out of its 2^32 page ids, or if a count of entries, pages or versions overflows. `stet add` reports the ids and those counts as three calls of `panic` and four guards. It also reports four loops, since it doesn't use the claim that shows that they end.
 
 **Checked as it runs:** `restore` refuses a save whose directory, links, free ids, versions or sizes contradict each other. It can't compare them with the pages, so keep saves where nobody can forge them:
 - With a forged secret each page is refused, but a lookup in a range that has no page answers none.
 - If two buckets' pages are swapped, a lookup answers none for their keys, and nothing is refused.
-- A forged size stays wrong. A removal is refused once it reaches 0, and `restore` may refuse a later save.
+- A forged size stays wrong. A removal or a batch is refused if it would take it below 0, and `restore` may refuse a later save.
 - Forged `options` are believed, and can make a put ask for gigabytes of memory.
 
 **Only tested,** mostly against a plain Map after each of many generated steps:
 - `restore` accepts every real save.
 - Sparse siblings merge, and the directory shrinks.
-- A call fetches each page at most once, and fetches and writes no more than it has to.
+- A call fetches each page at most once, and a call for one key fetches and writes no more than it has to. A batch leaves unchanged chains alone, and `get_many` stops at the page where it finds a chain's last key.
+- A batch doubles the directory as far as its pages can afford, and no further. Its time follows its steps and pages, and not the table's size.
 - Damaged, partly written and foreign pages are refused. So is a page that was written after the save that you restored. These rest on the checksum and the digest.
 - Pages have the bytes that they had in the first release, and its saves can be restored.
 - The demo's counts survive a crash, a power cut, a full disk or a failed call at any point in a run.

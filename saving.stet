@@ -35,8 +35,8 @@ Unreadable is Shown {
 //
 // Until the next save succeeds, no operation overwrites or discards a page that these bytes refer
 // to. The result is the pages that were being kept for the last save. Discard them before the next
-// put or removal, or not at all, since that may use their ids again. If `store` fails, both saves
-// stay usable, since either may be the one that you have.
+// put, removal or batch, or not at all, since that may use their ids again. If `store` fails, both
+// saves stay usable, since either may be the one that you have.
 pub fn PagedMap.save<E>(edit self, store: fn([u8]) fails E) -> List<PageId> fails E {
   claim @is_like(old self)
   claim every pages: Store, entries: Entries {
