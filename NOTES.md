@@ -1,5 +1,8 @@
 # Notes
 
+## Open question
+Should emptying a map give up the pages of its last save? The ticket asks for all the pages and their ids at once, but then a crash before the next save would leave a save whose pages are gone, which rule 8 forbids. So rule 8 wins, for just those pages: emptying doesn't discard them or use their ids again, and the file still needs room for them. To get that room back, save the emptied map and empty it again.
+
 ## Rules that must always hold
 1. I get back the last value that I put under a key, and nothing once I've removed it.
 2. Every entry sits in the page that its hash selects, or in that page's overflow chain.
@@ -13,6 +16,8 @@
 10. A batch either leaves just the entries that its steps would leave one at a time, or fails and leaves the map exactly as it was.
 11. No batch fetches a page twice, or writes one twice.
 12. Every rule above for puts, removals and lookups holds for batches too.
+13. Once I've emptied a map, it has no value for any key until I put one, and then it has just what I've put since.
+14. Emptying needs none of my pages.
 
 ## Other rules
 - Keys are inseparable when their hashes agree in all the bits that the directory can afford.
@@ -24,7 +29,7 @@
 - No page is ever empty. A range of hashes that has no entries has no page, so a lookup there fetches nothing.
 - Keys that spilled are separated at the next change to their chain, if the directory can afford it by then.
 - The directory halves only when no page uses its last bit, and it has more than twice the slots that it could now double to.
-- Page ids count up from 0 and are used again, but pages aren't moved just to make a file shorter.
+- Page ids count up from 0 and are used again, but pages aren't moved just to make a file shorter. Only emptying brings down the room that the file needs.
 - A removal or a put that's due to merge fails if the sibling's page is refused.
 - A page whose first key wasn't hashed with the map's secret is refused as foreign.
 - A save whose version counter is past 2^63 is refused, since no map could have got there.
@@ -35,3 +40,6 @@
 - What the directory can afford in a batch goes by the pages that the batch leaves in use, and not by those that it began with. If separating some keys would pack them into too few pages to afford that, they stay spilled.
 - A lookup of many keys fetches each page at most once, and none that looking them up singly wouldn't.
 - A batch's time and memory follow its steps and the pages that it touches, except when the directory doubles or halves.
+- After emptying, new pages take the lowest ids that no save needs. Ids that are freed later, by a save or a change, are used before the rest, and those that emptying kept for a save come lowest first.
+- A page from before the map was emptied is outdated, even once its id is in use again.
+- Emptying takes time by the number of page ids, and not by the number of entries.
