@@ -112,7 +112,7 @@ fn are_the_unused_ids(ids: [PageId], records: [Record?]) -> Bool {
   not is_missing.has(true)
 }
 
-// Every id that has ever been used is less than this.
+// Every id that's in use, free or held is less than this.
 pub fn Catalog.id_limit(self) -> Size { @records.size }
 
 pub fn Catalog.has(self, id: PageId) -> Bool { id < @records.size and @records[id] is not none }
@@ -288,6 +288,24 @@ pub fn Catalog.release(edit self, id: PageId) -> Bool {
   @records[id] = none
   @page_count -= 1
   is_free
+}
+
+// Takes every page out of use, and gives up the ids above the highest that's held for a saved map.
+// Returns the pages that aren't held. The version counter goes on, so all the pages stay outdated.
+pub fn Catalog.clear(edit self) -> List<PageId> {
+  var discards = List<PageId>()
+  for id in @ids() {
+    if @release(id) { discards.push(id) }
+  }
+
+  limit = if @held.max() is some(highest) { Int(highest) + 1 } else { 0 }
+  @records = List.filled(limit, none)
+  @free.retain(id => id < limit)
+
+  // Ids are given out from the end, so this has new pages count up from the bottom.
+  @free.sort_by_int(id => -Int(id))
+  @held.sort_by_int(id => -Int(id))
+  discards
 }
 
 // Protects the pages that are now in use, along with those of any earlier save.

@@ -73,6 +73,14 @@ pub data Changes {
   discards: List<PageId> = [],
 }
 
+// What emptying a map did. Discard these pages before the next operation.
+pub data Cleared {
+  // The number of entries that the map had.
+  removed: Size,
+  // In ascending order, without repeats.
+  discards: List<PageId>,
+}
+
 pub type PagedMap {
   pub readonly options: Options,
   // The number of entries.
@@ -102,7 +110,8 @@ pub fn PagedMap.max_entry_size(self) -> Int { @capacity() - page.slot_size }
 // The number of pages in use, including overflow pages.
 pub fn PagedMap.page_count(self) -> Size { @catalog.page_count }
 
-// Every id that this map has written is less than this, so a file needs no more pages.
+// Every page that's in use or kept for a save has an id less than this, so a file needs no more
+// pages. Only `clear` brings it down.
 pub fn PagedMap.id_limit(self) -> Size {
   claim every id: PageId {
     if @catalog.has(id) { id < result }
@@ -265,6 +274,19 @@ pub fn PagedMap.remove<E>(edit self, key: [u8], fetch: fn(PageId) -> List<u8> fa
   changes = @commit(draft)
   @size -= 1
   Changes { ..changes, previous }
+}
+
+// Removes every entry, without needing any page, and gives up the pages and their ids.
+//
+// The last save's pages are kept until the next save succeeds, as they are by any other change. So
+// they aren't discarded here, and `id_limit` still covers them. To get their room back, save the
+// emptied map and clear it again.
+pub fn PagedMap.clear(edit self) -> Cleared {
+  removed = @size
+  discards = @catalog.clear()
+  @directory = Directory.new()
+  @size = 0
+  Cleared { removed, discards }
 }
 
 // Names all the pages in use, in ascending order.

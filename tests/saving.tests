@@ -1,5 +1,5 @@
 import codec
-import loosepages { BatchStep, Options, PagedMap, Refused, Unreadable }
+import loosepages { BatchStep, Cleared, Options, PageId, PagedMap, Refused, Unreadable }
 
 import ./shelf { Shelf }
 
@@ -41,6 +41,51 @@ test "run after run uses the same ids" {
     shelf.map = PagedMap.restore(save(edit shelf))
     expect shelf.map.id_limit() == min(run + 1, 2)
   }
+}
+
+// Each of these entries fills a page, and they share one chain.
+const one_chain = Options { page_size: 33, max_depth: 0 }
+
+// Returns the ids that the puts wrote, in order.
+fn put_all(edit shelf: Shelf, keys: [u8]) -> List<PageId> {
+  keys.flat_map(key => shelf.put([key], "").writes.map(write => write.id))
+}
+
+test "emptying keeps the last save's pages, until a save and another emptying free their room" {
+  var shelf = Shelf.new(one_chain)
+  expect put_all(edit shelf, "abc") == [0, 1, 2]
+  saved = save(edit shelf)
+  expect put_all(edit shelf, "de") == [3, 4]
+  expect shelf.clear() == Cleared { removed: 5, discards: [3, 4] } and shelf.map.id_limit() == 3
+  expect put_all(edit shelf, "f") == [3]
+  expect shelf.clear() == Cleared { removed: 1, discards: [3] } and shelf.map.id_limit() == 3
+  expect PagedMap.restore(saved)
+    .get_many(["a", "b", "c"], id => shelf.pages[id])
+    .all(value => value is not none)
+
+  shelf.map = PagedMap.restore(save(edit shelf))
+  expect shelf.pages.is_empty() and shelf.map.size == 0
+  expect shelf.clear() == Cleared { removed: 0, discards: [] } and shelf.map.id_limit() == 0
+}
+
+test "after emptying, new pages count up from the bottom around the last save's" {
+  var shelf = Shelf.new(one_chain)
+  _ = put_all(edit shelf, "abcdef")
+  for key in ["a", "d", "b", "f"] { shelf.remove(key) }
+  _ = save(edit shelf)
+  expect shelf.clear().discards == [] and shelf.map.id_limit() == 5
+  expect put_all(edit shelf, "uvwxy") == [0, 1, 3, 5, 6]
+}
+
+test "once an emptied map is saved, the ids that it kept are used again lowest first" {
+  var shelf = Shelf.new(one_chain)
+  _ = put_all(edit shelf, "abcd")
+  _ = save(edit shelf)
+  shelf.remove("c")
+  shelf.clear()
+  saved = save(edit shelf)
+  if each(false, true) { shelf.map = PagedMap.restore(saved) }
+  expect put_all(edit shelf, "vwxyz") == [0, 1, 2, 3, 4]
 }
 
 test "a saved map that's cut short or damaged isn't restored" {

@@ -1,6 +1,6 @@
 // A caller for the other tests, which keeps its pages in memory.
 
-import loosepages { BatchChanges, BatchStep, Changes, Options, PageId, PagedMap }
+import loosepages { BatchChanges, BatchStep, Changes, Cleared, Options, PageId, PagedMap }
 import siphash
 
 pub const secret = [u8(7); 16]
@@ -70,6 +70,15 @@ pub fn Shelf.batch(edit self, steps: [BatchStep]) -> ignorable BatchChanges {
   changes = @map.batch(steps, id => fetch(@pages, edit @fetched, id))
   @apply(Changes { writes: changes.writes, discards: changes.discards })
   changes
+}
+
+// Afterward, the map has to ask for just enough room for the pages that are left.
+pub fn Shelf.clear(edit self) -> ignorable Cleared {
+  cleared = @map.clear()
+  expect cleared.discards.is_sorted()
+  @apply(Changes { discards: cleared.discards })
+  expect @map.id_limit() == (@pages.keys().max().map(id => Int(id) + 1) else 0)
+  cleared
 }
 
 pub fn Shelf.apply(edit self, changes: Changes) {
