@@ -154,6 +154,15 @@ fn Trial.batch(edit self, steps: [BatchStep]) {
   expect @shelf.get_many(keys) == keys.map(key => copy @model.get(key))
 }
 
+fn Trial.clear(edit self) {
+  for id, bytes in @shelf.pages { @outdated[id] = bytes }
+  expect @shelf.clear().removed == @model.size
+  @model.clear()
+  expect @shelf.map.depth() == 0 and @shelf.map.id_limit() == 0
+  @check_pages()
+  @check_restoring()
+}
+
 // If a batch has changed the key's chain and left it spilled, its keys agree in all the bits that
 // the pages afford. Separating keys can pack them in fewer pages, so the last bit is let off.
 fn Trial.check_spilling(self, key: [u8]) {
@@ -309,6 +318,29 @@ test "batches keep every rule, among single calls" (seed: u64) {
 
   trial.batch(trial.model.keys().map(key => BatchStep.remove(key)))
   expect trial.shelf.pages.is_empty() and trial.shelf.map.depth() == 0
+}
+
+test "a map that's emptied keeps every rule, and then uses the pages that a new one would" (
+  seed: u64,
+) {
+  set_time_limit(120s)
+  var rng = random.new(seed)
+  options = Options { page_size: 128, max_depth: try rng.choice([0, 2, 32]) }
+  var trial = Trial { shelf: Shelf.new(options) }
+  for _ in 0..3 {
+    var fresh = Shelf.new(options)
+    for _ in 0..rng.below(5) {
+      (steps, key) = (random_batch(edit rng, trial.model, 30), u8(rng.below(48)))
+      trial.batch(steps)
+      trial.step([key], "x")
+      _ = fresh.batch(steps) catch ConditionUnmet { .. } {}
+      fresh.put([key], "x")
+      expect trial.shelf.map.directory == fresh.map.directory
+      expect trial.shelf.map.id_limit() == fresh.map.id_limit()
+    }
+
+    trial.clear()
+  }
 }
 
 test "a save whose size or depth contradicts its pages or its options isn't restored" {

@@ -114,6 +114,7 @@ type Step =
   | put(u8, u8)
   | remove(u8)
   | batch(List<(u8, u8?)>)
+  | clear
   | save
   | fail_to_save(was_stored: Bool)
   | crash
@@ -140,6 +141,10 @@ test "a crash goes back to the last save that was stored" (steps: List<Step>) {
         for BatchStep { key, value, .. } in steps_in_batch {
           if value is some(bytes) { model[key[0]] = bytes } else { _ = model.swap_remove(key[0]) }
         }
+      }
+      :clear => {
+        expect shelf.clear().removed == model.size
+        model.clear()
       }
       :save => {
         stored = (save(edit shelf), model)
