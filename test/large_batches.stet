@@ -1,6 +1,7 @@
-// Loads a million entries in one batch, and checks that a batch's time follows its own size.
+// Loads a million entries in one batch, and checks that a batch's time follows its own size, and
+// that emptying the map takes far less.
 
-import loosepages { BatchStep, Options, PageId, PagedMap, Write }
+import loosepages { BatchStep, Cleared, Options, PageId, PagedMap, Write }
 
 type Store { map: PagedMap, pages: List<List<u8>> = [], fetched: List<PageId> = [] }
 
@@ -86,8 +87,27 @@ fn compare_with_single_puts(edit store: Store) {
   check(in_pairs < singly * 3, "small batches take about as long as single puts")
 }
 
+fn empty_and_reload(steps: [BatchStep]) {
+  var store = Store { map: PagedMap.new(Random.bytes(16)) }
+  loading = timed("load", () => store.batch(steps))
+  in_use = store.map.page_ids()
+
+  var cleared = Cleared { removed: 0, discards: [] }
+  emptying = timed("empty", () => cleared = store.map.clear())
+  check(emptying < loading / 10, "emptying takes less than a tenth of the load's time")
+  check(cleared == Cleared { removed: steps.size, discards: in_use }, "emptying removes everything")
+  store.pages.truncate(store.map.id_limit())
+
+  _ = timed("reload", () => store.batch(steps))
+  check(store.fetched == [], "a reload fetches nothing")
+  check(store.map.page_count() == in_use.size, "a reload uses as many pages as the load did")
+  check(store.map.id_limit() == in_use.size, "the file needs room for just those pages")
+}
+
 fn main() {
   steps = users(0, 1_000_000)
+  empty_and_reload(steps)
+
   var store = Store { map: PagedMap.new(Random.bytes(16)) }
   load(edit store, steps)
   check(steps.all(step => store.map.pages_for(step.key).size == 1), "each key's chain has one page")
