@@ -114,7 +114,7 @@ pub fn PagedMap.page_count(self) -> Size { @catalog.page_count }
 // pages. Only `clear` brings it down.
 pub fn PagedMap.id_limit(self) -> Size {
   claim every id: PageId {
-    if @catalog.has(id) { id < result }
+    if @catalog.has(id) or @is_saved(id) { id < result }
   }
 
   @catalog.id_limit()
@@ -282,6 +282,21 @@ pub fn PagedMap.remove<E>(edit self, key: [u8], fetch: fn(PageId) -> List<u8> fa
 // they aren't discarded here, and `id_limit` still covers them. To get their room back, save the
 // emptied map and clear it again.
 pub fn PagedMap.clear(edit self) -> Cleared {
+  claim never panics
+
+  // Whatever has become of the pages, the map is left with no entries.
+  claim every store: Store { @holds(store, Entries()) }
+  claim result.removed == old @size and @page_count() == 0 and @depth() == 0
+  claim @options == old @options and @hash_key == old @hash_key
+
+  spec changes = Changes { discards: result.discards }
+  claim @follows(old self) and @has_applied(changes, old self)
+  claim @spares_saved_pages(changes, old self) and @discards_unused_pages(changes, old self)
+  claim result.discards.is_sorted()
+
+  // The file needs no room past the last page that's kept for a save.
+  claim @id_limit() == 0 or @is_saved(PageId(@id_limit() - 1))
+
   removed = @size
   discards = @catalog.clear()
   @directory = Directory.new()

@@ -16,6 +16,7 @@ pub type Step =
   | put(List<u8>, List<u8>, Pages)
   | remove(List<u8>, Pages)
   | batch(List<BatchStep>, Pages)
+  | clear
   | save(Bool)
   | restart
 
@@ -37,6 +38,7 @@ fn take_step(edit map: PagedMap, step: Step) -> Changes {
       changes = map.batch(steps, id => fetch(pages, id))
       Changes { writes: changes.writes, discards: changes.discards }
     }
+    :clear => Changes { discards: map.clear().discards }
     :save(is_stored) => {
       _ = map.save(_ => if not is_stored { fail StoreFailed {} })
       Changes {}
@@ -71,8 +73,8 @@ pub fn use_any_save(
   map.get(key, id => fetch(pages, id))
 }
 
-// Once a put, a removal or a batch has overwritten a page, discarded it or stopped using it, that
-// page is never accepted again, whatever is done afterward.
+// Once a put, a removal, a batch or emptying has overwritten a page, discarded it or stopped using
+// it, that page is never accepted again, whatever is done afterward.
 pub fn accepts_replaced_page(
   edit map: PagedMap,
   id: PageId,
@@ -97,7 +99,8 @@ pub fn accepts_replaced_page(
   true
 }
 
-// No put, removal or batch writes or discards a page of the last save, until another save succeeds.
+// No put, removal, batch or emptying writes or discards a page of the last save, or lets the file
+// be cut short of it, until another save succeeds.
 pub fn touches_saved_page(edit map: PagedMap, id: PageId, later_steps: [Step]) -> Bool {
   claim not result
 
@@ -109,14 +112,25 @@ pub fn touches_saved_page(edit map: PagedMap, id: PageId, later_steps: [Step]) -
     if step is :save(true) | :restart { return false }
     changes = take_step(edit map, step) catch _ { continue }
     if changes.writes.any(write => write.id == id) or changes.discards.has(id) { return true }
+    if id >= map.id_limit() { return true }
   }
 
   false
 }
 
+// Emptying any map, saving it and emptying it again gets all of the file's room back.
+pub fn room_after_emptying(edit map: PagedMap) -> Size {
+  claim result == 0
+
+  _ = map.clear()
+  _ = map.save(_ => {})
+  _ = map.clear()
+  map.id_limit()
+}
+
 // The laws below are about a caller who keeps its pages, and applies each change to them.
 
-pub type Edit = put(List<u8>, List<u8>) | remove(List<u8>) | batch(List<BatchStep>) | save
+pub type Edit = put(List<u8>, List<u8>) | remove(List<u8>) | batch(List<BatchStep>) | clear | save
 
 fn kept_page(pages: Pages, id: PageId) -> List<u8> { pages.get(id) else [] }
 
@@ -191,6 +205,13 @@ fn make_edit(edit map: PagedMap, edit pages: Pages, step: Edit) {
 
       apply(edit pages, Changes { writes: changes.writes, discards: changes.discards })
     }
+    :clear => {
+      apply(edit pages, Changes { discards: map.clear().discards })
+
+      // The caller also cuts its file back.
+      limit = map.id_limit()
+      pages.retain((id, _) => id < limit)
+    }
     :save => {
       apply(edit pages, Changes { discards: map.save(_ => {}) })
       prove map.reads_alike(old pages, pages)
@@ -205,6 +226,7 @@ spec fn edited(entries: Entries, step: Edit, limit: Int) -> Entries {
     :put(key, value) if key.size + value.size <= limit => entries.with_entry(key, value)
     :remove(key) => entries.without(key)
     :batch(steps) if can_do(entries, steps, limit) => batches.entries_after(entries, steps)
+    :clear => Entries()
     else => entries
   }
 }
@@ -222,7 +244,7 @@ spec fn entries_after(steps: [Edit], limit: Int) -> Entries {
 }
 
 // After any edits to a new map, none of which is refused a page, a lookup gives the last value that
-// was put under the key, and none if it has been removed since.
+// was put under the key, and none if it has been removed or the map has been emptied since.
 pub fn look_up_after(secret: [u8; 16], options: Options, steps: [Edit], key: [u8]) -> List<u8>? {
   claim succeeds and result == entries_after(steps, options.page_size - 32).get(key)
 
@@ -236,8 +258,8 @@ pub fn look_up_after(secret: [u8; 16], options: Options, steps: [Edit], key: [u8
   map.get(key, id => kept_page(pages, id))
 }
 
-// Whatever puts, removals and batches follow a save, restoring it gives a map that has the entries
-// that were saved, in the pages as they then are.
+// Whatever puts, removals, batches and emptyings follow a save, restoring it gives a map that has
+// the entries that were saved, in the pages as they then are.
 pub fn crash_after(edit map: PagedMap, edit pages: Pages, steps: [Edit]) -> PagedMap? {
   claim every entries: Entries {
     if succeeds and result is some(restored) and (old map).holds(old pages, entries) {

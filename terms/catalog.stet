@@ -62,6 +62,11 @@ pub spec fn Catalog.saves_as(self, earlier: Catalog) -> Bool {
   }
 }
 
+// The highest id that it has room for, if there's any, is kept for a saved map.
+pub spec fn Catalog.has_least_room(self) -> Bool {
+  @id_limit() == 0 or @is_saved(PageId(@id_limit() - 1))
+}
+
 // The pages that are reached by following the links, up to any that's repeated or not in use.
 pub spec fn Catalog.chain_at(self, first: PageId?) -> [PageId] {
   opaque
