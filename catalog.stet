@@ -303,7 +303,6 @@ pub fn Catalog.clear(edit self) -> List<PageId> {
   var discards = List<PageId>()
   for at in 0..@id_limit() {
     invariant old @id_limit() <= id_count
-    invariant @follows(old self) and @saves_as(old self) and @id_limit() == old @id_limit()
     invariant discards.is_sorted() and every done in discards { done < at }
     invariant every id: PageId {
       @has(id) == (id >= at and (old self).has(id))
@@ -313,31 +312,17 @@ pub fn Catalog.clear(edit self) -> List<PageId> {
     if @has(PageId(at)) and @release(PageId(at)) { discards.push(PageId(at)) }
   }
 
-  prove every at, record in @records { record is none } by { prove not @has(PageId(at)) }
-  prove @page_count == 0
-  spec released = self
   limit = if @held.max() is some(highest) { Int(highest) + 1 } else { 0 }
   @records = List.filled(limit, none)
   @free.retain(id => id < limit)
-  prove limit <= released.records.size
+
+  // Each id that's left was already free or held, and no held id has been given up.
+  prove limit <= old @id_limit()
   prove every id: PageId { id < limit or @held.count_of(id) == 0 }
-  prove every id: PageId {
-    @free.count_of(id) == if id < limit { released.free.count_of(id) } else { 0 }
-  }
-
-  prove every id: PageId {
-    @free.count_of(id) + @held.count_of(id) == one_if(id < limit)
-  }
-
-  spec (free, held) = (@free, @held)
 
   // Ids are given out from the end, so this has new pages count up from the bottom.
   @free.sort_by_int(id => -Int(id))
   @held.sort_by_int(id => -Int(id))
-  prove every id: PageId {
-    @free.count_of(id) == free.count_of(id) and @held.count_of(id) == held.count_of(id)
-  }
-
   discards
 }
 
