@@ -31,6 +31,7 @@ fn main() {
   _ = map.batch(steps, id => fetch(pages, edit fetched, id))
   _ = map.get_many(["gull", "tern"], id => fetch(pages, edit fetched, id))
   _ = map.save(bytes => saved = bytes)
+  _ = map.clear()
   color = PagedMap.restore(saved).get("gull", id => fetch(pages, edit fetched, id)) else []
   Console.print("{color.utf8_lossy()} {fetched}")
 }
