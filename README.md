@@ -31,8 +31,9 @@ Keys and values are bytes. An operation names each page that it needs by calling
 | `batch(steps, fetch)` | Does many puts and removals, or none of them. See Batches. |
 | `get_many(keys, fetch)` | Returns a value or none for each key, in order. It fetches no page twice. |
 | `pages_for_many(keys)` | Names the pages of all those keys' chains, in ascending order without repeats. |
+| `clear()` | Empties the map, without needing any page. Returns `Cleared`: how many entries it `removed`, and the `discards`. See Emptying. |
 | `page_ids()`, `entries_in(id, bytes)` | List the pages in use, and the entries in one of them. |
-| `id_limit()` | Says how many pages a file needs room for, since every id so far is less than this. |
+| `id_limit()` | Says how many pages a file needs room for, since each page that's in use or kept for a save has a lower id. Only `clear` brings it down. |
 | `save(store)`, `PagedMap.restore(saved)` | Save and restore everything but the pages. |
 | `size`, `page_count()`, `depth()`, `max_entry_size()` | The number of entries, of pages and of the directory's bits, and the most bytes in an entry. |
 
@@ -85,6 +86,26 @@ demo/main.stet does this with a plain file, which it first cuts back to `id_limi
 
 The first release's saves have no digests. They're restored as usual, and each page gains its digest when it's next written. That release can't restore a save that this one has made of a map with pages.
 
+## Emptying
+`clear` fetches nothing, writes nothing and can't fail, so it works even if pages are lost or damaged. Its `discards` are in ascending order, without repeats. The map keeps its options and its secret, and new pages count up from the lowest id that no save needs.
+
+To get the file's space back, cut it to `id_limit()` pages after `clear`. If the map has never been saved, that's 0. Otherwise the last save's pages are kept, as they are after any change, so that a crash still takes you back to that save. `clear` doesn't discard them, `id_limit()` still covers them, and your next `save` returns them. To get their room back too, save the emptied map and clear it again:
+
+```stet
+import io
+import local/loosepages { PagedMap }
+
+// Discarded pages need no work here, since they're cut off.
+fn empty(edit map: PagedMap, pages: io.File, map_path: Path) {
+  _ = map.clear()
+  _ = map.save(saved => io.save_private(map_path, saved))  // From here, a crash finds no entries.
+  _ = map.clear()
+  pages.resize(map.id_limit() * map.options.page_size)
+}
+```
+
+A save records `id_limit()`, so a map that's restored from that one asks for the old room until you clear it. Your next save records the new room. If a crash during a reload should leave you the old table, just clear, reload and then save. The file then needs room for both tables.
+
 ## Speed
 These are from bench/main.stet, with 4 KiB pages in memory and 8-byte keys.
 
@@ -96,18 +117,18 @@ These are from bench/main.stet, with 4 KiB pages in memory and 8-byte keys.
     stet build bench/main.stet -o tmp/bench
     tmp/bench 300000 4096 4056
 
-In test/large_batches.stet, one batch loads a million entries of 20 to 200 bytes in 1.5 s, with no fetch and one write for each page. Looking them all up takes 0.7 s, and the same batch again 1.1 s. On that table, a batch of two puts takes about 1.5 times as long as two single puts.
+In test/large_batches.stet, one batch loads a million entries of 20 to 200 bytes in 1.5 s, with no fetch and one write for each page. Looking them all up takes 0.7 s, and the same batch again 1.1 s. Emptying that map takes about a millisecond. On that table, a batch of two puts takes about 1.5 times as long as two single puts.
 
 ## What's proved, checked and tested
 The claims are on the calls in loosepages.stet, batching.stet, searching.stet and saving.stet, and proved.stet puts them together for any run of calls. They're about calls that don't panic.
 
 **Proved, if you apply each `Changes` and `fetch` either fails or returns the page that you have:**
-- You get back the last value that you put under a key, and none once you've removed it. `previous` and `size` are right, and no current page is refused. `get_many` answers as `get` would.
+- You get back the last value that you put under a key, and none once you've removed it or emptied the map. `previous`, `removed` and `size` are right, and no current page is refused. `get_many` answers as `get` would.
 - A batch that succeeds has met every condition, and leaves the entries, the size and the `previous` values that its steps would one at a time. `ConditionUnmet` names the first step whose condition isn't met, and the value that it found.
 - Every entry is in the pages just once: in the page that its hash selects, or in that page's overflow chain.
 - A put or a removal only splits a page whose entries don't fit in it. The directory only grows for such a split, and not past the limits in `Options`. The same goes for a batch, except that its keeping within `max_slots_per_page` is only tested.
 - A lookup checks no more pages than the key's chain has. A chain has more than one only if its entries don't fit in a page, and no split that the directory could afford would have separated them when the chain last changed. For a batch, that's only proved of the splits that a map of one page could afford.
-- If a save is restored, it has the entries that were saved, whatever puts, removals and batches followed it.
+- If a save is restored, it has the entries that were saved, whatever puts, removals, batches and emptyings followed it, and even if you cut the file back to `id_limit()` after each emptying.
 
 The proofs take `fetch` to be a function of the id, so they don't cover a store that changes during a call.
 
@@ -115,8 +136,9 @@ The proofs take `fetch` to be a function of the id, so they don't cover a store 
 - No page exceeds its capacity, and every page that you're given to write has exactly the page size.
 - A put fails with `TooLarge` just when its entry has more than `max_entry_size()` bytes. A batch fails with `StepTooLarge` just when one of its entries has, and names the first. A put, a removal or a batch that fails leaves the map as it was.
 - A batch or a `get_many` checks no page twice, and `get_many` only checks those of its keys' chains. `pages_for_many` names just those, in order and once each. That each fetch is followed by such a check is only tested.
-- Once a put, a removal or a batch has overwritten a page, discarded it or stopped using it, that page is refused, whatever changes and saves follow, and by a map that's restored from a later save. `get` only searches pages that passed that check, and a put, a removal, a batch or a `get_many` fails if any page doesn't.
-- No put, removal or batch writes or discards a page of the last save, until another save succeeds. Every other page that goes out of use is discarded, none is discarded that wasn't in use, and no call's changes name a page twice.
+- `clear` never panics. Whatever has become of the pages, it leaves a map with no entries, no pages in use and a directory of no bits, with the same options and secret. Its `discards` are in ascending order. `id_limit()` then ends just past the last page that's kept for a save, and it's 0 if there's none, as after a save and a second `clear`.
+- Once a put, a removal, a batch or `clear` has overwritten a page, discarded it or stopped using it, that page is refused, whatever changes and saves follow, and by a map that's restored from a later save. `get` only searches pages that passed that check, and a put, a removal, a batch or a `get_many` fails if any page doesn't.
+- No put, removal, batch or `clear` writes or discards a page of the last save, or leaves it outside `id_limit()`, until another save succeeds. Every other page that goes out of use is discarded, none is discarded that wasn't in use, and no call's changes name a page twice.
 - Only a split grows the directory, and it doubles it just when the prefix being split uses all its bits.
 - Each page in use is in the chain of just one bucket, and every call ends if your `fetch` and `store` do.
 - No index, conversion or `require` inside the package can fail. It can still panic if the secret isn't 16 bytes, if it runs out of its 2^32 page ids, or if a count of entries, pages or versions overflows. `stet add` reports the ids and those counts as three calls of `panic` and four guards. It also reports four loops, since it doesn't use the claim that shows that they end.
@@ -132,6 +154,7 @@ The proofs take `fetch` to be a function of the id, so they don't cover a store 
 - Sparse siblings merge, and the directory shrinks.
 - A call fetches each page at most once, and a call for one key fetches and writes no more than it has to. A batch leaves unchanged chains alone, and `get_many` stops at the page where it finds a chain's last key.
 - A batch doubles the directory as far as its pages can afford, and no further. Its time follows its steps and pages, and not the table's size.
+- After `clear`, new pages count up from the bottom.
 - Damaged, partly written and foreign pages are refused. So is a page that was written after the save that you restored. These rest on the checksum and the digest.
 - Pages have the bytes that they had in the first release, and its saves can be restored.
 - The demo's counts survive a crash, a power cut, a full disk or a failed call at any point in a run.
