@@ -120,32 +120,36 @@ These are from bench/main.stet, with 4 KiB pages in memory and 8-byte keys.
 In test/large_batches.stet, one batch loads a million entries of 20 to 200 bytes in 1.5 s, with no fetch and one write for each page. Looking them all up takes 0.7 s, and the same batch again 1.1 s. Emptying that map takes about a millisecond. On that table, a batch of two puts takes about 1.5 times as long as two single puts.
 
 ## What's proved, checked and tested
-The claims are on the calls in loosepages.stet, batching.stet, searching.stet and saving.stet, and proved.stet puts them together for any run of calls. They're about calls that don't panic.
+The claims are on the calls in loosepages.stet, batching.stet, searching.stet and saving.stet, and proved.stet puts them together for any run of calls. Below, a *change* is a put, a removal, a batch or `clear`. A key's *chain* is the page that its hash selects, followed by any overflow pages.
+
+The proofs share three limits:
+- They're about calls that don't panic.
+- They assume that `fetch` has no effects, and answers the same each time it's given an id during a call. One that reads a file is only tested, and pages that change during a call aren't covered.
+- They count the pages that a call checks, and not those that it fetches. That it checks each page that it fetches is only tested.
 
 **Proved, if you apply each `Changes` and `fetch` either fails or returns the page that you have:**
 - You get back the last value that you put under a key, and none once you've removed it or emptied the map. `previous`, `removed` and `size` are right, and no current page is refused. `get_many` answers as `get` would.
 - A batch that succeeds has met every condition, and leaves the entries, the size and the `previous` values that its steps would one at a time. `ConditionUnmet` names the first step whose condition isn't met, and the value that it found.
-- Every entry is in the pages just once: in the page that its hash selects, or in that page's overflow chain.
-- A put or a removal only splits a page whose entries don't fit in it. The directory only grows for such a split, and not past the limits in `Options`. The same goes for a batch, except that its keeping within `max_slots_per_page` is only tested.
-- A lookup checks no more pages than the key's chain has. A chain has more than one only if its entries don't fit in a page, and no split that the directory could afford would have separated them when the chain last changed. For a batch, that's only proved of the splits that a map of one page could afford.
-- If a save is restored, it has the entries that were saved, whatever puts, removals, batches and emptyings followed it, and even if you cut the file back to `id_limit()` after each emptying.
-
-The proofs take `fetch` to be a function of the id, so they don't cover a store that changes during a call.
+- Every entry is in the pages just once, in its key's chain.
+- A page only splits if its entries don't fit in it. The directory only grows for such a split, and not past the limits in `Options`. That a batch keeps within `max_slots_per_page` is only tested.
+- A lookup checks no more pages than the key's chain has. A chain has overflow pages only if its entries don't fit in one page, and the directory couldn't afford to separate them when the chain last changed. For a batch, the second part is only proved up to a directory of `max_slots_per_page` slots in all. So it's only tested that a lookup normally needs one page after a large batch.
+- If `restore` accepts your last save, you get the entries that you saved, whatever changes followed it. That holds even if you emptied the map and cut the file back to `id_limit()`. A save is no longer protected once a later one succeeds.
 
 **Proved, whatever bytes are handed in as a page or as a save:**
 - No page exceeds its capacity, and every page that you're given to write has exactly the page size.
 - A put fails with `TooLarge` just when its entry has more than `max_entry_size()` bytes. A batch fails with `StepTooLarge` just when one of its entries has, and names the first. A put, a removal or a batch that fails leaves the map as it was.
-- A batch or a `get_many` checks no page twice, and `get_many` only checks those of its keys' chains. `pages_for_many` names just those, in order and once each. That each fetch is followed by such a check is only tested.
+- A batch or a `get_many` checks no page twice, and `get_many` only checks those of its keys' chains. `pages_for_many` names just those, in order and once each.
 - `clear` never panics. Whatever has become of the pages, it leaves a map with no entries, no pages in use and a directory of no bits, with the same options and secret. Its `discards` are in ascending order. `id_limit()` then ends just past the last page that's kept for a save, and it's 0 if there's none, as after a save and a second `clear`.
-- Once a put, a removal, a batch or `clear` has overwritten a page, discarded it or stopped using it, that page is refused, whatever changes and saves follow, and by a map that's restored from a later save. `get` only searches pages that passed that check, and a put, a removal, a batch or a `get_many` fails if any page doesn't.
-- No put, removal, batch or `clear` writes or discards a page of the last save, or leaves it outside `id_limit()`, until another save succeeds. Every other page that goes out of use is discarded, none is discarded that wasn't in use, and no call's changes name a page twice.
-- Only a split grows the directory, and it doubles it just when the prefix being split uses all its bits.
-- Each page in use is in the chain of just one bucket, and every call ends if your `fetch` and `store` do.
-- No index, conversion or `require` inside the package can fail. It can still panic if the secret isn't 16 bytes, if it runs out of its 2^32 page ids, or if a count of entries, pages or versions overflows. `stet add` reports the ids and those counts as three calls of `panic` and four guards. It also reports four loops, since it doesn't use the claim that shows that they end.
+- Once a change has overwritten a page, discarded it or stopped using it, that old page is always refused, even by a map that's restored from a later save. A put, a removal, a batch or a `get_many` fails if it refuses a page. `get` never takes a value from such a page, but that it fails instead of answering none is only tested.
+- Until another save succeeds, no change writes or discards a page of the last save, or leaves it outside `id_limit()`.
+- A change discards just the pages that it takes out of use and that no save needs, and it names no page twice. `restore` discards nothing, so it's up to you to discard any page that isn't in the restored map's `page_ids()`.
+- The directory doubles just when a page that splits already uses all its bits, and grows in no other way.
+- Each page in use is in just one chain, and every call ends if your `fetch` and `store` do.
+- No index, conversion or `require` inside the package can fail. It can still panic if the secret isn't 16 bytes, if it runs out of memory or of its 2^32 page ids, or if a count of entries, pages or versions overflows. `stet add` reports the ids and those counts as three calls of `panic` and four guards. It also reports four loops, since it doesn't use the claim that shows that they end.
 
 **Checked as it runs:** `restore` refuses a save whose directory, links, free ids, versions or sizes contradict each other. It can't compare them with the pages, so keep saves where nobody can forge them:
 - With a forged secret each page is refused, but a lookup in a range that has no page answers none.
-- If two buckets' pages are swapped, a lookup answers none for their keys, and nothing is refused.
+- If two chains are swapped, a lookup answers none for their keys, and nothing is refused.
 - A forged size stays wrong. A removal or a batch is refused if it would take it below 0, and `restore` may refuse a later save.
 - Forged `options` are believed, and can make a put ask for gigabytes of memory.
 
@@ -153,9 +157,9 @@ The proofs take `fetch` to be a function of the id, so they don't cover a store 
 - `restore` accepts every real save.
 - Sparse siblings merge, and the directory shrinks.
 - A call fetches each page at most once, and a call for one key fetches and writes no more than it has to. A batch leaves unchanged chains alone, and `get_many` stops at the page where it finds a chain's last key.
-- A batch doubles the directory as far as its pages can afford, and no further. Its time follows its steps and pages, and not the table's size.
+- A batch doubles the directory as far as its pages can afford, and no further. Its time follows its steps and pages, and not the table's size. That can fail after many removals, for puts too (bug 1 in REVIEWS.md).
 - After `clear`, new pages count up from the bottom.
-- Damaged, partly written and foreign pages are refused. So is a page that was written after the save that you restored. These rest on the checksum and the digest.
+- Damaged, partly written and foreign pages are refused. So is a page that was written after the save that you restored. These rest on the checksum and the digest, and someone who chooses your values can defeat both (bug 2 in REVIEWS.md). A page that was last written by the first release has only the checksum, which misses a change to a value that ends in its own CRC-32C.
 - Pages have the bytes that they had in the first release, and its saves can be restored.
 - The demo's counts survive a crash, a power cut, a full disk or a failed call at any point in a run.
 
