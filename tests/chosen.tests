@@ -1,8 +1,10 @@
 // Values that were chosen to get an outdated page accepted, by someone who lacks only the secret.
 
 import codec
-import loosepages { Options, PagedMap, Refused }
+import crc
+import loosepages { BatchStep, Options, PagedMap, Refused }
 import random
+import siphash
 
 import ./shelf { Shelf }
 
@@ -57,4 +59,46 @@ test "a page that has only an XXH64 is read, and is safe once its value has been
   [again] = shelf.put("gull", first).writes else panic("it should write one page")
   current = shelf.put("gull", second).writes[0].bytes
   expect shelf.map.get("gull", _ => torn(current, again.bytes)) fails Refused { id: 1, .. }
+}
+
+// Two secrets that give `gull` the same hash, so that their maps write the very same pages for it.
+const twins = find_twins("gull")
+
+fn find_twins(key: [u8]) -> ([u8; 16], [u8; 16]) {
+  var tried = Map<u64, [u8; 16]>(), secret = [u8(0); 16]
+  loop {
+    secret.store_le32(0, u32(tried.size))
+    if tried.put(siphash.siphash13(secret, 0, key) >> 32, secret) is some(twin) {
+      return (twin, secret)
+    }
+  }
+}
+
+// The same save, but for its secret and its checksum.
+fn with_twin_secret(saved: [u8]) -> List<u8> {
+  var body = saved[..saved.size - 4].replace(twins.0, twins.1)
+  body.put_le32(crc.crc32c(0, body))
+  body
+}
+
+// If everything but the secret were enough to tell whether a page will be accepted, then someone
+// could search for values that pass, however the check works.
+test "no page that's written can be checked without the secret" (
+  spare_bytes: u8,
+  value: List<u8>,
+  is_batched: Bool,
+) {
+  options = Options { page_size: 36 + value.size + Int(spare_bytes) }
+  var ours = Shelf { map: PagedMap.new(twins.0, options) }, saved = List<u8>()
+  var theirs = Shelf { map: PagedMap.new(twins.1, options) }
+  if is_batched { ours.batch([BatchStep.put("gull", value)]) } else { ours.put("gull", value) }
+  theirs.put("gull", value)
+  expect ours.pages == theirs.pages
+
+  _ = ours.map.save(bytes => saved = bytes)
+  expect PagedMap.restore(saved).entries_in(0, ours.pages[0]) succeeds
+  expect PagedMap.restore(with_twin_secret(saved)).entries_in(0, ours.pages[0]) fails Refused {
+    id: 0,
+    reason: :foreign,
+  }
 }
