@@ -8,7 +8,7 @@ Should emptying a map give up the pages of its last save? The ticket asks for al
 2. Every entry sits in the page that its hash selects, or in that page's overflow chain.
 3. No page exceeds its capacity, and every page that I'm given has exactly the size that I chose.
 4. The directory doubles only when a splitting page already uses all its bits.
-5. If I hand in an outdated page, or one that's partly outdated, it's detected and refused, whatever my values are.
+5. If I hand in an outdated page, or one that's partly outdated, it's detected and refused, whoever chose my values, unless they know my secret. A page that an earlier release wrote keeps that release's weaker check until it's rewritten.
 6. A put or a removal that fails changes nothing, so I can try it again.
 7. A lookup needs at most one page, unless inseparable keys have spilled from that page.
 8. No page of my last save is overwritten or discarded until my next save succeeds.

@@ -24,7 +24,7 @@ Keys and values are bytes. An operation names each page that it needs by calling
 
 | Call | What it does |
 |-|-|
-| `PagedMap.new(secret, options)` | Makes an empty map, which has no pages. The secret is 16 random bytes that key the hash. |
+| `PagedMap.new(secret, options)` | Makes an empty map, which has no pages. The secret is 16 random bytes that key the hash and the check of each page. |
 | `get(key, fetch)` | Returns the value, or none. |
 | `put(key, value, fetch)`, `remove(key, fetch)` | Return `Changes`: the key's `previous` value, and the `writes` and `discards` to apply before the next operation. |
 | `pages_for(key)` | Names the key's page and its overflow pages, so that you can fetch ahead. |
@@ -37,7 +37,7 @@ Keys and values are bytes. An operation names each page that it needs by calling
 | `save(store)`, `PagedMap.restore(saved)` | Save and restore everything but the pages. |
 | `size`, `page_count()`, `depth()`, `max_entry_size()` | The number of entries, of pages and of the directory's bits, and the most bytes in an entry. |
 
-A call fails with `Refused { id, reason }` if it's handed a page that's outdated, damaged, or from another id or another map. A put fails with `TooLarge` if the entry can't fit in a page, and `restore` with `Unreadable` if the bytes are damaged or contradict each other. A failure of `fetch` passes through, and you can repeat the call once you have the page. Each page and save has a CRC-32C, and the map also remembers an XXH64 digest of each page. Those catch accidents but not forgery.
+A call fails with `Refused { id, reason }` if it's handed a page that's outdated, damaged, or from another id or another map. A put fails with `TooLarge` if the entry can't fit in a page, and `restore` with `Unreadable` if the bytes are damaged or contradict each other. A failure of `fetch` passes through, and you can repeat the call once you have the page. Each page and save has a CRC-32C, which catches accidents. The map also remembers a 64-bit SipHash-2-4 digest of each page, keyed by the secret, so nobody who lacks that can choose values that get another page accepted. A save can be forged, and an earlier release's pages have a weaker check. See Saving.
 
 | Field of `Options` | Default | Meaning |
 |-|-|-|
@@ -84,7 +84,7 @@ demo/main.stet does this with a plain file, which it first cuts back to `id_limi
     stet build demo/main.stet -o tmp/demo
     (cd tmp && ./demo gull tern gull)
 
-The first release's saves have no digests. They're restored as usual, and each page gains its digest when it's next written. That release can't restore a save that this one has made of a map with pages.
+Earlier releases' saves are restored as usual, but **their pages keep a weaker check until they're rewritten,** and reading or saving doesn't rewrite them. The first release's have only the CRC-32C, which misses a change to a value that ends in its own CRC-32C. Later ones also have an XXH64 digest, but someone who chooses your values can defeat both. No earlier release can restore a save that has a page which this one wrote.
 
 ## Emptying
 `clear` fetches nothing, writes nothing and can't fail, so it works even if pages are lost or damaged. Its `discards` are in ascending order, without repeats. The map keeps its options and its secret, and new pages count up from the lowest id that no save needs.
@@ -159,8 +159,8 @@ The proofs share three limits:
 - A call fetches each page at most once, and a call for one key fetches and writes no more than it has to. A batch leaves unchanged chains alone, and `get_many` stops at the page where it finds a chain's last key.
 - A batch doubles the directory as far as its pages can afford, and no further. Its time follows its steps and pages, and not the table's size. That can fail after many removals, for puts too (bug 1 in REVIEWS.md).
 - After `clear`, new pages count up from the bottom.
-- Damaged, partly written and foreign pages are refused. So is a page that was written after the save that you restored. These rest on the checksum and the digest, and someone who chooses your values can defeat both (bug 2 in REVIEWS.md). A page that was last written by the first release has only the checksum, which misses a change to a value that ends in its own CRC-32C.
-- Pages have the bytes that they had in the first release, and its saves can be restored.
+- Damaged, partly written and foreign pages are refused. So is a page that was written after the save that you restored. That goes for chosen values too, since the check of a page depends on the secret. It rests on SipHash, and doesn't cover a page that an earlier release wrote.
+- Pages have the bytes that they had in the first release, and each earlier release's saves can be restored.
 - The demo's counts survive a crash, a power cut, a full disk or a failed call at any point in a run.
 
 An importer's build doesn't prove the claims again, though its first `stet add` takes about a minute. slow/importer.sh tests that, and the gate doesn't run it.

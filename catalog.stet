@@ -17,6 +17,8 @@ pub data Write { id: PageId, bytes: List<u8> }
 data Record { stamp: Stamp, used: u32, next: PageId? }
 
 pub type Catalog {
+  // The map's secret, which keys each page's digest.
+  pub readonly secret: [u8; 16],
   // Indexed by id. It's none for an id that isn't in use.
   records: List<Record?>,
   free: List<PageId>,
@@ -38,7 +40,8 @@ pub type Catalog {
     @free.count_of(id) + @held.count_of(id) == one_if(is_unused(@records, id))
   }
 
-// A catalog's fields as they're saved. Nothing is known about those that are read back.
+// A catalog's fields as they're saved, apart from the secret, which the map saves. Nothing is known
+// about those that are read back.
 pub type SavedCatalog {
   records: List<Record?>,
   free: List<PageId>,
@@ -56,10 +59,10 @@ const id_count = 1 << 32
 // be much further on could make the counter overflow.
 const max_saved_version = u64(1) << 63
 
-pub fn Catalog.new() -> Catalog {
-  claim every id: PageId { not result.has(id) }
+pub fn Catalog.new(secret: [u8; 16]) -> Catalog {
+  claim result.secret == secret and every id: PageId { not result.has(id) }
 
-  Catalog { records: [], free: [], page_count: 0, last_version: 0 }
+  Catalog { secret, records: [], free: [], page_count: 0, last_version: 0 }
 }
 
 pub fn Catalog.saved(self) -> SavedCatalog {
@@ -74,9 +77,10 @@ pub fn Catalog.saved(self) -> SavedCatalog {
 }
 
 // Returns none if no catalog could have had these fields just after `begin_save`.
-pub fn Catalog.restore(take saved: SavedCatalog) -> Catalog? {
+pub fn Catalog.restore(take saved: SavedCatalog, secret: [u8; 16]) -> Catalog? {
   claim every catalog: Catalog {
-    (result == catalog) == (catalog.saved() == old saved and catalog.can_be_restored())
+    (result == catalog)
+      == (catalog.saved() == old saved and catalog.secret == secret and catalog.can_be_restored())
   }
 
   SavedCatalog { records, free, page_count, last_version, saved_version, held } = take saved
@@ -90,7 +94,7 @@ pub fn Catalog.restore(take saved: SavedCatalog) -> Catalog? {
   }
 
   if not are_the_unused_ids(free + held, records) { return none }
-  Catalog { records, free, page_count, last_version, saved_version, held }
+  Catalog { secret, records, free, page_count, last_version, saved_version, held }
 }
 
 // Whether these are all the ids that have no record, once each.
@@ -189,7 +193,7 @@ pub fn Catalog.open(self, id: PageId, take bytes: List<u8>, size: PageSize) -> P
   }
 
   if not @has(id) { fail Refused { id, reason: :outdated } }
-  Page.open(bytes, size, id, @record(id).stamp)
+  Page.open(bytes, size, id, @record(id).stamp, @secret)
 }
 
 // Links the pages in order, and returns the first one's id. Each that has changed gets a write.
@@ -265,7 +269,7 @@ fn Catalog.add(edit self, take page: Page) -> Write {
   id = @free.pop() else new_id(edit @records)
   used = u32(page.used())
   @last_version += 1
-  (bytes, stamp) = page.seal(id, @last_version)
+  (bytes, stamp) = page.seal(id, @last_version, @secret)
   @records[id] = Record { stamp, used, next: none }
   @page_count += 1
   Write { id, bytes }

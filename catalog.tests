@@ -1,3 +1,5 @@
+import ./tests/shelf { secret }
+
 fn full_page() -> Page {
   var full = Page.new(32)
   full.add(page.Entry { hash: 0, key: "", value: "" })
@@ -5,7 +7,7 @@ fn full_page() -> Page {
 }
 
 test "a page is outdated once it's released, and stays so when its id is used again" {
-  var catalog = Catalog.new()
+  var catalog = Catalog.new(secret)
   first = catalog.add(full_page())
   expect catalog.open(first.id, first.bytes, 32) succeeds
 
@@ -19,7 +21,7 @@ test "a page is outdated once it's released, and stays so when its id is used ag
 }
 
 test "a chain is linked in order, and only its changed pages are written" {
-  var catalog = Catalog.new(), writes = List<Write>()
+  var catalog = Catalog.new(secret), writes = List<Write>()
   stored = catalog.add(full_page())
   unchanged = catalog.open(stored.id, stored.bytes, 32)
   var pages = Chain.new(32)
@@ -30,12 +32,12 @@ test "a chain is linked in order, and only its changed pages are written" {
 }
 
 test "a saved catalog whose fields contradict each other isn't restored" {
-  var catalog = Catalog.new()
+  var catalog = Catalog.new(secret)
   for _ in 0..3 { _ = catalog.add(full_page()) }
   _ = catalog.release(1)
   catalog.begin_save()
   saved = catalog.saved()
-  expect Catalog.restore(saved) == catalog
+  expect Catalog.restore(saved, secret) == catalog
 
   for wrong in [
     SavedCatalog { ..saved, free: [] },
@@ -48,12 +50,12 @@ test "a saved catalog whose fields contradict each other isn't restored" {
     SavedCatalog { ..saved, saved_version: 2, last_version: 2 },
     SavedCatalog { ..saved, saved_version: u64.max_value(), last_version: u64.max_value() },
   ] {
-    expect Catalog.restore(wrong) is none
+    expect Catalog.restore(wrong, secret) is none
   }
 }
 
 test "a catalog is restored after as many writes as any map could make" {
   last_version = each(u64(1) << 32, u64(1) << 63)
-  saved = SavedCatalog { ..Catalog.new().saved(), last_version, saved_version: last_version }
-  expect Catalog.restore(saved)?.last_version == last_version
+  saved = SavedCatalog { ..Catalog.new(secret).saved(), last_version, saved_version: last_version }
+  expect Catalog.restore(saved, secret)?.last_version == last_version
 }

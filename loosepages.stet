@@ -91,9 +91,11 @@ pub type PagedMap {
 }
   // Every chain ends, and each page in use is in the chain of just one bucket.
   claim linking.is_sound(@directory, @catalog)
+  claim @catalog.secret == @hash_key
 
 // Makes an empty map, which has no pages. The secret keys the hash, so that nobody can choose keys
-// that all land in one chain. Get it from `Random.bytes(16)`.
+// that all land in one chain. It also keys the pages' digests, so that nobody can choose values
+// that get an outdated page accepted. Get it from `Random.bytes(16)`.
 pub fn PagedMap.new(secret: [u8], options: Options = Options {}) -> PagedMap {
   require secret.size == 16
   claim every store: Store { result.holds(store, Entries()) }
@@ -101,7 +103,13 @@ pub fn PagedMap.new(secret: [u8], options: Options = Options {}) -> PagedMap {
 
   var hash_key = [u8(0); 16]
   hash_key.copy_from(secret)
-  PagedMap { options, size: 0, hash_key, directory: Directory.new(), catalog: Catalog.new() }
+  PagedMap {
+    options,
+    size: 0,
+    hash_key,
+    directory: Directory.new(),
+    catalog: Catalog.new(hash_key),
+  }
 }
 
 // The most bytes that a key and its value can have between them.

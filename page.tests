@@ -1,3 +1,5 @@
+import ./tests/shelf { secret }
+
 data Sample { hash: u32, key: List<u8>, value: List<u8> }
 type Step = add(Sample) | remove(u8)
 
@@ -41,12 +43,12 @@ test "an entry can fill a page to its last byte" {
 fn sealed(value: Str, id: PageId, version: u64) -> (List<u8>, Stamp) {
   var page = Page.new(64)
   page.add(Entry { hash: 9, key: "key", value })
-  page.seal(id, version)
+  page.seal(id, version, secret)
 }
 
 test "a sealed page opens with its entries, and needs writing only once it's changed" {
   (bytes, stamp) = sealed("new", 3, 8)
-  var page = Page.open(bytes, 64, 3, stamp)
+  var page = Page.open(bytes, 64, 3, stamp, secret)
   expect page.count == 1 and page.entry_at(0) == Entry { hash: 9, key: "key", value: "new" }
   expect page.stored_as == 3 and page.room() == 26
 
@@ -61,11 +63,31 @@ test "a sealed page opens with its entries, and needs writing only once it's cha
 
 test "any other page is refused, with the reason" {
   (bytes, stamp) = sealed("new", 3, 8)
-  expect Page.open(sealed("new", 3, 7).0, 64, 3, stamp) fails Refused { id: 3, reason: :outdated }
-  expect Page.open(sealed("new", 4, 8).0, 64, 3, stamp) fails Refused { id: 3, reason: :other_page }
-  expect Page.open(sealed("new", 3, 9).0, 64, 3, stamp) fails Refused { id: 3, reason: :foreign }
-  expect Page.open(sealed("odd", 3, 8).0, 64, 3, stamp) fails Refused { id: 3, reason: :foreign }
-  expect Page.open(bytes[..each(0, 63)], 64, 3, stamp) fails Refused { id: 3, reason: :wrong_size }
+  expect Page.open(sealed("new", 3, 7).0, 64, 3, stamp, secret) fails Refused {
+    id: 3,
+    reason: :outdated,
+  }
+
+  expect Page.open(sealed("new", 4, 8).0, 64, 3, stamp, secret) fails Refused {
+    id: 3,
+    reason: :other_page,
+  }
+
+  expect Page.open(sealed("new", 3, 9).0, 64, 3, stamp, secret) fails Refused {
+    id: 3,
+    reason: :foreign,
+  }
+
+  expect Page.open(sealed("odd", 3, 8).0, 64, 3, stamp, secret) fails Refused {
+    id: 3,
+    reason: :foreign,
+  }
+
+  expect Page.open(bytes[..each(0, 63)], 64, 3, stamp, secret) fails Refused {
+    id: 3,
+    reason: :wrong_size,
+  }
+
   expect "{Refused { id: 3, reason: :outdated }}" == "page 3 was refused, since it's outdated"
 }
 
@@ -74,7 +96,7 @@ test "a page with any one bit flipped is refused" {
   for bit in 0..64 * 8 {
     var damaged = copy bytes
     damaged[bit / 8] ^= u8(1) << (bit % 8)
-    expect Page.open(damaged, 64, 3, stamp) fails Refused { id: 3, reason: :damaged }
+    expect Page.open(damaged, 64, 3, stamp, secret) fails Refused { id: 3, reason: :damaged }
   }
 }
 
@@ -83,8 +105,18 @@ test "a page with an impossible slot is refused, even if its checksum is right" 
   bytes.store_le32(each(count_offset, 24, 28), each(u32(4), 31, 65, 0xffff_ffff))
   checksum = checksum_of(bytes)
   bytes.store_le32(0, checksum)
-  expect Page.open(bytes, 64, 3, Stamp { version: 8, checksum }) fails Refused {
+  expect Page.open(bytes, 64, 3, Stamp { version: 8, checksum }, secret) fails Refused {
     id: 3,
     reason: :damaged,
+  }
+}
+
+test "a page that an earlier release wrote is still held to its XXH64" {
+  (bytes, stamp) = sealed("new", 3, 8)
+  earlier = Stamp { version: 8, checksum: stamp.checksum, digest: xxh.xxh64(bytes) }
+  expect Page.open(bytes, 64, 3, earlier, secret) succeeds
+  expect Page.open(bytes, 64, 3, Stamp { ..earlier, digest: 0 }, secret) fails Refused {
+    id: 3,
+    reason: :foreign,
   }
 }

@@ -111,7 +111,7 @@ fn PagedMap.of_saved(take saved: SavedMap) -> PagedMap? {
 
   SavedMap { options, size, hash_key, .. } = saved
   directory = try Directory.restore(take saved.directory)
-  catalog = try Catalog.restore(take saved.catalog)
+  catalog = try Catalog.restore(take saved.catalog, hash_key)
   if directory.depth > options.max_depth or not linking.are_linked(directory, catalog) {
     return none
   }

@@ -6,6 +6,7 @@
 part of page
 
 import crc
+import siphash
 import xxh
 
 const id_offset = 4
@@ -20,9 +21,12 @@ pub type PageId = u32
 pub data Stamp {
   version: u64,
   checksum: u32,
-  // The XXH64 of the whole page. A CRC can't tell pages apart if they only differ in values that
-  // end in their own CRC. It's none for a page that was written before saves had digests.
+  // The XXH64 of the whole page, which an earlier release kept in place of `keyed_digest`. A page
+  // from the first release has neither.
   digest: u64? = none,
+  // The SipHash-2-4 of the whole page, under the map's secret. Whoever chooses the values can make
+  // two pages agree in any check that has no secret.
+  keyed_digest: u64? = none,
 }
 
 pub table Reason | explanation: Str {
@@ -45,21 +49,23 @@ pub spec fn version_of(bytes: [u8]) -> Int? {
 }
 
 // Whether these bytes are a whole page, with this id and this stamp.
-pub spec fn is_sealed(bytes: [u8], id: PageId, stamp: Stamp) -> Bool {
+pub spec fn is_sealed(bytes: [u8], id: PageId, stamp: Stamp, secret: [u8; 16]) -> Bool {
   opaque
   version_of(bytes) == Int(stamp.version)
     and word_at(bytes, 0) == stamp.checksum
     and stamp.checksum == crc.crc32c_of(0, bytes[id_offset..])
     and (stamp.digest is none or stamp.digest == xxh.xxh64_spec(bytes, 0))
+    and (stamp.keyed_digest is none
+      or stamp.keyed_digest == siphash.siphash_spec(secret[..], bytes, 2, 4))
     and word_at(bytes, id_offset) == id
     and is_laid_out(bytes, word_at(bytes, count_offset))
 }
 
 // Returns the bytes for the caller to keep, and the stamp that `open` will know them by.
-pub fn Page.seal(take self, id: PageId, version: u64) -> (List<u8>, Stamp) {
+pub fn Page.seal(take self, id: PageId, version: u64, secret: [u8; 16]) -> (List<u8>, Stamp) {
   claim result.1.version == version and version_of(result.0) == Int(version)
-  claim result.0.size == old @size() and result.1.digest is not none
-  claim is_sealed(result.0, id, result.1) and items_in(result.0) == old @items()
+  claim result.0.size == old @size() and result.1.keyed_digest is not none
+  claim is_sealed(result.0, id, result.1, secret) and items_in(result.0) == old @items()
 
   Page { bytes: unsealed, count, .. } = take self
   spec before = unsealed
@@ -70,25 +76,30 @@ pub fn Page.seal(take self, id: PageId, version: u64) -> (List<u8>, Stamp) {
   checksum = checksum_of(bytes)
   bytes.store_le32(0, checksum)
   proof header_is_ignored(before, bytes, count)
-  stamp = Stamp { version, checksum, digest: xxh.xxh64(bytes) }
+  stamp = Stamp { version, checksum, keyed_digest: siphash.siphash(secret, bytes) }
   (bytes, stamp)
 }
 
-pub fn Page.open(take bytes: List<u8>, size: PageSize, id: PageId, expected: Stamp) -> Page
-    fails Refused {
+pub fn Page.open(
+  take bytes: List<u8>,
+  size: PageSize,
+  id: PageId,
+  expected: Stamp,
+  secret: [u8; 16],
+) -> Page fails Refused {
   claim if succeeds { version_of(old bytes) == Int(expected.version) }
-  claim succeeds == (old bytes.size == size and is_sealed(old bytes, id, expected))
+  claim succeeds == (old bytes.size == size and is_sealed(old bytes, id, expected, secret))
   claim if succeeds {
     result.items() == items_in(old bytes) and result.size() == size and result.stored_as == id
   }
 
-  if refusal(bytes, size, id, expected) is some(reason) { fail Refused { id, reason } }
+  if refusal(bytes, size, id, expected, secret) is some(reason) { fail Refused { id, reason } }
   count: Size = bytes.load_le32(count_offset)
   data_start = checked_data_start(bytes, count) else fail Refused { id, reason: :damaged }
   Page { bytes, count, data_start, stored_as: id }
 }
 
-fn refusal(bytes: [u8], size: PageSize, id: PageId, expected: Stamp) -> Reason? {
+fn refusal(bytes: [u8], size: PageSize, id: PageId, expected: Stamp, secret: [u8; 16]) -> Reason? {
   if bytes.size != size { return :wrong_size }
   (checksum, version) = (bytes.load_le32(0), bytes.load_le64(version_offset))
   if checksum != checksum_of(bytes) { return :damaged }
@@ -96,6 +107,10 @@ fn refusal(bytes: [u8], size: PageSize, id: PageId, expected: Stamp) -> Reason? 
   if version < expected.version { return :outdated }
   if version != expected.version or checksum != expected.checksum { return :foreign }
   if expected.digest is some(digest) and digest != xxh.xxh64(bytes) { return :foreign }
+  if expected.keyed_digest is some(digest) and digest != siphash.siphash(secret, bytes) {
+    return :foreign
+  }
+
   none
 }
 

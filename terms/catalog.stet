@@ -15,7 +15,8 @@ pub spec fn Catalog.next_version(self) -> Int { @last_version + 1 }
 
 // No page that was outdated for the earlier catalog has become acceptable again.
 pub spec fn Catalog.follows(self, earlier: Catalog) -> Bool {
-  @next_version() >= earlier.next_version()
+  @secret == earlier.secret
+    and @next_version() >= earlier.next_version()
     and every id: PageId { @oldest_accepted(id) >= earlier.oldest_accepted(id) }
 }
 
@@ -37,12 +38,12 @@ spec fn is_unused(records: [Record?], id: PageId) -> Bool {
 }
 
 pub spec fn Catalog.is_same_at(self, id: PageId, earlier: Catalog) -> Bool {
-  record_in(@records, id) == record_in(earlier.records, id)
+  @secret == earlier.secret and record_in(@records, id) == record_in(earlier.records, id)
 }
 
 // It has the same pages, and differs at most in what it keeps for a save.
 pub spec fn Catalog.is_like(self, other: Catalog) -> Bool {
-  @records == other.records and @last_version == other.last_version
+  @secret == other.secret and @records == other.records and @last_version == other.last_version
 }
 
 pub spec fn Catalog.can_be_restored(self) -> Bool {
@@ -113,7 +114,7 @@ pub spec fn Catalog.starts_chain(self, first: PageId?) -> Bool {
 pub spec fn Catalog.accepts(self, id: PageId, bytes: [u8], size: Int) -> Bool {
   record_in(@records, id) is some(record)
     and bytes.size == size
-    and page.is_sealed(bytes, id, record.stamp)
+    and page.is_sealed(bytes, id, record.stamp, @secret)
 }
 
 // Whether the store has a page for each id in use, which will be accepted and isn't empty.
