@@ -2,6 +2,7 @@
 // that calls are then about as fast as in a new map with the same entries.
 
 import loosepages { BatchStep, PageId, PagedMap }
+import random
 
 import ./store { Store, check }
 
@@ -51,12 +52,62 @@ fn compare_counting(edit sparse: Store, edit fresh: Store, is_batched: Bool) {
   check(time <= usual * 5, "putting one key takes at most five times as long as in a new map")
 }
 
+// A batch, or else a put or a removal of its one step.
+data Call { steps: List<BatchStep>, is_batched: Bool }
+
+fn random_call(edit rng: random.Rng, keys: [List<u8>]) -> Call {
+  steps = List.filled_by(rng.choice([1, 1, 2, 3]) else never, _ => {
+    key = rng.choice(keys) else never
+    size = rng.choice([0, 10, 100, 3000]) else never
+    if rng.chance(0.3) { BatchStep.remove(key) } else { BatchStep.put(key, rng.bytes(size)) }
+  })
+
+  Call { is_batched: steps.size > 1 or rng.chance(0.5), steps }
+}
+
+// The time of the slowest call that leaves as many pages as it found. The map is saved first, so
+// that pages also move to other ids.
+fn slowest_of(calls: [Call], start: Store) -> Duration {
+  var best = List.filled(calls.size, 1h)
+  for _ in 0..rounds {
+    var store = copy start
+    _ = store.map.save(_ => {})
+    for at, Call { steps, is_batched } in calls {
+      (page_count, began) = (store.map.page_count(), Clock.monotonic())
+      if is_batched {
+        store.batch(steps)
+      } else if steps[0].value is some(value) {
+        store.put(steps[0].key, value)
+      } else {
+        store.remove(steps[0].key)
+      }
+
+      time = Clock.monotonic() - began
+      best[at] = if store.map.page_count() == page_count { min(best[at], time) } else { 0s }
+    }
+  }
+
+  best.max() else never
+}
+
+// A single call's time varies more than a total does, so this allows more.
+fn compare_random_calls(sparse: Store, fresh: Store, old_keys: [List<u8>]) {
+  var rng = random.new(Random.below(1 << 32))
+  keys = rng.sample(old_keys, 100) + List.filled_by(100, n => copy "new:{n}".bytes)
+  calls = List.filled_by(2000, _ => random_call(edit rng, keys))
+  (time, usual) = (slowest_of(calls, sparse), slowest_of(calls, fresh))
+  Console.print("the slowest call: {time.micros()} us, against {usual.micros()} us")
+  check(time <= usual * 10, "no call that keeps the number of pages takes time by the directory")
+}
+
 fn main() {
   var sparse = store_of(List.filled_by(300_000, n => copy "user:{n}".bytes))
   removed = keys_in(sparse, sparse.map.page_ids()[..297_000])
   sparse.batch(removed.map(key => BatchStep.remove(key)))
   check(sparse.map.size == 3000, "3,000 entries are left")
 
-  var fresh = store_of(keys_in(sparse, sparse.map.page_ids()))
+  left = keys_in(sparse, sparse.map.page_ids())
+  var fresh = store_of(left)
+  compare_random_calls(sparse, fresh, left)
   for is_batched in [false, true] { compare_counting(edit sparse, edit fresh, is_batched) }
 }

@@ -30,6 +30,12 @@ pub fn Store.put(edit self, key: [u8], value: [u8]) {
   @apply(changes.writes, changes.discards)
 }
 
+pub fn Store.remove(edit self, key: [u8]) {
+  @fetched.clear()
+  changes = @map.remove(key, id => fetch(@pages, edit @fetched, id))
+  @apply(changes.writes, changes.discards)
+}
+
 pub fn Store.get_many(edit self, keys: [List<u8>]) -> List<List<u8>?> {
   @fetched.clear()
   @map.get_many(keys, id => fetch(@pages, edit @fetched, id))
