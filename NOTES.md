@@ -39,7 +39,7 @@ Should emptying a map give up the pages of its last save? The ticket asks for al
 - A batch splits and merges by the entries that it ends with, so its pages may differ from those that single calls would leave.
 - What the directory can afford in a batch goes by the pages that the batch leaves in use, and not by those that it began with. If separating some keys would pack them into too few pages to afford that, they stay spilled.
 - A lookup of many keys fetches each page at most once, and none that looking them up singly wouldn't.
-- A batch's time and memory follow its steps and the pages that it touches, except when the directory doubles or halves.
+- The time and memory of a put, a removal or a batch follow its steps and the pages that it touches, however large the directory is, except when that doubles or halves.
 - After emptying, new pages take the lowest ids that no save needs. Ids that are freed later, by a save or a change, are used before the rest, and those that emptying kept for a save come lowest first.
 - A page from before the map was emptied is outdated, even once its id is in use again.
 - Emptying takes time by the number of page ids, and not by the number of entries.

@@ -119,6 +119,11 @@ These are from bench/main.stet, with 4 KiB pages in memory and 8-byte keys.
 
 In test/large_batches.stet, one batch loads a million entries of 20 to 200 bytes in 1.5 s, with no fetch and one write for each page. Looking them all up takes 0.7 s, and the same batch again 1.1 s. Emptying that map takes about a millisecond. On that table, a batch of two puts takes about 1.5 times as long as two single puts.
 
+The directory may stay large after many removals, but that doesn't slow a lookup, a put, a removal or a batch. test/sparse_map.stet times them with 3,000 entries under 4 million slots. Only these take time by the directory's size:
+- `save` and `restore`.
+- A change that doubles it, to split a page or to separate spilled keys.
+- A change that halves it.
+
 ## What's proved, checked and tested
 The claims are on the calls in loosepages.stet, batching.stet, searching.stet and saving.stet, and proved.stet puts them together for any run of calls. Below, a *change* is a put, a removal, a batch or `clear`. A key's *chain* is the page that its hash selects, followed by any overflow pages.
 
@@ -157,7 +162,8 @@ The proofs share three limits:
 - `restore` accepts every real save.
 - Sparse siblings merge, and the directory shrinks.
 - A call fetches each page at most once, and a call for one key fetches and writes no more than it has to. A batch leaves unchanged chains alone, and `get_many` stops at the page where it finds a chain's last key.
-- A batch doubles the directory as far as its pages can afford, and no further. Its time follows its steps and pages, and not the table's size. That can fail after many removals, for puts too (bug 1 in REVIEWS.md).
+- A batch doubles the directory as far as its pages can afford, and no further.
+- The time of a put, a removal or a batch follows its steps and pages, and not the size of the table or the directory, apart from the calls that Speed lists.
 - After `clear`, new pages count up from the bottom.
 - Damaged, partly written and foreign pages are refused. So is a page that was written after the save that you restored. That goes for chosen values too, since the check of a page depends on the secret. It rests on SipHash, and doesn't cover a page that an earlier release wrote.
 - Pages have the bytes that they had in the first release, and each earlier release's saves can be restored.

@@ -1,8 +1,9 @@
 // Maps the leading bits of a hash to the first page of a chain.
 //
 // The hashes are divided among buckets, each of which is named by its prefix. There's a slot for
-// every value of the first `depth` bits, so a bucket with a shorter prefix has a run of equal
-// slots.
+// every value of the first `depth` bits, so a bucket with a shorter prefix has a run of slots. That
+// can be millions long, so only its first slot, the head, is filled in. Then no change to a bucket
+// takes time by the length of its run.
 
 must only panic explicitly
 
@@ -16,18 +17,21 @@ import ./prefix { Depth, Prefix, leading_bits }
 // A bucket with no entries has no page. The depth is that of its prefix.
 data Slot { first_page: PageId?, depth: u8 } where depth <= prefix.hash_bits
 
+const empty_slot = Slot { first_page: none, depth: 0 }
+
 pub type Directory {
   pub readonly depth: Depth,
-  slots: List<Slot>,
+  heads: List<Slot?>,
   // How many buckets use all the directory's bits. While there are none, it can be halved.
   deepest_count: Size,
-} where slots.size == 1 << depth
-  claim are_whole_buckets(@slots, @depth)
-  claim @deepest_count == deepest_in(@slots, @depth)
+} where heads.size == 1 << depth
+  claim are_heads(@heads, @depth)
+  claim @deepest_count == deepest_in(@heads, @depth)
   // Nothing but a split makes it larger.
   claim every pub method except [split] { @depth <= old @depth }
 
-// A directory's fields as they're saved. Nothing is known about those that are read back.
+// A directory as it's saved, with each head repeated across its run. Nothing is known about one
+// that's read back.
 pub type SavedDirectory { depth: Depth, slots: List<Slot>, deepest_count: Size }
 
 pub SavedDirectory is Bytes
@@ -35,11 +39,22 @@ pub SavedDirectory is Bytes
 pub fn Directory.new() -> Directory {
   claim result.depth == 0 and every hash: u32 { result.page_for(hash) is none }
 
-  Directory { depth: 0, slots: [Slot { first_page: none, depth: 0 }], deepest_count: 1 }
+  Directory { depth: 0, heads: [empty_slot], deepest_count: 1 }
 }
 
 pub fn Directory.saved(self) -> SavedDirectory {
-  SavedDirectory { depth: @depth, slots: @slots, deepest_count: @deepest_count }
+  claim result.depth == @depth and result.deepest_count == @deepest_count
+  claim result.slots == spread(@heads)
+
+  var slots = List<Slot>(), slot = empty_slot
+  for index, head in @heads {
+    invariant slots == spread(@heads)[..index] and slot == (slots.last() else empty_slot)
+
+    slot = head else slot
+    slots.push(slot)
+  }
+
+  SavedDirectory { depth: @depth, slots, deepest_count: @deepest_count }
 }
 
 // Returns none if no directory could have had these fields.
@@ -48,8 +63,24 @@ pub fn Directory.restore(take saved: SavedDirectory) -> Directory? {
 
   SavedDirectory { depth, slots, deepest_count } = take saved
   if slots.size != 1 << depth or not has_whole_buckets(slots, depth) { return none }
-  if deepest_count != slots.count(slot => slot.depth == depth) { return none }
-  Directory { depth, slots, deepest_count }
+  heads = List.filled_by(slots.size, index => head_at(slots, depth, index))
+  proof heads_are_picked(heads, slots, depth)
+  if deepest_count != count_deepest(heads, depth) { return none }
+  Directory { depth, heads, deepest_count }
+}
+
+// The slot, if it's the first of its run.
+fn head_at(slots: [Slot], depth: Depth, index: Size) -> Slot? {
+  require index < slots.size
+
+  slot = slots[index]
+  if slot.depth <= depth and index % (1 << (depth - slot.depth)) == 0 { slot } else { none }
+}
+
+fn count_deepest(heads: [Slot?], depth: Depth) -> Size {
+  claim result == deepest_in(heads, depth)
+
+  heads.count(head => head is some(slot) and slot.depth == depth)
 }
 
 // Whether each slot is repeated across all of its prefix.
@@ -80,16 +111,30 @@ fn has_whole_buckets(slots: [Slot], depth: Depth) -> Bool {
   true
 }
 
+// Tries the start of each of the hash's prefixes, from the longest. The first head is its bucket's.
+fn Directory.slot_for(self, hash: u32) -> Slot {
+  claim result == slot_of(@heads, @depth, hash)
+
+  for spare_bits in 0..@depth {
+    invariant slot_of(@heads, @depth, hash).depth <= @depth - spare_bits
+
+    proof nearest_head(@heads, @depth, hash, @depth - spare_bits)
+    (first, _) = Prefix.of_hash(hash, @depth - spare_bits).run_at(@depth)
+    if @heads[first] is some(slot) { return slot }
+  }
+
+  proof nearest_head(@heads, @depth, hash, 0)
+  @heads[0] else never
+}
+
 pub fn Directory.bucket_of(self, hash: u32) -> Prefix {
   claim result.covers(hash) and result.depth <= @depth
 
-  Prefix.of_hash(hash, @slots[leading_bits(hash, @depth)].depth)
+  Prefix.of_hash(hash, @slot_for(hash).depth)
 }
 
 // The first page of the bucket that the hash is in.
-pub fn Directory.page_for(self, hash: u32) -> PageId? {
-  @slots[leading_bits(hash, @depth)].first_page
-}
+pub fn Directory.page_for(self, hash: u32) -> PageId? { @slot_for(hash).first_page }
 
 pub fn Directory.first_page(self, bucket: Prefix) -> PageId? {
   claim bucket.covers(u32(bucket.start())) and result == @page_for(u32(bucket.start()))
@@ -122,54 +167,56 @@ internal fn Directory.assign(edit self, bucket: Prefix, first_page: PageId?) {
     if bucket.covers(hash) { @bucket_of(hash) == bucket and @page_for(hash) == first_page }
   }
 
-  fill(edit @slots, edit @deepest_count, @depth, bucket, first_page)
-  proof stay_whole(old @slots, @slots, @depth, bucket)
-}
-
-fn fill(
-  edit slots: [Slot],
-  edit deepest_count: Size,
-  depth: Depth,
-  bucket: Prefix,
-  first_page: PageId?,
-) {
-  require slots.size == 1 << depth, bucket.depth <= depth
-  proved require deepest_count == deepest_in(slots, depth)
-  claim deepest_count == deepest_in(slots, depth)
-
-  spec filler = Slot { first_page, depth: u8(bucket.depth) }
-  claim every hash: u32 {
-    slot_in(slots, depth, hash)
-      == if bucket.covers(hash) { filler } else { slot_in(old slots, depth, hash) }
-  }
-
-  (first, end) = bucket.run_at(depth)
-  for index in first..end {
-    invariant deepest_count == deepest_in(slots, depth)
-    invariant every at, slot in slots {
-      slot == if first <= at < index { filler } else { (old slots)[at] }
+  // This steps from head to head, so it takes time by the buckets that it replaces.
+  (first, end) = bucket.run_at(@depth)
+  var index = first
+  proof run_starts_with_head(@heads, @depth, bucket)
+  while index < end {
+    invariant @depth == old @depth and @deepest_count == deepest_in(@heads, @depth)
+    invariant first <= index <= end and (index == end or (old @heads)[index] is not none)
+    invariant @heads.size == old @heads.size and every at, head in @heads {
+      head == if first <= at < index { none } else { (old @heads)[at] }
     }
 
-    if slots[index].depth == depth { deepest_count -= 1 }
-    if bucket.depth == depth { deepest_count += 1 }
-    slots[index] = Slot { first_page, depth: u8(bucket.depth) }
+    decreases end - index
+
+    proof next_head(old @heads, @depth, bucket, index)
+    head = @heads[index] else never
+    set_head(edit @heads, edit @deepest_count, @depth, index, none)
+    index += 1 << (@depth - head.depth)
   }
+
+  head = Slot { first_page, depth: u8(bucket.depth) }
+  set_head(edit @heads, edit @deepest_count, @depth, first, head)
+  proof run_is_assigned(old @heads, @heads, @depth, bucket, head)
+}
+
+// Keeps the count in step with the heads.
+fn set_head(edit heads: [Slot?], edit deepest_count: Size, depth: Depth, index: Size, head: Slot?) {
+  require index < heads.size
+  proved require deepest_count == deepest_in(heads, depth)
+  claim deepest_count == deepest_in(heads, depth) and heads == (old heads).with_item_at(index, head)
+
+  if heads[index]?.depth == depth { deepest_count -= 1 }
+  if head?.depth == depth { deepest_count += 1 }
+  heads[index] = head
 }
 
 // Replaces a bucket with its two halves, which have no pages yet.
 internal fn Directory.split(edit self, bucket: Prefix) {
   require bucket.depth <= @depth, bucket.depth < prefix.hash_bits
-  proved require @is_aligned(bucket)
+  proved require @is_bucket(bucket)
   claim @depth == if bucket.depth == old @depth { old @depth + 1 } else { old @depth }
   claim @is_same_outside(bucket, old self)
   claim @is_empty_bucket(bucket.halves().0) and @is_empty_bucket(bucket.halves().1)
 
   if bucket.depth == @depth { @double() }
-  spec before = @slots
+  spec before = @heads
   (low, high) = bucket.halves()
-  fill(edit @slots, edit @deepest_count, @depth, low, none)
-  fill(edit @slots, edit @deepest_count, @depth, high, none)
-  proof stay_whole(before, @slots, @depth, bucket)
+  head = Slot { first_page: none, depth: u8(low.depth) }
+  set_head(edit @heads, edit @deepest_count, @depth, low.run_at(@depth).0, head)
+  set_head(edit @heads, edit @deepest_count, @depth, high.run_at(@depth).0, head)
+  proof run_is_split(before, @heads, @depth, bucket, head)
 }
 
 // Merges a bucket with its sibling for as long as one of them is empty. That changes no page.
@@ -220,9 +267,10 @@ fn Directory.double(edit self) {
   require @depth < prefix.hash_bits
   claim @depth == old @depth + 1 and @is_like(old self)
 
-  slots = List.filled_by(@slots.size * 2, index => @slots[index / 2])
-  proof doubling_keeps_slots(@slots, slots, @depth)
-  self = Directory { depth: @depth + 1, slots, deepest_count: 0 }
+  heads =
+    List.filled_by(@heads.size * 2, index => if index % 2 == 0 { @heads[index / 2] } else { none })
+  proof doubling_keeps_slots(@heads, heads, @depth)
+  self = Directory { depth: @depth + 1, heads, deepest_count: 0 }
 }
 
 fn Directory.halve(edit self) {
@@ -230,9 +278,9 @@ fn Directory.halve(edit self) {
   claim @depth == old @depth - 1 and @is_like(old self)
 
   depth = @depth - 1
-  slots = List.filled_by(@slots.size / 2, index => @slots[index * 2])
-  proof halving_keeps_slots(@slots, slots, @depth)
-  self = Directory { depth, deepest_count: slots.count(slot => slot.depth == depth), slots }
+  heads = List.filled_by(@heads.size / 2, index => @heads[index * 2])
+  proof halving_keeps_slots(@heads, heads, @depth)
+  self = Directory { depth, deepest_count: count_deepest(heads, depth), heads }
 }
 
 // The claims above are written in terms of these definitions.
@@ -285,7 +333,7 @@ pub spec fn Directory.has_merged_empty(self, earlier: Directory) -> Bool {
 }
 
 spec fn slot_in(slots: [Slot], depth: Depth, hash: u32) -> Slot {
-  slots.get(leading_bits(hash, depth)) else Slot { first_page: none, depth: 0 }
+  slots.get(leading_bits(hash, depth)) else empty_slot
 }
 
 spec fn bucket_in(slots: [Slot], depth: Depth, hash: u32) -> Prefix {
@@ -305,4 +353,45 @@ spec fn are_whole_buckets(slots: [Slot], depth: Depth) -> Bool {
   every hash: u32 { is_whole(slots, depth, hash) }
 }
 
-spec fn deepest_in(slots: [Slot], depth: Depth) -> Int { slots.count(slot => slot.depth == depth) }
+spec fn deepest_in(heads: [Slot?], depth: Depth) -> Int {
+  heads.count(head => head is some(slot) and slot.depth == depth)
+}
+
+// What the slots would be if each head were repeated up to the next.
+spec fn spread(heads: [Slot?]) -> [Slot] {
+  opaque
+
+  claim result.size == heads.size
+  claim every index, slot in result {
+    slot == (heads[index] else if index > 0 { result[index - 1] } else { empty_slot })
+  }
+
+  if heads.size == 0 { return [] }
+  before = spread(heads[..heads.size - 1])
+  before + [heads[heads.size - 1] else before.last() else empty_slot]
+}
+
+// The slots are whole buckets, and the heads have just the first slot of each.
+spec fn are_heads_of(heads: [Slot?], slots: [Slot], depth: Depth) -> Bool {
+  heads.size == slots.size == 1 << depth
+    and are_whole_buckets(slots, depth)
+    and every hash: u32 { has_head(heads, slots, depth, hash) }
+}
+
+spec fn has_head(heads: [Slot?], slots: [Slot], depth: Depth, hash: u32) -> Bool {
+  opaque
+  index = leading_bits(hash, depth)
+  slot = slot_in(slots, depth, hash)
+  slot.depth <= depth
+    and index < heads.size
+    and heads[index]
+      == if index == bucket_in(slots, depth, hash).run_at(depth).0 { some(slot) } else { none }
+}
+
+spec fn are_heads(heads: [Slot?], depth: Depth) -> Bool {
+  are_heads_of(heads, spread(heads), depth)
+}
+
+spec fn slot_of(heads: [Slot?], depth: Depth, hash: u32) -> Slot {
+  slot_in(spread(heads), depth, hash)
+}

@@ -11,7 +11,7 @@ test "a directory behaves like a list of ranges" (steps: List<Step>) {
   var model: List<ModelBucket> = [ModelBucket { start: 0, size: 256, page: none }]
   for number, step in steps {
     page = PageId(number)
-    var slot_count = directory.slots.size
+    var slot_count = directory.heads.size
     match step {
       :split(byte) => {
         at = try model.find_last_where(range => range.start <= byte)
@@ -40,7 +40,7 @@ test "a directory behaves like a list of ranges" (steps: List<Step>) {
       }
     }
 
-    expect directory.slots.size == slot_count
+    expect directory.heads.size == slot_count
     for range in model {
       for hash in [hash_of(range.start), u32(((range.start + range.size) << 24) - 1)] {
         bucket = directory.bucket_of(hash)

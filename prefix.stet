@@ -106,3 +106,20 @@ pub proof fn nest(outer: Prefix, inner: Prefix, shared: u32) {
     }
   }
 }
+
+// A hash is at the start of its prefix's run just when its bits after that prefix are all 0.
+pub proof fn run_starts_evenly(hash: u32, bits: Depth, depth: Depth) {
+  require bits <= depth
+
+  spec index = leading_bits(hash, depth)
+  claim (index == Prefix.of_hash(hash, bits).run_at(depth).0)
+    == (index % (1 << (depth - bits)) == 0)
+}
+
+pub proof fn run_doubles(hash: u32, bits: Depth, depth: Depth) {
+  require bits <= depth < hash_bits
+
+  spec prefix = Prefix.of_hash(hash, bits)
+  claim prefix.run_at(depth + 1).0 == 2 * prefix.run_at(depth).0
+  claim leading_bits(hash, depth + 1) / 2 == leading_bits(hash, depth)
+}

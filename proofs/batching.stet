@@ -35,6 +35,8 @@ proof fn groups_have_chains(map: PagedMap, groups: [Group]) {
 
   claim every group in groups {
     every key in group.1 { map.chain_of(key) == map.chain_in(group.0) }
+  } by {
+    directory.bucket_is_whole(map.directory, keyed_hash(map.hash_key, key))
   }
 }
 

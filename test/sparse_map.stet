@@ -79,7 +79,8 @@ fn slowest_of(calls: [Call], start: Store) -> Duration {
       } else if steps[0].value is some(value) {
         store.put(steps[0].key, value)
       } else {
-        store.remove(steps[0].key)
+        changes = store.map.remove(steps[0].key, id => store.pages[id])
+        store.apply(changes.writes, changes.discards)
       }
 
       time = Clock.monotonic() - began
@@ -105,6 +106,7 @@ fn main() {
   removed = keys_in(sparse, sparse.map.page_ids()[..297_000])
   sparse.batch(removed.map(key => BatchStep.remove(key)))
   check(sparse.map.size == 3000, "3,000 entries are left")
+  check(sparse.get_many(removed).all(value => value is none), "the others are gone")
 
   left = keys_in(sparse, sparse.map.page_ids())
   var fresh = store_of(left)

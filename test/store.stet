@@ -10,7 +10,11 @@ fn fetch(pages: [List<u8>], edit fetched: List<PageId>, id: PageId) -> List<u8> 
 }
 
 // Returns the ids that were written or discarded.
-fn Store.apply(edit self, take writes: List<Write>, discards: [PageId]) -> ignorable List<PageId> {
+pub fn Store.apply(
+  edit self,
+  take writes: List<Write>,
+  discards: [PageId],
+) -> ignorable List<PageId> {
   ids = writes.map(write => write.id) + discards
   @pages.grow_to(@map.id_limit(), [])
   for id in discards { @pages[id] = [] }
@@ -27,12 +31,6 @@ pub fn Store.batch(edit self, steps: [BatchStep]) -> ignorable List<PageId> {
 pub fn Store.put(edit self, key: [u8], value: [u8]) {
   @fetched.clear()
   changes = @map.put(key, value, id => fetch(@pages, edit @fetched, id))
-  @apply(changes.writes, changes.discards)
-}
-
-pub fn Store.remove(edit self, key: [u8]) {
-  @fetched.clear()
-  changes = @map.remove(key, id => fetch(@pages, edit @fetched, id))
   @apply(changes.writes, changes.discards)
 }
 
