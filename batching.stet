@@ -43,6 +43,10 @@ pub fn PagedMap.batch<E>(
     }
   }
 
+  claim every store: Store {
+    if serves(fetch, store) { @confines_damage(store, old self) }
+  }
+
   // It opens each page that it fetches, and none twice.
   claim before PagedMap.open(_, id, _) { is_unopened(id) }
 

@@ -212,6 +212,10 @@ pub fn PagedMap.put<E>(
     }
   }
 
+  claim every store: Store {
+    if serves(fetch, store) { @confines_damage(store, old self) }
+  }
+
   claim @options == old @options
   claim (fails TooLarge) == (key.size + value.size > old @max_entry_size())
   claim if fails { identical(self, old self) }
@@ -253,6 +257,10 @@ pub fn PagedMap.remove<E>(edit self, key: [u8], fetch: fn(PageId) -> List<u8> fa
             }
           })
     }
+  }
+
+  claim every store: Store {
+    if serves(fetch, store) { @confines_damage(store, old self) }
   }
 
   claim if fails { identical(self, old self) }

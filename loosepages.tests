@@ -343,6 +343,61 @@ test "a map that's emptied keeps every rule, and then uses the pages that a new 
   }
 }
 
+fn Shelf.set_all(edit self, steps: [BatchStep], is_batched: Bool) {
+  if is_batched {
+    @batch(steps)
+  } else {
+    for step in steps {
+      if step.value is some(value) { @put(step.key, value) } else { @remove(step.key) }
+    }
+  }
+}
+
+test "a damaged page blocks the same keys, whatever is done to the others" (seed: u64) {
+  set_time_limit(120s)
+  var rng = random.new(seed), saved = List<u8>()
+  largest = try rng.choice([10, 30, 95])
+  var shelf = Shelf.new(Options { page_size: 128, max_depth: try rng.choice([2, 4, 32, 32]) })
+  keys: List<List<u8>> = List.filled_by(48, key => [u8(key)])
+  var model = Map.of(keys, key => (key, rng.bytes(rng.below(largest + 1))))
+  for key, value in model { shelf.put(key, value) }
+
+  bad = try rng.choice(shelf.map.page_ids())
+  blocked = keys.filter(key => shelf.map.pages_for(key).has(bad))
+  family = shelf.map.directory.bucket_of(hash_of(blocked[0])).parent()
+  shelf.pages[bad][64] ^= 1
+
+  for percent_puts in [10, 70, 0, 50] {
+    for _ in 0..40 {
+      steps = rng.sample(keys, try rng.choice([1, 1, 1, 4])).map(key => BatchStep {
+        key,
+        value: if rng.below(100) < percent_puts { rng.bytes(rng.below(largest + 1)) } else { none },
+      })
+
+      shelf.set_all(steps, is_batched: steps.size > 1 or rng.chance(0.5)) catch Refused(refused) {
+        // Another key is only refused if it shrinks a sibling, which may then be due to merge.
+        expect refused.id == bad
+          and steps.any(
+            step => blocked.has(step.key)
+              or family.covers(hash_of(step.key))
+                and (step.value?.size else -1) < (model.get(step.key)?.size else -1)
+          )
+
+        continue
+      }
+
+      _ = play_on(edit model, steps)
+      expect keys.filter(key => shelf.map.pages_for(key).has(bad)) == blocked
+    }
+
+    _ = shelf.map.save(bytes => saved = bytes)
+    shelf.map = PagedMap.restore(saved)
+  }
+
+  shelf.pages[bad][64] ^= 1
+  expect shelf.get_many(keys) == keys.map(key => copy model.get(key))
+}
+
 test "a save whose size or depth contradicts its pages or its options isn't restored" {
   var shelf = Shelf.new(Options { page_size: 64 })
   for key in 0..4 { shelf.put([u8(key)], "x".repeat(20)) }

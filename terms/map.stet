@@ -120,6 +120,16 @@ spec fn PagedMap.accepts_all(self, store: Store) -> Bool {
   }
 }
 
+// Each of the store's pages that the earlier map would refuse is needed by just the same keys.
+spec fn PagedMap.confines_damage(self, store: Store, earlier: PagedMap) -> Bool {
+  every id: PageId, hash: u32 {
+    if earlier.catalog.has(id) and not earlier.accepts(id, bytes_at(store, id)) {
+      chain_for(@directory, @catalog, hash).has(id)
+        == chain_for(earlier.directory, earlier.catalog, hash).has(id)
+    }
+  }
+}
+
 // Only pages that were too full have been split. A chain that has changed has overflow pages only
 // if it's too full for one, and no split that the directory could afford would separate its keys.
 pub spec fn PagedMap.has_rearranged(self, after: Store, earlier: PagedMap, before: Store) -> Bool {
