@@ -39,6 +39,8 @@ Keys and values are bytes. An operation names each page that it needs by calling
 
 A call fails with `Refused { id, reason }` if it's handed a page that's outdated, damaged, or from another id or another map. A put fails with `TooLarge` if the entry can't fit in a page, and `restore` with `Unreadable` if the bytes are damaged or contradict each other. A failure of `fetch` passes through, and you can repeat the call once you have the page. Each page and save has a CRC-32C, which catches accidents. The map also remembers a 64-bit SipHash-2-4 digest of each page, keyed by the secret, so nobody who lacks that can choose values that get another page accepted. A save can be forged, and an earlier release's pages have a weaker check. See Saving.
 
+A damaged page only blocks the keys of its own range, and that range doesn't grow as you remove other keys. A removal, a shorter value or a batch also fails if it's due to merge with that page's entries. That can only happen to a call that shrinks a page in the sibling range.
+
 | Field of `Options` | Default | Meaning |
 |-|-|-|
 | `page_size` | 4096 | From 32 bytes to just under 4 GiB. A page has a 20-byte header, and each entry takes 12 bytes more than its key and value. |
@@ -122,7 +124,7 @@ In test/large_batches.stet, one batch loads a million entries of 20 to 200 bytes
 The directory may stay large after many removals, but that doesn't slow a lookup, a put, a removal or a batch. test/sparse_map.stet times them with 3,000 entries under 4 million slots. Only these take time by the directory's size:
 - `save` and `restore`.
 - A change that doubles it, to split a page or to separate spilled keys.
-- A change that halves it.
+- A change that halves it, which only happens when the number of pages changes.
 
 ## What's proved, checked and tested
 The claims are on the calls in loosepages.stet, batching.stet, searching.stet and saving.stet, and proved.stet puts them together for any run of calls. Below, a *change* is a put, a removal, a batch or `clear`. A key's *chain* is the page that its hash selects, followed by any overflow pages.
@@ -146,6 +148,7 @@ The proofs share three limits:
 - A batch or a `get_many` checks no page twice, and `get_many` only checks those of its keys' chains. `pages_for_many` names just those, in order and once each.
 - `clear` never panics. Whatever has become of the pages, it leaves a map with no entries, no pages in use and a directory of no bits, with the same options and secret. Its `discards` are in ascending order. `id_limit()` then ends just past the last page that's kept for a save, and it's 0 if there's none, as after a save and a second `clear`.
 - Once a change has overwritten a page, discarded it or stopped using it, that old page is always refused, even by a map that's restored from a later save. A put, a removal, a batch or a `get_many` fails if it refuses a page. `get` never takes a value from such a page, but that it fails instead of answering none is only tested.
+- No put, removal or batch changes which keys have a page in their chain, if it would refuse that page. That only keys of the sibling range can be due to merge with it is only tested.
 - Until another save succeeds, no change writes or discards a page of the last save, or leaves it outside `id_limit()`.
 - A change discards just the pages that it takes out of use and that no save needs, and it names no page twice. `restore` discards nothing, so it's up to you to discard any page that isn't in the restored map's `page_ids()`.
 - The directory doubles just when a page that splits already uses all its bits, and grows in no other way.
@@ -160,7 +163,7 @@ The proofs share three limits:
 
 **Only tested,** mostly against a plain Map after each of many generated steps:
 - `restore` accepts every real save.
-- Sparse siblings merge, and the directory shrinks.
+- Sparse siblings merge when one of them shrinks, and the directory shrinks.
 - A call fetches each page at most once, and a call for one key fetches and writes no more than it has to. A batch leaves unchanged chains alone, and `get_many` stops at the page where it finds a chain's last key.
 - A batch doubles the directory as far as its pages can afford, and no further.
 - The time of a put, a removal or a batch follows its steps and pages, and not the size of the table or the directory, apart from the calls that Speed lists.

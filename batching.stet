@@ -85,8 +85,10 @@ pub fn PagedMap.batch<E>(
     prove are_edits(edits, entries, entries_after(entries, steps))
   }
 
+  spec fetched = drafts.flat_map(draft => draft.fetched)
   (writes, discards) = @commit_all(drafts)
   @size = size
+  proof damage_is_confined(old self, self, fetched)
   BatchChanges { previous, writes, discards }
 }
 
@@ -109,6 +111,10 @@ fn PagedMap.search_for<E>(
     }
   }
 
+  claim every store: Store {
+    if serves(fetch, store) { @has_accepted(opened, store) }
+  }
+
   var found = Found()
   groups = @by_bucket(steps.map(step => step.key[..]))
   for at, (bucket, keys) in groups {
@@ -118,6 +124,10 @@ fn PagedMap.search_for<E>(
       if @holds(store, entries) and serves(fetch, store) {
         are_in(opened, store) and has_found_groups(found, groups[..at], entries)
       }
+    }
+
+    invariant every store: Store {
+      if serves(fetch, store) { @has_accepted(opened, store) }
     }
 
     @search_chain(bucket, keys, edit found, edit opened, fetch)
@@ -194,6 +204,12 @@ fn PagedMap.draft_edits<E>(
     }
   }
 
+  claim every store: Store {
+    if succeeds and serves(fetch, store) and @has_accepted(old opened, store) {
+      @accepts_each(store, result.flat_map(draft => draft.fetched))
+    }
+  }
+
   regions = @plan_regions(edits)
   ids = regions.flat_map(region => region.ids)
   proof planned_pages_are_in_use(self, edits, regions)
@@ -207,11 +223,16 @@ fn PagedMap.draft_edits<E>(
       }
     }
 
+    invariant every store: Store {
+      if serves(fetch, store) and @has_accepted(old opened, store) { @has_accepted(opened, store) }
+    }
+
     @open_once(id, edit opened, fetch)
   }
 
   drafts = @draft_all(regions, opened)
   proof edits_are_drafted(self, edits, regions, drafts, opened)
+  proof drafted_pages_are_accepted(self, regions, drafts, opened)
   drafts
 }
 
@@ -254,6 +275,7 @@ fn PagedMap.commit_all(edit self, take drafts: List<Draft>) -> (List<Write>, Lis
   claim @options == old @options and @hash_key == old @hash_key and @size == old @size
   claim @catalog.has_changed(old @catalog, result.0, result.1, @options.page_size)
   claim @depth() <= max(old @depth(), @options.max_depth)
+  claim @keeps_ranges(old self, (old drafts).flat_map(draft => draft.fetched))
   claim every before: Store, after: Store, entries: Entries {
     if (old self).would_hold_all(old drafts, before, entries)
         and catalog.lead(result.0, result.1, before, after) {
@@ -263,7 +285,7 @@ fn PagedMap.commit_all(edit self, take drafts: List<Draft>) -> (List<Write>, Lis
     }
   }
 
-  buckets = drafts.map(draft => draft.bucket)
+  (buckets, page_count) = (drafts.map(draft => draft.bucket), @page_count())
   depth_limit = @depth_limit_for(drafts)
   (writes, discards) =
     placing.replace_buckets(edit @directory, edit @catalog, drafts, @options.page_size, depth_limit)
@@ -272,7 +294,7 @@ fn PagedMap.commit_all(edit self, take drafts: List<Draft>) -> (List<Write>, Lis
   @directory.merge_all_empty(buckets)
   spec merged = @directory
   proof linking.merging_is_sound(placed, merged, @catalog)
-  @directory.shrink_toward(@tolerated_depth())
+  @directory.shrink_toward(@tolerated_depth(page_count))
   prove @directory.has_merged_empty(placed)
   prove every before: Store, after: Store, entries: Entries {
     if (old self).would_hold_all(old drafts, before, entries)
@@ -285,6 +307,18 @@ fn PagedMap.commit_all(edit self, take drafts: List<Draft>) -> (List<Write>, Lis
     commit_regroups(old self, placed, self, old drafts, before, after, entries, depth_limit)
   }
 
+  spec fetched = (old drafts).flat_map(draft => draft.fetched)
+  prove every id: PageId, hash: u32 {
+    if chain_for(old @directory, old @catalog, hash).has(id) and not fetched.has(id) {
+      @directory.is_same_at(hash, old @directory) and chain_for(@directory, @catalog, hash).has(id)
+    }
+  } by {
+    prove every draft in old drafts { not draft.bucket.covers(hash) }
+    prove placing.drafted(old drafts, hash) == 0 and placed.page_for(hash) is not none
+    prove merged.is_same_at(hash, placed)
+  }
+
+  proof linking.ranges_are_kept(old @directory, old @catalog, @directory, @catalog, fetched)
   (writes, discards)
 }
 

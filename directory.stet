@@ -219,30 +219,42 @@ internal fn Directory.split(edit self, bucket: Prefix) {
   proof run_is_split(before, @heads, @depth, bucket, head)
 }
 
-// Merges a bucket with its sibling for as long as one of them is empty. That changes no page.
+// Merges a bucket with its sibling for as long as that's empty, which changes no page. A sibling
+// that has pages is never given the bucket's range, since they may be damaged and would block its
+// keys.
 internal fn Directory.merge_empty(edit self, start: Prefix) {
   proved require @is_bucket(start)
-  claim @has_merged_empty(old self)
+  claim @has_merged_empty(old self) and @has_only_widened([start], old self)
 
   var bucket = start
   while @sibling_of(bucket) is some(sibling) {
     invariant @is_bucket(bucket) and @has_merged_empty(old self) and @depth == old @depth
+    invariant every hash: u32 {
+      if bucket.covers(hash) {
+        start.covers(hash) or (old self).page_for(hash) is none
+      } else {
+        @is_same_at(hash, old self)
+      }
+    }
+
     decreases bucket.depth
 
-    (own, other) = (@first_page(bucket), @first_page(sibling))
-    if own is not none and other is not none { return }
+    if @first_page(sibling) is not none { return }
+    first_page = @first_page(bucket)
     bucket = bucket.parent()
-    @assign(bucket, own else other)
+    @assign(bucket, first_page)
   }
 }
 
-// Does the same for each of these prefixes that's still a bucket.
+// Does the same for each of these prefixes that's still a bucket. The empty ones go first, so that
+// the rest find their siblings already joined.
 pub fn Directory.merge_all_empty(edit self, starts: [Prefix]) {
-  claim @has_merged_empty(old self)
+  claim @has_merged_empty(old self) and @has_only_widened(starts, old self)
 
-  for start in starts {
+  for start in starts.sorted_by(start => @first_page(start) is not none) {
     // Two merges with empty buckets are one such merge, as `merges_add_up` shows.
     invariant @has_merged_empty(old self) and @depth == old @depth
+    invariant @has_only_widened(starts, old self)
 
     if @bucket_of(u32(start.start())) != start { continue }
     spec earlier = self
@@ -329,6 +341,15 @@ pub spec fn Directory.has_merged_empty(self, earlier: Directory) -> Bool {
       } else {
         @page_for(hash) == earlier.page_for(hash)
       }
+  }
+}
+
+// Each bucket that had pages is as it was, unless it's under one of these prefixes.
+pub spec fn Directory.has_only_widened(self, starts: [Prefix], earlier: Directory) -> Bool {
+  every hash: u32 {
+    earlier.page_for(hash) is none
+      or @is_same_at(hash, earlier)
+      or any start in starts { start.covers(hash) }
   }
 }
 

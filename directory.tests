@@ -50,12 +50,15 @@ test "a directory behaves like a list of ranges" (steps: List<Step>) {
   }
 }
 
-test "empty buckets merge until both siblings have pages" {
+test "a bucket merges with empty siblings, until it meets one that has a page" {
   var directory = Directory.new()
   for _ in 0..4 { directory.split(directory.bucket_of(0)) }
   directory.assign(directory.bucket_of(0x1000_0000), 1)
   directory.assign(directory.bucket_of(0x8000_0000), 2)
   directory.merge_empty(directory.bucket_of(0))
+  expect directory.bucket_of(0).depth == 4 and directory.page_for(0) is none
+
+  directory.merge_empty(directory.bucket_of(0x1000_0000))
   expect directory.bucket_of(0).depth == 1 and directory.first_page(directory.bucket_of(0)) == 1
 
   directory.shrink_toward(3)

@@ -89,6 +89,22 @@ pub spec fn is_sound(directory: Directory, catalog: Catalog) -> Bool {
   are_apart(directory, catalog) and every id: PageId { not is_loose(directory, catalog, id) }
 }
 
+// Each page that was in use, apart from these, is in the chain of just the same hashes.
+pub spec fn keeps_ranges(
+  directory: Directory,
+  catalog: Catalog,
+  was: Directory,
+  earlier: Catalog,
+  fetched: [PageId],
+) -> Bool {
+  opaque
+  every id: PageId, hash: u32 {
+    if earlier.has(id) and not fetched.has(id) {
+      chain_for(directory, catalog, hash).has(id) == chain_for(was, earlier, hash).has(id)
+    }
+  }
+}
+
 // Whether the page is in the chain of a bucket inside this prefix.
 pub spec fn is_under(directory: Directory, catalog: Catalog, bucket: Prefix, id: PageId) -> Bool {
   any hash: u32 {

@@ -43,7 +43,7 @@ fn PagedMap.set<E>(
 }
 
 fn Trial.step(edit self, key: [u8], value: List<u8>?) {
-  before = copy @shelf
+  (before, earlier) = (copy @shelf, copy @model)
   changes = if value is some(bytes) { @shelf.put(key, bytes) } else { @shelf.remove(key) }
   previous = if value is some(bytes) { @model.put(key, bytes) } else { @model.swap_remove(key) }
   expect changes.previous == previous
@@ -73,9 +73,10 @@ fn Trial.step(edit self, key: [u8], value: List<u8>?) {
   }
 
   if @shelf.map.depth() > before.map.depth() { @check_doubling(before.pages.size) }
-  @check_halving()
+  @check_halving(before.map)
   @check_pages()
   @check_buckets()
+  if value is not none or previous is not none { @check_merging([key], before.map, earlier) }
   @check_restoring()
   expect @shelf.get(key) == value and @shelf.map.pages_for(key).starts_with(@shelf.fetched)
 }
@@ -115,7 +116,7 @@ fn Trial.batch(edit self, steps: [BatchStep]) {
   expect changes.previous == previous
   keys = steps.map(step => step.key)
   edited = keys.filter(key => model.get(key) != @model.get(key))
-  @model = model
+  earlier = replace(edit @model, model)
 
   // The same batch would have changed nothing if any page that it needed had been bad.
   for bad in @shelf.fetched {
@@ -147,9 +148,10 @@ fn Trial.batch(edit self, steps: [BatchStep]) {
 
   if @shelf.map.depth() > before.map.depth() { @check_doubling(@shelf.pages.size) }
   for key in edited { @check_spilling(key) }
-  @check_halving()
+  @check_halving(before.map)
   @check_pages()
   @check_buckets()
+  @check_merging(edited, before.map, earlier)
   @check_restoring()
   expect @shelf.get_many(keys) == keys.map(key => copy @model.get(key))
 }
@@ -184,9 +186,15 @@ fn Trial.check_doubling(self, page_count: Size) {
   })
 }
 
-// The directory needs its last bit, or has at most twice the slots that it could double to.
-fn Trial.check_halving(self) {
+// Once the number of pages has changed, the directory needs its last bit, or has at most twice the
+// slots that it could double to. Until then it doesn't halve.
+fn Trial.check_halving(self, before: PagedMap) {
   map = @shelf.map
+  if map.page_count() == before.page_count() {
+    expect map.depth() >= before.depth()
+    return
+  }
+
   expect 1 << map.depth() <= 2 * @shelf.pages.size * map.options.max_slots_per_page
     or map.depth() == 0
     or @model.any((key, _) => map.directory.bucket_of(hash_of(key)).depth == map.depth())
@@ -209,19 +217,51 @@ fn Trial.check_pages(self) {
   expect map.page_ids() == @shelf.pages.keys().sorted() and map.page_count() == @shelf.pages.size
 }
 
-// No bucket spills unless it's too full for a page, and no siblings are left that should merge.
-fn Trial.check_buckets(self) {
-  map = @shelf.map
-  capacity = map.options.page_size - 20
+fn loads_in(map: PagedMap, model: Map<List<u8>, List<u8>>) -> Map<Prefix, Int> {
   var loads = Map<Prefix, Int>()
-  for key, value in @model {
+  for key, value in model {
     loads.get_or_insert(map.directory.bucket_of(hash_of(key)), 0) += footprint(key, value)
   }
 
-  for bucket, load in loads {
-    expect (map.pages_of(bucket).size > 1) == (load > capacity)
+  loads
+}
+
+// No bucket spills unless it's too full for a page, and no two siblings are both empty.
+fn Trial.check_buckets(self) {
+  map = @shelf.map
+  loads = loads_in(map, @model)
+  var start = 0
+  while start < 1 << 32 {
+    bucket = map.directory.bucket_of(u32(start))
+    load = loads.get(bucket) else 0
+    expect (map.pages_of(bucket).size > 1) == (load > map.options.page_size - 20)
+    if map.directory.sibling_of(bucket) is some(sibling) { expect load > 0 or loads.has(sibling) }
+    start = bucket.end()
+  }
+}
+
+// No edited key's bucket is left with an empty sibling. Nor are the two left sparse, unless one has
+// had an edit that didn't shrink it, which is no cause to fetch the other.
+fn Trial.check_merging(
+  self,
+  edited: [List<u8>],
+  before: PagedMap,
+  earlier: Map<List<u8>, List<u8>>,
+) {
+  map = @shelf.map
+  (loads, was, now) = (loads_in(map, @model), loads_in(before, earlier), loads_in(before, @model))
+  unshrunk = edited.map(key => hash_of(key)).filter(hash => {
+    bucket = before.directory.bucket_of(hash)
+    (now.get(bucket) else 0) >= (was.get(bucket) else 0)
+  })
+
+  for key in edited {
+    bucket = map.directory.bucket_of(hash_of(key))
     sibling = map.directory.sibling_of(bucket) else continue
-    expect loads.get(sibling) is some(other) and 4 * (load + other) > 3 * capacity
+    expect loads.has(sibling)
+    load = loads.get(bucket) else continue
+    expect 4 * (load + loads[sibling]) > 3 * (map.options.page_size - 20)
+      or unshrunk.any(hash => bucket.parent().covers(hash))
   }
 }
 

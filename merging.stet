@@ -30,8 +30,8 @@ fn PagedMap.plan_regions(self, edits: [Edit]) -> List<Region> {
 // The total footprint that the entries under each prefix will have.
 type Loads = Map<Prefix, i128>
 
-// Returns each prefix whose halves both have entries, and are sparse enough to merge. A merge with
-// an empty bucket needs no page, so it's left to `commit_all` unless another follows it.
+// Returns each prefix whose halves both have entries, and are sparse enough to merge. An empty
+// bucket that's under none of them is left to `commit_all`, which needs no page for it.
 fn PagedMap.plan_merges(self, edits: [Edit]) -> Set<Prefix> {
   claim every merge in result { @directory.is_aligned(merge) }
 

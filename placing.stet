@@ -46,6 +46,11 @@ internal fn replace_bucket(
     depth_limit,
   )
   claim directory.is_same_outside(old draft.bucket, old directory)
+  claim every hash: u32 {
+    (old draft.bucket).covers(hash)
+      or chain_for(directory, catalog, hash) == chain_for(old directory, old catalog, hash)
+  }
+
   claim has_grown_for_a_bucket(directory, old directory, depth_limit)
 
   Draft { bucket, chain, fetched } = take draft
@@ -126,6 +131,11 @@ internal fn replace_buckets(
   }
 
   claim is_same_outside_all(directory, old directory, old drafts)
+  claim every hash: u32 {
+    drafted(old drafts, hash) > 0
+      or chain_for(directory, catalog, hash) == chain_for(old directory, old catalog, hash)
+  }
+
   claim has_grown_for_a_bucket(directory, old directory, depth_limit)
 
   fetched = drafts.flat_map(draft => draft.fetched)

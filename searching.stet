@@ -131,6 +131,10 @@ fn PagedMap.search_chain<E>(
     }
   }
 
+  claim every store: Store {
+    if serves(fetch, store) and @has_accepted(old opened, store) { @has_accepted(opened, store) }
+  }
+
   proof held_values(self, [])
   var missing = Set.of(keys)
   ids = @pages_of(bucket)
@@ -150,6 +154,10 @@ fn PagedMap.search_chain<E>(
           and are_among(found, entries)
           and every item in items_at(store, ids[..at]) { not missing.has(item.key) }
       }
+    }
+
+    invariant every store: Store {
+      if serves(fetch, store) and @has_accepted(old opened, store) { @has_accepted(opened, store) }
     }
 
     if missing.is_empty() { return }
@@ -181,6 +189,10 @@ fn PagedMap.open_once<E>(
     }
   }
 
+  claim every store: Store {
+    if serves(fetch, store) and @has_accepted(old opened, store) { @has_accepted(opened, store) }
+  }
+
   if not opened.has(id) { opened[id] = @open(id, fetch(id)) }
 }
 
@@ -209,6 +221,11 @@ spec fn PagedMap.has_checked(self, opened: Opened) -> Bool {
   every id, checked in opened {
     checked.size() == @options.page_size and checked.stored_as == id
   }
+}
+
+spec fn PagedMap.has_accepted(self, opened: Opened, store: Store) -> Bool {
+  opaque
+  every id, _ in opened { @accepts(id, bytes_at(store, id)) }
 }
 
 spec fn is_unopened(id: PageId) -> Bool { not PagedMap.open(_, id, _) called }

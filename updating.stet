@@ -22,6 +22,10 @@ fn PagedMap.load<E>(self, hash: u32, fetch: fn(PageId) -> List<u8> fails E) -> D
     }
   }
 
+  claim every store: Store {
+    if succeeds and serves(fetch, store) { @accepts_each(store, result.fetched) }
+  }
+
   claim if succeeds { result.chain.items() == [] or result.fetched.size > 0 }
   claim if succeeds { PagedMap.open never failed }
 
@@ -48,6 +52,10 @@ fn PagedMap.fetch_into<E>(
     if @accepts_all(store) and serves(fetch, store) and every id in ids { @catalog.has(id) } {
       not (fails Refused) and (fails or has_taken_in(draft, old draft, store, ids))
     }
+  }
+
+  claim every store: Store {
+    if succeeds and serves(fetch, store) { @accepts_each(store, ids) }
   }
 
   claim ids.size > 0 or draft.chain == old draft.chain
@@ -83,14 +91,20 @@ fn PagedMap.merge_if_sparse<E>(self, edit draft: Draft, fetch: fn(PageId) -> Lis
     }
   }
 
+  claim every store: Store {
+    if succeeds and serves(fetch, store) and @accepts_each(store, old draft.fetched) {
+      @accepts_each(store, draft.fetched)
+    }
+  }
+
   (bucket, ids) = @plan_merge(draft)
   @fetch_into(edit draft, ids, fetch)
   draft.bucket = bucket
 }
 
 // Joins the draft's bucket with its sibling for as long as the two are sparse, and returns the
-// result with the pages that it adds. A merge with an empty bucket needs no page, so it's left to
-// `commit` unless another follows it.
+// result with the pages that it adds. An empty bucket is only passed over, unless a merge follows
+// it. Otherwise `commit` deals with it, which needs no page.
 fn PagedMap.plan_merge(self, draft: Draft) -> (Prefix, List<PageId>) {
   proved require @can_commit(draft)
   claim @are_all_under(result.0, draft.fetched + result.1)
@@ -130,6 +144,7 @@ fn PagedMap.commit(edit self, take draft: Draft) -> Changes {
   claim @options == old @options and @hash_key == old @hash_key and @size == old @size
   claim @catalog.has_changed(old @catalog, result.writes, result.discards, @options.page_size)
   claim @depth() <= max(old @depth(), old @affordable_depth())
+  claim @keeps_ranges(old self, old draft.fetched)
   claim every before: Store, after: Store, entries: Entries {
     if (old self).would_hold(old draft, before, entries) and result.lead(before, after) {
       @is_backed_by(after)
@@ -138,7 +153,7 @@ fn PagedMap.commit(edit self, take draft: Draft) -> Changes {
     }
   }
 
-  bucket = draft.bucket
+  (bucket, page_count) = (draft.bucket, @page_count())
   depth_limit = max(@depth(), @affordable_depth())
   (writes, discards) = placing.replace_bucket(edit @directory, edit @catalog, draft, depth_limit)
 
@@ -150,9 +165,25 @@ fn PagedMap.commit(edit self, take draft: Draft) -> Changes {
 
   spec merged = @directory
   proof linking.merging_is_sound(placed, merged, @catalog)
-  @directory.shrink_toward(@tolerated_depth())
+  @directory.shrink_toward(@tolerated_depth(page_count))
   prove @directory.has_merged_empty(placed)
   proof commit_rearranges(old self, placed, self, old draft, writes, discards)
+  prove every id: PageId, hash: u32 {
+    if chain_for(old @directory, old @catalog, hash).has(id) and not (old draft.fetched).has(id) {
+      @directory.is_same_at(hash, old @directory) and chain_for(@directory, @catalog, hash).has(id)
+    }
+  } by {
+    prove not bucket.covers(hash) and placed.page_for(hash) is not none
+    prove merged.is_same_at(hash, placed)
+  }
+
+  proof linking.ranges_are_kept(
+    old @directory,
+    old @catalog,
+    @directory,
+    @catalog,
+    old draft.fetched,
+  )
   Changes { writes, discards }
 }
 
@@ -176,8 +207,10 @@ fn Options.depth_afforded_by(self, page_count: i128) -> Depth {
 }
 
 // The directory may keep one bit more than it could now afford. Otherwise putting and removing one
-// key could double and halve all of it each time.
-fn PagedMap.tolerated_depth(self) -> Size {
+// key could double and halve all of it each time. Halving takes time by the directory's size, so it
+// also waits for a change that adds or gives up a page.
+fn PagedMap.tolerated_depth(self, earlier_page_count: Size) -> Size {
+  if @page_count() == earlier_page_count { return @depth() }
   if @page_count() == 0 { 0 } else { @affordable_depth() + 1 }
 }
 

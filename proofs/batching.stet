@@ -309,3 +309,32 @@ proof fn commit_regroups(
     }
   }
 }
+
+proof fn drafted_pages_are_accepted(
+  map: PagedMap,
+  regions: [Region],
+  drafts: [Draft],
+  opened: Opened,
+) {
+  require map.are_drafts_of(drafts, regions, opened)
+  require every region in regions {
+    every id in region.ids { opened.has(id) }
+  }
+
+  claim every store: Store {
+    if map.has_accepted(opened, store) {
+      map.accepts_each(store, drafts.flat_map(draft => draft.fetched))
+    }
+  }
+
+  prove every draft in drafts {
+    every id in draft.fetched { opened.has(id) }
+  }
+}
+
+proof fn damage_is_confined(earlier: PagedMap, map: PagedMap, fetched: [PageId]) {
+  require map.keeps_ranges(earlier, fetched)
+  claim every store: Store {
+    if earlier.accepts_each(store, fetched) { map.confines_damage(store, earlier) }
+  }
+}

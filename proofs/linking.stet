@@ -184,3 +184,32 @@ pub proof fn merging_is_sound(was: Directory, directory: Directory, catalog: Cat
     if chain_for(was, catalog, hash).has(id) { chain_for(directory, catalog, hash).has(id) }
   }
 }
+
+// A page is only in one bucket's chain, so if that bucket stays, no other hash can come to need it.
+pub proof fn ranges_are_kept(
+  was: Directory,
+  earlier: Catalog,
+  directory: Directory,
+  catalog: Catalog,
+  fetched: [PageId],
+) {
+  require is_sound(was, earlier), are_apart(directory, catalog)
+  require every id: PageId, hash: u32 {
+    if chain_for(was, earlier, hash).has(id) and not fetched.has(id) {
+      directory.is_same_at(hash, was) and chain_for(directory, catalog, hash).has(id)
+    }
+  }
+
+  claim keeps_ranges(directory, catalog, was, earlier, fetched)
+
+  prove every id: PageId, own: u32, hash: u32 {
+    if chain_for(was, earlier, own).has(id)
+        and not fetched.has(id)
+        and chain_for(directory, catalog, hash).has(id) {
+      chain_for(was, earlier, hash).has(id)
+    }
+  } by {
+    prove directory.bucket_of(hash) == was.bucket_of(own)
+    bucket_is_whole(was, own)
+  }
+}

@@ -114,14 +114,24 @@ spec fn PagedMap.accepts(self, id: PageId, bytes: [u8]) -> Bool {
     and first.hash == keyed_hash(@hash_key, first.key)
 }
 
+spec fn PagedMap.accepts_each(self, store: Store, ids: [PageId]) -> Bool {
+  every id in ids { @accepts(id, bytes_at(store, id)) }
+}
+
 spec fn PagedMap.accepts_all(self, store: Store) -> Bool {
   every id: PageId {
     if @catalog.has(id) { @accepts(id, bytes_at(store, id)) }
   }
 }
 
+// Only these pages can have come to be needed by other keys.
+spec fn PagedMap.keeps_ranges(self, earlier: PagedMap, fetched: [PageId]) -> Bool {
+  linking.keeps_ranges(@directory, @catalog, earlier.directory, earlier.catalog, fetched)
+}
+
 // Each of the store's pages that the earlier map would refuse is needed by just the same keys.
 spec fn PagedMap.confines_damage(self, store: Store, earlier: PagedMap) -> Bool {
+  opaque
   every id: PageId, hash: u32 {
     if earlier.catalog.has(id) and not earlier.accepts(id, bytes_at(store, id)) {
       chain_for(@directory, @catalog, hash).has(id)

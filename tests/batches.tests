@@ -189,7 +189,15 @@ test "a page that a batch empties is discarded without its sibling being fetched
   var shelf = siblings()
   changes = shelf.batch(keys_under("1", 2).map(key => remove(key)))
   expect changes.writes == [] and changes.discards == shelf.fetched and shelf.fetched.size == 1
-  expect shelf.map.pages_for(key_under("1")) == shelf.map.pages_for(key_under("0"))
+  expect shelf.map.pages_for(key_under("1")) == []
+}
+
+test "a page that a batch changes takes over all the ranges that it empties beside it" {
+  var shelf = Shelf.new(Options { page_size: page_for(1) })
+  (kept, others) = (key_under("00"), ["01", "10", "11"].map(bits => key_under(bits)))
+  for key in [kept] + others { shelf.put(key, "ok") }
+  shelf.batch([put(kept, "no")] + others.map(key => remove(key)))
+  expect others.all(key => shelf.map.pages_for(key) == shelf.map.pages_for(kept))
 }
 
 test "a batch that's due to merge with an outdated sibling fails" {

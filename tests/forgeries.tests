@@ -13,8 +13,8 @@ fn sample() -> (Shelf, List<u8>) {
   var shelf = Shelf.new(Options { page_size: page_for(1), max_depth: 3 }), saved = List<u8>()
   for bits in prefixes { shelf.put(key_under(bits), "ok") }
   _ = shelf.map.save(_ => {})
-  for bits in ["000", "101"] { shelf.put(key_under(bits), "no") }
-  shelf.remove(key_under("101"))
+  for bits in ["000", "01"] { shelf.put(key_under(bits), "no") }
+  shelf.remove(key_under("01"))
   _ = shelf.map.save(bytes => saved = bytes)
   (shelf, saved)
 }

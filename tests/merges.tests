@@ -1,4 +1,4 @@
-import loosepages { Options, Refused }
+import loosepages { BatchStep, Options, Refused }
 
 import ./shelf { Shelf, key_under, keys_under, page_for }
 
@@ -36,7 +36,36 @@ test "an emptied page is discarded without its sibling being fetched or written"
   shelf.remove(keys[0])
   changes = shelf.remove(keys[1])
   expect changes.writes == [] and changes.discards == shelf.fetched and shelf.fetched.size == 1
+  expect shelf.map.pages_for(keys[0]) == []
+
+  // The sibling only takes over the range once a change has checked it.
+  shelf.put(key_under("0"), "no")
   expect shelf.map.pages_for(keys[0]) == shelf.map.pages_for(key_under("0"))
+}
+
+test "pages that are left between emptied ranges still merge as they shrink" {
+  var shelf = Shelf.new(Options { page_size: page_for(4) })
+  groups = ["00", "01", "10", "11"].map(bits => keys_under(bits, 4))
+  for key in groups.flat_map(group => group) { shelf.put(key, "ok") }
+  for key in groups[1] + groups[3] { shelf.remove(key) }
+  expect shelf.map.page_count() == 2
+  for key in groups[0][1..] + groups[2][1..] { shelf.remove(key) }
+  expect shelf.map.page_count() == 1
+}
+
+test "the directory only halves when a change adds or gives up a page" {
+  var shelf = Shelf.new(Options { page_size: page_for(1), max_slots_per_page: 2 })
+  keys = ["1", "01", "001", "0001", "00001", "000001", "000000"].map(bits => key_under(bits))
+  fillers = ["10", "11"].flat_map(bits => keys_under(bits, 20))
+  shelf.batch((keys + fillers).map(key => BatchStep.put(key.bytes, "ok")))
+  shelf.batch((keys[..6] + fillers).map(key => BatchStep.remove(key.bytes)))
+  expect shelf.map.page_count() == 1 and shelf.map.depth() == 6
+
+  // This takes over every range, so no bucket uses any of the bits.
+  shelf.put(keys[6], "no")
+  expect shelf.map.pages_for(keys[0]).size == 1 and shelf.map.depth() == 6
+  shelf.put(keys[0], "ok")
+  expect shelf.map.depth() == 3
 }
 
 test "a page that gets a new sibling by merging can merge again" {
