@@ -1,8 +1,5 @@
 # Notes
 
-## Open question
-Should emptying a map give up the pages of its last save? The ticket asks for all the pages and their ids at once, but then a crash before the next save would leave a save whose pages are gone, which rule 8 forbids. So rule 8 wins, for just those pages: emptying doesn't discard them or use their ids again, and the file still needs room for them. To get that room back, save the emptied map and empty it again.
-
 ## Rules that must always hold
 1. I get back the last value that I put under a key, and nothing once I've removed it.
 2. Every entry sits in the page that its hash selects, or in that page's overflow chain.
@@ -19,6 +16,7 @@ Should emptying a map give up the pages of its last save? The ticket asks for al
 13. Once I've emptied a map, it has no value for any key until I put one, and then it has just what I've put since.
 14. Emptying needs none of my pages.
 15. A damaged page never comes to block a key that it didn't block when it was damaged. Only a call that's due to merge with its entries fails for another key.
+16. Once I've fetched what the map names for a batch, that batch needs no other page.
 
 ## Other rules
 - Keys are inseparable when their hashes agree in all the bits that the directory can afford.
@@ -32,6 +30,7 @@ Should emptying a map give up the pages of its last save? The ticket asks for al
 - One put may split its page several times, until the entries that didn't fit are apart.
 - No page is ever empty. A range of hashes that has no entries has no page, so a lookup there fetches nothing.
 - Keys that spilled are separated at the next change to their chain, if the directory can afford it by then.
+- Putting the value that a key already has writes its page again, with the newest check, and counts as a change to its chain. A batch doesn't do that.
 - The directory halves only in a change that alters the number of pages, when no range uses its last bit, and it has more than twice the slots that it could now double to.
 - Page ids count up from 0 and are used again, but pages aren't moved just to make a file shorter. Only emptying brings down the room that the file needs.
 - A removal or a put that's due to merge fails if the sibling's page is refused.
@@ -42,8 +41,10 @@ Should emptying a map give up the pages of its last save? The ticket asks for al
 - A batch leaves a chain alone if its entries end as they began, unless a sibling merges with it. That goes even for spilled keys that could now be separated.
 - A batch splits and merges by the entries that it ends with, so its pages may differ from those that single calls would leave.
 - What the directory can afford in a batch goes by the pages that the batch leaves in use, and not by those that it began with. If separating some keys would pack them into too few pages to afford that, they stay spilled.
+- Asking which pages a batch needs changes nothing, and only needs pages of its keys' chains. It names just the pages that the batch will fetch, or fails as the batch would.
 - A lookup of many keys fetches each page at most once, and none that looking them up singly wouldn't.
 - The time and memory of a put, a removal or a batch follow its steps and the pages that it touches, however large the directory is, except when that doubles or halves. One that adds no page and gives up none only doubles it to separate spilled keys.
+- Emptying keeps the last save's pages, and their room, until the next save succeeds.
 - After emptying, new pages take the lowest ids that no save needs. Ids that are freed later, by a save or a change, are used before the rest, and those that emptying kept for a save come lowest first.
 - A page from before the map was emptied is outdated, even once its id is in use again.
 - Emptying takes time by the number of page ids, and not by the number of entries.
