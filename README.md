@@ -31,6 +31,7 @@ Keys and values are bytes. An operation names each page that it needs by calling
 | `batch(steps, fetch)` | Does many puts and removals, or none of them. See Batches. |
 | `get_many(keys, fetch)` | Returns a value or none for each key, in order. It fetches no page twice. |
 | `pages_for_many(keys)` | Names the pages of all those keys' chains, in ascending order without repeats. |
+| `pages_for_batch(steps, fetch)` | Names all the pages that the batch will fetch, in the same way, and changes nothing. See Fetching ahead. |
 | `clear()` | Empties the map, without needing any page. Returns `Cleared`: how many entries it `removed`, and the `discards`. See Emptying. |
 | `page_ids()`, `entries_in(id, bytes)` | List the pages in use, and the entries in one of them. |
 | `id_limit()` | Says how many pages a file needs room for, since each page that's in use or kept for a save has a lower id. Only `clear` brings it down. |
@@ -73,6 +74,28 @@ A step's condition is `:always`, which is the default, `:if_absent` or `:if_valu
 - `ConditionUnmet { position, found }`, for the first condition that isn't met.
 
 A batch fetches only from its keys' chains and the siblings that it merges with. It leaves alone a chain whose entries end as they began, unless a sibling merges with it, so importing the same data again writes nothing. The directory may double as far as the pages that the batch leaves can afford. Until it returns, a batch holds all the pages that it fetches and writes, so divide an import that's larger than your memory.
+
+## Fetching ahead
+`pages_for` and `pages_for_many` name all that a lookup can need. A batch may also need siblings to merge with, and which ones depends on its keys' values. So if your pages are far away, fetch them in two rounds: first the keys' chains, and then whatever else `pages_for_batch` names.
+
+```stet
+import local/loosepages { BatchChanges, BatchStep, PageId, PagedMap }
+
+// `download` is your own, and adds the pages that have these ids.
+fn batch_from_afar<E>(
+  edit map: PagedMap,
+  steps: [BatchStep],
+  download: fn([PageId], edit Map<PageId, List<u8>>) fails E,
+) -> BatchChanges {
+  var pages = Map<PageId, List<u8>>()
+  download(map.pages_for_many(steps.map(step => step.key)), edit pages)
+  needed = map.pages_for_batch(steps, id => pages[id])
+  download(needed.filter(id => not pages.has(id)), edit pages)
+  map.batch(steps, id => pages[id])
+}
+```
+
+The batch then lacks no page, so long as the map hasn't changed in between. Asking only fetches from the keys' chains. It fails as the batch would for a step that's too large, a condition that isn't met, or a page that it fetches and refuses. To fetch ahead for a single put or removal, make it a batch of one step.
 
 ## Saving
 Until your next `save` succeeds, no operation overwrites or discards a page that the last one refers to. So if `store` syncs the pages and then atomically replaces the saved bytes, a crash takes you back to your last save. The saved bytes include the secret.
@@ -145,7 +168,7 @@ The proofs share three limits:
 **Proved, whatever bytes are handed in as a page or as a save:**
 - No page exceeds its capacity, and every page that you're given to write has exactly the page size.
 - A put fails with `TooLarge` just when its entry has more than `max_entry_size()` bytes. A batch fails with `StepTooLarge` just when one of its entries has, and names the first. A put, a removal or a batch that fails leaves the map as it was.
-- A batch or a `get_many` checks no page twice, and `get_many` only checks those of its keys' chains. `pages_for_many` names just those, in order and once each.
+- A batch or a `get_many` checks no page twice, and `get_many` only checks those of its keys' chains. `pages_for_many` names just those, in order and once each. `pages_for_batch` also checks only those, and none twice.
 - `clear` never panics. Whatever has become of the pages, it leaves a map with no entries, no pages in use and a directory of no bits, with the same options and secret. Its `discards` are in ascending order. `id_limit()` then ends just past the last page that's kept for a save, and it's 0 if there's none, as after a save and a second `clear`.
 - Once a change has overwritten a page, discarded it or stopped using it, that old page is always refused, even by a map that's restored from a later save. A put, a removal, a batch or a `get_many` fails if it refuses a page. `get` never takes a value from such a page, but that it fails instead of answering none is only tested.
 - No put, removal or batch changes which keys have a page in their chain, if it would refuse that page. That only keys of the sibling range can be due to merge with it is only tested.
@@ -165,6 +188,7 @@ The proofs share three limits:
 - `restore` accepts every real save.
 - Sparse siblings merge when one of them shrinks, and the directory shrinks.
 - A call fetches each page at most once, and a call for one key fetches and writes no more than it has to. A batch leaves unchanged chains alone, and `get_many` stops at the page where it finds a chain's last key.
+- `pages_for_batch` names just the pages that the batch then fetches.
 - A batch doubles the directory as far as its pages can afford, and no further.
 - The time of a put, a removal or a batch follows its steps and pages, and not the size of the table or the directory, apart from the calls that Speed lists.
 - After `clear`, new pages count up from the bottom.

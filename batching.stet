@@ -92,6 +92,30 @@ pub fn PagedMap.batch<E>(
   BatchChanges { previous, writes, discards }
 }
 
+// Names just the pages that `batch` would fetch for these steps, in ascending order and once each.
+// Which siblings it merges with depends on the keys' values, so this fetches from their chains,
+// which `pages_for_many` names. If the batch would fail before it needs a sibling, so does this.
+pub fn PagedMap.pages_for_batch<E>(
+  self,
+  steps: [BatchStep],
+  fetch: fn(PageId) -> List<u8> fails E,
+) -> List<PageId> fails E | Refused | StepTooLarge | ConditionUnmet {
+  // It opens each page that it fetches, and none twice. Each is in the chain of one of the keys.
+  claim before PagedMap.open(_, id, _) {
+    is_unopened(id) and any step in steps { @chain_of(step.key).has(id) }
+  }
+
+  check_sizes(steps, @max_entry_size())
+  var opened = Opened()
+  found = @search_for(steps, edit opened, fetch)
+  Outcome { values, gain, .. } = take play(steps, found)
+  _ = @size_after(gain, opened)
+
+  regions = @plan_regions(@edits_for(values, found))
+  unopened = regions.flat_map(region => region.ids).filter(id => not opened.has(id))
+  (opened.keys() + unopened).sorted()
+}
+
 // Looks up the steps' keys, and keeps the pages for their drafts.
 fn PagedMap.search_for<E>(
   self,
@@ -104,6 +128,10 @@ fn PagedMap.search_for<E>(
   claim @has_checked(opened)
   claim before PagedMap.open(_, next, _) { not (old opened).has(next) and is_unopened(next) }
   claim if succeeds { has_kept(opened, old opened) }
+  claim before PagedMap.open(_, next, _) {
+    any step in steps { @chain_of(step.key).has(next) }
+  }
+
   claim if succeeds and opened.is_empty() { result.is_empty() }
   claim every store: Store, entries: Entries {
     if @holds(store, entries) and serves(fetch, store) {
@@ -117,6 +145,7 @@ fn PagedMap.search_for<E>(
 
   var found = Found()
   groups = @by_bucket(steps.map(step => step.key[..]))
+  proof groups_have_chains(self, groups)
   for at, (bucket, keys) in groups {
     invariant has_kept(opened, old opened)
     invariant @has_checked(opened) and (found.is_empty() or not opened.is_empty())
@@ -130,6 +159,7 @@ fn PagedMap.search_for<E>(
       if serves(fetch, store) { @has_accepted(opened, store) }
     }
 
+    prove any step in steps { step.key == keys[0] }
     @search_chain(bucket, keys, edit found, edit opened, fetch)
   }
 

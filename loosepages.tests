@@ -108,13 +108,18 @@ fn Trial.batch(edit self, steps: [BatchStep]) {
   var model = copy @model
   previous = play_on(edit model, steps) catch unmet {
     expect @shelf.batch(steps) fails ConditionUnmet(failure) and failure == unmet
+    expect @shelf.pages_for_batch(steps) fails ConditionUnmet(asked) and asked == unmet
     expect @shelf.map == before.map
     return
   }
 
-  changes = @shelf.batch(steps)
-  expect changes.previous == previous
+  // Asking only needs the keys' chains, and names just the pages that the batch then fetches.
   keys = steps.map(step => step.key)
+  own = before.map.pages_for_many(keys)
+  needed = @shelf.pages_for_batch(steps)
+  expect @shelf.fetched.all(id => own.has(id))
+  changes = @shelf.batch(steps)
+  expect changes.previous == previous and needed == @shelf.fetched.sorted()
   edited = keys.filter(key => model.get(key) != @model.get(key))
   earlier = replace(edit @model, model)
 
@@ -134,7 +139,6 @@ fn Trial.batch(edit self, steps: [BatchStep]) {
   }
 
   // Other pages are only fetched or given up if they've merged with those of an edited key.
-  own = before.map.pages_for_many(keys)
   changed = before.map.pages_for_many(edited)
   for id, bytes in before.pages {
     if named.has(id) and not changed.has(id) or @shelf.fetched.has(id) and not own.has(id) {
@@ -472,5 +476,6 @@ test "a save whose size is too small makes a batch fail, and not panic" {
   before = copy shelf.map
   steps = [BatchStep.remove("gull"), BatchStep.remove("tern")]
   expect shelf.batch(steps) fails Refused { id: 0, reason: :foreign }
+  expect shelf.pages_for_batch(steps) fails Refused { id: 0, reason: :foreign }
   expect shelf.map == before
 }

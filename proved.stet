@@ -58,6 +58,7 @@ pub fn use_any_save(
   steps: [Step],
   key: [u8],
   keys: [List<u8>],
+  batch: [BatchStep],
   pages: Pages,
 ) -> List<u8>? {
   claim terminates
@@ -69,6 +70,7 @@ pub fn use_any_save(
 
   for id in map.pages_for(key) + map.page_ids() { _ = map.entries_in(id, fetch(pages, id)) }
   _ = map.pages_for_many(keys)
+  _ = map.pages_for_batch(batch, id => fetch(pages, id))
   _ = map.get_many(keys, id => fetch(pages, id))
   map.get(key, id => fetch(pages, id))
 }

@@ -28,6 +28,7 @@ fn main() {
   for write in changes.writes { pages[write.id] = write.bytes }
   _ = map.remove("tern", id => fetch(pages, edit fetched, id))
   steps = [BatchStep.put("gull", "gray", :if_value("gray")), BatchStep.remove("tern", :if_absent)]
+  _ = map.pages_for_batch(steps, id => fetch(pages, edit fetched, id))
   _ = map.batch(steps, id => fetch(pages, edit fetched, id))
   _ = map.get_many(["gull", "tern"], id => fetch(pages, edit fetched, id))
   _ = map.save(bytes => saved = bytes)
@@ -39,4 +40,4 @@ END
 
 stet prove --time-limit 60 > report
 if grep '^Proved' report; then exit 1; fi
-[ "$(stet run src/main.stet)" = "gray [0, 0, 0, 0]" ]
+[ "$(stet run src/main.stet)" = "gray [0, 0, 0, 0, 0]" ]

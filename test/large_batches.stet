@@ -1,5 +1,5 @@
-// Loads a million entries in one batch, and checks that a batch's time follows its own size, and
-// that emptying the map takes far less.
+// Loads a million entries in one batch, and checks that a batch's time follows its own size, that
+// two rounds of fetching are enough for one, and that emptying the map takes far less.
 
 import loosepages { BatchStep, Cleared, Options, PageId, PagedMap }
 
@@ -61,9 +61,47 @@ fn empty_and_reload(steps: [BatchStep]) {
   check(store.map.id_limit() == in_use.size, "the file needs room for just those pages")
 }
 
+data Missing {}
+
+// Does a batch as README.md says to, with only the pages that the map names.
+fn batch_in_two_rounds(edit map: PagedMap, far_pages: [List<u8>], steps: [BatchStep]) {
+  first_round = map.pages_for_many(steps.map(step => step.key))
+  var pages = Map.of(first_round, id => (id, far_pages[id]))
+  needed = map.pages_for_batch(steps, id => pages.get(id) else fail Missing {})
+  second_round = needed.filter(id => not pages.has(id))
+  check(not second_round.is_empty(), "the batch merges with pages that have none of its keys")
+  for id in second_round { pages[id] = far_pages[id] }
+  _ = map.batch(steps, id => pages.get(id) else fail Missing {})
+}
+
+fn fetch_ahead(steps: [BatchStep]) {
+  var store = Store { map: PagedMap.new(Random.bytes(16)) }
+  store.batch(steps)
+  removals = steps[..500_000].map(step => BatchStep.remove(step.key))
+  store.batch(removals[..400_000])
+
+  var alone = 1h, with_asking = 1h
+  for _ in 0..3 {
+    var map = copy store.map
+    alone = min(alone, timed("remove 100,000", () => {
+      _ = map.batch(removals[400_000..], id => store.pages[id])
+    }))
+
+    map = copy store.map
+    with_asking = min(with_asking, timed("fetch ahead and remove 100,000", () => {
+      batch_in_two_rounds(edit map, store.pages, removals[400_000..])
+    }))
+
+    check(map.size == 500_000, "half the entries are left")
+  }
+
+  check(with_asking <= alone * 5, "asking and the batch take at most five times as long as it does")
+}
+
 fn main() {
   steps = users(0, 1_000_000)
   empty_and_reload(steps)
+  fetch_ahead(steps)
 
   var store = Store { map: PagedMap.new(Random.bytes(16)) }
   load(edit store, steps)

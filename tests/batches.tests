@@ -75,6 +75,7 @@ test "the first entry that's too large fails a batch before any fetch" {
 
   expect shelf.batch(steps) fails StepTooLarge { position: 2, size: 33, limit: 32 }
   expect shelf.fetched == [] and shelf.map == before
+  expect shelf.pages_for_batch(steps) fails StepTooLarge { position: 2, size: 33, limit: 32 }
 
   // A removal has no entry, so its key may have any size.
   expect shelf.batch([remove("x".repeat(99))]).previous == [none]
@@ -171,6 +172,31 @@ test "a batch only fetches a sibling if it ends up merging with it" {
 
   changes = shelf.batch(removals)
   expect shelf.fetched.size == 2 and changes.writes.size == 1 and changes.discards.size == 1
+}
+
+test "asking about a batch names the sibling that it merges with, and doesn't fetch that" {
+  var shelf = siblings()
+  removals = keys_under("0", 3).map(key => remove(key))
+  own = shelf.map.pages_for(key_under("0"))
+  expect shelf.pages_for_batch(removals[..2]) == own
+  expect shelf.pages_for_batch(removals) == shelf.map.page_ids() and shelf.fetched == own
+  expect shelf.map.pages_for_many(removals.map(step => step.key)) == own
+
+  shelf.pages[own[0]][30] ^= 1
+  expect shelf.pages_for_batch(removals) fails Refused { reason: :damaged, .. }
+}
+
+test "asking about a batch that merges nothing names only its key's page, and changes nothing" {
+  set_time_limit(120s)
+  var shelf = Shelf.new(Options {}), before = List<u8>(), after = List<u8>()
+  for n in 0..10_000 { shelf.put(number(n), "x".repeat(100)) }
+  _ = shelf.map.save(bytes => before = bytes)
+  named = shelf.pages_for_batch([put(number(7), "y".repeat(100))])
+  expect named == shelf.map.pages_for(number(7)) and named.size == 1
+  expect shelf.pages_for_batch([]) == [] and shelf.fetched == []
+
+  _ = shelf.map.save(bytes => after = bytes)
+  expect after == before
 }
 
 test "siblings merge by what a batch leaves in both" {

@@ -51,6 +51,11 @@ pub fn Shelf.get_many(edit self, keys: [List<u8>]) -> List<List<u8>?> {
   @map.get_many(keys, id => fetch(@pages, edit @fetched, id))
 }
 
+pub fn Shelf.pages_for_batch(edit self, steps: [BatchStep]) -> List<PageId> {
+  @fetched.clear()
+  @map.pages_for_batch(steps, id => fetch(@pages, edit @fetched, id))
+}
+
 pub fn Shelf.put(edit self, key: [u8], value: [u8]) -> ignorable Changes {
   @fetched.clear()
   changes = @map.put(key, value, id => fetch(@pages, edit @fetched, id))
