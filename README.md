@@ -109,7 +109,34 @@ demo/main.stet does this with a plain file, which it first cuts back to `id_limi
     stet build demo/main.stet -o tmp/demo
     (cd tmp && ./demo gull tern gull)
 
-Earlier releases' saves are restored as usual, but **their pages keep a weaker check until they're rewritten,** and reading or saving doesn't rewrite them. The first release's have only the CRC-32C, which misses a change to a value that ends in its own CRC-32C. Later ones also have an XXH64 digest, but someone who chooses your values can defeat both. No earlier release can restore a save that has a page which this one wrote.
+Earlier releases' saves are restored as usual, but **their pages keep a weaker check until they're rewritten,** and reading or saving doesn't rewrite them. Repairs says how to. The first release's have only the CRC-32C, which misses a change to a value that ends in its own CRC-32C. Later ones also have an XXH64 digest, but someone who chooses your values can defeat both. No earlier release can restore a save that has a page which this one wrote.
+
+## Repairs
+A `put` writes its key's page even if the key already has that value. A batch doesn't, so use single puts for these two repairs:
+- **To give an earlier release's pages the newest check,** put one entry of each page again, and save. List those entries first, since pages move as they're written. The file needs room for both copies of each page until you save.
+- **To separate spilled keys that the directory can now afford,** put a key's value again if `pages_for` names more than one page. Many keys spill if you reload a table singly in the order that it was listed, since that's mostly the order of their hashes.
+
+```stet
+import local/loosepages { PageId, PagedMap }
+
+// `apply` is from the first example.
+fn renew_checks(edit map: PagedMap, edit pages: Map<PageId, List<u8>>) {
+  entries = map.page_ids().map(id => map.entries_in(id, pages[id])[0])
+  for (key, value) in entries {
+    changes = map.put(key, value, id => pages[id])
+    apply(edit pages, changes)
+  }
+}
+
+fn separate(edit map: PagedMap, edit pages: Map<PageId, List<u8>>, keys: [List<u8>]) {
+  for key in keys {
+    if map.pages_for(key).size <= 1 { continue }
+    value = map.get(key, id => pages[id]) else continue
+    changes = map.put(key, value, id => pages[id])
+    apply(edit pages, changes)
+  }
+}
+```
 
 ## Emptying
 `clear` fetches nothing, writes nothing and can't fail, so it works even if pages are lost or damaged. Its `discards` are in ascending order, without repeats. The map keeps its options and its secret, and new pages count up from the lowest id that no save needs.
@@ -187,7 +214,7 @@ The proofs share three limits:
 **Only tested,** mostly against a plain Map after each of many generated steps:
 - `restore` accepts every real save.
 - Sparse siblings merge when one of them shrinks, and the directory shrinks.
-- A call fetches each page at most once, and a call for one key fetches and writes no more than it has to. A batch leaves unchanged chains alone, and `get_many` stops at the page where it finds a chain's last key.
+- A call fetches each page at most once, and a call for one key fetches no more than it has to. It only writes the pages whose entries change, and the page of a key that's put, even with the value that it had. A batch leaves unchanged chains alone, and `get_many` stops at the page where it finds a chain's last key.
 - `pages_for_batch` names just the pages that the batch then fetches.
 - A batch doubles the directory as far as its pages can afford, and no further.
 - The time of a put, a removal or a batch follows its steps and pages, and not the size of the table or the directory, apart from the calls that Speed lists.

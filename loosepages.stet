@@ -192,6 +192,9 @@ pub fn PagedMap.get<E>(self, key: [u8], fetch: fn(PageId) -> List<u8> fails E) -
 }
 
 // Adds an entry, or replaces the key's value. If it fails, the map is unchanged.
+//
+// It writes the key's page even if the value is the same. Users rely on that to give an old page
+// the newest check, and to separate keys that have spilled.
 pub fn PagedMap.put<E>(
   edit self,
   key: [u8],

@@ -48,6 +48,11 @@ fn Trial.step(edit self, key: [u8], value: List<u8>?) {
   previous = if value is some(bytes) { @model.put(key, bytes) } else { @model.swap_remove(key) }
   expect changes.previous == previous
 
+  // A put writes its key's page, even if the value is the same.
+  if value is not none {
+    expect changes.writes.any(write => read_page(write.bytes).any(entry => entry.0 == key))
+  }
+
   // The same step would have changed nothing if any page that it needed had been bad.
   for bad in @shelf.fetched {
     var map = copy before.map

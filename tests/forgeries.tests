@@ -69,6 +69,21 @@ test "a save from an earlier release is restored, and its pages can be read and 
   }
 }
 
+test "putting one entry of each page again gives an earlier release's save this one's checks" {
+  var shelf = sample().0, current = sample().0
+  shelf.map =
+    PagedMap.restore(try codec.from_hex(each(save_without_digests, save_with_unkeyed_digests)))
+  expect save_after_repair(edit shelf) == save_after_repair(edit current)
+}
+
+fn save_after_repair(edit shelf: Shelf) -> List<u8> {
+  entries = shelf.map.page_ids().map(id => shelf.map.entries_in(id, shelf.pages[id])[0])
+  for (key, value) in entries { shelf.put(key, value) }
+  var saved = List<u8>()
+  _ = shelf.map.save(bytes => saved = bytes)
+  saved
+}
+
 fn forged(saved: [u8], at: Size, byte: u8) -> List<u8> {
   var body = copy saved[..saved.size - 4]
   body[at] = byte
