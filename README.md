@@ -159,17 +159,17 @@ fn empty(edit map: PagedMap, pages: io.File, map_path: Path) {
 A save records `id_limit()`, so a map that's restored from that one asks for the old room until you clear it. Your next save records the new room. If a crash during a reload should leave you the old table, just clear, reload and then save. The file then needs room for both tables.
 
 ## Speed
-These are from bench/main.stet, with 4 KiB pages in memory and 8-byte keys.
+These are from bench/main.stet, with 4 KiB pages in memory and 8-byte keys. About half of the time goes on the pages' digests.
 
 | Entries | Values | Pages | Directory slots | Fetches for each get | Get | Put |
 |-:|-|-:|-:|-:|-:|-:|
-| 10,000,000 | 0 to 64 bytes | 184,000 | 262,144 | 1.000 | 1.2 µs | 1.6 µs |
-| 300,000 | up to a whole page | 236,000 | 2,097,152 | 1.044 | 1.2 µs | 3.3 µs |
+| 10,000,000 | 0 to 64 bytes | 184,000 | 262,144 | 1.000 | 2.3 µs | 3.7 µs |
+| 300,000 | up to a whole page | 236,000 | 2,097,152 | 1.044 | 2.4 µs | 6.2 µs |
 
     stet build bench/main.stet -o tmp/bench
     tmp/bench 300000 4096 4056
 
-In test/large_batches.stet, one batch loads a million entries of 20 to 200 bytes in 1.5 s, with no fetch and one write for each page. Looking them all up takes 0.7 s, and the same batch again 1.1 s. Emptying that map takes about a millisecond. On that table, a batch of two puts takes about 1.5 times as long as two single puts.
+In test/large_batches.stet, one batch loads a million entries of 20 to 200 bytes in 1.5 s, with no fetch and one write for each page. Looking them all up takes 0.7 s, and the same batch again 1.1 s. Emptying that map takes about a millisecond. On that table, a batch of two puts takes about 1.3 times as long as two single puts. Fetching ahead for a batch of 100,000 removals takes less time than the batch does.
 
 The directory may stay large after many removals, but that doesn't slow a lookup, a put, a removal or a batch. test/sparse_map.stet times them with 3,000 entries under 4 million slots. Only these take time by the directory's size:
 - `save` and `restore`.
@@ -223,4 +223,4 @@ The proofs share three limits:
 - Pages have the bytes that they had in the first release, and each earlier release's saves can be restored.
 - The demo's counts survive a crash, a power cut, a full disk or a failed call at any point in a run.
 
-An importer's build doesn't prove the claims again, though its first `stet add` takes about a minute. slow/importer.sh tests that, and the gate doesn't run it.
+An importer's build doesn't prove the claims again, though its first `stet add` takes a minute or two. slow/importer.sh tests that, and the gate doesn't run it.
