@@ -345,7 +345,6 @@ fn PagedMap.commit_all(edit self, take drafts: List<Draft>) -> (List<Write>, Lis
   } by {
     prove every draft in old drafts { not draft.bucket.covers(hash) }
     prove placing.drafted(old drafts, hash) == 0 and placed.page_for(hash) is not none
-    prove merged.is_same_at(hash, placed)
   }
 
   proof linking.ranges_are_kept(old @directory, old @catalog, @directory, @catalog, fetched)

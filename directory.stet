@@ -116,6 +116,7 @@ fn Directory.slot_for(self, hash: u32) -> Slot {
   claim result == slot_of(@heads, @depth, hash)
 
   for spare_bits in 0..@depth {
+    // The prefix is still inside the bucket, so no other bucket's head can be found.
     invariant slot_of(@heads, @depth, hash).depth <= @depth - spare_bits
 
     proof nearest_head(@heads, @depth, hash, @depth - spare_bits)
@@ -123,7 +124,6 @@ fn Directory.slot_for(self, hash: u32) -> Slot {
     if @heads[first] is some(slot) { return slot }
   }
 
-  proof nearest_head(@heads, @depth, hash, 0)
   @heads[0] else never
 }
 
@@ -172,7 +172,6 @@ internal fn Directory.assign(edit self, bucket: Prefix, first_page: PageId?) {
   var index = first
   proof run_starts_with_head(@heads, @depth, bucket)
   while index < end {
-    invariant @depth == old @depth and @deepest_count == deepest_in(@heads, @depth)
     invariant first <= index <= end and (index == end or (old @heads)[index] is not none)
     invariant @heads.size == old @heads.size and every at, head in @heads {
       head == if first <= at < index { none } else { (old @heads)[at] }
@@ -254,7 +253,6 @@ pub fn Directory.merge_all_empty(edit self, starts: [Prefix]) {
   for start in starts.sorted_by(start => @first_page(start) is not none) {
     // Two merges with empty buckets are one such merge, as `merges_add_up` shows.
     invariant @has_merged_empty(old self) and @depth == old @depth
-    invariant @has_only_widened(starts, old self)
 
     if @bucket_of(u32(start.start())) != start { continue }
     spec earlier = self

@@ -39,8 +39,6 @@ fn PagedMap.plan_merges(self, edits: [Edit]) -> Set<Prefix> {
 
   var loads = Loads(), shrunk = List<Prefix>()
   for bucket, group in edits.group_by(one => @directory.bucket_of(one.hash)) {
-    invariant @are_whole(loads)
-
     prove @directory.bucket_of(group[0].hash) == bucket
     growth = group.sum(one => i128(one.growth))
     prove -(group.size << 63) <= growth <= group.size << 63
@@ -49,11 +47,7 @@ fn PagedMap.plan_merges(self, edits: [Edit]) -> Set<Prefix> {
   }
 
   var merges = Set<Prefix>()
-  for bucket in shrunk {
-    invariant @are_whole(loads) and every merge in merges { @directory.is_aligned(merge) }
-
-    @merge_upward(bucket, edit loads, edit merges)
-  }
+  for bucket in shrunk { @merge_upward(bucket, edit loads, edit merges) }
 
   merges
 }

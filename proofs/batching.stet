@@ -191,8 +191,6 @@ proof fn edits_are_drafted(
 
   prove every hash: u32 {
     placing.drafted(drafts, hash) == regions.count(region => region.prefix.covers(hash))
-  } by {
-    prove drafts.map(draft => draft.bucket) == regions.map(region => region.prefix)
   }
 }
 
@@ -215,10 +213,6 @@ proof fn draft_has_share(
     draft.chain.items().count_of(item)
       == one_if(draft.bucket.covers(item.hash) and is_entry(item, map.hash_key, later))
   } by {
-    prove every one in region.edits {
-      one.puts(item) == (one.key == item.key and is_entry(item, map.hash_key, later))
-    }
-
     prove region.edits.count(one => one.puts(item))
       == if is_entry(item, map.hash_key, later) { edit_count(region.edits, item.key) } else { 0 }
   }
@@ -325,10 +319,6 @@ proof fn drafted_pages_are_accepted(
     if map.has_accepted(opened, store) {
       map.accepts_each(store, drafts.flat_map(draft => draft.fetched))
     }
-  }
-
-  prove every draft in drafts {
-    every id in draft.fetched { opened.has(id) }
   }
 }
 

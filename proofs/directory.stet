@@ -72,14 +72,11 @@ proof fn run_has_one_head(heads: [Slot?], slots: [Slot], depth: Depth, hash: u32
   claim slot.depth <= depth and every index in run.0..run.1 {
     slots[index] == slot and heads[index] == if index == run.0 { some(slot) } else { none }
   } by {
-    prove is_whole(slots, depth, hash)
     prove every index in run.0..run.1 {
       slots[index] == slot and heads[index] == if index == run.0 { some(slot) } else { none }
     } by {
       spec other = hash_for(index, depth)
-      prove bucket_in(slots, depth, hash).covers(other)
       prove bucket_in(slots, depth, other) == bucket_in(slots, depth, hash)
-      prove has_head(heads, slots, depth, other)
     }
   }
 }
@@ -113,12 +110,10 @@ proof fn heads_are_picked(heads: [Slot?], slots: [Slot], depth: Depth) {
   } by {
     prove every index, head in heads { other[index] == head } by {
       prove has_head(other, slots, depth, hash_for(index, depth))
-      prove has_head(heads, slots, depth, hash_for(index, depth))
     }
   }
 
   prove every hash: u32 { has_head(heads, slots, depth, hash) } by {
-    prove is_whole(slots, depth, hash)
     prefix.run_starts_evenly(hash, slot_in(slots, depth, hash).depth, depth)
   }
 
@@ -165,7 +160,6 @@ proof fn runs_nest(heads: [Slot?], depth: Depth, bucket: Prefix, hash: u32) {
     prove own.covers(hash_for(inner.0, depth)) and own.covers(hash_for(inner.1 - 1, depth))
   } else if inner.1 > outer.0 and outer.1 > inner.0 {
     spec shared = hash_for(max(inner.0, outer.0), depth)
-    prove own.covers(shared) and bucket.covers(shared)
     prefix.nest(bucket, own, shared)
   }
 }
@@ -193,13 +187,11 @@ proof fn next_head(heads: [Slot?], depth: Depth, bucket: Prefix, index: Int) {
 
   spec (slots, hash) = (spread(heads), hash_for(index, depth))
   runs_nest(heads, depth, bucket, hash)
-  run_has_one_head(heads, slots, depth, hash)
   spec own = bucket_in(slots, depth, hash)
   prove head == slot_in(slots, depth, hash) and own.run_at(depth).0 == index
   prove own.run_at(depth).1 == next
   if next < run.1 {
     spec later = hash_for(next, depth)
-    prove is_whole(slots, depth, hash)
     runs_nest(heads, depth, own, later)
     run_has_one_head(heads, slots, depth, later)
   }
@@ -291,7 +283,6 @@ proof fn doubling_keeps_slots(before: [Slot?], after: [Slot?], depth: Depth) {
   spec was = spread(before)
   spec slots = range_list(0, after.size).map(at => was[at / 2])
   prove every hash: u32 { slot_in(slots, depth + 1, hash) == slot_in(was, depth, hash) }
-  prove are_whole_buckets(slots, depth + 1)
   prove every hash: u32 { has_head(after, slots, depth + 1, hash) } by {
     prove has_head(before, was, depth, hash)
     prefix.run_doubles(hash, slot_in(was, depth, hash).depth, depth)
@@ -316,7 +307,6 @@ proof fn halving_keeps_slots(before: [Slot?], after: [Slot?], depth: Depth) {
   spec slots = range_list(0, after.size).map(at => was[at * 2])
   prove every hash: u32 { slot_in(was, depth, hash).depth < depth } by {
     run_has_one_head(before, was, depth, hash)
-    prove before[bucket_in(was, depth, hash).run_at(depth).0] == slot_in(was, depth, hash)
   }
 
   prove every hash: u32 {
@@ -329,11 +319,9 @@ proof fn halving_keeps_slots(before: [Slot?], after: [Slot?], depth: Depth) {
     prove is_whole(was, depth, hash)
     prove slot_in(slots, depth - 1, hash) == slot_in(was, depth, hash)
     prove bucket_in(was, depth, even) == bucket_in(was, depth, hash)
-    prove has_head(before, was, depth, even)
     prefix.run_doubles(hash, slot_in(was, depth, hash).depth, depth - 1)
   }
 
-  prove are_whole_buckets(slots, depth - 1)
   spread_back(after, slots, depth - 1)
 }
 

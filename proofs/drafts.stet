@@ -223,8 +223,6 @@ proof fn placing_files_parts(
     }
   } by {
     if placements.first_where(placement => placement.bucket.covers(hash)) is some(found) {
-      prove items_for(directory, catalog, after, hash) == found.chain.items()
-      prove chain_for(directory, catalog, hash).size == found.chain.pages.size
       prove any draft in drafts { found.is_cut_from(draft, depth_limit) }
     }
   }

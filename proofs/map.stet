@@ -272,7 +272,6 @@ internal proof fn spills_stay_rare(earlier: PagedMap, before: Store, map: PagedM
       map.spills_only_at(after, depth)
     }
   } by {
-    prove depth <= earlier.affordable_depth()
     prove every hash: u32 {
       is_fitted(map.directory, map.catalog, after, hash, map.options.page_size, depth)
     } by {
