@@ -171,8 +171,8 @@ These are from bench/main.stet, with 4 KiB pages in memory and 8-byte keys. Abou
 
 In test/large_batches.stet, one batch loads a million entries of 20 to 200 bytes in 1.5 s, with no fetch and one write for each page. Looking them all up takes 0.7 s, and the same batch again 1.1 s. Emptying that map takes about a millisecond. On that table, a batch of two puts takes about 1.3 times as long as two single puts. Fetching ahead for a batch of 100,000 removals takes less time than the batch does.
 
-The directory may stay large after many removals, but that doesn't slow a lookup, a put, a removal or a batch. test/sparse_map.stet times them with 3,000 entries under 4 million slots. Only these take time by the directory's size:
-- `save` and `restore`.
+The time and memory of a put, a removal or a batch follow its steps and the pages that it touches. The directory may stay large after many removals, but that doesn't slow them, or a lookup. test/sparse_map.stet times them with 3,000 entries under 4 million slots. Only these take time by the directory's size:
+- `save` and `restore`, which also go through every page id. So save after many changes, and not after each.
 - A change that doubles it, to split a page or to separate spilled keys.
 - A change that halves it, which only happens when the number of pages changes.
 
@@ -206,7 +206,7 @@ The proofs share three limits:
 - No index, conversion or `require` inside the package can fail. It can still panic if the secret isn't 16 bytes, if it runs out of memory or of its 2^32 page ids, or if a count of entries, pages or versions overflows. `stet add` reports the ids and those counts as three calls of `panic` and four guards. It also reports four loops, since it doesn't use the claim that shows that they end.
 
 **Checked as it runs:** `restore` refuses a save whose directory, links, free ids, versions or sizes contradict each other. It can't compare them with the pages, so keep saves where nobody can forge them:
-- With a forged secret each page is refused, but a lookup in a range that has no page answers none.
+- With a forged secret each page is refused as foreign, but a lookup in a range that has no page answers none.
 - If two chains are swapped, a lookup answers none for their keys, and nothing is refused.
 - A forged size stays wrong. A removal or a batch is refused if it would take it below 0, and `restore` may refuse a later save.
 - Forged `options` are believed, and can make a put ask for gigabytes of memory.
