@@ -2,7 +2,7 @@
 
 import loosepages { BatchStep, Options, PageId, Refused }
 
-import ./shelf { Shelf, keys_under }
+import ./shelf { Shelf, keys_under, nearly_sparse_pair }
 
 // Returns the shelf's keys that are in this page's chain, and the others.
 fn divide(shelf: Shelf, keys: [Text], id: PageId) -> (List<Text>, List<Text>) {
@@ -47,4 +47,33 @@ test "nor do single removals, which only fetch from their own chains" {
 
   for key in others { shelf.put(key, value) }
   expect others.size == 99 and shelf.map.size == 100
+}
+
+test "a change that's due to merge with a damaged page is refused, though asking about it isn't" {
+  var shelf = nearly_sparse_pair()
+  (bad, own) = (shelf.map.pages_for("a")[0], shelf.map.pages_for("e")[0])
+  steps = [BatchStep.put("e", "")]
+  shelf.pages[bad][50] ^= 1
+  expect shelf.pages_for_batch(steps) == [0, 1] and shelf.fetched == [own]
+
+  damaged = Refused { id: bad, reason: :damaged }
+  expect shelf.batch(steps) fails Refused(batched) and batched == damaged
+  expect shelf.put("e", "") fails Refused(single) and single == damaged
+
+  shelf.pages[bad][50] ^= 1
+  shelf.batch(steps)
+  expect shelf.fetched == [own, bad] and shelf.map.page_count() == 1
+}
+
+test "a damaged overflow page only blocks the calls that reach it, or that change its chain" {
+  var shelf = Shelf.new(Options { page_size: 34, max_depth: 0 })
+  for key in ["a", "b", "c"] { shelf.put(key, "1") }
+  [first, _, last] = shelf.map.pages_for("a") else panic("the chain should have three pages")
+  shelf.pages[last][33] ^= 1
+  expect shelf.get("a") == "1".bytes and shelf.fetched == [first]
+  expect shelf.batch([BatchStep.put("a", "1")]).writes == [] and shelf.fetched == [first]
+
+  damaged = Refused { id: last, reason: :damaged }
+  expect shelf.put("a", "1") fails Refused(single) and single == damaged
+  expect shelf.batch([BatchStep.put("a", "2")]) fails Refused(batched) and batched == damaged
 }

@@ -1,4 +1,4 @@
-import loosepages { Changes, Options, PagedMap, TooLarge }
+import loosepages { Changes, ConditionUnmet, Options, PagedMap, StepTooLarge, TooLarge, Unreadable }
 import siphash
 
 import ./shelf { Shelf }
@@ -35,6 +35,25 @@ test "an entry may fill a page, but not exceed it" {
   expect shelf.put("k", value + "x") fails TooLarge(error)
     and error == TooLarge { size: limit + 1, limit }
   expect shelf.get("k") == value.bytes and shelf.map.max_entry_size() == limit
+}
+
+test "a key that's too large for a page can be looked up and removed, but not put" {
+  var shelf = Shelf.new(Options { page_size: 64 })
+  shelf.put("a", "1")
+  (before, key) = (copy shelf.map, "k".repeat(99))
+  expect shelf.get(key) is none and shelf.fetched == [0]
+  expect shelf.remove(key) == Changes {} and shelf.fetched == [0]
+  expect shelf.put(key, "") fails TooLarge { size: 99, limit: 32 }
+  expect shelf.fetched == [] and shelf.map == before
+}
+
+test "each failure says what went wrong" {
+  expect "{TooLarge { size: 99, limit: 32 }}"
+    == "the entry has 99 bytes, but page_size only allows 32"
+  expect "{StepTooLarge { position: 2, size: 33, limit: 32 }}"
+    == "the entry of step 2 has 33 bytes, but page_size only allows 32"
+  expect "{ConditionUnmet { position: 1, found: none }}" == "the condition of step 1 isn't met"
+  expect "{Unreadable {}}" == "these bytes are damaged, or aren't a saved map"
 }
 
 test "a walk through the pages visits each entry once" {

@@ -1,6 +1,6 @@
 import loosepages { BatchStep, Options, Refused }
 
-import ./shelf { Shelf, key_under, keys_under, page_for }
+import ./shelf { Shelf, key_under, keys_under, nearly_sparse_pair, page_for }
 
 // Two sibling pages, which hold four entries and two, and have room for four each.
 fn siblings() -> Shelf {
@@ -108,4 +108,16 @@ test "a map gives back its pages and its directory as it empties" {
 
   for key in keys[..30] { expect shelf.remove(key).previous == "ok".bytes }
   expect shelf.pages.is_empty() and shelf.map.depth() == 0
+}
+
+test "an emptied range gets its own page again, and puts that shrink nothing merge nothing" {
+  var shelf = nearly_sparse_pair()
+  (low, high) = (shelf.map.pages_for("a"), shelf.map.pages_for("e"))
+  expect shelf.map.page_count() == 2
+
+  changes = shelf.remove("e")
+  expect shelf.fetched == high and changes.discards == high and changes.writes == []
+  expect shelf.put("e", "").writes.map(write => write.id) == high and shelf.fetched == []
+  shelf.put("a", "")
+  expect shelf.fetched == low and shelf.map.page_count() == 2 and shelf.map.depth() == 1
 }

@@ -43,6 +43,22 @@ test "run after run uses the same ids" {
   }
 }
 
+data StoreFailed {}
+
+test "each failed save keeps its pages, until one succeeds" {
+  var shelf = Shelf.new(Options {})
+  shelf.put("a", "0")
+  _ = save(edit shelf)
+  for id in PageId(1)..=3 {
+    changes = shelf.put("a", "{id}")
+    expect changes.writes.map(write => write.id) == [id] and changes.discards == []
+    expect shelf.map.save(_ => fail StoreFailed {}) fails StoreFailed {}
+  }
+
+  expect shelf.map.save(_ => {}).sorted() == [0, 1, 2]
+  expect shelf.map.page_count() == 1 and shelf.map.id_limit() == 4
+}
+
 // Each of these entries fills a page, and they share one chain.
 const one_chain = Options { page_size: 33, max_depth: 0 }
 
@@ -118,8 +134,6 @@ type Step =
   | save
   | fail_to_save(was_stored: Bool)
   | crash
-
-data StoreFailed {}
 
 test "a crash goes back to the last save that was stored" (steps: List<Step>) {
   var shelf = Shelf.new(Options { page_size: 64, max_depth: 2 }), model = Map<u8, List<u8>>()

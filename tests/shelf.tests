@@ -96,3 +96,11 @@ pub fn Shelf.apply(edit self, changes: Changes) {
 
   for id in changes.discards { expect @pages.swap_remove(id) is not none }
 }
+
+// Two sibling pages, of which `a`'s is nearly empty. The two would merge if `e`'s value shrank.
+pub fn nearly_sparse_pair() -> Shelf {
+  var shelf = Shelf.new(Options { page_size: 100 })
+  for key in ["a", "e"] { shelf.put(key, "x".repeat(40)) }
+  shelf.put("a", "")
+  shelf
+}

@@ -1,4 +1,4 @@
-import loosepages { Options }
+import loosepages { BatchStep, Options }
 
 import ./shelf { Shelf, key_under, keys_under, page_for }
 
@@ -98,4 +98,18 @@ test "keys don't spill if the directory already has the bit that separates them"
   expect shelf.map.depth() == 5 and shelf.map.page_count() == 1
   shelf.put(key_under("00001"), "ok")
   expect shelf.map.pages_for(key_under("00001")).size == 1
+}
+
+test "a put affords a larger directory by the pages that it finds, and a batch by those it leaves" {
+  var singly = Shelf.new(Options { page_size: 33, max_slots_per_page: 1 })
+  singly.put("a", "")
+  var batched = copy singly
+
+  singly.put("e", "")
+  expect singly.map.depth() == 0 and singly.map.pages_for("a").size == 2
+  expect singly.map.pages_for("a") == singly.map.pages_for("e")
+
+  batched.batch([BatchStep.put("e", "")])
+  expect batched.map.depth() == 1 and batched.map.page_count() == 2
+  expect batched.map.pages_for("a").size == 1 and batched.map.pages_for("e").size == 1
 }
