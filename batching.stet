@@ -78,18 +78,17 @@ pub fn PagedMap.batch<E>(
   drafts = @draft_edits(edits, edit opened, fetch)
   prove every store: Store, entries: Entries {
     if @holds(store, entries) and serves(fetch, store) {
-      @would_hold_all(drafts, store, entries_after(entries, steps))
+      @would_hold(drafts, store, entries_after(entries, steps))
         and size == entries_after(entries, steps).size()
     }
   } by {
     prove are_edits(edits, entries, entries_after(entries, steps))
   }
 
-  spec fetched = drafts.flat_map(draft => draft.fetched)
-  (writes, discards) = @commit_all(drafts)
-  @size = size
-  proof damage_is_confined(old self, self, fetched)
-  BatchChanges { previous, writes, discards }
+  depth_limit = @batch_depth_limit(drafts)
+  changes = @commit(drafts, size, depth_limit)
+  proof batch_regroups(old self, self, depth_limit)
+  BatchChanges { previous, writes: changes.writes, discards: changes.discards }
 }
 
 // Names just the pages that `batch` would fetch for these steps, in ascending order and once each.
@@ -229,14 +228,14 @@ fn PagedMap.draft_edits<E>(
     if @holds(store, entries) and serves(fetch, store) and are_in(old opened, store) {
       not (fails Refused)
         and (fails or every later: Entries {
-          if are_edits(edits, entries, later) { @would_hold_all(result, store, later) }
+          if are_edits(edits, entries, later) { @would_hold(result, store, later) }
         })
     }
   }
 
   claim every store: Store {
     if succeeds and serves(fetch, store) and @has_accepted(old opened, store) {
-      @accepts_each(store, result.flat_map(draft => draft.fetched))
+      every draft in result { @accepts_each(store, draft.fetched) }
     }
   }
 
@@ -298,75 +297,4 @@ fn PagedMap.draft_region(self, region: Region, opened: Opened) -> Draft {
   }
 
   Draft { bucket: region.prefix, chain, fetched: region.ids }
-}
-
-fn PagedMap.commit_all(edit self, take drafts: List<Draft>) -> (List<Write>, List<PageId>) {
-  proved require placing.can_replace(@directory, @catalog, drafts, @options.page_size)
-  claim @options == old @options and @hash_key == old @hash_key and @size == old @size
-  claim @catalog.has_changed(old @catalog, result.0, result.1, @options.page_size)
-  claim @depth() <= max(old @depth(), @options.max_depth)
-  claim @keeps_ranges(old self, (old drafts).flat_map(draft => draft.fetched))
-  claim every before: Store, after: Store, entries: Entries {
-    if (old self).would_hold_all(old drafts, before, entries)
-        and catalog.lead(result.0, result.1, before, after) {
-      @is_backed_by(after)
-        and are_just(@directory, @catalog, @hash_key, after, entries)
-        and @has_regrouped(after, old self, before)
-    }
-  }
-
-  (buckets, page_count) = (drafts.map(draft => draft.bucket), @page_count())
-  depth_limit = @depth_limit_for(drafts)
-  (writes, discards) =
-    placing.replace_buckets(edit @directory, edit @catalog, drafts, @options.page_size, depth_limit)
-
-  spec placed = @directory
-  @directory.merge_all_empty(buckets)
-  spec merged = @directory
-  proof linking.merging_is_sound(placed, merged, @catalog)
-  @directory.shrink_toward(@tolerated_depth(page_count))
-  prove @directory.has_merged_empty(placed)
-  prove every before: Store, after: Store, entries: Entries {
-    if (old self).would_hold_all(old drafts, before, entries)
-        and catalog.lead(writes, discards, before, after) {
-      @is_backed_by(after)
-        and are_just(@directory, @catalog, @hash_key, after, entries)
-        and @has_regrouped(after, old self, before)
-    }
-  } by {
-    commit_regroups(old self, placed, self, old drafts, before, after, entries, depth_limit)
-  }
-
-  spec fetched = (old drafts).flat_map(draft => draft.fetched)
-  prove every id: PageId, hash: u32 {
-    if chain_for(old @directory, old @catalog, hash).has(id) and not fetched.has(id) {
-      @directory.is_same_at(hash, old @directory) and chain_for(@directory, @catalog, hash).has(id)
-    }
-  } by {
-    prove every draft in old drafts { not draft.bucket.covers(hash) }
-    prove placing.drafted(old drafts, hash) == 0 and placed.page_for(hash) is not none
-  }
-
-  proof linking.ranges_are_kept(old @directory, old @catalog, @directory, @catalog, fetched)
-  (writes, discards)
-}
-
-// How far the directory may double, given the pages that will be in use once the drafts are split.
-// Those depend on how far it doubles, so this starts at the most, and comes down until they agree.
-fn PagedMap.depth_limit_for(self, drafts: [Draft]) -> Depth {
-  claim @depth() <= result <= max(@depth(), @options.max_depth)
-  claim every depth: Depth { depth <= result or not @options.always_afford(depth) }
-
-  untouched = @page_count() - drafts.sum(draft => i128(draft.fetched.size))
-  var limit = @options.max_depth
-  while limit > @depth() {
-    decreases limit
-
-    page_count = untouched + drafts.sum(draft => i128(draft.pages_once_split(limit)))
-    affordable = @options.depth_afforded_by(page_count)
-    if affordable >= limit { return limit }
-    limit = affordable
-  }
-
-  @depth()
 }

@@ -138,6 +138,12 @@ fn Chain.push_all(edit self, take pages: List<Page>) {
   proved require @pages == [] and every page in pages { page.size() == @page_size }
   claim @items() == items_of(old pages) and keeps_only(@pages, old pages)
 
+  // Nearly every chain has one page, and this spares it a new list.
+  if pages.size == 1 and pages[0].count > 0 {
+    @pages = pages
+    return
+  }
+
   for at, page in take pages {
     invariant @items() == items_of((old pages)[..at]) and keeps_only(@pages, (old pages)[..at])
 

@@ -228,9 +228,11 @@ internal fn Directory.merge_empty(edit self, start: Prefix) {
   var bucket = start
   while @sibling_of(bucket) is some(sibling) {
     invariant @is_bucket(bucket) and @has_merged_empty(old self) and @depth == old @depth
+    invariant bucket.depth <= start.depth
     invariant every hash: u32 {
       if bucket.covers(hash) {
-        start.covers(hash) or (old self).page_for(hash) is none
+        (old self).bucket_of(hash).depth <= start.depth
+          and (start.covers(hash) or (old self).page_for(hash) is none)
       } else {
         @is_same_at(hash, old self)
       }
@@ -247,10 +249,11 @@ internal fn Directory.merge_empty(edit self, start: Prefix) {
 
 // Does the same for each of these prefixes that's still a bucket. The empty ones go first, so that
 // the rest find their siblings already joined.
-pub fn Directory.merge_all_empty(edit self, starts: [Prefix]) {
-  claim @has_merged_empty(old self) and @has_only_widened(starts, old self)
+pub fn Directory.merge_all_empty(edit self, take starts: List<Prefix>) {
+  claim @has_merged_empty(old self) and @has_only_widened(old starts, old self)
 
-  for start in starts.sorted_by(start => @first_page(start) is not none) {
+  starts.sort_by(start => @first_page(start) is not none)
+  for start in starts {
     // Two merges with empty buckets are one such merge, as `merges_add_up` shows.
     invariant @has_merged_empty(old self) and @depth == old @depth
 
@@ -342,12 +345,14 @@ pub spec fn Directory.has_merged_empty(self, earlier: Directory) -> Bool {
   }
 }
 
-// Each bucket that had pages is as it was, unless it's under one of these prefixes.
+// A bucket has only changed if it was at least as wide as one of these prefixes, and either had no
+// pages or is under one of them.
 pub spec fn Directory.has_only_widened(self, starts: [Prefix], earlier: Directory) -> Bool {
   every hash: u32 {
-    earlier.page_for(hash) is none
-      or @is_same_at(hash, earlier)
-      or any start in starts { start.covers(hash) }
+    @is_same_at(hash, earlier) or any start in starts {
+      earlier.bucket_of(hash).depth <= start.depth
+        and (earlier.page_for(hash) is none or start.covers(hash))
+    }
   }
 }
 

@@ -8,13 +8,16 @@ pub module
 must only panic explicitly
 
 part batching
+part committing
 part merging
 part saving
 part searching
 part updating
 part terms/batching
+part terms/committing
 part terms/map
 part proofs/batching
+part proofs/committing
 part proofs/map
 
 import siphash
@@ -241,7 +244,7 @@ pub fn PagedMap.put<E>(
     @merge_if_sparse(edit draft, fetch)
   }
 
-  changes = @commit(draft)
+  changes = @commit([draft], @size, @single_depth_limit())
   if previous is none { @size += 1 }
   Changes { ..changes, previous }
 }
@@ -290,8 +293,7 @@ pub fn PagedMap.remove<E>(edit self, key: [u8], fetch: fn(PageId) -> List<u8> fa
   if @size == 0 { fail Refused { id: draft.first_id(), reason: :foreign } }
   @merge_if_sparse(edit draft, fetch)
 
-  changes = @commit(draft)
-  @size -= 1
+  changes = @commit([draft], @size - 1, @single_depth_limit())
   Changes { ..changes, previous }
 }
 

@@ -31,7 +31,7 @@ fn PagedMap.plan_regions(self, edits: [Edit]) -> List<Region> {
 type Loads = Map<Prefix, i128>
 
 // Returns each prefix whose halves both have entries, and are sparse enough to merge. An empty
-// bucket that's under none of them is left to `commit_all`, which needs no page for it.
+// bucket that's under none of them is left to `commit`, which needs no page for it.
 fn PagedMap.plan_merges(self, edits: [Edit]) -> Set<Prefix> {
   claim every merge in result { @directory.is_aligned(merge) }
 

@@ -24,84 +24,8 @@ internal fn Draft.first_id(self) -> PageId {
 // One of the buckets that a draft ends up in.
 data Placement { bucket: Prefix, chain: Chain }
 
-// Puts a draft in place of the pages that it was made from. Returns the writes and the discards.
-internal fn replace_bucket(
-  edit directory: Directory,
-  edit catalog: Catalog,
-  take draft: Draft,
-  depth_limit: Depth,
-) -> (List<Write>, List<PageId>) {
-  proved require is_sound(directory, catalog) and draft.keeps_only_fetched()
-  proved require are_all_under(directory, catalog, draft.bucket, draft.fetched)
-  claim is_sound(directory, catalog)
-  claim catalog.has_changed(old catalog, result.0, result.1, old draft.chain.page_size)
-  claim has_refiled(
-    directory,
-    catalog,
-    old directory,
-    old catalog,
-    old draft,
-    result.0,
-    result.1,
-    depth_limit,
-  )
-  claim directory.is_same_outside(old draft.bucket, old directory)
-  claim every hash: u32 {
-    (old draft.bucket).covers(hash)
-      or chain_for(directory, catalog, hash) == chain_for(old directory, old catalog, hash)
-  }
-
-  claim has_grown_for_a_bucket(directory, old directory, depth_limit)
-
-  Draft { bucket, chain, fetched } = take draft
-  page_size = chain.page_size
-  directory.assign(bucket, none)
-  placements = split_to_fit(edit directory, bucket, chain, depth_limit)
-  prove has_grown_for_a_bucket(directory, old directory, depth_limit) by {
-    deepest_is_a_bucket(directory, placements)
-  }
-
-  // Ids are released first, so that a changed page gets its old one back.
-  freed = release_changed(edit catalog, fetched, placements)
-  proof bucket_is_vacated(
-    old directory,
-    old catalog,
-    directory,
-    catalog,
-    old draft,
-    placements,
-    freed,
-  )
-  spec (released, plan) = (catalog, placements)
-  writes = place_all(edit directory, edit catalog, placements, page_size)
-  discards = freed.filter(id => not catalog.has(id))
-  proof changes_add_up(
-    old catalog,
-    released,
-    catalog,
-    fetched,
-    plan,
-    freed,
-    writes,
-    discards,
-    page_size,
-  )
-  proof replacing_refiles(
-    old directory,
-    old catalog,
-    released,
-    directory,
-    catalog,
-    old draft,
-    plan,
-    writes,
-    discards,
-    depth_limit,
-  )
-  (writes, discards)
-}
-
-// Does the same for several drafts, whose buckets are apart.
+// Puts the drafts in place of the pages that they were made from. Returns the writes and the
+// discards.
 internal fn replace_buckets(
   edit directory: Directory,
   edit catalog: Catalog,
@@ -130,7 +54,7 @@ internal fn replace_buckets(
     }
   }
 
-  claim is_same_outside_all(directory, old directory, old drafts)
+  claim is_same_outside(directory, old directory, old drafts)
   claim every hash: u32 {
     drafted(old drafts, hash) > 0
       or chain_for(directory, catalog, hash) == chain_for(old directory, old catalog, hash)
@@ -138,9 +62,8 @@ internal fn replace_buckets(
 
   claim has_grown_for_a_bucket(directory, old directory, depth_limit)
 
-  fetched = drafts.flat_map(draft => draft.fetched)
   proof drafts_have_their_pages(directory, catalog, drafts, page_size)
-  placements = split_all(edit directory, drafts, depth_limit)
+  (placements, fetched) = split_all(edit directory, drafts, depth_limit)
   prove has_grown_for_a_bucket(directory, old directory, depth_limit) by {
     deepest_is_a_bucket(directory, placements)
   }
@@ -172,7 +95,7 @@ internal fn replace_buckets(
     discards,
     page_size,
   )
-  proof replacing_all_refiles(
+  proof replacing_refiles(
     old directory,
     old catalog,
     released,
@@ -188,22 +111,25 @@ internal fn replace_buckets(
   (writes, discards)
 }
 
-// Empties each draft's bucket, and splits it to fit.
+// Empties each draft's bucket, and splits it to fit. Also returns the pages that they were made
+// from.
 fn split_all(
   edit directory: Directory,
   take drafts: List<Draft>,
   depth_limit: Depth,
-) -> List<Placement> {
+) -> (List<Placement>, List<PageId>) {
   proved require every hash: u32 { drafted(drafts, hash) <= 1 }
   proved require every draft in drafts { directory.is_aligned(draft.bucket) }
-  claim has_split_for(directory, old directory, old drafts, result, depth_limit)
-  claim are_cut_from(result, old drafts, depth_limit)
+  claim has_split_for(directory, old directory, old drafts, result.0, depth_limit)
+  claim are_cut_from(result.0, old drafts, depth_limit)
+  claim result.1 == (old drafts).flat_map(draft => draft.fetched)
 
-  var placements = List<Placement>()
+  var placements = List<Placement>(), fetched = List<PageId>()
   for at, draft in take drafts {
     spec done = (old drafts)[..at]
 
     invariant has_split_for(directory, old directory, done, placements, depth_limit)
+    invariant fetched == done.flat_map(each => each.fetched)
 
     // No later draft overlaps these placements, so its splits leave them alone.
     invariant are_cut_from(placements, done, depth_limit)
@@ -224,10 +150,17 @@ fn split_all(
       whole,
       depth_limit,
     )
-    placements.append(parts)
+    gather(edit placements, parts)
+    gather(edit fetched, take draft.fetched)
   }
 
-  placements
+  (placements, fetched)
+}
+
+// Appends `more`, but keeps its memory if it's the first. That spares a put or a removal, which has
+// just one draft, from making new lists.
+inline fn gather<T>(edit all: List<T>, take more: List<T>) {
+  if all.is_empty() { all = more } else { all.append(more) }
 }
 
 // Splits a bucket until each part fits in a page, or has only keys that can't be separated.

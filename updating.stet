@@ -31,26 +31,24 @@ fn PagedMap.load<E>(self, hash: u32, fetch: fn(PageId) -> List<u8> fails E) -> D
 
   bucket = @directory.bucket_of(hash)
   proof directory.bucket_is_whole(@directory, hash)
-  var draft = Draft { bucket, chain: Chain.new(@options.page_size), fetched: [] }
-  @fetch_into(edit draft, @pages_of(bucket), fetch)
-  draft
+  fetched = @pages_of(bucket)
+  var chain = Chain.new(@options.page_size)
+  @fetch_into(edit chain, fetched, fetch)
+  Draft { bucket, chain, fetched }
 }
 
 fn PagedMap.fetch_into<E>(
   self,
-  edit draft: Draft,
+  edit chain: Chain,
   ids: [PageId],
   fetch: fn(PageId) -> List<u8> fails E,
 ) fails E | Refused {
-  proved require @fits(draft)
+  proved require chain.page_size == @options.page_size
   claim if succeeds { PagedMap.open never failed }
-  claim if succeeds {
-    @fits(draft) and draft.bucket == old draft.bucket and draft.fetched == old draft.fetched + ids
-  }
-
+  claim if succeeds { keeps_at_most(chain, old chain, ids) }
   claim every store: Store {
     if @accepts_all(store) and serves(fetch, store) and every id in ids { @catalog.has(id) } {
-      not (fails Refused) and (fails or has_taken_in(draft, old draft, store, ids))
+      not (fails Refused) and (fails or has_taken_in(chain, old chain, store, ids))
     }
   }
 
@@ -58,22 +56,20 @@ fn PagedMap.fetch_into<E>(
     if succeeds and serves(fetch, store) { @accepts_each(store, ids) }
   }
 
-  claim ids.size > 0 or draft.chain == old draft.chain
+  claim ids.size > 0 or chain == old chain
 
-  for id in ids { @add_page(edit draft, id, fetch(id)) }
+  for id in ids { @add_page(edit chain, id, fetch(id)) }
 }
 
-fn PagedMap.add_page(self, edit draft: Draft, id: PageId, take bytes: List<u8>) fails Refused {
-  proved require @fits(draft)
-  claim @fits(draft) and draft.bucket == old draft.bucket
-  claim if succeeds { draft.fetched == old draft.fetched + [id] }
+fn PagedMap.add_page(self, edit chain: Chain, id: PageId, take bytes: List<u8>) fails Refused {
+  proved require chain.page_size == @options.page_size
+  claim keeps_at_most(chain, old chain, [id])
   claim succeeds == @accepts(id, old bytes)
   claim every store: Store {
-    if succeeds and bytes_at(store, id) == old bytes { has_taken_in(draft, old draft, store, [id]) }
+    if succeeds and bytes_at(store, id) == old bytes { has_taken_in(chain, old chain, store, [id]) }
   }
 
-  draft.chain.push(@open(id, bytes))
-  draft.fetched.push(id)
+  chain.push(@open(id, bytes))
 }
 
 // Takes the entries of sparse siblings into a draft that has shrunk.
@@ -86,7 +82,7 @@ fn PagedMap.merge_if_sparse<E>(self, edit draft: Draft, fetch: fn(PageId) -> Lis
     if @is_backed_by(store) and @accepts_all(store) and serves(fetch, store) {
       not (fails Refused)
         and (fails or every entries: Entries {
-          if @would_hold(old draft, store, entries) { @would_hold(draft, store, entries) }
+          if @would_hold([old draft], store, entries) { @would_hold([draft], store, entries) }
         })
     }
   }
@@ -98,7 +94,8 @@ fn PagedMap.merge_if_sparse<E>(self, edit draft: Draft, fetch: fn(PageId) -> Lis
   }
 
   (bucket, ids) = @plan_merge(draft)
-  @fetch_into(edit draft, ids, fetch)
+  @fetch_into(edit draft.chain, ids, fetch)
+  draft.fetched.append(ids)
   draft.bucket = bucket
 }
 
@@ -139,107 +136,14 @@ fn PagedMap.plan_merge(self, draft: Draft) -> (Prefix, List<PageId>) {
 // A merged page keeps a quarter of its room, so that it doesn't split again at the next put.
 fn is_sparse(used: i128, capacity: Size) -> Bool { used <= capacity * 3 / 4 }
 
-fn PagedMap.commit(edit self, take draft: Draft) -> Changes {
-  proved require @can_commit(draft)
-  claim @options == old @options and @hash_key == old @hash_key and @size == old @size
-  claim @catalog.has_changed(old @catalog, result.writes, result.discards, @options.page_size)
-  claim @depth() <= max(old @depth(), old @affordable_depth())
-  claim @keeps_ranges(old self, old draft.fetched)
-  claim every before: Store, after: Store, entries: Entries {
-    if (old self).would_hold(old draft, before, entries) and result.lead(before, after) {
-      @is_backed_by(after)
-        and are_just(@directory, @catalog, @hash_key, after, entries)
-        and @has_rearranged(after, old self, before)
-    }
-  }
-
-  (bucket, page_count) = (draft.bucket, @page_count())
-  depth_limit = max(@depth(), @affordable_depth())
-  (writes, discards) = placing.replace_bucket(edit @directory, edit @catalog, draft, depth_limit)
-
-  spec placed = @directory
-  if @directory.bucket_of(u32(bucket.start())) == bucket {
-    proof directory.bucket_is_whole(@directory, u32(bucket.start()))
-    @directory.merge_empty(bucket)
-  }
-
-  spec merged = @directory
-  proof linking.merging_is_sound(placed, merged, @catalog)
-  @directory.shrink_toward(@tolerated_depth(page_count))
-  prove @directory.has_merged_empty(placed)
-  proof commit_rearranges(old self, placed, self, old draft, writes, discards)
-  prove every id: PageId, hash: u32 {
-    if chain_for(old @directory, old @catalog, hash).has(id) and not (old draft.fetched).has(id) {
-      @directory.is_same_at(hash, old @directory) and chain_for(@directory, @catalog, hash).has(id)
-    }
-  } by {
-    prove not bucket.covers(hash) and placed.page_for(hash) is not none
-    prove merged.is_same_at(hash, placed)
-  }
-
-  proof linking.ranges_are_kept(
-    old @directory,
-    old @catalog,
-    @directory,
-    @catalog,
-    old draft.fetched,
-  )
-  Changes { writes, discards }
-}
-
-// How far the directory may double, given the pages that are in use.
-fn PagedMap.affordable_depth(self) -> Depth {
-  spec affordable = max(@page_count(), 1) * @options.max_slots_per_page
-  claim result <= @options.max_depth and 1 << result <= affordable
-  claim result == @options.max_depth or 1 << (result + 1) > affordable
-
-  @options.depth_afforded_by(@page_count())
-}
-
-fn Options.depth_afforded_by(self, page_count: i128) -> Depth {
-  spec affordable = max(page_count, 1) * @max_slots_per_page
-  claim result <= @max_depth and 1 << result <= affordable
-  claim result == @max_depth or 1 << (result + 1) > affordable
-
-  // A page for each hash affords any depth.
-  slots = u64(page_count.clamp(1, prefix.hash_count)) * @max_slots_per_page
-  min(slots.bit_width() - 1, @max_depth)
-}
-
-// The directory may keep one bit more than it could now afford. Otherwise putting and removing one
-// key could double and halve all of it each time. Halving takes time by the directory's size, so it
-// also waits for a change that adds or gives up a page.
-fn PagedMap.tolerated_depth(self, earlier_page_count: Size) -> Size {
-  if @page_count() == earlier_page_count { return @depth() }
-  if @page_count() == 0 { 0 } else { @affordable_depth() + 1 }
-}
-
-spec fn PagedMap.fits(self, draft: Draft) -> Bool {
-  draft.chain.page_size == @options.page_size and draft.keeps_only_fetched()
-}
-
 spec fn PagedMap.are_all_under(self, bucket: Prefix, ids: [PageId]) -> Bool {
   linking.are_all_under(@directory, @catalog, bucket, ids)
 }
 
 spec fn PagedMap.can_commit(self, draft: Draft) -> Bool {
-  @fits(draft) and @are_all_under(draft.bucket, draft.fetched)
-}
-
-// How many times the map will have an entry, once the draft is committed.
-spec fn PagedMap.count_with(self, draft: Draft, store: Store, item: Item) -> Int {
-  if draft.bucket.covers(item.hash) {
-    draft.chain.items().count_of(item)
-  } else {
-    @count_of(store, item)
-  }
-}
-
-spec fn PagedMap.would_hold(self, draft: Draft, store: Store, entries: Entries) -> Bool {
-  opaque
-  @is_backed_by(store) and draft.is_from(store) and every item: Item {
-    @count_with(draft, store, item) == one_if(is_entry(item, @hash_key, entries))
-  }
+  draft.chain.page_size == @options.page_size
+    and draft.keeps_only_fetched()
+    and @are_all_under(draft.bucket, draft.fetched)
 }
 
 spec fn PagedMap.has_loaded(self, draft: Draft, store: Store, hash: u32) -> Bool {
@@ -247,10 +151,17 @@ spec fn PagedMap.has_loaded(self, draft: Draft, store: Store, hash: u32) -> Bool
     and draft.chain.items() == items_for(@directory, @catalog, store, hash)
 }
 
-// The draft has gained the entries that the store has in these pages.
-spec fn has_taken_in(draft: Draft, earlier: Draft, store: Store, ids: [PageId]) -> Bool {
-  draft.chain.items() == earlier.chain.items() + items_at(store, ids)
-    and (are_from(draft.chain.pages, store) or not are_from(earlier.chain.pages, store))
+// The chain has gained no page that needn't be written, apart from these.
+spec fn keeps_at_most(chain: Chain, earlier: Chain, ids: [PageId]) -> Bool {
+  chain.page_size == earlier.page_size and every id: PageId {
+    kept_count(chain.pages, id) <= kept_count(earlier.pages, id) + ids.count_of(id)
+  }
+}
+
+// The chain has gained the entries that the store has in these pages.
+spec fn has_taken_in(chain: Chain, earlier: Chain, store: Store, ids: [PageId]) -> Bool {
+  chain.items() == earlier.items() + items_at(store, ids)
+    and (are_from(chain.pages, store) or not are_from(earlier.pages, store))
 }
 
 // The outer prefix covers the inner one, and these pages have the rest of its entries.

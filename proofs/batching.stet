@@ -172,7 +172,7 @@ proof fn edits_are_drafted(
   claim placing.can_replace(map.directory, map.catalog, drafts, map.options.page_size)
   claim every store: Store, entries: Entries, later: Entries {
     if map.holds(store, entries) and are_in(opened, store) and are_edits(edits, entries, later) {
-      map.would_hold_all(drafts, store, later)
+      map.would_hold(drafts, store, later)
     }
   } by {
     prove every at, draft in drafts { map.has_share(draft, store, later) } by {
@@ -218,92 +218,6 @@ proof fn draft_has_share(
   }
 }
 
-proof fn commit_regroups(
-  earlier: PagedMap,
-  placed: Directory,
-  map: PagedMap,
-  drafts: [Draft],
-  before: Store,
-  after: Store,
-  entries: Entries,
-  depth_limit: Depth,
-) {
-  spec size = map.options.page_size
-
-  require map.options == earlier.options, map.hash_key == earlier.hash_key
-  require earlier.would_hold_all(drafts, before, entries)
-  require every draft in drafts {
-    draft.chain.page_size == size and earlier.directory.is_aligned(draft.bucket)
-  }
-
-  require filing.is_backed_by(placed, map.catalog, after, size)
-  require placing.holds_drafts(
-    placed, map.catalog, after, earlier.directory, earlier.catalog, before, drafts, depth_limit,
-  )
-  require placing.is_same_outside_all(placed, earlier.directory, drafts)
-  require placing.has_grown_for_a_bucket(placed, earlier.directory, depth_limit)
-  require map.directory.has_merged_empty(placed), map.depth() <= placed.depth
-  require every depth: Depth { depth <= depth_limit or not map.options.always_afford(depth) }
-
-  claim map.is_backed_by(after)
-    and are_just(map.directory, map.catalog, map.hash_key, after, entries)
-  claim map.has_regrouped(after, earlier, before)
-
-  filing.merging_keeps_entries(placed, map.directory, map.catalog)
-  prove every item: Item {
-    filed_count(placed, map.catalog, after, item) == one_if(is_entry(item, map.hash_key, entries))
-  }
-
-  prove every draft in drafts {
-    every item: Item {
-      draft.chain.items().count_of(item) <= map.count_of(after, item)
-    }
-  }
-
-  prove every hash: u32, depth: Depth {
-    if earlier.directory.bucket_of(hash).depth < depth <= placed.bucket_of(hash).depth {
-      filing.is_too_full(map.directory, map.catalog, after, Prefix.of_hash(hash, depth - 1), size)
-    }
-  } by {
-    placing.drafts_split_only_full(
-      map.directory, placed, map.catalog, after, earlier.directory, earlier.catalog, before, drafts,
-      size, depth_limit, hash, depth,
-    )
-  }
-
-  prove every hash: u32 {
-    map.is_full_at(
-      after,
-      hash,
-      map.directory.bucket_of(hash).depth,
-      earlier.directory.bucket_of(hash).depth,
-    )
-  }
-
-  prove every hash: u32 {
-    if placed.bucket_of(hash).depth == placed.depth or map.depth() <= earlier.depth() {
-      map.is_full_at(after, hash, map.depth(), earlier.depth())
-    }
-  }
-
-  prove every depth: Depth {
-    if map.options.always_afford(depth) and earlier.spills_only_at(before, depth) {
-      map.spills_only_at(after, depth)
-    }
-  } by {
-    prove every hash: u32 { is_fitted(placed, map.catalog, after, hash, size, depth) } by {
-      filing.inseparable_in_fewer(items_for(placed, map.catalog, after, hash), depth_limit, depth)
-      prove is_fitted(earlier.directory, earlier.catalog, before, hash, size, depth)
-    }
-
-    prove every hash: u32 {
-      is_fitted(map.directory, map.catalog, after, hash, size, depth)
-    } by {
-      linking.chain_is_inherited(placed, map.directory, hash)
-    }
-  }
-}
-
 proof fn drafted_pages_are_accepted(
   map: PagedMap,
   regions: [Region],
@@ -317,14 +231,25 @@ proof fn drafted_pages_are_accepted(
 
   claim every store: Store {
     if map.has_accepted(opened, store) {
-      map.accepts_each(store, drafts.flat_map(draft => draft.fetched))
+      every draft in drafts { map.accepts_each(store, draft.fetched) }
     }
   }
 }
 
-proof fn damage_is_confined(earlier: PagedMap, map: PagedMap, fetched: [PageId]) {
-  require map.keeps_ranges(earlier, fetched)
-  claim every store: Store {
-    if earlier.accepts_each(store, fetched) { map.confines_damage(store, earlier) }
+proof fn batch_regroups(earlier: PagedMap, map: PagedMap, depth_limit: Depth) {
+  require map.options == earlier.options
+  require every depth: Depth { depth <= depth_limit or not map.options.always_afford(depth) }
+  claim every before: Store, after: Store {
+    if map.has_rearranged_up_to(depth_limit, after, earlier, before) {
+      map.has_regrouped(after, earlier, before)
+    }
+  } by {
+    prove every depth: Depth {
+      if map.options.always_afford(depth) and earlier.spills_only_at(before, depth) {
+        map.spills_only_at(after, depth)
+      }
+    } by {
+      refitting_keeps_spills_rare(earlier, before, map, after, depth_limit, depth)
+    }
   }
 }

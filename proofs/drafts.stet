@@ -1,4 +1,4 @@
-// Lemmas about a commit of several drafts.
+// Lemmas about the drafts of a commit.
 
 part of placing
 
@@ -122,7 +122,7 @@ proof fn buckets_are_vacated(
   }
 }
 
-proof fn replacing_all_refiles(
+proof fn replacing_refiles(
   was: Directory,
   earlier: Catalog,
   released: Catalog,
@@ -244,7 +244,7 @@ pub proof fn drafts_split_only_full(
   depth: Depth,
 ) {
   require holds_drafts(placed, catalog, after, was, earlier, before, drafts, depth_limit)
-  require is_same_outside_all(placed, was, drafts)
+  require is_same_outside(placed, was, drafts)
   require every draft in drafts {
     draft.chain.page_size == size and was.is_aligned(draft.bucket) and every item: Item {
       draft.chain.items().count_of(item) <= filing.filed_count(directory, catalog, after, item)
@@ -258,4 +258,39 @@ pub proof fn drafts_split_only_full(
   prove any draft in drafts { overflow(draft.chain.items(), split, size) }
   prove split.covers(hash) and split.depth >= depth - 1
   prefix.nest(Prefix.of_hash(hash, depth - 1), split, hash)
+}
+
+// Each chain that a draft covers has been fitted, at the limit and so at any lesser depth.
+pub proof fn drafts_are_refitted(
+  directory: Directory,
+  placed: Directory,
+  catalog: Catalog,
+  after: Store,
+  was: Directory,
+  earlier: Catalog,
+  before: Store,
+  drafts: [Draft],
+  size: Int,
+  depth_limit: Depth,
+  depth: Depth,
+) {
+  require holds_drafts(placed, catalog, after, was, earlier, before, drafts, depth_limit)
+  require every draft in drafts { draft.chain.page_size == size }
+  require directory.has_merged_empty(placed), depth <= depth_limit
+  claim filing.has_refitted(directory, catalog, after, was, earlier, before, size, depth)
+
+  prove every hash: u32 {
+    if drafted(drafts, hash) > 0 { is_fitted(placed, catalog, after, hash, size, depth) }
+  } by {
+    filing.inseparable_in_fewer(items_for(placed, catalog, after, hash), depth_limit, depth)
+  }
+
+  prove every hash: u32 {
+    is_fitted(directory, catalog, after, hash, size, depth) or any other: u32 {
+      chain_for(directory, catalog, hash) == chain_for(was, earlier, other)
+        and items_for(directory, catalog, after, hash) == items_for(was, earlier, before, other)
+    }
+  } by {
+    linking.chain_is_inherited(placed, directory, hash)
+  }
 }

@@ -98,33 +98,6 @@ pub proof fn chains_survive(
   }
 }
 
-// Emptying a prefix leaves just its own pages loose.
-pub proof fn bucket_is_loose(
-  was: Directory,
-  earlier: Catalog,
-  directory: Directory,
-  catalog: Catalog,
-  bucket: Prefix,
-) {
-  require is_sound(was, earlier), was.is_aligned(bucket)
-  require every id: PageId { earlier.has(id) or not catalog.has(id) }
-  require every hash: u32 {
-    chain_for(directory, catalog, hash)
-      == if bucket.covers(hash) { [] } else { chain_for(was, earlier, hash) }
-  }
-
-  claim every id: PageId {
-    is_loose(directory, catalog, id) == (catalog.has(id) and is_under(was, earlier, bucket, id))
-  } by {
-    prove not is_loose(was, earlier, id)
-    stay_inside(was, earlier, bucket)
-    prove every hash: u32 {
-      chain_for(directory, catalog, hash).has(id)
-        == (not bucket.covers(hash) and chain_for(was, earlier, hash).has(id))
-    }
-  }
-}
-
 // The pages under a prefix that's made of whole buckets are in no chain outside it.
 pub proof fn stay_inside(directory: Directory, catalog: Catalog, bucket: Prefix) {
   require are_apart(directory, catalog), directory.is_aligned(bucket)

@@ -128,7 +128,7 @@ proof fn edit_is_drafted(
 
   claim every store: Store, entries: Entries {
     if map.holds(store, entries) and map.has_loaded(loaded, store, hash) {
-      previous == entries.get(key) and map.would_hold(draft, store, changed(entries, key, value))
+      previous == entries.get(key) and map.would_hold([draft], store, changed(entries, key, value))
     }
   } by {
     held_values(map, key)
@@ -196,59 +196,6 @@ internal proof fn alike_maps_hold_alike(map: PagedMap, other: PagedMap) {
   }
 }
 
-proof fn commit_rearranges(
-  earlier: PagedMap,
-  placed: Directory,
-  map: PagedMap,
-  draft: Draft,
-  writes: [Write],
-  discards: [PageId],
-) {
-  spec depth_limit = max(earlier.depth(), earlier.affordable_depth())
-
-  require map.options == earlier.options, draft.chain.page_size == map.options.page_size
-  require earlier.directory.is_aligned(draft.bucket),
-    placed.is_same_outside(draft.bucket, earlier.directory)
-  require placing.has_refiled(
-    placed, map.catalog, earlier.directory, earlier.catalog, draft, writes, discards, depth_limit,
-  )
-  require placing.has_grown_for_a_bucket(placed, earlier.directory, depth_limit)
-  require map.directory.has_merged_empty(placed), map.depth() <= placed.depth
-  require map.directory.is_like(placed) or placed.is_bucket(draft.bucket)
-
-  claim every before: Store, after: Store {
-    if earlier.is_backed_by(before)
-        and draft.is_from(before)
-        and catalog.lead(writes, discards, before, after) {
-      map.has_rearranged(after, earlier, before) and map.is_backed_by(after) and every item: Item {
-        map.count_of(after, item) == earlier.count_with(draft, before, item)
-      }
-    }
-  } by {
-    filing.merging_keeps_entries(placed, map.directory, map.catalog)
-    prove every item: Item {
-      filed_count(placed, map.catalog, after, item) == earlier.count_with(draft, before, item)
-    }
-
-    placing.draft_is_refitted(
-      map.directory,
-      placed,
-      map.catalog,
-      after,
-      earlier.directory,
-      earlier.catalog,
-      before,
-      draft,
-      depth_limit,
-      earlier.affordable_depth(),
-    )
-    placing.draft_split_only_full(
-      map.directory, placed, map.catalog, after, earlier.directory, earlier.catalog, before, draft,
-      depth_limit,
-    )
-  }
-}
-
 proof fn missing_key_changes_nothing(map: PagedMap, key: [u8]) {
   claim every store: Store, entries: Entries {
     if map.holds(store, entries) and entries.get(key) is none {
@@ -263,6 +210,27 @@ proof fn missing_key_changes_nothing(map: PagedMap, key: [u8]) {
   }
 }
 
+// If no keys had spilled that some bits would separate, none have once the changed chains have
+// been fitted at that depth or more.
+proof fn refitting_keeps_spills_rare(
+  earlier: PagedMap,
+  before: Store,
+  map: PagedMap,
+  after: Store,
+  fitted: Depth,
+  depth: Depth,
+) {
+  require map.options == earlier.options, depth <= fitted
+  require map.has_refitted(fitted, after, earlier, before), earlier.spills_only_at(before, depth)
+  claim map.spills_only_at(after, depth)
+
+  prove every hash: u32 {
+    is_fitted(map.directory, map.catalog, after, hash, map.options.page_size, depth)
+  } by {
+    filing.inseparable_in_fewer(items_for(map.directory, map.catalog, after, hash), fitted, depth)
+  }
+}
+
 internal proof fn spills_stay_rare(earlier: PagedMap, before: Store, map: PagedMap, after: Store) {
   require map.options == earlier.options
   claim every depth: Depth {
@@ -272,14 +240,6 @@ internal proof fn spills_stay_rare(earlier: PagedMap, before: Store, map: PagedM
       map.spills_only_at(after, depth)
     }
   } by {
-    prove every hash: u32 {
-      is_fitted(map.directory, map.catalog, after, hash, map.options.page_size, depth)
-    } by {
-      filing.inseparable_in_fewer(
-        items_for(map.directory, map.catalog, after, hash),
-        earlier.affordable_depth(),
-        depth,
-      )
-    }
+    refitting_keeps_spills_rare(earlier, before, map, after, earlier.affordable_depth(), depth)
   }
 }

@@ -8,33 +8,11 @@ pub spec fn BatchChanges.pages(self) -> Changes { Changes { writes: @writes, dis
 // No keys have spilled that even a map of one page could afford to separate.
 pub spec fn PagedMap.has_regrouped(self, after: Store, earlier: PagedMap, before: Store) -> Bool {
   opaque
-  (every hash: u32 {
-    @is_full_at(
-      after,
-      hash,
-      @directory.bucket_of(hash).depth,
-      earlier.directory.bucket_of(hash).depth,
-    )
-  })
-    and (any hash: u32 { @is_full_at(after, hash, @depth(), earlier.depth()) })
-    and every depth: Depth {
-      if @options.always_afford(depth) and earlier.spills_only_at(before, depth) {
-        @spills_only_at(after, depth)
-      }
+  @has_split_only_full(after, earlier) and every depth: Depth {
+    if @options.always_afford(depth) and earlier.spills_only_at(before, depth) {
+      @spills_only_at(after, depth)
     }
-}
-
-// If the depth has grown, then the entries that share all but its last bit with this hash wouldn't
-// fit in one page.
-spec fn PagedMap.is_full_at(self, store: Store, hash: u32, depth: Depth, earlier: Depth) -> Bool {
-  depth <= earlier
-    or filing.is_too_full(
-      @directory,
-      @catalog,
-      store,
-      Prefix.of_hash(hash, depth - 1),
-      @options.page_size,
-    )
+  }
 }
 
 spec fn edit_count(edits: [Edit], key: [u8]) -> Int { edits.count(one => one.key == key) }
@@ -94,22 +72,4 @@ spec fn PagedMap.is_draft_of(self, draft: Draft, region: Region, opened: Opened)
 spec fn PagedMap.are_drafts_of(self, drafts: [Draft], regions: [Region], opened: Opened) -> Bool {
   drafts.size == regions.size
     and every at, draft in drafts { @is_draft_of(draft, regions[at], opened) }
-}
-
-// Each draft has its share of the entries, and the map already has the rest.
-spec fn PagedMap.would_hold_all(self, drafts: [Draft], store: Store, entries: Entries) -> Bool {
-  opaque
-  @is_backed_by(store)
-    and (every draft in drafts { @has_share(draft, store, entries) })
-    and every item: Item {
-      placing.drafted(drafts, item.hash) > 0
-        or @count_of(store, item) == one_if(is_entry(item, @hash_key, entries))
-    }
-}
-
-spec fn PagedMap.has_share(self, draft: Draft, store: Store, entries: Entries) -> Bool {
-  draft.is_from(store) and every item: Item {
-    draft.chain.items().count_of(item)
-      == one_if(draft.bucket.covers(item.hash) and is_entry(item, @hash_key, entries))
-  }
 }

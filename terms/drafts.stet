@@ -1,6 +1,16 @@
-// The claims about a commit of several drafts are written in terms of these definitions.
+// The claims about the drafts of a commit are written in terms of these definitions.
 
 part of placing
+
+// Each page that needn't be written is one of those that were fetched.
+pub spec fn Draft.keeps_only_fetched(self) -> Bool {
+  every id: PageId { kept_count(@chain.pages, id) <= @fetched.count_of(id) }
+}
+
+// The draft's entries are inside its bucket, and the store has the pages that needn't be written.
+pub spec fn Draft.is_from(self, store: Store) -> Bool {
+  are_within(@chain.items(), @bucket) and are_from(@chain.pages, store)
+}
 
 // How many of the drafts cover a hash.
 pub spec fn drafted(drafts: [Draft], hash: u32) -> Int {
@@ -21,7 +31,7 @@ pub spec fn can_replace(
   }
 }
 
-pub spec fn is_same_outside_all(directory: Directory, was: Directory, drafts: [Draft]) -> Bool {
+pub spec fn is_same_outside(directory: Directory, was: Directory, drafts: [Draft]) -> Bool {
   every hash: u32 { drafted(drafts, hash) > 0 or directory.is_same_at(hash, was) }
 }
 
@@ -78,7 +88,7 @@ spec fn has_split_for(
   depth_limit: Depth,
 ) -> Bool {
   was.depth <= directory.depth <= max(was.depth, depth_limit)
-    and is_same_outside_all(directory, was, drafts)
+    and is_same_outside(directory, was, drafts)
     and (every placement in placements { directory.is_empty_bucket(placement.bucket) })
     and (directory.depth == was.depth
       or any placement in placements { placement.bucket.depth == directory.depth })

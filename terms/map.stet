@@ -124,11 +124,6 @@ spec fn PagedMap.accepts_all(self, store: Store) -> Bool {
   }
 }
 
-// Only these pages can have come to be needed by other keys.
-spec fn PagedMap.keeps_ranges(self, earlier: PagedMap, fetched: [PageId]) -> Bool {
-  linking.keeps_ranges(@directory, @catalog, earlier.directory, earlier.catalog, fetched)
-}
-
 // Each of the store's pages that the earlier map would refuse is needed by just the same keys.
 spec fn PagedMap.confines_damage(self, store: Store, earlier: PagedMap) -> Bool {
   opaque
@@ -143,17 +138,25 @@ spec fn PagedMap.confines_damage(self, store: Store, earlier: PagedMap) -> Bool 
 // Only pages that were too full have been split. A chain that has changed has overflow pages only
 // if it's too full for one, and no split that the directory could afford would separate its keys.
 pub spec fn PagedMap.has_rearranged(self, after: Store, earlier: PagedMap, before: Store) -> Bool {
+  @has_split_only_full(after, earlier)
+    and @has_refitted(earlier.affordable_depth(), after, earlier, before)
+}
+
+spec fn PagedMap.has_split_only_full(self, after: Store, earlier: PagedMap) -> Bool {
   filing.has_split_only_full(@directory, @catalog, after, earlier.directory, @options.page_size)
-    and filing.has_refitted(
-      @directory,
-      @catalog,
-      after,
-      earlier.directory,
-      earlier.catalog,
-      before,
-      @options.page_size,
-      earlier.affordable_depth(),
-    )
+}
+
+spec fn PagedMap.has_refitted(
+  self,
+  depth: Depth,
+  after: Store,
+  earlier: PagedMap,
+  before: Store,
+) -> Bool {
+  filing.has_refitted(
+    @directory, @catalog, after, earlier.directory, earlier.catalog, before, @options.page_size,
+    depth,
+  )
 }
 
 // A chain has overflow pages only if its entries wouldn't fit in one page, and their hashes agree

@@ -2,70 +2,6 @@
 
 part of placing
 
-// Each page that needn't be written is one of those that were fetched.
-pub spec fn Draft.keeps_only_fetched(self) -> Bool {
-  every id: PageId { kept_count(@chain.pages, id) <= @fetched.count_of(id) }
-}
-
-// The draft's entries are inside its bucket, and the store has the pages that needn't be written.
-pub spec fn Draft.is_from(self, store: Store) -> Bool {
-  are_within(@chain.items(), @bucket) and are_from(@chain.pages, store)
-}
-
-// Each chain under the draft's prefix has its share of the draft, and was only split off from one
-// that was too full. The other chains are as they were.
-pub spec fn holds_draft(
-  directory: Directory,
-  catalog: Catalog,
-  after: Store,
-  was: Directory,
-  earlier: Catalog,
-  before: Store,
-  draft: Draft,
-  depth_limit: Depth,
-) -> Bool {
-  every hash: u32 {
-    if draft.bucket.covers(hash) {
-      is_share(
-        items_for(directory, catalog, after, hash),
-        draft.chain.items(),
-        directory.bucket_of(hash),
-      )
-        and is_fitted(directory, catalog, after, hash, draft.chain.page_size, depth_limit)
-        and is_needed(
-          directory.bucket_of(hash),
-          draft.bucket,
-          draft.chain.items(),
-          draft.chain.page_size,
-        )
-    } else {
-      items_for(directory, catalog, after, hash) == items_for(was, earlier, before, hash)
-        and chain_for(directory, catalog, hash) == chain_for(was, earlier, hash)
-    }
-  }
-}
-
-// If the draft was made from a store's current pages, then it's in that store after these changes.
-pub spec fn has_refiled(
-  directory: Directory,
-  catalog: Catalog,
-  was: Directory,
-  earlier: Catalog,
-  draft: Draft,
-  writes: [Write],
-  discards: [PageId],
-  depth_limit: Depth,
-) -> Bool {
-  every before: Store, after: Store {
-    if is_backed_by(was, earlier, before, draft.chain.page_size)
-        and draft.is_from(before)
-        and lead(writes, discards, before, after) {
-      is_backed_by(directory, catalog, after, draft.chain.page_size)
-        and holds_draft(directory, catalog, after, was, earlier, before, draft, depth_limit)
-    }
-  }
-}
-
 // If the directory has grown, it's within the limit, and some bucket uses its last bit.
 pub spec fn has_grown_for_a_bucket(
   directory: Directory,
