@@ -22,6 +22,10 @@ pub data BatchChanges {
 // changes by `growth`.
 data Edit { hash: u32, key: [u8], value: [u8]?, growth: Int }
 
+// What a batch is going to do: each step's previous value, the number of entries that it leaves,
+// its edits, and the regions that those are in.
+data Plan { previous: List<List<u8>?>, size: Size, edits: List<Edit>, regions: List<Region> }
+
 // Leaves the entries as if the steps had been done in order. If it fails, the map is unchanged.
 pub fn PagedMap.batch<E>(
   edit self,
@@ -67,15 +71,9 @@ pub fn PagedMap.batch<E>(
   claim if succeeds { @discards_unused_pages(result.pages(), old self) }
   claim @depth() <= max(old @depth(), @options.max_depth)
 
-  check_sizes(steps, @max_entry_size())
   var opened = Opened()
-  found = @search_for(steps, edit opened, fetch)
-  Outcome { previous, values, gain } = take play(steps, found)
-  size = @size_after(gain, opened)
-
-  edits = @edits_for(values, found)
-  proof edits_follow_steps(self, steps, found, values, edits)
-  drafts = @draft_edits(edits, edit opened, fetch)
+  Plan { previous, size, edits, regions } = take @plan_batch(steps, edit opened, fetch)
+  drafts = @draft_edits(edits, regions, edit opened, fetch)
   prove every store: Store, entries: Entries {
     if @holds(store, entries) and serves(fetch, store) {
       @would_hold(drafts, store, entries_after(entries, steps))
@@ -104,15 +102,30 @@ pub fn PagedMap.pages_for_batch<E>(
     is_unopened(id) and any step in steps { @chain_of(step.key).has(id) }
   }
 
-  check_sizes(steps, @max_entry_size())
   var opened = Opened()
-  found = @search_for(steps, edit opened, fetch)
-  Outcome { values, gain, .. } = take play(steps, found)
-  _ = @size_after(gain, opened)
-
-  regions = @plan_regions(@edits_for(values, found))
+  regions = @plan_batch(steps, edit opened, fetch).regions
   unopened = regions.flat_map(region => region.ids).filter(id => not opened.has(id))
   (opened.keys() + unopened).sorted()
+}
+
+// Does all of a batch that needs only its keys' chains, and keeps the pages that it fetches. What's
+// left is to fetch the rest of the regions' pages, and to draft and commit them.
+fn PagedMap.plan_batch<E>(
+  self,
+  steps: [BatchStep],
+  edit opened: Opened,
+  fetch: fn(PageId) -> List<u8> fails E,
+) -> Plan fails E | Refused | StepTooLarge | ConditionUnmet {
+  from steps
+  proved require opened.is_empty()
+
+  check_sizes(steps, @max_entry_size())
+  found = @search_for(steps, edit opened, fetch)
+  Outcome { previous, values, gain } = take play(steps, found)
+  size = @size_after(gain, opened)
+  edits = @edits_for(values, found)
+  proof edits_follow_steps(self, steps, found, values, edits)
+  Plan { previous, size, regions: @plan_regions(edits), edits }
 }
 
 // Looks up the steps' keys, and keeps the pages for their drafts.
@@ -210,10 +223,11 @@ fn footprint_of(key: [u8], value: [u8]?) -> Int {
 fn PagedMap.draft_edits<E>(
   self,
   edits: [Edit],
+  regions: [Region],
   edit opened: Opened,
   fetch: fn(PageId) -> List<u8> fails E,
 ) -> List<Draft> fails E | Refused {
-  proved require @has_checked(opened)
+  proved require @has_checked(opened) and @are_planned(regions, edits)
   proved require every one in edits {
     one.hash == keyed_hash(@hash_key, one.key) and @has_room_for(one)
   }
@@ -239,7 +253,6 @@ fn PagedMap.draft_edits<E>(
     }
   }
 
-  regions = @plan_regions(edits)
   ids = regions.flat_map(region => region.ids)
   proof planned_pages_are_in_use(self, edits, regions)
   proof held_values(self, [])

@@ -9,11 +9,7 @@ data Region { prefix: Prefix, ids: List<PageId>, edits: List<Edit> }
 // Divides the edits among regions that are apart.
 fn PagedMap.plan_regions(self, edits: [Edit]) -> List<Region> {
   from edits
-  claim every region in result { @is_planned(region, edits) }
-  claim every hash: u32 { result.count(region => region.prefix.covers(hash)) <= 1 }
-  claim every one in edits {
-    any region in result { region.prefix.covers(one.hash) }
-  }
+  claim @are_planned(result, edits)
 
   merges = @plan_merges(edits)
   groups = edits.group_by(one => @region_of(one.hash, merges)).into_list()
@@ -115,6 +111,15 @@ fn PagedMap.pages_under(self, region: Prefix) -> List<PageId> {
   }
 
   ids
+}
+
+// The regions are apart, and each edit is in one of them.
+spec fn PagedMap.are_planned(self, regions: [Region], edits: [Edit]) -> Bool {
+  (every region in regions { @is_planned(region, edits) })
+    and (every hash: u32 { regions.count(region => region.prefix.covers(hash)) <= 1 })
+    and every one in edits {
+      any region in regions { region.prefix.covers(one.hash) }
+    }
 }
 
 spec fn PagedMap.is_planned(self, region: Region, edits: [Edit]) -> Bool {

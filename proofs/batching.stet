@@ -161,13 +161,7 @@ proof fn edits_are_drafted(
   opened: Opened,
 ) {
   require every one in edits { one.hash == keyed_hash(map.hash_key, one.key) }
-  require every region in regions { map.is_planned(region, edits) }
-  require every hash: u32 { regions.count(region => region.prefix.covers(hash)) <= 1 }
-  require every one in edits {
-    any region in regions { region.prefix.covers(one.hash) }
-  }
-
-  require map.are_drafts_of(drafts, regions, opened)
+  require map.are_planned(regions, edits), map.are_drafts_of(drafts, regions, opened)
 
   claim placing.can_replace(map.directory, map.catalog, drafts, map.options.page_size)
   claim every store: Store, entries: Entries, later: Entries {
