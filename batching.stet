@@ -122,7 +122,7 @@ fn PagedMap.plan_batch<E>(
   check_sizes(steps, @max_entry_size())
   found = @search_for(steps, edit opened, fetch)
   Outcome { previous, values, gain } = take play(steps, found)
-  size = @size_after(gain, opened)
+  size = @size_after(gain, opened.keys())
   edits = @edits_for(values, found)
   proof edits_follow_steps(self, steps, found, values, edits)
   Plan { previous, size, regions: @plan_regions(edits), edits }
@@ -176,16 +176,6 @@ fn PagedMap.search_for<E>(
   }
 
   found
-}
-
-// `restore` can't count the entries, so a forged save may leave some out of the size.
-fn PagedMap.size_after(self, gain: Int, opened: Opened) -> Size fails Refused {
-  proved require gain >= 0 or not opened.is_empty()
-  claim fails == (@size + gain < 0) and (fails or result == @size + gain)
-
-  size = i128(@size) + gain
-  if size < 0 { fail Refused { id: opened.key_at(0), reason: :foreign } }
-  Size.of(size) else panic("the count of entries has overflowed")
 }
 
 // Leaves out the keys that end as they began. The rest are in the order of their hashes, so that

@@ -69,6 +69,18 @@ fn PagedMap.commit(edit self, take drafts: List<Draft>, size: Size, depth_limit:
   Changes { writes, discards }
 }
 
+// The number of entries once a change has gained this many, or lost some from the pages that it
+// fetched. `restore` can't count the entries, so a forged save may leave some out of the size. If
+// that would go below 0, those pages can't be this map's, and the first is refused.
+fn PagedMap.size_after(self, gain: Int, fetched: [PageId]) -> Size fails Refused {
+  proved require gain >= 0 or fetched.size > 0
+  claim fails == (@size + gain < 0) and (fails or result == @size + gain)
+
+  size = i128(@size) + gain
+  if size < 0 { fail Refused { id: fetched[0], reason: :foreign } }
+  Size.of(size) else panic("the count of entries has overflowed")
+}
+
 // How far a put or a removal may split, which goes by the pages that are in use before it.
 fn PagedMap.single_depth_limit(self) -> Depth { max(@depth(), @affordable_depth()) }
 

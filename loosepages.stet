@@ -232,20 +232,20 @@ pub fn PagedMap.put<E>(
   claim if succeeds { @discards_unused_pages(result, old self) }
   claim @depth() <= max(old @depth(), old @affordable_depth())
 
-  size = key.size + value.size
-  if size > @max_entry_size() { fail TooLarge { size, limit: @max_entry_size() } }
+  (entry_size, limit) = (key.size + value.size, @max_entry_size())
+  if entry_size > limit { fail TooLarge { size: entry_size, limit } }
   hash = @hash_of(key)
   proof held_values(self, key)
   var draft = @load(hash, fetch)
   spec loaded = draft
   previous = draft.chain.put(Entry { hash, key, value })
   proof edit_is_drafted(self, loaded, draft, key, previous, value)
+  size = @size_after(Int(previous is none), draft.fetched)
   if previous is some(replaced) and value.size < replaced.size {
     @merge_if_sparse(edit draft, fetch)
   }
 
-  changes = @commit([draft], @size, @single_depth_limit())
-  if previous is none { @size += 1 }
+  changes = @commit([draft], size, @single_depth_limit())
   Changes { ..changes, previous }
 }
 
@@ -288,12 +288,10 @@ pub fn PagedMap.remove<E>(edit self, key: [u8], fetch: fn(PageId) -> List<u8> fa
   }
 
   proof edit_is_drafted(self, loaded, draft, key, previous, none)
-
-  // `restore` can't count the entries, so a forged save may leave some out of the size.
-  if @size == 0 { fail Refused { id: draft.first_id(), reason: :foreign } }
+  size = @size_after(-1, draft.fetched)
   @merge_if_sparse(edit draft, fetch)
 
-  changes = @commit([draft], @size - 1, @single_depth_limit())
+  changes = @commit([draft], size, @single_depth_limit())
   Changes { ..changes, previous }
 }
 

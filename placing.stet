@@ -15,12 +15,6 @@ import ./prefix { Depth, Prefix }
 // What a bucket is going to hold, and the ids of the pages that it was made from.
 pub data Draft { bucket: Prefix, chain: Chain, fetched: List<PageId> }
 
-internal fn Draft.first_id(self) -> PageId {
-  proved require @fetched.size > 0
-
-  @fetched[0]
-}
-
 // One of the buckets that a draft ends up in.
 data Placement { bucket: Prefix, chain: Chain }
 
