@@ -151,15 +151,19 @@ pub fn Catalog.used(self, id: PageId) -> u32 {
   @record(id).used
 }
 
-internal fn Catalog.used_by(self, ids: [PageId]) -> i128 {
-  proved require every id in ids { @has(id) }
+// The total footprint of a chain's entries.
+internal fn Catalog.used_from(self, first: PageId?) -> i128 {
+  proved require @starts_chain(first)
   claim 0 <= result <= 1 << 90
 
-  var total: i128 = 0
-  for at, id in ids {
-    invariant 0 <= total <= at * 0xffff_ffff
+  proof chain_is_linked(self, first)
+  var total: i128 = 0, next = first
+  for at in 0..@page_count {
+    invariant next == @chain_at(first).get(at) and 0 <= total <= at * 0xffff_ffff
 
+    id = next else break
     total += @used(id)
+    next = @next(id)
   }
 
   total

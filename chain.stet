@@ -16,7 +16,18 @@ pub fn Chain.new(page_size: PageSize) -> Chain { Chain { page_size, pages: [] } 
 pub fn Chain.into_pages(take self) -> List<Page> { @pages }
 
 // The total footprint of the entries.
-pub fn Chain.used(self) -> i128 { @pages.sum(page => i128(page.used())) }
+pub fn Chain.used(self) -> i128 {
+  claim 0 <= result <= 1 << 90
+
+  var total: i128 = 0
+  for at, page in @pages {
+    invariant 0 <= total <= at * 0xffff_ffff
+
+    total += page.used()
+  }
+
+  total
+}
 
 // Adds a page at the end, or just its entries if the last page has room for them all.
 pub fn Chain.push(edit self, take page: Page) {

@@ -1,12 +1,78 @@
-// Which siblings a batch merges. That's decided from the catalog and the edits, before any sibling
-// is fetched.
+// Which siblings a change merges. `merge_upward` decides that for every kind of change, from the
+// catalog and before any sibling is fetched. The rest gives it the loads, and lists the pages.
 
 part of loosepages
+
+// The total footprint that the entries under each prefix will have, if a change has altered it.
+type Loads = Map<Prefix, i128>
+
+// How far a bucket gets by joining its siblings. It ends at `top`, which has this `load`. Only the
+// pages up to `merged` are needed, since above that it joins with empty buckets, which `commit`
+// deals with. If it takes in no entries, `merged` is the bucket itself.
+data Ascent { top: Prefix, load: i128, merged: Prefix }
+
+// Joins a bucket with its sibling for as long as the two are sparse, or either is empty, and takes
+// those that it joins out of `loads`. It stops at a sibling that's split further.
+fn PagedMap.merge_upward(self, start: Prefix, load: i128, edit loads: Loads) -> Ascent {
+  proved require @is_whole(start, load) and @are_whole(loads)
+  claim @is_whole(result.top, result.load) and @are_whole(loads)
+  claim @directory.is_aligned(result.merged)
+
+  var bucket = start, own = load, merged = start
+  while bucket.depth > 0 {
+    invariant @is_whole(bucket, own) and @are_whole(loads) and @directory.is_aligned(merged)
+    decreases bucket.depth
+
+    sibling = bucket.sibling()
+    other = loads.get(sibling) else @load_of(@directory.sibling_of(bucket) else break)
+    both_have_entries = own > 0 and other > 0
+    if both_have_entries and not is_sparse(own + other, @capacity()) { break }
+
+    loads.swap_remove(sibling)
+    bucket = bucket.parent()
+    own = if both_have_entries { own + other } else { max(own, other) }
+    if both_have_entries { merged = bucket }
+  }
+
+  Ascent { top: bucket, load: own, merged }
+}
+
+// A merged page keeps a quarter of its room, so that it doesn't split again at the next put.
+fn is_sparse(used: i128, capacity: Size) -> Bool { used <= capacity * 3 / 4 }
+
+fn PagedMap.load_of(self, bucket: Prefix) -> i128 {
+  claim 0 <= result <= 1 << 90
+
+  @catalog.used_from(@directory.first_page(bucket))
+}
+
+// Returns the prefix that a put's or a removal's draft merges into, and the pages that it gains,
+// from the nearest sibling outward.
+fn PagedMap.siblings_to_join(self, draft: Draft) -> (Prefix, List<PageId>) {
+  proved require @can_commit(draft)
+  claim @are_all_under(result.0, draft.fetched + result.1)
+  claim @widens(draft.bucket, result.0, result.1)
+
+  var loads = Loads()  // No other bucket has been edited.
+  merged = @merge_upward(draft.bucket, draft.chain.used(), edit loads).merged
+  var bucket = draft.bucket, ids = List<PageId>()
+  while bucket != merged and @directory.sibling_of(bucket) is some(sibling) {
+    invariant @are_all_under(bucket, draft.fetched + ids) and @widens(draft.bucket, bucket, ids)
+    decreases bucket.depth
+
+    proof siblings_join(self, bucket, draft.fetched + ids)
+    proof sibling_widens(self, draft.bucket, bucket, ids)
+    ids.append(@pages_of(sibling))
+    bucket = bucket.parent()
+  }
+
+  (bucket, ids)
+}
 
 // A bucket, or several that merge, with the pages that they have and the edits to their entries.
 data Region { prefix: Prefix, ids: List<PageId>, edits: List<Edit> }
 
-// Divides the edits among regions that are apart.
+// Divides a batch's edits among regions that are apart.
 fn PagedMap.plan_regions(self, edits: [Edit]) -> List<Region> {
   from edits
   claim @are_planned(result, edits)
@@ -23,11 +89,7 @@ fn PagedMap.plan_regions(self, edits: [Edit]) -> List<Region> {
   groups.map(((prefix, group)) => Region { prefix, ids: @pages_under(prefix), edits: group })
 }
 
-// The total footprint that the entries under each prefix will have.
-type Loads = Map<Prefix, i128>
-
-// Returns each prefix whose halves both have entries, and are sparse enough to merge. An empty
-// bucket that's under none of them is left to `commit`, which needs no page for it.
+// Returns the prefixes that the buckets which shrink merge into.
 fn PagedMap.plan_merges(self, edits: [Edit]) -> Set<Prefix> {
   claim every merge in result { @directory.is_aligned(merge) }
 
@@ -43,40 +105,20 @@ fn PagedMap.plan_merges(self, edits: [Edit]) -> Set<Prefix> {
   }
 
   var merges = Set<Prefix>()
-  for bucket in shrunk { @merge_upward(bucket, edit loads, edit merges) }
+  for bucket in shrunk {
+    invariant @are_whole(loads) and every merge in merges { @directory.is_aligned(merge) }
+
+    own = loads.get(bucket) else continue  // A sibling has already joined it.
+    Ascent { top, load, merged } = @merge_upward(bucket, own, edit loads)
+    if top == bucket { continue }
+
+    // If it stopped at a sibling that merges later, that will find this load and go on.
+    loads.swap_remove(bucket)
+    loads[top] = load
+    if merged != bucket { merges.add(merged) }
+  }
 
   merges
-}
-
-// Joins a bucket with its sibling for as long as the two are sparse, or either is empty. It stops
-// at a sibling that's split further. If that merges later, it will find this load and go on.
-fn PagedMap.merge_upward(self, start: Prefix, edit loads: Loads, edit merges: Set<Prefix>) {
-  proved require @are_whole(loads)
-  claim @are_whole(loads)
-  claim every merge in merges { (old merges).has(merge) or @directory.is_aligned(merge) }
-
-  var bucket = start
-  while bucket.depth > 0 and loads.get(bucket) is some(own) {
-    invariant @are_whole(loads)
-    decreases bucket.depth
-
-    sibling = bucket.sibling()
-    other = loads.get(sibling) else @load_of(@directory.sibling_of(bucket) else return)
-    both_have_entries = own > 0 and other > 0
-    if both_have_entries and not is_sparse(own + other, @capacity()) { return }
-
-    loads.swap_remove(bucket)
-    loads.swap_remove(sibling)
-    bucket = bucket.parent()
-    loads[bucket] = if both_have_entries { own + other } else { max(own, other) }
-    if both_have_entries { merges.add(bucket) }
-  }
-}
-
-fn PagedMap.load_of(self, bucket: Prefix) -> i128 {
-  claim 0 <= result <= 1 << 90
-
-  @catalog.used_by(@pages_of(bucket))
 }
 
 // The widest merge that covers the hash, or else its bucket.
@@ -127,11 +169,13 @@ spec fn PagedMap.is_planned(self, region: Region, edits: [Edit]) -> Bool {
     and identical(region.edits, edits.filter(one => region.prefix.covers(one.hash)))
 }
 
-// Each prefix is made of whole buckets, and no sum of two loads can overflow.
+// The prefix is made of whole buckets, and no sum of two such loads can overflow.
+spec fn PagedMap.is_whole(self, loaded: Prefix, load: i128) -> Bool {
+  @directory.is_aligned(loaded) and -(1 << 120) <= load <= 1 << 120
+}
+
 spec fn PagedMap.are_whole(self, loads: Loads) -> Bool {
-  every loaded, load in loads {
-    @directory.is_aligned(loaded) and -(1 << 120) <= load <= 1 << 120
-  }
+  every loaded, load in loads { @is_whole(loaded, load) }
 }
 
 // It's a merge or a bucket, and no merge is wider.

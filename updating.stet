@@ -93,48 +93,11 @@ fn PagedMap.merge_if_sparse<E>(self, edit draft: Draft, fetch: fn(PageId) -> Lis
     }
   }
 
-  (bucket, ids) = @plan_merge(draft)
+  (bucket, ids) = @siblings_to_join(draft)
   @fetch_into(edit draft.chain, ids, fetch)
   draft.fetched.append(ids)
   draft.bucket = bucket
 }
-
-// Joins the draft's bucket with its sibling for as long as the two are sparse, and returns the
-// result with the pages that it adds. An empty bucket is only passed over, unless a merge follows
-// it. Otherwise `commit` deals with it, which needs no page.
-fn PagedMap.plan_merge(self, draft: Draft) -> (Prefix, List<PageId>) {
-  proved require @can_commit(draft)
-  claim @are_all_under(result.0, draft.fetched + result.1)
-  claim @widens(draft.bucket, result.0, result.1)
-
-  var bucket = draft.bucket, used = draft.chain.used(), ids = List<PageId>()
-  var merged = bucket, needed: Size = 0
-  while @directory.sibling_of(bucket) is some(sibling) {
-    invariant @are_all_under(bucket, draft.fetched + ids)
-    invariant needed <= ids.size and @are_all_under(merged, draft.fetched + ids[..needed])
-    invariant @widens(draft.bucket, bucket, ids) and @widens(draft.bucket, merged, ids[..needed])
-    invariant 0 <= used <= (prefix.hash_bits + 1 - bucket.depth) * (1 << 90)
-    decreases bucket.depth
-
-    sibling_pages = @pages_of(sibling)
-    sibling_used = @catalog.used_by(sibling_pages)
-    both_have_entries = used > 0 and sibling_used > 0
-    used += sibling_used
-    if both_have_entries and not is_sparse(used, @capacity()) { break }
-
-    proof siblings_join(self, bucket, draft.fetched + ids)
-    proof sibling_widens(self, draft.bucket, bucket, ids)
-    bucket = bucket.parent()
-    ids.append(sibling_pages)
-    if both_have_entries { (merged, needed) = (bucket, ids.size) }
-  }
-
-  ids.truncate(needed)
-  (merged, ids)
-}
-
-// A merged page keeps a quarter of its room, so that it doesn't split again at the next put.
-fn is_sparse(used: i128, capacity: Size) -> Bool { used <= capacity * 3 / 4 }
 
 spec fn PagedMap.are_all_under(self, bucket: Prefix, ids: [PageId]) -> Bool {
   linking.are_all_under(@directory, @catalog, bucket, ids)
