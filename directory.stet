@@ -226,7 +226,7 @@ internal fn Directory.merge_empty(edit self, start: Prefix) {
   claim @has_merged_empty(old self) and @has_only_widened([start], old self)
 
   var bucket = start
-  while @sibling_of(bucket) is some(sibling) {
+  while bucket.depth > 0 and @first_page(bucket.sibling()) is none {
     invariant @is_bucket(bucket) and @has_merged_empty(old self) and @depth == old @depth
     invariant bucket.depth <= start.depth
     invariant every hash: u32 {
@@ -240,7 +240,7 @@ internal fn Directory.merge_empty(edit self, start: Prefix) {
 
     decreases bucket.depth
 
-    if @first_page(sibling) is not none { return }
+    if @sibling_of(bucket) is none { return }  // The sibling is split further.
     first_page = @first_page(bucket)
     bucket = bucket.parent()
     @assign(bucket, first_page)

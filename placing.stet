@@ -62,6 +62,7 @@ internal fn replace_buckets(
     deepest_is_a_bucket(directory, placements)
   }
 
+  spec ids = fetched
   freed = release_changed(edit catalog, fetched, placements)
   proof buckets_are_vacated(
     old directory,
@@ -70,7 +71,7 @@ internal fn replace_buckets(
     catalog,
     old drafts,
     placements,
-    fetched,
+    ids,
     freed,
     page_size,
     depth_limit,
@@ -82,7 +83,7 @@ internal fn replace_buckets(
     old catalog,
     released,
     catalog,
-    fetched,
+    ids,
     plan,
     freed,
     writes,
@@ -227,11 +228,11 @@ fn count_split(bucket: Prefix, take chain: Chain, depth_limit: Depth) -> Int {
 // Releases each fetched page that no placement keeps as it is. Returns the ids that are now free.
 fn release_changed(
   edit catalog: Catalog,
-  fetched: [PageId],
+  take fetched: List<PageId>,
   placements: [Placement],
 ) -> List<PageId> {
   proved require every id: PageId { fetched.count_of(id) <= one_if(catalog.has(id)) }
-  claim has_released(catalog, old catalog, fetched, placements, result)
+  claim has_released(catalog, old catalog, old fetched, placements, result)
 
   var unchanged = Set<PageId>()
   for at, placement in placements {
@@ -240,15 +241,27 @@ fn release_changed(
     unchanged.extend(placement.chain.pages.filter_map(page => page.stored_as))
   }
 
-  var freed = List<PageId>()
-  for at, id in fetched {
-    invariant has_released(catalog, old catalog, fetched[..at], placements, freed)
+  // The freed ids move to the front of the same list, which spares each change a new one.
+  var freed: Size = 0
+  for at in 0..fetched.size {
+    invariant freed <= at
+      and fetched.size == old fetched.size
+      and fetched[at..] == (old fetched)[at..]
+    invariant has_released(catalog, old catalog, (old fetched)[..at], placements, fetched[..freed])
 
-    if unchanged.has(id) { continue }
-    if catalog.release(id) { freed.push(id) }
+    id = fetched[at]
+    prove old fetched == (old fetched)[..at] + [id] + (old fetched)[at + 1..]
+    prove (old catalog).has(id) and not (old fetched)[..at].has(id) by {
+      prove (old fetched).count_of(id) <= one_if((old catalog).has(id))
+    }
+
+    if unchanged.has(id) or not catalog.release(id) { continue }
+    fetched[freed] = id
+    freed += 1
   }
 
-  freed
+  fetched.truncate(freed)
+  fetched
 }
 
 // Gives each bucket its chain, and returns the pages to write.
