@@ -219,7 +219,7 @@ fn PagedMap.draft_edits<E>(
 ) -> List<Draft> fails E | Refused {
   proved require @has_checked(opened) and @are_planned(regions, edits)
   proved require every one in edits {
-    one.hash == keyed_hash(@hash_key, one.key) and @has_room_for(one)
+    one.hash == keyed_hash(@secret, one.key) and @has_room_for(one)
   }
 
   claim before PagedMap.open(_, next, _) { not (old opened).has(next) and is_unopened(next) }

@@ -7,7 +7,7 @@ part terms/catalog, proofs/catalog
 import bytes { Bytes }
 
 import ./chain { Chain, are_from, items_of, kept_count, one_if }
-import ./page { Item, Page, PageId, PageSize, Refused, Stamp, Store, bytes_at, items_in }
+import ./page { Item, Page, PageId, PageSize, Refused, Secret, Stamp, Store, bytes_at, items_in }
 
 // A page for the caller to keep, in place of any that has the same id.
 pub data Write { id: PageId, bytes: List<u8> }
@@ -17,8 +17,6 @@ pub data Write { id: PageId, bytes: List<u8> }
 data Record { stamp: Stamp, used: u32, next: PageId? }
 
 pub type Catalog {
-  // The map's secret, which keys each page's digest.
-  pub readonly secret: [u8; 16],
   // Indexed by id. It's none for an id that isn't in use.
   records: List<Record?>,
   free: List<PageId>,
@@ -40,8 +38,7 @@ pub type Catalog {
     @free.count_of(id) + @held.count_of(id) == one_if(is_unused(@records, id))
   }
 
-// A catalog's fields as they're saved, apart from the secret, which the map saves. Nothing is known
-// about those that are read back.
+// A catalog's fields as they're saved. Nothing is known about those that are read back.
 pub type SavedCatalog {
   records: List<Record?>,
   free: List<PageId>,
@@ -59,10 +56,10 @@ const id_count = 1 << 32
 // be much further on could make the counter overflow.
 const max_saved_version = u64(1) << 63
 
-pub fn Catalog.new(secret: [u8; 16]) -> Catalog {
-  claim result.secret == secret and every id: PageId { not result.has(id) }
+pub fn Catalog.new() -> Catalog {
+  claim every id: PageId { not result.has(id) }
 
-  Catalog { secret, records: [], free: [], page_count: 0, last_version: 0 }
+  Catalog { records: [], free: [], page_count: 0, last_version: 0 }
 }
 
 pub fn Catalog.saved(self) -> SavedCatalog {
@@ -77,10 +74,9 @@ pub fn Catalog.saved(self) -> SavedCatalog {
 }
 
 // Returns none if no catalog could have had these fields just after `begin_save`.
-pub fn Catalog.restore(take saved: SavedCatalog, secret: [u8; 16]) -> Catalog? {
+pub fn Catalog.restore(take saved: SavedCatalog) -> Catalog? {
   claim every catalog: Catalog {
-    (result == catalog)
-      == (catalog.saved() == old saved and catalog.secret == secret and catalog.can_be_restored())
+    (result == catalog) == (catalog.saved() == old saved and catalog.can_be_restored())
   }
 
   SavedCatalog { records, free, page_count, last_version, saved_version, held } = take saved
@@ -94,7 +90,7 @@ pub fn Catalog.restore(take saved: SavedCatalog, secret: [u8; 16]) -> Catalog? {
   }
 
   if not are_the_unused_ids(free + held, records) { return none }
-  Catalog { secret, records, free, page_count, last_version, saved_version, held }
+  Catalog { records, free, page_count, last_version, saved_version, held }
 }
 
 // Whether these are all the ids that have no record, once each.
@@ -186,8 +182,9 @@ internal fn Catalog.chain_from(self, first: PageId?) -> List<PageId> {
 }
 
 // Checks that these bytes are the page that was last written under the id.
-pub fn Catalog.open(self, id: PageId, take bytes: List<u8>, size: PageSize) -> Page fails Refused {
-  claim succeeds == @accepts(id, old bytes, size)
+pub fn Catalog.open(self, id: PageId, take bytes: List<u8>, size: PageSize, secret: Secret) -> Page
+    fails Refused {
+  claim succeeds == @accepts(id, old bytes, size, secret)
   claim if succeeds {
     page.version_of(old bytes) == @oldest_accepted(id) and @oldest_accepted(id) < @next_version()
   }
@@ -197,13 +194,18 @@ pub fn Catalog.open(self, id: PageId, take bytes: List<u8>, size: PageSize) -> P
   }
 
   if not @has(id) { fail Refused { id, reason: :outdated } }
-  Page.open(bytes, size, id, @record(id).stamp, @secret)
+  Page.open(bytes, size, id, @record(id).stamp, secret)
 }
 
 // Links the pages in order, and returns the first one's id. Each that has changed gets a write.
-internal fn Catalog.add_chain(edit self, take chain: Chain, edit writes: List<Write>) -> PageId? {
+internal fn Catalog.add_chain(
+  edit self,
+  take chain: Chain,
+  secret: Secret,
+  edit writes: List<Write>,
+) -> PageId? {
   proved require every id: PageId { kept_count(chain.pages, id) <= one_if(@has(id)) }
-  claim @has_added(old self, writes, old writes, old chain.page_size)
+  claim @has_added(old self, writes, old writes, old chain.page_size, secret)
   claim @starts_chain(result) and @chain_at(result).size == old chain.pages.size
   claim @has_linked(@chain_at(result), old chain.pages, old self)
   claim every store: Store {
@@ -216,7 +218,7 @@ internal fn Catalog.add_chain(edit self, take chain: Chain, edit writes: List<Wr
   spec var ids = List<PageId>()
   var pages = chain.into_pages(), first: PageId? = none
   while pages.pop() is some(page) {
-    invariant @has_added(old self, writes, old writes, page_size)
+    invariant @has_added(old self, writes, old writes, page_size, secret)
     invariant @leads(first, ids, none) and @has_linked(ids, all[pages.size..], old self)
     invariant every store: Store {
       if has_writes(store, writes) and are_from(all, store) {
@@ -226,7 +228,7 @@ internal fn Catalog.add_chain(edit self, take chain: Chain, edit writes: List<Wr
 
     prove all[pages.size..] == [page] + all[pages.size + 1..]
     prove all == pages + [page] + all[pages.size + 1..]
-    id = @put_before(first, page, edit writes)
+    id = @put_before(first, page, secret, edit writes)
     spec ids = [id] + ids
     first = id
   }
@@ -240,10 +242,11 @@ fn Catalog.put_before(
   edit self,
   next: PageId?,
   take page: Page,
+  secret: Secret,
   edit writes: List<Write>,
 ) -> PageId {
   proved require page.count > 0 and if page.stored_as is some(id) { @has(id) }
-  claim @has_added(old self, writes, old writes, old page.size())
+  claim @has_added(old self, writes, old writes, old page.size(), secret)
   claim if old page.stored_as is some(id) { result == id } else { not (old self).has(result) }
   claim @has(result) and @next(result) == next
   claim every id: PageId { id == result or @is_same_at(id, old self) }
@@ -254,7 +257,7 @@ fn Catalog.put_before(
   }
 
   id = page.stored_as else {
-    writes.push(@add(page))
+    writes.push(@add(page, secret))
     writes[writes.size - 1].id
   }
 
@@ -263,17 +266,17 @@ fn Catalog.put_before(
 }
 
 // Gives a page a new version, and the id that was freed last.
-fn Catalog.add(edit self, take page: Page) -> Write {
+fn Catalog.add(edit self, take page: Page, secret: Secret) -> Write {
   claim @follows(old self) and @has_replaced(result.id, old self) and @saves_as(old self)
   claim not (old self).has(result.id)
     and every id: PageId { id == result.id or @is_same_at(id, old self) }
-  claim @accepts(result.id, result.bytes, old page.size())
+  claim @accepts(result.id, result.bytes, old page.size(), secret)
   claim items_in(result.bytes) == old page.items()
 
   id = @free.pop() else new_id(edit @records)
   used = u32(page.used())
   @last_version += 1
-  (bytes, stamp) = page.seal(id, @last_version, @secret)
+  (bytes, stamp) = page.seal(id, @last_version, secret)
   @records[id] = Record { stamp, used, next: none }
   @page_count += 1
   Write { id, bytes }

@@ -7,37 +7,37 @@ fn full_page() -> Page {
 }
 
 test "a page is outdated once it's released, and stays so when its id is used again" {
-  var catalog = Catalog.new(secret)
-  first = catalog.add(full_page())
-  expect catalog.open(first.id, first.bytes, 32) succeeds
+  var catalog = Catalog.new()
+  first = catalog.add(full_page(), secret)
+  expect catalog.open(first.id, first.bytes, 32, secret) succeeds
 
   expect catalog.release(first.id)
-  expect catalog.open(first.id, first.bytes, 32) fails Refused { id: 0, reason: :outdated }
+  expect catalog.open(first.id, first.bytes, 32, secret) fails Refused { id: 0, reason: :outdated }
 
-  second = catalog.add(full_page())
+  second = catalog.add(full_page(), secret)
   expect second.id == first.id and catalog.page_count == 1
-  expect catalog.open(first.id, first.bytes, 32) fails Refused { id: 0, reason: :outdated }
-  expect catalog.open(second.id, second.bytes, 32) succeeds
+  expect catalog.open(first.id, first.bytes, 32, secret) fails Refused { id: 0, reason: :outdated }
+  expect catalog.open(second.id, second.bytes, 32, secret) succeeds
 }
 
 test "a chain is linked in order, and only its changed pages are written" {
-  var catalog = Catalog.new(secret), writes = List<Write>()
-  stored = catalog.add(full_page())
-  unchanged = catalog.open(stored.id, stored.bytes, 32)
+  var catalog = Catalog.new(), writes = List<Write>()
+  stored = catalog.add(full_page(), secret)
+  unchanged = catalog.open(stored.id, stored.bytes, 32, secret)
   var pages = Chain.new(32)
   for each in [full_page(), unchanged, full_page()] { pages.push(each) }
-  first = catalog.add_chain(pages, edit writes)
+  first = catalog.add_chain(pages, secret, edit writes)
   expect catalog.chain_from(first) == [2, 0, 1] and writes.map(write => write.id) == [1, 2]
-  expect catalog.add_chain(Chain.new(32), edit writes) is none
+  expect catalog.add_chain(Chain.new(32), secret, edit writes) is none
 }
 
 test "a saved catalog whose fields contradict each other isn't restored" {
-  var catalog = Catalog.new(secret)
-  for _ in 0..3 { _ = catalog.add(full_page()) }
+  var catalog = Catalog.new()
+  for _ in 0..3 { _ = catalog.add(full_page(), secret) }
   _ = catalog.release(1)
   catalog.begin_save()
   saved = catalog.saved()
-  expect Catalog.restore(saved, secret) == catalog
+  expect Catalog.restore(saved) == catalog
 
   for wrong in [
     SavedCatalog { ..saved, free: [] },
@@ -50,12 +50,12 @@ test "a saved catalog whose fields contradict each other isn't restored" {
     SavedCatalog { ..saved, saved_version: 2, last_version: 2 },
     SavedCatalog { ..saved, saved_version: u64.max_value(), last_version: u64.max_value() },
   ] {
-    expect Catalog.restore(wrong, secret) is none
+    expect Catalog.restore(wrong) is none
   }
 }
 
 test "a catalog is restored after as many writes as any map could make" {
   last_version = each(u64(1) << 32, u64(1) << 63)
-  saved = SavedCatalog { ..Catalog.new(secret).saved(), last_version, saved_version: last_version }
-  expect Catalog.restore(saved, secret)?.last_version == last_version
+  saved = SavedCatalog { ..Catalog.new().saved(), last_version, saved_version: last_version }
+  expect Catalog.restore(saved)?.last_version == last_version
 }

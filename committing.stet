@@ -9,7 +9,7 @@ part of loosepages
 // may halve. The map is left with `size` entries. This needs no page, so it can't fail.
 fn PagedMap.commit(edit self, take drafts: List<Draft>, size: Size, depth_limit: Depth) -> Changes {
   proved require placing.can_replace(@directory, @catalog, drafts, @options.page_size)
-  claim @options == old @options and @hash_key == old @hash_key and @size == size
+  claim @options == old @options and @secret == old @secret and @size == size
   claim @catalog.has_changed(old @catalog, result.writes, result.discards, @options.page_size)
   claim @depth() <= max(old @depth(), depth_limit)
   claim every store: Store {
@@ -21,15 +21,21 @@ fn PagedMap.commit(edit self, take drafts: List<Draft>, size: Size, depth_limit:
   claim every before: Store, after: Store, entries: Entries {
     if (old self).would_hold(old drafts, before, entries) and result.lead(before, after) {
       @is_backed_by(after)
-        and are_just(@directory, @catalog, @hash_key, after, entries)
+        and are_just(@directory, @catalog, @secret, after, entries)
         and @has_rearranged_up_to(depth_limit, after, old self, before)
     }
   }
 
   @size = size
   (buckets, page_count) = (drafts.map(draft => draft.bucket), @page_count())
-  (writes, discards) =
-    placing.replace_buckets(edit @directory, edit @catalog, drafts, @options.page_size, depth_limit)
+  (writes, discards) = placing.replace_buckets(
+    edit @directory,
+    edit @catalog,
+    drafts,
+    @options.page_size,
+    @secret,
+    depth_limit,
+  )
 
   spec placed = @directory
   @directory.merge_all_empty(buckets)
@@ -47,7 +53,7 @@ fn PagedMap.commit(edit self, take drafts: List<Draft>, size: Size, depth_limit:
     if (old self).would_hold(old drafts, before, entries)
         and catalog.lead(writes, discards, before, after) {
       @is_backed_by(after)
-        and are_just(@directory, @catalog, @hash_key, after, entries)
+        and are_just(@directory, @catalog, @secret, after, entries)
         and @has_rearranged_up_to(depth_limit, after, old self, before)
     }
   } by {

@@ -7,7 +7,7 @@ import ./catalog { Catalog, items_at }
 import ./chain { are_inseparable }
 import ./directory { Directory, bucket_is_whole }
 import ./linking { chain_for }
-import ./page { Item, PageId, Store, bytes_at, header_size, total_footprint }
+import ./page { Item, PageId, Secret, Store, bytes_at, header_size, total_footprint }
 import ./prefix { Depth, Prefix }
 
 // The entries in the page that a hash selects, and in its overflow pages.
@@ -33,8 +33,9 @@ pub spec fn is_backed_by(
   catalog: Catalog,
   store: Store,
   page_size: Int,
+  secret: Secret,
 ) -> Bool {
-  catalog.matches(store, page_size) and is_filed(directory, catalog, store)
+  catalog.matches(store, page_size, secret) and is_filed(directory, catalog, store)
 }
 
 pub spec fn are_within(items: [Item], bucket: Prefix) -> Bool {

@@ -24,7 +24,7 @@ import siphash
 
 import ./catalog { Catalog, all_have_size, write_count }
 import ./directory { Directory }
-import ./page { Entry, Page }
+import ./page { Entry, Page, Secret }
 import ./prefix { Prefix }
 import ./steps {
   Found, Outcome, are_previous, check_sizes, entries_after, has_found, is_first_too_large,
@@ -88,13 +88,14 @@ pub type PagedMap {
   pub readonly options: Options,
   // The number of entries.
   pub readonly size: Size,
-  hash_key: [u8; 16],
+  // Keys both the hash of each key and the digest of each page.
+  secret: Secret,
   directory: Directory,
   catalog: Catalog,
 }
   // Every chain ends, and each page in use is in the chain of just one bucket.
   claim linking.is_sound(@directory, @catalog)
-  claim @catalog.secret == @hash_key
+  claim every pub method { @secret == old @secret }
 
 // Makes an empty map, which has no pages. The secret keys the hash, so that nobody can choose keys
 // that all land in one chain. It also keys the pages' digests, so that nobody can choose values
@@ -102,17 +103,11 @@ pub type PagedMap {
 pub fn PagedMap.new(secret: [u8], options: Options = Options {}) -> PagedMap {
   require secret.size == 16
   claim every store: Store { result.holds(store, Entries()) }
-  claim result.options == options and result.hash_key[..] == secret
+  claim result.options == options and result.secret[..] == secret
 
-  var hash_key = [u8(0); 16]
-  hash_key.copy_from(secret)
-  PagedMap {
-    options,
-    size: 0,
-    hash_key,
-    directory: Directory.new(),
-    catalog: Catalog.new(hash_key),
-  }
+  var array = [u8(0); 16]
+  array.copy_from(secret)
+  PagedMap { options, size: 0, secret: array, directory: Directory.new(), catalog: Catalog.new() }
 }
 
 // The most bytes that a key and its value can have between them.
@@ -306,7 +301,7 @@ pub fn PagedMap.clear(edit self) -> Cleared {
   // Whatever has become of the pages, the map is left with no entries.
   claim every store: Store { @holds(store, Entries()) }
   claim result.removed == old @size and @page_count() == 0 and @depth() == 0
-  claim @options == old @options and @hash_key == old @hash_key
+  claim @options == old @options
 
   spec changes = Changes { discards: result.discards }
   claim @follows(old self) and @has_applied(changes, old self)
@@ -351,9 +346,9 @@ pub fn PagedMap.entries_in(self, id: PageId, take bytes: List<u8>) -> List<(List
 fn PagedMap.capacity(self) -> Size { @options.page_size - page.header_size }
 
 fn PagedMap.hash_of(self, key: [u8]) -> u32 {
-  claim result == keyed_hash(@hash_key, key)
+  claim result == keyed_hash(@secret, key)
 
-  u32(siphash.siphash13(@hash_key, 0, key) >> 32)
+  u32(siphash.siphash13(@secret, 0, key) >> 32)
 }
 
 fn PagedMap.pages_of(self, bucket: Prefix) -> List<PageId> {
@@ -369,7 +364,7 @@ fn PagedMap.open(self, id: PageId, take bytes: List<u8>) -> Page fails Refused {
     result.size() == @options.page_size and result.stored_as == id
   }
 
-  opened = @catalog.open(id, bytes, @options.page_size)
+  opened = @catalog.open(id, bytes, @options.page_size, @secret)
 
   // `restore` can't tell whether a save has the secret that its pages were hashed with.
   if opened.count == 0 or opened.hash_at(0) != @hash_of(opened.entry_at(0).key) {

@@ -113,9 +113,9 @@ test "a page with an impossible slot is refused, even if its checksum is right" 
 
 test "a page that an earlier release wrote is still held to its XXH64" {
   (bytes, stamp) = sealed("new", 3, 8)
-  earlier = Stamp { version: 8, checksum: stamp.checksum, digest: xxh.xxh64(bytes) }
+  earlier = Stamp { version: 8, checksum: stamp.checksum, unkeyed_digest: xxh.xxh64(bytes) }
   expect Page.open(bytes, 64, 3, earlier, secret) succeeds
-  expect Page.open(bytes, 64, 3, Stamp { ..earlier, digest: 0 }, secret) fails Refused {
+  expect Page.open(bytes, 64, 3, Stamp { ..earlier, unkeyed_digest: 0 }, secret) fails Refused {
     id: 3,
     reason: :foreign,
   }

@@ -9,7 +9,7 @@ import ./chain { Chain, are_from, kept_count, one_if, spills_only_if_full }
 import ./filing { are_fitted, are_within, is_backed_by, is_fitted, is_share, items_for, overflow }
 import ./directory { Directory }
 import ./linking { are_all_under, are_apart, chain_for, is_loose, is_sound }
-import ./page { Item, PageId, PageSize, Store, bytes_at }
+import ./page { Item, PageId, PageSize, Secret, Store, bytes_at }
 import ./prefix { Depth, Prefix }
 
 // What a bucket is going to hold, and the ids of the pages that it was made from.
@@ -25,16 +25,17 @@ internal fn replace_buckets(
   edit catalog: Catalog,
   take drafts: List<Draft>,
   page_size: PageSize,
+  secret: Secret,
   depth_limit: Depth,
 ) -> (List<Write>, List<PageId>) {
   proved require is_sound(directory, catalog) and can_replace(directory, catalog, drafts, page_size)
   claim is_sound(directory, catalog)
   claim catalog.has_changed(old catalog, result.0, result.1, page_size)
   claim every before: Store, after: Store {
-    if is_backed_by(old directory, old catalog, before, page_size)
+    if is_backed_by(old directory, old catalog, before, page_size, secret)
         and (every draft in old drafts { draft.is_from(before) })
         and lead(result.0, result.1, before, after) {
-      is_backed_by(directory, catalog, after, page_size)
+      is_backed_by(directory, catalog, after, page_size, secret)
         and holds_drafts(
           directory,
           catalog,
@@ -77,7 +78,7 @@ internal fn replace_buckets(
     depth_limit,
   )
   spec (released, plan) = (catalog, placements)
-  writes = place_all(edit directory, edit catalog, placements, page_size)
+  writes = place_all(edit directory, edit catalog, placements, page_size, secret)
   discards = freed.filter(id => not catalog.has(id))
   proof changes_add_up(
     old catalog,
@@ -89,6 +90,7 @@ internal fn replace_buckets(
     writes,
     discards,
     page_size,
+    secret,
   )
   proof replacing_refiles(
     old directory,
@@ -101,6 +103,7 @@ internal fn replace_buckets(
     writes,
     discards,
     page_size,
+    secret,
     depth_limit,
   )
   (writes, discards)
@@ -270,9 +273,11 @@ fn place_all(
   edit catalog: Catalog,
   take placements: List<Placement>,
   _page_size: PageSize,
+  secret: Secret,
 ) -> List<Write> {
   proved require can_place(directory, catalog, placements, _page_size)
-  claim is_sound(directory, catalog) and catalog.has_added(old catalog, result, [], _page_size)
+  claim is_sound(directory, catalog)
+    and catalog.has_added(old catalog, result, [], _page_size, secret)
   claim has_placed(directory, catalog, old directory, old catalog, old placements)
   claim has_filled(directory, catalog, old placements, result)
 
@@ -281,7 +286,7 @@ fn place_all(
     spec left = (old placements)[at..]
 
     invariant can_place(directory, catalog, left, _page_size)
-    invariant catalog.has_added(old catalog, writes, [], _page_size)
+    invariant catalog.has_added(old catalog, writes, [], _page_size, secret)
     invariant has_placed(directory, catalog, old directory, old catalog, (old placements)[..at])
     invariant has_filled(directory, catalog, (old placements)[..at], writes)
 
@@ -293,7 +298,7 @@ fn place_all(
       }
     }
 
-    place(edit directory, edit catalog, placement, edit writes)
+    place(edit directory, edit catalog, placement, secret, edit writes)
   }
 
   writes
@@ -303,6 +308,7 @@ fn place(
   edit directory: Directory,
   edit catalog: Catalog,
   take placement: Placement,
+  secret: Secret,
   edit writes: List<Write>,
 ) {
   proved require are_apart(directory, catalog) and directory.is_empty_bucket(placement.bucket)
@@ -311,7 +317,7 @@ fn place(
   }
 
   claim are_apart(directory, catalog)
-  claim catalog.has_added(old catalog, writes, old writes, old placement.chain.page_size)
+  claim catalog.has_added(old catalog, writes, old writes, old placement.chain.page_size, secret)
   claim has_placed(directory, catalog, old directory, old catalog, [old placement])
   claim has_filled(directory, catalog, [old placement], writes)
   claim every id: PageId {
@@ -321,7 +327,7 @@ fn place(
   }
 
   Placement { bucket, chain } = take placement
-  first_page = catalog.add_chain(chain, edit writes)
+  first_page = catalog.add_chain(chain, secret, edit writes)
   proof linking.chains_survive(directory, old catalog, directory, catalog)
   directory.assign(bucket, first_page)
   prove chain_for(directory, catalog, u32(bucket.start())) == catalog.chain_at(first_page)

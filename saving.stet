@@ -14,12 +14,13 @@ import ./directory { SavedDirectory }
 type SavedMap {
   options: Options,
   size: Size,
-  hash_key: [u8; 16],
+  secret: Secret,
   directory: SavedDirectory,
   catalog: SavedCatalog,
 }
 
-SavedMap is Bytes
+// A save has each field under the name that it first had.
+SavedMap is Bytes { secret as "hash_key" }
 
 const checksum_size = 4
 
@@ -95,7 +96,7 @@ fn PagedMap.saved(self) -> SavedMap {
   SavedMap {
     options: @options,
     size: @size,
-    hash_key: @hash_key,
+    secret: @secret,
     directory: @directory.saved(),
     catalog: @catalog.saved(),
   }
@@ -109,14 +110,14 @@ fn PagedMap.of_saved(take saved: SavedMap) -> PagedMap? {
 
   claim if result is some(restored) { restored.catalog.can_be_restored() }
 
-  SavedMap { options, size, hash_key, .. } = saved
+  SavedMap { options, size, secret, .. } = saved
   directory = try Directory.restore(take saved.directory)
-  catalog = try Catalog.restore(take saved.catalog, hash_key)
+  catalog = try Catalog.restore(take saved.catalog)
   if directory.depth > options.max_depth or not linking.are_linked(directory, catalog) {
     return none
   }
 
-  map = PagedMap { options, size, hash_key, directory, catalog }
+  map = PagedMap { options, size, secret, directory, catalog }
   if map.has_possible_sizes() { map } else { none }
 }
 

@@ -5,6 +5,7 @@
 
 part of page
 
+import bytes { Bytes }
 import crc
 import siphash
 import xxh
@@ -14,6 +15,7 @@ const version_offset = 8
 const count_offset = 16
 
 pub type PageId = u32
+pub type Secret = [u8; 16]
 
 // What the map remembers of the page that it last wrote under an id. The version tells that page
 // from each earlier one for certain, but other bytes can have the same version: a page of another
@@ -23,11 +25,14 @@ pub data Stamp {
   checksum: u32,
   // The XXH64 of the whole page, which an earlier release kept in place of `keyed_digest`. A page
   // from the first release has neither.
-  digest: u64? = none,
+  unkeyed_digest: u64? = none,
   // The SipHash-2-4 of the whole page, under the map's secret. Whoever chooses the values can make
   // two pages agree in any check that has no secret.
   keyed_digest: u64? = none,
 }
+
+// A save has each field under the name that it first had.
+pub Stamp is Bytes { unkeyed_digest as "digest" }
 
 pub table Reason | explanation: Str {
   wrong_size     | "it doesn't have the map's page size"
@@ -49,12 +54,12 @@ pub spec fn version_of(bytes: [u8]) -> Int? {
 }
 
 // Whether these bytes are a whole page, with this id and this stamp.
-pub spec fn is_sealed(bytes: [u8], id: PageId, stamp: Stamp, secret: [u8; 16]) -> Bool {
+pub spec fn is_sealed(bytes: [u8], id: PageId, stamp: Stamp, secret: Secret) -> Bool {
   opaque
   version_of(bytes) == Int(stamp.version)
     and word_at(bytes, 0) == stamp.checksum
     and stamp.checksum == crc.crc32c_of(0, bytes[id_offset..])
-    and (stamp.digest is none or stamp.digest == xxh.xxh64_spec(bytes, 0))
+    and (stamp.unkeyed_digest is none or stamp.unkeyed_digest == xxh.xxh64_spec(bytes, 0))
     and (stamp.keyed_digest is none
       or stamp.keyed_digest == siphash.siphash_spec(secret[..], bytes, 2, 4))
     and word_at(bytes, id_offset) == id
@@ -62,7 +67,7 @@ pub spec fn is_sealed(bytes: [u8], id: PageId, stamp: Stamp, secret: [u8; 16]) -
 }
 
 // Returns the bytes for the caller to keep, and the stamp that `open` will know them by.
-pub fn Page.seal(take self, id: PageId, version: u64, secret: [u8; 16]) -> (List<u8>, Stamp) {
+pub fn Page.seal(take self, id: PageId, version: u64, secret: Secret) -> (List<u8>, Stamp) {
   claim result.1.version == version and version_of(result.0) == Int(version)
   claim result.0.size == old @size() and result.1.keyed_digest is not none
   claim is_sealed(result.0, id, result.1, secret) and items_in(result.0) == old @items()
@@ -85,7 +90,7 @@ pub fn Page.open(
   size: PageSize,
   id: PageId,
   expected: Stamp,
-  secret: [u8; 16],
+  secret: Secret,
 ) -> Page fails Refused {
   claim if succeeds { version_of(old bytes) == Int(expected.version) }
   claim succeeds == (old bytes.size == size and is_sealed(old bytes, id, expected, secret))
@@ -99,14 +104,14 @@ pub fn Page.open(
   Page { bytes, count, data_start, stored_as: id }
 }
 
-fn refusal(bytes: [u8], size: PageSize, id: PageId, expected: Stamp, secret: [u8; 16]) -> Reason? {
+fn refusal(bytes: [u8], size: PageSize, id: PageId, expected: Stamp, secret: Secret) -> Reason? {
   if bytes.size != size { return :wrong_size }
   (checksum, version) = (bytes.load_le32(0), bytes.load_le64(version_offset))
   if checksum != checksum_of(bytes) { return :damaged }
   if bytes.load_le32(id_offset) != id { return :other_page }
   if version < expected.version { return :outdated }
   if version != expected.version or checksum != expected.checksum { return :foreign }
-  if expected.digest is some(digest) and digest != xxh.xxh64(bytes) { return :foreign }
+  if expected.unkeyed_digest is some(digest) and digest != xxh.xxh64(bytes) { return :foreign }
   if expected.keyed_digest is some(digest) and digest != siphash.siphash(secret, bytes) {
     return :foreign
   }

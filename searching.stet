@@ -214,7 +214,7 @@ fn search_page(opened: Opened, id: PageId, edit missing: Set<[u8]>, edit found: 
 }
 
 spec fn PagedMap.bucket_for(self, key: [u8]) -> Prefix {
-  @directory.bucket_of(keyed_hash(@hash_key, key))
+  @directory.bucket_of(keyed_hash(@secret, key))
 }
 
 spec fn PagedMap.has_checked(self, opened: Opened) -> Bool {

@@ -22,7 +22,7 @@ proof fn chain_has_held_keys(map: PagedMap, bucket: Prefix) {
       any item in items_at(store, ids) { item.key == key }
     }
   } by {
-    directory.bucket_is_whole(map.directory, keyed_hash(map.hash_key, key))
+    directory.bucket_is_whole(map.directory, keyed_hash(map.secret, key))
     prove ids == map.chain_of(key)
     chain_has_value(map, store, entries, key, none)
   }
@@ -36,7 +36,7 @@ proof fn groups_have_chains(map: PagedMap, groups: [Group]) {
   claim every group in groups {
     every key in group.1 { map.chain_of(key) == map.chain_in(group.0) }
   } by {
-    directory.bucket_is_whole(map.directory, keyed_hash(map.hash_key, key))
+    directory.bucket_is_whole(map.directory, keyed_hash(map.secret, key))
   }
 }
 
@@ -48,7 +48,7 @@ proof fn chains_differ(map: PagedMap, groups: [Group], at: Int) {
   }
 
   prove every group in groups { map.directory.bucket_of(u32(group.0.start())) == group.0 } by {
-    directory.bucket_is_whole(map.directory, keyed_hash(map.hash_key, group.1[0]))
+    directory.bucket_is_whole(map.directory, keyed_hash(map.secret, group.1[0]))
     prove group.0.start() < group.0.end()
   }
 }
@@ -160,7 +160,7 @@ proof fn edits_are_drafted(
   drafts: [Draft],
   opened: Opened,
 ) {
-  require every one in edits { one.hash == keyed_hash(map.hash_key, one.key) }
+  require every one in edits { one.hash == keyed_hash(map.secret, one.key) }
   require map.are_planned(regions, edits), map.are_drafts_of(drafts, regions, opened)
 
   claim placing.can_replace(map.directory, map.catalog, drafts, map.options.page_size)
@@ -175,11 +175,11 @@ proof fn edits_are_drafted(
 
     prove every item: Item {
       if placing.drafted(drafts, item.hash) == 0 {
-        map.count_of(store, item) == one_if(is_entry(item, map.hash_key, later))
+        map.count_of(store, item) == one_if(is_entry(item, map.secret, later))
       }
     } by {
       prove every one in edits { one.hash != item.hash }
-      prove map.count_of(store, item) == one_if(is_entry(item, map.hash_key, entries))
+      prove map.count_of(store, item) == one_if(is_entry(item, map.secret, entries))
     }
   }
 
@@ -198,17 +198,17 @@ proof fn draft_has_share(
   entries: Entries,
   later: Entries,
 ) {
-  require every one in edits { one.hash == keyed_hash(map.hash_key, one.key) }
+  require every one in edits { one.hash == keyed_hash(map.secret, one.key) }
   require map.is_planned(region, edits), map.is_draft_of(draft, region, opened)
   require map.holds(store, entries), are_in(opened, store), are_edits(edits, entries, later)
   claim map.has_share(draft, store, later)
 
   prove every item: Item {
     draft.chain.items().count_of(item)
-      == one_if(draft.bucket.covers(item.hash) and is_entry(item, map.hash_key, later))
+      == one_if(draft.bucket.covers(item.hash) and is_entry(item, map.secret, later))
   } by {
     prove region.edits.count(one => one.puts(item))
-      == if is_entry(item, map.hash_key, later) { edit_count(region.edits, item.key) } else { 0 }
+      == if is_entry(item, map.secret, later) { edit_count(region.edits, item.key) } else { 0 }
   }
 }
 

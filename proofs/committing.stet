@@ -14,13 +14,13 @@ proof fn commit_rearranges(
 ) {
   spec size = map.options.page_size
 
-  require map.options == earlier.options, map.hash_key == earlier.hash_key
+  require map.options == earlier.options, map.secret == earlier.secret
   require earlier.would_hold(drafts, before, entries)
   require every draft in drafts {
     draft.chain.page_size == size and earlier.directory.is_aligned(draft.bucket)
   }
 
-  require filing.is_backed_by(placed, map.catalog, after, size)
+  require filing.is_backed_by(placed, map.catalog, after, size, map.secret)
   require placing.holds_drafts(
     placed, map.catalog, after, earlier.directory, earlier.catalog, before, drafts, depth_limit,
   )
@@ -31,13 +31,12 @@ proof fn commit_rearranges(
     placed.bucket_of(hash).depth <= earlier.depth() or map.directory.is_same_at(hash, placed)
   }
 
-  claim map.is_backed_by(after)
-    and are_just(map.directory, map.catalog, map.hash_key, after, entries)
+  claim map.is_backed_by(after) and are_just(map.directory, map.catalog, map.secret, after, entries)
   claim map.has_rearranged_up_to(depth_limit, after, earlier, before)
 
   filing.merging_keeps_entries(placed, map.directory, map.catalog)
   prove every item: Item {
-    filed_count(placed, map.catalog, after, item) == one_if(is_entry(item, map.hash_key, entries))
+    filed_count(placed, map.catalog, after, item) == one_if(is_entry(item, map.secret, entries))
   }
 
   prove every draft in drafts {

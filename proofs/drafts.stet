@@ -133,9 +133,10 @@ proof fn replacing_refiles(
   writes: [Write],
   discards: [PageId],
   size: Int,
+  secret: Secret,
   depth_limit: Depth,
 ) {
-  require catalog.has_added(released, writes, [], size),
+  require catalog.has_added(released, writes, [], size, secret),
     has_filled(directory, catalog, placements, writes)
   require are_cut_from(placements, drafts, depth_limit)
   require every placement in placements {
@@ -160,10 +161,10 @@ proof fn replacing_refiles(
   }
 
   claim every before: Store, after: Store {
-    if is_backed_by(was, earlier, before, size)
+    if is_backed_by(was, earlier, before, size, secret)
         and (every draft in drafts { draft.is_from(before) })
         and lead(writes, discards, before, after) {
-      is_backed_by(directory, catalog, after, size)
+      is_backed_by(directory, catalog, after, size, secret)
         and holds_drafts(directory, catalog, after, was, earlier, before, drafts, depth_limit)
     }
   } by {

@@ -11,11 +11,11 @@ internal proof fn page_has_own_entries(
   item: Item,
 ) {
   require map.holds(store, entries), map.catalog.has(id), items_in(bytes_at(store, id)).has(item)
-  claim is_entry(item, map.hash_key, entries) and map.chain_of(item.key).has(id)
+  claim is_entry(item, map.secret, entries) and map.chain_of(item.key).has(id)
 
   prove every hash: u32 {
     if chain_for(map.directory, map.catalog, hash).has(id) {
-      is_entry(item, map.hash_key, entries) and map.chain_of(item.key).has(id)
+      is_entry(item, map.secret, entries) and map.chain_of(item.key).has(id)
     }
   } by {
     prove items_for(map.directory, map.catalog, store, hash).count_of(item) > 0
@@ -26,7 +26,7 @@ internal proof fn page_has_own_entries(
 
 // A map's own pages are accepted, and a key's chain has its value.
 internal proof fn held_values(map: PagedMap, key: [u8]) {
-  spec hash = keyed_hash(map.hash_key, key)
+  spec hash = keyed_hash(map.secret, key)
   claim every store: Store, entries: Entries {
     if map.holds(store, entries) {
       map.accepts_all(store) and every value: List<u8>? {
@@ -59,7 +59,7 @@ proof fn chain_has_value(
 ) {
   require map.holds(store, entries)
 
-  spec hash = keyed_hash(map.hash_key, key)
+  spec hash = keyed_hash(map.secret, key)
   spec items = items_at(store, map.chain_of(key))
   claim is_value_in(items, hash, key, value) == (value == entries.get(key))
 
@@ -114,7 +114,7 @@ proof fn edit_is_drafted(
   previous: List<u8>?,
   value: List<u8>?,
 ) {
-  spec hash = keyed_hash(map.hash_key, key)
+  spec hash = keyed_hash(map.secret, key)
 
   require key.size <= Size.max_items(), (value?.size else 0) <= Size.max_items()
   require loaded.bucket == map.directory.bucket_of(hash), draft.bucket == loaded.bucket

@@ -28,9 +28,10 @@ proof fn changes_add_up(
   writes: [Write],
   discards: [PageId],
   size: Int,
+  secret: Secret,
 ) {
   require has_released(released, earlier, fetched, placements, freed),
-    catalog.has_added(released, writes, [], size)
+    catalog.has_added(released, writes, [], size, secret)
   require discards == freed.filter(id => not catalog.has(id))
   require every id in fetched { earlier.has(id) }
   claim catalog.has_changed(earlier, writes, discards, size)

@@ -20,7 +20,7 @@ spec fn edit_count(edits: [Edit], key: [u8]) -> Int { edits.count(one => one.key
 spec fn Edit.puts(self, item: Item) -> Bool { item.has_key(@hash, @key) and @value == item.value }
 
 spec fn PagedMap.is_edit_in(self, one: Edit, values: Map<[u8], [u8]?>) -> Bool {
-  one.hash == keyed_hash(@hash_key, one.key)
+  one.hash == keyed_hash(@secret, one.key)
     and values.get(one.key) is some(value)
     and value == one.value
 }

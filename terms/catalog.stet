@@ -15,8 +15,7 @@ pub spec fn Catalog.next_version(self) -> Int { @last_version + 1 }
 
 // No page that was outdated for the earlier catalog has become acceptable again.
 pub spec fn Catalog.follows(self, earlier: Catalog) -> Bool {
-  @secret == earlier.secret
-    and @next_version() >= earlier.next_version()
+  @next_version() >= earlier.next_version()
     and every id: PageId { @oldest_accepted(id) >= earlier.oldest_accepted(id) }
 }
 
@@ -38,12 +37,12 @@ spec fn is_unused(records: [Record?], id: PageId) -> Bool {
 }
 
 pub spec fn Catalog.is_same_at(self, id: PageId, earlier: Catalog) -> Bool {
-  @secret == earlier.secret and record_in(@records, id) == record_in(earlier.records, id)
+  record_in(@records, id) == record_in(earlier.records, id)
 }
 
 // It has the same pages, and differs at most in what it keeps for a save.
 pub spec fn Catalog.is_like(self, other: Catalog) -> Bool {
-  @secret == other.secret and @records == other.records and @last_version == other.last_version
+  @records == other.records and @last_version == other.last_version
 }
 
 pub spec fn Catalog.can_be_restored(self) -> Bool {
@@ -111,17 +110,17 @@ pub spec fn Catalog.starts_chain(self, first: PageId?) -> Bool {
   @leads(first, @chain_at(first), none)
 }
 
-pub spec fn Catalog.accepts(self, id: PageId, bytes: [u8], size: Int) -> Bool {
+pub spec fn Catalog.accepts(self, id: PageId, bytes: [u8], size: Int, secret: Secret) -> Bool {
   record_in(@records, id) is some(record)
     and bytes.size == size
-    and page.is_sealed(bytes, id, record.stamp, @secret)
+    and page.is_sealed(bytes, id, record.stamp, secret)
 }
 
 // Whether the store has a page for each id in use, which will be accepted and isn't empty.
-pub spec fn Catalog.matches(self, store: Store, size: Int) -> Bool {
+pub spec fn Catalog.matches(self, store: Store, size: Int, secret: Secret) -> Bool {
   every id: PageId {
     if @has(id) {
-      @accepts(id, bytes_at(store, id), size) and items_in(bytes_at(store, id)).size > 0
+      @accepts(id, bytes_at(store, id), size, secret) and items_in(bytes_at(store, id)).size > 0
     }
   }
 }
@@ -146,6 +145,7 @@ pub spec fn Catalog.has_added(
   writes: [Write],
   earlier_writes: [Write],
   size: Int,
+  secret: Secret,
 ) -> Bool {
   @follows(earlier)
     and @saves_as(earlier)
@@ -159,7 +159,9 @@ pub spec fn Catalog.has_added(
         >= 0
     })
     and every store: Store {
-      if has_writes(store, writes) and earlier.matches(store, size) { @matches(store, size) }
+      if has_writes(store, writes) and earlier.matches(store, size, secret) {
+        @matches(store, size, secret)
+      }
     }
 }
 

@@ -9,14 +9,14 @@ spec fn PagedMap.would_hold(self, drafts: [Draft], store: Store, entries: Entrie
     and (every draft in drafts { @has_share(draft, store, entries) })
     and every item: Item {
       placing.drafted(drafts, item.hash) > 0
-        or @count_of(store, item) == one_if(is_entry(item, @hash_key, entries))
+        or @count_of(store, item) == one_if(is_entry(item, @secret, entries))
     }
 }
 
 spec fn PagedMap.has_share(self, draft: Draft, store: Store, entries: Entries) -> Bool {
   draft.is_from(store) and every item: Item {
     draft.chain.items().count_of(item)
-      == one_if(draft.bucket.covers(item.hash) and is_entry(item, @hash_key, entries))
+      == one_if(draft.bucket.covers(item.hash) and is_entry(item, @secret, entries))
   }
 }
 

@@ -41,8 +41,8 @@ spec fn PagedMap.discards_unused_pages(self, changes: Changes, earlier: PagedMap
 
 // It's the same map, and differs at most in which pages it keeps for a save.
 pub spec fn PagedMap.is_like(self, other: PagedMap) -> Bool {
-  (@options, @size, @hash_key, @directory)
-      == (other.options, other.size, other.hash_key, other.directory)
+  (@options, @size, @secret, @directory)
+      == (other.options, other.size, other.secret, other.directory)
     and @catalog.is_like(other.catalog)
 }
 
@@ -56,7 +56,7 @@ pub spec fn Changes.lead(self, before: Store, after: Store) -> Bool {
 }
 
 spec fn PagedMap.is_backed_by(self, store: Store) -> Bool {
-  filing.is_backed_by(@directory, @catalog, store, @options.page_size)
+  filing.is_backed_by(@directory, @catalog, store, @options.page_size, @secret)
 }
 
 spec fn PagedMap.count_of(self, store: Store, item: Item) -> Int {
@@ -71,13 +71,13 @@ pub type Entries = steps.Entries
 pub spec fn PagedMap.holds(self, store: Store, entries: Entries) -> Bool {
   @is_backed_by(store)
     and @size == entries.size()
-    and are_just(@directory, @catalog, @hash_key, store, entries)
+    and are_just(@directory, @catalog, @secret, store, entries)
 }
 
 spec fn are_just(
   directory: Directory,
   catalog: Catalog,
-  secret: [u8; 16],
+  secret: Secret,
   store: Store,
   entries: Entries,
 ) -> Bool {
@@ -87,11 +87,11 @@ spec fn are_just(
   }
 }
 
-spec fn is_entry(item: Item, secret: [u8; 16], entries: Entries) -> Bool {
+spec fn is_entry(item: Item, secret: Secret, entries: Entries) -> Bool {
   item.hash == keyed_hash(secret, item.key) and entries.get(item.key) == item.value
 }
 
-spec fn keyed_hash(secret: [u8; 16], key: [u8]) -> u32 {
+spec fn keyed_hash(secret: Secret, key: [u8]) -> u32 {
   opaque
   u32(siphash.siphash_with_prefix_spec(secret[..], 0, key, 1, 3) >> 32)
 }
@@ -105,13 +105,13 @@ pub spec fn serves<E>(fetch: fn(PageId) -> List<u8> fails E, store: Store) -> Bo
 
 // The page that a key's hash selects, and then its overflow pages.
 pub spec fn PagedMap.chain_of(self, key: [u8]) -> [PageId] {
-  chain_for(@directory, @catalog, keyed_hash(@hash_key, key))
+  chain_for(@directory, @catalog, keyed_hash(@secret, key))
 }
 
 spec fn PagedMap.accepts(self, id: PageId, bytes: [u8]) -> Bool {
-  @catalog.accepts(id, bytes, @options.page_size)
+  @catalog.accepts(id, bytes, @options.page_size, @secret)
     and items_in(bytes).get(0) is some(first)
-    and first.hash == keyed_hash(@hash_key, first.key)
+    and first.hash == keyed_hash(@secret, first.key)
 }
 
 spec fn PagedMap.accepts_each(self, store: Store, ids: [PageId]) -> Bool {
