@@ -3,6 +3,8 @@
 
 must only panic explicitly
 
+part terms/chain, proofs/chain
+
 import ./page { Entry, Item, Page, PageId, PageSize, Store, is_value_in, total_footprint }
 import ./prefix { Depth, Prefix, leading_bits }
 
@@ -204,60 +206,4 @@ pub fn Chain.split(take self, prefix: Prefix) -> (Chain, Chain) {
   }
 
   (inside, outside)
-}
-
-// The claims above are written in terms of these definitions.
-
-pub spec fn Chain.items(self) -> [Item] { items_of(@pages) }
-
-pub spec fn items_of(pages: [Page]) -> [Item] { pages.flat_map(page => page.items()) }
-
-pub spec fn one_if(condition: Bool) -> Int {
-  if condition { 1 } else { 0 }
-}
-
-pub spec fn are_inseparable(items: [Item], depth: Depth) -> Bool {
-  every item in items {
-    leading_bits(item.hash, depth) == leading_bits(items[0].hash, depth)
-  }
-}
-
-// How many of the pages are to stay under this id, without being written.
-pub spec fn kept_count(pages: [Page], id: PageId) -> Int {
-  pages.count(page => page.stored_as == id)
-}
-
-pub spec fn are_from(pages: [Page], store: Store) -> Bool {
-  every page in pages { page.is_from(store) }
-}
-
-// Each page that doesn't need writing is one of the earlier pages, and none has been duplicated.
-pub spec fn keeps_only(pages: [Page], earlier: [Page]) -> Bool {
-  (every id: PageId { kept_count(pages, id) <= kept_count(earlier, id) }) and every store: Store {
-    if are_from(earlier, store) { are_from(pages, store) }
-  }
-}
-
-proof fn one_page_changed(before: [Page], after: [Page], at: Int) {
-  require 0 <= at < before.size, after.size == before.size
-  require after == before.with_item_at(at, after[at]), after[at].stored_as is none
-
-  spec (first, last) = (items_of(before[..at]), items_of(before[at + 1..]))
-  claim items_of(before) == first + before[at].items() + last
-  claim items_of(after) == first + after[at].items() + last
-  claim keeps_only(after, before)
-
-  prove before == before[..at] + [before[at]] + before[at + 1..]
-  prove after == before[..at] + [after[at]] + before[at + 1..]
-}
-
-// A chain has overflow pages only if its entries don't fit in one page.
-pub proof fn spills_only_if_full(chain: Chain) {
-  claim chain.pages.size <= 1 or total_footprint(chain.items()) > chain.page_size - page.header_size
-
-  if chain.pages.size > 1 {
-    spec (first, second) = (chain.pages[0], chain.pages[1])
-    prove chain.pages == [first] + [second] + chain.pages[2..]
-    prove total_footprint(chain.items()) >= first.used() + second.used()
-  }
 }

@@ -1,14 +1,15 @@
 // How a directory and a catalog fit together: each page in use is in the chain of just one bucket.
+// Its terms and lemmas also say which entries are filed in those chains.
 
 must only panic explicitly
 
-part proofs/linking
+part terms/linking, terms/filing, proofs/linking, proofs/filing
 
-import ./catalog { Catalog, chain_is_found, chain_survives }
-import ./chain { one_if }
+import ./catalog { Catalog, chain_is_found, chain_survives, items_at }
+import ./chain { are_inseparable, one_if }
 import ./directory { Directory, bucket_is_whole }
-import ./page { PageId }
-import ./prefix { Prefix }
+import ./page { Item, PageId, Secret, Store, bytes_at, header_size, total_footprint }
+import ./prefix { Depth, Prefix }
 
 // Whether the buckets' chains come to an end, and have each page in use just once between them.
 pub fn are_linked(directory: Directory, catalog: Catalog) -> Bool {
@@ -61,65 +62,4 @@ fn reach(catalog: Catalog, first: PageId?, edit is_reached: [Bool]) -> Bool {
 
   proof chain_is_found(catalog, first, ids)
   true
-}
-
-// The claims about the whole map are written in terms of these definitions.
-
-// The page that a hash selects, and then its overflow pages.
-pub spec fn chain_for(directory: Directory, catalog: Catalog, hash: u32) -> [PageId] {
-  catalog.chain_at(directory.page_for(hash))
-}
-
-// Every chain ends, and no page is in those of two buckets.
-pub spec fn are_apart(directory: Directory, catalog: Catalog) -> Bool {
-  (every hash: u32 { catalog.starts_chain(directory.page_for(hash)) })
-    and every a: u32, b: u32, id: PageId {
-      if chain_for(directory, catalog, a).has(id) and chain_for(directory, catalog, b).has(id) {
-        directory.bucket_of(a) == directory.bucket_of(b)
-      }
-    }
-}
-
-// The page is in use, but is in no bucket's chain. That's only so in the middle of a change.
-pub spec fn is_loose(directory: Directory, catalog: Catalog, id: PageId) -> Bool {
-  catalog.has(id) and every hash: u32 { not chain_for(directory, catalog, hash).has(id) }
-}
-
-pub spec fn is_sound(directory: Directory, catalog: Catalog) -> Bool {
-  are_apart(directory, catalog) and every id: PageId { not is_loose(directory, catalog, id) }
-}
-
-// Each page that was in use, apart from these, is in the chain of just the same hashes.
-pub spec fn keeps_ranges(
-  directory: Directory,
-  catalog: Catalog,
-  was: Directory,
-  earlier: Catalog,
-  fetched: [PageId],
-) -> Bool {
-  opaque
-  every id: PageId, hash: u32 {
-    if earlier.has(id) and not fetched.has(id) {
-      chain_for(directory, catalog, hash).has(id) == chain_for(was, earlier, hash).has(id)
-    }
-  }
-}
-
-// Whether the page is in the chain of a bucket inside this prefix.
-pub spec fn is_under(directory: Directory, catalog: Catalog, bucket: Prefix, id: PageId) -> Bool {
-  any hash: u32 {
-    bucket.covers(hash) and chain_for(directory, catalog, hash).has(id)
-  }
-}
-
-// The prefix is made of whole buckets, and these are all their pages, once each.
-pub spec fn are_all_under(
-  directory: Directory,
-  catalog: Catalog,
-  bucket: Prefix,
-  ids: [PageId],
-) -> Bool {
-  directory.is_aligned(bucket) and every id: PageId {
-    ids.count_of(id) == one_if(is_under(directory, catalog, bucket, id))
-  }
 }

@@ -16,6 +16,9 @@ part updating
 part terms/batching
 part terms/committing
 part terms/map
+part terms/merging
+part terms/searching
+part terms/updating
 part proofs/batching
 part proofs/committing
 part proofs/map

@@ -6,9 +6,11 @@ part terms/placing, terms/drafts, proofs/placing, proofs/drafts
 
 import ./catalog { Catalog, Write, has_writes, lead, write_count }
 import ./chain { Chain, are_from, kept_count, one_if, spills_only_if_full }
-import ./filing { are_fitted, are_within, is_backed_by, is_fitted, is_share, items_for, overflow }
 import ./directory { Directory }
-import ./linking { are_all_under, are_apart, chain_for, is_loose, is_sound }
+import ./linking {
+  are_all_under, are_apart, are_fitted, are_within, chain_for, is_backed_by, is_fitted, is_loose,
+  is_share, is_sound, items_for, overflow,
+}
 import ./page { Item, PageId, PageSize, Secret, Store, bytes_at }
 import ./prefix { Depth, Prefix }
 
@@ -184,7 +186,7 @@ fn split_to_fit(
 
   proof spills_only_if_full(chain)
   if not should_split(bucket, chain, depth_limit) {
-    proof filing.bucket_is_inseparable(chain.items(), bucket, depth_limit)
+    proof linking.bucket_is_inseparable(chain.items(), bucket, depth_limit)
     return [Placement { bucket, chain }]
   }
 

@@ -49,23 +49,6 @@ Refused is Shown {
   fn text(self) -> Text { "page {@id} was refused, since {@reason.explanation}" }
 }
 
-pub spec fn version_of(bytes: [u8]) -> Int? {
-  if bytes.size >= header_size { Int(bytes[..header_size].load_le64(version_offset)) } else { none }
-}
-
-// Whether these bytes are a whole page, with this id and this stamp.
-pub spec fn is_sealed(bytes: [u8], id: PageId, stamp: Stamp, secret: Secret) -> Bool {
-  opaque
-  version_of(bytes) == Int(stamp.version)
-    and word_at(bytes, 0) == stamp.checksum
-    and stamp.checksum == crc.crc32c_of(0, bytes[id_offset..])
-    and (stamp.unkeyed_digest is none or stamp.unkeyed_digest == xxh.xxh64_spec(bytes, 0))
-    and (stamp.keyed_digest is none
-      or stamp.keyed_digest == siphash.siphash_spec(secret[..], bytes, 2, 4))
-    and word_at(bytes, id_offset) == id
-    and is_laid_out(bytes, word_at(bytes, count_offset))
-}
-
 // Returns the bytes for the caller to keep, and the stamp that `open` will know them by.
 pub fn Page.seal(take self, id: PageId, version: u64, secret: Secret) -> (List<u8>, Stamp) {
   claim result.1.version == version and version_of(result.0) == Int(version)

@@ -112,7 +112,7 @@ proof fn one_more_chain(map: PagedMap, start: u32, region: Prefix, ids: [PageId]
           == if bucket.covers(item.hash) { map.count_of(store, item) } else { 0 }
       }
     } by {
-      filing.chain_has_its_bucket(map.directory, map.catalog, store, start)
+      linking.chain_has_its_bucket(map.directory, map.catalog, store, start)
     }
   }
 }

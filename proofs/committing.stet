@@ -20,7 +20,7 @@ proof fn commit_rearranges(
     draft.chain.page_size == size and earlier.directory.is_aligned(draft.bucket)
   }
 
-  require filing.is_backed_by(placed, map.catalog, after, size, map.secret)
+  require linking.is_backed_by(placed, map.catalog, after, size, map.secret)
   require placing.holds_drafts(
     placed, map.catalog, after, earlier.directory, earlier.catalog, before, drafts, depth_limit,
   )
@@ -34,7 +34,7 @@ proof fn commit_rearranges(
   claim map.is_backed_by(after) and are_just(map.directory, map.catalog, map.secret, after, entries)
   claim map.has_rearranged_up_to(depth_limit, after, earlier, before)
 
-  filing.merging_keeps_entries(placed, map.directory, map.catalog)
+  linking.merging_keeps_entries(placed, map.directory, map.catalog)
   prove every item: Item {
     filed_count(placed, map.catalog, after, item) == one_if(is_entry(item, map.secret, entries))
   }
@@ -47,7 +47,7 @@ proof fn commit_rearranges(
 
   prove every hash: u32, depth: Depth {
     if earlier.directory.bucket_of(hash).depth < depth <= placed.bucket_of(hash).depth {
-      filing.is_too_full(map.directory, map.catalog, after, Prefix.of_hash(hash, depth - 1), size)
+      linking.is_too_full(map.directory, map.catalog, after, Prefix.of_hash(hash, depth - 1), size)
     }
   } by {
     placing.drafts_split_only_full(
@@ -59,7 +59,7 @@ proof fn commit_rearranges(
   prove map.has_split_only_full(after, earlier) by {
     prove every hash: u32 {
       if map.directory.bucket_of(hash).depth > earlier.directory.bucket_of(hash).depth {
-        filing.is_too_full(
+        linking.is_too_full(
           map.directory,
           map.catalog,
           after,

@@ -180,11 +180,11 @@ proof fn replacing_refiles(
     } by {
       prove every id in chain_for(was, earlier, hash) { released.has(id) }
 
-      filing.same_pages_have_same_items(before, after, chain_for(was, earlier, hash))
+      linking.same_pages_have_same_items(before, after, chain_for(was, earlier, hash))
     }
 
     placing_files_parts(directory, catalog, drafts, placements, writes, before, after, depth_limit)
-    prove filing.is_filed(directory, catalog, after)
+    prove linking.is_filed(directory, catalog, after)
   }
 }
 
@@ -248,12 +248,12 @@ pub proof fn drafts_split_only_full(
   require is_same_outside(placed, was, drafts)
   require every draft in drafts {
     draft.chain.page_size == size and was.is_aligned(draft.bucket) and every item: Item {
-      draft.chain.items().count_of(item) <= filing.filed_count(directory, catalog, after, item)
+      draft.chain.items().count_of(item) <= linking.filed_count(directory, catalog, after, item)
     }
   }
 
   require was.bucket_of(hash).depth < depth <= placed.bucket_of(hash).depth
-  claim filing.is_too_full(directory, catalog, after, Prefix.of_hash(hash, depth - 1), size)
+  claim linking.is_too_full(directory, catalog, after, Prefix.of_hash(hash, depth - 1), size)
 
   spec split = placed.bucket_of(hash).parent()
   prove any draft in drafts { overflow(draft.chain.items(), split, size) }
@@ -278,12 +278,12 @@ pub proof fn drafts_are_refitted(
   require holds_drafts(placed, catalog, after, was, earlier, before, drafts, depth_limit)
   require every draft in drafts { draft.chain.page_size == size }
   require directory.has_merged_empty(placed), depth <= depth_limit
-  claim filing.has_refitted(directory, catalog, after, was, earlier, before, size, depth)
+  claim linking.has_refitted(directory, catalog, after, was, earlier, before, size, depth)
 
   prove every hash: u32 {
     if drafted(drafts, hash) > 0 { is_fitted(placed, catalog, after, hash, size, depth) }
   } by {
-    filing.inseparable_in_fewer(items_for(placed, catalog, after, hash), depth_limit, depth)
+    linking.inseparable_in_fewer(items_for(placed, catalog, after, hash), depth_limit, depth)
   }
 
   prove every hash: u32 {

@@ -1,6 +1,6 @@
 // Lemmas about where the entries are.
 
-part of filing
+part of linking
 
 pub proof fn same_pages_have_same_items(before: Store, after: Store, ids: [PageId]) {
   require every id in ids { bytes_at(after, id) == bytes_at(before, id) }
@@ -52,7 +52,7 @@ proof fn merging_keeps_a_store(
       directory.bucket_of(hash).covers(item.hash) and was.page_for(item.hash) is not none
     }
   } by {
-    linking.chain_is_inherited(was, directory, hash)
+    chain_is_inherited(was, directory, hash)
     prove every other: u32 {
       if directory.bucket_of(other) == directory.bucket_of(hash)
           and was.page_for(other) == directory.page_for(hash) {

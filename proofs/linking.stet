@@ -2,44 +2,6 @@
 
 part of linking
 
-spec fn is_marked(marks: [Bool], id: PageId) -> Bool { id < marks.size and marks[id] }
-
-spec fn has_marked(marks: [Bool], earlier: [Bool], ids: [PageId]) -> Bool {
-  every id: PageId {
-    is_marked(marks, id) == (is_marked(earlier, id) or ids.has(id))
-  }
-}
-
-spec fn is_unmarked_chain(catalog: Catalog, first: PageId?, marks: [Bool]) -> Bool {
-  catalog.starts_chain(first) and every id in catalog.chain_at(first) { not is_marked(marks, id) }
-}
-
-// The buckets below `start` are whole, their chains are apart, and just their pages are marked.
-spec fn is_checked_below(
-  directory: Directory,
-  catalog: Catalog,
-  start: Int,
-  marks: [Bool],
-) -> Bool {
-  (every hash: u32 {
-    if hash < start {
-      catalog.starts_chain(directory.page_for(hash)) and directory.bucket_of(hash).end() <= start
-    }
-  })
-    and (every a: u32, b: u32, id: PageId {
-      if a < start
-          and b < start
-          and chain_for(directory, catalog, a).has(id)
-          and chain_for(directory, catalog, b).has(id) {
-        directory.bucket_of(a) == directory.bucket_of(b)
-      }
-    })
-    and every id: PageId {
-      is_marked(marks, id)
-        == any hash: u32 { hash < start and chain_for(directory, catalog, hash).has(id) }
-    }
-}
-
 proof fn one_more_bucket(
   directory: Directory,
   catalog: Catalog,

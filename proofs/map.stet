@@ -95,13 +95,7 @@ proof fn chains_read_alike(map: PagedMap, before: Store, after: Store) {
     items_for(map.directory, map.catalog, after, hash)
       == items_for(map.directory, map.catalog, before, hash)
   } by {
-    filing.same_pages_have_same_items(before, after, chain_for(map.directory, map.catalog, hash))
-  }
-}
-
-internal spec fn PagedMap.reads_alike(self, before: Store, after: Store) -> Bool {
-  every id: PageId {
-    if @catalog.has(id) { bytes_at(after, id) == bytes_at(before, id) }
+    linking.same_pages_have_same_items(before, after, chain_for(map.directory, map.catalog, hash))
   }
 }
 
@@ -132,13 +126,9 @@ proof fn edit_is_drafted(
     }
   } by {
     held_values(map, key)
-    filing.chain_has_its_bucket(map.directory, map.catalog, store, hash)
+    linking.chain_has_its_bucket(map.directory, map.catalog, store, hash)
     prove previous == entries.get(key)
   }
-}
-
-spec fn changed(entries: Entries, key: [u8], value: List<u8>?) -> Entries {
-  if value is some(bytes) { entries.with_entry(key, bytes) } else { entries.without(key) }
 }
 
 proof fn siblings_join(map: PagedMap, bucket: Prefix, ids: [PageId]) {
@@ -175,7 +165,7 @@ proof fn sibling_widens(map: PagedMap, inner: Prefix, bucket: Prefix, ids: [Page
         == if bucket.sibling().covers(item.hash) { map.count_of(store, item) } else { 0 }
     }
   } by {
-    filing.chain_has_its_bucket(map.directory, map.catalog, store, hash)
+    linking.chain_has_its_bucket(map.directory, map.catalog, store, hash)
   }
 }
 
@@ -227,7 +217,7 @@ proof fn refitting_keeps_spills_rare(
   prove every hash: u32 {
     is_fitted(map.directory, map.catalog, after, hash, map.options.page_size, depth)
   } by {
-    filing.inseparable_in_fewer(items_for(map.directory, map.catalog, after, hash), fitted, depth)
+    linking.inseparable_in_fewer(items_for(map.directory, map.catalog, after, hash), fitted, depth)
   }
 }
 

@@ -11,13 +11,6 @@ proof fn footprints_add_up(bytes: [u8], count: Int, done: Int) {
   if done > 0 { footprints_add_up(bytes, count, done - 1) }
 }
 
-// Whether a slot is one that the earlier bytes had, with its entry moved up by `gap`.
-spec fn has_slot(bytes: [u8], index: Int, earlier: [u8], was: Int, gap: Int) -> Bool {
-  hash_of(bytes, index) == hash_of(earlier, was)
-    and key_of(bytes, index) == key_of(earlier, was) + gap
-    and value_of(bytes, index) == value_of(earlier, was) + gap
-}
-
 proof fn later_entries_are_lower(bytes: [u8], count: Int, index: Int) {
   require is_laid_out(bytes, count), 0 <= index <= count
   decreases count - index

@@ -70,7 +70,7 @@ proof fn half_nests(
     shares_nest(placements, half, part.items(), chain.items())
 
     // The split was needed, since the whole chain is too full for a page.
-    filing.bucket_overflows(filing.Items { list: chain.items() }, bucket, chain.page_size)
+    linking.bucket_overflows(linking.Items { list: chain.items() }, bucket, chain.page_size)
   }
 }
 

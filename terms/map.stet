@@ -56,7 +56,7 @@ pub spec fn Changes.lead(self, before: Store, after: Store) -> Bool {
 }
 
 spec fn PagedMap.is_backed_by(self, store: Store) -> Bool {
-  filing.is_backed_by(@directory, @catalog, store, @options.page_size, @secret)
+  linking.is_backed_by(@directory, @catalog, store, @options.page_size, @secret)
 }
 
 spec fn PagedMap.count_of(self, store: Store, item: Item) -> Int {
@@ -143,7 +143,7 @@ pub spec fn PagedMap.has_rearranged(self, after: Store, earlier: PagedMap, befor
 }
 
 spec fn PagedMap.has_split_only_full(self, after: Store, earlier: PagedMap) -> Bool {
-  filing.has_split_only_full(@directory, @catalog, after, earlier.directory, @options.page_size)
+  linking.has_split_only_full(@directory, @catalog, after, earlier.directory, @options.page_size)
 }
 
 spec fn PagedMap.has_refitted(
@@ -153,7 +153,7 @@ spec fn PagedMap.has_refitted(
   earlier: PagedMap,
   before: Store,
 ) -> Bool {
-  filing.has_refitted(
+  linking.has_refitted(
     @directory, @catalog, after, earlier.directory, earlier.catalog, before, @options.page_size,
     depth,
   )
@@ -170,4 +170,10 @@ pub spec fn PagedMap.spills_only_at(self, store: Store, depth: Depth) -> Bool {
 // Whether even a map of one page can afford a directory of this depth.
 pub spec fn Options.always_afford(self, depth: Depth) -> Bool {
   depth <= @max_depth and 1 << depth <= @max_slots_per_page
+}
+
+internal spec fn PagedMap.reads_alike(self, before: Store, after: Store) -> Bool {
+  every id: PageId {
+    if @catalog.has(id) { bytes_at(after, id) == bytes_at(before, id) }
+  }
 }

@@ -94,3 +94,27 @@ spec fn is_laid_out(bytes: [u8], count: Int) -> Bool {
         <= bytes.size
     }
 }
+
+pub spec fn version_of(bytes: [u8]) -> Int? {
+  if bytes.size >= header_size { Int(bytes[..header_size].load_le64(version_offset)) } else { none }
+}
+
+// Whether these bytes are a whole page, with this id and this stamp.
+pub spec fn is_sealed(bytes: [u8], id: PageId, stamp: Stamp, secret: Secret) -> Bool {
+  opaque
+  version_of(bytes) == Int(stamp.version)
+    and word_at(bytes, 0) == stamp.checksum
+    and stamp.checksum == crc.crc32c_of(0, bytes[id_offset..])
+    and (stamp.unkeyed_digest is none or stamp.unkeyed_digest == xxh.xxh64_spec(bytes, 0))
+    and (stamp.keyed_digest is none
+      or stamp.keyed_digest == siphash.siphash_spec(secret[..], bytes, 2, 4))
+    and word_at(bytes, id_offset) == id
+    and is_laid_out(bytes, word_at(bytes, count_offset))
+}
+
+// Whether a slot is one that the earlier bytes had, with its entry moved up by `gap`.
+spec fn has_slot(bytes: [u8], index: Int, earlier: [u8], was: Int, gap: Int) -> Bool {
+  hash_of(bytes, index) == hash_of(earlier, was)
+    and key_of(bytes, index) == key_of(earlier, was) + gap
+    and value_of(bytes, index) == value_of(earlier, was) + gap
+}

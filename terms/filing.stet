@@ -1,14 +1,7 @@
-// Which entries the caller's pages hold, and whether each is where its hash says. This module is
-// only for claims and proofs.
+// The claims about which entries the caller's pages hold, and whether each is where its hash says,
+// are written in terms of these definitions.
 
-part proofs/filing
-
-import ./catalog { Catalog, items_at }
-import ./chain { are_inseparable }
-import ./directory { Directory, bucket_is_whole }
-import ./linking { chain_for }
-import ./page { Item, PageId, Secret, Store, bytes_at, header_size, total_footprint }
-import ./prefix { Depth, Prefix }
+part of linking
 
 // The entries in the page that a hash selects, and in its overflow pages.
 pub spec fn items_for(directory: Directory, catalog: Catalog, store: Store, hash: u32) -> [Item] {
