@@ -245,7 +245,7 @@ fn PagedMap.draft_edits<E>(
 
   ids = regions.flat_map(region => region.ids)
   proof planned_pages_are_in_use(self, edits, regions)
-  proof held_values(self, [])
+  proof held_pages_are_accepted(self)
   for at, id in ids {
     invariant has_kept(opened, old opened)
     invariant @has_checked(opened) and every done in ids[..at] { opened.has(done) }

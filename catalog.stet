@@ -6,7 +6,7 @@ part terms/catalog, proofs/catalog
 
 import bytes { Bytes }
 
-import ./chain { Chain, are_from, items_of, kept_count, one_if }
+import ./chain { Chain, are_from, items_of, kept_count, max_chain_load, one_if }
 import ./page { Item, Page, PageId, PageSize, Refused, Secret, Stamp, Store, bytes_at, items_in }
 
 // A page for the caller to keep, in place of any that has the same id.
@@ -150,7 +150,7 @@ pub fn Catalog.used(self, id: PageId) -> u32 {
 // The total footprint of a chain's entries.
 internal fn Catalog.used_from(self, first: PageId?) -> i128 {
   proved require @starts_chain(first)
-  claim 0 <= result <= 1 << 90
+  claim 0 <= result <= max_chain_load
 
   proof chain_is_linked(self, first)
   var total: i128 = 0, next = first

@@ -19,7 +19,7 @@ pub fn Chain.into_pages(take self) -> List<Page> { @pages }
 
 // The total footprint of the entries.
 pub fn Chain.used(self) -> i128 {
-  claim 0 <= result <= 1 << 90
+  claim 0 <= result <= max_chain_load
 
   var total: i128 = 0
   for at, page in @pages {

@@ -4,7 +4,7 @@ const capacity = 60
 type Key = u8 where it < 8
 type Step = put(Key, u8) | remove(Key)
 
-fn hash_of(key: Key) -> u32 { u32(key) << 29 }
+fn made_up_hash(key: Key) -> u32 { u32(key) << 29 }
 
 // Also checks the shape of the chain.
 fn Chain.contents(self) -> Map<u8, List<u8>> {
@@ -27,10 +27,10 @@ test "a chain behaves like a Map, and can be split and joined again" (steps: Lis
     match step {
       :put(key, byte) => {
         value = List.filled(byte % 48, byte)
-        entry = Entry { hash: hash_of(key), key: [key], value }
+        entry = Entry { hash: made_up_hash(key), key: [key], value }
         expect chain.put(entry) == model.put(key, value)
       }
-      :remove(key) => expect chain.remove(hash_of(key), [key]) == model.swap_remove(key)
+      :remove(key) => expect chain.remove(made_up_hash(key), [key]) == model.swap_remove(key)
     }
 
     expect chain.contents() == model

@@ -3,7 +3,7 @@ type Step = split(u8) | merge(u8) | shrink
 
 data ModelBucket { start: Int, size: Int, page: PageId? }
 
-fn hash_of(byte: Int) -> u32 { u32(byte << 24) }
+fn made_up_hash(byte: Int) -> u32 { u32(byte << 24) }
 
 // The model is a list of the ranges of first bytes, in order.
 test "a directory behaves like a list of ranges" (steps: List<Step>) {
@@ -17,8 +17,8 @@ test "a directory behaves like a list of ranges" (steps: List<Step>) {
         at = try model.find_last_where(range => range.start <= byte)
         (start, half) = (model[at].start, model[at].size / 2)
         if half == 0 { continue }
-        directory.split(directory.bucket_of(hash_of(byte)))
-        directory.assign(directory.bucket_of(hash_of(start)), page)
+        directory.split(directory.bucket_of(made_up_hash(byte)))
+        directory.assign(directory.bucket_of(made_up_hash(start)), page)
         model[at] = ModelBucket { start, size: half, page }
         model.insert(at + 1, ModelBucket { start: start + half, size: half, page: none })
         slot_count = max(slot_count, 256 / half)
@@ -27,7 +27,7 @@ test "a directory behaves like a list of ranges" (steps: List<Step>) {
         size = (try model.last_where(range => range.start <= byte)).size * 2
         start = Int(byte) / size * size
         can_merge = model.count(range => start <= range.start < start + size) == 2
-        bucket = directory.bucket_of(hash_of(byte))
+        bucket = directory.bucket_of(made_up_hash(byte))
         expect (directory.sibling_of(bucket) is not none) == can_merge
         if not can_merge { continue }
         directory.assign(bucket.parent(), page)
@@ -42,7 +42,7 @@ test "a directory behaves like a list of ranges" (steps: List<Step>) {
 
     expect directory.heads.size == slot_count
     for range in model {
-      for hash in [hash_of(range.start), u32(((range.start + range.size) << 24) - 1)] {
+      for hash in [made_up_hash(range.start), u32(((range.start + range.size) << 24) - 1)] {
         bucket = directory.bucket_of(hash)
         expect 256 >> bucket.depth == range.size and directory.first_page(bucket) == range.page
       }

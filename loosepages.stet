@@ -164,7 +164,8 @@ pub fn PagedMap.get<E>(self, key: [u8], fetch: fn(PageId) -> List<u8> fails E) -
   hash = @hash_of(key)
   spec ids = chain_for(@directory, @catalog, hash)
   proof catalog.chain_is_linked(@catalog, @directory.page_for(hash))
-  proof held_values(self, key)
+  proof held_pages_are_accepted(self)
+  proof chain_has_held_value(self, key)
   spec var at = 0
   var next = @directory.page_for(hash)
   while next is some(id) {
@@ -233,7 +234,8 @@ pub fn PagedMap.put<E>(
   (entry_size, limit) = (key.size + value.size, @max_entry_size())
   if entry_size > limit { fail TooLarge { size: entry_size, limit } }
   hash = @hash_of(key)
-  proof held_values(self, key)
+  proof held_pages_are_accepted(self)
+  proof chain_has_held_value(self, key)
   var draft = @load(hash, fetch)
   spec loaded = draft
   previous = draft.chain.put(Entry { hash, key, value })
@@ -276,7 +278,8 @@ pub fn PagedMap.remove<E>(edit self, key: [u8], fetch: fn(PageId) -> List<u8> fa
   claim @depth() <= max(old @depth(), old @affordable_depth())
 
   hash = @hash_of(key)
-  proof held_values(self, key)
+  proof held_pages_are_accepted(self)
+  proof chain_has_held_value(self, key)
   var draft = @load(hash, fetch)
   spec loaded = draft
   previous = draft.chain.remove(hash, key) else {

@@ -30,6 +30,9 @@ fn PagedMap.merge_upward(self, start: Prefix, load: i128, edit loads: Loads) -> 
 
     loads.swap_remove(sibling)
     bucket = bucket.parent()
+
+    // If either is empty, a sum would give the same as `max`. But a forged save can make a load
+    // negative, and `max` also keeps it within `max_load` however many buckets are joined.
     own = if both_have_entries { own + other } else { max(own, other) }
     if both_have_entries { merged = bucket }
   }
@@ -41,7 +44,7 @@ fn PagedMap.merge_upward(self, start: Prefix, load: i128, edit loads: Loads) -> 
 fn is_sparse(used: i128, capacity: Size) -> Bool { used <= capacity * 3 / 4 }
 
 fn PagedMap.load_of(self, bucket: Prefix) -> i128 {
-  claim 0 <= result <= 1 << 90
+  claim 0 <= result <= chain.max_chain_load
 
   @catalog.used_from(@directory.first_page(bucket))
 }

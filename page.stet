@@ -173,7 +173,7 @@ inline fn load_slot(bytes: [u8], index: Size) -> (u32, Int, Int) {
 fn store_slot(edit bytes: [u8], index: Size, hash: u32, key_start: Int, value_start: Int) {
   require slot_offset(index) + slot_size <= bytes.size
   require 0 <= key_start <= value_start <= 0xffff_ffff
-  claim hash_of(bytes, index) == hash
+  claim hash_in_slot(bytes, index) == hash
   claim key_of(bytes, index) == key_start and value_of(bytes, index) == value_start
   claim every other: Size {
     other == index or has_slot(bytes, other, old bytes, other, 0)

@@ -274,7 +274,7 @@ pub fn sits_in_own_chain(map: PagedMap, pages: Pages, id: PageId, index: Size) -
   }
 
   if not map.page_ids().has(id) { return true }
-  proof loosepages.held_values(map, [])
+  proof loosepages.held_pages_are_accepted(map)
   found = map.entries_in(id, kept_page(pages, id))
   (key, value) = found.get(index) else return true
   prove every entries: Entries {

@@ -135,7 +135,7 @@ fn PagedMap.search_chain<E>(
     if serves(fetch, store) and @has_accepted(old opened, store) { @has_accepted(opened, store) }
   }
 
-  proof held_values(self, [])
+  proof held_pages_are_accepted(self)
   var missing = Set.of(keys)
   ids = @pages_of(bucket)
   for at, id in ids {

@@ -24,23 +24,29 @@ internal proof fn page_has_own_entries(
   }
 }
 
-// A map's own pages are accepted, and a key's chain has its value.
-internal proof fn held_values(map: PagedMap, key: [u8]) {
-  spec hash = keyed_hash(map.secret, key)
+internal proof fn held_pages_are_accepted(map: PagedMap) {
   claim every store: Store, entries: Entries {
-    if map.holds(store, entries) {
-      map.accepts_all(store) and every value: List<u8>? {
-        is_value_in(items_at(store, map.chain_of(key)), hash, key, value)
-          == (value == entries.get(key))
-      }
-    }
+    if map.holds(store, entries) { map.accepts_all(store) }
   } by {
     prove every id: PageId {
       if map.catalog.has(id) { map.accepts(id, bytes_at(store, id)) }
     } by {
       page_has_own_entries(map, store, entries, id, items_in(bytes_at(store, id))[0])
     }
+  }
+}
 
+// A key's chain has its value, and no other.
+proof fn chain_has_held_value(map: PagedMap, key: [u8]) {
+  spec hash = keyed_hash(map.secret, key)
+  claim every store: Store, entries: Entries {
+    if map.holds(store, entries) {
+      every value: List<u8>? {
+        is_value_in(items_at(store, map.chain_of(key)), hash, key, value)
+          == (value == entries.get(key))
+      }
+    }
+  } by {
     prove every value: List<u8>? {
       is_value_in(items_at(store, map.chain_of(key)), hash, key, value)
         == (value == entries.get(key))
@@ -125,7 +131,7 @@ proof fn edit_is_drafted(
       previous == entries.get(key) and map.would_hold([draft], store, changed(entries, key, value))
     }
   } by {
-    held_values(map, key)
+    chain_has_held_value(map, key)
     linking.chain_has_its_bucket(map.directory, map.catalog, store, hash)
     prove previous == entries.get(key)
   }

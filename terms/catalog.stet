@@ -173,7 +173,8 @@ pub spec fn Catalog.has_linked(self, ids: [PageId], pages: [Page], earlier: Cata
   }
 }
 
-// What holds of the catalog across a put or a removal, which made these writes and discards.
+// What holds of the catalog across a put, a removal or a batch, which made these writes and
+// discards.
 pub spec fn Catalog.has_changed(
   self,
   earlier: Catalog,

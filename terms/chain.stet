@@ -2,6 +2,10 @@
 
 part of chain
 
+// No chain's footprint is larger, since a list has at most 2^56 pages, each of under 2^32 bytes.
+// It's no limit on a map, and only shows that sums of footprints fit in an i128.
+pub const max_chain_load = i128(1) << (56 + 32)
+
 pub spec fn Chain.items(self) -> [Item] { items_of(@pages) }
 
 pub spec fn items_of(pages: [Page]) -> [Item] { pages.flat_map(page => page.items()) }

@@ -16,9 +16,13 @@ spec fn PagedMap.is_planned(self, region: Region, edits: [Edit]) -> Bool {
     and identical(region.edits, edits.filter(one => region.prefix.covers(one.hash)))
 }
 
-// The prefix is made of whole buckets, and no sum of two such loads can overflow.
+// A load is a chain's footprint plus the growth of at most 2^56 edits, each of which is an Int. So
+// it's within twice 2^(56 + 63) of 0, and the sum of two fits in an i128. It's no limit on a map.
+const max_load = i128(2) << (56 + 63)
+
+// The prefix is made of whole buckets, and its load is within bounds.
 spec fn PagedMap.is_whole(self, loaded: Prefix, load: i128) -> Bool {
-  @directory.is_aligned(loaded) and -(1 << 120) <= load <= 1 << 120
+  @directory.is_aligned(loaded) and -max_load <= load <= max_load
 }
 
 spec fn PagedMap.are_whole(self, loads: Loads) -> Bool {

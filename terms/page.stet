@@ -55,7 +55,7 @@ spec fn first_items(bytes: [u8], count: Int) -> [Item] {
 
 spec fn item_at(bytes: [u8], index: Int) -> Item {
   Item {
-    hash: hash_of(bytes, index),
+    hash: hash_in_slot(bytes, index),
     key: part_of(bytes, key_of(bytes, index), value_of(bytes, index)),
     value: part_of(bytes, value_of(bytes, index), end_of(bytes, index)),
   }
@@ -69,7 +69,9 @@ spec fn part_of(bytes: [u8], start: Int, end: Int) -> [u8] {
   if 0 <= start <= end <= bytes.size { bytes[start..end] } else { [] }
 }
 
-spec fn hash_of(bytes: [u8], index: Int) -> u32 { word_at(bytes, header_size + index * slot_size) }
+spec fn hash_in_slot(bytes: [u8], index: Int) -> u32 {
+  word_at(bytes, header_size + index * slot_size)
+}
 
 // Where an entry's key starts, where its value starts, and where it ends.
 spec fn key_of(bytes: [u8], index: Int) -> Int {
@@ -114,7 +116,7 @@ pub spec fn is_sealed(bytes: [u8], id: PageId, stamp: Stamp, secret: Secret) -> 
 
 // Whether a slot is one that the earlier bytes had, with its entry moved up by `gap`.
 spec fn has_slot(bytes: [u8], index: Int, earlier: [u8], was: Int, gap: Int) -> Bool {
-  hash_of(bytes, index) == hash_of(earlier, was)
+  hash_in_slot(bytes, index) == hash_in_slot(earlier, was)
     and key_of(bytes, index) == key_of(earlier, was) + gap
     and value_of(bytes, index) == value_of(earlier, was) + gap
 }
