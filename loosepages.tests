@@ -2,7 +2,7 @@
 
 import random
 
-import ./tests/shelf { Shelf, hash_of }
+import ./tests/shelf { Shelf, Unavailable, hash_of }
 
 // Reads a page's keys and values without the package's own reader.
 fn read_page(bytes: [u8]) -> List<([u8], [u8])> {
@@ -29,8 +29,6 @@ type Trial {
   // The latest page under each id that has been replaced or discarded.
   outdated: Map<PageId, List<u8>> = Map(),
 }
-
-data Unavailable {}
 
 // Puts the value, or removes the key if there's none.
 fn PagedMap.set<E>(
@@ -276,9 +274,9 @@ fn Trial.check_merging(
 
 // None of the tests that `restore` makes refuses a real map.
 fn Trial.check_restoring(self) {
-  var map = copy @shelf.map, saved = List<u8>()
-  _ = map.save(bytes => saved = bytes)
-  expect PagedMap.restore(saved) == map
+  var shelf = Shelf { map: @shelf.map }
+  saved = shelf.save()
+  expect PagedMap.restore(saved) == shelf.map
 }
 
 type Step = put(u8, u8) | remove(u8)
@@ -404,7 +402,7 @@ fn Shelf.set_all(edit self, steps: [BatchStep], is_batched: Bool) {
 
 test "a damaged page blocks the same keys, whatever is done to the others" (seed: u64) {
   set_time_limit(120s)
-  var rng = random.new(seed), saved = List<u8>()
+  var rng = random.new(seed)
   largest = try rng.choice([10, 30, 95])
   var shelf = Shelf.new(Options { page_size: 128, max_depth: try rng.choice([2, 4, 32, 32]) })
   keys: List<List<u8>> = List.filled_by(48, key => [u8(key)])
@@ -439,8 +437,7 @@ test "a damaged page blocks the same keys, whatever is done to the others" (seed
       expect keys.filter(key => shelf.map.pages_for(key).has(bad)) == blocked
     }
 
-    _ = shelf.map.save(bytes => saved = bytes)
-    shelf.map = PagedMap.restore(saved)
+    shelf.map = PagedMap.restore(shelf.save())
   }
 
   shelf.pages[bad][64] ^= 1
@@ -450,7 +447,7 @@ test "a damaged page blocks the same keys, whatever is done to the others" (seed
 test "a save whose size or depth contradicts its pages or its options isn't restored" {
   var shelf = Shelf.new(Options { page_size: 64 })
   for key in 0..4 { shelf.put([u8(key)], "x".repeat(20)) }
-  _ = shelf.map.save(_ => {})
+  shelf.save()
   saved = shelf.map.saved()
   expect PagedMap.of_saved(saved) == shelf.map and shelf.map.depth() > 0
 
@@ -467,7 +464,7 @@ test "a save whose size or depth contradicts its pages or its options isn't rest
 test "a save whose size is too small makes a removal fail, and not panic" {
   var shelf = Shelf.new(Options {})
   for key in ["gull", "tern"] { shelf.put(key, "") }
-  _ = shelf.map.save(_ => {})
+  shelf.save()
   shelf.map = try PagedMap.of_saved(SavedMap { ..shelf.map.saved(), size: 1 })
   shelf.remove("gull")
   expect shelf.remove("tern") fails Refused { reason: :foreign, .. }
@@ -476,7 +473,7 @@ test "a save whose size is too small makes a removal fail, and not panic" {
 test "a save whose size is too small makes a batch fail, and not panic" {
   var shelf = Shelf.new(Options {})
   for key in ["gull", "tern"] { shelf.put(key, "") }
-  _ = shelf.map.save(_ => {})
+  shelf.save()
   shelf.map = try PagedMap.of_saved(SavedMap { ..shelf.map.saved(), size: 1 })
   before = copy shelf.map
   steps = [BatchStep.remove("gull"), BatchStep.remove("tern")]

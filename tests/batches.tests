@@ -4,7 +4,7 @@ import loosepages {
   BatchChanges, BatchStep, ConditionUnmet, Options, PagedMap, Refused, StepTooLarge,
 }
 
-import ./shelf { Shelf, hash_of, key_under, keys_under, page_for }
+import ./shelf { Shelf, Unavailable, hash_of, key_under, keys_under, page_for, siblings }
 
 fn put(key: [u8], value: [u8]) -> BatchStep { BatchStep.put(key, value) }
 
@@ -115,12 +115,10 @@ fn has_just(map: PagedMap, shelf: Shelf, wanted: [Int]) -> Bool {
   map.size == keys.size and map.get_many(keys, id => shelf.pages[id]) == keys.map(key => some(key))
 }
 
-data Unavailable {}
-
 test "a batch fails whole at any bad fetch, and otherwise spares the last save" {
   set_time_limit(120s)
-  var shelf = numbers(), saved = List<u8>()
-  _ = shelf.map.save(bytes => saved = bytes)
+  var shelf = numbers()
+  saved = shelf.save()
   var before = copy shelf
   steps = List.filled_by(5000, n => remove(number(n)))
     + List.filled_by(5000, n => put(number(10_000 + n), number(10_000 + n)))
@@ -157,13 +155,6 @@ test "a batch that removes all but a few entries leaves one page" {
   expect has_just(shelf.map, shelf, List.filled_by(10, n => n))
 }
 
-// Two sibling pages, which hold four entries and two, and have room for four each.
-fn siblings() -> Shelf {
-  var shelf = Shelf.new(Options { page_size: page_for(4) })
-  for key in keys_under("0", 4) + keys_under("1", 2) { shelf.put(key, "ok") }
-  shelf
-}
-
 test "a batch only fetches a sibling if it ends up merging with it" {
   var shelf = siblings()
   keys = keys_under("0", 3)
@@ -188,15 +179,14 @@ test "asking about a batch names the sibling that it merges with, and doesn't fe
 
 test "asking about a batch that merges nothing names only its key's page, and changes nothing" {
   set_time_limit(120s)
-  var shelf = Shelf.new(Options {}), before = List<u8>(), after = List<u8>()
+  var shelf = Shelf.new(Options {})
   for n in 0..10_000 { shelf.put(number(n), "x".repeat(100)) }
-  _ = shelf.map.save(bytes => before = bytes)
+  before = shelf.save()
   named = shelf.pages_for_batch([put(number(7), "y".repeat(100))])
   expect named == shelf.map.pages_for(number(7)) and named.size == 1
   expect shelf.pages_for_batch([]) == [] and shelf.fetched == []
 
-  _ = shelf.map.save(bytes => after = bytes)
-  expect after == before
+  expect shelf.save() == before
 }
 
 test "siblings merge by what a batch leaves in both" {

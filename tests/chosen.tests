@@ -1,12 +1,11 @@
 // Values that were chosen to get an outdated page accepted, by someone who lacks only the secret.
 
 import codec
-import crc
 import loosepages { BatchStep, Options, PagedMap, Refused }
 import random
 import siphash
 
-import ./shelf { Shelf }
+import ./shelf { Shelf, forged }
 
 // For half of all secrets, pages that differ only in these have the same CRC-32C and XXH64.
 const first = codec.from_hex(
@@ -33,8 +32,8 @@ test "a torn mix of two chosen values' pages is refused, for each of 1,000 secre
 test "a chosen value's page from before a crash is refused, for each of 1,000 secrets" {
   var rng = random.new(2)
   for _ in 0..1000 {
-    var shelf = Shelf { map: PagedMap.new(rng.bytes(16)) }, saved = List<u8>()
-    _ = shelf.map.save(bytes => saved = bytes)
+    var shelf = Shelf { map: PagedMap.new(rng.bytes(16)) }
+    saved = shelf.save()
     lost = shelf.put("gull", first).writes[0].bytes
     shelf.map = PagedMap.restore(saved)
     shelf.put("gull", second)
@@ -74,13 +73,6 @@ fn find_twins(key: [u8]) -> ([u8; 16], [u8; 16]) {
   }
 }
 
-// The same save, but for its secret and its checksum.
-fn with_twin_secret(saved: [u8]) -> List<u8> {
-  var body = saved[..saved.size - 4].replace(twins.0, twins.1)
-  body.put_le32(crc.crc32c(0, body))
-  body
-}
-
 // If everything but the secret were enough to tell whether a page will be accepted, then someone
 // could search for values that pass, however the check works.
 test "no page that's written can be checked without the secret" (
@@ -89,15 +81,16 @@ test "no page that's written can be checked without the secret" (
   is_batched: Bool,
 ) {
   options = Options { page_size: 36 + value.size + Int(spare_bytes) }
-  var ours = Shelf { map: PagedMap.new(twins.0, options) }, saved = List<u8>()
+  var ours = Shelf { map: PagedMap.new(twins.0, options) }
   var theirs = Shelf { map: PagedMap.new(twins.1, options) }
   if is_batched { ours.batch([BatchStep.put("gull", value)]) } else { ours.put("gull", value) }
   theirs.put("gull", value)
   expect ours.pages == theirs.pages
 
-  _ = ours.map.save(bytes => saved = bytes)
+  saved = ours.save()
   expect PagedMap.restore(saved).entries_in(0, ours.pages[0]) succeeds
-  expect PagedMap.restore(with_twin_secret(saved)).entries_in(0, ours.pages[0]) fails Refused {
+  with_twin_secret = forged(saved, (edit body) => body = body.replace(twins.0, twins.1))
+  expect PagedMap.restore(with_twin_secret).entries_in(0, ours.pages[0]) fails Refused {
     id: 0,
     reason: :foreign,
   }

@@ -69,15 +69,14 @@ test "a map with lost and damaged pages can be emptied, and keeps its options" {
 }
 
 test "an emptied map takes batches, and can be saved and restored" {
-  var shelf = Shelf.new(Options {}), saved = List<u8>()
+  var shelf = Shelf.new(Options {})
   shelf.put("a", "1")
   shelf.clear()
   expect shelf.batch([BatchStep.put("a", "2", :if_value("1"))]) fails ConditionUnmet(unmet)
     and unmet == ConditionUnmet { position: 0, found: none }
 
   shelf.batch([BatchStep.put("a", "2", :if_absent)])
-  _ = shelf.map.save(bytes => saved = bytes)
-  shelf.map = PagedMap.restore(saved)
+  shelf.map = PagedMap.restore(shelf.save())
   expect shelf.map.size == 1 and shelf.get("a") == "2".bytes
 }
 

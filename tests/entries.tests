@@ -70,10 +70,10 @@ test "a walk through the pages visits each entry once" {
 test "every byte of the secret keys the hash, before and after a restore" {
   var secret = List.filled_by(16, at => u8(at))
   secret[each(0..16)] ^= 0x80
-  var key = [u8(0); 16], saved = List<u8>()
+  var key = [u8(0); 16]
   key.copy_from(secret)
   var shelf = Shelf { map: PagedMap.new(secret) }
-  _ = shelf.map.save(bytes => saved = bytes)
+  saved = shelf.save()
   if each(false, true) { shelf.map = PagedMap.restore(saved) }
 
   // The first slot follows the header, and begins with the hash.

@@ -1,21 +1,20 @@
 // Saves that have been changed, and then given the right checksum.
 
 import codec
-import crc
 import loosepages { Options, PagedMap, Refused, Unreadable }
 
-import ./shelf { Shelf, key_under, page_for }
+import ./shelf { Shelf, forged, key_under, page_for, secret }
 
 const prefixes: List<Text> = ["000", "001", "100", "1100", "1101", "111"]
 
 // A map with an empty bucket, an overflow page, a free id and a held one, and its save.
 fn sample() -> (Shelf, List<u8>) {
-  var shelf = Shelf.new(Options { page_size: page_for(1), max_depth: 3 }), saved = List<u8>()
+  var shelf = Shelf.new(Options { page_size: page_for(1), max_depth: 3 })
   for bits in prefixes { shelf.put(key_under(bits), "ok") }
-  _ = shelf.map.save(_ => {})
+  shelf.save()
   for bits in ["000", "01"] { shelf.put(key_under(bits), "no") }
   shelf.remove(key_under("01"))
-  _ = shelf.map.save(bytes => saved = bytes)
+  saved = shelf.save()
   (shelf, saved)
 }
 
@@ -52,7 +51,7 @@ const save_with_unkeyed_digests =
 // If this fails, users' saves can no longer be read.
 test "a save from an earlier release is restored, and its pages can be read and changed" {
   var shelf = sample().0
-  var saved = try codec.from_hex(each(save_without_digests, save_with_unkeyed_digests))
+  saved = try codec.from_hex(each(save_without_digests, save_with_unkeyed_digests))
   map = PagedMap.restore(saved)
   expect map.size == 6 and map.page_ids() == shelf.map.page_ids()
   expect prefixes.all(
@@ -64,8 +63,8 @@ test "a save from an earlier release is restored, and its pages can be read and 
     expect shelf.put(key, "so").previous == (if bits == "000" { "no" } else { "ok" }).bytes
 
     // Until the last round, this save has pages both with and without keyed digests.
-    _ = shelf.map.save(bytes => saved = bytes)
-    expect PagedMap.restore(saved) == shelf.map and shelf.get(key) == "so".bytes
+    later = shelf.save()
+    expect PagedMap.restore(later) == shelf.map and shelf.get(key) == "so".bytes
   }
 }
 
@@ -79,26 +78,22 @@ test "putting one entry of each page again gives an earlier release's save this 
 fn save_after_repair(edit shelf: Shelf) -> List<u8> {
   entries = shelf.map.page_ids().map(id => shelf.map.entries_in(id, shelf.pages[id])[0])
   for (key, value) in entries { shelf.put(key, value) }
-  var saved = List<u8>()
-  _ = shelf.map.save(bytes => saved = bytes)
-  saved
-}
-
-fn forged(saved: [u8], at: Size, byte: u8) -> List<u8> {
-  var body = copy saved[..saved.size - 4]
-  body[at] = byte
-  body.put_le32(crc.crc32c(0, body))
-  body
+  shelf.save()
 }
 
 test "a save with any one byte changed is refused, or gives no wrong answer from a page" {
   set_time_limit(120s)
   (shelf, saved) = sample()
   keys = prefixes.map(bits => key_under(bits))
-  secret_at = try saved.find_bytes([u8(7); 16])
+  secret_at = try saved.find_bytes(secret)
   for at in 0..saved.size - 4 {
     for byte in 0..256 {
-      map = PagedMap.restore(forged(saved, at, u8(byte))) catch Unreadable {} { continue }
+      map = PagedMap.restore(
+        forged(saved, (edit body) => body[at] = u8(byte))
+      ) catch Unreadable {} {
+        continue
+      }
+
       expect map.page_ids() == shelf.map.page_ids() and map.page_count() == 6 and map.size == 6
       for key in keys {
         chain = map.pages_for(key)
@@ -114,10 +109,11 @@ test "a save with any one byte changed is refused, or gives no wrong answer from
 }
 
 test "a save with another secret refuses the pages, and doesn't add a key to them twice" {
-  var shelf = Shelf.new(Options {}), saved = List<u8>()
+  var shelf = Shelf.new(Options {})
   shelf.put("gull", "gray")
-  _ = shelf.map.save(bytes => saved = bytes)
-  shelf.map = PagedMap.restore(forged(saved, try saved.find_bytes([u8(7); 16]), 8))
+  saved = shelf.save()
+  secret_at = try saved.find_bytes(secret)
+  shelf.map = PagedMap.restore(forged(saved, (edit body) => body[secret_at] = 8))
   expect shelf.get("gull") fails Refused { id: 0, reason: :foreign }
   expect shelf.put("gull", "white") fails Refused { id: 0, reason: :foreign }
   expect shelf.remove("gull") fails Refused { id: 0, reason: :foreign }

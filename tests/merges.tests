@@ -1,13 +1,6 @@
 import loosepages { BatchStep, Options, Refused }
 
-import ./shelf { Shelf, key_under, keys_under, nearly_sparse_pair, page_for }
-
-// Two sibling pages, which hold four entries and two, and have room for four each.
-fn siblings() -> Shelf {
-  var shelf = Shelf.new(Options { page_size: page_for(4) })
-  for key in keys_under("0", 4) + keys_under("1", 2) { shelf.put(key, "ok") }
-  shelf
-}
+import ./shelf { Shelf, key_under, keys_under, nearly_sparse_pair, page_for, siblings }
 
 test "siblings merge once they'd fill three quarters of a page, and aren't fetched before" {
   var shelf = siblings()

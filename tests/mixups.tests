@@ -41,9 +41,9 @@ type Steps = List<Step> where it.size <= 32
 
 test "only the page that was last written under an id is accepted" (steps: Steps) {
   trailer = each(Trailer.all)
-  var shelf = Shelf.new(Options { page_size: 64 }), saved = List<u8>()
+  var shelf = Shelf.new(Options { page_size: 64 })
   var written = Map<PageId, List<List<u8>>>()
-  _ = shelf.map.save(bytes => saved = bytes)
+  var saved = shelf.save()
   for step in steps {
     match step {
       :put(key, byte) => for write in shelf.put([key % 4], value_of(byte, trailer)).writes {
@@ -52,7 +52,7 @@ test "only the page that was last written under an id is accepted" (steps: Steps
       :remove(key) => for write in shelf.remove([key % 4]).writes {
         written.get_or_insert(write.id, []).push(write.bytes)
       }
-      :save => _ = shelf.map.save(bytes => saved = bytes)
+      :save => saved = shelf.save()
       :crash => shelf.map = PagedMap.restore(saved)
     }
 

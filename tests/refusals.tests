@@ -30,8 +30,8 @@ test "a page that a copy of the map wrote is refused, though its id and version 
 fn checksummed(text: Str) -> List<u8> { concat([text, crc.crc32c(0, text).le_bytes()]) }
 
 test "a page from before a crash is refused, even if its value has its own CRC" {
-  var shelf = Shelf.new(Options {}), saved = List<u8>()
-  _ = shelf.map.save(bytes => saved = bytes)
+  var shelf = Shelf.new(Options {})
+  saved = shelf.save()
   lost = shelf.put("gull", checksummed("gray")).writes[0].bytes
   shelf.map = PagedMap.restore(saved)
   shelf.put("gull", checksummed("blue"))

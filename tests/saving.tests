@@ -1,33 +1,24 @@
 import codec
 import loosepages { BatchStep, Cleared, Options, PageId, PagedMap, Refused, Unreadable }
 
-import ./shelf { Shelf }
-
-fn save(edit shelf: Shelf) -> List<u8> {
-  var saved = List<u8>()
-  for id in shelf.map.save(bytes => saved = bytes) {
-    expect shelf.pages.swap_remove(id) is not none
-  }
-
-  saved
-}
+import ./shelf { Shelf, Unavailable }
 
 test "a saved page moves when it first changes, and is discarded by the next save" {
   var shelf = Shelf.new(Options {})
   shelf.put("gull", "gray")
-  _ = save(edit shelf)
+  shelf.save()
   for color in ["white", "black"] {
     changes = shelf.put("gull", color)
     expect changes.writes.map(write => write.id) == [1] and changes.discards == []
   }
 
-  shelf.map = PagedMap.restore(save(edit shelf))
+  shelf.map = PagedMap.restore(shelf.save())
   expect shelf.pages.keys() == [1] and shelf.get("gull") == "black".bytes
 }
 
 test "a page from before a crash is refused, though its version has been used again" {
   var shelf = Shelf.new(Options {})
-  saved = save(edit shelf)
+  saved = shelf.save()
   lost = shelf.put("gull", "gray").writes[0].bytes
   shelf.map = PagedMap.restore(saved)
   shelf.put("gull", "blue")
@@ -38,21 +29,19 @@ test "run after run uses the same ids" {
   var shelf = Shelf.new(Options {})
   for run in 0..10 {
     expect shelf.put("run", "{run}").writes[0].id < 2
-    shelf.map = PagedMap.restore(save(edit shelf))
+    shelf.map = PagedMap.restore(shelf.save())
     expect shelf.map.id_limit() == min(run + 1, 2)
   }
 }
 
-data StoreFailed {}
-
 test "each failed save keeps its pages, until one succeeds" {
   var shelf = Shelf.new(Options {})
   shelf.put("a", "0")
-  _ = save(edit shelf)
+  shelf.save()
   for id in PageId(1)..=3 {
     changes = shelf.put("a", "{id}")
     expect changes.writes.map(write => write.id) == [id] and changes.discards == []
-    expect shelf.map.save(_ => fail StoreFailed {}) fails StoreFailed {}
+    expect shelf.map.save(_ => fail Unavailable {}) fails Unavailable {}
   }
 
   expect shelf.map.save(_ => {}).sorted() == [0, 1, 2]
@@ -70,7 +59,7 @@ fn put_all(edit shelf: Shelf, keys: [u8]) -> List<PageId> {
 test "emptying keeps the last save's pages, until a save and another emptying free their room" {
   var shelf = Shelf.new(one_chain)
   expect put_all(edit shelf, "abc") == [0, 1, 2]
-  saved = save(edit shelf)
+  saved = shelf.save()
   expect put_all(edit shelf, "de") == [3, 4]
   expect shelf.clear() == Cleared { removed: 5, discards: [3, 4] } and shelf.map.id_limit() == 3
   expect put_all(edit shelf, "f") == [3]
@@ -79,7 +68,7 @@ test "emptying keeps the last save's pages, until a save and another emptying fr
     .get_many(["a", "b", "c"], id => shelf.pages[id])
     .all(value => value is not none)
 
-  shelf.map = PagedMap.restore(save(edit shelf))
+  shelf.map = PagedMap.restore(shelf.save())
   expect shelf.pages.is_empty() and shelf.map.size == 0
   expect shelf.clear() == Cleared { removed: 0, discards: [] } and shelf.map.id_limit() == 0
 }
@@ -88,7 +77,7 @@ test "after emptying, new pages count up from the bottom around the last save's"
   var shelf = Shelf.new(one_chain)
   _ = put_all(edit shelf, "abcdef")
   for key in ["a", "d", "b", "f"] { shelf.remove(key) }
-  _ = save(edit shelf)
+  shelf.save()
   expect shelf.clear().discards == [] and shelf.map.id_limit() == 5
   expect put_all(edit shelf, "uvwxy") == [0, 1, 3, 5, 6]
 }
@@ -96,10 +85,10 @@ test "after emptying, new pages count up from the bottom around the last save's"
 test "once an emptied map is saved, the ids that it kept are used again lowest first" {
   var shelf = Shelf.new(one_chain)
   _ = put_all(edit shelf, "abcd")
-  _ = save(edit shelf)
+  shelf.save()
   shelf.remove("c")
   shelf.clear()
-  saved = save(edit shelf)
+  saved = shelf.save()
   if each(false, true) { shelf.map = PagedMap.restore(saved) }
   expect put_all(edit shelf, "vwxyz") == [0, 1, 2, 3, 4]
 }
@@ -107,7 +96,7 @@ test "once an emptied map is saved, the ids that it kept are used again lowest f
 test "a saved map that's cut short or damaged isn't restored" {
   var shelf = Shelf.new(Options { page_size: 40 })
   for key in ["gull", "tern"] { shelf.put(key, "") }
-  saved = save(edit shelf)
+  saved = shelf.save()
   for at in 0..saved.size {
     var damaged = copy saved
     damaged[at] ^= 1
@@ -137,7 +126,7 @@ type Step =
 
 test "a crash goes back to the last save that was stored" (steps: List<Step>) {
   var shelf = Shelf.new(Options { page_size: 64, max_depth: 2 }), model = Map<u8, List<u8>>()
-  var stored = (save(edit shelf), model)
+  var stored = (shelf.save(), model)
   for step in steps {
     match step {
       :put(key, byte) => {
@@ -161,13 +150,13 @@ test "a crash goes back to the last save that was stored" (steps: List<Step>) {
         model.clear()
       }
       :save => {
-        stored = (save(edit shelf), model)
+        stored = (shelf.save(), model)
         expect shelf.pages.keys().sorted() == shelf.map.page_ids()
       }
       :fail_to_save(was_stored) => {
         _ = shelf.map.save(bytes => {
           if was_stored { stored = (copy bytes, model) }
-          fail StoreFailed {}
+          fail Unavailable {}
         }) catch _ {}
       }
       :crash => {

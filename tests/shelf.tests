@@ -1,5 +1,6 @@
 // A caller for the other tests, which keeps its pages in memory.
 
+import crc
 import loosepages { BatchChanges, BatchStep, Changes, Cleared, Options, PageId, PagedMap }
 import siphash
 
@@ -25,6 +26,17 @@ pub fn key_under(bits: Str) -> Text { keys_under(bits, 1)[0] }
 
 // The size of a page that's filled by this many such keys, with values of two bytes.
 pub fn page_for(entries: Size) -> Size { 20 + entries * 20 }
+
+// Changes a save, and puts its checksum right.
+pub fn forged(saved: [u8], change: fn(edit List<u8>)) -> List<u8> {
+  var body = copy saved[..saved.size - 4]
+  change(edit body)
+  body.put_le32(crc.crc32c(0, body))
+  body
+}
+
+// What a caller's `fetch` or `store` fails with.
+pub data Unavailable {}
 
 pub data Shelf {
   map: PagedMap,
@@ -86,6 +98,14 @@ pub fn Shelf.clear(edit self) -> ignorable Cleared {
   cleared
 }
 
+// Returns the saved bytes, and discards the pages that only earlier saves needed.
+pub fn Shelf.save(edit self) -> ignorable List<u8> {
+  var saved = List<u8>()
+  discards = @map.save(bytes => saved = bytes)
+  @apply(Changes { discards })
+  saved
+}
+
 pub fn Shelf.apply(edit self, changes: Changes) {
   ids = changes.writes.map(write => write.id) + changes.discards
   expect Set.of(ids).size == ids.size
@@ -95,6 +115,13 @@ pub fn Shelf.apply(edit self, changes: Changes) {
   }
 
   for id in changes.discards { expect @pages.swap_remove(id) is not none }
+}
+
+// Two sibling pages, which hold four entries and two, and have room for four each.
+pub fn siblings() -> Shelf {
+  var shelf = Shelf.new(Options { page_size: page_for(4) })
+  for key in keys_under("0", 4) + keys_under("1", 2) { shelf.put(key, "ok") }
+  shelf
 }
 
 // Two sibling pages, of which `a`'s is nearly empty. The two would merge if `e`'s value shrank.
