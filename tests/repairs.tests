@@ -2,6 +2,7 @@
 
 import loosepages { BatchStep, Options, PagedMap }
 
+import ./releases { earlier_save, sample }
 import ./shelf { Shelf }
 
 test "putting the same value writes its page again, and a batch of that put doesn't" {
@@ -34,4 +35,16 @@ test "putting their values again separates the keys that spilled during a reload
   for (key, value) in entries {
     expect shelf.map.pages_for(key).size == 1 and shelf.get(key) == value
   }
+}
+
+test "putting one entry of each page again gives an earlier release's save this one's checks" {
+  var shelf = sample().0, current = sample().0
+  shelf.map = PagedMap.restore(earlier_save())
+  expect save_after_repair(edit shelf) == save_after_repair(edit current)
+}
+
+fn save_after_repair(edit shelf: Shelf) -> List<u8> {
+  entries = shelf.map.page_ids().map(id => shelf.map.entries_in(id, shelf.pages[id])[0])
+  for (key, value) in entries { shelf.put(key, value) }
+  shelf.save()
 }

@@ -1,4 +1,5 @@
-import codec
+// Saving and restoring, and the pages that are kept for a save.
+
 import loosepages { BatchStep, Cleared, Options, PageId, PagedMap, Refused, Unreadable }
 
 import ./shelf { Shelf, Unavailable }
@@ -106,13 +107,6 @@ test "a saved map that's cut short or damaged isn't restored" {
 
   // This is the right checksum for no bytes at all.
   expect PagedMap.restore([0, 0, 0, 0]) fails Unreadable {}
-}
-
-// If this fails, the hash or the layout has changed, and users' pages can no longer be read.
-test "a page has the bytes that it had in the first release" {
-  var shelf = Shelf.new(Options { page_size: 40 })
-  expect codec.hex(shelf.put("gull", "gray").writes[0].bytes)
-    == "87071e3a000000000100000000000000010000001d237df5200000002400000067756c6c67726179"
 }
 
 type Step =
