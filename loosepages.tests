@@ -1,27 +1,13 @@
-// Runs the map beside a plain Map, and checks each rule in NOTES.md after every step.
+// Random runs of puts, removals, batches and emptying, beside the plain Map of tests/model.tests.
+//
+// After each step, a Trial checks the entries, the pages that hold them, and how those have split,
+// spilled and merged. It also checks that a bad page would have left the map as it was, and that a
+// save of it can be restored. Crashes, damage and forgery have their own files in tests/.
 
 import random
 
+import ./tests/model { bits_of, footprint, play_on, read_page }
 import ./tests/shelf { Shelf, Unavailable, hash_of }
-
-// Reads a page's keys and values without the package's own reader.
-fn read_page(bytes: [u8]) -> List<([u8], [u8])> {
-  count = Int(bytes.load_le32(16))
-  var entries = List<([u8], [u8])>(), end = bytes.size
-  for index in 0..count {
-    key_start = Int(bytes.load_le32(24 + 12 * index))
-    value_start = Int(bytes.load_le32(28 + 12 * index))
-    entries.push((bytes[key_start..value_start], bytes[value_start..end]))
-    end = key_start
-  }
-
-  expect 20 + 12 * count <= end
-  entries
-}
-
-fn footprint(key: [u8], value: [u8]) -> Int { 12 + key.size + value.size }
-
-fn bits_of(key: [u8], depth: Int) -> Int { Int(hash_of(key)) / (1 << (32 - depth)) }
 
 type Trial {
   shelf: Shelf,
@@ -82,28 +68,6 @@ fn Trial.step(edit self, key: [u8], value: List<u8>?) {
   if value is not none or previous is not none { @check_merging([key], before.map, earlier) }
   @check_restoring()
   expect @shelf.get(key) == value and @shelf.map.pages_for(key).starts_with(@shelf.fetched)
-}
-
-// Does the steps one at a time on a plain Map, and returns each key's previous value.
-fn play_on(edit model: Map<List<u8>, List<u8>>, steps: [BatchStep]) -> List<List<u8>?> {
-  var previous = List<List<u8>?>()
-  for position, step in steps {
-    found = copy model.get(step.key)
-    if step.condition is :if_absent and found is not none
-        or step.condition is :if_value(wanted) and found != wanted {
-      fail ConditionUnmet { position, found }
-    }
-
-    if step.value is some(value) {
-      model[step.key] = value
-    } else {
-      _ = model.swap_remove(step.key)
-    }
-
-    previous.push(found)
-  }
-
-  previous
 }
 
 fn Trial.batch(edit self, steps: [BatchStep]) {
@@ -390,94 +354,14 @@ test "a map that's emptied keeps every rule, and then uses the pages that a new 
   }
 }
 
-fn Shelf.set_all(edit self, steps: [BatchStep], is_batched: Bool) {
-  if is_batched {
-    @batch(steps)
-  } else {
-    for step in steps {
-      if step.value is some(value) { @put(step.key, value) } else { @remove(step.key) }
-    }
-  }
+// Only this file sees inside a map, so the tests in tests/ use these two helpers for that.
+
+// The range of the key's bucket together with its sibling.
+pub fn parent_range(map: PagedMap, key: [u8]) -> Prefix {
+  map.directory.bucket_of(hash_of(key)).parent()
 }
 
-test "a damaged page blocks the same keys, whatever is done to the others" (seed: u64) {
-  set_time_limit(120s)
-  var rng = random.new(seed)
-  largest = try rng.choice([10, 30, 95])
-  var shelf = Shelf.new(Options { page_size: 128, max_depth: try rng.choice([2, 4, 32, 32]) })
-  keys: List<List<u8>> = List.filled_by(48, key => [u8(key)])
-  var model = Map.of(keys, key => (key, rng.bytes(rng.below(largest + 1))))
-  for key, value in model { shelf.put(key, value) }
-
-  bad = try rng.choice(shelf.map.page_ids())
-  blocked = keys.filter(key => shelf.map.pages_for(key).has(bad))
-  family = shelf.map.directory.bucket_of(hash_of(blocked[0])).parent()
-  shelf.pages[bad][64] ^= 1
-
-  for percent_puts in [10, 70, 0, 50] {
-    for _ in 0..40 {
-      steps = rng.sample(keys, try rng.choice([1, 1, 1, 4])).map(key => BatchStep {
-        key,
-        value: if rng.below(100) < percent_puts { rng.bytes(rng.below(largest + 1)) } else { none },
-      })
-
-      shelf.set_all(steps, is_batched: steps.size > 1 or rng.chance(0.5)) catch Refused(refused) {
-        // Another key is only refused if it shrinks a sibling, which may then be due to merge.
-        expect refused.id == bad
-          and steps.any(
-            step => blocked.has(step.key)
-              or family.covers(hash_of(step.key))
-                and (step.value?.size else -1) < (model.get(step.key)?.size else -1)
-          )
-
-        continue
-      }
-
-      _ = play_on(edit model, steps)
-      expect keys.filter(key => shelf.map.pages_for(key).has(bad)) == blocked
-    }
-
-    shelf.map = PagedMap.restore(shelf.save())
-  }
-
-  shelf.pages[bad][64] ^= 1
-  expect shelf.get_many(keys) == keys.map(key => copy model.get(key))
-}
-
-test "a save whose size or depth contradicts its pages or its options isn't restored" {
-  var shelf = Shelf.new(Options { page_size: 64 })
-  for key in 0..4 { shelf.put([u8(key)], "x".repeat(20)) }
-  shelf.save()
-  saved = shelf.map.saved()
-  expect PagedMap.of_saved(saved) == shelf.map and shelf.map.depth() > 0
-
-  for wrong in [
-    SavedMap { ..saved, size: 3 },
-    SavedMap { ..saved, size: 9 },
-    SavedMap { ..saved, options: Options { page_size: 52 } },
-    SavedMap { ..saved, options: Options { page_size: 64, max_depth: 0 } },
-  ] {
-    expect PagedMap.of_saved(wrong) is none
-  }
-}
-
-test "a save whose size is too small makes a removal fail, and not panic" {
-  var shelf = Shelf.new(Options {})
-  for key in ["gull", "tern"] { shelf.put(key, "") }
-  shelf.save()
-  shelf.map = try PagedMap.of_saved(SavedMap { ..shelf.map.saved(), size: 1 })
-  shelf.remove("gull")
-  expect shelf.remove("tern") fails Refused { reason: :foreign, .. }
-}
-
-test "a save whose size is too small makes a batch fail, and not panic" {
-  var shelf = Shelf.new(Options {})
-  for key in ["gull", "tern"] { shelf.put(key, "") }
-  shelf.save()
-  shelf.map = try PagedMap.of_saved(SavedMap { ..shelf.map.saved(), size: 1 })
-  before = copy shelf.map
-  steps = [BatchStep.remove("gull"), BatchStep.remove("tern")]
-  expect shelf.batch(steps) fails Refused { id: 0, reason: :foreign }
-  expect shelf.pages_for_batch(steps) fails Refused { id: 0, reason: :foreign }
-  expect shelf.map == before
+// What `restore` makes of the map's last save, if its size and options were forged.
+pub fn restored_with(map: PagedMap, size: Size, options: Options) -> PagedMap? {
+  PagedMap.of_saved(SavedMap { ..map.saved(), size, options })
 }

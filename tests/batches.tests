@@ -216,21 +216,6 @@ test "a page that a batch changes takes over all the ranges that it empties besi
   expect others.all(key => shelf.map.pages_for(key) == shelf.map.pages_for(kept))
 }
 
-test "a batch that's due to merge with an outdated sibling fails" {
-  var shelf = siblings()
-  sibling = shelf.map.pages_for(key_under("1"))[0]
-  outdated = copy shelf.pages[sibling]
-  shelf.put(key_under("1"), "no")
-  shelf.pages[sibling] = outdated
-  before = copy shelf.map
-  expect shelf.batch(keys_under("0", 3).map(key => remove(key))) fails Refused {
-    reason: :outdated,
-    ..,
-  }
-
-  expect shelf.map == before
-}
-
 test "a large batch in an empty map writes each page once, spills no key, and isn't written again" {
   var shelf = Shelf.new(Options {})
   steps = List.filled_by(5000, n => put("user:{n}", "x".repeat(20 + n % 181)))

@@ -1,7 +1,7 @@
 // Emptying a map in one call.
 
 import loosepages {
-  BatchStep, Changes, Cleared, ConditionUnmet, Options, PageId, PagedMap, Refused, TooLarge,
+  BatchStep, Changes, Cleared, ConditionUnmet, Options, PageId, PagedMap, TooLarge,
 }
 
 import ./shelf { Shelf, keys_under }
@@ -87,13 +87,4 @@ test "an emptied map keeps its secret, so the same puts fill the same pages" {
   shelf.clear()
   for key in keys { shelf.put(key, "x".repeat(100)) }
   expect keys.map(key => shelf.map.pages_for(key)) == chains
-}
-
-test "a page from before the map was emptied is refused, even if the same entry is put again" {
-  var shelf = Shelf.new(Options {})
-  outdated = shelf.put("gull", "gray").writes[0].bytes
-  shelf.clear()
-  expect shelf.map.entries_in(0, outdated) fails Refused { id: 0, reason: :outdated }
-  shelf.put("gull", "gray")
-  expect shelf.map.get("gull", _ => outdated) fails Refused { id: 0, reason: :outdated }
 }

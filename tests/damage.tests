@@ -1,8 +1,10 @@
 // A damaged page blocks its own keys, and doesn't take over others.
 
-import loosepages { BatchStep, Options, PageId, Refused }
+import loosepages { BatchStep, Options, PageId, PagedMap, Refused, parent_range }
+import random
 
-import ./shelf { Shelf, keys_under, nearly_sparse_pair }
+import ./model { play_on }
+import ./shelf { Shelf, hash_of, keys_under, nearly_sparse_pair }
 
 // Returns the shelf's keys that are in this page's chain, and the others.
 fn divide(shelf: Shelf, keys: [Text], id: PageId) -> (List<Text>, List<Text>) {
@@ -76,4 +78,58 @@ test "a damaged overflow page only blocks the calls that reach it, or that chang
   damaged = Refused { id: last, reason: :damaged }
   expect shelf.put("a", "1") fails Refused(single) and single == damaged
   expect shelf.batch([BatchStep.put("a", "2")]) fails Refused(batched) and batched == damaged
+}
+
+fn Shelf.set_all(edit self, steps: [BatchStep], is_batched: Bool) {
+  if is_batched {
+    @batch(steps)
+  } else {
+    for step in steps {
+      if step.value is some(value) { @put(step.key, value) } else { @remove(step.key) }
+    }
+  }
+}
+
+test "a damaged page blocks the same keys, whatever is done to the others" (seed: u64) {
+  set_time_limit(120s)
+  var rng = random.new(seed)
+  largest = try rng.choice([10, 30, 95])
+  var shelf = Shelf.new(Options { page_size: 128, max_depth: try rng.choice([2, 4, 32, 32]) })
+  keys: List<List<u8>> = List.filled_by(48, key => [u8(key)])
+  var model = Map.of(keys, key => (key, rng.bytes(rng.below(largest + 1))))
+  for key, value in model { shelf.put(key, value) }
+
+  bad = try rng.choice(shelf.map.page_ids())
+  blocked = keys.filter(key => shelf.map.pages_for(key).has(bad))
+  family = parent_range(shelf.map, blocked[0])
+  shelf.pages[bad][64] ^= 1
+
+  for percent_puts in [10, 70, 0, 50] {
+    for _ in 0..40 {
+      steps = rng.sample(keys, try rng.choice([1, 1, 1, 4])).map(key => BatchStep {
+        key,
+        value: if rng.below(100) < percent_puts { rng.bytes(rng.below(largest + 1)) } else { none },
+      })
+
+      shelf.set_all(steps, is_batched: steps.size > 1 or rng.chance(0.5)) catch Refused(refused) {
+        // Another key is only refused if it shrinks a sibling, which may then be due to merge.
+        expect refused.id == bad
+          and steps.any(
+            step => blocked.has(step.key)
+              or family.covers(hash_of(step.key))
+                and (step.value?.size else -1) < (model.get(step.key)?.size else -1)
+          )
+
+        continue
+      }
+
+      _ = play_on(edit model, steps)
+      expect keys.filter(key => shelf.map.pages_for(key).has(bad)) == blocked
+    }
+
+    shelf.map = PagedMap.restore(shelf.save())
+  }
+
+  shelf.pages[bad][64] ^= 1
+  expect shelf.get_many(keys) == keys.map(key => copy model.get(key))
 }

@@ -1,6 +1,6 @@
 // Looking up many keys at once.
 
-import loosepages { Depth, Options, PageId, Refused }
+import loosepages { Depth, Options, PageId }
 
 import ./shelf { Shelf, keys_under, page_for }
 
@@ -23,13 +23,6 @@ test "a chain is only followed until all its keys are found" {
   expect shelf.fetched == chain[..2]
   expect shelf.get_many([keys[6], keys[0]]) == [none, "ok".bytes] and shelf.fetched == chain
   expect shelf.map.pages_for_many([keys[0]]) == chain.sorted()
-}
-
-test "a lookup of many keys refuses an outdated page" {
-  var shelf = Shelf.new(Options {})
-  outdated = shelf.put("gull", "gray").writes[0].bytes
-  shelf.put("gull", "white")
-  expect shelf.map.get_many(["gull"], _ => outdated) fails Refused { id: 0, reason: :outdated }
 }
 
 test "many keys get the values and the fetches that they would singly" (

@@ -1,4 +1,4 @@
-import loosepages { BatchStep, Options, Refused }
+import loosepages { BatchStep, Options }
 
 import ./shelf { Shelf, key_under, keys_under, nearly_sparse_pair, page_for, siblings }
 
@@ -68,19 +68,6 @@ test "a page that gets a new sibling by merging can merge again" {
   expect shelf.map.page_count() == 3
   shelf.remove(key_under("00"))
   expect shelf.map.page_count() == 1
-}
-
-test "a merge refuses an outdated sibling, and the removal doesn't happen" {
-  var shelf = siblings()
-  sibling = shelf.map.pages_for(key_under("1"))[0]
-  outdated = copy shelf.pages[sibling]
-  shelf.put(key_under("1"), "no")
-  shelf.pages[sibling] = outdated
-
-  keys = keys_under("0", 3)
-  for key in keys[..2] { shelf.remove(key) }
-  expect shelf.remove(keys[2]) fails Refused { reason: :outdated, .. }
-  expect shelf.get(keys[2]) == "ok".bytes and shelf.map.size == 4
 }
 
 test "putting and removing one key doesn't resize the directory each time" {

@@ -1,6 +1,6 @@
 // Saving and restoring, and the pages that are kept for a save.
 
-import loosepages { BatchStep, Cleared, Options, PageId, PagedMap, Refused, Unreadable }
+import loosepages { BatchStep, Cleared, Options, PageId, PagedMap, Unreadable }
 
 import ./shelf { Shelf, Unavailable }
 
@@ -15,15 +15,6 @@ test "a saved page moves when it first changes, and is discarded by the next sav
 
   shelf.map = PagedMap.restore(shelf.save())
   expect shelf.pages.keys() == [1] and shelf.get("gull") == "black".bytes
-}
-
-test "a page from before a crash is refused, though its version has been used again" {
-  var shelf = Shelf.new(Options {})
-  saved = shelf.save()
-  lost = shelf.put("gull", "gray").writes[0].bytes
-  shelf.map = PagedMap.restore(saved)
-  shelf.put("gull", "blue")
-  expect shelf.map.get("gull", _ => lost) fails Refused { id: 0, reason: :foreign }
 }
 
 test "run after run uses the same ids" {
