@@ -2,23 +2,9 @@
 //
 // Its arguments are the number of entries, the page size, and the largest size of a value.
 
-import loosepages { Changes, Options, PageId, PageSize, PagedMap }
+import loosepages { Options, PageSize, PagedMap }
 
-type Store { pages: List<List<u8>> = [], fetches: Int = 0, writes: Int = 0 }
-
-fn Store.fetch(edit self, id: PageId) -> List<u8> {
-  @fetches += 1
-  @pages[id]
-}
-
-fn Store.apply(edit self, take changes: Changes) {
-  for id in changes.discards { @pages[id] = [] }
-  for write in take changes.writes {
-    @writes += 1
-    @pages.grow_to(Int(write.id) + 1, [])
-    @pages[write.id] = write.bytes
-  }
-}
+import ../test/store { Store }
 
 fn measure<E>(
   name: Str,
@@ -26,33 +12,32 @@ fn measure<E>(
   edit store: Store,
   operation: fn([u8], Size, edit Store) fails E,
 ) {
-  (store.fetches, store.writes) = (0, 0)
+  var fetches = 0, writes = 0
   start = Clock.monotonic()
-  for number in 0..count { operation(u64(number).le_bytes(), number, edit store) }
+  for number in 0..count {
+    operation(u64(number).le_bytes(), number, edit store)
+    fetches += store.fetched.size
+    writes += store.written.size
+  }
+
   micros = (Clock.monotonic() - start).micros()
-  means = [micros, store.fetches, store.writes].map(total => (F64(total) / F64(count)).to_fixed(3))
+  means = [micros, fetches, writes].map(total => (F64(total) / F64(count)).to_fixed(3))
   Console.print("{name}: {means[0]} us, {means[1]} fetches, {means[2]} writes")
 }
 
 fn run(count: Size, page_size: PageSize, largest: Size) {
-  var map = PagedMap.new(Random.bytes(16), Options { page_size }), memory = Store {}
+  var memory = Store { map: PagedMap.new(Random.bytes(16), Options { page_size }) }
   filler = List.filled(largest, u8('x'))
   measure("put", count, edit memory, (key, number, edit store) => {
-    changes = map.put(key, filler[number % (largest + 1)..], id => store.fetch(id))
-    store.apply(changes)
+    store.put(key, filler[number % (largest + 1)..])
   })
 
   measure("get", count, edit memory, (key, number, edit store) => {
-    if map.get(key, id => store.fetch(id)) != filler[number % (largest + 1)..] {
-      panic("wrong value")
-    }
+    if store.get(key) != filler[number % (largest + 1)..] { panic("wrong value") }
   })
 
-  Console.print("{map.page_count()} pages, {1 << map.depth()} slots")
-  measure("remove", count, edit memory, (key, _, edit store) => {
-    changes = map.remove(key, id => store.fetch(id))
-    store.apply(changes)
-  })
+  Console.print("{memory.map.page_count()} pages, {1 << memory.map.depth()} slots")
+  measure("remove", count, edit memory, (key, _, edit store) => store.remove(key))
 }
 
 fn parse_arguments() -> (Size, PageSize, Size)? {

@@ -1,7 +1,7 @@
 // Loads a million entries in one batch, and checks that a batch's time follows its own size, that
 // two rounds of fetching are enough for one, and that emptying the map takes far less.
 
-import loosepages { BatchStep, Cleared, Options, PageId, PagedMap }
+import loosepages { BatchStep, Cleared, Options, PagedMap }
 
 import ./store { Store, check, timed }
 
@@ -14,17 +14,19 @@ fn users(first: Int, count: Size) -> List<BatchStep> {
 
 fn load(edit store: Store, steps: [BatchStep]) {
   keys = steps.map(step => step.key)
-  var named = List<PageId>(), values = List<List<u8>?>()
-  _ = timed("load", () => named = store.batch(steps))
+  var values = List<List<u8>?>()
+  _ = timed("load", () => store.batch(steps))
   in_use = store.map.page_ids()
-  check(store.fetched == [] and named.sorted() == in_use, "a load just writes the pages in use")
+  check(store.fetched == [] and store.discarded == [], "a load fetches and discards nothing")
+  check(store.written.sorted() == in_use, "a load writes just the pages in use")
 
   _ = timed("look up", () => values = store.get_many(keys))
   check(values == steps.map(step => step.value), "each key has its value")
   check(store.fetched.sorted() == in_use, "a lookup fetches each page once")
 
-  _ = timed("load again", () => named = store.batch(steps))
-  check(store.fetched.sorted() == in_use and named == [], "a second load just fetches each page")
+  _ = timed("load again", () => store.batch(steps))
+  check(store.fetched.sorted() == in_use, "a second load fetches each page once")
+  check(store.written == [] and store.discarded == [], "a second load changes no page")
 }
 
 // The best of several rounds is compared, since other work on the machine can slow any one of them.

@@ -79,8 +79,7 @@ fn slowest_of(calls: [Call], start: Store) -> Duration {
       } else if steps[0].value is some(value) {
         store.put(steps[0].key, value)
       } else {
-        changes = store.map.remove(steps[0].key, id => store.pages[id])
-        store.apply(changes.writes, changes.discards)
+        store.remove(steps[0].key)
       }
 
       time = Clock.monotonic() - began
