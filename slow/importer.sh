@@ -1,6 +1,6 @@
 #!/bin/sh
-# Adds the package to a new project, whose fetch changes its own state, and runs that. Run it from
-# the top of the package.
+# Adds the package to a new project, whose fetch changes its own state, and runs that. Then it
+# runs README.md's first example there. Run it from the top of the package.
 #
 # The project mustn't have to prove the package's claims again, which takes minutes. It would if a
 # `pub fn` had a `proved require`, so such a function is `internal`. And it would be refused if a
@@ -41,3 +41,15 @@ END
 stet prove --time-limit 60 > report
 if grep '^Proved' report; then exit 1; fi
 [ "$(stet run src/main.stet)" = "gray [0, 0, 0, 0, 0]" ]
+
+# Prints README.md's first block of this kind.
+first_block() {
+  awk -v fence="\`\`\`$1" '$0 == fence { inside = 1; next } inside && /^```/ { exit } inside' \
+    "$package/README.md"
+}
+
+# The second run opens the table that the first one left.
+first_block stet > src/main.stet
+for _ in 1 2; do
+  [ "$(stet run src/main.stet)" = "$(first_block text)" ]
+done
