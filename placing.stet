@@ -261,8 +261,10 @@ fn release_changed(
     }
 
     if unchanged.has(id) or not catalog.release(id) { continue }
+    spec earlier = fetched[..freed]
     fetched[freed] = id
     freed += 1
+    prove fetched[..freed] == earlier + [id]
   }
 
   fetched.truncate(freed)
