@@ -33,29 +33,32 @@ fn Store.apply(edit self, take writes: List<Write>, discards: [PageId]) {
   }
 }
 
-pub fn Store.get(edit self, key: [u8]) -> List<u8>? {
+// No program makes all of these calls. They're inline so that those which it doesn't make aren't
+// part of it, since `stet prove` would otherwise report that it can't try their claims there.
+
+pub inline fn Store.get(edit self, key: [u8]) -> List<u8>? {
   @begin_call()
   @map.get(key, id => fetch(@pages, edit @fetched, id))
 }
 
-pub fn Store.get_many(edit self, keys: [List<u8>]) -> List<List<u8>?> {
+pub inline fn Store.get_many(edit self, keys: [List<u8>]) -> List<List<u8>?> {
   @begin_call()
   @map.get_many(keys, id => fetch(@pages, edit @fetched, id))
 }
 
-pub fn Store.put(edit self, key: [u8], value: [u8]) {
+pub inline fn Store.put(edit self, key: [u8], value: [u8]) {
   @begin_call()
   changes = @map.put(key, value, id => fetch(@pages, edit @fetched, id))
   @apply(changes.writes, changes.discards)
 }
 
-pub fn Store.remove(edit self, key: [u8]) {
+pub inline fn Store.remove(edit self, key: [u8]) {
   @begin_call()
   changes = @map.remove(key, id => fetch(@pages, edit @fetched, id))
   @apply(changes.writes, changes.discards)
 }
 
-pub fn Store.batch(edit self, steps: [BatchStep]) {
+pub inline fn Store.batch(edit self, steps: [BatchStep]) {
   @begin_call()
   changes = @map.batch(steps, id => fetch(@pages, edit @fetched, id))
   @apply(changes.writes, changes.discards)
