@@ -152,7 +152,6 @@ internal fn Catalog.used_from(self, first: PageId?) -> i128 {
   proved require @starts_chain(first)
   claim 0 <= result <= max_chain_load
 
-  proof chain_is_linked(self, first)
   var total: i128 = 0, next = first
   for at in 0..@page_count {
     invariant next == @chain_at(first).get(at) and 0 <= total <= at * 0xffff_ffff

@@ -43,6 +43,8 @@ fn PagedMap.commit(edit self, take drafts: List<Draft>, size: Size, depth_limit:
   proof linking.merging_is_sound(placed, merged, @catalog)
   @directory.shrink_toward(@tolerated_depth(page_count))
   prove @directory.has_merged_empty(placed)
+
+  // No bucket that needed a new bit has merged again, so some bucket still uses the last one.
   prove every hash: u32 {
     placed.bucket_of(hash).depth <= old @depth() or @directory.is_same_at(hash, placed)
   } by {

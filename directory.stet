@@ -228,7 +228,6 @@ internal fn Directory.merge_empty(edit self, start: Prefix) {
   var bucket = start
   while bucket.depth > 0 and @first_page(bucket.sibling()) is none {
     invariant @is_bucket(bucket) and @has_merged_empty(old self) and @depth == old @depth
-    invariant bucket.depth <= start.depth
     invariant every hash: u32 {
       if bucket.covers(hash) {
         (old self).bucket_of(hash).depth <= start.depth

@@ -235,7 +235,6 @@ pub fn PagedMap.put<E>(
   if entry_size > limit { fail TooLarge { size: entry_size, limit } }
   hash = @hash_of(key)
   proof held_pages_are_accepted(self)
-  proof chain_has_held_value(self, key)
   var draft = @load(hash, fetch)
   spec loaded = draft
   previous = draft.chain.put(Entry { hash, key, value })

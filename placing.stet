@@ -129,7 +129,6 @@ fn split_all(
     spec done = (old drafts)[..at]
 
     invariant has_split_for(directory, old directory, done, placements, depth_limit)
-    invariant fetched == done.flat_map(each => each.fetched)
 
     // No later draft overlaps these placements, so its splits leave them alone.
     invariant are_cut_from(placements, done, depth_limit)

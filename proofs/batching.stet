@@ -101,18 +101,12 @@ proof fn one_more_chain(map: PagedMap, start: u32, region: Prefix, ids: [PageId]
       }
     }
 
-    prove every hash: u32 {
-      if region.start() <= hash < start { map.directory.bucket_of(hash) != bucket }
-    }
-
     prove every id in map.chain_in(bucket) { not ids.has(id) }
     prove every store: Store, item: Item {
       if map.is_backed_by(store) {
         items_at(store, map.chain_in(bucket)).count_of(item)
           == if bucket.covers(item.hash) { map.count_of(store, item) } else { 0 }
       }
-    } by {
-      linking.chain_has_its_bucket(map.directory, map.catalog, store, start)
     }
   }
 }
@@ -243,6 +237,7 @@ proof fn batch_regroups(earlier: PagedMap, map: PagedMap, depth_limit: Depth) {
         map.spills_only_at(after, depth)
       }
     } by {
+      // The batch's limit is at least any depth that's always affordable.
       refitting_keeps_spills_rare(earlier, before, map, after, depth_limit, depth)
     }
   }

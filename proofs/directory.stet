@@ -314,11 +314,8 @@ proof fn halving_keeps_slots(before: [Slot?], after: [Slot?], depth: Depth) {
       and has_head(after, slots, depth - 1, hash)
   } by {
     spec even = hash_for(leading_bits(hash, depth - 1) * 2, depth)
-    prove leading_bits(even, depth - 1) == leading_bits(even, depth) / 2
     prefix.agree_in_fewer(hash, even, depth - 1, slot_in(was, depth, hash).depth)
     prove is_whole(was, depth, hash)
-    prove slot_in(slots, depth - 1, hash) == slot_in(was, depth, hash)
-    prove bucket_in(was, depth, even) == bucket_in(was, depth, hash)
     prefix.run_doubles(hash, slot_in(was, depth, hash).depth, depth - 1)
   }
 
