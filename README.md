@@ -75,7 +75,7 @@ fn main() {
 }
 ```
 
-Put it in src/main.stet, and `stet run src/main.stet` prints this:
+Put it in src/main.stet, and run `stet needs --fix` to let it use its files. Then `stet run src/main.stet` prints this:
 
 ```text
 2 entries
@@ -291,7 +291,7 @@ These hold if you apply each `Changes`, and `fetch` either fails or returns the 
 - A change discards just the pages that it takes out of use and that no save needs, and it names no page twice. `restore` discards nothing, so it's up to you to discard any page that isn't in the restored map's `page_ids()`.
 - The directory doubles just when a page that splits already uses all its bits, and grows in no other way.
 - Each page in use is in just one chain, and every call ends if your `fetch` and `store` do.
-- No index, conversion or `require` inside the package can fail. It can still panic if the secret isn't 16 bytes, if it runs out of memory or of its 2^32 page ids, or if a count of entries, pages or versions overflows. `stet add` reports the ids and those counts as three calls of `panic` and four guards. It also reports four loops, since it doesn't use the claim that shows that they end.
+- No index, conversion or `require` inside the package can fail. It can still panic if the secret isn't 16 bytes, if it runs out of memory or of its 2^32 page ids, or if a count of entries, pages or versions overflows. `stet add` reports the ids and those counts as three calls of `panic` and three guards. It also reports four loops, since it doesn't use the claim that shows that they end.
 
 ### Checked as it runs
 `restore` refuses a save whose directory, links, free ids, versions or sizes contradict each other. It can't compare them with the pages, so keep saves where nobody can forge them:

@@ -50,6 +50,7 @@ first_block() {
 
 # The second run opens the table that the first one left.
 first_block stet > src/main.stet
+stet needs --fix > /dev/null
 for _ in 1 2; do
   [ "$(stet run src/main.stet)" = "$(first_block text)" ]
 done
